@@ -1,0 +1,83 @@
+// Reads a position log. A damaged line costs only that reading, as a recorder's battery may die in
+// the middle of one.
+import csv
+import time
+import ./reading { Reading }
+
+// `readings` are in the order of the file. `damaged_lines` are counted from 1.
+pub data Log { readings: List<Reading> = [], damaged_lines: List<Int> = [] }
+
+pub table Problem | message: LogLine {
+  no_header       | "the first line has to name the columns time, latitude, longitude and altitude"
+  no_readings     | "the log has no readings that can be read"
+}
+
+const day_ms = 86_400_000
+
+pub fn parse(bytes: [u8]) -> Log {
+  text = bytes.utf8_lossy()
+  log = parse_csv(text.trim_prefix("\u{feff}").lines())
+  if log.readings.is_empty() { fail Problem.no_readings }
+  log
+}
+
+fn Log.add(edit self, line_index: Size, reading: Reading?) {
+  if reading is some(good) { @readings.push(good) } else { @damaged_lines.push(line_index + 1) }
+}
+
+// A time of day has no date, so it's put on the day that brings it nearest to the last reading.
+// That carries a flight past midnight.
+fn Log.place_time_of_day(self, clock: time.TimeOfDay) -> Int {
+  ms = clock.ms_since_midnight()
+  previous = @readings.last() else return ms
+  ahead = (ms - previous.ms).floor_mod(day_ms)
+  previous.ms + if ahead <= day_ms / 2 { ahead } else { ahead - day_ms }
+}
+
+data Columns { time: Int, latitude: Int, longitude: Int, altitude: Int, count: Int }
+
+fn parse_csv(lines: [Str]) -> Log {
+  header_index = lines.find_where(line => not line.is_blank()) else fail Problem.no_readings
+  columns = find_columns(lines[header_index]) else fail Problem.no_header
+  var log = Log {}
+  for index in header_index + 1..lines.size {
+    if not lines[index].is_blank() { log.add(index, log.parse_row(lines[index], columns)) }
+  }
+
+  log
+}
+
+// Each line is split by itself, so that a stray quote can't swallow the lines after it.
+fn split_cells(line: Str) -> List<Text>? {
+  rows = csv.rows(line, ',') catch _ { return none }
+  (try rows.first()).map(cell => Text(cell.trim()))
+}
+
+fn find_columns(header: Str) -> Columns? {
+  names = try split_cells(header.lower_ascii())
+  Columns {
+    time: try names.find("time"),
+    latitude: try names.find_where(name => name is "latitude" | "lat"),
+    longitude: try names.find_where(name => name is "longitude" | "lon"),
+    altitude: try names.find_where(name => name is "altitude" | "alt"),
+    count: names.size,
+  }
+}
+
+fn Log.parse_row(self, line: Str, columns: Columns) -> Reading? {
+  cells = try split_cells(line)
+  if cells.size != columns.count { return none }
+  Reading.of(
+    try @parse_time(cells[columns.time]),
+    try cells[columns.latitude].to_float(),
+    try cells[columns.longitude].to_float(),
+    try cells[columns.altitude].to_float(),
+  )
+}
+
+// Takes a number of seconds, a time of day or an RFC 3339 timestamp, and returns milliseconds.
+fn Log.parse_time(self, cell: Str) -> Int? {
+  if cell.to_float() is some(seconds) { return (seconds * 1000.0).round().to_int() }
+  if time.TimeOfDay.parse(cell) is some(clock) { return @place_time_of_day(clock) }
+  (try time.parse(cell)).ms()
+}

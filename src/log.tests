@@ -1,0 +1,50 @@
+const header = "time,latitude,longitude,altitude\n"
+
+fn times(cells: [Str]) -> List<Int> {
+  text = header + cells.map(cell => "{cell},47,8,500\n").join("")
+  parse(text).readings.map(reading => Int(reading.ms))
+}
+
+test "columns are found by name, whatever else the file has" {
+  log = parse("\u{feff}\r\nAlt,note, LON ,Lat,Time\r\n512.34,\"a, b\",-8.5,47.25,1.5\r\n\r\n")
+  expect log.readings
+    == [Reading { ms: 1500, latitude: 47.25, longitude: -8.5, altitude_cm: 51_234 }]
+  expect log.damaged_lines.is_empty()
+}
+
+test "a time is in seconds, a time of day or a timestamp" {
+  expect times(["0", "0.25"]) == [0, 250]
+  expect times(["01:00:00", "01:00:01.5"]) == [3_600_000, 3_601_500]
+  expect times(["1970-01-01T01:00:02+01:00"]) == [2000]
+}
+
+test "a flight goes on past midnight" {
+  expect times(["23:59:59", "00:00:01"]) == [86_399_000, 86_401_000]
+}
+
+test "one wrong time of day doesn't move the rest to another day" {
+  expect times(["14:00:00", "00:00:00", "14:00:02"])[2] == 50_402_000
+}
+
+test "a damaged line costs only itself" {
+  line = each(
+    "1,47,8",
+    "1,47,8,5,0",
+    "1,,8,5",
+    "1,91,8,5",
+    "1,47,181,5",
+    "1,47,8,NaN",
+    "1,47,8,1e9",
+    "1e300,47,8,5",
+    "noon,47,8,5",
+    "\"1,47,8,5",
+  )
+  log = parse("{header}0,47,8,500\n{line}\n2,47,8,500")
+  expect log.readings.size == 2 and log.damaged_lines == [3]
+}
+
+test "a file that isn't a log is refused" {
+  expect parse("") fails :no_readings
+  expect parse(header) fails :no_readings
+  expect parse("0,47,8,500") fails :no_header
+}

@@ -1,0 +1,47 @@
+// One entry of a position log, and the geometry between two of them.
+import time
+import vectors { Vec2, vec2 }
+
+pub type Millis = Int where time.min_millis <= it <= time.max_millis
+pub type Latitude = F64 where -90.0 <= it <= 90.0
+pub type Longitude = F64 where -180.0 <= it <= 180.0
+
+// In centimeters, so that heights add up exactly. It runs from below the lowest land to the edge of
+// space, and anything else isn't an altitude.
+pub type Altitude = Int where -100_000 <= it <= 10_000_000
+
+pub data Reading { ms: Millis, latitude: Latitude, longitude: Longitude, altitude_cm: Altitude }
+
+// Distances or speeds over the ground, with x to the east and y to the north.
+pub type Vector = Vec2<F64>
+
+const meters_per_degree = 111_195.0
+
+// Takes degrees and meters. Returns none if a value is out of range.
+pub fn Reading.of(ms: Int, latitude: F64, longitude: F64, altitude: F64) -> Reading? {
+  Reading {
+    ms: try Millis.of(ms),
+    latitude: try Latitude.of(latitude),
+    longitude: try Longitude.of(longitude),
+    altitude_cm: try Altitude.of(try (altitude * 100.0).round().to_int()),
+  }
+}
+
+pub fn Reading.altitude(self) -> F64 { F64(@altitude_cm) / 100.0 }
+
+pub fn Reading.seconds_to(self, other: Reading) -> F64 { F64(other.ms - @ms) / 1000.0 }
+
+// In meters, by the short way around the globe. The ground between the two is taken to be flat.
+pub fn Reading.offset_to(self, other: Reading) -> Vector {
+  east = wrap_degrees(other.longitude - @longitude)
+  shrink = ((@latitude + other.latitude) / 2.0).to_radians().cos()
+  vec2(east * shrink, other.latitude - @latitude).scale(meters_per_degree)
+}
+
+fn wrap_degrees(degrees: F64) -> F64 { (degrees + 180.0).floor_mod(360.0) - 180.0 }
+
+test "an offset crosses the date line by the short way" {
+  west = Reading { ms: 0, latitude: 60.0, longitude: 179.999, altitude_cm: 0 }
+  offset = west.offset_to(Reading { ..west, longitude: -179.999 })
+  expect offset.x.is_near(111.195, 0.01) and offset.y == 0.0
+}
