@@ -2,6 +2,7 @@
 import cli
 import io
 import ./log
+import ./wild
 
 // Replays a glider flight from its position log.
 type Command =
@@ -22,7 +23,8 @@ fn read_log(path: Path?) -> log.Log {
 
 fn run(command: Command) {
   match command {
-    :report(file) => io.write_stdout("{read_log(file.path()).readings.size} readings\n")
+    :report(file) =>
+      io.write_stdout("{wild.remove(read_log(file.path()).readings).size} readings\n")
   }
 }
 

@@ -1,0 +1,46 @@
+// Flies exact test flights, whose wind, turns and climb rates are known.
+import vectors { vec2 }
+import ./reading { Reading, Vector }
+
+pub data Pilot {
+  wind: Vector = vec2(0.0, 0.0),
+  log_every_ms: Int = 1000,
+  airspeed: F64 = 25.0,
+  heading: F64 = 0.0,
+  position: Vector = vec2(0.0, 0.0),
+  altitude: F64 = 2000.0,
+  ms: Int = 0,
+  readings: List<Reading> = [],
+}
+
+// `turn` is in degrees a second to the right, and `climb` in meters a second.
+pub fn Pilot.fly(edit self, seconds: Int, turn: F64 = 0.0, climb: F64 = -1.0) {
+  for _ in 0..seconds * 10 {
+    if @ms % @log_every_ms == 0 { @readings.push(@here()) }
+    @heading += turn / 10.0
+    ahead = vec2(@heading.to_radians().sin(), @heading.to_radians().cos())
+    @position += (ahead.scale(@airspeed) + @wind).scale(0.1)
+    @altitude += climb / 10.0
+    @ms += 100
+  }
+}
+
+// Flies on with the recorder off.
+pub fn Pilot.fly_unlogged(edit self, seconds: Int, turn: F64 = 0.0, climb: F64 = -1.0) {
+  logged = @readings.size
+  @fly(seconds, turn, climb)
+  @readings.truncate(logged)
+}
+
+// At 60 degrees north, a degree of longitude is half as long as one of latitude.
+fn Pilot.here(self) -> Reading {
+  Reading.of(@ms, 60.0 + @position.y / 111_195.0, 8.0 + @position.x / 55_597.5, @altitude)
+    else panic("a test flight stays in range")
+}
+
+// Moves a reading by some meters.
+pub fn displaced(reading: Reading, north: F64 = 0.0, up: F64 = 0.0) -> Reading {
+  latitude = reading.latitude + north / 111_195.0
+  Reading.of(reading.ms, latitude, reading.longitude, reading.altitude() + up)
+    else panic("a test flight stays in range")
+}

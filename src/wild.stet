@@ -1,0 +1,150 @@
+// Removes the readings that can't be where the glider was.
+import ./reading { Reading }
+
+// No glider beats these, even with a gale behind it. In meters and seconds.
+const top_speed = 150.0
+const top_vertical_speed = 30.0
+const top_acceleration = 20.0
+const top_vertical_acceleration = 10.0
+
+// How far an honest receiver may be out, in meters.
+const position_error = 20.0
+const altitude_error = 8.0
+
+pub spec fn is_in_time_order(readings: [Reading]) -> Bool {
+  every i in 0..readings.size {
+    every j in 0..i { readings[j].ms < readings[i].ms }
+  }
+}
+
+// Returns the believable readings, in order of time.
+pub fn remove(logged: [Reading]) -> List<Reading> {
+  claim is_in_time_order(result)
+  claim every reading in result { logged.has(reading) }
+
+  fixes = one_per_moment(logged.filter(reading => has_fix(reading)))
+  smooth = select(fixes, List.filled_by(fixes.size, at => not is_spike(fixes, at)))
+  select(smooth, mark_main_path(smooth))
+}
+
+pub fn can_fly(from: Reading, to: Reading) -> Bool {
+  seconds = from.seconds_to(to)
+  from.offset_to(to).length() <= top_speed * seconds + position_error
+    and (to.altitude() - from.altitude()).abs() <= top_vertical_speed * seconds + altitude_error
+}
+
+// A receiver that doesn't know where it is often reports zeros.
+fn has_fix(reading: Reading) -> Bool { reading.latitude != 0.0 or reading.longitude != 0.0 }
+
+// Sorts by time, and keeps the first of any readings that share one.
+fn one_per_moment(readings: [Reading]) -> List<Reading> {
+  claim is_in_time_order(result)
+  claim every reading in result { readings.has(reading) }
+
+  var kept = List<Reading>()
+  for reading in readings.sorted_by(each_one => each_one.ms) {
+    if kept.last() is some(previous) and previous.ms >= reading.ms { continue }
+    kept.push(reading)
+  }
+
+  kept
+}
+
+fn select(readings: [Reading], keeps: [Bool]) -> List<Reading> {
+  require keeps.size == readings.size
+  claim if is_in_time_order(readings) { is_in_time_order(result) }
+  claim every reading in result { readings.has(reading) }
+
+  var kept = List<Reading>()
+  for at, reading in readings {
+    if keeps[at] { kept.push(reading) }
+  }
+
+  kept
+}
+
+// A spike is one reading that kinks the path too sharply. It kinks it at its good neighbors too, so
+// the test is whether the path is much smoother without it.
+fn is_spike(readings: [Reading], at: Int) -> Bool {
+  sharpness = kink(readings, at - 1, at, at + 1)
+  sharpness > 1.0
+    and kink(readings, at - 2, at - 1, at + 1) < sharpness / 4.0
+    and kink(readings, at - 1, at + 1, at + 2) < sharpness / 4.0
+}
+
+// How far the middle reading is from the line between the others, where 1 is as far as a glider can
+// swerve. There's no kink at the ends of the log.
+fn kink(readings: [Reading], before: Int, middle: Int, after: Int) -> F64 {
+  if before < 0 or after >= readings.size { return 0.0 }
+  (a, b, c) = (readings[before], readings[middle], readings[after])
+  share = a.seconds_to(b) / a.seconds_to(c)
+  swerve = a.seconds_to(b) * b.seconds_to(c) / 2.0
+  sideways = (a.offset_to(b) - a.offset_to(c).scale(share)).length()
+  vertical = (b.altitude() - a.altitude() - (c.altitude() - a.altitude()) * share).abs()
+  max(
+    sideways / (top_acceleration * swerve + position_error),
+    vertical / (top_vertical_acceleration * swerve + altitude_error),
+  )
+}
+
+// Readings that agree with each other. `score` is that of the best path that ends with this run,
+// and `previous` is the run before it on that path.
+data Run { first: Int, last: Int, score: F64, previous: Int? }
+
+const longest_step_in_run = 10.0
+const runs_to_look_back = 50
+
+// A path scores the seconds that its runs cover, less this for each doubtful link between them.
+const doubt_seconds = 60.0
+const doubtful_silence = 3600.0
+const farthest_jump = 10_000.0
+
+// A receiver can be wrong for many readings in a row, even from the first, so no one reading can be
+// trusted to judge the next. This finds the path through the runs that explains most of the log.
+fn mark_main_path(readings: [Reading]) -> List<Bool> {
+  var runs = List<Run>(), best: Int? = none, first = 0
+  for last, reading in readings {
+    if readings.get(last + 1) is some(next) and continues_run(reading, next) { continue }
+    run = link_run(readings, runs, best, first, last)
+    if best is not some(leader) or run.score > runs[leader].score { best = runs.size }
+    runs.push(run)
+    first = last + 1
+  }
+
+  var keeps = List.filled(readings.size, false)
+  while best is some(index) {
+    for at in runs[index].first..=runs[index].last { keeps[at] = true }
+    best = runs[index].previous
+  }
+
+  keeps
+}
+
+fn continues_run(from: Reading, to: Reading) -> Bool {
+  from.seconds_to(to) <= longest_step_in_run and can_fly(from, to)
+}
+
+// Joins a new run to whichever gives it the best path: a recent run, the best one so far, or none.
+fn link_run(readings: [Reading], runs: [Run], best: Int?, first: Int, last: Int) -> Run {
+  seconds = readings[first].seconds_to(readings[last]) + 1.0
+  var run = Run { first, last, score: seconds, previous: none }
+  var candidates = List.filled_by(min(runs.size, runs_to_look_back), back => runs.size - 1 - back)
+  if best is some(leader) { candidates.push(leader) }
+  for index in candidates {
+    cost = link_cost(readings[runs[index].last], readings[first]) else continue
+    score = runs[index].score + seconds - cost
+    if score > run.score { run = Run { first, last, score, previous: index } }
+  }
+
+  run
+}
+
+// A jump that lasts, as when an altimeter is reset, is doubtful but possible. Returns none if the
+// two readings are too far apart to be of one flight.
+fn link_cost(from: Reading, to: Reading) -> F64? {
+  if can_fly(from, to) {
+    return if from.seconds_to(to) > doubtful_silence { doubt_seconds } else { 0.0 }
+  }
+
+  if from.offset_to(to).length() <= farthest_jump { doubt_seconds } else { none }
+}
