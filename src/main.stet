@@ -2,7 +2,7 @@
 import cli
 import io
 import ./log
-import ./wild
+import ./track { Track }
 
 // Replays a glider flight from its position log.
 type Command =
@@ -21,10 +21,14 @@ fn read_log(path: Path?) -> log.Log {
   parsed
 }
 
+type AllWild {}
+
 fn run(command: Command) {
   match command {
-    :report(file) =>
-      io.write_stdout("{wild.remove(read_log(file.path()).readings).size} readings\n")
+    :report(file) => {
+      track = Track.of(read_log(file.path()).readings) else fail AllWild {}
+      io.write_stdout("{track.readings.size} readings\n")
+    }
   }
 }
 
@@ -33,6 +37,7 @@ fn main() -> u8 {
   run(command) catch failure {
     return match failure {
       log.Problem(problem) => io.report(1, "glider: {problem.message}")
+      AllWild(_) => io.report(1, "glider: no reading in the log has a position")
       io.Error(reason) => io.report(2, "glider: {reason}")
     }
   }

@@ -32,6 +32,8 @@ test "each failure has its message and exit code" with scenarios {
       stderr: "glider: the log has no readings that can be read\n",
     }
 
+    expect run_command("report -", input: "time,lat,lon,alt\n0,0,0,0")
+      == CommandResult { exit_code: 1, stderr: "glider: no reading in the log has a position\n" }
     expect run_command("--help").stdout.contains("usage")
   })
 }

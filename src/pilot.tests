@@ -1,6 +1,7 @@
 // Flies exact test flights, whose wind, turns and climb rates are known.
 import vectors { vec2 }
 import ./reading { Reading, Vector }
+import ./track { Track }
 
 pub data Pilot {
   wind: Vector = vec2(0.0, 0.0),
@@ -31,6 +32,8 @@ pub fn Pilot.fly_unlogged(edit self, seconds: Int, turn: F64 = 0.0, climb: F64 =
   @fly(seconds, turn, climb)
   @readings.truncate(logged)
 }
+
+pub fn Pilot.track(self) -> Track { Track.of(@readings) else panic("a test flight has readings") }
 
 // At 60 degrees north, a degree of longitude is half as long as one of latitude.
 fn Pilot.here(self) -> Reading {

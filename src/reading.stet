@@ -45,3 +45,11 @@ test "an offset crosses the date line by the short way" {
   offset = west.offset_to(Reading { ..west, longitude: -179.999 })
   expect offset.x.is_near(111.195, 0.01) and offset.y == 0.0
 }
+
+// In whole degrees, clockwise from north.
+pub fn bearing(vector: Vector) -> Int {
+  degrees = vector.x.atan2(vector.y).to_degrees().round().to_int() else panic("it's finite")
+  degrees.floor_mod(360)
+}
+
+expect bearing(vec2(0.0, 1.0)) == 0 and bearing(vec2(-1.0, 0.0)) == 270

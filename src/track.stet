@@ -1,0 +1,65 @@
+// The readings that are kept, and the gaps between them.
+import ./reading { Reading, Vector }
+import ./wild
+
+pub type GapSeconds = Int where it >= 1
+
+pub const default_gap_seconds = 10
+
+// `gaps` has the index of the reading before each gap, in order.
+pub type Track {
+  pub readonly readings: List<Reading>,
+  pub readonly removed_count: Int,
+  pub readonly gap_seconds: GapSeconds,
+  gaps: List<Int>,
+}
+  claim @readings.size > 0
+  claim wild.is_in_time_order(@readings)
+
+// Returns none if every reading is wild.
+pub fn Track.of(logged: [Reading], gap_seconds: GapSeconds = default_gap_seconds) -> Track? {
+  claim if result is some(track) {
+    track.gap_seconds == gap_seconds and every reading in track.readings { logged.has(reading) }
+  }
+
+  readings = wild.remove(logged)
+  if readings.is_empty() { return none }
+  var gaps = List<Int>()
+  for at in 0..readings.size - 1 {
+    if is_gap(readings[at], readings[at + 1], gap_seconds) { gaps.push(at) }
+  }
+
+  Track { readings, removed_count: logged.size - readings.size, gap_seconds, gaps }
+}
+
+fn is_gap(from: Reading, to: Reading, gap_seconds: GapSeconds) -> Bool {
+  claim if to.ms - from.ms > gap_seconds * 1000 { result }
+
+  (to.ms - from.ms).ceil_div(1000) > gap_seconds or not wild.can_fly(from, to)
+}
+
+// Whether the log shows how the glider got from this reading to a next one.
+pub fn Track.continues_after(self, at: Int) -> Bool {
+  0 <= at < @readings.size - 1 and not is_gap(@readings[at], @readings[at + 1], @gap_seconds)
+}
+
+// The earliest reading that's at most `ms` before this one, with no gap between them.
+pub fn Track.look_back(self, at: Int, ms: Int) -> Int {
+  earliest = @readings.partition_point(reading => reading.ms < @readings[at].ms - ms)
+  gap = @gaps.get(@gaps.partition_point(before => before < at) - 1) else return earliest
+  max(earliest, gap + 1)
+}
+
+// The latest reading that's at most `ms` after this one, with no gap between them. In a sparse log
+// it's the next reading, however long that takes.
+pub fn Track.look_ahead(self, at: Int, ms: Int) -> Int {
+  if not @continues_after(at) { return at }
+  latest =
+    max(@readings.partition_point(reading => reading.ms <= @readings[at].ms + ms) - 1, at + 1)
+  gap = @gaps.get(@gaps.partition_point(before => before < at)) else return latest
+  min(latest, gap)
+}
+
+pub fn Track.seconds(self, from: Int, to: Int) -> F64 { @readings[from].seconds_to(@readings[to]) }
+
+pub fn Track.offset(self, from: Int, to: Int) -> Vector { @readings[from].offset_to(@readings[to]) }

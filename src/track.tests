@@ -1,0 +1,31 @@
+import ./pilot { Pilot }
+
+// Ten readings, a silence of this many seconds, and ten more.
+fn silent_for(seconds: Int) -> Pilot {
+  var pilot = Pilot {}
+  pilot.fly(10)
+  pilot.fly_unlogged(seconds - 1)
+  pilot.fly(10)
+  pilot
+}
+
+test "a gap is a silence of more than the limit" {
+  expect silent_for(10).track().continues_after(9)
+  expect not silent_for(11).track().continues_after(9)
+  expect Track.of(silent_for(11).readings, 11) is some(track) and track.continues_after(9)
+}
+
+test "a jump that no glider could fly is a gap" {
+  var pilot = Pilot {}
+  pilot.fly(100)
+  pilot.altitude += 300.0
+  pilot.fly(100)
+  expect pilot.track().gaps == [99]
+}
+
+test "looking back or ahead stops at a gap" {
+  track = silent_for(11).track()
+  expect track.look_back(5, 2000) == 3 and track.look_ahead(5, 2000) == 7
+  expect track.look_back(12, 60_000) == 10 and track.look_ahead(5, 60_000) == 9
+  expect track.look_back(10, 60_000) == 10 and track.look_ahead(9, 60_000) == 9
+}
