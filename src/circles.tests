@@ -1,0 +1,60 @@
+import random
+import ./pilot { Pilot }
+
+test "drifting circles reveal the wind, either way round and at any rate of logging" {
+  wind = each(vec2(0.0, 0.0), vec2(5.0, -3.0), vec2(-9.0, 12.0))
+  turn = each(14.0, -17.0)
+  var pilot = Pilot { wind, log_every_ms: each(100, 1000, 2000, 4000) }
+  pilot.fly(60)
+  pilot.fly(180, turn, climb: 2.0)
+  pilot.fly(60)
+  circles = find(pilot.track())
+  expect circles.size >= 6
+  expect circles.all(circle => (circle.hand is :right) == (turn > 0.0))
+  expect Wind.of(circles) is some(found) and (found.velocity - wind).length() < 0.5
+}
+
+test "a wind is named by where it comes from" {
+  var pilot = Pilot { wind: vec2(6.0, 0.0) }
+  pilot.fly(100, turn: 15.0)
+  expect Wind.of(find(pilot.track())) is some(wind) and wind.from_bearing() == 270
+}
+
+test "turns that never close aren't circles" {
+  var pilot = Pilot { wind: vec2(4.0, 0.0) }
+  next_turn = each(-15.0, 0.0)
+  for _ in 0..5 {
+    pilot.fly(23, turn: 15.0)
+    pilot.fly(23, turn: next_turn)
+  }
+
+  expect find(pilot.track()).is_empty()
+}
+
+test "two parts of a circle with a gap between them aren't a circle" {
+  var pilot = Pilot {}
+  pilot.fly(20, turn: 15.0)
+  pilot.fly_unlogged(24, turn: 15.0)
+  pilot.fly(20, turn: 15.0)
+  expect find(pilot.track()).is_empty()
+}
+
+test "straightening up to move the circle isn't taken for wind" {
+  var pilot = Pilot {}
+  for _ in 0..4 {
+    pilot.fly(72, turn: 15.0)
+    pilot.fly(6)
+  }
+
+  expect Wind.of(find(pilot.track())) is some(wind) and wind.velocity.length() < 0.5
+}
+
+test "a receiver that wanders on the ground flies no circles" {
+  var rng = random.new(each(0..5)), pilot = Pilot { airspeed: 0.0 }
+  for _ in 0..3000 {
+    pilot.position = vec2(rng.normal(), rng.normal()).scale(5.0)
+    pilot.fly(1, climb: 0.0)
+  }
+
+  expect find(pilot.track()).is_empty()
+}
