@@ -71,6 +71,18 @@ pub fn find(track: Track) -> List<Circle> {
   circles
 }
 
+// For each reading, whether it's in a steady turn, which may or may not become a circle.
+pub fn mark_turning(track: Track) -> List<Bool> {
+  turned = degrees_turned(track)
+  List.filled_by(turned.size, at => steady_hand(track, turned, at) is not none)
+}
+
+// Returns the circles that start at the readings `first..end`, from a list that's in order.
+pub fn starting_in(circles: [Circle], first: Int, end: Int) -> [Circle] {
+  rest = circles[circles.partition_point(circle => circle.first < first)..]
+  rest[..rest.partition_point(circle => circle.first < end)]
+}
+
 // Returns the average drift of these circles.
 pub fn Wind.of(circles: [Circle]) -> Wind? {
   claim (result is none) == circles.is_empty()

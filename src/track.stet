@@ -63,3 +63,12 @@ pub fn Track.look_ahead(self, at: Int, ms: Int) -> Int {
 pub fn Track.seconds(self, from: Int, to: Int) -> F64 { @readings[from].seconds_to(@readings[to]) }
 
 pub fn Track.offset(self, from: Int, to: Int) -> Vector { @readings[from].offset_to(@readings[to]) }
+
+pub fn Track.rise_cm(self, from: Int, to: Int) -> Int {
+  @readings[to].altitude_cm - @readings[from].altitude_cm
+}
+
+// In meters a second. Returns none if no time passes.
+pub fn Track.climb_rate(self, from: Int, to: Int) -> F64? {
+  if from == to { none } else { F64(@rise_cm(from, to)) / 100.0 / @seconds(from, to) }
+}

@@ -1,0 +1,134 @@
+// A flight, divided into stretches.
+import ./activity { Activity, Span }
+import ./circles { Circle, Wind }
+import ./track { Track }
+
+pub table Kind   | title: Str       | is_climbing: Bool | is_circling: Bool {
+  climb          | "Climb"          | true              | true
+  wasted_circles | "Wasted circles" | false             | true
+  straight_climb | "Straight climb" | true              | false
+  glide          | "Glide"          | false             | false
+  standing       | "Standing still" | false             | false
+}
+
+pub data Stretch { kind: Kind, span: Span }
+
+pub type Flight {
+  pub readonly track: Track,
+  pub readonly circles: List<Circle>,
+  pub readonly stretches: List<Stretch>,
+}
+  // Every retained reading belongs to exactly one stretch.
+  claim every at in 0..@track.readings.size {
+    @stretches.count(stretch => stretch.span.first <= at < stretch.span.end) == 1
+  }
+
+  // The stretches are in order, and none has a gap in it.
+  claim activity.is_tiling(@stretches.map(stretch => stretch.span), @track.readings.size)
+  claim every stretch in @stretches { activity.is_unbroken(@track, stretch.span) }
+
+  // Nothing is called a climb unless it gained height.
+  claim every stretch in @stretches {
+    if stretch.kind.is_climbing { @track.rise_cm(stretch.span.first, stretch.span.last) > 0 }
+  }
+
+pub fn Flight.of(take track: Track) -> Flight {
+  claim identical(result.track, old track)
+  claim every circle in result.circles {
+    circles.is_complete(result.track, circles.degrees_turned(result.track), circle)
+  }
+
+  found = circles.find(track)
+  labels = activity.label(track, found)
+  stretches = activity.divide(track, labels).map(span => {
+    Stretch { kind: kind_of(labels[span.first], track.rise_cm(span.first, span.last) > 0), span }
+  })
+
+  Flight { track, circles: found, stretches }
+}
+
+table kind_of(doing: Activity, has_gained: Bool) -> Kind {
+  :circling | true  => :climb
+  :circling | false => :wasted_circles
+  :rising   | true  => :straight_climb
+  :standing | _     => :standing
+  _         | _     => :glide
+}
+
+pub fn Flight.wind(self) -> Wind? {
+  claim (result is none) == @circles.is_empty()
+  claim identical(result, Wind.of(@circles))
+
+  Wind.of(@circles)
+}
+
+pub fn Flight.circles_in(self, stretch: Stretch) -> [Circle] {
+  circles.starting_in(@circles, stretch.span.first, stretch.span.end)
+}
+
+pub fn Flight.rise_cm(self, stretch: Stretch) -> Int {
+  @track.rise_cm(stretch.span.first, stretch.span.last)
+}
+
+pub fn Flight.seconds(self, stretch: Stretch) -> F64 {
+  @track.seconds(stretch.span.first, stretch.span.last)
+}
+
+// Returns the readings on each side of the gap that follows this stretch, if there is one.
+pub fn Flight.gap_after(self, stretch: Stretch) -> (Int, Int)? {
+  end = stretch.span.end
+  if end < @track.readings.size and not @track.continues_after(end - 1) {
+    (end - 1, end)
+  } else {
+    none
+  }
+}
+
+// What the step from this reading gained, if the log shows it.
+spec fn logged_gain_cm(track: Track, at: Int) -> Int {
+  if not 0 <= at < track.readings.size - 1 { return 0 }
+  (from, to) = (track.readings[at], track.readings[at + 1])
+  if to.ms - from.ms > track.gap_seconds * 1000 {
+    0
+  } else {
+    max(to.altitude_cm - from.altitude_cm, 0)
+  }
+}
+
+// All that the log shows to be gained by the steps from the readings `0..end`.
+spec fn gain_before_cm(track: Track, end: Int) -> Int {
+  if end <= 0 {
+    0
+  } else {
+    gain_before_cm(track, end - 1) + logged_gain_cm(track, end - 1)
+  }
+}
+
+proof fn rise_is_logged(track: Track, first: Int, last: Int) {
+  require 0 <= first <= last < track.readings.size
+  require every at in first..last { track.continues_after(at) }
+  claim gain_before_cm(track, last) - gain_before_cm(track, first)
+    >= max(track.readings[last].altitude_cm - track.readings[first].altitude_cm, 0)
+
+  if first < last { rise_is_logged(track, first, last - 1) }
+}
+
+// The height gained in all climbs.
+pub fn Flight.climbed_cm(self) -> Int {
+  claim result
+    == @stretches.sum(stretch => if stretch.kind.is_climbing { @rise_cm(stretch) } else { 0 })
+
+  // Whatever is called a climb, the pilot is never credited with height that the log doesn't show.
+  claim result <= gain_before_cm(@track, @track.readings.size)
+
+  var total = 0
+  for index, stretch in @stretches {
+    invariant total
+      <= gain_before_cm(@track, if index == 0 { 0 } else { @stretches[index - 1].span.end })
+
+    proof rise_is_logged(@track, stretch.span.first, stretch.span.last)
+    if stretch.kind.is_climbing { total += @rise_cm(stretch) }
+  }
+
+  total
+}
