@@ -1,6 +1,6 @@
 // Flies exact test flights, whose wind, turns and climb rates are known.
 import vectors { vec2 }
-import ./reading { Reading, Vector }
+import ./reading { Reading, Vector, toward }
 import ./track { Track }
 
 pub data Pilot {
@@ -19,8 +19,7 @@ pub fn Pilot.fly(edit self, seconds: Int, turn: F64 = 0.0, climb: F64 = -1.0) {
   for _ in 0..seconds * 10 {
     if @ms % @log_every_ms == 0 { @readings.push(@here()) }
     @heading += turn / 10.0
-    ahead = vec2(@heading.to_radians().sin(), @heading.to_radians().cos())
-    @position += (ahead.scale(@airspeed) + @wind).scale(0.1)
+    @position += (toward(@heading).scale(@airspeed) + @wind).scale(0.1)
     @altitude += climb / 10.0
     @ms += 100
   }

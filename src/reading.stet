@@ -53,3 +53,8 @@ pub fn bearing(vector: Vector) -> Int {
 }
 
 expect bearing(vec2(0.0, 1.0)) == 0 and bearing(vec2(-1.0, 0.0)) == 270
+
+// A vector of length 1 along a bearing.
+pub fn toward(degrees: F64) -> Vector {
+  vec2(degrees.to_radians().sin(), degrees.to_radians().cos())
+}
