@@ -1,14 +1,23 @@
 // The command line. This is the only module that reads or writes anything.
 import cli
 import io
+import ./debrief
+import ./flight { Flight }
 import ./log
-import ./track { Track }
+import ./track { GapSeconds, Track }
 
 // Replays a glider flight from its position log.
 type Command =
-  | report(log: cli.FileOrDash)  // print what the log holds
+  | report(log: cli.FileOrDash, Report)  // print each climb and glide, and the wind
+
+data Report {
+  gap: GapSeconds = track.default_gap_seconds,  // a longer silence than this is a gap
+}
 
 Command is cli.Cli
+Report is cli.Cli { gap as "--gap SECONDS" }
+
+type AllWild {}
 
 fn read_log(path: Path?) -> log.Log {
   input = io.reader_or_stdin(path)
@@ -21,14 +30,13 @@ fn read_log(path: Path?) -> log.Log {
   parsed
 }
 
-type AllWild {}
+fn read_flight(path: Path?, gap: GapSeconds) -> Flight {
+  Flight.of(Track.of(read_log(path).readings, gap) else fail AllWild {})
+}
 
 fn run(command: Command) {
   match command {
-    :report(file) => {
-      track = Track.of(read_log(file.path()).readings) else fail AllWild {}
-      io.write_stdout("{track.readings.size} readings\n")
-    }
+    :report(file, options) => io.write_stdout(debrief.text(read_flight(file.path(), options.gap)))
   }
 }
 

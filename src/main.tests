@@ -9,8 +9,20 @@ fn with_tool(scene: fn()) {
 
 test "a log comes from a file or from standard input" with scenarios {
   with_tool(() => {
-    expect run_command("report in") == CommandResult { stdout: "3 readings\n" }
+    expect run_command("report in").stdout.starts_with("""
+        Start     Time  What     Height   m/s  Notes
+      0:00:00  0:00:08  Glide 1    -8 m  -1.0  distance 222 m
+
+      """)
     expect run_command("report -", input: short_log) == run_command("report in")
+  })
+}
+
+test "the pilot chooses how long a gap is" with scenarios {
+  with_tool(() => {
+    expect run_command("report in --gap 3").stdout.contains("Gap 2")
+    expect not run_command("report in --gap 4").stdout.contains("Gap")
+    expect run_command("report in --gap 0").exit_code == 2
   })
 }
 

@@ -1,0 +1,55 @@
+// A flight's stretches and gaps in one list, as the debrief and the replay both show them.
+import ./flight { Flight, Stretch }
+
+pub type Content = stretch(Stretch) | gap
+
+// It runs from the reading `from` to the reading `to`. `number` counts the entries of its kind.
+pub data Entry { content: Content, from: Int, to: Int, number: Int }
+
+// If there's a gap after the reading `at`, it's in the list.
+pub spec fn shows_any_gap(flight: Flight, listed: [Entry], at: Int) -> Bool {
+  flight.track.continues_after(at)
+    or listed.any(entry => entry.content is :gap and entry.from == at and entry.to == at + 1)
+}
+
+pub fn entries(flight: Flight) -> List<Entry> {
+  claim every stretch in flight.stretches {
+    result.any(entry => entry.content == :stretch(stretch))
+  }
+
+  claim every at in 0..flight.track.readings.size - 1 { shows_any_gap(flight, result, at) }
+
+  var listed = List<Entry>(), counts = Map<Int, Int>(), gap_count = 0
+  for index, stretch in flight.stretches {
+    invariant every at in 0..(if index == 0 { 0 } else { flight.stretches[index - 1].span.end }) {
+      at == flight.track.readings.size - 1 or shows_any_gap(flight, listed, at)
+    }
+
+    edit number = counts.get_or_insert(Int(stretch.kind), 0)
+    number += 1
+    listed.push(Entry {
+      content: :stretch(stretch),
+      from: stretch.span.first,
+      to: stretch.span.last,
+      number,
+    })
+
+    if flight.gap_after(stretch) is some((from, to)) {
+      gap_count += 1
+      listed.push(Entry { content: :gap, from, to, number: gap_count })
+    }
+  }
+
+  listed
+}
+
+pub fn Entry.is_circling(self) -> Bool {
+  @content is :stretch(stretch) and stretch.kind.is_circling
+}
+
+pub fn Entry.title(self) -> Text {
+  match @content {
+    :stretch(stretch) => "{stretch.kind.title} {@number}"
+    :gap => "Gap {@number}"
+  }
+}
