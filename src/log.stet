@@ -81,3 +81,13 @@ fn Log.parse_time(self, cell: Str) -> Int? {
   if time.TimeOfDay.parse(cell) is some(clock) { return @place_time_of_day(clock) }
   (try time.parse(cell)).ms()
 }
+
+pub fn to_csv(readings: [Reading]) -> Text {
+  var text = "time,latitude,longitude,altitude\n"
+  for reading in readings {
+    seconds = F64(reading.ms) / 1000.0
+    text.add("{seconds},{reading.latitude},{reading.longitude},{reading.altitude()}\n")
+  }
+
+  text
+}

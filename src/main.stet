@@ -4,18 +4,25 @@ import io
 import ./debrief
 import ./flight { Flight }
 import ./log
+import ./made_up
 import ./track { GapSeconds, Track }
 
 // Replays a glider flight from its position log.
 type Command =
   | report(log: cli.FileOrDash, Report)  // print each climb and glide, and the wind
+  | invent(Invent)                       // print the log of a made-up flight
 
 data Report {
   gap: GapSeconds = track.default_gap_seconds,  // a longer silence than this is a gap
 }
 
+data Invent {
+  seed: Int = 1,  // each number gives a different flight
+}
+
 Command is cli.Cli
 Report is cli.Cli { gap as "--gap SECONDS" }
+Invent is cli.Cli { seed as "--seed N" }
 
 type AllWild {}
 
@@ -37,6 +44,7 @@ fn read_flight(path: Path?, gap: GapSeconds) -> Flight {
 fn run(command: Command) {
   match command {
     :report(file, options) => io.write_stdout(debrief.text(read_flight(file.path(), options.gap)))
+    :invent(options) => io.write_stdout(log.to_csv(made_up.flight(options.seed).readings))
   }
 }
 

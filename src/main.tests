@@ -26,6 +26,14 @@ test "the pilot chooses how long a gap is" with scenarios {
   })
 }
 
+test "a made-up flight depends only on its seed" with scenarios {
+  with_tool(() => {
+    invented = run_command("invent --seed 7")
+    expect invented == run_command("invent --seed 7") and invented != run_command("invent")
+    expect run_command("report -", input: invented.stdout).stdout.contains("Climb 4")
+  })
+}
+
 test "damaged lines are named, and the rest is used" with scenarios {
   with_tool(() => {
     expect run_command("report -", input: "{short_log}12,47.0") == CommandResult {

@@ -15,7 +15,7 @@ pub data Reading { ms: Millis, latitude: Latitude, longitude: Longitude, altitud
 // Distances or speeds over the ground, with x to the east and y to the north.
 pub type Vector = Vec2<F64>
 
-const meters_per_degree = 111_195.0
+pub const meters_per_degree = 111_195.0
 
 // Takes degrees and meters. Returns none if a value is out of range.
 pub fn Reading.of(ms: Int, latitude: F64, longitude: F64, altitude: F64) -> Reading? {
