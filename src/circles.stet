@@ -3,7 +3,7 @@
 // After one full turn of her course over the ground, a pilot is back at the same place in the air.
 // However far she is from where the turn began, the wind has carried her.
 import vectors { vec2 }
-import ./reading { Vector, bearing }
+import ./reading { Vector, bearing, turn_between }
 import ./track { Track }
 
 pub type Hand = left | right
@@ -106,9 +106,7 @@ pub fn degrees_turned(track: Track) -> List<Int> {
   var turned = List<Int>(), total = 0, previous: Int? = none
   for at in 0..track.readings.size {
     current = course(track, at)
-    if previous is some(from) and current is some(to) {
-      total += (to - from + 180).floor_mod(360) - 180
-    }
+    if previous is some(from) and current is some(to) { total += turn_between(from, to) }
 
     turned.push(total)
     previous = current

@@ -2,15 +2,26 @@
 import cli
 import io
 import ./debrief
+import ./film { Film }
 import ./flight { Flight }
 import ./log
 import ./made_up
+import ./replay
 import ./track { GapSeconds, Track }
 
 // Replays a glider flight from its position log.
 type Command =
+  | replay(log: cli.FileOrDash, Replay)  // draw the flight as an animated SVG
   | report(log: cli.FileOrDash, Report)  // print each climb and glide, and the wind
   | invent(Invent)                       // print the log of a made-up flight
+
+type Seconds = Int where it >= 1
+
+data Replay {
+  out: cli.File?,                               // save the SVG here instead of printing it
+  seconds: Seconds?,                            // make the whole replay last this long
+  gap: GapSeconds = track.default_gap_seconds,  // a longer silence than this is a gap
+}
 
 data Report {
   gap: GapSeconds = track.default_gap_seconds,  // a longer silence than this is a gap
@@ -21,10 +32,16 @@ data Invent {
 }
 
 Command is cli.Cli
+
+Replay is cli.Cli {
+  out as "-o --out FILE", seconds as "--seconds N", gap as "--gap SECONDS"
+}
+
 Report is cli.Cli { gap as "--gap SECONDS" }
 Invent is cli.Cli { seed as "--seed N" }
 
 type AllWild {}
+type OutputIsLog {}
 
 fn read_log(path: Path?) -> log.Log {
   input = io.reader_or_stdin(path)
@@ -41,8 +58,24 @@ fn read_flight(path: Path?, gap: GapSeconds) -> Flight {
   Flight.of(Track.of(read_log(path).readings, gap) else fail AllWild {})
 }
 
+// Going by what's in the file also protects a log that was piped in, or another flight's.
+fn holds_log(path: Path) -> Bool {
+  found = io.stat(path) else return false
+  if found.kind is not :file or found.size == 0 { return false }
+  _ = log.parse(io.read(path)) catch log.Problem(_) { return false }
+  true
+}
+
+fn write_replay(source: Path?, out: Path?, options: Replay) {
+  if out is some(path) and holds_log(path) { fail OutputIsLog {} }
+  film = Film.of(read_flight(source, options.gap), options.seconds.map(seconds => F64(seconds)))
+  picture = replay.draw(film)
+  io.save_or_print(out, add => add(picture))
+}
+
 fn run(command: Command) {
   match command {
+    :replay(file, options) => write_replay(file.path(), options.out?.path(), options)
     :report(file, options) => io.write_stdout(debrief.text(read_flight(file.path(), options.gap)))
     :invent(options) => io.write_stdout(log.to_csv(made_up.flight(options.seed).readings))
   }
@@ -54,6 +87,7 @@ fn main() -> u8 {
     return match failure {
       log.Problem(problem) => io.report(1, "glider: {problem.message}")
       AllWild(_) => io.report(1, "glider: no reading in the log has a position")
+      OutputIsLog(_) => io.report(2, "glider: the replay would overwrite a flight log")
       io.Error(reason) => io.report(2, "glider: {reason}")
     }
   }

@@ -1,5 +1,5 @@
 // These tests run the real main on a simulated machine.
-import server/scenarios { CommandResult, run_command }
+import server/scenarios { CommandResult, read_file, run_command }
 
 const short_log = "time,lat,lon,alt\n0,47,8,900\n4,47.001,8,896\n8,47.002,8,892\n"
 
@@ -31,6 +31,25 @@ test "a made-up flight depends only on its seed" with scenarios {
     invented = run_command("invent --seed 7")
     expect invented == run_command("invent --seed 7") and invented != run_command("invent")
     expect run_command("report -", input: invented.stdout).stdout.contains("Climb 4")
+  })
+}
+
+test "a replay is printed or saved, at the length that's asked for" with scenarios {
+  with_tool(() => {
+    printed = run_command("replay in --seconds 12").stdout
+    expect printed.starts_with("<svg ") and printed.contains(`dur="12s"`)
+    expect run_command("replay in -o out.svg") == CommandResult {}
+    expect run_command("replay in --seconds 12 -o out.svg") == CommandResult {}
+    expect read_file("out.svg") == printed
+  })
+}
+
+test "the log is never overwritten" with scenarios {
+  with_tool(() => {
+    expect run_command("replay in -o ./in")
+      == CommandResult { exit_code: 2, stderr: "glider: the replay would overwrite a flight log\n" }
+    expect run_command("replay - -o in", input: short_log).exit_code == 2
+    expect read_file("in") == short_log
   })
 }
 

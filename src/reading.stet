@@ -54,6 +54,9 @@ pub fn bearing(vector: Vector) -> Int {
 
 expect bearing(vec2(0.0, 1.0)) == 0 and bearing(vec2(-1.0, 0.0)) == 270
 
+// The short way from one bearing to another, in degrees to the right.
+pub fn turn_between(from: Int, to: Int) -> Int { (to - from + 180).floor_mod(360) - 180 }
+
 // A vector of length 1 along a bearing.
 pub fn toward(degrees: F64) -> Vector {
   vec2(degrees.to_radians().sin(), degrees.to_radians().cos())

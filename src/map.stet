@@ -1,0 +1,100 @@
+// The map: the glider, and the track that it leaves.
+import markup
+import vectors { vec2 }
+import ./camera { View, place }
+import ./film { Film }
+import ./palette
+import ./reading { bearing }
+import ./svg { Key }
+import ./words
+
+const glider_shape = "M0-9L1.6-3L19-1.8L19 .6L1.3 1.6L.7 9L5 10L5 11.6L-5 11.6L-5 10L-.7 9L-1.3 1.6L-19 .6L-19-1.8L-1.6-3Z"
+
+pub fn draw(film: Film) -> Html {
+  whole = camera.overview(film.flight.track)
+  """
+    <clipPath id="map"><rect width="{camera.size.x}" height="{camera.size.y}" rx="10"/></clipPath>
+    <g clip-path="url(#map)">
+    <rect width="{camera.size.x}" height="{camera.size.y}" fill="{palette.panel}"/>
+    <g transform="translate({svg.pair(camera.size.scale(0.5))})">
+    <g transform="scale({1.0 / whole.scale})">
+    <g transform="translate({svg.pair(whole.center.scale(-1.0))})">
+    <g fill="none" stroke-linecap="round" stroke-linejoin="round">
+    {grid(whole)}
+    {trail(film, whole)}
+    </g>
+    {glider(film, whole)}
+    </g></g></g></g>
+    <text x="14" y="456" class="small">North is up. Squares are {words.distance(grid_meters(whole))}.</text>
+    """
+}
+
+fn grid_meters(whole: View) -> F64 { svg.round_step(whole.scale * 40.0) }
+
+fn grid(whole: View) -> Html {
+  step = grid_meters(whole)
+  (low, high) = (whole.corner(), whole.corner() + camera.size.scale(whole.scale))
+  across =
+    svg.multiples(step, low.y, high.y).map(y => svg.polyline([vec2(low.x, y), vec2(high.x, y)]))
+  down =
+    svg.multiples(step, low.x, high.x).map(x => svg.polyline([vec2(x, low.y), vec2(x, high.y)]))
+  "<path d='{(across + down).join("")}' stroke='{palette.grid}' class='thin'/>"
+}
+
+// The whole track is there from the start, faintly. Its colors show through a mask, which is one
+// long dash that grows behind the glider.
+fn trail(film: Film, whole: View) -> Html {
+  track = film.flight.track
+  frames = film.frames()
+  points = frames.map(frame => place(track, frame.index))
+  var flown = List<Key>(), length = 0.0
+  for k, frame in frames {
+    if k > 0 { length += (points[k] - points[k - 1]).length() }
+    flown.push(Key { time: frame.time, values: [-length.round()] })
+  }
+
+  dash = length.ceil() + 1.0
+  for edit key in flown { key.values[0] += dash }
+  strokes = film.scenes.flat_map(scene => film.strokes(scene, index => place(track, index)))
+  faint = film.scenes.filter(scene => scene.entry.content is not :gap).map(scene => {
+    svg.polyline(scene.frames(track).map(frame => place(track, frame.index)))
+  })
+
+  gaps =
+    film.gaps().map(gap => svg.polyline([place(track, gap.entry.from), place(track, gap.entry.to)]))
+  (corner, extent) = (whole.corner(), camera.size.scale(whole.scale))
+  """
+    <path d="{faint.join("")}" stroke="{palette.unflown}" class="thin"/>
+    <g stroke-width="{whole.scale * 2.5}">
+    <mask id="flown" maskUnits="userSpaceOnUse" x="{corner.x}" y="{corner.y}" width="{extent.x}" height="{extent.y}">
+    <path d="{svg.polyline(points)}" stroke="white" stroke-dasharray="{dash}">{film.reel.animate(:dash_offset, flown)}</path>
+    </mask>
+    <g mask="url(#flown)">{palette.paint(strokes)}</g>
+    </g>
+    <path d="{gaps.join("")}" class="gap"/>
+    """
+}
+
+fn glider(film: Film, whole: View) -> Html {
+  track = film.flight.track
+  """
+    <g transform="translate({svg.pair(place(track, track.readings.size - 1))})">
+    {film.follow(index => place(track, index))}{film.hide_in_gaps()}
+    <g transform="scale({whole.scale * 0.8})">
+    <path id="glider" d="{glider_shape}" fill="white" stroke="{palette.background}">{film.reel.animate(:rotate, headings(film))}</path>
+    </g></g>
+    """
+}
+
+// The heading isn't kept within 0 to 360, or the glider would spin back each time it passed north.
+fn headings(film: Film) -> List<Key> {
+  track = film.flight.track
+  var keys = List<Key>(), heading = 0
+  for frame in film.frames() {
+    chord = track.offset(track.look_back(frame.index, 1000), track.look_ahead(frame.index, 1000))
+    if chord.length() > 5.0 { heading += reading.turn_between(heading, bearing(chord)) }
+    keys.push(Key { time: frame.time, values: [F64(heading)] })
+  }
+
+  keys
+}
