@@ -1,5 +1,6 @@
 // A flight that's been paced, with all that the panels need to draw it and keep in step.
 import markup
+import ./circles { Circle }
 import ./flight { Flight }
 import ./pace { Frame, Scene }
 import ./palette { Stroke }
@@ -18,6 +19,10 @@ pub fn Film.of(take flight: Flight, seconds: F64? = none) -> Film {
 pub fn Film.frames(self) -> List<Frame> { @scenes.flat_map(scene => scene.frames(@flight.track)) }
 
 pub fn Film.gaps(self) -> List<Scene> { @scenes.filter(scene => scene.entry.content is :gap) }
+
+pub fn Film.circles_in(self, scene: Scene) -> [Circle] {
+  if scene.entry.content is :stretch(stretch) { @flight.circles_in(stretch) } else { [] }
+}
 
 // The line that a scene flew, where `place` says where each reading is drawn. A gap has no line.
 pub fn Film.strokes(self, scene: Scene, place: fn(Int) -> Point) -> List<Stroke> {

@@ -48,11 +48,22 @@ pub fn steps_around(track: Track, circle: Circle) -> List<Step> {
   steps.map(step => Step { ..step, from: step.from - center, to: step.to - center })
 }
 
+pub fn steps_around_all(track: Track, flown: [Circle]) -> List<Step> {
+  flown.flat_map(circle => steps_around(track, circle))
+}
+
+// The average distance from the center, in meters.
+pub fn radius(steps: [Step]) -> F64 {
+  require not steps.is_empty()
+
+  steps.sum(step => step.from.length()) / F64(steps.size)
+}
+
 fn Step.middle(self) -> Vector { @from.mix(@to, 0.5) }
 
 // Returns the average climb rate on each side of these circles.
 pub fn rates_by_side(track: Track, flown: [Circle]) -> List<SideRate> {
-  steps = flown.flat_map(circle => steps_around(track, circle))
+  steps = steps_around_all(track, flown)
   Side.all.filter_map(side => rate_on(side, steps))
 }
 

@@ -1,31 +1,77 @@
 // The map: the glider, and the track that it leaves.
 import markup
 import vectors { vec2 }
-import ./camera { View, place }
+import ./camera { Shot, View, place }
+import ./close_up
 import ./film { Film }
 import ./palette
 import ./reading { bearing }
-import ./svg { Key }
+import ./svg { Key, Point }
 import ./words
 
 const glider_shape = "M0-9L1.6-3L19-1.8L19 .6L1.3 1.6L.7 9L5 10L5 11.6L-5 11.6L-5 10L-.7 9L-1.3 1.6L-19 .6L-19-1.8L-1.6-3Z"
 
 pub fn draw(film: Film) -> Html {
   whole = camera.overview(film.flight.track)
+  shots = camera.shots(film, whole)
+  zooming = track_camera(film, shots, :scale, view => [1.0 / view.scale])
+  panning = track_camera(film, shots, :translate, view => [
+    -view.center.x.round_to(1),
+    -view.center.y.round_to(1),
+  ])
   """
     <clipPath id="map"><rect width="{camera.size.x}" height="{camera.size.y}" rx="10"/></clipPath>
     <g clip-path="url(#map)">
     <rect width="{camera.size.x}" height="{camera.size.y}" fill="{palette.panel}"/>
     <g transform="translate({svg.pair(camera.size.scale(0.5))})">
-    <g transform="scale({1.0 / whole.scale})">
-    <g transform="translate({svg.pair(whole.center.scale(-1.0))})">
+    <g transform="scale({1.0 / whole.scale})">{zooming}
+    <g transform="translate({svg.pair(whole.center.scale(-1.0))})">{panning}
     <g fill="none" stroke-linecap="round" stroke-linejoin="round">
     {grid(whole)}
-    {trail(film, whole)}
+    {trail(film, whole, shots)}
     </g>
-    {glider(film, whole)}
-    </g></g></g></g>
-    <text x="14" y="456" class="small">North is up. Squares are {words.distance(grid_meters(whole))}.</text>
+    {glider(film, whole, shots)}
+    </g></g></g>
+    {overview_labels(film, whole)}
+    {close_up.draw(film)}
+    </g>
+    """
+}
+
+fn track_camera(
+  film: Film,
+  shots: [Shot],
+  property: svg.Property,
+  values: fn(View) -> List<F64>,
+) -> Html {
+  film.reel.animate(property, shots.map(shot => Key { time: shot.time, values: values(shot.view) }))
+}
+
+// Names each spell of circling, whenever the whole flight is in view.
+fn overview_labels(film: Film, whole: View) -> Html {
+  var names = List<Html>(), taken = List<Point>(), close = List<(Int, Int)>()
+  for k, scene in film.scenes {
+    if scene.entry.is_circling() or camera.stays_close(film, k) {
+      close.push((scene.starts_at, scene.ends_at))
+    }
+
+    if not scene.entry.is_circling() { continue }
+    middle = place(film.flight.track, (scene.entry.from + scene.entry.to) / 2)
+    at = (middle - whole.corner()).scale(1.0 / whole.scale)
+    if taken.any(other => (other - at).abs().over(vec2(90.0, 16.0)).max_abs_component() < 1.0) {
+      continue
+    }
+
+    taken.push(at)
+    names.push(
+      "<text transform='translate({svg.pair(at)})' y='-13' class='small middle halo'>{scene.entry.title()}</text>"
+    )
+  }
+
+  """
+    <g>{film.reel.hide(close)}{names}
+    <text x="14" y="456" class="small halo">North is up. Squares are {words.distance(grid_meters(whole))}.</text>
+    </g>
     """
 }
 
@@ -43,7 +89,7 @@ fn grid(whole: View) -> Html {
 
 // The whole track is there from the start, faintly. Its colors show through a mask, which is one
 // long dash that grows behind the glider.
-fn trail(film: Film, whole: View) -> Html {
+fn trail(film: Film, whole: View, shots: [Shot]) -> Html {
   track = film.flight.track
   frames = film.frames()
   points = frames.map(frame => place(track, frame.index))
@@ -65,7 +111,7 @@ fn trail(film: Film, whole: View) -> Html {
   (corner, extent) = (whole.corner(), camera.size.scale(whole.scale))
   """
     <path d="{faint.join("")}" stroke="{palette.unflown}" class="thin"/>
-    <g stroke-width="{whole.scale * 2.5}">
+    <g stroke-width="{whole.scale * 2.5}">{track_camera(film, shots, :line_width, view => [view.scale * 2.5 + 1.5])}
     <mask id="flown" maskUnits="userSpaceOnUse" x="{corner.x}" y="{corner.y}" width="{extent.x}" height="{extent.y}">
     <path d="{svg.polyline(points)}" stroke="white" stroke-dasharray="{dash}">{film.reel.animate(:dash_offset, flown)}</path>
     </mask>
@@ -75,12 +121,12 @@ fn trail(film: Film, whole: View) -> Html {
     """
 }
 
-fn glider(film: Film, whole: View) -> Html {
+fn glider(film: Film, whole: View, shots: [Shot]) -> Html {
   track = film.flight.track
   """
     <g transform="translate({svg.pair(place(track, track.readings.size - 1))})">
     {film.follow(index => place(track, index))}{film.hide_in_gaps()}
-    <g transform="scale({whole.scale * 0.8})">
+    <g transform="scale({whole.scale * 0.8})">{track_camera(film, shots, :scale, view => [view.scale * 0.8 + 0.3])}
     <path id="glider" d="{glider_shape}" fill="white" stroke="{palette.background}">{film.reel.animate(:rotate, headings(film))}</path>
     </g></g>
     """

@@ -6,6 +6,9 @@ pub const background = "#0e1622"
 pub const panel = "#172334"
 pub const grid = "#22324a"
 pub const unflown = "#3b4c66"
+pub const faint = "#93a4bc"
+pub const glow = "#ff7a3c"
+pub const wind = "#8fe8c4"
 pub const gap = "#b79cff"
 
 // From heavy sink to strong lift, in meters a second.

@@ -33,6 +33,8 @@ pub data Key { time: F64, values: List<F64> }
 pub table Property | opening: Str {
   translate        | `animateTransform attributeName="transform" type="translate"`
   rotate           | `animateTransform attributeName="transform" type="rotate"`
+  scale            | `animateTransform attributeName="transform" type="scale"`
+  line_width       | `animate attributeName="stroke-width"`
   dash_offset      | `animate attributeName="stroke-dashoffset"`
 }
 
@@ -42,10 +44,23 @@ pub fn Reel.animate(self, property: Property, keys: [Key]) -> Html {
 
   first = Key { ..keys[0], time: 0.0 }
   last = Key { ..keys[keys.size - 1], time: F64(@total_ms) }
-  all_keys = [first] + keys + [last]
+  all_keys = without_idle_keys([first] + keys + [last])
   values =
     all_keys.map(key => key.values.map(value => value.round_to(8).without_exponent()).join(" "))
   @element(property.opening, all_keys.map(key => key.time), values)
+}
+
+// A key between two others of the same value changes nothing.
+fn without_idle_keys(keys: [Key]) -> List<Key> {
+  var kept = List<Key>()
+  for k, key in keys {
+    is_idle = 0 < k < keys.size - 1
+      and keys[k - 1].values == key.values
+      and key.values == keys[k + 1].values
+    if not is_idle { kept.push(key) }
+  }
+
+  kept
 }
 
 // Shows the enclosing element only from one time to another.
