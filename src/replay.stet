@@ -1,6 +1,7 @@
 // Puts the panels together as one animated SVG. It needs no script, and a viewer that can't animate
 // shows the finished flight.
 import markup
+import ./barogram
 import ./debrief
 import ./film { Film }
 import ./map
@@ -21,6 +22,7 @@ pub fn draw(film: Film) -> Text {
     <text x="24" y="61" class="label">{duration} of log. {debrief.about_log(film.flight)}</text>
     <g transform="translate(896 30)">{legend()}</g>
     <g transform="translate(24 76)">{map.draw(film)}</g>
+    <g transform="translate(24 560)">{barogram.draw(film)}</g>
     </svg>
 
     """

@@ -72,3 +72,14 @@ pub fn Track.rise_cm(self, from: Int, to: Int) -> Int {
 pub fn Track.climb_rate(self, from: Int, to: Int) -> F64? {
   if from == to { none } else { F64(@rise_cm(from, to)) / 100.0 / @seconds(from, to) }
 }
+
+// The lowest and highest of the readings `from..=to`, in meters.
+pub fn Track.altitude_range(self, from: Int, to: Int) -> (F64, F64) {
+  var low = @readings[from].altitude(), high = low
+  for reading in @readings[from..=to] {
+    low = min(low, reading.altitude())
+    high = max(high, reading.altitude())
+  }
+
+  (low, high)
+}
