@@ -2,6 +2,7 @@
 // shows the finished flight.
 import markup
 import ./barogram
+import ./cards
 import ./debrief
 import ./film { Film }
 import ./map
@@ -20,8 +21,9 @@ pub fn draw(film: Film) -> Text {
     <rect width="1200" height="760" fill="{palette.background}"/>
     <text x="24" y="38" class="title">A glider flight replayed</text>
     <text x="24" y="61" class="label">{duration} of log. {debrief.about_log(film.flight)}</text>
-    <g transform="translate(896 30)">{legend()}</g>
+    <g transform="translate(912 30)">{legend()}</g>
     <g transform="translate(24 76)">{map.draw(film)}</g>
+    <g transform="translate(818 76)">{cards.draw(film)}</g>
     <g transform="translate(24 560)">{barogram.draw(film)}</g>
     </svg>
 
