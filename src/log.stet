@@ -1,14 +1,15 @@
-// Reads a position log. A damaged line costs only that reading, as a recorder's battery may die in
-// the middle of one.
+// Reads a position log, in CSV or IGC. A damaged line costs only that reading, as a recorder's
+// battery may die in the middle of one.
 import csv
 import time
+import ./igc
 import ./reading { Reading }
 
 // `readings` are in the order of the file. `damaged_lines` are counted from 1.
 pub data Log { readings: List<Reading> = [], damaged_lines: List<Int> = [] }
 
 pub table Problem | message: LogLine {
-  no_header       | "the first line has to name the columns time, latitude, longitude and altitude"
+  no_header       | "expected IGC, or CSV with the columns time, latitude, longitude and altitude"
   no_readings     | "the log has no readings that can be read"
 }
 
@@ -16,7 +17,9 @@ const day_ms = 86_400_000
 
 pub fn parse(bytes: [u8]) -> Log {
   text = bytes.utf8_lossy()
-  log = parse_csv(text.trim_prefix("\u{feff}").lines())
+  lines = text.trim_prefix("\u{feff}").lines()
+  fixes = lines.filter_map(line => igc.parse_fix(line))
+  log = if fixes.is_empty() { parse_csv(lines) } else { parse_igc(lines, igc.has_barometer(fixes)) }
   if log.readings.is_empty() { fail Problem.no_readings }
   log
 }
@@ -32,6 +35,26 @@ fn Log.place_time_of_day(self, clock: time.TimeOfDay) -> Int {
   previous = @readings.last() else return ms
   ahead = (ms - previous.ms).floor_mod(day_ms)
   previous.ms + if ahead <= day_ms / 2 { ahead } else { ahead - day_ms }
+}
+
+fn parse_igc(lines: [Str], has_barometer: Bool) -> Log {
+  var log = Log {}
+  for index, line in lines {
+    if not line.starts_with("B") { continue }
+    fix = igc.parse_fix(line) else {
+      log.add(index, none)
+      continue
+    }
+
+    if not fix.is_valid { continue }
+    altitude = if has_barometer { fix.pressure_altitude } else { fix.gps_altitude }
+    log.add(
+      index,
+      Reading.of(log.place_time_of_day(fix.clock), fix.latitude, fix.longitude, F64(altitude)),
+    )
+  }
+
+  log
 }
 
 data Columns { time: Int, latitude: Int, longitude: Int, altitude: Int, count: Int }

@@ -48,3 +48,37 @@ test "a file that isn't a log is refused" {
   expect parse(header) fails :no_readings
   expect parse("0,47,8,500") fails :no_header
 }
+
+const igc_log = """
+  AXXX001
+  HFDTE070127
+  B2359595230000N00015000WA0058700558123
+  LXXX a comment
+  B0000015230000S17945000EA-001200559
+  B0000025230000N00015000WV0058900000
+  B0000035260000N00015000WA0058700558
+  B000004523
+  """
+
+test "an IGC file gives its valid fixes, with their pressure altitudes" {
+  expect parse(igc_log) == Log {
+    readings: [
+      Reading { ms: 86_399_000, latitude: 52.5, longitude: -0.25, altitude_cm: 58_700 },
+      Reading { ms: 86_401_000, latitude: -52.5, longitude: 179.75, altitude_cm: -1200 },
+    ],
+    damaged_lines: [7, 8],
+  }
+}
+
+test "without a barometer, the GPS altitude is used" {
+  expect parse("B1101355230000N00015000WA0000000558").readings[0].altitude_cm == 55_800
+}
+
+test "one damaged byte in an IGC file costs at most the lines it touches" (
+  position: u16,
+  byte: u8,
+) {
+  var damaged = copy "{igc_log}\nB0000055230000N00015000WA0058700558".bytes
+  damaged[Int(position) % damaged.size] = byte
+  expect parse(damaged).readings.size >= 2
+}
