@@ -55,7 +55,12 @@ fn read_log(path: Path?) -> log.Log {
 }
 
 fn read_flight(path: Path?, gap: GapSeconds) -> Flight {
-  Flight.of(Track.of(read_log(path).readings, gap) else fail AllWild {})
+  kept = Track.of(read_log(path).readings, gap) else fail AllWild {}
+  if kept.is_mostly_gaps() {
+    io.print_error("glider: most readings are more than {gap} s apart, so try a longer --gap")
+  }
+
+  Flight.of(kept)
 }
 
 // Going by what's in the file also protects a log that was piped in, or another flight's.

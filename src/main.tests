@@ -21,6 +21,8 @@ test "a log comes from a file or from standard input" with scenarios {
 test "the pilot chooses how long a gap is" with scenarios {
   with_tool(() => {
     expect run_command("report in --gap 3").stdout.contains("Gap 2")
+    expect run_command("report in --gap 3").stderr
+      == "glider: most readings are more than 3 s apart, so try a longer --gap\n"
     expect not run_command("report in --gap 4").stdout.contains("Gap")
     expect run_command("report in --gap 0").exit_code == 2
   })
