@@ -91,10 +91,18 @@ fn band(film: Film, axes: Axes, scene: Scene) -> Html {
   }
 
   width = to.x - from.x
-  caption: Html = if width < F64(label.size) * 5.0 {
+
+  // A gap's caption goes inside the plot, where it can be wider than the gap.
+  (room, y) = if scene.entry.content is :gap {
+    (10.0, bottom - 6.0)
+  } else {
+    (F64(label.size) * 7.5, top - 8.0)
+  }
+
+  caption: Html = if width < room {
     ""
   } else {
-    "<text x='{(from.x + width / 2.0).round()}' y='{top - 8.0}' class='small middle'>{label}</text>"
+    "<text x='{(from.x + width / 2.0).round()}' y='{y}' class='small middle'>{label}</text>"
   }
 
   """

@@ -47,24 +47,32 @@ fn track_camera(
   film.reel.animate(property, shots.map(shot => Key { time: shot.time, values: values(shot.view) }))
 }
 
-// Names each spell of circling, whenever the whole flight is in view.
+// Names each spell of circling that has room, whenever the whole flight is in view. A long flight's
+// names would bury its track, so that gets only the numbers of its climbs.
 fn overview_labels(film: Film, whole: View) -> Html {
+  is_crowded = film.scenes.count(scene => scene.entry.is_circling()) > 8
   var names = List<Html>(), taken = List<Point>(), close = List<(Int, Int)>()
   for k, scene in film.scenes {
     if scene.entry.is_circling() or camera.stays_close(film, k) {
       close.push((scene.starts_at, scene.ends_at))
     }
 
-    if not scene.entry.is_circling() { continue }
-    middle = place(film.flight.track, (scene.entry.from + scene.entry.to) / 2)
-    at = (middle - whole.corner()).scale(1.0 / whole.scale)
-    if taken.any(other => (other - at).abs().over(vec2(90.0, 16.0)).max_abs_component() < 1.0) {
-      continue
+    :stretch(stretch) = scene.entry.content else continue
+    if not stretch.kind.is_circling or (is_crowded and stretch.kind is not :climb) { continue }
+    (name, width) = if is_crowded {
+      ("{scene.entry.number}", 24.0)
+    } else {
+      (scene.entry.title(), 90.0)
     }
 
+    middle = place(film.flight.track, (scene.entry.from + scene.entry.to) / 2)
+    spot = (middle - whole.corner()).scale(1.0 / whole.scale)
+    at = [spot - vec2(0.0, 13.0), spot + vec2(0.0, 22.0)].first_where(
+      choice => has_room(taken, choice, width)
+    ) else continue
     taken.push(at)
     names.push(
-      "<text transform='translate({svg.pair(at)})' y='-13' class='small middle halo'>{scene.entry.title()}</text>"
+      "<text transform='translate({svg.pair(at)})' class='small middle halo'>{name}</text>"
     )
   }
 
@@ -73,6 +81,10 @@ fn overview_labels(film: Film, whole: View) -> Html {
     <text x="14" y="456" class="small halo">North is up. Squares are {words.distance(grid_meters(whole))}.</text>
     </g>
     """
+}
+
+fn has_room(names: [Point], at: Point, width: F64) -> Bool {
+  names.all(other => (other.x - at.x).abs() > width or (other.y - at.y).abs() > 16.0)
 }
 
 fn grid_meters(whole: View) -> F64 { svg.round_step(whole.scale * 40.0) }
@@ -137,7 +149,9 @@ fn headings(film: Film) -> List<Key> {
   track = film.flight.track
   var keys = List<Key>(), heading = 0
   for frame in film.frames() {
-    chord = track.offset(track.look_back(frame.index, 1000), track.look_ahead(frame.index, 1000))
+    at = frame.index
+    from = if track.continues_after(at - 1) { min(track.look_back(at, 1000), at - 1) } else { at }
+    chord = track.offset(from, track.look_ahead(at, 1000))
     if chord.length() > 5.0 { heading += reading.turn_between(heading, bearing(chord)) }
     keys.push(Key { time: frame.time, values: [F64(heading)] })
   }
