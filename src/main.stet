@@ -78,11 +78,14 @@ fn write_replay(source: Path?, out: Path?, options: Replay) {
   io.save_or_print(out, add => add(picture))
 }
 
+// Unlike write_stdout, this ends quietly if the reader goes away, as `head` does.
+fn print(text: Str) { io.with_stdout(add => add(text)) }
+
 fn run(command: Command) {
   match command {
     :replay(file, options) => write_replay(file.path(), options.out?.path(), options)
-    :report(file, options) => io.write_stdout(debrief.text(read_flight(file.path(), options.gap)))
-    :invent(options) => io.write_stdout(log.to_csv(made_up.flight(options.seed).readings))
+    :report(file, options) => print(debrief.text(read_flight(file.path(), options.gap)))
+    :invent(options) => print(log.to_csv(made_up.flight(options.seed).readings))
   }
 }
 

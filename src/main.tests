@@ -1,5 +1,5 @@
 // These tests run the real main on a simulated machine.
-import server/scenarios { CommandResult, read_file, run_command }
+import server/scenarios { CommandResult, read_file, run_command, start_command }
 
 const short_log = "time,lat,lon,alt\n0,47,8,900\n4,47.001,8,896\n8,47.002,8,892\n"
 
@@ -76,5 +76,13 @@ test "each failure has its message and exit code" with scenarios {
     expect run_command("report -", input: "time,lat,lon,alt\n0,0,0,0")
       == CommandResult { exit_code: 1, stderr: "glider: no reading in the log has a position\n" }
     expect run_command("--help").stdout.contains("usage")
+  })
+}
+
+test "a reader that goes away ends the tool with 141" with scenarios {
+  with_tool(() => {
+    process = start_command("invent")
+    process.close_output()
+    expect process.wait_for_exit(1m) == 141
   })
 }
