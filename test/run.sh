@@ -18,9 +18,20 @@ expect_text() {
   grep -qF -- "$2" "$1" || { echo "expected '$2' in $1, but got: $(cat "$1")"; exit 1; }
 }
 
-printf 'time,lat,lon,alt\n0,47,8,900\n4,47.001,8,896\n' > in
-expect_exit 0 "$PROGRAM" report in
-expect_text out '2 readings'
+"$PROGRAM" invent --seed 7 > flight.csv
+expect_exit 0 "$PROGRAM" report flight.csv
+expect_text out 'Wasted circles 1'
+
+# A browser shows nothing but an error for an SVG that isn't well-formed XML.
+"$PROGRAM" invent --seed 7 | "$PROGRAM" replay - -o flight.svg
+python3 -c 'import xml.dom.minidom; xml.dom.minidom.parse("flight.svg")'
+expect_text flight.svg 'Strongest side'
+
+expect_exit 0 "$PROGRAM" replay flight.csv
+cmp out flight.svg
+
+expect_exit 2 "$PROGRAM" replay flight.csv -o flight.csv
+expect_text err 'would overwrite'
 
 expect_exit 2 "$PROGRAM" report missing
 expect_text err 'no such file or folder'
