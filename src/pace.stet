@@ -4,8 +4,8 @@ import ./timeline { Entry }
 import ./track { Track }
 
 // How many times faster than life each is shown.
-pub const circling_speedup = 24
-pub const straight_speedup = 100
+const circling_speedup = 24
+const straight_speedup = 100
 
 // The whole flight is on screen for a while at each end of the replay.
 const opening_ms = 1500
