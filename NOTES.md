@@ -16,3 +16,31 @@
 5. The side that's shown as strongest is the side where I climbed fastest.
 6. The replay shows every stretch in order, hurries through glides, and enlarges every climb.
 7. My log is never overwritten.
+
+## Other rules that a user would notice
+- A line that can't be read, or has a value out of range, is skipped with a warning. The exit code is
+  still 0. Altitudes run from -1,000 m to 100,000 m.
+- An IGC file gives its pressure altitude, or its GPS altitude if every pressure altitude is 0. Fixes
+  that it marks as invalid are left out without a warning.
+- A time of day is put on the day that brings it nearest to the reading before it, so a flight can
+  pass midnight, but a gap of over 12 hours needs dates.
+- Readings are sorted by time, and of those that share a time only the first is kept.
+- A reading is wild if it's at 0° N 0° E, if it kinks the path more sharply than a glider can, or if
+  it's in a burst that would take over 150 m/s, or 30 m/s up or down, to reach.
+- A jump that lasts for minutes, as when an altimeter is reset, is a gap, and both sides are kept. If
+  it's over 10 km, only the longer side is kept.
+- Under a minute of readings that's over an hour from the rest is wild.
+- A gap ends a stretch, so a climb with a gap in it is shown as two climbs.
+- A circle counts only if the turn is steady, at 4° a second or more, from just before it to just
+  after it. Turning with no such circle is part of a glide.
+- Straight flight of under 20 seconds is part of the stretch beside it.
+- Circling is a climb if it ends higher than it began, and otherwise it's wasted circles.
+- A rise of 80 m or more without circles, such as a tow, is a straight climb. It counts toward the
+  height climbed, but it has no sides, so it isn't enlarged.
+- A climb has no strongest side if its sides differ by less than 0.4 m/s.
+- A wind under 2 km/h is called calm. Bearings are from true north.
+- A glide ratio is over the ground, and is given only if 30 m or more was lost. The last glide is
+  never named as the steepest, since it includes the landing.
+- Times are shown from the first retained reading.
+- Circling plays at 24 times real speed, and straight flight at 100 times. The replay repeats.
+- `-o` refuses any file that reads as a flight log, and replaces any other.
