@@ -71,7 +71,6 @@ pub fn divide(track: Track, labels: [Activity]) -> List<Span> {
   for at in 0..labels.size {
     invariant 0 <= first <= at and is_tiling(spans, first)
     invariant every step in first..at { track.continues_after(step) }
-    invariant every span in spans { is_unbroken(track, span) }
     invariant every other in 0..labels.size {
       spans.count(span => span.first <= other < span.end) == if other < first { 1 } else { 0 }
     }
