@@ -42,11 +42,11 @@ or written.
   circle the course turned at least 360°, with no gap. Measuring the course and the drift is only
   tested.
 - The strongest side has the highest of the sides' climb rates. Measuring those is only tested.
-- Each stretch and gap gets a scene, in order, with no time between one scene and the next.
+- Each stretch and gap gets a scene of the replay, with no time between one scene and the next.
 
 ## What's only tested
 
 Reading the log, telling wild readings from good ones, telling climbs from glides, each climb's own
-wind, and all that's printed or drawn. The tests fly exact and noisy flights whose wind and thermals
-are known, and run a 15-hour log through the built program. None of them uses a real recorder's log.
-That `-o` doesn't overwrite a log is checked on every run.
+wind, the order and pace of the scenes, and all that's printed or drawn. The tests fly exact and
+noisy flights whose wind and thermals are known, and run a 15-hour log through the built program.
+None of them uses a real recorder's log. That `-o` doesn't overwrite a log is checked on every run.
