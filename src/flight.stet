@@ -1,6 +1,7 @@
 // A flight, divided into stretches.
 import ./activity { Activity, Span }
 import ./circles { Circle, Wind }
+import ./rises
 import ./track { Track }
 
 pub table Kind   | title: Str       | is_climbing: Bool | is_circling: Bool {
@@ -30,6 +31,21 @@ pub type Flight {
   // Nothing is called a climb unless it gained height.
   claim every stretch in @stretches {
     if stretch.kind.is_climbing { @track.rise_cm(stretch.span.first, stretch.span.last) > 0 }
+  }
+
+  // No glide hides a rise of 80 m or more that has no dip of 30 m or more in it.
+  claim every stretch in @stretches {
+    if stretch.kind is :glide {
+      not rises.has_rise(@track, stretch.span.first, stretch.span.last)
+    }
+  }
+
+  // Every straight climb has one. No stretch has a gap in it, so none of the 80 m is from across
+  // one.
+  claim every stretch in @stretches {
+    if stretch.kind is :straight_climb {
+      rises.has_rise(@track, stretch.span.first, stretch.span.last)
+    }
   }
 
 pub fn Flight.of(take track: Track) -> Flight {
