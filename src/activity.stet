@@ -1,5 +1,6 @@
 // Decides what the glider was doing at each reading, and groups the readings into spans.
 import ./circles { Circle }
+import ./rises
 import ./track { Track }
 
 // `rising` is a climb without circles, as on tow or along a ridge.
@@ -12,12 +13,11 @@ pub data Span { first: Int, end: Int, last: Int }
 // A pilot who levels her wings for less than this is still working the same lift.
 const shortest_glide_seconds = 20.0
 
-// Rising and standing are judged over this long on each side of a reading.
+// Standing is judged over this long on each side of a reading.
 const trend_ms = 10_000
-const slowest_rise = 0.3
-const smallest_rise_cm = 8000
 const standing_meters = 30.0
 const standing_cm = 500
+const standing_climb_rate = 0.3
 
 // Returns one activity for each reading.
 pub fn label(track: Track, found: [Circle]) -> List<Activity> {
@@ -29,15 +29,10 @@ pub fn label(track: Track, found: [Circle]) -> List<Activity> {
   })
 
   for at in 0..labels.size {
-    if labels[at] is :gliding { labels[at] = straight_activity(track, at) }
+    if labels[at] is :gliding and is_standing(track, at) { labels[at] = :standing }
   }
 
-  demote(
-    track,
-    edit labels,
-    :rising,
-    span => track.rise_cm(span.first, span.last) < smallest_rise_cm,
-  )
+  mark_rises(track, edit labels)
   absorb_short_glides(track, edit labels)
   labels
 }
@@ -84,13 +79,22 @@ pub fn divide(track: Track, labels: [Activity]) -> List<Span> {
   spans
 }
 
-fn straight_activity(track: Track, at: Int) -> Activity {
+fn is_standing(track: Track, at: Int) -> Bool {
   (from, to) = (track.look_back(at, trend_ms), track.look_ahead(at, trend_ms))
-  if track.climb_rate(from, to) is some(rate) and rate >= slowest_rise { return :rising }
-  is_still = track.seconds(from, to) * 1000.0 >= F64(trend_ms)
+  if track.climb_rate(from, to) is some(rate) and rate >= standing_climb_rate { return false }
+  track.seconds(from, to) * 1000.0 >= F64(trend_ms)
     and max(track.offset(from, at).length(), track.offset(at, to).length()) < standing_meters
     and track.rise_cm(from, to).abs() < standing_cm
-  if is_still { :standing } else { :gliding }
+}
+
+// Each glide is searched on its own, so circling, standing still and a gap all end a rise.
+fn mark_rises(track: Track, edit labels: [Activity]) {
+  for span in divide(track, labels) {
+    if labels[span.first] is not :gliding { continue }
+    for rise in rises.find(track, span.first, span.last) {
+      for at in rise.low..rise.high { labels[at] = :rising }
+    }
+  }
 }
 
 // Turns the spans of an activity that didn't come to enough back into gliding.
@@ -106,13 +110,38 @@ fn demote(
 }
 
 // Gives each short glide to the span before it, or else the one after it, but never across a gap.
+// A straight climb doesn't take one that would cancel all that it gained, which would hide its
+// rise.
 fn absorb_short_glides(track: Track, edit labels: [Activity]) {
+  // Where the straight climb that leads up to the span began, or else the span's own first reading.
+  var climb_start = 0
   for span in divide(track, labels) {
-    if labels[span.first] is not :gliding { continue }
-    if track.seconds(span.first, span.last) >= shortest_glide_seconds { continue }
-    neighbor = if track.continues_after(span.first - 1) { span.first - 1 } else { span.last }
-    relabel(edit labels, span, labels[neighbor])
+    if labels[span.first] is :gliding
+        and track.seconds(span.first, span.last) < shortest_glide_seconds {
+      after = labels[span.last]
+      before = if track.continues_after(span.first - 1) { labels[span.first - 1] } else { after }
+      still_gains = track.rise_cm(climb_start, climb_end(track, labels, span.last)) > 0
+      if before is not :rising or still_gains {
+        relabel(edit labels, span, before)
+      } else if after is not :rising {
+        relabel(edit labels, span, after)
+      }
+    }
+
+    if not rises_after(track, labels, span.end - 1) { climb_start = span.end }
   }
+}
+
+// Whether the step from this reading to the next is part of a straight climb.
+fn rises_after(track: Track, labels: [Activity], at: Int) -> Bool {
+  track.continues_after(at) and labels[at] is :rising
+}
+
+// Where the straight climb that goes on from this reading ends, or else the reading itself.
+fn climb_end(track: Track, labels: [Activity], from: Int) -> Int {
+  var at = from
+  while rises_after(track, labels, at) { at += 1 }
+  at
 }
 
 fn relabel(edit labels: [Activity], span: Span, activity: Activity) {

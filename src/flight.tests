@@ -60,3 +60,63 @@ test "a reading between two gaps is a stretch of its own" {
   expect flight.stretches.map(stretch => stretch.span.first) == [0, 1, 2]
   expect flight.climbed_cm() == 0 and flight.wind() is none
 }
+
+test "circling and standing still each end a rise" {
+  (seconds, kind) = each((100, Kind.glide), (200, Kind.straight_climb))
+  var pilot = Pilot {}
+  pilot.fly(seconds, climb: 0.6)
+  pilot.fly(60, turn: 15.0, climb: 0.1)
+  pilot.fly(seconds, climb: 0.6)
+  pilot.airspeed = 0.0
+  pilot.fly(60, climb: 0.0)
+  pilot.airspeed = 25.0
+  pilot.fly(seconds, climb: 0.6)
+  expect kinds(Flight.of(pilot.track())) == [kind, :climb, kind, :standing, kind]
+}
+
+test "climbing on the spot in a headwind isn't standing still" {
+  var pilot = Pilot { wind: vec2(0.0, -25.0), log_every_ms: each(1000, 6000) }
+  pilot.fly(301, climb: 0.4)
+  flight = Flight.of(pilot.track())
+  expect kinds(flight) == [:straight_climb] and flight.climbed_cm() == 12_000
+}
+
+// Each stretch's kind, and the meters that it gained.
+fn gains(pilot: Pilot) -> List<(Kind, Int)> {
+  flight = Flight.of(pilot.track())
+  flight.stretches.map(stretch => (stretch.kind, flight.rise_cm(stretch) / 100))
+}
+
+// Flies each leg's seconds at its climb rate, and logs where the last one ends.
+fn fly_straight(legs: [(Int, F64)]) -> Pilot {
+  var pilot = Pilot {}
+  for (seconds, climb) in legs { pilot.fly(seconds, climb: climb) }
+  pilot.fly(1)
+  pilot
+}
+
+test "a glide of under 20 seconds joins a straight climb" {
+  expect gains(fly_straight([(19, -1.0), (100, 1.0), (19, -1.0)])) == [(:straight_climb, 62)]
+  expect gains(fly_straight([(100, 1.0), (19, -2.0), (100, 1.0)])) == [(:straight_climb, 162)]
+  expect gains(fly_straight([(100, 1.0), (20, -2.0), (100, 1.0)]))
+    == [(:straight_climb, 100), (:glide, -40), (:straight_climb, 100)]
+}
+
+test "a short dive never cancels a straight climb" {
+  expect gains(fly_straight([(80, 1.0), (10, -7.9)])) == [(:straight_climb, 1)]
+  expect gains(fly_straight([(80, 1.0), (10, -8.0)])) == [(:straight_climb, 80), (:glide, -80)]
+  expect gains(fly_straight([(10, -8.0), (80, 1.0)])) == [(:glide, -80), (:straight_climb, 80)]
+  expect gains(fly_straight([(10, -5.0), (80, 1.0), (10, -5.0)]))
+    == [(:straight_climb, 30), (:glide, -50)]
+  expect gains(fly_straight([(80, 1.0), (16, -10.0), (80, 1.0)]))
+    == [(:straight_climb, 80), (:glide, -160), (:straight_climb, 80)]
+}
+
+test "a short dive that a straight climb can't take joins the circles after it" {
+  var pilot = Pilot {}
+  pilot.fly(80, climb: 1.0)
+  pilot.fly(10, climb: -9.0)
+  pilot.fly(100, turn: 15.0, climb: 2.0)
+  expect kinds(Flight.of(pilot.track())) == [:straight_climb, :climb]
+  expect gains(pilot)[0] == (:straight_climb, 80)
+}
