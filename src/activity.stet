@@ -1,4 +1,6 @@
 // Decides what the glider was doing at each reading, and groups the readings into spans.
+part activity_proofs
+
 import ./circles { Circle }
 import ./rises
 import ./track { Track }
@@ -21,6 +23,9 @@ const standing_climb_rate = 0.3
 
 // Returns one activity for each reading.
 pub fn label(track: Track, found: [Circle]) -> List<Activity> {
+  claim result.size == track.readings.size
+  claim hides_no_rise(track, result, result.size) and climbs_are_real(track, result)
+
   var labels: List<Activity> = circles.mark_turning(track)
     .map(is_turning => if is_turning { Activity.circling } else { Activity.gliding })
   absorb_short_glides(track, edit labels)
@@ -33,7 +38,9 @@ pub fn label(track: Track, found: [Circle]) -> List<Activity> {
   }
 
   mark_rises(track, edit labels)
+  spec marked = labels
   absorb_short_glides(track, edit labels)
+  proof rises_stay_shown(track, marked, labels, labels.size)
   labels
 }
 
@@ -58,6 +65,7 @@ pub fn divide(track: Track, labels: [Activity]) -> List<Span> {
   require labels.size == track.readings.size
   claim is_tiling(result, track.readings.size)
   claim every span in result { is_unbroken(track, span) }
+  claim every span in result { is_whole(track, labels, span) }
   claim every at in 0..track.readings.size {
     result.count(span => span.first <= at < span.end) == 1
   }
@@ -66,6 +74,9 @@ pub fn divide(track: Track, labels: [Activity]) -> List<Span> {
   for at in 0..labels.size {
     invariant 0 <= first <= at and is_tiling(spans, first)
     invariant every step in first..at { track.continues_after(step) }
+    invariant every span in spans { is_whole(track, labels, span) }
+    invariant every step in first..min(at + 1, labels.size) { labels[step] == labels[first] }
+    invariant if track.continues_after(first - 1) { labels[first - 1] != labels[first] }
     invariant every other in 0..labels.size {
       spans.count(span => span.first <= other < span.end) == if other < first { 1 } else { 0 }
     }
@@ -89,12 +100,59 @@ fn is_standing(track: Track, at: Int) -> Bool {
 
 // Each glide is searched on its own, so circling, standing still and a gap all end a rise.
 fn mark_rises(track: Track, edit labels: [Activity]) {
-  for span in divide(track, labels) {
-    if labels[span.first] is not :gliding { continue }
-    for rise in rises.find(track, span.first, span.last) {
-      for at in rise.low..rise.high { labels[at] = :rising }
+  proved require labels.size == track.readings.size and not labels.has(:rising)
+  claim hides_no_rise(track, labels, labels.size)
+  claim climbs_are_real(track, labels) and only_steps_rise(track, labels)
+
+  spans = divide(track, labels)
+  for index, span in spans {
+    invariant changes_only_glides(old labels, labels, end_before(spans, index))
+    invariant hides_no_rise(track, labels, end_before(spans, index))
+    invariant climbs_are_real(track, labels) and only_steps_rise(track, labels)
+
+    prove span.first == end_before(spans, index)
+    if labels[span.first] is :gliding { mark_rises_in(track, edit labels, span) }
+  }
+}
+
+fn mark_rises_in(track: Track, edit labels: [Activity], glide: Span) {
+  proved require is_glide(track, labels, glide) and hides_no_rise(track, labels, glide.first)
+  proved require not is_step(track, labels, glide.first - 1, :rising)
+  proved require not is_step(track, labels, glide.last, :rising)
+  proved require climbs_are_real(track, labels) and only_steps_rise(track, labels)
+  claim changes_only_glides(old labels, labels, glide.end)
+  claim hides_no_rise(track, labels, glide.end)
+  claim climbs_are_real(track, labels) and only_steps_rise(track, labels)
+
+  found = rises.find(track, glide.first, glide.last)
+  for index, rise in found {
+    invariant changes_only_glides(old labels, labels, found.get(index - 1)?.high else 0)
+    invariant every k in 0..index {
+      are_steps(track, labels, found[k].low, found[k].high, :rising)
+    }
+
+    invariant not is_step(track, labels, glide.first - 1, :rising)
+    invariant climbs_are_real(track, labels) and only_steps_rise(track, labels)
+
+    spec unmarked = labels
+    for at in rise.low..rise.high { labels[at] = :rising }
+    proof climbs_stay_real(track, unmarked, labels, rise.low, rise.high)
+  }
+
+  prove not is_step(track, labels, glide.last, :gliding)
+  prove every rise in found {
+    every from in 0..rise.high { not is_step(track, labels, max(from, rise.low), :gliding) }
+  }
+
+  prove every from in glide.first..glide.end {
+    every to in from + 1..labels.size {
+      if are_steps(track, labels, from, to, :gliding) {
+        to <= glide.last and not rises.overlaps(found, from, to)
+      }
     }
   }
+
+  proof rises_stay_shown(track, old labels, labels, glide.first)
 }
 
 // Turns the spans of an activity that didn't come to enough back into gliding.
@@ -110,26 +168,59 @@ fn demote(
 }
 
 // Gives each short glide to the span before it, or else the one after it, but never across a gap.
-// A straight climb doesn't take one that would cancel all that it gained, which would hide its
-// rise.
 fn absorb_short_glides(track: Track, edit labels: [Activity]) {
-  // Where the straight climb that leads up to the span began, or else the span's own first reading.
-  var climb_start = 0
-  for span in divide(track, labels) {
-    if labels[span.first] is :gliding
-        and track.seconds(span.first, span.last) < shortest_glide_seconds {
-      after = labels[span.last]
-      before = if track.continues_after(span.first - 1) { labels[span.first - 1] } else { after }
-      still_gains = track.rise_cm(climb_start, climb_end(track, labels, span.last)) > 0
-      if before is not :rising or still_gains {
-        relabel(edit labels, span, before)
-      } else if after is not :rising {
-        relabel(edit labels, span, after)
-      }
-    }
+  proved require labels.size == track.readings.size and climbs_are_real(track, labels)
+  proved require only_steps_rise(track, labels)
+  claim changes_only_glides(old labels, labels, labels.size)
+  claim climbs_are_real(track, labels)
+  claim if labels.has(:rising) { (old labels).has(:rising) }
 
+  spans = divide(track, labels)
+  var climb_start = 0
+  for index, span in spans {
+    invariant changes_only_glides(old labels, labels, end_before(spans, index))
+    invariant climbs_are_real(track, labels)
+    invariant if labels.has(:rising) { (old labels).has(:rising) }
+    invariant climbs_from(track, labels, climb_start, end_before(spans, index))
+
+    prove span.first == end_before(spans, index)
+    is_short = track.seconds(span.first, span.last) < shortest_glide_seconds
+    if labels[span.first] is :gliding and is_short { absorb(track, edit labels, span, climb_start) }
     if not rises_after(track, labels, span.end - 1) { climb_start = span.end }
   }
+}
+
+// A straight climb doesn't take a glide that cancels all that it gained, or its rise would be lost.
+// `climb_start` is where the straight climb before the glide began, or else where the glide does.
+fn absorb(track: Track, edit labels: [Activity], glide: Span, climb_start: Int) {
+  proved require is_glide(track, labels, glide) and climbs_are_real(track, labels)
+  proved require climbs_from(track, labels, climb_start, glide.first)
+  proved require if labels[glide.last] is :rising { track.continues_after(glide.last) }
+  claim every at in 0..labels.size {
+    labels[at] == if glide.first <= at < glide.end { labels[glide.first] } else { (old labels)[at] }
+  }
+
+  claim (old labels).has(labels[glide.first])
+  claim climbs_are_real(track, labels)
+
+  after = labels[glide.last]
+  before = if track.continues_after(glide.first - 1) { labels[glide.first - 1] } else { after }
+  end = climb_end(track, labels, glide.last)
+  if before is not :rising or track.rise_cm(climb_start, end) > 0 {
+    relabel(edit labels, glide, before)
+  } else if after is not :rising {
+    relabel(edit labels, glide, after)
+  }
+
+  spec is_joined = labels[glide.first] is :rising
+  prove if is_joined {
+    is_climb(track, old labels, climb_start, glide.first)
+      or is_climb(track, old labels, glide.last, end)
+  }
+
+  prove if is_joined { rises.has_rise(track, climb_start, end) }
+  prove if is_joined { is_climb(track, labels, climb_start, end) }
+  proof climbs_stay_real(track, old labels, labels, if is_joined { climb_start } else { end }, end)
 }
 
 // Whether the step from this reading to the next is part of a straight climb.
@@ -139,6 +230,10 @@ fn rises_after(track: Track, labels: [Activity], at: Int) -> Bool {
 
 // Where the straight climb that goes on from this reading ends, or else the reading itself.
 fn climb_end(track: Track, labels: [Activity], from: Int) -> Int {
+  proved require labels.size == track.readings.size and 0 <= from < labels.size
+  claim from <= result < labels.size and are_steps(track, labels, from, result, :rising)
+  claim not is_step(track, labels, result, :rising)
+
   var at = from
   while rises_after(track, labels, at) { at += 1 }
   at

@@ -17,7 +17,7 @@ spec fn has_no_dip(track: Track, from: Int, to: Int) -> Bool {
 }
 
 // The glider gained 80 m or more, with no dip on the way.
-spec fn is_rise(track: Track, from: Int, to: Int) -> Bool {
+pub spec fn is_rise(track: Track, from: Int, to: Int) -> Bool {
   from < to
     and height_cm(track, to) - height_cm(track, from) >= 8000
     and has_no_dip(track, from, to)
@@ -30,10 +30,46 @@ pub spec fn has_rise(track: Track, first: Int, last: Int) -> Bool {
   }
 }
 
+pub spec fn overlaps(found: [Rise], from: Int, to: Int) -> Bool {
+  any rise in found { from < rise.high and rise.low < to }
+}
+
 // Returns the rises of 80 m or more in the readings `first..=last`, in order.
 pub fn find(track: Track, first: Int, last: Int) -> List<Rise> {
+  require 0 <= first <= last < track.readings.size
+  claim every rise in result {
+    first <= rise.low and rise.high <= last and is_rise(track, rise.low, rise.high)
+  }
+
+  claim every k in 1..result.size { result[k - 1].high < result[k].low }
+  claim every from in first..=last {
+    every to in first..=last {
+      if is_rise(track, from, to) { overlaps(result, from, to) }
+    }
+  }
+
   var found = List<Rise>(), low = first, high = first
   for at in first + 1..last + 1 {
+    invariant first <= low <= high < at and has_no_dip(track, low, at - 1)
+    invariant every other in low..at { height_cm(track, other) <= height_cm(track, high) }
+    invariant every rise in found {
+      first <= rise.low and rise.high < low and is_rise(track, rise.low, rise.high)
+    }
+
+    invariant every k in 1..found.size { found[k - 1].high < found[k].low }
+    invariant every from in first..at {
+      if has_no_dip(track, from, at - 1) { height_cm(track, low) <= height_cm(track, from) }
+    }
+
+    invariant every from in first..at {
+      every to in first..at {
+        if is_rise(track, from, to) {
+          overlaps(found, from, to)
+            or (from < high and low < to and height_cm(track, high) - height_cm(track, low) >= 8000)
+        }
+      }
+    }
+
     if track.rise_cm(high, at) <= -ending_dip_cm or track.rise_cm(low, at) <= 0 {
       if track.rise_cm(low, high) >= smallest_rise_cm { found.push(Rise { low, high }) }
       low = at

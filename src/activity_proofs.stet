@@ -1,0 +1,104 @@
+// The terms and lemmas with which activity.stet proves that each rise ends up in a straight climb.
+// A reading's label is that of the step from it to the next reading.
+part of activity
+
+// The span has one activity, and the readings that adjoin it have others.
+spec fn is_whole(track: Track, labels: [Activity], span: Span) -> Bool {
+  doing = labels.get(span.first)
+  (every at in span.first..span.end { labels.get(at) == doing })
+    and (if track.continues_after(span.first - 1) { labels.get(span.first - 1) != doing })
+    and (if track.continues_after(span.end - 1) { labels.get(span.end) != doing })
+}
+
+spec fn is_glide(track: Track, labels: [Activity], span: Span) -> Bool {
+  labels.size == track.readings.size
+    and is_unbroken(track, span)
+    and is_whole(track, labels, span)
+    and labels[span.first] is :gliding
+}
+
+spec fn end_before(spans: [Span], index: Int) -> Int { spans.get(index - 1)?.end else 0 }
+
+// Every label that changed was gliding, and is before `end`.
+spec fn changes_only_glides(before: [Activity], after: [Activity], end: Int) -> Bool {
+  before.size == after.size and every at in 0..after.size {
+    after[at] == before[at] or (at < end and before[at] is :gliding)
+  }
+}
+
+spec fn is_step(track: Track, labels: [Activity], at: Int, doing: Activity) -> Bool {
+  0 <= at < min(labels.size, track.readings.size)
+    and track.continues_after(at)
+    and labels[at] == doing
+}
+
+spec fn are_steps(track: Track, labels: [Activity], from: Int, to: Int, doing: Activity) -> Bool {
+  every at in from..to { is_step(track, labels, at, doing) }
+}
+
+// No rise that starts before `end` is labeled as gliding all the way.
+spec fn hides_no_rise(track: Track, labels: [Activity], end: Int) -> Bool {
+  every from in 0..end {
+    every to in 0..labels.size {
+      not (rises.is_rise(track, from, to) and are_steps(track, labels, from, to, :gliding))
+    }
+  }
+}
+
+proof fn rises_stay_shown(track: Track, before: [Activity], after: [Activity], end: Int) {
+  require hides_no_rise(track, before, end) and changes_only_glides(before, after, after.size)
+  claim hides_no_rise(track, after, end)
+}
+
+// No reading is rising if a gap or the end of the log comes next.
+spec fn only_steps_rise(track: Track, labels: [Activity]) -> Bool {
+  every at in 0..labels.size {
+    if labels[at] is :rising { is_step(track, labels, at, :rising) }
+  }
+}
+
+// The steps `first..at`, if there are any, are the start of a straight climb.
+spec fn climbs_from(track: Track, labels: [Activity], first: Int, at: Int) -> Bool {
+  0 <= first <= at
+    and are_steps(track, labels, first, at, :rising)
+    and not is_step(track, labels, first - 1, :rising)
+}
+
+spec fn is_climb(track: Track, labels: [Activity], first: Int, last: Int) -> Bool {
+  first < last
+    and climbs_from(track, labels, first, last)
+    and not is_step(track, labels, last, :rising)
+}
+
+// Each straight climb has a rise in it, and ends higher than it began.
+spec fn climbs_are_real(track: Track, labels: [Activity]) -> Bool {
+  every first in 0..track.readings.size {
+    every last in 0..track.readings.size {
+      if is_climb(track, labels, first, last) {
+        track.rise_cm(first, last) > 0 and rises.has_rise(track, first, last)
+      }
+    }
+  }
+}
+
+// Only the steps `first..last` began or ceased to rise, and if there are any, they're a real climb.
+proof fn climbs_stay_real(
+  track: Track,
+  before: [Activity],
+  after: [Activity],
+  first: Int,
+  last: Int,
+) {
+  require climbs_are_real(track, before) and 0 <= first <= last < track.readings.size
+  require every at in 0..track.readings.size {
+    first <= at < last or is_step(track, after, at, :rising) == is_step(track, before, at, :rising)
+  }
+
+  require if first < last {
+    is_climb(track, after, first, last)
+      and track.rise_cm(first, last) > 0
+      and rises.has_rise(track, first, last)
+  }
+
+  claim climbs_are_real(track, after)
+}
