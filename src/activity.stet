@@ -29,10 +29,7 @@ pub fn label(track: Track, found: [Circle]) -> List<Activity> {
   var labels: List<Activity> = circles.mark_turning(track)
     .map(is_turning => if is_turning { Activity.circling } else { Activity.gliding })
   absorb_short_glides(track, edit labels)
-  demote(track, edit labels, :circling, span => {
-    circles.starting_in(found, span.first, span.end).is_empty()
-  })
-
+  demote_turns(track, edit labels, found)
   for at in 0..labels.size {
     if labels[at] is :gliding and is_standing(track, at) { labels[at] = :standing }
   }
@@ -155,15 +152,15 @@ fn mark_rises_in(track: Track, edit labels: [Activity], glide: Span) {
   proof rises_stay_shown(track, old labels, labels, glide.first)
 }
 
-// Turns the spans of an activity that didn't come to enough back into gliding.
-fn demote(
-  track: Track,
-  edit labels: [Activity],
-  activity: Activity,
-  falls_short: fn(Span) -> Bool,
-) {
+// Turning with no complete circle goes back to being gliding.
+fn demote_turns(track: Track, edit labels: [Activity], found: [Circle]) {
+  claim if labels.has(:rising) { (old labels).has(:rising) }
+
   for span in divide(track, labels) {
-    if labels[span.first] == activity and falls_short(span) { relabel(edit labels, span, :gliding) }
+    if labels[span.first] is not :circling { continue }
+    if circles.starting_in(found, span.first, span.end).is_empty() {
+      relabel(edit labels, span, :gliding)
+    }
   }
 }
 
