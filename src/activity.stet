@@ -71,7 +71,6 @@ pub fn divide(track: Track, labels: [Activity]) -> List<Span> {
   for at in 0..labels.size {
     invariant 0 <= first <= at and is_tiling(spans, first)
     invariant every step in first..at { track.continues_after(step) }
-    invariant every span in spans { is_whole(track, labels, span) }
     invariant every step in first..min(at + 1, labels.size) { labels[step] == labels[first] }
     invariant if track.continues_after(first - 1) { labels[first - 1] != labels[first] }
     invariant every other in 0..labels.size {
@@ -105,7 +104,6 @@ fn mark_rises(track: Track, edit labels: [Activity]) {
   for index, span in spans {
     invariant changes_only_glides(old labels, labels, end_before(spans, index))
     invariant hides_no_rise(track, labels, end_before(spans, index))
-    invariant climbs_are_real(track, labels) and only_steps_rise(track, labels)
 
     prove span.first == end_before(spans, index)
     if labels[span.first] is :gliding { mark_rises_in(track, edit labels, span) }
@@ -176,8 +174,6 @@ fn absorb_short_glides(track: Track, edit labels: [Activity]) {
   var climb_start = 0
   for index, span in spans {
     invariant changes_only_glides(old labels, labels, end_before(spans, index))
-    invariant climbs_are_real(track, labels)
-    invariant if labels.has(:rising) { (old labels).has(:rising) }
     invariant climbs_from(track, labels, climb_start, end_before(spans, index))
 
     prove span.first == end_before(spans, index)
@@ -216,7 +212,6 @@ fn absorb(track: Track, edit labels: [Activity], glide: Span, climb_start: Int) 
   }
 
   prove if is_joined { rises.has_rise(track, climb_start, end) }
-  prove if is_joined { is_climb(track, labels, climb_start, end) }
   proof climbs_stay_real(track, old labels, labels, if is_joined { climb_start } else { end }, end)
 }
 

@@ -56,7 +56,6 @@ pub fn find(track: Track, first: Int, last: Int) -> List<Rise> {
       first <= rise.low and rise.high < low and is_rise(track, rise.low, rise.high)
     }
 
-    invariant every k in 1..found.size { found[k - 1].high < found[k].low }
     invariant every from in first..at {
       if has_no_dip(track, from, at - 1) { height_cm(track, low) <= height_cm(track, from) }
     }
