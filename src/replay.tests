@@ -54,3 +54,13 @@ test "no line is flown across a gap, and the glider is hidden there" {
   expect picture.contains(`<path d="M0 1525 0 0" class="gap"/>`)
   expect picture.contains(`values="inline;none;inline"`)
 }
+
+test "a slow rise is shown as a straight climb" {
+  var pilot = Pilot {}
+  pilot.fly(100)
+  pilot.fly(1200, climb: 0.2)
+  pilot.fly(400)
+  picture = picture_of(pilot)
+  expect picture.contains(">Straight climb 1<") and picture.contains(">+240 m at +0.2 m/s<")
+  expect picture.contains(">0:01:40 to 0:21:40<") and picture.contains(">Glide 2<")
+}
