@@ -1,12 +1,14 @@
 # Notes
 
 ## Open questions about the spec
-- **What is a gap?** The spec gives no length. Here it's more than 10 seconds without a retained
-  reading, or a jump that no glider could fly.
-- **Is everything a climb or a glide?** Circling that gains nothing is where a student wastes
-  height, and a tow or a wait on the ground is no glide, so each is a kind of stretch of its own.
-- **What does a log look like?** The spec names no format. CSV is read, and so is IGC, which flight
-  recorders write.
+- **What if a glide of under 20 seconds loses all that the straight climb beside it gained?** Joining
+  them would hide the rise, against rule 8. So here it joins the circling or standing still on its
+  other side, if there is any, and otherwise stays a glide.
+- **Are two rises with a glide of under 20 seconds between them one straight climb?** Here they are,
+  as two spells of circling would be. The height climbed is the same either way.
+- **Is hovering in weak lift standing still?** Here it is, if a headwind holds the glider to under
+  about 3 m/s over the ground while it rises at under about 0.25 m/s. That height isn't counted as
+  climbed.
 
 ## Rules that must always hold
 1. Every reading that's kept belongs to exactly one stretch of my flight.
@@ -16,6 +18,9 @@
 5. The side that's shown as strongest is the side where I climbed fastest.
 6. The replay shows every stretch in order, hurries through glides, and enlarges every climb.
 7. My log is never overwritten.
+8. No glide hides a rise of 80 m or more that has no dip of 30 m or more in it.
+9. Height that changed in a gap never counts toward a rise, and rises on either side of a gap are
+   never added to reach 80 m.
 
 ## Other rules that a user would notice
 - A line that can't be read, or has a value out of range, is skipped with a warning. The exit code is
@@ -30,13 +35,19 @@
 - A jump that lasts for minutes, as when an altimeter is reset, is a gap, and both sides are kept. If
   it's over 10 km, only the longer side is kept.
 - Under a minute of readings that's over an hour from the rest is wild.
+- A gap is more than 10 seconds without a retained reading, or a jump that no glider could fly.
+- A stretch is a climb, wasted circles, a straight climb, a glide or standing still.
 - A gap ends a stretch, so a climb with a gap in it is shown as two climbs.
 - A circle counts only if the turn is steady, at 4° a second or more, from just before it to just
-  after it. Turning with no such circle is part of a glide.
-- Straight flight of under 20 seconds is part of the stretch beside it.
+  after it. Turning with no such circle is part of a glide or a straight climb.
+- A glide of under 20 seconds joins the stretch before it, or else the one after it, so a straight
+  climb may show less than 80 m. Beside circling, any straight flight that short is part of it.
 - Circling is a climb if it ends higher than it began, and otherwise it's wasted circles.
-- A rise of 80 m or more without circles, such as a tow, is a straight climb. It counts toward the
-  height climbed, but it has no sides, so it isn't enlarged.
+- Outside circling and standing still, a rise runs from the last of its lowest readings to the first
+  of its highest. It's over once the glider is 30 m or more below its highest reading so far, and the
+  next is looked for from there. Circling, standing still, a gap and the end of the log also end it.
+- A rise of 80 m or more is a straight climb, however slow, and a smaller one stays part of its
+  glide. A straight climb counts toward the height climbed, but it has no sides, so it isn't enlarged.
 - A climb has no strongest side if its sides differ by less than 0.4 m/s.
 - A wind under 2 km/h is called calm. Bearings are from true north.
 - A glide ratio is over the ground, and is given only if 30 m or more was lost. The last glide is

@@ -38,6 +38,9 @@ or written.
   which the report and the replay are made.
 - The total that's climbed is never more than the log shows to be gained outside those gaps, and no
   stretch is called a climb unless it gained height.
+- No glide hides a rise of 80 m or more that has no dip of 30 m or more in it. Every straight climb
+  holds such a rise, none of which is from a gap or the other side of one. Just where a straight
+  climb starts and ends is only tested, and so is what counts as circling or standing still.
 - The flight's wind is worked out from its circles alone, and there's none without one. In each
   circle the course turned at least 360°, with no gap. Measuring the course and the drift is only
   tested.
@@ -46,7 +49,8 @@ or written.
 
 ## What's only tested
 
-Reading the log, telling wild readings from good ones, telling climbs from glides, each climb's own
-wind, the order and pace of the scenes, and all that's printed or drawn. The tests fly exact and
-noisy flights whose wind and thermals are known, and run a 15-hour log through the built program.
-None of them uses a real recorder's log. That `-o` doesn't overwrite a log is checked on every run.
+Reading the log, telling wild readings from good ones, where one stretch gives way to the next, each
+climb's own wind, the order and pace of the scenes, and all that's printed or drawn. The tests fly
+exact and noisy flights whose wind and thermals are known, compare straight climbs with a slow model,
+and run a 15-hour log through the built program. None of them uses a real recorder's log. That `-o`
+doesn't overwrite a log is checked on every run.
