@@ -8,6 +8,9 @@ type Steps = Int where 1 <= it <= 5
 type Slope = Int where 0 <= it < 12
 const step_meters = [0, 1, -1, 10, -10, 30, -29, 40, -30, 79, 80, -80]
 
+// Two of these can't take the pilot from 50 km up to an altitude that a log may not have.
+type Legs = List<Leg> where it.size <= 60
+
 // The first and last reading of each run of steps that are climbing, or of those that aren't.
 fn runs(is_climbing: [Bool], wanted: Bool) -> List<(Int, Int)> {
   var found = List<(Int, Int)>(), first = 0
@@ -43,7 +46,7 @@ fn model_climbs(heights: [Int]) -> List<(Int, Int)> {
   runs(is_climbing, true)
 }
 
-test "the straight climbs on each side of a gap are the model's" (sides: [List<Leg>; 2]) {
+test "the straight climbs on each side of a gap are the model's" (sides: [Legs; 2]) {
   var pilot = Pilot { altitude: 50_000.0, log_every_ms: 5000 }, expected = List<(Int, Int)>()
   for legs in sides {
     start = pilot.readings.size
