@@ -1,13 +1,7 @@
 import ./pilot { Pilot }
 
-// Circles at 2 m/s on average, and at `lean` more than that on the given side.
 fn circle_in_lift(take pilot: Pilot, turn: F64, side: Side, lean: F64) -> List<SideRate> {
-  for _ in 0..150 {
-    // In a right turn, a glider that's heading east is on the north side.
-    outward = pilot.heading + turn / 2.0 - 90.0 * turn.sign()
-    pilot.fly(1, turn, climb: 2.0 + lean * (outward - side.bearing()).to_radians().cos())
-  }
-
+  pilot.circle_in_lift(150, turn, side.bearing(), lean)
   track = pilot.track()
   rates_by_side(track, circles.find(track))
 }

@@ -1,7 +1,9 @@
+import vectors { vec2 }
 import ./flight { Flight }
 import ./pilot { Pilot }
 import ./reading { Reading }
 import ./track { Track }
+import ./viewer { Pixel, Screen }
 
 fn picture_of(pilot: Pilot) -> Text { draw(Film.of(Flight.of(pilot.track()))) }
 
@@ -63,4 +65,78 @@ test "a slow rise is shown as a straight climb" {
   picture = picture_of(pilot)
   expect picture.contains(">Straight climb 1<") and picture.contains(">+240 m at +0.2 m/s<")
   expect picture.contains(">0:01:40 to 0:21:40<") and picture.contains(">Glide 2<")
+}
+
+// Each side's bearing and name, and the way that it lies on a screen that has north up.
+const compass: List<(F64, Text, Pixel)> = [
+  (0.0, "north", vec2(0.0, -1.0)),
+  (45.0, "north-east", vec2(0.7, -0.7)),
+  (90.0, "east", vec2(1.0, 0.0)),
+  (135.0, "south-east", vec2(0.7, 0.7)),
+  (180.0, "south", vec2(0.0, 1.0)),
+  (225.0, "south-west", vec2(-0.7, 0.7)),
+  (270.0, "west", vec2(-1.0, 0.0)),
+  (315.0, "north-west", vec2(-0.7, -0.7)),
+]
+
+// Whether they're within about 10 degrees.
+fn is_along(offset: Pixel, way: Pixel) -> Bool {
+  offset.normalize_or_zero().dot(way.normalize_or_zero()) > 0.985
+}
+
+fn middle_of_map(screen: Screen) -> Pixel {
+  screen.only(`clip-path="url(#map)"`).origin + vec2(390.0, 235.0)
+}
+
+// A climb between two glides. Returns the picture, and the second of it that shows each reading of
+// the climb.
+fn film_climb(take pilot: Pilot, turn: F64, bearing: F64, lean: F64) -> (Text, Map<Int, F64>) {
+  pilot.fly(120)
+  pilot.circle_in_lift(120, turn, bearing, lean)
+  pilot.fly(120)
+  film = Film.of(Flight.of(pilot.track()))
+  scene = film.scenes[1]
+  frames = scene.frames(film.flight.track)
+  (draw(film), Map.of(frames, frame => (frame.index, frame.time / 1000.0)))
+}
+
+test "the map and the card show the strongest side where the glider is seen to climb fastest" {
+  (bearing, name, way) = each(compass)
+  turn = each(15.0, -15.0)
+  (picture, times) = film_climb(Pilot { wind: vec2(-6.0, 4.0) }, turn, bearing, lean: 1.0)
+
+  // She starts on the west of a right turn or the east of a left one, and circles in 24 seconds.
+  fastest = 168 + words.whole(bearing / turn + 6.0)
+  screen = Screen.at(picture, times.get(fastest) else panic("each second has a frame"))
+  middle = middle_of_map(screen)
+  expect is_along(screen.only(`id="glider"`).origin - middle, way)
+  expect is_along(screen.only("url(#glow)").origin - middle, way)
+  [label, _] = screen.all("Strongest side") else panic("the map and the card each say it")
+  expect is_along(label.origin - middle, way)
+
+  arrow = screen.only("M0-52")
+  expect is_along(arrow.pointing(), way)
+  expect is_along(screen.only("+2.9").origin - arrow.origin, way)
+  expect is_along(arrow.origin - screen.only("+1.1").origin, way)
+  expect screen.marks.count(mark => mark.text == name) == 1
+}
+
+test "a centered climb in still air has no strongest side and no arrows" {
+  (picture, times) = film_climb(Pilot {}, turn: 15.0, bearing: 0.0, lean: 0.0)
+  screen = Screen.at(picture, times.get(180) else panic("each second has a frame"))
+  expect screen.all("url(#glow)").is_empty() and screen.all("M0-52").is_empty()
+  expect screen.all("calm").size == 2 and screen.all(palette.wind).is_empty()
+}
+
+test "each wind dial points the way that the circles drift" {
+  (bearing, _, way) = each(compass)
+  pilot = Pilot { wind: vec2(way.x, -way.y).normalize_or_zero().scale(5.0) }
+  (picture, times) = film_climb(pilot, turn: 15.0, bearing: 0.0, lean: 0.0)
+  from = (words.whole(bearing) + 180) % 360
+  for seconds in [times.get(180) else panic("each second has a frame"), 0.0] {
+    screen = Screen.at(picture, seconds)
+    expect is_along(screen.only(palette.wind).pointing(), way)
+    expect screen.all("km/h").all(mark => mark.text == "18 km/h from {from.zero_pad(3)}°")
+    expect screen.all("km/h").size == if seconds == 0.0 { 1 } else { 2 }
+  }
 }
