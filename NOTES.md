@@ -9,6 +9,11 @@
 - **Is hovering in weak lift standing still?** Here it is, if a headwind holds the glider to under
   about 3 m/s over the ground while it rises at under about 0.25 m/s. That height isn't counted as
   climbed.
+- **Should a sparse log be judged more strictly?** Here a reading is wild only if no glider could
+  have been there. With a reading every 4 seconds, that lets through a spike of up to about 90 m up
+  or 200 m sideways (300 m in a tight turn), and a burst of up to about 120 m up or 500 m sideways.
+  One of 80 m or more up shows as a straight climb. In a tight turn, one of 300 to 500 m sideways
+  can cost the good reading beside it, against rule 4.
 
 ## Rules that must always hold
 1. Every reading that's kept belongs to exactly one stretch of my flight.
@@ -30,8 +35,11 @@
 - A time of day is put on the day that brings it nearest to the reading before it, so a flight can
   pass midnight, but a gap of over 12 hours needs dates.
 - Readings are sorted by time, and of those that share a time only the first is kept.
-- A reading is wild if it's at 0° N 0° E, if it kinks the path more sharply than a glider can, or if
-  it's in a burst that would take over 150 m/s, or 30 m/s up or down, to reach.
+- A reading is wild if it's at 0° N 0° E, if it kinks the path more sharply than a glider can and the
+  path is much smoother without it, or if it's in a burst that would take over 150 m/s, or 30 m/s up
+  or down, to reach or to leave.
+- At either end of a log, a burst can be taken for the flight if it outnumbers or equals the good
+  readings beyond it.
 - A jump that lasts for minutes, as when an altimeter is reset, is a gap, and both sides are kept. If
   it's over 10 km, only the longer side is kept.
 - Under a minute of readings that's over an hour from the rest is wild.

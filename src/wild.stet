@@ -64,27 +64,48 @@ fn select(readings: [Reading], keeps: [Bool]) -> List<Reading> {
 }
 
 // A spike is one reading that kinks the path too sharply. It kinks it at its good neighbors too, so
-// the test is whether the path is much smoother without it.
+// the test is whether the path is much smoother without it. Each axis is judged alone, or the bend
+// of a tight turn would excuse a spike in altitude.
 fn is_spike(readings: [Reading], at: Int) -> Bool {
-  sharpness = kink(readings, at - 1, at, at + 1)
-  sharpness > 1.0
-    and kink(readings, at - 2, at - 1, at + 1) < sharpness / 4.0
-    and kink(readings, at - 1, at + 1, at + 2) < sharpness / 4.0
+  Axis.all.any(axis => {
+    sharpness = kink(readings, axis, at - 1, at, at + 1)
+    sharpness > 1.0
+      and kink(readings, axis, at - 2, at - 1, at + 1) < sharpness / 4.0
+      and kink(readings, axis, at - 1, at + 1, at + 2) < sharpness / 4.0
+  }) and not hides_jump(readings, at)
 }
+
+// The wind can make one step of a circle about this much faster than others, in meters a second.
+const speed_spread = 12.0
+
+// In a sparse log of a tight turn, the path can also look smoother without a good reading that's
+// beside a wild one. But the step that would take its place is then faster than those around it.
+fn hides_jump(readings: [Reading], at: Int) -> Bool {
+  around = max(speed_after(readings, at - 2) else 0.0, speed_after(readings, at + 1) else 0.0)
+  (from, to) = (readings[at - 1], readings[at + 1])
+  from.offset_to(to).length() > (around + speed_spread) * from.seconds_to(to) + position_error
+}
+
+fn speed_after(readings: [Reading], at: Int) -> F64? {
+  (from, to) = (try readings.get(at), try readings.get(at + 1))
+  from.offset_to(to).length() / from.seconds_to(to)
+}
+
+type Axis = sideways | vertical
 
 // How far the middle reading is from the line between the others, where 1 is as far as a glider can
 // swerve. There's no kink at the ends of the log.
-fn kink(readings: [Reading], before: Int, middle: Int, after: Int) -> F64 {
+fn kink(readings: [Reading], axis: Axis, before: Int, middle: Int, after: Int) -> F64 {
   if before < 0 or after >= readings.size { return 0.0 }
   (a, b, c) = (readings[before], readings[middle], readings[after])
   share = a.seconds_to(b) / a.seconds_to(c)
   swerve = a.seconds_to(b) * b.seconds_to(c) / 2.0
-  sideways = (a.offset_to(b) - a.offset_to(c).scale(share)).length()
-  vertical = (b.altitude() - a.altitude() - (c.altitude() - a.altitude()) * share).abs()
-  max(
-    sideways / (top_acceleration * swerve + position_error),
-    vertical / (top_vertical_acceleration * swerve + altitude_error),
-  )
+  match axis {
+    :sideways => (a.offset_to(b) - a.offset_to(c).scale(share)).length()
+      / (top_acceleration * swerve + position_error)
+    :vertical => (b.altitude() - a.altitude() - (c.altitude() - a.altitude()) * share).abs()
+      / (top_vertical_acceleration * swerve + altitude_error)
+  }
 }
 
 // Readings that agree with each other. `score` is that of the best path that ends with this run,
@@ -92,6 +113,7 @@ fn kink(readings: [Reading], before: Int, middle: Int, after: Int) -> F64 {
 data Run { first: Int, last: Int, score: F64, previous: Int? }
 
 const longest_step_in_run = 10.0
+const effort_that_stands_out = 0.25
 const runs_to_look_back = 50
 
 // A path scores the seconds that its runs cover, less this for each doubtful link between them.
@@ -102,9 +124,10 @@ const farthest_jump = 10_000.0
 // A receiver can be wrong for many readings in a row, even from the first, so no one reading can be
 // trusted to judge the next. This finds the path through the runs that explains most of the log.
 fn mark_main_path(readings: [Reading]) -> List<Bool> {
+  efforts = List.filled_by(readings.size, at => effort_after(readings, at))
   var runs = List<Run>(), best: Int? = none, first = 0
-  for last, reading in readings {
-    if readings.get(last + 1) is some(next) and continues_run(reading, next) { continue }
+  for last in 0..readings.size {
+    if continues_run(readings, efforts, last) { continue }
     run = link_run(readings, runs, best, first, last)
     if best is not some(leader) or run.score > runs[leader].score { best = runs.size }
     runs.push(run)
@@ -120,8 +143,22 @@ fn mark_main_path(readings: [Reading]) -> List<Bool> {
   keeps
 }
 
-fn continues_run(from: Reading, to: Reading) -> Bool {
-  from.seconds_to(to) <= longest_step_in_run and can_fly(from, to)
+// How much of what a glider can fly it takes to reach the next reading, where 1 is all of it. What
+// may be only the receiver's error takes none.
+fn effort_after(readings: [Reading], at: Int) -> F64 {
+  (from, some(to)) = (readings[at], readings.get(at + 1)) else return F64.infinity()
+  sideways = (from.offset_to(to).length() - position_error) / top_speed
+  vertical = ((to.altitude() - from.altitude()).abs() - altitude_error) / top_vertical_speed
+  max(max(sideways, vertical), 0.0) / from.seconds_to(to)
+}
+
+// The glider's own speed adds to the jump at one end of a burst and takes from the other, which may
+// then be one that it could fly. So a run also ends at a step that stands out from one beside it.
+// Otherwise the burst would share a run with good readings, and they'd stay or go together.
+fn continues_run(readings: [Reading], efforts: [F64], at: Int) -> Bool {
+  efforts[at] <= 1.0
+    and efforts[at] <= min(efforts[max(at - 1, 0)], efforts[at + 1]) + effort_that_stands_out
+    and readings[at].seconds_to(readings[at + 1]) <= longest_step_in_run
 }
 
 // Joins a new run to whichever gives it the best path: a recent run, the best one so far, or none.

@@ -1,3 +1,4 @@
+import vectors { vec2 }
 import ./pilot { Pilot, displaced }
 
 fn good_log(log_every_ms: Int = 1000) -> List<Reading> {
@@ -9,6 +10,12 @@ fn good_log(log_every_ms: Int = 1000) -> List<Reading> {
 
 fn without(readings: [Reading], first: Int, count: Int) -> List<Reading> {
   readings[..first] + readings[first + count..]
+}
+
+fn with_burst(good: [Reading], first: Int, count: Int, north: F64, up: F64) -> List<Reading> {
+  var log = copy good
+  for at in first..first + count { log[at] = displaced(log[at], north, up) }
+  log
 }
 
 test "a good log loses nothing, however often it's written" {
@@ -25,39 +32,102 @@ test "a small spike goes, and its neighbors stay" {
   expect remove(log) == without(good, at, 1)
 }
 
+test "a small spike goes from a fast glider's log, however often it's written" {
+  (log_every_ms, north) = each((200, 30.0), (1000, 60.0), (4000, 200.0))
+  var pilot = Pilot { log_every_ms, airspeed: 65.0, heading: each(0.0, 90.0, 180.0) }
+  pilot.fly(100)
+  expect remove(with_burst(pilot.readings, 12, 1, north, 0.0)) == without(pilot.readings, 12, 1)
+}
+
 test "a burst of wild readings goes, at the start, in the middle or at the end" {
   good = good_log()
   count = each(1, 2, 3, 20)
   first = each(0, 100, 200, good.size - count)
   (north, up) = each((5000.0, 0.0), (-2_000_000.0, 0.0), (0.0, 900.0))
-  var log = copy good
-  for at in first..first + count { log[at] = displaced(log[at], north, up) }
-  expect remove(log) == without(good, first, count)
+  expect remove(with_burst(good, first, count, north, up)) == without(good, first, count)
+}
+
+// Five minutes of straight flight, and five of circles, with a reading every 4 seconds.
+fn sparse_log(turn: F64 = 15.0, heading: F64 = 0.0) -> List<Reading> {
+  var pilot = Pilot { log_every_ms: 4000, wind: vec2(6.0, 0.0), heading }
+  pilot.fly(300)
+  pilot.fly(300, turn, climb: 2.0)
+  pilot.readings
+}
+
+test "in a sparse log, a spike goes, and its neighbors stay" {
+  good = sparse_log(turn: each(15.0, -24.0))
+  (north, up) = each((400.0, 0.0), (-550.0, 0.0), (3000.0, 0.0), (0.0, 100.0), (0.0, -130.0))
+  for at in [1, 2, 40, 74, 75, 100, 101, 102, 103, 104, 105, 147, 148] {
+    expect remove(with_burst(good, at, 1, north, up)) == without(good, at, 1)
+  }
+}
+
+test "in a sparse log, a burst goes, at the start, in the middle or at the end" {
+  good = sparse_log()
+  count = each(1, 2, 3, 14)
+  (north, up) = each((800.0, 0.0), (5000.0, 0.0), (-2_000_000.0, 0.0), (0.0, 150.0), (0.0, -900.0))
+  for first in [0, 20, 100, good.size - count] {
+    expect remove(with_burst(good, first, count, north, up)) == without(good, first, count)
+  }
+}
+
+test "a burst goes even if the glider could have flown one of its two jumps" {
+  good = sparse_log(heading: each(0.0, 180.0))
+  count = each(2, 3, 10)
+  (north, up) = each((600.0, 0.0), (700.0, 0.0), (0.0, 130.0), (0.0, -130.0))
+  for first in [12, 40] {
+    expect remove(with_burst(good, first, count, north, up)) == without(good, first, count)
+  }
+}
+
+test "a burst in a sparse log of tight circles doesn't take the reading beside it" {
+  good = sparse_log(turn: 24.0)
+  (count, north) = (each(2, 3), each(800.0, -800.0, 1000.0))
+  for first in 100..115 {
+    expect remove(with_burst(good, first, count, north, 0.0)) == without(good, first, count)
+  }
+}
+
+// In fortieths of 7 m north, or of 3 m up.
+type Noise = Int where -40 <= it <= 40
+
+test "noise costs no readings, even near a reset altimeter" (noise: [(Noise, Noise); 30]) {
+  good = good_log(each(100, 1000, 4000))
+  middle = good.size / 2
+  var log = with_burst(good, middle, good.size - middle, north: 0.0, up: each(0.0, 300.0))
+  for k, (north, up) in noise {
+    at = middle - 15 + k
+    log[at] = displaced(log[at], F64(north) / 40.0 * 7.0, F64(up) / 40.0 * 3.0)
+  }
+
+  expect remove(log) == log
 }
 
 test "a long spell of scattered readings doesn't cut the flight in two" {
-  good = good_log()
+  good = good_log(each(1000, 4000))
+  third = good.size / 3
   var log = copy good
-  for at in 100..200 {
+  for at in third..2 * third {
     log[at] = displaced(log[at], north: F64(at % 7 + 1) * 50_000.0)
   }
 
-  expect remove(log) == without(good, 100, 100)
+  expect remove(log) == without(good, third, third)
 }
 
 test "an altimeter that's reset costs no readings" {
-  log = good_log()
+  log = good_log(each(1000, 4000))
     .map(reading => displaced(reading, up: if reading.ms < 200_000 { 0.0 } else { 300.0 }))
   expect remove(log) == log
 }
 
 test "readings are sorted, and a repeated time is kept once" {
-  good = good_log()
+  good = good_log(each(1000, 4000))
   expect remove(good.reversed() + good) == good
 }
 
 test "a reading that's dated years away goes" {
-  good = good_log()
+  good = good_log(each(1000, 4000))
   var log = copy good
   log[50].ms = each(-1_000_000_000_000, 1_000_000_000_000)
   expect remove(log) == without(good, 50, 1)
