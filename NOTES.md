@@ -7,8 +7,9 @@
 - **Are two rises with a glide of under 20 seconds between them one straight climb?** Here they are,
   as two spells of circling would be. The height climbed is the same either way.
 - **Is hovering in weak lift standing still?** Here it is, if a headwind holds the glider to under
-  about 3 m/s over the ground while it rises at under about 0.25 m/s. That height isn't counted as
-  climbed.
+  about 3 m/s over the ground while it rises at under about 0.25 m/s, unless that adds up to a rise
+  of 80 m. So an altimeter that drifts up by 80 m on the ground also shows as a straight climb. Less
+  than 80 m of hovering isn't counted, and it still ends the rise of a glide beside it.
 - **Should a sparse log be judged more strictly?** Here a reading is wild only if no glider could
   have been there. With a reading every 4 seconds, that lets through a spike of up to about 90 m up
   or 200 m sideways (300 m in a tight turn), and a burst of up to about 120 m up or 500 m sideways.
@@ -23,7 +24,8 @@
 5. The side that's shown as strongest is the side where I climbed fastest.
 6. The replay shows every stretch in order, hurries through glides, and enlarges every climb.
 7. My log is never overwritten.
-8. No glide hides a rise of 80 m or more that has no dip of 30 m or more in it.
+8. No glide hides a rise of 80 m or more that has no dip of 30 m or more in it, and nor does a
+   stretch of standing still.
 9. Height that changed in a gap never counts toward a rise, and rises on either side of a gap are
    never added to reach 80 m.
 

@@ -2,7 +2,7 @@
 part activity_proofs
 
 import ./circles { Circle }
-import ./rises
+import ./rises { Rise }
 import ./track { Track }
 
 // `rising` is a climb without circles, as on tow or along a ridge.
@@ -25,13 +25,55 @@ const standing_climb_rate = 0.3
 pub fn label(track: Track, found: [Circle]) -> List<Activity> {
   claim result.size == track.readings.size
   claim hides_no_rise(track, result, result.size) and climbs_are_real(track, result)
+  claim stands_through_no_rise(track, result, result.size)
+  claim terminates
 
-  var labels: List<Activity> = circles.mark_turning(track)
+  var draft: List<Activity> = circles.mark_turning(track)
     .map(is_turning => if is_turning { Activity.circling } else { Activity.gliding })
-  absorb_short_glides(track, edit labels)
-  demote_turns(track, edit labels, found)
-  for at in 0..labels.size {
-    if labels[at] is :gliding and is_standing(track, at) { labels[at] = :standing }
+  absorb_short_glides(track, edit draft)
+  demote_turns(track, edit draft, found)
+  for at in 0..draft.size {
+    if draft[at] is :gliding and is_standing(track, at) { draft[at] = :standing }
+  }
+
+  // Hovering in weak lift looks like standing still until it adds up to a rise. That can take in
+  // short glides, so it's only seen at the end, and the rise is then put back among the glides.
+  loop {
+    invariant draft.size == track.readings.size and not draft.has(:rising)
+    decreases draft.count(doing => doing is :standing)
+
+    labels = with_rises(track, draft)
+    hidden = rises_while_standing(track, labels)
+    if hidden.is_empty() { return labels }
+    prove stands_in(draft, hidden[0].low, hidden[0].high)
+    spec before = draft
+    unmark_standing(edit draft, hidden)
+    proof fewer_stand(before, draft)
+  }
+}
+
+fn unmark_standing(edit labels: [Activity], hidden: [Rise]) {
+  claim labels.size == (old labels).size
+  claim every at in 0..labels.size {
+    labels[at]
+      == if hidden.any(rise => rise.low <= at < rise.high) { :gliding } else { (old labels)[at] }
+  }
+
+  for rise in hidden {
+    for at in rise.low..rise.high { labels[at] = :gliding }
+  }
+}
+
+fn with_rises(track: Track, take labels: List<Activity>) -> List<Activity> {
+  proved require labels.size == track.readings.size and not labels.has(:rising)
+  claim result.size == track.readings.size
+  claim hides_no_rise(track, result, result.size) and climbs_are_real(track, result)
+  claim every from in 0..result.size {
+    every to in 0..result.size {
+      if rises.is_rise(track, from, to) and are_steps(track, result, from, to, :standing) {
+        stands_in(old labels, from, to)
+      }
+    }
   }
 
   mark_rises(track, edit labels)
@@ -39,6 +81,32 @@ pub fn label(track: Track, found: [Circle]) -> List<Activity> {
   absorb_short_glides(track, edit labels)
   proof rises_stay_shown(track, marked, labels, labels.size)
   labels
+}
+
+fn rises_while_standing(track: Track, labels: [Activity]) -> List<Rise> {
+  proved require labels.size == track.readings.size
+  claim if result.is_empty() { stands_through_no_rise(track, labels, labels.size) }
+  claim every rise in result {
+    0 <= rise.low
+      and rise.high < labels.size
+      and rises.is_rise(track, rise.low, rise.high)
+      and are_steps(track, labels, rise.low, rise.high, :standing)
+  }
+
+  spans = divide(track, labels)
+  var hidden = List<Rise>()
+  for index, span in spans {
+    invariant if hidden.is_empty() {
+      stands_through_no_rise(track, labels, end_before(spans, index))
+    }
+
+    prove span.first == end_before(spans, index)
+    if labels[span.first] is not :standing { continue }
+    prove not is_step(track, labels, span.last, :standing)
+    hidden.append(rises.find(track, span.first, span.last))
+  }
+
+  hidden
 }
 
 // A span holds readings, has no gap in it, and is measured to the next span unless a gap
@@ -87,6 +155,10 @@ pub fn divide(track: Track, labels: [Activity]) -> List<Span> {
 }
 
 fn is_standing(track: Track, at: Int) -> Bool {
+  claim if result {
+    -500 < track.rise_cm(track.look_back(at, 10_000), track.look_ahead(at, 10_000)) < 500
+  }
+
   (from, to) = (track.look_back(at, trend_ms), track.look_ahead(at, trend_ms))
   if track.climb_rate(from, to) is some(rate) and rate >= standing_climb_rate { return false }
   track.seconds(from, to) * 1000.0 >= F64(trend_ms)
@@ -97,7 +169,7 @@ fn is_standing(track: Track, at: Int) -> Bool {
 // Each glide is searched on its own, so circling, standing still and a gap all end a rise.
 fn mark_rises(track: Track, edit labels: [Activity]) {
   proved require labels.size == track.readings.size and not labels.has(:rising)
-  claim hides_no_rise(track, labels, labels.size)
+  claim hides_no_rise(track, labels, labels.size) and adds_no_standing(old labels, labels)
   claim climbs_are_real(track, labels) and only_steps_rise(track, labels)
 
   spans = divide(track, labels)
@@ -115,7 +187,7 @@ fn mark_rises_in(track: Track, edit labels: [Activity], glide: Span) {
   proved require not is_step(track, labels, glide.first - 1, :rising)
   proved require not is_step(track, labels, glide.last, :rising)
   proved require climbs_are_real(track, labels) and only_steps_rise(track, labels)
-  claim changes_only_glides(old labels, labels, glide.end)
+  claim changes_only_glides(old labels, labels, glide.end) and adds_no_standing(old labels, labels)
   claim hides_no_rise(track, labels, glide.end)
   claim climbs_are_real(track, labels) and only_steps_rise(track, labels)
 

@@ -45,6 +45,37 @@ spec fn hides_no_rise(track: Track, labels: [Activity], end: Int) -> Bool {
   }
 }
 
+// No rise that starts before `end` is labeled as standing all the way.
+spec fn stands_through_no_rise(track: Track, labels: [Activity], end: Int) -> Bool {
+  every from in 0..end {
+    every to in 0..labels.size {
+      not (rises.is_rise(track, from, to) and are_steps(track, labels, from, to, :standing))
+    }
+  }
+}
+
+spec fn stands_in(labels: [Activity], from: Int, to: Int) -> Bool {
+  any at in from..to { labels.get(at) == some(:standing) }
+}
+
+spec fn adds_no_standing(before: [Activity], after: [Activity]) -> Bool {
+  before.size == after.size and every at in 0..after.size {
+    if after[at] is :standing { before[at] is :standing }
+  }
+}
+
+proof fn fewer_stand(before: [Activity], after: [Activity]) {
+  require adds_no_standing(before, after)
+  claim after.count(doing => doing is :standing) <= before.count(doing => doing is :standing)
+  claim if any at in 0..after.size { before[at] is :standing and after[at] is not :standing } {
+    after.count(doing => doing is :standing) < before.count(doing => doing is :standing)
+  }
+
+  if after.size > 0 {
+    fewer_stand(before[..before.size - 1], after[..after.size - 1])
+  }
+}
+
 proof fn rises_stay_shown(track: Track, before: [Activity], after: [Activity], end: Int) {
   require hides_no_rise(track, before, end) and changes_only_glides(before, after, after.size)
   claim hides_no_rise(track, after, end)

@@ -40,6 +40,13 @@ pub type Flight {
     }
   }
 
+  // Nor does standing still.
+  claim every stretch in @stretches {
+    if stretch.kind is :standing {
+      not rises.has_rise(@track, stretch.span.first, stretch.span.last)
+    }
+  }
+
   // Every straight climb has one. No stretch has a gap in it, so none of the 80 m is from across
   // one.
   claim every stretch in @stretches {

@@ -81,6 +81,23 @@ test "climbing on the spot in a headwind isn't standing still" {
   expect kinds(flight) == [:straight_climb] and flight.climbed_cm() == 12_000
 }
 
+test "a glider stands still if it moves under 30 m in 10 seconds, and under 5 m up or down in 20" {
+  (airspeed, climb, kind) = each(
+    (2.9, 0.0, Kind.standing),
+    (3.1, 0.0, Kind.glide),
+    (0.0, 0.24, Kind.standing),
+    (0.0, 0.26, Kind.glide),
+    (0.0, -0.24, Kind.standing),
+    (0.0, -0.26, Kind.glide),
+    (0.0, -3.0, Kind.glide),
+  )
+  var pilot = Pilot { airspeed, log_every_ms: each(1000, 5000) }
+  pilot.fly(200, climb: climb)
+  middle = pilot.readings.size / 2
+  stretches = Flight.of(pilot.track()).stretches
+  expect stretches.first_where(stretch => middle < stretch.span.end)?.kind == kind
+}
+
 // Each stretch's kind, and the meters that it gained.
 fn gains(pilot: Pilot) -> List<(Kind, Int)> {
   flight = Flight.of(pilot.track())
@@ -119,4 +136,30 @@ test "a short dive that a straight climb can't take joins the circles after it" 
   pilot.fly(100, turn: 15.0, climb: 2.0)
   expect kinds(Flight.of(pilot.track())) == [:straight_climb, :climb]
   expect gains(pilot)[0] == (:straight_climb, 80)
+}
+
+// Glides, hangs in a headwind for each leg's seconds at its climb rate, and glides on.
+fn hover(legs: [(Int, F64)], log_every_ms: Int = 1000) -> Pilot {
+  var pilot = Pilot { log_every_ms }
+  pilot.fly(60)
+  pilot.airspeed = 0.0
+  for (seconds, climb) in legs { pilot.fly(seconds, climb: climb) }
+  pilot.airspeed = 25.0
+  pilot.fly(61)
+  pilot
+}
+
+test "a rise of 80 m on the spot is a straight climb, however slow" {
+  log_every_ms = each(1000, 4000)
+  expect gains(hover([(1200, 0.2)], log_every_ms))
+    == [(:glide, -60), (:straight_climb, 240), (:glide, -60)]
+  expect gains(hover([(100, 0.0), (800, 0.1), (100, 0.0)], log_every_ms))
+    == [(:glide, -60), (:standing, 0), (:straight_climb, 80), (:standing, 0), (:glide, -60)]
+  expect gains(hover([(100, 0.0), (790, 0.1), (102, 0.0)], log_every_ms))
+    == [(:glide, -60), (:standing, 79), (:glide, -60)]
+}
+
+test "a short glide between two spells of standing still doesn't hide a rise in them" {
+  pilot = hover([(250, 0.2), (2, 1.0), (250, 0.2)])
+  expect gains(pilot) == [(:glide, -60), (:straight_climb, 102), (:glide, -60)]
 }
