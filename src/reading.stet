@@ -46,6 +46,33 @@ test "an offset crosses the date line by the short way" {
   expect offset.x.is_near(111.195, 0.01) and offset.y == 0.0
 }
 
+type Meters = Int where -1500 <= it <= 1500
+type Parallel = Int where -80 <= it <= 80
+
+test "an offset agrees with the geometry of a sphere" (
+  start: (Parallel, Longitude),
+  east: Meters,
+  north: Meters,
+) {
+  (distance, course) = (vec2(F64(east), F64(north)).length(), F64(east).atan2(F64(north)))
+  (arc, from) = (distance / 6_371_000.0, F64(start.0).to_radians())
+  to = (from.sin() * arc.cos() + from.cos() * arc.sin() * course.cos()).asin()
+  across = (course.sin() * arc.sin() * from.cos()).atan2(arc.cos() - from.sin() * to.sin())
+  longitude = start.1 + across.to_degrees()
+  here = Reading { ms: 0, latitude: F64(start.0), longitude: start.1, altitude_cm: 0 }
+  there = Reading {
+    ..here,
+    latitude: to.to_degrees(),
+    longitude: if longitude.abs() > 180.0 {
+      longitude - 360.0 * longitude.sign()
+    } else {
+      longitude
+    },
+  }
+
+  expect (here.offset_to(there) - vec2(F64(east), F64(north))).length() <= distance * 0.001 + 0.001
+}
+
 // In whole degrees, clockwise from north.
 pub fn bearing(vector: Vector) -> Int {
   degrees = vector.x.atan2(vector.y).to_degrees().round().to_int() else panic("it's finite")

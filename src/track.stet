@@ -15,6 +15,14 @@ pub type Track {
 }
   claim @readings.size > 0
   claim wild.is_in_time_order(@readings)
+  claim every i in 0..@gaps.size {
+    every j in 0..i { @gaps[j] < @gaps[i] }
+  }
+
+  claim every at in @gaps { 0 <= at < @readings.size - 1 }
+  claim every at in 0..@readings.size - 1 {
+    @gaps.has(at) == is_gap(@readings[at], @readings[at + 1], @gap_seconds)
+  }
 
 // Returns none if every reading is wild.
 pub fn Track.of(logged: [Reading], gap_seconds: GapSeconds = default_gap_seconds) -> Track? {
@@ -33,7 +41,7 @@ pub fn Track.of(logged: [Reading], gap_seconds: GapSeconds = default_gap_seconds
 }
 
 fn is_gap(from: Reading, to: Reading, gap_seconds: GapSeconds) -> Bool {
-  claim if to.ms - from.ms > gap_seconds * 1000 { result }
+  claim result == (to.ms - from.ms > gap_seconds * 1000 or not wild.can_fly(from, to))
 
   (to.ms - from.ms).ceil_div(1000) > gap_seconds or not wild.can_fly(from, to)
 }
@@ -47,6 +55,11 @@ pub fn Track.is_mostly_gaps(self) -> Bool { @gaps.size * 2 > @readings.size }
 
 // The earliest reading that's at most `ms` before this one, with no gap between them.
 pub fn Track.look_back(self, at: Int, ms: Int) -> Int {
+  require 0 <= at < @readings.size and ms >= 0
+  claim 0 <= result <= at and every step in result..at { @continues_after(step) }
+  claim @readings[at].ms - @readings[result].ms <= ms
+  claim if @continues_after(result - 1) { @readings[at].ms - @readings[result - 1].ms > ms }
+
   earliest = @readings.partition_point(reading => reading.ms < @readings[at].ms - ms)
   gap = @gaps.get(@gaps.partition_point(before => before < at) - 1) else return earliest
   max(earliest, gap + 1)
@@ -55,10 +68,18 @@ pub fn Track.look_back(self, at: Int, ms: Int) -> Int {
 // The latest reading that's at most `ms` after this one, with no gap between them. In a sparse log
 // it's the next reading, however long that takes.
 pub fn Track.look_ahead(self, at: Int, ms: Int) -> Int {
+  require 0 <= at < @readings.size and ms >= 0
+  claim at <= result < @readings.size and every step in at..result { @continues_after(step) }
+  claim result <= at + 1 or @readings[result].ms - @readings[at].ms <= ms
+  claim if @continues_after(result) {
+    result > at and @readings[result + 1].ms - @readings[at].ms > ms
+  }
+
   if not @continues_after(at) { return at }
-  latest =
-    max(@readings.partition_point(reading => reading.ms <= @readings[at].ms + ms) - 1, at + 1)
+  limit = @readings[at].ms + ms
+  latest = max(@readings.partition_point(reading => reading.ms <= limit) - 1, at + 1)
   gap = @gaps.get(@gaps.partition_point(before => before < at)) else return latest
+  prove not @continues_after(gap)
   min(latest, gap)
 }
 

@@ -23,6 +23,19 @@ test "a jump that no glider could fly is a gap" {
   expect pilot.track().gaps == [99]
 }
 
+test "a step is a gap only beyond 150 m/s, or 30 m/s up or down" {
+  (airspeed, climb, is_flown) = each(
+    (150.0, 30.0, true),
+    (150.0, -30.0, true),
+    (171.0, 0.0, false),
+    (25.0, 38.1, false),
+    (25.0, -38.1, false),
+  )
+  var pilot = Pilot { airspeed, heading: each(0.0, 100.0, 225.0), log_every_ms: each(1000, 4000) }
+  pilot.fly(5, climb: climb)
+  expect is_gap(pilot.readings[0], pilot.readings[1], 10) != is_flown
+}
+
 test "looking back or ahead stops at a gap" {
   track = silent_for(11).track()
   expect track.look_back(5, 2000) == 3 and track.look_ahead(5, 2000) == 7
