@@ -83,10 +83,22 @@ pub fn starting_in(circles: [Circle], first: Int, end: Int) -> [Circle] {
   rest[..rest.partition_point(circle => circle.first < end)]
 }
 
+// To a millimeter, for anything from a second to years, and a drift of up to a million kilometers.
+spec fn carries(speed: F64, seconds: F64, meters: F64) -> Bool {
+  if 1.0 <= seconds <= 1e9 and -1e9 <= meters <= 1e9 { (speed * seconds - meters).abs() <= 0.001 }
+}
+
 // Returns the average drift of these circles.
 pub fn Wind.of(circles: [Circle]) -> Wind? {
   claim (result is none) == circles.is_empty()
   claim if result is some(wind) { wind.circle_count == circles.size }
+
+  // Blowing for as long as the circles took, it carries the glider as far as they drifted.
+  claim if result is some(wind) {
+    seconds = circles.sum(circle => circle.seconds)
+    carries(wind.velocity.x, seconds, circles.sum(circle => circle.drift.x))
+      and carries(wind.velocity.y, seconds, circles.sum(circle => circle.drift.y))
+  }
 
   if circles.is_empty() { return none }
   drift = vec2(circles.sum(circle => circle.drift.x), circles.sum(circle => circle.drift.y))
@@ -99,12 +111,32 @@ pub fn Wind.of(circles: [Circle]) -> Wind? {
 // Pilots name a wind by where it comes from.
 pub fn Wind.from_bearing(self) -> Int { bearing(@velocity.scale(-1.0)) }
 
+// The turn is the short way from one course to the next, and there's none unless both are known.
+spec fn is_turn(from: Int?, to: Int?, degrees: Int) -> Bool {
+  (some(start), some(end)) = (from, to) else return degrees == 0
+  -180 <= degrees < 180 and (start + degrees - end) % 360 == 0
+}
+
 // For each reading, how far the course has turned to the right since the log began.
 pub fn degrees_turned(track: Track) -> List<Int> {
-  claim result.size == track.readings.size
+  claim result.size == track.readings.size and result[0] == 0
+  claim every at in 1..result.size {
+    is_turn(course(track, at - 1), course(track, at), result[at] - result[at - 1])
+  }
 
   var turned = List<Int>(), total = 0, previous: Int? = none
   for at in 0..track.readings.size {
+    invariant turned.size == at and total == (turned.last() else 0)
+    invariant if at == 0 {
+      previous is none
+    } else {
+      turned[0] == 0 and previous == course(track, at - 1)
+    }
+
+    invariant every k in 1..at {
+      is_turn(course(track, k - 1), course(track, k), turned[k] - turned[k - 1])
+    }
+
     current = course(track, at)
     if previous is some(from) and current is some(to) { total += turn_between(from, to) }
 

@@ -58,3 +58,20 @@ test "a receiver that wanders on the ground flies no circles" {
 
   expect find(pilot.track()).is_empty()
 }
+
+test "the degrees that are turned are those that the pilot turned" {
+  (first_turn, second_turn) = (each(0.0, 5.0, -15.0, 30.0), each(0.0, 12.0, -25.0))
+  var pilot = Pilot { heading: each(0.0, 181.0), log_every_ms: each(100, 1000, 4000) }
+  pilot.fly(20)
+  pilot.fly(100, first_turn)
+  pilot.fly(40, second_turn)
+  pilot.fly(20)
+  turned = degrees_turned(pilot.track())
+  expect turned.last() == (first_turn * 100.0 + second_turn * 40.0).to_int()
+}
+
+test "the wind is the circles' drift over their time, so a long circle counts for more" {
+  quick = Circle { first: 0, last: 10, hand: :left, seconds: 10.0, drift: vec2(100.0, 0.0) }
+  slow = Circle { ..quick, hand: :right, seconds: 30.0, drift: vec2(20.0, -80.0) }
+  expect Wind.of([quick, slow]) is some(wind) and wind.velocity == vec2(3.0, -2.0)
+}

@@ -81,8 +81,19 @@ pub fn bearing(vector: Vector) -> Int {
 
 expect bearing(vec2(0.0, 1.0)) == 0 and bearing(vec2(-1.0, 0.0)) == 270
 
+test "a bearing is the nearest whole degree, all the way around" {
+  off = each(-0.49, 0.49)
+  for degrees in 0..360 {
+    expect bearing(toward(F64(degrees) + off).scale(50.0)) == degrees
+  }
+}
+
 // The short way from one bearing to another, in degrees to the right.
-pub fn turn_between(from: Int, to: Int) -> Int { (to - from + 180).floor_mod(360) - 180 }
+pub fn turn_between(from: Int, to: Int) -> Int {
+  claim -180 <= result < 180 and (from + result - to) % 360 == 0
+
+  (to - from + 180).floor_mod(360) - 180
+}
 
 // A vector of length 1 along a bearing.
 pub fn toward(degrees: F64) -> Vector {
