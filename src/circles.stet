@@ -2,6 +2,8 @@
 //
 // After one full turn of her course over the ground, a pilot is back at the same place in the air.
 // However far she is from where the turn began, the wind has carried her.
+part circles_proofs
+
 import vectors { vec2 }
 import ./reading { Vector, bearing, turn_between }
 import ./track { Track }
@@ -26,11 +28,11 @@ const slowest_course = 3.0
 
 // A turn is steady if it keeps up this many degrees a second, both before and after a reading.
 // Rolling in, rolling out and straightening to find the core would all pass for drift.
-const slowest_turn = 4.0
+const slowest_turn = 4
 const steady_ms = 4000
 
 // With fewer readings to a circle than these allow, there's no telling which way it went.
-const longest_step_seconds = 8.0
+const longest_step_ms = 8000
 const widest_step_degrees = 150
 
 // Anything quicker or smaller is a receiver that wanders while the glider stands still.
@@ -47,25 +49,97 @@ pub spec fn is_complete(track: Track, turned: [Int], circle: Circle) -> Bool {
     }
 }
 
-// Returns the circles in order. They don't overlap.
+// The readings `first..=last` are all in a steady turn this way, which comes to 360 degrees at the
+// last of them and not before.
+pub spec fn is_full_turn(turned: [Int], hands: [Hand?], first: Int, last: Int, hand: Hand) -> Bool {
+  0 <= first < last < min(turned.size, hands.size)
+    and (every at in first..=last { hands[at] == some(hand) })
+    and (every at in first..last { degrees_toward(turned, first, at, hand) < 360 })
+    and degrees_toward(turned, first, last, hand) >= 360
+}
+
+spec fn degrees_toward(turned: [Int], from: Int, to: Int, hand: Hand) -> Int {
+  degrees = (turned.get(to) else 0) - (turned.get(from) else 0)
+  if hand is :right { degrees } else { -degrees }
+}
+
+// It takes over 8 seconds even without its last step, and gets 40 m or more from where it began.
+spec fn is_sizable(track: Track, first: Int, last: Int) -> Bool {
+  0 <= first < last < track.readings.size
+    and track.readings[last - 1].ms - track.readings[first].ms > 8000
+    and any at in first..=last { track.offset(first, at).length() >= 40.0 }
+}
+
+// Each sizable full turn that ends before `end` is among the circles, if it starts where a steady
+// turn does, or where another circle ends.
+pub spec fn misses_none(
+  track: Track,
+  turned: [Int],
+  hands: [Hand?],
+  found: [Circle],
+  end: Int,
+) -> Bool {
+  every last in 0..end {
+    every first in 0..last {
+      if hands.get(first) is some(some(hand))
+          and is_full_turn(turned, hands, first, last, hand)
+          and is_sizable(track, first, last)
+          and may_start(hands, found, first) {
+        found.any(circle => circle.first == first and circle.last == last)
+      }
+    }
+  }
+}
+
+spec fn may_start(hands: [Hand?], found: [Circle], at: Int) -> Bool {
+  hands.get(at - 1) != hands.get(at) or found.any(circle => circle.last == at)
+}
+
+pub spec fn is_in_order(found: [Circle]) -> Bool {
+  every i in 0..found.size {
+    found[i].first < found[i].last and every j in 0..i { found[j].last <= found[i].first }
+  }
+}
+
 pub fn find(track: Track) -> List<Circle> {
-  claim every circle in result { is_complete(track, degrees_turned(track), circle) }
+  spec turns = degrees_turned(track)
+  spec steady = steady_hands(track, turns)
+  claim is_in_order(result) and misses_none(track, turns, steady, result, track.readings.size)
+  claim every circle in result { is_complete(track, turns, circle) }
+  claim every circle in result {
+    is_full_turn(turns, steady, circle.first, circle.last, circle.hand)
+  }
 
   turned = degrees_turned(track)
-  var circles = List<Circle>(), first = 0, hand: Hand? = none
-  for at in 0..turned.size {
-    invariant 0 <= first <= at and every step in first..at - 1 { track.continues_after(step) }
-    invariant every circle in circles { is_complete(track, turned, circle) }
+  hands = steady_hands(track, turned)
+  var circles = List<Circle>(), first = 0
+  for at in 1..turned.size {
+    invariant 0 <= first < at and every step in first..at - 1 { track.continues_after(step) }
+    invariant every other in first..at { hands[other] == hands[first] }
+    invariant if hands[first] is some(hand) {
+      every other in first..at { degrees_toward(turned, first, other, hand) < 360 }
+    }
 
-    steady = steady_hand(track, turned, at)
-    if steady is some(side) and steady == hand and track.continues_after(at - 1) {
-      if turn_toward(side, turned[at] - turned[first]) < 360 { continue }
-      circle = close_circle(track, turned, first, at, side)
+    invariant every other in first + 1..at {
+      hands[first] is none or not may_start(hands, circles, other)
+    }
+
+    invariant is_in_order(circles) and every circle in circles { circle.last <= first }
+    invariant every circle in circles { is_complete(track, turned, circle) }
+    invariant every circle in circles {
+      is_full_turn(turned, hands, circle.first, circle.last, circle.hand)
+    }
+
+    invariant misses_none(track, turned, hands, circles, at)
+    invariant are_closed(turned, hands, circles, first)
+
+    if hands[at] is some(hand) and hands[at] == hands[first] {
+      if turn_toward(hand, turned[at] - turned[first]) < 360 { continue }
+      circle = close_circle(track, turned, first, at, hand)
       if is_flown(track, circle) { circles.push(circle) }
     }
 
     first = at
-    hand = steady
   }
 
   circles
@@ -73,8 +147,7 @@ pub fn find(track: Track) -> List<Circle> {
 
 // For each reading, whether it's in a steady turn, which may or may not become a circle.
 pub fn mark_turning(track: Track) -> List<Bool> {
-  turned = degrees_turned(track)
-  List.filled_by(turned.size, at => steady_hand(track, turned, at) is not none)
+  steady_hands(track, degrees_turned(track)).map(hand => hand is not none)
 }
 
 // Returns the circles that start at the readings `first..end`, from a list that's in order.
@@ -158,26 +231,95 @@ fn turn_toward(hand: Hand, degrees_right: Int) -> Int {
   if hand is :right { degrees_right } else { -degrees_right }
 }
 
-// Which way the glider is turning at this reading, if it's turning steadily.
+// Every step of `from..to` takes at most 8 seconds, and turns this way by 4 degrees a second or
+// more, but by no more than 150 degrees.
+spec fn keeps_turning(track: Track, turned: [Int], from: Int, to: Int, hand: Hand) -> Bool {
+  0 <= from <= to < track.readings.size and every at in from..to {
+    ms = track.readings[at + 1].ms - track.readings[at].ms
+    degrees = degrees_toward(turned, at, at + 1, hand)
+    track.continues_after(at) and ms <= 8000 and 4 * ms <= 1000 * degrees and degrees <= 150
+  }
+}
+
+// The glider keeps turning from 4 seconds before this reading to 4 seconds after it.
+spec fn is_well_inside_turn(track: Track, turned: [Int], at: Int, hand: Hand) -> Bool {
+  any from in 0..at {
+    any to in at + 1..track.readings.size {
+      keeps_turning(track, turned, from, to, hand)
+        and track.readings[from].ms + 4000 <= track.readings[at].ms <= track.readings[to].ms - 4000
+    }
+  }
+}
+
+// For each reading, which way the glider is turning, if it's turning steadily.
+pub fn steady_hands(track: Track, turned: [Int]) -> List<Hand?> {
+  require turned.size == track.readings.size
+  claim result.size == turned.size
+  claim every at, steady in result {
+    if steady is not none { track.continues_after(at - 1) and track.continues_after(at) }
+  }
+
+  claim every at, steady in result {
+    every hand: Hand {
+      if is_well_inside_turn(track, turned, at, hand) and course(track, at) is not none {
+        steady == some(hand)
+      }
+    }
+  }
+
+  List.filled_by(turned.size, at => steady_hand(track, turned, at))
+}
+
 fn steady_hand(track: Track, turned: [Int], at: Int) -> Hand? {
+  proved require turned.size == track.readings.size and 0 <= at < turned.size
+  claim every hand: Hand {
+    if is_well_inside_turn(track, turned, at, hand) and course(track, at) is not none {
+      result == some(hand)
+    }
+  }
+
   if not track.continues_after(at - 1) or not track.continues_after(at) { return none }
-  if track.seconds(at - 1, at) > longest_step_seconds { return none }
+  if track.ms(at - 1, at) > longest_step_ms { return none }
   if (turned[at] - turned[at - 1]).abs() > widest_step_degrees { return none }
   if course(track, at) is none { return none }
-  before = try hand_between(track, turned, min(track.look_back(at, steady_ms), at - 1), at)
-  after = try hand_between(track, turned, at, track.look_ahead(at, steady_ms))
+  (from, to) = (min(track.look_back(at, steady_ms), at - 1), track.look_ahead(at, steady_ms))
+  prove every hand: Hand {
+    if is_well_inside_turn(track, turned, at, hand) {
+      keeps_turning(track, turned, from, at, hand) and keeps_turning(track, turned, at, to, hand)
+    }
+  }
+
+  before = try hand_between(track, turned, from, at)
+  after = try hand_between(track, turned, at, to)
   if before == after { before } else { none }
 }
 
 fn hand_between(track: Track, turned: [Int], from: Int, to: Int) -> Hand? {
-  rate = F64(turned[to] - turned[from]) / track.seconds(from, to)
-  if rate >= slowest_turn { :right } else if rate <= -slowest_turn { :left } else { none }
+  proved require turned.size == track.readings.size and 0 <= from < to < turned.size
+  claim every hand: Hand {
+    if keeps_turning(track, turned, from, to, hand) { result == some(hand) }
+  }
+
+  proof turns_add_up(track, turned, from, to, :left)
+  proof turns_add_up(track, turned, from, to, :right)
+  (turn, least) = ((turned[to] - turned[from]) * 1000, slowest_turn * track.ms(from, to))
+  if turn >= least { :right } else if turn <= -least { :left } else { none }
 }
 
 // The last step usually overshoots the full turn, and the rest of it would pass for drift.
 fn close_circle(track: Track, turned: [Int], first: Int, last: Int, hand: Hand) -> Circle {
+  proved require turned.size == track.readings.size and 0 <= first < last < turned.size
+  proved require degrees_toward(turned, first, last - 1, hand)
+    < 360
+    <= degrees_toward(turned, first, last, hand)
+  claim result.first == first and result.last == last and result.hand == hand
+  claim if track.ms(first, last - 1) > 8000 { result.seconds >= 8.0 }
+
   missing = 360 - turn_toward(hand, turned[last - 1] - turned[first])
   share = F64(missing) / F64(turn_toward(hand, turned[last] - turned[last - 1]))
+  prove 0.0 <= share <= 2.0
+  prove 0.0 <= track.seconds(last - 1, last) <= 1e13
+  prove if track.ms(first, last - 1) > 8000 { 8.0 <= track.seconds(first, last - 1) <= 1e13 }
   Circle {
     first,
     last,
@@ -188,6 +330,8 @@ fn close_circle(track: Track, turned: [Int], first: Int, last: Int, hand: Hand) 
 }
 
 fn is_flown(track: Track, circle: Circle) -> Bool {
+  claim if is_sizable(track, circle.first, circle.last) and circle.seconds >= 8.0 { result }
+
   start = track.readings[circle.first]
   circle.seconds >= quickest_circle_seconds
     and track.readings[circle.first..=circle.last].any(

@@ -20,6 +20,20 @@ test "a wind is named by where it comes from" {
   expect Wind.of(find(pilot.track())) is some(wind) and wind.from_bearing() == 270
 }
 
+test "each full turn is a circle, if it keeps up 4 degrees a second and is logged every 8 seconds" {
+  (turn, log_every_ms, count) = each(
+    (5.0, 1000, 4),
+    (3.0, 1000, 0),
+    (-15.0, 8000, 11),
+    (-15.0, 9000, 0),
+    (40.0, 1000, 33),
+    (60.0, 1000, 0),
+  )
+  var pilot = Pilot { log_every_ms }
+  pilot.fly(304, turn)
+  expect find(pilot.track()).size == count
+}
+
 test "turns that never close aren't circles" {
   var pilot = Pilot { wind: vec2(4.0, 0.0) }
   next_turn = each(-15.0, 0.0)

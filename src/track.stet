@@ -83,6 +83,8 @@ pub fn Track.look_ahead(self, at: Int, ms: Int) -> Int {
   min(latest, gap)
 }
 
+pub fn Track.ms(self, from: Int, to: Int) -> Int { @readings[to].ms - @readings[from].ms }
+
 pub fn Track.seconds(self, from: Int, to: Int) -> F64 { @readings[from].seconds_to(@readings[to]) }
 
 pub fn Track.offset(self, from: Int, to: Int) -> Vector { @readings[from].offset_to(@readings[to]) }
