@@ -23,7 +23,10 @@ const standing_climb_rate = 0.3
 
 // Returns one activity for each reading.
 pub fn label(track: Track, found: [Circle]) -> List<Activity> {
+  proved require circles.is_in_order(found)
+  proved require circles.are_turning(track, found, circles.mark_turning(track))
   claim result.size == track.readings.size
+  claim shows_circles(track, result, found) and circling_is_real(track, result, found)
   claim hides_no_rise(track, result, result.size) and climbs_are_real(track, result)
   claim stands_through_no_rise(track, result, result.size)
   claim terminates
@@ -32,23 +35,32 @@ pub fn label(track: Track, found: [Circle]) -> List<Activity> {
     .map(is_turning => if is_turning { Activity.circling } else { Activity.gliding })
   absorb_short_glides(track, edit draft)
   demote_turns(track, edit draft, found)
+  spec demoted = draft
   for at in 0..draft.size {
+    invariant circles_alike(demoted, draft) and not draft.has(:rising)
+
     if draft[at] is :gliding and is_standing(track, at) { draft[at] = :standing }
   }
+
+  proof circling_stays_real(track, demoted, draft, found)
 
   // Hovering in weak lift looks like standing still until it adds up to a rise. That can take in
   // short glides, so it's only seen at the end, and the rise is then put back among the glides.
   loop {
     invariant draft.size == track.readings.size and not draft.has(:rising)
+    invariant shows_circles(track, draft, found) and circling_is_real(track, draft, found)
     decreases draft.count(doing => doing is :standing)
 
     labels = with_rises(track, draft)
+    proof circling_stays_real(track, draft, labels, found)
     hidden = rises_while_standing(track, labels)
     if hidden.is_empty() { return labels }
     prove stands_in(draft, hidden[0].low, hidden[0].high)
     spec before = draft
     unmark_standing(edit draft, hidden)
     proof fewer_stand(before, draft)
+    prove circles_alike(before, draft)
+    proof circling_stays_real(track, before, draft, found)
   }
 }
 
@@ -68,6 +80,7 @@ fn with_rises(track: Track, take labels: List<Activity>) -> List<Activity> {
   proved require labels.size == track.readings.size and not labels.has(:rising)
   claim result.size == track.readings.size
   claim hides_no_rise(track, result, result.size) and climbs_are_real(track, result)
+  claim only_extends_circling(track, old labels, result)
   claim every from in 0..result.size {
     every to in 0..result.size {
       if rises.is_rise(track, from, to) and are_steps(track, result, from, to, :standing) {
@@ -170,6 +183,7 @@ fn is_standing(track: Track, at: Int) -> Bool {
 fn mark_rises(track: Track, edit labels: [Activity]) {
   proved require labels.size == track.readings.size and not labels.has(:rising)
   claim hides_no_rise(track, labels, labels.size) and adds_no_standing(old labels, labels)
+  claim circles_alike(old labels, labels)
   claim climbs_are_real(track, labels) and only_steps_rise(track, labels)
 
   spans = divide(track, labels)
@@ -188,6 +202,7 @@ fn mark_rises_in(track: Track, edit labels: [Activity], glide: Span) {
   proved require not is_step(track, labels, glide.last, :rising)
   proved require climbs_are_real(track, labels) and only_steps_rise(track, labels)
   claim changes_only_glides(old labels, labels, glide.end) and adds_no_standing(old labels, labels)
+  claim circles_alike(old labels, labels)
   claim hides_no_rise(track, labels, glide.end)
   claim climbs_are_real(track, labels) and only_steps_rise(track, labels)
 
@@ -224,9 +239,28 @@ fn mark_rises_in(track: Track, edit labels: [Activity], glide: Span) {
 
 // Turning with no complete circle goes back to being gliding.
 fn demote_turns(track: Track, edit labels: [Activity], found: [Circle]) {
+  proved require labels.size == track.readings.size
+  proved require circles.is_in_order(found) and shows_circles(track, labels, found)
   claim if labels.has(:rising) { (old labels).has(:rising) }
+  claim shows_circles(track, labels, found) and circling_is_real(track, labels, found)
 
-  for span in divide(track, labels) {
+  spans = divide(track, labels)
+  for index, span in spans {
+    invariant labels.size == track.readings.size and shows_circles(track, labels, found)
+    invariant every at in 0..labels.size {
+      labels[at] == (old labels)[at] or (at < end_before(spans, index) and labels[at] is :gliding)
+    }
+
+    invariant every at in 0..end_before(spans, index) {
+      if labels[at] is :circling {
+        any circle in found {
+          circle.first < end_before(spans, index)
+            and circles_between(track, labels, at, circle.first)
+        }
+      }
+    }
+
+    prove span.first == end_before(spans, index)
     if labels[span.first] is not :circling { continue }
     if circles.starting_in(found, span.first, span.end).is_empty() {
       relabel(edit labels, span, :gliding)
@@ -239,7 +273,7 @@ fn absorb_short_glides(track: Track, edit labels: [Activity]) {
   proved require labels.size == track.readings.size and climbs_are_real(track, labels)
   proved require only_steps_rise(track, labels)
   claim changes_only_glides(old labels, labels, labels.size)
-  claim climbs_are_real(track, labels)
+  claim climbs_are_real(track, labels) and only_extends_circling(track, old labels, labels)
   claim if labels.has(:rising) { (old labels).has(:rising) }
 
   spans = divide(track, labels)
@@ -247,6 +281,7 @@ fn absorb_short_glides(track: Track, edit labels: [Activity]) {
   for index, span in spans {
     invariant changes_only_glides(old labels, labels, end_before(spans, index))
     invariant climbs_from(track, labels, climb_start, end_before(spans, index))
+    invariant only_extends_circling(track, old labels, labels)
 
     prove span.first == end_before(spans, index)
     is_short = track.seconds(span.first, span.last) < shortest_glide_seconds
@@ -266,6 +301,10 @@ fn absorb(track: Track, edit labels: [Activity], glide: Span, climb_start: Int) 
   }
 
   claim (old labels).has(labels[glide.first])
+  claim if labels[glide.first] is :circling {
+    is_step(track, labels, glide.first - 1, :circling) or (old labels)[glide.last] is :circling
+  }
+
   claim climbs_are_real(track, labels)
 
   after = labels[glide.last]

@@ -1,4 +1,5 @@
-// The terms and lemmas with which activity.stet proves that each rise ends up in a straight climb.
+// The terms and lemmas with which activity.stet proves that each rise ends up in a straight climb,
+// and each circle in a spell of circling.
 // A reading's label is that of the step from it to the next reading.
 part of activity
 
@@ -132,4 +133,87 @@ proof fn climbs_stay_real(
   }
 
   claim climbs_are_real(track, after)
+}
+
+// The glider is circling at these two readings, in either order, and all the way between them.
+spec fn circles_between(track: Track, labels: [Activity], one: Int, other: Int) -> Bool {
+  (from, to) = (min(one, other), max(one, other))
+  0 <= from
+    and to < labels.size
+    and (every at in from..=to { labels[at] is :circling })
+    and every at in from..to { track.continues_after(at) }
+}
+
+spec fn shows_circles(track: Track, labels: [Activity], found: [Circle]) -> Bool {
+  every circle in found { circles_between(track, labels, circle.first, circle.last) }
+}
+
+// Each spell of circling has a circle in it.
+spec fn circling_is_real(track: Track, labels: [Activity], found: [Circle]) -> Bool {
+  every at in 0..labels.size {
+    if labels[at] is :circling {
+      any circle in found { circles_between(track, labels, at, circle.first) }
+    }
+  }
+}
+
+spec fn circles_alike(before: [Activity], after: [Activity]) -> Bool {
+  before.size == after.size
+    and every at in 0..after.size { (after[at] is :circling) == (before[at] is :circling) }
+}
+
+// A spell of circling may have grown, but none has shrunk, and none is new.
+spec fn only_extends_circling(track: Track, before: [Activity], after: [Activity]) -> Bool {
+  before.size == after.size
+    and (every at in 0..after.size {
+      if before[at] is :circling { after[at] is :circling }
+    })
+    and every at in 0..after.size {
+      if after[at] is :circling {
+        any other in 0..after.size {
+          before[other] is :circling and circles_between(track, after, at, other)
+        }
+      }
+    }
+}
+
+proof fn circling_stays_real(track: Track, before: [Activity], after: [Activity], found: [Circle]) {
+  require circles_alike(before, after) or only_extends_circling(track, before, after)
+  require shows_circles(track, before, found) and circling_is_real(track, before, found)
+  claim shows_circles(track, after, found) and circling_is_real(track, after, found)
+}
+
+pub proof fn spans_hold_circles(track: Track, labels: [Activity], spans: [Span], found: [Circle]) {
+  require labels.size == track.readings.size
+  require every span in spans { is_unbroken(track, span) and is_whole(track, labels, span) }
+  require shows_circles(track, labels, found) and circling_is_real(track, labels, found)
+  require circles.is_in_order(found)
+  claim every span in spans {
+    (labels[span.first] is :circling)
+      == any circle in found { span.first <= circle.first < span.end }
+  }
+
+  claim every span in spans {
+    every circle in found {
+      if span.first <= circle.first < span.end { circle.last < span.end }
+    }
+  }
+}
+
+pub proof fn spans_hide_no_rise(track: Track, labels: [Activity], spans: [Span]) {
+  require labels.size == track.readings.size
+  require every span in spans { is_unbroken(track, span) and is_whole(track, labels, span) }
+  require hides_no_rise(track, labels, labels.size) and climbs_are_real(track, labels)
+  require stands_through_no_rise(track, labels, labels.size)
+  claim every span in spans {
+    if labels[span.first] is :gliding | :standing {
+      not rises.has_rise(track, span.first, span.last)
+    }
+  }
+
+  claim every span in spans {
+    if labels[span.first] is :rising and span.first < span.last {
+      track.rise_cm(span.first, span.last) > 0 and rises.has_rise(track, span.first, span.last)
+    }
+  }
 }

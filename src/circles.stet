@@ -101,6 +101,15 @@ pub spec fn is_in_order(found: [Circle]) -> Bool {
   }
 }
 
+// Each circle is in the log, with no gap, and turning steadily at all of its readings.
+pub spec fn are_turning(track: Track, found: [Circle], is_turning: [Bool]) -> Bool {
+  every circle in found {
+    0 <= circle.first < circle.last < is_turning.size
+      and (every at in circle.first..circle.last { track.continues_after(at) })
+      and every at in circle.first..=circle.last { is_turning[at] }
+  }
+}
+
 pub fn find(track: Track) -> List<Circle> {
   spec turns = degrees_turned(track)
   spec steady = steady_hands(track, turns)
@@ -147,11 +156,20 @@ pub fn find(track: Track) -> List<Circle> {
 
 // For each reading, whether it's in a steady turn, which may or may not become a circle.
 pub fn mark_turning(track: Track) -> List<Bool> {
+  claim result.size == track.readings.size
+  claim every at, is_turning in result {
+    is_turning == (steady_hands(track, degrees_turned(track))[at] is not none)
+  }
+
   steady_hands(track, degrees_turned(track)).map(hand => hand is not none)
 }
 
 // Returns the circles that start at the readings `first..end`, from a list that's in order.
 pub fn starting_in(circles: [Circle], first: Int, end: Int) -> [Circle] {
+  claim if is_in_order(circles) {
+    identical(result, circles.filter(circle => first <= circle.first < end))
+  }
+
   rest = circles[circles.partition_point(circle => circle.first < first)..]
   rest[..rest.partition_point(circle => circle.first < end)]
 }

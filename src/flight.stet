@@ -33,6 +33,27 @@ pub type Flight {
     if stretch.kind.is_climbing { @track.rise_cm(stretch.span.first, stretch.span.last) > 0 }
   }
 
+  // Circling that gained height is never called wasted.
+  claim every stretch in @stretches {
+    if stretch.kind is :wasted_circles {
+      @track.rise_cm(stretch.span.first, stretch.span.last) <= 0
+    }
+  }
+
+  // A stretch is called circling exactly when a circle starts in it, and then it holds all of that
+  // circle.
+  claim circles.is_in_order(@circles)
+  claim every stretch in @stretches {
+    stretch.kind.is_circling
+      == any circle in @circles { stretch.span.first <= circle.first < stretch.span.end }
+  }
+
+  claim every stretch in @stretches {
+    every circle in @circles {
+      if stretch.span.first <= circle.first < stretch.span.end { circle.last < stretch.span.end }
+    }
+  }
+
   // No glide hides a rise of 80 m or more that has no dip of 30 m or more in it.
   claim every stretch in @stretches {
     if stretch.kind is :glide {
@@ -57,13 +78,17 @@ pub type Flight {
 
 pub fn Flight.of(take track: Track) -> Flight {
   claim identical(result.track, old track)
+  claim identical(result.circles, circles.find(old track))
   claim every circle in result.circles {
     circles.is_complete(result.track, circles.degrees_turned(result.track), circle)
   }
 
   found = circles.find(track)
   labels = activity.label(track, found)
-  stretches = activity.divide(track, labels).map(span => {
+  spans = activity.divide(track, labels)
+  proof activity.spans_hold_circles(track, labels, spans, found)
+  proof activity.spans_hide_no_rise(track, labels, spans)
+  stretches = spans.map(span => {
     Stretch { kind: kind_of(labels[span.first], track.rise_cm(span.first, span.last) > 0), span }
   })
 
@@ -86,6 +111,11 @@ pub fn Flight.wind(self) -> Wind? {
 }
 
 pub fn Flight.circles_in(self, stretch: Stretch) -> [Circle] {
+  claim identical(
+    result,
+    @circles.filter(circle => stretch.span.first <= circle.first < stretch.span.end),
+  )
+
   circles.starting_in(@circles, stretch.span.first, stretch.span.end)
 }
 
