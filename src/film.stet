@@ -11,6 +11,9 @@ pub data Film { flight: Flight, scenes: List<Scene>, reel: Reel }
 
 // `seconds` stretches or squeezes the whole replay to that length.
 pub fn Film.of(take flight: Flight, seconds: F64? = none) -> Film {
+  claim identical(result.flight, old flight)
+  claim result.scenes.map(scene => scene.entry) == timeline.entries(old flight)
+
   scenes = pace.scenes(flight, timeline.entries(flight))
   total_ms = pace.total_ms(scenes)
   Film { flight, scenes, reel: Reel { total_ms, seconds: seconds else (F64(total_ms) / 1000.0) } }

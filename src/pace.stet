@@ -27,7 +27,25 @@ pub data Scene { entry: Entry, starts_at: Int, moves_at: Int, stops_at: Int, end
 // The glider is at the reading `index` at this time.
 pub data Frame { time: F64, index: Int }
 
+// Straight flight plays at 100 times real speed. Circling plays at 24 times, with a second at each
+// end for the camera to zoom.
+spec fn is_paced(track: Track, scene: Scene) -> Bool {
+  :stretch(stretch) = scene.entry.content else return scene.stops_at > scene.moves_at
+  flown_ms = (track.readings.get(scene.entry.to)?.ms else 0)
+    - (track.readings.get(scene.entry.from)?.ms else 0)
+  shown_ms = scene.stops_at - scene.moves_at
+  match stretch.kind {
+    :climb | :wasted_circles => shown_ms == flown_ms / 24
+      and scene.moves_at - scene.starts_at == 1000
+      and scene.ends_at - scene.stops_at >= 1000
+    :glide | :straight_climb =>
+      shown_ms == flown_ms / 100 and scene.ends_at - scene.starts_at == max(shown_ms, 1200)
+    :standing => scene.ends_at - scene.starts_at == 1200
+  }
+}
+
 pub fn scenes(flight: Flight, entries: [Entry]) -> List<Scene> {
+  claim every scene in result { is_paced(flight.track, scene) }
   claim result.map(scene => scene.entry) == entries
   claim every k in 1..result.size { result[k].starts_at == result[k - 1].ends_at }
   claim every scene in result { scene.ends_at - scene.starts_at >= 1000 }

@@ -140,3 +140,32 @@ test "each wind dial points the way that the circles drift" {
     expect screen.all("km/h").size == if seconds == 0.0 { 1 } else { 2 }
   }
 }
+
+test "the screen shows each stretch and gap in turn, and is enlarged just for circling" {
+  var pilot = Pilot { wind: vec2(3.0, 0.0), log_every_ms: each(1000, 4000) }
+  pilot.fly(200)
+  pilot.fly(120, turn: 15.0, climb: 2.0)
+  pilot.fly(200)
+  pilot.fly_unlogged(60)
+  pilot.fly(200, climb: 1.0)
+  pilot.fly(80, turn: -15.0)
+  pilot.fly(200)
+  picture = draw(Film.of(Flight.of(pilot.track()), seconds: 30.0))
+  whole = map_scale(Screen.at(picture, 0.0))
+  var seen = List<Text>(), enlarged = List<Text>(), unseen = List<Text>()
+  for tick in 0..60 {
+    screen = Screen.at(picture, F64(tick) / 2.0)
+    title = screen.only(`y="36" class="title"`).text
+    seen.push(title)
+    if map_scale(screen) > whole * 10.0 { enlarged.push_unique(title) }
+    if screen.all(`id="glider"`).is_empty() { unseen.push_unique(title) }
+  }
+
+  seen.dedup()
+  expect seen.join(", ")
+    == "The whole flight, Glide 1, Climb 1, Glide 2, Gap 1, Straight climb 1, Wasted circles 1, Glide 3, The whole flight"
+  expect enlarged == ["Climb 1", "Wasted circles 1"] and unseen == ["Gap 1"]
+}
+
+// In pixels to a meter.
+fn map_scale(screen: Screen) -> F64 { screen.only(`mask="url(#flown)"`).x_axis.length() }

@@ -12,11 +12,31 @@ pub spec fn shows_any_gap(flight: Flight, listed: [Entry], at: Int) -> Bool {
     or listed.any(entry => entry.content is :gap and entry.from == at and entry.to == at + 1)
 }
 
-pub fn entries(flight: Flight) -> List<Entry> {
-  claim every stretch in flight.stretches {
-    result.any(entry => entry.content == :stretch(stretch))
+// A stretch runs between its own readings, and a gap is one that the log has.
+spec fn is_true(flight: Flight, entry: Entry) -> Bool {
+  0 <= entry.from <= entry.to < flight.track.readings.size and match entry.content {
+    :stretch(stretch) => entry.from == stretch.span.first and entry.to == stretch.span.last
+    :gap => entry.to == entry.from + 1 and not flight.track.continues_after(entry.from)
   }
+}
 
+// The entries run from the first reading to `end`, each from where the one before it ended. That
+// leaves no room to repeat a gap or to move one.
+spec fn runs_to(listed: [Entry], end: Int) -> Bool {
+  (listed.last()?.to else 0) == end and every k, entry in listed {
+    entry.from == if k == 0 { 0 } else { listed[k - 1].to }
+  }
+}
+
+spec fn stretches_in(listed: [Entry]) -> [Stretch] {
+  listed.flat_map(entry => if entry.content is :stretch(stretch) { [stretch] } else { [] })
+}
+
+pub fn entries(flight: Flight) -> List<Entry> {
+  // Each stretch is listed once, in order.
+  claim stretches_in(result) == flight.stretches
+  claim every entry in result { is_true(flight, entry) }
+  claim runs_to(result, flight.track.readings.size - 1)
   claim every at in 0..flight.track.readings.size - 1 { shows_any_gap(flight, result, at) }
 
   var listed = List<Entry>(), counts = Map<Int, Int>(), gap_count = 0
@@ -24,6 +44,13 @@ pub fn entries(flight: Flight) -> List<Entry> {
     invariant every at in 0..(if index == 0 { 0 } else { flight.stretches[index - 1].span.end }) {
       at == flight.track.readings.size - 1 or shows_any_gap(flight, listed, at)
     }
+
+    invariant stretches_in(listed) == flight.stretches[..index]
+    invariant every entry in listed { is_true(flight, entry) }
+    invariant runs_to(
+      listed,
+      min(flight.stretches.get(index - 1)?.span.end else 0, flight.track.readings.size - 1),
+    )
 
     edit number = counts.get_or_insert(Int(stretch.kind), 0)
     number += 1
