@@ -9,6 +9,19 @@ import ./made_up
 import ./replay
 import ./track { GapSeconds, Track }
 
+// The only file that's written is one that was just found not to hold a flight log.
+claim before io.save_or_print(out, _) {
+  if out is some(path) { last holds_log(path) returned false }
+}
+
+claim never uses files except [
+  io.save_or_print,
+  io.reader_or_stdin,
+  io.Reader.read_all,
+  io.stat,
+  io.read,
+]
+
 // Replays a glider flight from its position log.
 type Command =
   | replay(log: cli.FileOrDash, Replay)  // draw the flight as an animated SVG

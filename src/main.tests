@@ -1,5 +1,5 @@
 // These tests run the real main on a simulated machine.
-import server/scenarios { CommandResult, read_file, run_command, start_command }
+import server/scenarios { CommandResult, read_file, run_command, start_command, write_file }
 
 const short_log = "time,lat,lon,alt\n0,47,8,900\n4,47.001,8,896\n8,47.002,8,892\n"
 
@@ -52,6 +52,23 @@ test "the log is never overwritten" with scenarios {
       == CommandResult { exit_code: 2, stderr: "glider: the replay would overwrite a flight log\n" }
     expect run_command("replay - -o in", input: short_log).exit_code == 2
     expect read_file("in") == short_log
+  })
+}
+
+test "another flight's log isn't overwritten either, even if it's damaged" with scenarios {
+  other = each("AXXX001\nB1101355230000N00015000WA0000000558\n", "{short_log}12,47.0")
+  with_tool(() => {
+    write_file("other", other)
+    expect run_command("replay in -o other").exit_code == 2 and read_file("other") == other
+  })
+}
+
+test "a file that isn't a log is replaced" with scenarios {
+  other = each("", "a note")
+  with_tool(() => {
+    write_file("other", other)
+    expect run_command("replay in -o other") == CommandResult {}
+    expect read_file("other") == run_command("replay in").stdout
   })
 }
 
