@@ -31,6 +31,18 @@ test "a debrief says where height was gained and where it was wasted" {
     """
 }
 
+test "each climb has its own side and wind, and the best one is named" {
+  var pilot = Pilot { wind: vec2(1.0, 0.0) }
+  pilot.fly(120, turn: 15.0, climb: 1.0)
+  pilot.fly(120)
+  pilot.wind = vec2(9.0, 0.0)
+  pilot.circle_in_lift(120, turn: 15.0, bearing: 90.0)
+  report = text(Flight.of(pilot.track()))
+  expect report.contains("strongest side none, wind 4 km/h from 270°")
+  expect report.contains("strongest side east, wind 32 km/h from 270°")
+  expect report.contains("Climb 2, at +2.0 m/s") and report.contains("  18 km/h from 270°")
+}
+
 test "with no complete circle, the wind is unknown" {
   var pilot = Pilot { wind: vec2(5.0, 0.0) }
   pilot.fly(20, turn: 15.0)

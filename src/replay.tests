@@ -54,6 +54,7 @@ test "no line is flown across a gap, and the glider is hidden there" {
   picture = picture_of(pilot)
   expect picture.contains(`<g mask="url(#flown)"></g>`)
   expect picture.contains(`<path d="M0 1525 0 0" class="gap"/>`)
+  expect picture.contains("<path d=\"M0 1525M0 0\" stroke=\"{palette.unflown}\"")
   expect picture.contains(`values="inline;none;inline"`)
 }
 
@@ -119,6 +120,13 @@ test "the map and the card show the strongest side where the glider is seen to c
   expect is_along(screen.only("+2.9").origin - arrow.origin, way)
   expect is_along(arrow.origin - screen.only("+1.1").origin, way)
   expect screen.marks.count(mark => mark.text == name) == 1
+
+  // The card's circles are in the color of strong lift just there. The map and the chart use it
+  // too.
+  color = palette.of_rate(3.0)
+  expect screen.all("stroke='{color}'").size == 3
+  on_card = screen.all("stroke='{color}'")[1]
+  expect on_card.points().all(point => (point - arrow.origin).dot(way) > 0.0)
 }
 
 test "a centered climb in still air has no strongest side and no arrows" {
@@ -139,6 +147,34 @@ test "each wind dial points the way that the circles drift" {
     expect screen.all("km/h").all(mark => mark.text == "18 km/h from {from.zero_pad(3)}°")
     expect screen.all("km/h").size == if seconds == 0.0 { 1 } else { 2 }
   }
+}
+
+test "each climb shows its own strongest side and its own wind" {
+  var pilot = Pilot { wind: vec2(5.0, 0.0) }
+  pilot.circle_in_lift(120, turn: 15.0, bearing: 0.0)
+  pilot.fly(120)
+  pilot.wind = vec2(0.0, -10.0)
+  pilot.circle_in_lift(120, turn: 15.0, bearing: 90.0)
+  film = Film.of(Flight.of(pilot.track()))
+  (scene, strongest, downwind, words_for_wind) = each(
+    (film.scenes[0], vec2(0.0, -1.0), vec2(1.0, 0.0), "18 km/h from 270°"),
+    (film.scenes[2], vec2(1.0, 0.0), vec2(0.0, 1.0), "36 km/h from 000°"),
+  )
+  screen = Screen.at(draw(film), F64(scene.moves_at + 2000) / 1000.0)
+  expect is_along(screen.only("url(#glow)").origin - middle_of_map(screen), strongest)
+  expect is_along(screen.only("M0-52").pointing(), strongest)
+  expect is_along(screen.only(palette.wind).pointing(), downwind)
+  expect screen.all(words_for_wind).size == 2
+}
+
+test "the glider flies nose first, with north up" {
+  (heading, _, way) = each(compass)
+  var pilot = Pilot { heading }
+  pilot.fly(200)
+  picture = picture_of(pilot)
+  [early, late] = [2.0, 3.0].map(seconds => Screen.at(picture, seconds).only(`id="glider"`))
+    else panic("there are two")
+  expect is_along(late.origin - early.origin, way) and is_along(early.pointing(), way)
 }
 
 test "the screen shows each stretch and gap in turn, and is enlarged just for circling" {

@@ -56,6 +56,12 @@ pub fn Mark.pointing(self) -> Pixel {
   @turned(vec2(tip[0], tip[1])).normalize_or_zero()
 }
 
+// Where the corners of a path are on the screen. It has only straight lines, with no letter but M.
+pub fn Mark.points(self) -> List<Pixel> {
+  amounts = numbers(attribute(@tag, "d").replace("M", " "))
+  amounts.chunks(2).map(pair => @origin + @turned(vec2(pair[0], pair[1])))
+}
+
 fn Mark.turned(self, own: Pixel) -> Pixel {
   @x_axis.scale(own.x) + vec2(-@x_axis.y, @x_axis.x).scale(own.y)
 }
