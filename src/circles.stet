@@ -269,12 +269,32 @@ spec fn is_well_inside_turn(track: Track, turned: [Int], at: Int, hand: Hand) ->
   }
 }
 
+// The course turned this way by 4 degrees a second or more, on average.
+spec fn turns_on_average(track: Track, turned: [Int], from: Int, to: Int, hand: Hand) -> Bool {
+  0 <= from < to < track.readings.size
+    and 4 * (track.readings[to].ms - track.readings[from].ms)
+      <= 1000 * degrees_toward(turned, from, to, hand)
+}
+
+// It turns this way both before and after the reading, which came soon enough to be sure of that.
+spec fn is_steady(track: Track, turned: [Int], at: Int, hand: Hand) -> Bool {
+  0 < at < track.readings.size
+    and track.readings[at].ms - track.readings[at - 1].ms <= 8000
+    and degrees_toward(turned, at - 1, at, hand).abs() <= 150
+    and (any from in 0..at { turns_on_average(track, turned, from, at, hand) })
+    and any to in at + 1..track.readings.size { turns_on_average(track, turned, at, to, hand) }
+}
+
 // For each reading, which way the glider is turning, if it's turning steadily.
 pub fn steady_hands(track: Track, turned: [Int]) -> List<Hand?> {
   require turned.size == track.readings.size
   claim result.size == turned.size
   claim every at, steady in result {
-    if steady is not none { track.continues_after(at - 1) and track.continues_after(at) }
+    if steady is some(hand) {
+      track.continues_after(at - 1)
+        and track.continues_after(at)
+        and is_steady(track, turned, at, hand)
+    }
   }
 
   claim every at, steady in result {
@@ -290,6 +310,7 @@ pub fn steady_hands(track: Track, turned: [Int]) -> List<Hand?> {
 
 fn steady_hand(track: Track, turned: [Int], at: Int) -> Hand? {
   proved require turned.size == track.readings.size and 0 <= at < turned.size
+  claim if result is some(hand) { is_steady(track, turned, at, hand) }
   claim every hand: Hand {
     if is_well_inside_turn(track, turned, at, hand) and course(track, at) is not none {
       result == some(hand)
@@ -314,6 +335,7 @@ fn steady_hand(track: Track, turned: [Int], at: Int) -> Hand? {
 
 fn hand_between(track: Track, turned: [Int], from: Int, to: Int) -> Hand? {
   proved require turned.size == track.readings.size and 0 <= from < to < turned.size
+  claim if result is some(hand) { turns_on_average(track, turned, from, to, hand) }
   claim every hand: Hand {
     if keeps_turning(track, turned, from, to, hand) { result == some(hand) }
   }

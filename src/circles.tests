@@ -14,6 +14,20 @@ test "drifting circles reveal the wind, either way round and at any rate of logg
   expect Wind.of(circles) is some(found) and (found.velocity - wind).length() < 0.5
 }
 
+test "circles are found in a wind that almost stops the glider" {
+  var pilot = Pilot { wind: vec2(0.0, 20.0) }
+  pilot.fly(180, turn: 12.0)
+  expect Wind.of(find(pilot.track())) is some(wind)
+    and wind.circle_count == 5
+    and (wind.velocity - pilot.wind).length() < 0.5
+}
+
+test "a turn on the ground at a running pace isn't a circle" {
+  var pilot = Pilot { airspeed: 4.0 }
+  pilot.fly(180, turn: 15.0, climb: 0.0)
+  expect find(pilot.track()).is_empty()
+}
+
 test "a wind is named by where it comes from" {
   var pilot = Pilot { wind: vec2(6.0, 0.0) }
   pilot.fly(100, turn: 15.0)

@@ -93,7 +93,7 @@ pub fn strongest(rates: [SideRate]) -> SideRate? {
   }
 
   claim (result is none) == every a in rates {
-    every b in rates { a.cm_per_second - b.cm_per_second < clear_difference }
+    every b in rates { a.cm_per_second - b.cm_per_second < 40 }
   }
 
   best = try rates.max_by(rate => rate.cm_per_second)

@@ -194,6 +194,7 @@ test "the screen shows each stretch and gap in turn, and is enlarged just for ci
     title = screen.only(`y="36" class="title"`).text
     seen.push(title)
     if map_scale(screen) > whole * 10.0 { enlarged.push_unique(title) }
+    if not screen.all("drift shows the wind").is_empty() { expect map_scale(screen) > whole * 10.0 }
     if screen.all(`id="glider"`).is_empty() { unseen.push_unique(title) }
   }
 

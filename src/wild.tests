@@ -23,6 +23,24 @@ test "a good log loses nothing, however often it's written" {
   expect remove(good) == good
 }
 
+test "a hard pull-up or a sudden turn costs no readings" {
+  var pilot = Pilot { log_every_ms: each(1000, 4000), airspeed: 35.0 }
+  pilot.fly(40)
+  pilot.fly(4, climb: 15.0)
+  pilot.fly(4, climb: -17.0)
+  pilot.fly(40)
+
+  // Out to one side and back, as a spike would be.
+  for heading in [50.0, -50.0] {
+    pilot.heading = heading
+    pilot.fly(4)
+  }
+
+  pilot.heading = 0.0
+  pilot.fly(40)
+  expect remove(pilot.readings) == pilot.readings
+}
+
 test "a small spike goes, and its neighbors stay" {
   good = good_log()
   at = each(1, 2, 100, 200, 298)
@@ -87,6 +105,12 @@ test "a burst in a sparse log of tight circles doesn't take the reading beside i
   for first in 100..115 {
     expect remove(with_burst(good, first, count, north, 0.0)) == without(good, first, count)
   }
+
+  // A smaller one may be flown, and so may stay, but the good readings still do.
+  for first in 100..115 {
+    kept = remove(with_burst(good, first, count, north.sign() * 550.0, 0.0))
+    expect without(good, first, count).all(reading => kept.has(reading))
+  }
 }
 
 // In fortieths of 7 m north, or of 3 m up.
@@ -118,6 +142,33 @@ test "a long spell of scattered readings doesn't cut the flight in two" {
 test "an altimeter that's reset costs no readings" {
   log = good_log(each(1000, 4000))
     .map(reading => displaced(reading, up: if reading.ms < 200_000 { 0.0 } else { 300.0 }))
+  expect remove(log) == log
+}
+
+test "of a jump that lasts, both sides are kept up to 10 km, and beyond that only the longer" {
+  good = good_log()
+  near = with_burst(good, 0, 100, north: -9900.0, up: 0.0)
+  expect remove(near) == near
+  expect remove(with_burst(good, 0, 100, north: -10_100.0, up: 0.0)) == good[100..]
+}
+
+test "under a minute of readings goes if it's over an hour from the rest" {
+  (seconds, silence, is_kept) = each((50, 3590, true), (50, 3610, false), (70, 3610, true))
+  var pilot = Pilot { airspeed: 0.0 }
+  pilot.fly(seconds, climb: 0.0)
+  pilot.ms += silence * 1000
+  pilot.fly(300, climb: 0.0)
+  expect remove(pilot.readings) == pilot.readings[(if is_kept { 0 } else { seconds })..]
+}
+
+test "of two readings with one time, the first is kept" {
+  good = good_log()
+  expect remove(good + with_burst(good, 0, good.size, north: 1.0, up: 0.0)) == good
+}
+
+test "a reading on the equator or at Greenwich has a fix" {
+  (latitude, longitude) = each((0.0, 8.0), (51.0, 0.0))
+  log = [Reading { ms: 0, latitude, longitude, altitude_cm: 0 }]
   expect remove(log) == log
 }
 
