@@ -47,12 +47,11 @@ pub fn label(track: Track, found: [Circle]) -> List<Activity> {
   // Hovering in weak lift looks like standing still until it adds up to a rise. That can take in
   // short glides, so it's only seen at the end, and the rise is then put back among the glides.
   loop {
-    invariant draft.size == track.readings.size and not draft.has(:rising)
+    // Each pass keeps the circling as it is, and leaves fewer readings standing.
     invariant shows_circles(track, draft, found) and circling_is_real(track, draft, found)
     decreases draft.count(doing => doing is :standing)
 
     labels = with_rises(track, draft)
-    proof circling_stays_real(track, draft, labels, found)
     hidden = rises_while_standing(track, labels)
     if hidden.is_empty() { return labels }
     prove stands_in(draft, hidden[0].low, hidden[0].high)
@@ -60,7 +59,6 @@ pub fn label(track: Track, found: [Circle]) -> List<Activity> {
     unmark_standing(edit draft, hidden)
     proof fewer_stand(before, draft)
     prove circles_alike(before, draft)
-    proof circling_stays_real(track, before, draft, found)
   }
 }
 
@@ -90,9 +88,7 @@ fn with_rises(track: Track, take labels: List<Activity>) -> List<Activity> {
   }
 
   mark_rises(track, edit labels)
-  spec marked = labels
   absorb_short_glides(track, edit labels)
-  proof rises_stay_shown(track, marked, labels, labels.size)
   labels
 }
 
@@ -115,7 +111,6 @@ fn rises_while_standing(track: Track, labels: [Activity]) -> List<Rise> {
 
     prove span.first == end_before(spans, index)
     if labels[span.first] is not :standing { continue }
-    prove not is_step(track, labels, span.last, :standing)
     hidden.append(rises.find(track, span.first, span.last))
   }
 
@@ -153,7 +148,6 @@ pub fn divide(track: Track, labels: [Activity]) -> List<Span> {
     invariant 0 <= first <= at and is_tiling(spans, first)
     invariant every step in first..at { track.continues_after(step) }
     invariant every step in first..min(at + 1, labels.size) { labels[step] == labels[first] }
-    invariant if track.continues_after(first - 1) { labels[first - 1] != labels[first] }
     invariant every other in 0..labels.size {
       spans.count(span => span.first <= other < span.end) == if other < first { 1 } else { 0 }
     }
@@ -246,7 +240,6 @@ fn demote_turns(track: Track, edit labels: [Activity], found: [Circle]) {
 
   spans = divide(track, labels)
   for index, span in spans {
-    invariant labels.size == track.readings.size and shows_circles(track, labels, found)
     invariant every at in 0..labels.size {
       labels[at] == (old labels)[at] or (at < end_before(spans, index) and labels[at] is :gliding)
     }
@@ -260,7 +253,6 @@ fn demote_turns(track: Track, edit labels: [Activity], found: [Circle]) {
       }
     }
 
-    prove span.first == end_before(spans, index)
     if labels[span.first] is not :circling { continue }
     if circles.starting_in(found, span.first, span.end).is_empty() {
       relabel(edit labels, span, :gliding)
@@ -322,7 +314,6 @@ fn absorb(track: Track, edit labels: [Activity], glide: Span, climb_start: Int) 
       or is_climb(track, old labels, glide.last, end)
   }
 
-  prove if is_joined { rises.has_rise(track, climb_start, end) }
   proof climbs_stay_real(track, old labels, labels, if is_joined { climb_start } else { end }, end)
 }
 

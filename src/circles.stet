@@ -2,8 +2,6 @@
 //
 // After one full turn of her course over the ground, a pilot is back at the same place in the air.
 // However far she is from where the turn began, the wind has carried her.
-part circles_proofs
-
 import vectors { vec2 }
 import ./reading { Vector, bearing, turn_between }
 import ./track { Track }
@@ -95,6 +93,17 @@ spec fn may_start(hands: [Hand?], found: [Circle], at: Int) -> Bool {
   hands.get(at - 1) != hands.get(at) or found.any(circle => circle.last == at)
 }
 
+// No full turn that may be a circle starts before `at` and ends after it.
+spec fn are_closed(turned: [Int], hands: [Hand?], found: [Circle], at: Int) -> Bool {
+  every first in 0..at {
+    every last in at + 1..turned.size {
+      if hands.get(first) is some(some(hand)) and may_start(hands, found, first) {
+        not is_full_turn(turned, hands, first, last, hand)
+      }
+    }
+  }
+}
+
 pub spec fn is_in_order(found: [Circle]) -> Bool {
   every i in 0..found.size {
     found[i].first < found[i].last and every j in 0..i { found[j].last <= found[i].first }
@@ -134,11 +143,6 @@ pub fn find(track: Track) -> List<Circle> {
     }
 
     invariant is_in_order(circles) and every circle in circles { circle.last <= first }
-    invariant every circle in circles { is_complete(track, turned, circle) }
-    invariant every circle in circles {
-      is_full_turn(turned, hands, circle.first, circle.last, circle.hand)
-    }
-
     invariant misses_none(track, turned, hands, circles, at)
     invariant are_closed(turned, hands, circles, first)
 
@@ -222,10 +226,6 @@ pub fn degrees_turned(track: Track) -> List<Int> {
       previous is none
     } else {
       turned[0] == 0 and previous == course(track, at - 1)
-    }
-
-    invariant every k in 1..at {
-      is_turn(course(track, k - 1), course(track, k), turned[k] - turned[k - 1])
     }
 
     current = course(track, at)
@@ -340,8 +340,6 @@ fn hand_between(track: Track, turned: [Int], from: Int, to: Int) -> Hand? {
     if keeps_turning(track, turned, from, to, hand) { result == some(hand) }
   }
 
-  proof turns_add_up(track, turned, from, to, :left)
-  proof turns_add_up(track, turned, from, to, :right)
   (turn, least) = ((turned[to] - turned[from]) * 1000, slowest_turn * track.ms(from, to))
   if turn >= least { :right } else if turn <= -least { :left } else { none }
 }

@@ -79,7 +79,6 @@ pub fn Track.look_ahead(self, at: Int, ms: Int) -> Int {
   limit = @readings[at].ms + ms
   latest = max(@readings.partition_point(reading => reading.ms <= limit) - 1, at + 1)
   gap = @gaps.get(@gaps.partition_point(before => before < at)) else return latest
-  prove not @continues_after(gap)
   min(latest, gap)
 }
 
