@@ -13,7 +13,7 @@
 - **Should a sparse log be judged more strictly?** Here a reading is wild only if no glider could
   have been there. With a reading every 4 seconds, that lets through a spike of up to about 90 m up
   or 200 m sideways (300 m in a tight turn), and a burst of up to about 120 m up or 500 m sideways.
-  One of 80 m or more up shows as a straight climb. In a tight turn, one of 300 to 500 m sideways
+  One of 80 m or more up can show as a straight climb. In a tight turn, one of 300 to 500 m sideways
   can cost the good reading beside it, against rule 4.
 
 ## Rules that must always hold
@@ -37,9 +37,9 @@
 - A time of day is put on the day that brings it nearest to the reading before it, so a flight can
   pass midnight, but a gap of over 12 hours needs dates.
 - Readings are sorted by time, and of those that share a time only the first is kept.
-- A reading is wild if it's at 0° N 0° E, if it kinks the path more sharply than a glider can and the
-  path is much smoother without it, or if it's in a burst that would take over 150 m/s, or 30 m/s up
-  or down, to reach or to leave.
+- A reading is wild if it's at 0° N 0° E, if it kinks the path more sharply than a glider can and
+  the path is much smoother without it, or if it's in a burst that would take over 150 m/s, or 30 m/s
+  up or down, to reach or to leave.
 - At either end of a log, a burst can be taken for the flight if it outnumbers or equals the good
   readings beyond it.
 - A jump that lasts for minutes, as when an altimeter is reset, is a gap, and both sides are kept. If
@@ -47,6 +47,8 @@
 - Under a minute of readings that's over an hour from the rest is wild.
 - A gap is more than 10 seconds without a retained reading, or a jump that no glider could fly.
 - A stretch is a climb, wasted circles, a straight climb, a glide or standing still.
+- The glider is standing still where it moves under 30 m in the 10 seconds before and in the 10
+  after, and under 5 m up or down over all 20.
 - A gap ends a stretch, so a climb with a gap in it is shown as two climbs.
 - A circle counts only if the turn is steady, at 4° a second or more, from just before it to just
   after it. Turning with no such circle is part of a glide or a straight climb.

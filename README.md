@@ -32,25 +32,50 @@ or written.
 
 ## What's proved
 
+The proofs are about calls that return, so they don't rule out a panic. Apart from the last, they
+stop before anything is printed or drawn.
+
 - Every retained reading belongs to exactly one stretch, and the stretches are in order.
-- Every retained reading is one that was read from the log, and they're in order of time.
-- No stretch spans a silence that's longer than the gap limit, and each such gap is in the list from
-  which the report and the replay are made.
-- The total that's climbed is never more than the log shows to be gained outside those gaps, and no
-  stretch is called a climb unless it gained height.
-- No glide hides a rise of 80 m or more that has no dip of 30 m or more in it. Every straight climb
-  holds such a rise, none of which is from a gap or the other side of one. Just where a straight
-  climb starts and ends is only tested, and so is what counts as circling or standing still.
-- The flight's wind is worked out from its circles alone, and there's none without one. In each
-  circle the course turned at least 360°, with no gap. Measuring the course and the drift is only
-  tested.
-- The strongest side has the highest of the sides' climb rates. Measuring those is only tested.
-- Each stretch and gap gets a scene of the replay, with no time between one scene and the next.
+- Every retained reading is one that was read from the log, and they're in order of time. Which ones
+  are retained is only tested.
+- A silence that's longer than the gap limit is always a gap, and no stretch spans a gap. A shorter
+  step is never a gap if it takes at most 150 m/s over the ground and 30 m/s up or down. Measuring
+  distance over the ground is only tested.
+- The list from which the report and the replay are made has each stretch and each gap once, in
+  order, and no gap that the log doesn't have.
+- The total that's climbed is never more than the log shows to be gained outside those silences. No
+  stretch is called a climb unless it gained height, and no circling that did is called wasted.
+- No glide, and no stretch of standing still, hides a rise of 80 m or more that has no dip of 30 m
+  or more in it. Every straight climb holds such a rise, none of which is from a gap or the other
+  side of one. Just where a straight climb starts and ends is only tested, and so is what counts as
+  standing still. A rise that's partly in one stretch and partly in the next isn't covered.
+- In each circle the course turned steadily through at least 360°, with no gap. The turn is the sum
+  of the changes of course, each taken the short way. Measuring the course is only tested.
+- A reading that has a course is in a steady turn if, for 4 seconds each side of it, every step
+  turns one way at 4° a second or more, by at most 150°, and takes at most 8 seconds.
+- Each 360° of a steady turn is found as a circle, counting from the turn's start or from the circle
+  before. That covers those that get 40 m from where they began, and take over 8 seconds without
+  their last step. That smaller or quicker ones are dropped is only tested.
+- A stretch is a climb or wasted circles exactly when a circle starts in it, and it holds the whole
+  of that circle.
+- The flight's wind is the total drift of its circles over their total time, and there's a wind
+  exactly when there's a circle. Measuring each circle's drift and time is only tested.
+- The strongest side has the highest of the sides' climb rates, and there's one exactly when they
+  differ by 0.4 m/s or more. Measuring those is only tested.
+- Each stretch and gap gets one scene of the replay, in order, with no time between one scene and
+  the next. Before `--seconds` rescales them, straight flight plays at 100 times real speed, and
+  circling at 24 times.
+- The program writes a file only after it has checked that the file doesn't read as a flight log.
+  That check is made on every run, and what it takes for a log is only tested. It doesn't cover a
+  log that another program puts there in the meantime.
 
 ## What's only tested
 
-Reading the log, telling wild readings from good ones, where one stretch gives way to the next, each
-climb's own wind, the order and pace of the scenes, and all that's printed or drawn. The tests fly
-exact and noisy flights whose wind and thermals are known, compare straight climbs with a slow model,
-and run a 15-hour log through the built program. None of them uses a real recorder's log. That `-o`
-doesn't overwrite a log is checked on every run.
+Reading the log, telling wild readings from good ones, where one stretch gives way to the next, the
+enlarging of climbs, and all that's printed or drawn.
+
+The tests fly exact and noisy flights whose wind and thermals are known, and compare straight climbs
+with a slow model. They put spikes and bursts in logs with a reading every second and every 4
+seconds. A small SVG viewer plays the replay, to see the cards come in order, the map zoom in, and
+the strongest side and the wind point the right way. A script runs a 15-hour log through the built
+program. None of them uses a real recorder's log or a real browser.

@@ -13,6 +13,7 @@ pub data Film { flight: Flight, scenes: List<Scene>, reel: Reel }
 pub fn Film.of(take flight: Flight, seconds: F64? = none) -> Film {
   claim identical(result.flight, old flight)
   claim result.scenes.map(scene => scene.entry) == timeline.entries(old flight)
+  claim result.scenes == pace.scenes(old flight, timeline.entries(old flight))
 
   scenes = pace.scenes(flight, timeline.entries(flight))
   total_ms = pace.total_ms(scenes)
