@@ -26,6 +26,16 @@ test "one wrong time of day doesn't move the rest to another day" {
   expect times(["14:00:00", "00:00:00", "14:00:02"])[2] == 50_402_000
 }
 
+test "a zeroed time at noon, a time that's cut short or two wrong times don't split the flight" {
+  cells: List<Text> = each(
+    ["11:59:59", "00:00:00", "12:00:01"],
+    ["14:00:00", "01", "14:00:02"],
+    ["14:00:00", "22:00:00", "06:00:00", "14:00:02"],
+  )
+  placed = times(cells.map(cell => cell[..]))
+  expect placed.last() == placed[0] + 2000
+}
+
 test "a damaged line costs only itself" {
   line = each(
     "1,47,8",
