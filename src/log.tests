@@ -36,6 +36,33 @@ test "a zeroed time at noon, a time that's cut short or two wrong times don't sp
   expect placed.last() == placed[0] + 2000
 }
 
+type SecondOfDay = Int where 0 <= it < 86_400
+
+fn clock_text(second: Int) -> Text {
+  [second / 3600 % 24, second / 60 % 60, second % 60].map(part => part.zero_pad(2)).join(":")
+}
+
+test "wrong times don't move the good ones" (start: SecondOfDay, wrong: [SecondOfDay; 20]) {
+  (first, count) = each((0, 1), (1, 1), (5, 1), (5, 2), (5, 3), (5, 20))
+  is_cut_short = each(false, true)
+  var cells = List.filled_by(30, at => clock_text(start + at))
+  for k in 0..count {
+    cells[first + k] = if is_cut_short { "{wrong[k] % 60}" } else { clock_text(wrong[k]) }
+  }
+
+  placed = times(cells.map(cell => cell[..]))
+  for at in 0..30 {
+    if not first <= at < first + count { expect placed[29] - placed[at] == (29 - at) * 1000 }
+  }
+}
+
+test "times of day can run for days, and across a gap of up to 12 hours" (start: SecondOfDay) {
+  step = each(1, 600)
+  seconds = List.filled_by(400, at => start + at * step + if at < 200 { 0 } else { 43_200 - step })
+  cells = seconds.map(second => clock_text(second))
+  expect times(cells.map(cell => cell[..])) == seconds.map(second => second * 1000)
+}
+
 test "a damaged line costs only itself" {
   line = each(
     "1,47,8",
