@@ -34,8 +34,9 @@
   still 0. Altitudes run from -1,000 m to 100,000 m.
 - An IGC file gives its pressure altitude, or its GPS altitude if every pressure altitude is 0. Fixes
   that it marks as invalid are left out without a warning.
-- A time of day is put on the day that brings it nearest to the reading before it, so a flight can
-  pass midnight, but a gap of over 12 hours needs dates.
+- A time of day is put on the day that brings it nearest to the readings before it, so a flight can
+  pass midnight, and a few wrong times don't move the rest. A gap of over 12 hours needs dates, and so
+  do gaps that add up to that with only a few readings between them.
 - Readings are sorted by time, and of those that share a time only the first is kept.
 - A reading is wild if it's at 0° N 0° E, if it kinks the path more sharply than a glider can and
   the path is much smoother without it, or if it's in a burst that would take over 150 m/s, or 30 m/s

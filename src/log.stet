@@ -28,17 +28,28 @@ fn Log.add(edit self, line_index: Size, reading: Reading?) {
   if reading is some(good) { @readings.push(good) } else { @damaged_lines.push(line_index + 1) }
 }
 
-// A time of day has no date, so it's put on the day that brings it nearest to the last reading.
-// That carries a flight past midnight.
-fn Log.place_time_of_day(self, clock: time.TimeOfDay) -> Int {
+// A time of day has no date, so it's put on the day that brings it nearest to `now_ms`, which is
+// about where the log has got to. That carries a flight past midnight.
+data Calendar { now_ms: Int? = none }
+
+// Any reading's time may be wrong, so none moves the calendar by more than this.
+const longest_pull_ms = 600_000
+
+fn Calendar.follow(edit self, reading: Reading?) {
+  ms: Int = reading?.ms else return
+  now = @now_ms else ms
+  @now_ms = ms.clamp(now - longest_pull_ms, now + longest_pull_ms)
+}
+
+fn Calendar.place(self, clock: time.TimeOfDay) -> Int {
   ms = clock.ms_since_midnight()
-  previous = @readings.last() else return ms
-  ahead = (ms - previous.ms).floor_mod(day_ms)
-  previous.ms + if ahead <= day_ms / 2 { ahead } else { ahead - day_ms }
+  now = @now_ms else return ms
+  ahead = (ms - now).floor_mod(day_ms)
+  now + if ahead <= day_ms / 2 { ahead } else { ahead - day_ms }
 }
 
 fn parse_igc(lines: [Str], has_barometer: Bool) -> Log {
-  var log = Log {}
+  var log = Log {}, calendar = Calendar {}
   for index, line in lines {
     if not line.starts_with("B") { continue }
     fix = igc.parse_fix(line) else {
@@ -48,10 +59,9 @@ fn parse_igc(lines: [Str], has_barometer: Bool) -> Log {
 
     if not fix.is_valid { continue }
     altitude = if has_barometer { fix.pressure_altitude } else { fix.gps_altitude }
-    log.add(
-      index,
-      Reading.of(log.place_time_of_day(fix.clock), fix.latitude, fix.longitude, F64(altitude)),
-    )
+    reading = Reading.of(calendar.place(fix.clock), fix.latitude, fix.longitude, F64(altitude))
+    log.add(index, reading)
+    calendar.follow(reading)
   }
 
   log
@@ -62,9 +72,12 @@ data Columns { time: Int, latitude: Int, longitude: Int, altitude: Int, count: I
 fn parse_csv(lines: [Str]) -> Log {
   header_index = lines.find_where(line => not line.is_blank()) else fail Problem.no_readings
   columns = find_columns(lines[header_index]) else fail Problem.no_header
-  var log = Log {}
+  var log = Log {}, calendar = Calendar {}
   for index in header_index + 1..lines.size {
-    if not lines[index].is_blank() { log.add(index, log.parse_row(lines[index], columns)) }
+    if lines[index].is_blank() { continue }
+    reading = parse_row(lines[index], columns, calendar)
+    log.add(index, reading)
+    calendar.follow(reading)
   }
 
   log
@@ -87,11 +100,11 @@ fn find_columns(header: Str) -> Columns? {
   }
 }
 
-fn Log.parse_row(self, line: Str, columns: Columns) -> Reading? {
+fn parse_row(line: Str, columns: Columns, calendar: Calendar) -> Reading? {
   cells = try split_cells(line)
   if cells.size != columns.count { return none }
   Reading.of(
-    try @parse_time(cells[columns.time]),
+    try parse_time(cells[columns.time], calendar),
     try cells[columns.latitude].to_float(),
     try cells[columns.longitude].to_float(),
     try cells[columns.altitude].to_float(),
@@ -99,9 +112,9 @@ fn Log.parse_row(self, line: Str, columns: Columns) -> Reading? {
 }
 
 // Takes a number of seconds, a time of day or an RFC 3339 timestamp, and returns milliseconds.
-fn Log.parse_time(self, cell: Str) -> Int? {
+fn parse_time(cell: Str, calendar: Calendar) -> Int? {
   if cell.to_float() is some(seconds) { return (seconds * 1000.0).round().to_int() }
-  if time.TimeOfDay.parse(cell) is some(clock) { return @place_time_of_day(clock) }
+  if time.TimeOfDay.parse(cell) is some(clock) { return calendar.place(clock) }
   (try time.parse(cell)).ms()
 }
 
