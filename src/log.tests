@@ -111,6 +111,15 @@ test "without a barometer, the GPS altitude is used" {
   expect parse("B1101355230000N00015000WA0000000558").readings[0].altitude_cm == 55_800
 }
 
+test "one stray pressure altitude doesn't give a recorder a barometer" {
+  log = parse("""
+    B1101355230000N00015000WA0000000558
+    B1101365230000N00015000W{each("A", "V")}0070000560
+    B1101375230000N00015000WA0000000562
+    """)
+  expect log.readings[0].altitude_cm == 55_800 and log.readings.last()?.altitude_cm == 56_200
+}
+
 test "one damaged byte in an IGC file costs at most the lines it touches" (
   position: u16,
   byte: u8,
