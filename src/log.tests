@@ -128,3 +128,16 @@ test "one damaged byte in an IGC file costs at most the lines it touches" (
   damaged[Int(position) % damaged.size] = byte
   expect parse(damaged).readings.size >= 2
 }
+
+test "damage to one line of an IGC file changes no other reading, whatever the recorder measures" {
+  altitudes = each("0058700558", "0000000558", "0058700000")
+  lines: List<Text> = List.filled_by(5, at => "B11013{at}5230000N00015000WA{altitudes}\n")
+  good = parse(lines.join("")).readings
+  byte: u8 = each('0', '2', '9', '-', 'V', 'S', '\n', 255)
+  for column in 0..35 {
+    var damaged = copy lines.join("").bytes
+    damaged[2 * lines[0].size + column] = byte
+    readings = parse(damaged).readings
+    expect readings.first_items(2) == good[..2] and readings.last_items(2) == good[3..]
+  }
+}
