@@ -32,8 +32,8 @@
 ## Other rules that a user would notice
 - A line that can't be read, or has a value out of range, is skipped with a warning. The exit code is
   still 0. Altitudes run from -1,000 m to 100,000 m.
-- An IGC file gives its pressure altitude, or its GPS altitude if every pressure altitude is 0. Fixes
-  that it marks as invalid are left out without a warning.
+- An IGC file gives its pressure altitude, or its GPS altitude if that has over twice as many values
+  that aren't 0. Fixes that it marks as invalid are left out without a warning.
 - A time of day is put on the day that brings it nearest to the readings before it, so a flight can
   pass midnight, and a few wrong times don't move the rest. A gap of over 12 hours needs dates, and so
   do gaps that add up to that with only a few readings between them.

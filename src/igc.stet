@@ -31,8 +31,11 @@ pub fn parse_fix(line: [u8]) -> Fix? {
   }
 }
 
-// A barometer follows a climb more closely than GPS does. A recorder that has none writes zeros.
-pub fn has_barometer(fixes: [Fix]) -> Bool { fixes.any(fix => fix.pressure_altitude != 0) }
+// A barometer follows a climb more closely than GPS does. A recorder that has none writes zeros,
+// though a damaged line may show something else.
+pub fn has_barometer(fixes: [Fix]) -> Bool {
+  fixes.count(fix => fix.pressure_altitude != 0) * 2 >= fixes.count(fix => fix.gps_altitude != 0)
+}
 
 fn number(digits: [u8]) -> Int? { Int.of(try digits.parse_digits(10)) }
 
