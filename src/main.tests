@@ -55,6 +55,17 @@ test "the log is never overwritten" with scenarios {
   })
 }
 
+test "a log that's saved while it's piped in, as by tee, isn't overwritten" with scenarios {
+  with_tool(() => {
+    process = start_command("replay - -o saved")
+    expect process.wait_for_exit(1s) is none
+    write_file("saved", short_log)
+    process.type_text(short_log)
+    process.close_input()
+    expect process.wait_for_exit(1m) == 2 and read_file("saved") == short_log
+  })
+}
+
 test "another flight's log isn't overwritten either, even if it's damaged" with scenarios {
   other = each("AXXX001\nB1101355230000N00015000WA0000000558\n", "{short_log}12,47.0")
   with_tool(() => {
