@@ -14,6 +14,14 @@ claim before io.save_or_print(out, _) {
   if out is some(path) { last holds_log(path) returned false }
 }
 
+// The check comes after all the reading and drawing, since a log may arrive while those go on.
+claim before io.save_or_print(out, _) {
+  if out is some(path) {
+    (after io.Reader.read_all returned _ { holds_log(path) returned false })
+      and after replay.draw returned _ { holds_log(path) returned false }
+  }
+}
+
 claim never uses files except [
   io.save_or_print,
   io.reader_or_stdin,
