@@ -66,8 +66,9 @@ stop before anything is printed or drawn.
   the next. Before `--seconds` rescales them, straight flight plays at 100 times real speed, and
   circling at 24 times.
 - The program writes a file only after it has checked that the file doesn't read as a flight log.
-  That check is made on every run, and what it takes for a log is only tested. It doesn't cover a
-  log that another program puts there in the meantime.
+  That check is made on every run, after the input is read and the picture is drawn. What it takes
+  for a log is only tested. It doesn't cover a log that another program puts there in the moment
+  that the saving takes.
 
 ## What's only tested
 

@@ -93,9 +93,9 @@ fn holds_log(path: Path) -> Bool {
 }
 
 fn write_replay(source: Path?, out: Path?, options: Replay) {
-  if out is some(path) and holds_log(path) { fail OutputIsLog {} }
   film = Film.of(read_flight(source, options.gap), options.seconds.map(seconds => F64(seconds)))
   picture = replay.draw(film)
+  if out is some(path) and holds_log(path) { fail OutputIsLog {} }
   io.save_or_print(out, add => add(picture))
 }
 
