@@ -161,6 +161,22 @@ test "under a minute of readings goes if it's over an hour from the rest" {
   expect remove(pilot.readings) == pilot.readings[(if is_kept { 0 } else { seconds })..]
 }
 
+test "a log of a reading every 12 seconds keeps a second flight of 10 minutes" {
+  var pilot = Pilot { log_every_ms: 12_000 }
+  pilot.fly(1200)
+  pilot.ms += 7_200_000
+  pilot.fly(600, climb: 1.0)
+  expect remove(pilot.readings).size == 150
+}
+
+test "a log of a reading every 12 seconds keeps both sides of a reset altimeter" {
+  var pilot = Pilot { log_every_ms: 12_000 }
+  pilot.fly(1200)
+  pilot.altitude += 500.0
+  pilot.fly(1200)
+  expect remove(pilot.readings).size == 200
+}
+
 test "of two readings with one time, the first is kept" {
   good = good_log()
   expect remove(good + with_burst(good, 0, good.size, north: 1.0, up: 0.0)) == good
