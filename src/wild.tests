@@ -177,6 +177,35 @@ test "a log of a reading every 12 seconds keeps both sides of a reset altimeter"
   expect remove(pilot.readings).size == 200
 }
 
+type Interval = Int where 1 <= it <= 60
+type Minutes = Int where 3 <= it <= 10
+
+test "minutes of flying are kept beyond a jump or a silence, however often they're logged" (
+  seconds: Interval,
+  before: Minutes,
+  after: Minutes,
+) {
+  (north, up, silence_ms) = each((0.0, 500.0, 0), (2000.0, 0.0, 0), (0.0, 0.0, 7_200_000))
+  var pilot = Pilot { log_every_ms: seconds * 1000 }
+  pilot.fly(before * 60)
+  pilot.position.y += north
+  pilot.altitude += up
+  pilot.ms += silence_ms
+  pilot.fly(after * 60)
+  expect remove(pilot.readings).size == pilot.readings.size
+}
+
+test "a distant burst goes, and nothing else, however often the log is written" (
+  seconds: Interval,
+) {
+  var pilot = Pilot { log_every_ms: seconds * 1000 }
+  pilot.fly(20 * seconds)
+  (good, count) = (pilot.readings, each(1, 2, 5))
+  for first in [0, 8, 20 - count] {
+    expect remove(with_burst(good, first, count, 500_000.0, 0.0)) == without(good, first, count)
+  }
+}
+
 test "of two readings with one time, the first is kept" {
   good = good_log()
   expect remove(good + with_burst(good, 0, good.size, north: 1.0, up: 0.0)) == good
