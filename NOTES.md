@@ -45,7 +45,8 @@
   readings beyond it.
 - A jump that lasts for minutes, as when an altimeter is reset, is a gap, and both sides are kept. If
   it's over 10 km, only the longer side is kept.
-- Under a minute of readings that's over an hour from the rest is wild.
+- Under a minute of readings that's over an hour from the rest is wild. Readings that are over a
+  minute apart count as a second each.
 - A gap is more than 10 seconds without a retained reading, or a jump that no glider could fly.
 - A stretch is a climb, wasted circles, a straight climb, a glide or standing still.
 - The glider is standing still where it moves under 30 m in the 10 seconds before and in the 10

@@ -137,7 +137,6 @@ fn kink(readings: [Reading], axis: Axis, before: Int, middle: Int, after: Int) -
 // and `previous` is the run before it on that path.
 data Run { first: Int, last: Int, score: F64, previous: Int? }
 
-const longest_step_in_run = 10.0
 const effort_that_stands_out = 0.25
 const runs_to_look_back = 50
 
@@ -183,7 +182,24 @@ fn effort_after(readings: [Reading], at: Int) -> F64 {
 fn continues_run(readings: [Reading], efforts: [F64], at: Int) -> Bool {
   efforts[at] <= 1.0
     and efforts[at] <= min(efforts[max(at - 1, 0)], efforts[at + 1]) + effort_that_stands_out
-    and readings[at].seconds_to(readings[at + 1]) <= longest_step_in_run
+    and not is_silence_after(readings, at)
+}
+
+// In seconds. Between these, a step may just be how often the recorder writes.
+const longest_usual_step = 10.0
+const longest_sparse_step = 60.0
+
+// A receiver may come back from a silence with a wrong position, so a silence ends a run.
+fn is_silence_after(readings: [Reading], at: Int) -> Bool {
+  seconds = readings[at].seconds_to(readings[at + 1])
+  before = seconds_after(readings, at - 1) else seconds
+  after = seconds_after(readings, at + 1) else seconds
+  seconds > longest_sparse_step
+    or (seconds > longest_usual_step and seconds >= 2.0 * min(before, after))
+}
+
+fn seconds_after(readings: [Reading], at: Int) -> F64? {
+  (try readings.get(at)).seconds_to(try readings.get(at + 1))
 }
 
 // Joins a new run to whichever gives it the best path: a recent run, the best one so far, or none.
