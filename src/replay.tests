@@ -204,5 +204,18 @@ test "the screen shows each stretch and gap in turn, and is enlarged just for ci
   expect enlarged == ["Climb 1", "Wasted circles 1"] and unseen == ["Gap 1"]
 }
 
+test "wide circles on a short flight are enlarged" {
+  (picture, climbing) = film_circles(Pilot {}, turn: 5.0, glide_seconds: 0)
+  expect map_scale(Screen.at(picture, climbing)) > map_scale(Screen.at(picture, 0.0)) * 1.5
+}
+
+// Returns the picture, and a second of it that's in the middle of the climb.
+fn film_circles(take pilot: Pilot, turn: F64, glide_seconds: Int) -> (Text, F64) {
+  pilot.fly(160, turn, climb: 1.0)
+  pilot.fly(glide_seconds)
+  film = Film.of(Flight.of(pilot.track()))
+  (draw(film), F64(film.scenes[0].moves_at + film.scenes[0].stops_at) / 2000.0)
+}
+
 // In pixels to a meter.
 fn map_scale(screen: Screen) -> F64 { screen.only(`mask="url(#flown)"`).x_axis.length() }
