@@ -209,6 +209,19 @@ test "wide circles on a short flight are enlarged" {
   expect map_scale(Screen.at(picture, climbing)) > map_scale(Screen.at(picture, 0.0)) * 1.5
 }
 
+type CirclingRate = Int where 5 <= it <= 30
+type Airspeed = Int where 15 <= it <= 45
+
+test "any climb is shown at least twice as large, whatever the size of its circles or the flight" (
+  turn: CirclingRate,
+  airspeed: Airspeed,
+  glide_seconds: u8,
+) {
+  (picture, climbing) = film_circles(Pilot { airspeed: F64(airspeed) }, F64(turn), glide_seconds)
+  enlargement = map_scale(Screen.at(picture, climbing)) / map_scale(Screen.at(picture, 0.0))
+  expect enlargement.round_to(4) >= 2.0
+}
+
 // Returns the picture, and a second of it that's in the middle of the climb.
 fn film_circles(take pilot: Pilot, turn: F64, glide_seconds: Int) -> (Text, F64) {
   pilot.fly(160, turn, climb: 1.0)
