@@ -68,4 +68,5 @@
   never named as the steepest, since it includes the landing.
 - Times are shown from the first retained reading.
 - Circling plays at 24 times real speed, and straight flight at 100 times. The replay repeats.
+- A close-up is at least twice as large as the view of the whole flight.
 - `-o` refuses any file that reads as a flight log, and replaces any other.

@@ -24,8 +24,11 @@ pub fn place(track: Track, index: Int) -> Point {
 
 pub fn View.corner(self) -> Point { @center - size.scale(@scale / 2.0) }
 
-// The whole flight, with a margin.
-pub fn overview(track: Track) -> View {
+const least_enlargement = 2.0
+
+// The whole flight, with a margin, from far enough away that every close-up enlarges it.
+pub fn overview(film: Film) -> View {
+  track = film.flight.track
   var low = place(track, 0), high = low
   for index in 0..track.readings.size {
     low = low.min(place(track, index))
@@ -33,7 +36,14 @@ pub fn overview(track: Track) -> View {
   }
 
   fit = (high - low).over(size - vec2(110.0, 110.0))
-  View { center: low.mix(high, 0.5), scale: max(fit.max_abs_component(), 2.0) }
+  var scale = max(fit.max_abs_component(), 2.0)
+  for scene in film.scenes {
+    if scene.entry.is_circling() {
+      scale = max(scale, close_scale(film, scene) * least_enlargement)
+    }
+  }
+
+  View { center: low.mix(high, 0.5), scale }
 }
 
 // In a close-up, the pilot's circle has this radius in pixels.

@@ -8,7 +8,7 @@ fn made_up_film(seed: Int) -> Film {
 test "every climb is enlarged, glides aren't, and the glider never leaves the map" {
   film = made_up_film(each(0..5))
   track = film.flight.track
-  whole = overview(track)
+  whole = overview(film)
   planned = shots(film, whole)
   expect planned.map(shot => shot.time).is_sorted()
   for scene in film.scenes {
@@ -29,7 +29,7 @@ test "every climb is enlarged, glides aren't, and the glider never leaves the ma
 test "a close-up keeps the circles in the middle" {
   film = made_up_film(1)
   track = film.flight.track
-  planned = shots(film, overview(track))
+  planned = shots(film, overview(film))
   for scene in film.scenes {
     for circle in film.circles_in(scene) {
       index = (circle.first + circle.last) / 2

@@ -12,7 +12,7 @@ import ./words
 const glider_shape = "M0-9L1.6-3L19-1.8L19 .6L1.3 1.6L.7 9L5 10L5 11.6L-5 11.6L-5 10L-.7 9L-1.3 1.6L-19 .6L-19-1.8L-1.6-3Z"
 
 pub fn draw(film: Film) -> Html {
-  whole = camera.overview(film.flight.track)
+  whole = camera.overview(film)
   shots = camera.shots(film, whole)
   zooming = track_camera(film, shots, :scale, view => [1.0 / view.scale])
   panning = track_camera(film, shots, :translate, view => [
