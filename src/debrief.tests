@@ -43,6 +43,19 @@ test "each climb has its own side and wind, and the best one is named" {
   expect report.contains("Climb 2, at +2.0 m/s") and report.contains("  18 km/h from 270°")
 }
 
+test "the landing isn't the steepest glide when the glider is then towed off the field" {
+  var pilot = Pilot {}
+  pilot.fly(100)
+  pilot.fly(120, turn: 15.0, climb: 2.0)
+  pilot.fly(100, climb: -4.0)
+  for airspeed in [0.0, 4.0] {
+    pilot.airspeed = airspeed
+    pilot.fly(100, climb: 0.0)
+  }
+
+  expect text(Flight.of(pilot.track())).contains("Steepest glide  Glide 1,")
+}
+
 test "with no complete circle, the wind is unknown" {
   var pilot = Pilot { wind: vec2(5.0, 0.0) }
   pilot.fly(20, turn: 15.0)
