@@ -56,6 +56,37 @@ test "the landing isn't the steepest glide when the glider is then towed off the
   expect text(Flight.of(pilot.track())).contains("Steepest glide  Glide 1,")
 }
 
+type Afterward = wait | tow_back | switch_off | fly_a_circuit
+
+test "nothing that's logged after a landing gets it named as the steepest glide" (
+  afterward: [(Afterward, u8); 4],
+) {
+  var pilot = Pilot { log_every_ms: each(1000, 4000) }
+  pilot.fly(100)
+  pilot.fly(120, turn: 15.0, climb: 2.0)
+  land(edit pilot)
+  for (event, seconds) in afterward {
+    pilot.airspeed = if event is :tow_back { 4.0 } else { 0.0 }
+    match event {
+      :wait | :tow_back => pilot.fly(seconds, climb: 0.0)
+      :switch_off => pilot.fly_unlogged(seconds, climb: 0.0)
+      :fly_a_circuit => {
+        pilot.airspeed = 25.0
+        pilot.fly(40, climb: 10.0)
+        land(edit pilot)
+      }
+    }
+  }
+
+  expect text(Flight.of(pilot.track())).contains("Steepest glide  Glide 1,")
+}
+
+fn land(edit pilot: Pilot) {
+  pilot.fly(100, climb: -4.0)
+  pilot.airspeed = 0.0
+  pilot.fly(40, climb: 0.0)
+}
+
 test "with no complete circle, the wind is unknown" {
   var pilot = Pilot { wind: vec2(5.0, 0.0) }
   pilot.fly(20, turn: 15.0)
