@@ -65,7 +65,8 @@
 - A climb has no strongest side if its sides differ by less than 0.4 m/s.
 - A wind under 2 km/h is called calm. Bearings are from true north.
 - A glide ratio is over the ground, and is given only if 30 m or more was lost. The last glide is
-  never named as the steepest, since it includes the landing.
+  never named as the steepest, since it includes the landing, and nor is one that ends in standing
+  still.
 - Times are shown from the first retained reading.
 - Circling plays at 24 times real speed, and straight flight at 100 times. The replay repeats.
 - A close-up is at least twice as large as the view of the whole flight.

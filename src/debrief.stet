@@ -133,7 +133,8 @@ fn best_climb(flight: Flight, entries: [Entry]) -> Fact? {
   Fact { label: "Best climb", value: "{best.title()}, at {words.rate(rate)} m/s" }
 }
 
-// The last glide is left out, since a pilot throws height away on purpose to land.
+// A pilot throws height away on purpose to land. So this leaves out the last glide, and any that
+// ends in standing still.
 fn steepest_glide(flight: Flight, entries: [Entry]) -> Fact? {
   glides = entries.filter_map(entry => {
     if entry.content is :stretch(stretch) and stretch.kind is :glide {
@@ -143,7 +144,10 @@ fn steepest_glide(flight: Flight, entries: [Entry]) -> Fact? {
     }
   })
 
+  standing = flight.stretches.filter(stretch => stretch.kind is :standing)
+  stops = Set.of(standing.map(stretch => stretch.span.first))
   ratios = glides.first_items(max(glides.size - 1, 0))
+    .filter(((entry, _)) => not stops.has(entry.to))
     .filter_map(((entry, stretch)) => (entry, try glide_ratio(flight, stretch)))
   (worst, ratio) = try ratios.min_by(glide => glide.1)
   Fact { label: "Steepest glide", value: "{worst.title()}, at {words.whole(ratio)}:1" }
