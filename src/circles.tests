@@ -67,6 +67,18 @@ test "two parts of a circle with a gap between them aren't a circle" {
   expect find(pilot.track()).is_empty()
 }
 
+test "a circle that closes in a silence, too short to be a gap, makes no wind in still air" {
+  (silence, gap) = each((19, 60), (10, 10))
+  for seconds in 10..60 {
+    var pilot = Pilot {}
+    pilot.fly(seconds, turn: 15.0)
+    pilot.fly_unlogged(silence - 1, turn: 15.0)
+    pilot.fly(30)
+    track = Track.of(pilot.readings, gap) else panic("it has readings")
+    if Wind.of(find(track)) is some(wind) { expect wind.velocity.length() < 0.5 }
+  }
+}
+
 test "straightening up to move the circle isn't taken for wind" {
   var pilot = Pilot {}
   for _ in 0..4 {
