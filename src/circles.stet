@@ -128,6 +128,14 @@ pub fn find(track: Track) -> List<Circle> {
     is_full_turn(turns, steady, circle.first, circle.last, circle.hand)
   }
 
+  // No circle rests on a silence of over 8 seconds, either in it or at one of its ends.
+  claim every circle in result {
+    every at in circle.first - 1..=circle.last {
+      0 <= at < track.readings.size - 1
+        and track.readings[at + 1].ms - track.readings[at].ms <= 8000
+    }
+  }
+
   turned = degrees_turned(track)
   hands = steady_hands(track, turned)
   var circles = List<Circle>(), first = 0
