@@ -49,8 +49,9 @@ stop before anything is printed or drawn.
   or more in it. Every straight climb holds such a rise, none of which is from a gap or the other
   side of one. Just where a straight climb starts and ends is only tested, and so is what counts as
   standing still. A rise that's partly in one stretch and partly in the next isn't covered.
-- In each circle the course turned steadily through at least 360°, with no gap. The turn is the sum
-  of the changes of course, each taken the short way. Measuring the course is only tested.
+- In each circle the course turned steadily through at least 360°, with no gap, and with no silence
+  of over 8 seconds in it or at either end. The turn is the sum of the changes of course, each taken
+  the short way. Measuring the course is only tested.
 - A reading that has a course is in a steady turn if, for 4 seconds each side of it, every step
   turns one way at 4° a second or more, by at most 150°, and takes at most 8 seconds.
 - Each 360° of a steady turn is found as a circle, counting from the turn's start or from the circle

@@ -284,10 +284,11 @@ spec fn turns_on_average(track: Track, turned: [Int], from: Int, to: Int, hand: 
       <= 1000 * degrees_toward(turned, from, to, hand)
 }
 
-// It turns this way both before and after the reading, which came soon enough to be sure of that.
+// It turns this way both before and after the reading, whose neighbors are near enough to be sure.
 spec fn is_steady(track: Track, turned: [Int], at: Int, hand: Hand) -> Bool {
-  0 < at < track.readings.size
+  0 < at < track.readings.size - 1
     and track.readings[at].ms - track.readings[at - 1].ms <= 8000
+    and track.readings[at + 1].ms - track.readings[at].ms <= 8000
     and degrees_toward(turned, at - 1, at, hand).abs() <= 150
     and (any from in 0..at { turns_on_average(track, turned, from, at, hand) })
     and any to in at + 1..track.readings.size { turns_on_average(track, turned, at, to, hand) }
@@ -326,7 +327,7 @@ fn steady_hand(track: Track, turned: [Int], at: Int) -> Hand? {
   }
 
   if not track.continues_after(at - 1) or not track.continues_after(at) { return none }
-  if track.ms(at - 1, at) > longest_step_ms { return none }
+  if max(track.ms(at - 1, at), track.ms(at, at + 1)) > longest_step_ms { return none }
   if (turned[at] - turned[at - 1]).abs() > widest_step_degrees { return none }
   if course(track, at) is none { return none }
   (from, to) = (min(track.look_back(at, steady_ms), at - 1), track.look_ahead(at, steady_ms))
