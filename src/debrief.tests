@@ -87,6 +87,20 @@ fn land(edit pilot: Pilot) {
   pilot.fly(40, climb: 0.0)
 }
 
+test "a glide ratio is given once 30 m is lost" {
+  lost = each(29, 30)
+  var pilot = Pilot {}
+  pilot.fly(lost + 1)
+  expect text(Flight.of(pilot.track())).contains("glide ratio 25:1") == (lost == 30)
+}
+
+test "a wind under 2 km/h is calm" {
+  (km_per_hour, said) = each((1.7, "wind calm"), (2.3, "wind 2 km/h"))
+  var pilot = Pilot { wind: vec2(km_per_hour / 3.6, 0.0) }
+  pilot.fly(120, turn: 15.0)
+  expect text(Flight.of(pilot.track())).contains(said)
+}
+
 test "with no complete circle, the wind is unknown" {
   var pilot = Pilot { wind: vec2(5.0, 0.0) }
   pilot.fly(20, turn: 15.0)

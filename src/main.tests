@@ -24,6 +24,8 @@ test "the pilot chooses how long a gap is" with scenarios {
     expect run_command("report in --gap 3").stderr
       == "glider: most readings are more than 3 s apart, so try a longer --gap\n"
     expect not run_command("report in --gap 4").stdout.contains("Gap")
+    expect run_command("replay in --gap 3").stdout.contains(">Gap 2<")
+    expect not run_command("replay in --gap 4").stdout.contains(">Gap")
     expect run_command("report in --gap 0").exit_code == 2
   })
 }

@@ -204,6 +204,22 @@ test "the screen shows each stretch and gap in turn, and is enlarged just for ci
   expect enlarged == ["Climb 1", "Wasted circles 1"] and unseen == ["Gap 1"]
 }
 
+test "a close-up's scale bar is as long as it says" {
+  (picture, climbing) = film_circles(Pilot {}, turn: 20.0, glide_seconds: 0)
+  screen = Screen.at(picture, climbing)
+  expect screen.only(`x="19" y="450"`).text == "50 m"
+  expect screen.only("M14 452").tag.contains("h{words.whole(50.0 * map_scale(screen))}v")
+}
+
+test "a glide slopes down on its card" {
+  var pilot = Pilot {}
+  pilot.fly(200)
+  [_, on_card, _] = Screen.at(picture_of(pilot), 2.0).all("stroke='{palette.of_rate(-1.0)}'")
+    else panic("the map, the card and the chart each draw it")
+  heights = on_card.points().sorted_by(point => point.x).map(point => point.y)
+  expect heights.is_sorted() and heights.first() != heights.last()
+}
+
 test "wide circles on a short flight are enlarged" {
   (picture, climbing) = film_circles(Pilot {}, turn: 5.0, glide_seconds: 0)
   expect map_scale(Screen.at(picture, climbing)) > map_scale(Screen.at(picture, 0.0)) * 1.5

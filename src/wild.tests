@@ -229,6 +229,17 @@ test "a reading that's dated years away goes" {
   expect remove(log) == without(good, 50, 1)
 }
 
+test "a burst that follows a silence goes, and the good readings after it stay" {
+  good = without(good_log()[..200], 100, 30)
+  expect remove(with_burst(good, 100, 5, 0.0, 200.0)) == without(good, 100, 5)
+}
+
+test "a few readings that are hours from each other and from the flight all go" {
+  good = good_log()
+  strays = List.filled_by(4, k => Reading { ..good[k], ms: (k + 1) * 7_200_000 })
+  expect remove(good + strays) == good
+}
+
 test "a receiver with no fix gives no readings" {
   expect remove(good_log().map(reading => Reading { ..reading, latitude: 0.0, longitude: 0.0 }))
     == []
