@@ -15,6 +15,25 @@
   or 200 m sideways (300 m in a tight turn), and a burst of up to about 120 m up or 500 m sideways.
   One of 80 m or more up can show as a straight climb. In a tight turn, one of 300 to 500 m sideways
   can cost the good reading beside it, against rule 4.
+- **Should a small burst be wild?** Here two or more readings are judged only by speed. Even at a
+  reading a second, a burst of 100 m sideways or 30 m up is kept, and so is a spike that small at an
+  end of the log or beside a gap. It can put a short climb's wind out by 18 km/h, or give a centered
+  climb a strongest side. Judging by acceleration would catch more, but might remove real flying.
+- **Should circling be split where the lift dies?** Here it isn't. Circling up 300 m, and then down
+  310 m without leveling out, is wasted circles of -10 m, and none of it counts as climbed. Rule 8
+  covers only glides and standing still.
+- **Is a receiver that repeats its last position in flight wild?** Here it isn't. It shows as
+  standing still or level flight, and then as a gap if the catching up can't be flown. The repeats
+  could be removed instead, which would make it all a gap.
+- **Should a wind or a side be given from only a few readings to a circle?** Here they are. One
+  circle's wind can be out by 3 km/h at a reading every 4 seconds, 10 km/h at 8, and 13 km/h beside a
+  7-second silence. At 8 seconds, circles of under about 14 seconds look like slower ones the other
+  way, so the side is the opposite one, against rule 5. Asking for a reading every 4 seconds would
+  prevent the worst of this, but would leave sparser logs with no circles.
+- **Of readings that share a time, should the most believable be kept?** Here it's the first. So one
+  whose time is wrongly that of a later reading costs that good one too, against rule 4.
+- **What if a barometer fails in the second half of an IGC log?** Here its zeros are believed, so
+  there's a gap and then level flight at 0 m. The GPS altitude could be used from there on.
 
 ## Rules that must always hold
 1. Every reading that's kept belongs to exactly one stretch of my flight.
@@ -44,7 +63,8 @@
 - At either end of a log, a burst can be taken for the flight if it outnumbers or equals the good
   readings beyond it.
 - A jump that lasts for minutes, as when an altimeter is reset, is a gap, and both sides are kept. If
-  it's over 10 km, only the longer side is kept.
+  it's over 10 km, only the longer side is kept. If a gap or an end of the log is within a minute of
+  the jump, the readings between them can be taken for a burst.
 - Under a minute of readings that's over an hour from the rest is wild. Readings that are over a
   minute apart count as a second each.
 - A gap is more than 10 seconds without a retained reading, or a jump that no glider could fly.
@@ -54,6 +74,8 @@
 - A gap ends a stretch, so a climb with a gap in it is shown as two climbs.
 - A circle counts only if the turn is steady, at 4° a second or more, from just before it to just
   after it. Turning with no such circle is part of a glide or a straight climb.
+- Each circle is counted from the first reading after the one before it closed, so a sparse log can
+  show about a quarter fewer circles than were flown.
 - A glide of under 20 seconds joins the stretch before it, or else the one after it, so a straight
   climb may show less than 80 m. Beside circling, any straight flight that short is part of it.
 - Circling is a climb if it ends higher than it began, and otherwise it's wasted circles.

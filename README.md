@@ -25,7 +25,8 @@ A log is an IGC file from a flight recorder, or CSV like this:
 
 The columns may be in any order, among others, and `lat`, `lon` and `alt` will do for names. A time
 is a number of seconds, a time of day or an RFC 3339 timestamp. Positions are in decimal degrees, and
-altitudes are in meters. Finding circles takes a reading at least every 8 seconds.
+altitudes are in meters. Finding circles takes a reading at least every 8 seconds, and at least three
+to a circle.
 
 The exit code is 1 if the log can't be used, and 2 for a wrong option or a file that can't be read
 or written.
@@ -78,6 +79,8 @@ enlarging of climbs, and all that's printed or drawn.
 
 The tests fly exact and noisy flights whose wind and thermals are known, and compare straight climbs
 with a slow model. They put spikes and bursts in logs with a reading every second and every 4
-seconds. A small SVG viewer plays the replay, to see the cards come in order, the map zoom in, and
-the strongest side and the wind point the right way. A script runs a 15-hour log through the built
-program. None of them uses a real recorder's log or a real browser.
+seconds, and jumps and distant bursts in logs as sparse as one a minute. They check that wrong times
+and damaged IGC lines leave the other readings alone. A small SVG viewer plays the replay, to see the
+cards come in order, the map zoom in, and the strongest side and the wind point the right way. A
+script runs a 15-hour log through the built program. None of them uses a real recorder's log or a
+real browser.
