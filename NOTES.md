@@ -1,39 +1,14 @@
 # Notes
 
 ## Open questions about the spec
-- **What if a glide of under 20 seconds loses all that the straight climb beside it gained?** Joining
-  them would hide the rise, against rule 8. So here it joins the circling or standing still on its
-  other side, if there is any, and otherwise stays a glide.
-- **Are two rises with a glide of under 20 seconds between them one straight climb?** Here they are,
-  as two spells of circling would be. The height climbed is the same either way.
 - **Is hovering in weak lift standing still?** Here it is, if a headwind holds the glider to under
   about 3 m/s over the ground while it rises at under about 0.25 m/s, unless that adds up to a rise
-  of 80 m. So an altimeter that drifts up by 80 m on the ground also shows as a straight climb. Less
-  than 80 m of hovering isn't counted, and it still ends the rise of a glide beside it.
-- **Should a sparse log be judged more strictly?** Here a reading is wild only if no glider could
-  have been there. With a reading every 4 seconds, that lets through a spike of up to about 90 m up
-  or 200 m sideways (300 m in a tight turn), and a burst of up to about 120 m up or 500 m sideways.
-  One of 80 m or more up can show as a straight climb. In a tight turn, one of 300 to 500 m sideways
-  can cost the good reading beside it, against rule 4.
-- **Should a small burst be wild?** Here two or more readings are judged only by speed. Even at a
-  reading a second, a burst of 100 m sideways or 30 m up is kept, and so is a spike that small at an
-  end of the log or beside a gap. It can put a short climb's wind out by 18 km/h, or give a centered
-  climb a strongest side. Judging by acceleration would catch more, but might remove real flying.
-- **Should circling be split where the lift dies?** Here it isn't. Circling up 300 m, and then down
-  310 m without leveling out, is wasted circles of -10 m, and none of it counts as climbed. Rule 8
-  covers only glides and standing still.
+  of 80 m. Less than 80 m of hovering isn't counted, and it still ends the rise of a glide beside it.
 - **Is a receiver that repeats its last position in flight wild?** Here it isn't. It shows as
   standing still or level flight, and then as a gap if the catching up can't be flown. The repeats
   could be removed instead, which would make it all a gap.
-- **Should a wind or a side be given from only a few readings to a circle?** Here they are. One
-  circle's wind can be out by 3 km/h at a reading every 4 seconds, 10 km/h at 8, and 13 km/h beside a
-  7-second silence. At 8 seconds, circles of under about 14 seconds look like slower ones the other
-  way, so the side is the opposite one, against rule 5. Asking for a reading every 4 seconds would
-  prevent the worst of this, but would leave sparser logs with no circles.
 - **Of readings that share a time, should the most believable be kept?** Here it's the first. So one
   whose time is wrongly that of a later reading costs that good one too, against rule 4.
-- **What if a barometer fails in the second half of an IGC log?** Here its zeros are believed, so
-  there's a gap and then level flight at 0 m. The GPS altitude could be used from there on.
 
 ## Rules that must always hold
 1. Every reading that's kept belongs to exactly one stretch of my flight.
@@ -47,12 +22,17 @@
    stretch of standing still.
 9. Height that changed in a gap never counts toward a rise, and rises on either side of a gap are
    never added to reach 80 m.
+10. From one mark to a later one, no wasted circles hide a gain of 60 m or more, and no climb hides
+    a loss of 60 m or more.
+11. Every circle that I completed belongs to exactly one stretch.
 
 ## Other rules that a user would notice
 - A line that can't be read, or has a value out of range, is skipped with a warning. The exit code is
   still 0. Altitudes run from -1,000 m to 100,000 m.
 - An IGC file gives its pressure altitude, or its GPS altitude if that has over twice as many values
   that aren't 0. Fixes that it marks as invalid are left out without a warning.
+- If a barometer fails in the second half of an IGC log, its zeros are believed, so there's a gap
+  and then level flight at 0 m.
 - A time of day is put on the day that brings it nearest to the readings before it, so a flight can
   pass midnight, and a few wrong times don't move the rest. A gap of over 12 hours needs dates, and so
   do gaps that add up to that with only a few readings between them.
@@ -60,6 +40,12 @@
 - A reading is wild if it's at 0° N 0° E, if it kinks the path more sharply than a glider can and
   the path is much smoother without it, or if it's in a burst that would take over 150 m/s, or 30 m/s
   up or down, to reach or to leave.
+- An error that a glider could have flown is kept. With a reading every 4 seconds, that's a spike of
+  up to about 90 m up or 200 m sideways (300 m in a tight turn), or a burst of up to about 120 m up
+  or 500 m sideways. One of 80 m or more up can show as a straight climb. In a tight turn, one of 300
+  to 500 m sideways can cost the good reading beside it, which is an accepted limit of rule 4.
+- A burst of two or more readings is judged only by speed. Even at a reading a second, one of 100 m
+  sideways or 30 m up is kept, and so is a spike that small at an end of the log or beside a gap.
 - At either end of a log, a burst can be taken for the flight if it outnumbers or equals the good
   readings beyond it.
 - A jump that lasts for minutes, as when an altimeter is reset, is a gap, and both sides are kept. If
@@ -78,12 +64,25 @@
   show about a quarter fewer circles than were flown.
 - A glide of under 20 seconds joins the stretch before it, or else the one after it, so a straight
   climb may show less than 80 m. Beside circling, any straight flight that short is part of it.
-- Circling is a climb if it ends higher than it began, and otherwise it's wasted circles.
+- A straight climb doesn't take a short glide that loses all that it gained. That glide joins the
+  circling or standing still on its other side, if there is any, and otherwise stays a glide.
+- Otherwise, two rises with a glide of under 20 seconds between them are one straight climb.
+- The marks of a spell of circling are its start, the start of each of its circles but the first,
+  and its end. Going forward, it's cut at the first mark that's a top or a bottom, and the search goes
+  on from there. A top is 30 m or more above the start of its stretch, and a later mark is 30 m or
+  more below it, with no higher mark between them. A bottom is the same upside down.
+- Each piece of circling is a climb if it ends higher than it began, and otherwise it's wasted
+  circles. It has its own circles, strongest side, wind and scene.
 - Outside circling and standing still, a rise runs from the last of its lowest readings to the first
   of its highest. It's over once the glider is 30 m or more below its highest reading so far, and the
   next is looked for from there. Circling, standing still, a gap and the end of the log also end it.
 - A rise of 80 m or more is a straight climb, however slow, and a smaller one stays part of its
   glide. A straight climb counts toward the height climbed, but it has no sides, so it isn't enlarged.
+- An altimeter that drifts up by 80 m on the ground shows as a straight climb.
+- A wind and a side are given even from only a few readings to a circle. One circle's wind can be out
+  by 3 km/h at a reading every 4 seconds, 10 km/h at 8, and 13 km/h beside a 7-second silence. At 8
+  seconds, circles of under about 14 seconds look like slower ones the other way, so the side is the
+  opposite one, which is an accepted limit of rule 5.
 - A climb has no strongest side if its sides differ by less than 0.4 m/s.
 - A wind under 2 km/h is called calm. Bearings are from true north.
 - A glide ratio is over the ground, and is given only if 30 m or more was lost. The last glide is
