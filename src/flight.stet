@@ -1,6 +1,7 @@
 // A flight, divided into stretches.
 import ./activity { Activity, Span }
 import ./circles { Circle, Wind }
+import ./cuts
 import ./rises
 import ./track { Track }
 
@@ -50,9 +51,18 @@ pub type Flight {
 
   claim every stretch in @stretches {
     every circle in @circles {
-      if stretch.span.first <= circle.first < stretch.span.end { circle.last < stretch.span.end }
+      if stretch.span.first <= circle.first < stretch.span.end { circle.last <= stretch.span.last }
     }
   }
+
+  // Every circle belongs to exactly one stretch.
+  claim every circle in @circles {
+    @stretches.count(stretch => stretch.span.first <= circle.first < stretch.span.end) == 1
+  }
+
+  // From one mark to a later one, no wasted circles hide a gain of 60 m or more, and no climb hides
+  // a loss of 60 m or more.
+  claim every stretch in @stretches { cuts.hides_no_swing(@track, @circles, stretch.span) }
 
   // No glide hides a rise of 80 m or more that has no dip of 30 m or more in it.
   claim every stretch in @stretches {
@@ -88,11 +98,24 @@ pub fn Flight.of(take track: Track) -> Flight {
   spans = activity.divide(track, labels)
   proof activity.spans_hold_circles(track, labels, spans, found)
   proof activity.spans_hide_no_rise(track, labels, spans)
-  stretches = spans.map(span => {
+  pieces = cuts.divide(track, found, spans)
+  stretches = pieces.map(span => {
     Stretch { kind: kind_of(labels[span.first], track.rise_cm(span.first, span.last) > 0), span }
   })
 
+  proof circles_belong_once(found, stretches, track.readings.size)
   Flight { track, circles: found, stretches }
+}
+
+proof fn circles_belong_once(found: [Circle], stretches: [Stretch], size: Int) {
+  require every circle in found { 0 <= circle.first < size }
+  require every at in 0..size {
+    stretches.count(stretch => stretch.span.first <= at < stretch.span.end) == 1
+  }
+
+  claim every circle in found {
+    stretches.count(stretch => stretch.span.first <= circle.first < stretch.span.end) == 1
+  }
 }
 
 table kind_of(doing: Activity, has_gained: Bool) -> Kind {

@@ -134,7 +134,9 @@ test "a short dive that a straight climb can't take joins the circles after it" 
   pilot.fly(80, climb: 1.0)
   pilot.fly(10, climb: -9.0)
   pilot.fly(100, turn: 15.0, climb: 2.0)
-  expect kinds(Flight.of(pilot.track())) == [:straight_climb, :climb]
+
+  // The first circle wins back only part of the dive, so the second begins at a bottom.
+  expect kinds(Flight.of(pilot.track())) == [:straight_climb, :wasted_circles, :climb]
   expect gains(pilot)[0] == (:straight_climb, 80)
 }
 

@@ -25,12 +25,19 @@ pub fn Pilot.fly(edit self, seconds: Int, turn: F64 = 0.0, climb: F64 = -1.0) {
   }
 }
 
-// Circles at 2 m/s on average, and at `lean` more than that on the side with this bearing.
-pub fn Pilot.circle_in_lift(edit self, seconds: Int, turn: F64, bearing: F64, lean: F64 = 1.0) {
+// Circles at `climb` on average, and at `lean` more than that on the side with this bearing.
+pub fn Pilot.circle_in_lift(
+  edit self,
+  seconds: Int,
+  turn: F64,
+  bearing: F64,
+  lean: F64 = 1.0,
+  climb: F64 = 2.0,
+) {
   for _ in 0..seconds {
     // In a right turn, a glider that's heading east is on the north side.
     outward = @heading + turn / 2.0 - 90.0 * turn.sign()
-    @fly(1, turn, climb: 2.0 + lean * (outward - bearing).to_radians().cos())
+    @fly(1, turn, climb: climb + lean * (outward - bearing).to_radians().cos())
   }
 }
 

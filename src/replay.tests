@@ -167,6 +167,26 @@ test "each climb shows its own strongest side and its own wind" {
   expect screen.all(words_for_wind).size == 2
 }
 
+test "each piece of a spell of circling has its own scene, strongest side and wind" {
+  var pilot = Pilot { wind: vec2(5.0, 0.0) }
+  pilot.circle_in_lift(121, turn: 15.0, bearing: 0.0)
+  pilot.wind = vec2(6.0, 0.0)
+  pilot.circle_in_lift(125, turn: 15.0, bearing: 90.0, climb: -2.0)
+  film = Film.of(Flight.of(pilot.track()))
+  picture = draw(film)
+  expect_playable(picture)
+  expect film.scenes.size == 2 and Screen.at(picture, 0.0).all("20 km/h from 270°").size == 1
+  (scene, title, strongest, words_for_wind) = each(
+    (film.scenes[0], "Climb 1", vec2(0.0, -1.0), "18 km/h from 270°"),
+    (film.scenes[1], "Wasted circles 1", vec2(1.0, 0.0), "22 km/h from 270°"),
+  )
+  screen = Screen.at(picture, F64(scene.moves_at + 2000) / 1000.0)
+  expect screen.only(`y="36" class="title"`).text == title
+  expect map_scale(screen) >= map_scale(Screen.at(picture, 0.0)) * 2.0
+  expect is_along(screen.only("url(#glow)").origin - middle_of_map(screen), strongest)
+  expect screen.all(words_for_wind).size == 2 and screen.all("North is up").is_empty()
+}
+
 test "the glider flies nose first, with north up" {
   (heading, _, way) = each(compass)
   var pilot = Pilot { heading }
