@@ -86,6 +86,15 @@ pub type Flight {
     }
   }
 
+  // The glider never stands still more than 100 m above both the first and the last reading.
+  claim every stretch in @stretches {
+    every at in stretch.span.first..stretch.span.end {
+      if stretch.kind is :standing {
+        @track.rise_cm(0, at) <= 10_000 or @track.rise_cm(@track.readings.size - 1, at) <= 10_000
+      }
+    }
+  }
+
 pub fn Flight.of(take track: Track) -> Flight {
   claim identical(result.track, old track)
   claim identical(result.circles, circles.find(old track))
