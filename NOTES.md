@@ -1,9 +1,6 @@
 # Notes
 
 ## Open questions about the spec
-- **Is hovering in weak lift standing still?** Here it is, if a headwind holds the glider to under
-  about 3 m/s over the ground while it rises at under about 0.25 m/s, unless that adds up to a rise
-  of 80 m. Less than 80 m of hovering isn't counted, and it still ends the rise of a glide beside it.
 - **Is a receiver that repeats its last position in flight wild?** Here it isn't. It shows as
   standing still or level flight, and then as a gap if the catching up can't be flown. The repeats
   could be removed instead, which would make it all a gap.
@@ -25,6 +22,7 @@
 10. From one mark to a later one, no wasted circles hide a gain of 60 m or more, and no climb hides
     a loss of 60 m or more.
 11. Every circle that I completed belongs to exactly one stretch.
+12. I'm never standing still more than 100 m above both the first and the last reading kept.
 
 ## Other rules that a user would notice
 - A line that can't be read, or has a value out of range, is skipped with a warning. The exit code is
@@ -56,7 +54,8 @@
 - A gap is more than 10 seconds without a retained reading, or a jump that no glider could fly.
 - A stretch is a climb, wasted circles, a straight climb, a glide or standing still.
 - The glider is standing still where it moves under 30 m in the 10 seconds before and in the 10
-  after, and under 5 m up or down over all 20.
+  after, and under 5 m up or down over all 20. Below the height in rule 12, that includes hovering
+  in a headwind, unless it adds up to a rise of 80 m.
 - A gap ends a stretch, so a climb with a gap in it is shown as two climbs.
 - A circle counts only if the turn is steady, at 4° a second or more, from just before it to just
   after it. Turning with no such circle is part of a glide or a straight climb.
@@ -64,8 +63,9 @@
   show about a quarter fewer circles than were flown.
 - A glide of under 20 seconds joins the stretch before it, or else the one after it, so a straight
   climb may show less than 80 m. Beside circling, any straight flight that short is part of it.
-- A straight climb doesn't take a short glide that loses all that it gained. That glide joins the
-  circling or standing still on its other side, if there is any, and otherwise stays a glide.
+- A straight climb doesn't take a short glide that loses all that it gained, and standing still
+  doesn't take one that would break rule 12. That glide joins the stretch on its other side if it
+  can, and otherwise stays a glide.
 - Otherwise, two rises with a glide of under 20 seconds between them are one straight climb.
 - The marks of a spell of circling are its start, the start of each of its circles but the first,
   and its end. Going forward, it's cut at the first mark that's a top or a bottom, and the search goes

@@ -21,6 +21,10 @@ const standing_meters = 30.0
 const standing_cm = 500
 const standing_climb_rate = 0.3
 
+// The log can't say where the ground is, so it's taken to be at most this far above one of its
+// ends.
+const highest_ground_cm = 10_000
+
 // Returns one activity for each reading.
 pub fn label(track: Track, found: [Circle]) -> List<Activity> {
   proved require circles.is_in_order(found)
@@ -28,7 +32,7 @@ pub fn label(track: Track, found: [Circle]) -> List<Activity> {
   claim result.size == track.readings.size
   claim shows_circles(track, result, found) and circling_is_real(track, result, found)
   claim hides_no_rise(track, result, result.size) and climbs_are_real(track, result)
-  claim stands_through_no_rise(track, result, result.size)
+  claim stands_through_no_rise(track, result, result.size) and never_stands_aloft(track, result)
   claim terminates
 
   var draft: List<Activity> = circles.mark_turning(track)
@@ -38,6 +42,7 @@ pub fn label(track: Track, found: [Circle]) -> List<Activity> {
   spec demoted = draft
   for at in 0..draft.size {
     invariant circles_alike(demoted, draft) and not draft.has(:rising)
+    invariant never_stands_aloft(track, draft)
 
     if draft[at] is :gliding and is_standing(track, at) { draft[at] = :standing }
   }
@@ -49,6 +54,7 @@ pub fn label(track: Track, found: [Circle]) -> List<Activity> {
   loop {
     // Each pass keeps the circling as it is, and leaves fewer readings standing.
     invariant shows_circles(track, draft, found) and circling_is_real(track, draft, found)
+    invariant never_stands_aloft(track, draft)
     decreases draft.count(doing => doing is :standing)
 
     labels = with_rises(track, draft)
@@ -79,6 +85,7 @@ fn with_rises(track: Track, take labels: List<Activity>) -> List<Activity> {
   claim result.size == track.readings.size
   claim hides_no_rise(track, result, result.size) and climbs_are_real(track, result)
   claim only_extends_circling(track, old labels, result)
+  claim if never_stands_aloft(track, old labels) { never_stands_aloft(track, result) }
   claim every from in 0..result.size {
     every to in 0..result.size {
       if rises.is_rise(track, from, to) and are_steps(track, result, from, to, :standing) {
@@ -166,11 +173,16 @@ fn is_standing(track: Track, at: Int) -> Bool {
     -500 < track.rise_cm(track.look_back(at, 10_000), track.look_ahead(at, 10_000)) < 500
   }
 
+  if is_aloft(track, at) { return false }
   (from, to) = (track.look_back(at, trend_ms), track.look_ahead(at, trend_ms))
   if track.climb_rate(from, to) is some(rate) and rate >= standing_climb_rate { return false }
   track.seconds(from, to) * 1000.0 >= F64(trend_ms)
     and max(track.offset(from, at).length(), track.offset(at, to).length()) < standing_meters
     and track.rise_cm(from, to).abs() < standing_cm
+}
+
+fn is_aloft(track: Track, at: Int) -> Bool {
+  min(track.rise_cm(0, at), track.rise_cm(track.readings.size - 1, at)) > highest_ground_cm
 }
 
 // Each glide is searched on its own, so circling, standing still and a gap all end a rise.
@@ -236,6 +248,7 @@ fn demote_turns(track: Track, edit labels: [Activity], found: [Circle]) {
   proved require labels.size == track.readings.size
   proved require circles.is_in_order(found) and shows_circles(track, labels, found)
   claim if labels.has(:rising) { (old labels).has(:rising) }
+  claim adds_no_standing(old labels, labels)
   claim shows_circles(track, labels, found) and circling_is_real(track, labels, found)
 
   spans = divide(track, labels)
@@ -267,6 +280,7 @@ fn absorb_short_glides(track: Track, edit labels: [Activity]) {
   claim changes_only_glides(old labels, labels, labels.size)
   claim climbs_are_real(track, labels) and only_extends_circling(track, old labels, labels)
   claim if labels.has(:rising) { (old labels).has(:rising) }
+  claim if never_stands_aloft(track, old labels) { never_stands_aloft(track, labels) }
 
   spans = divide(track, labels)
   var climb_start = 0
@@ -282,7 +296,6 @@ fn absorb_short_glides(track: Track, edit labels: [Activity]) {
   }
 }
 
-// A straight climb doesn't take a glide that cancels all that it gained, or its rise would be lost.
 // `climb_start` is where the straight climb before the glide began, or else where the glide does.
 fn absorb(track: Track, edit labels: [Activity], glide: Span, climb_start: Int) {
   proved require is_glide(track, labels, glide) and climbs_are_real(track, labels)
@@ -298,13 +311,16 @@ fn absorb(track: Track, edit labels: [Activity], glide: Span, climb_start: Int) 
   }
 
   claim climbs_are_real(track, labels)
+  claim if never_stands_aloft(track, old labels) { never_stands_aloft(track, labels) }
 
   after = labels[glide.last]
   before = if track.continues_after(glide.first - 1) { labels[glide.first - 1] } else { after }
   end = climb_end(track, labels, glide.last)
-  if before is not :rising or track.rise_cm(climb_start, end) > 0 {
+  still_gains = track.rise_cm(climb_start, end) > 0
+  stays_low = every at in glide.first..glide.end { not is_aloft(track, at) }
+  if takes_glide(before, still_gains, stays_low) {
     relabel(edit labels, glide, before)
-  } else if after is not :rising {
+  } else if takes_glide(after, still_gains, stays_low) {
     relabel(edit labels, glide, after)
   }
 
@@ -315,6 +331,16 @@ fn absorb(track: Track, edit labels: [Activity], glide: Span, climb_start: Int) 
   }
 
   proof climbs_stay_real(track, old labels, labels, if is_joined { climb_start } else { end }, end)
+}
+
+// A straight climb doesn't take a glide that cancels all that it gained, or its rise would be lost.
+// Standing still doesn't take one that's aloft.
+fn takes_glide(doing: Activity, still_gains: Bool, stays_low: Bool) -> Bool {
+  match doing {
+    :rising => still_gains
+    :standing => stays_low
+    :gliding | :circling => true
+  }
 }
 
 // Whether the step from this reading to the next is part of a straight climb.

@@ -55,6 +55,15 @@ spec fn stands_through_no_rise(track: Track, labels: [Activity], end: Int) -> Bo
   }
 }
 
+// No reading that's labeled as standing is more than 100 m above both the first and the last.
+spec fn never_stands_aloft(track: Track, labels: [Activity]) -> Bool {
+  labels.size == track.readings.size and every at in 0..labels.size {
+    if labels[at] is :standing {
+      track.rise_cm(0, at) <= 10_000 or track.rise_cm(labels.size - 1, at) <= 10_000
+    }
+  }
+}
+
 spec fn stands_in(labels: [Activity], from: Int, to: Int) -> Bool {
   any at in from..to { labels.get(at) == some(:standing) }
 }

@@ -165,3 +165,38 @@ test "a short glide between two spells of standing still doesn't hide a rise in 
   pilot = hover([(250, 0.2), (2, 1.0), (250, 0.2)])
   expect gains(pilot) == [(:glide, -60), (:straight_climb, 102), (:glide, -60)]
 }
+
+test "a glider stands still up to 100 m above either the first or the last reading that's kept" {
+  (first, last, stands) = each(
+    (100.0, 500.0, true),
+    (500.0, 100.0, true),
+    (-500.0, -500.0, true),
+    (100.01, 500.0, false),
+    (500.0, 100.01, false),
+  )
+  var pilot = Pilot {}
+  pilot.fly(100, climb: first / 100.0)
+  pilot.airspeed = 0.1
+  pilot.fly(100, climb: 0.0)
+  pilot.airspeed = 25.0
+  pilot.fly(101, climb: -last / 100.0)
+
+  // The last reading in the log is wild.
+  pilot.altitude += each(3000.0, -2000.0)
+  pilot.fly(1)
+  expect kinds(Flight.of(pilot.track())).has(:standing) == stands
+}
+
+test "standing still doesn't take a short glide that goes over 100 m above both ends of the log" {
+  (hop, stops) = each((10.0, 1), (10.1, 2))
+  var pilot = Pilot {}
+  pilot.fly(90, climb: 1.0)
+  pilot.airspeed = 0.1
+  pilot.fly(60, climb: 0.0)
+  pilot.fly(2, climb: hop / 2.0)
+  pilot.fly(2, climb: -hop / 2.0)
+  pilot.fly(60, climb: 0.0)
+  pilot.airspeed = 25.0
+  pilot.fly(200)
+  expect kinds(Flight.of(pilot.track())).count(kind => kind is :standing) == stops
+}
