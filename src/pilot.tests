@@ -62,3 +62,14 @@ pub fn displaced(reading: Reading, north: F64 = 0.0, up: F64 = 0.0) -> Reading {
   Reading.of(reading.ms, latitude, reading.longitude, reading.altitude() + up)
     else panic("a test flight stays in range")
 }
+
+// Has the `count` readings after `first` repeat its position.
+pub fn frozen(readings: [Reading], first: Int, count: Int) -> List<Reading> {
+  var log = copy readings
+  for at in first + 1..=first + count {
+    log[at].latitude = readings[first].latitude
+    log[at].longitude = readings[first].longitude
+  }
+
+  log
+}
