@@ -1,9 +1,11 @@
 # Notes
 
 ## Open questions about the spec
-- **Is a receiver that repeats its last position in flight wild?** Here it isn't. It shows as
-  standing still or level flight, and then as a gap if the catching up can't be flown. The repeats
-  could be removed instead, which would make it all a gap.
+- **Should a real stop be told from a freeze by more than its two steps?** Here it isn't. In a log so
+  sparse that the steps into and out of a stop both average 10 m/s, a stop that repeats its position
+  exactly is a gap, and the landing before it can be named as the steepest glide.
+- **Should a freeze be removed if the glider circles back to where it began?** Here it isn't, if the
+  step out is under 10 m or 10 m/s. Nor is a freeze at the very start or end of a log.
 - **Of readings that share a time, should the most believable be kept?** Here it's the first. So one
   whose time is wrongly that of a later reading costs that good one too, against rule 4.
 
@@ -38,6 +40,9 @@
 - A reading is wild if it's at 0° N 0° E, if it kinks the path more sharply than a glider can and
   the path is much smoother without it, or if it's in a burst that would take over 150 m/s, or 30 m/s
   up or down, to reach or to leave.
+- Where readings in a row have exactly the same latitude and longitude, and the steps in and out each
+  cover at least 10 m, at 10 m/s or more, all but the first are wild, whatever their altitudes. A
+  glider that stands still beside a spike or a burst that's removed keeps its readings, by rule 4.
 - An error that a glider could have flown is kept. With a reading every 4 seconds, that's a spike of
   up to about 90 m up or 200 m sideways (300 m in a tight turn), or a burst of up to about 120 m up
   or 500 m sideways. One of 80 m or more up can show as a straight climb. In a tight turn, one of 300

@@ -1,5 +1,5 @@
 import vectors { vec2 }
-import ./pilot { Pilot, frozen }
+import ./pilot { Pilot, creeping, frozen }
 
 test "a debrief says where height was gained and where it was wasted" {
   var pilot = Pilot { wind: vec2(5.0, 0.0) }
@@ -83,7 +83,7 @@ test "nothing that's logged after a landing gets it named as the steepest glide"
 
 fn land(edit pilot: Pilot) {
   pilot.fly(100, climb: -4.0)
-  pilot.airspeed = 0.0
+  pilot.airspeed = creeping
   pilot.fly(40, climb: 0.0)
 }
 

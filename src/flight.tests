@@ -1,5 +1,5 @@
 import vectors { vec2 }
-import ./pilot { Pilot }
+import ./pilot { Pilot, creeping }
 
 fn kinds(flight: Flight) -> List<Kind> { flight.stretches.map(stretch => stretch.kind) }
 
@@ -67,7 +67,7 @@ test "circling and standing still each end a rise" {
   pilot.fly(seconds, climb: 0.6)
   pilot.fly(60, turn: 15.0, climb: 0.1)
   pilot.fly(seconds, climb: 0.6)
-  pilot.airspeed = 0.0
+  pilot.airspeed = creeping
   pilot.fly(60, climb: 0.0)
   pilot.airspeed = 25.0
   pilot.fly(seconds, climb: 0.6)
@@ -144,7 +144,7 @@ test "a short dive that a straight climb can't take joins the circles after it" 
 fn hover(legs: [(Int, F64)], log_every_ms: Int = 1000) -> Pilot {
   var pilot = Pilot { log_every_ms }
   pilot.fly(60)
-  pilot.airspeed = 0.0
+  pilot.airspeed = creeping
   for (seconds, climb) in legs { pilot.fly(seconds, climb: climb) }
   pilot.airspeed = 25.0
   pilot.fly(61)
@@ -176,7 +176,7 @@ test "a glider stands still up to 100 m above either the first or the last readi
   )
   var pilot = Pilot {}
   pilot.fly(100, climb: first / 100.0)
-  pilot.airspeed = 0.1
+  pilot.airspeed = creeping
   pilot.fly(100, climb: 0.0)
   pilot.airspeed = 25.0
   pilot.fly(101, climb: -last / 100.0)
@@ -191,7 +191,7 @@ test "standing still doesn't take a short glide that goes over 100 m above both 
   (hop, stops) = each((10.0, 1), (10.1, 2))
   var pilot = Pilot {}
   pilot.fly(90, climb: 1.0)
-  pilot.airspeed = 0.1
+  pilot.airspeed = creeping
   pilot.fly(60, climb: 0.0)
   pilot.fly(2, climb: hop / 2.0)
   pilot.fly(2, climb: -hop / 2.0)

@@ -14,6 +14,9 @@ pub data Pilot {
   readings: List<Reading> = [],
 }
 
+// An airspeed for a sudden stop. Repeating a position exactly would make it a frozen receiver.
+pub const creeping = 0.01
+
 // `turn` is in degrees a second to the right, and `climb` in meters a second.
 pub fn Pilot.fly(edit self, seconds: Int, turn: F64 = 0.0, climb: F64 = -1.0) {
   for _ in 0..seconds * 10 {

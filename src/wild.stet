@@ -23,8 +23,13 @@ pub fn remove(logged: [Reading]) -> List<Reading> {
   claim every reading in result { logged.has(reading) }
 
   fixes = one_per_moment(logged.filter(reading => has_fix(reading)))
-  smooth = select(fixes, List.filled_by(fixes.size, at => not is_spike(fixes, at)))
-  select(smooth, mark_main_path(smooth))
+
+  // Freezes go first, or the jump by which the receiver catches up could cost good readings. Those
+  // that may be standing still beside a burst wait until the bursts have gone.
+  live = without_freezes(fixes, holds_clear_of_bursts(fixes))
+  smooth = select(live, List.filled_by(live.size, at => not is_spike(live, at)))
+  path = select(smooth, mark_main_path(smooth))
+  without_freezes(path, find_holds(path))
 }
 
 pub fn can_fly(from: Reading, to: Reading) -> Bool {
@@ -86,6 +91,70 @@ fn select(readings: [Reading], keeps: [Bool]) -> List<Reading> {
   }
 
   kept
+}
+
+// Two or more readings in a row that have exactly the same position. `previous` is the first
+// reading of the position before that, or else the start of the log.
+data Hold { previous: Int, first: Int, last: Int }
+
+fn find_holds(readings: [Reading]) -> List<Hold> {
+  var holds = List<Hold>(), previous = 0, first = 0
+  for same in readings.chunks_by(reading => (reading.latitude, reading.longitude)) {
+    if same.size > 1 {
+      holds.push(Hold { previous, first, last: first + same.size - 1 })
+    }
+
+    previous = first
+    first += same.size
+  }
+
+  holds
+}
+
+// A glider can't stop dead and then start again at flying speed, so there the receiver was frozen.
+fn without_freezes(readings: [Reading], holds: [Hold]) -> List<Reading> {
+  var keeps = List.filled(readings.size, true)
+  for hold in holds {
+    if flies_after(readings, hold.first - 1) and flies_after(readings, hold.last) {
+      for at in hold.first + 1..=hold.last { keeps[at] = false }
+    }
+  }
+
+  select(readings, keeps)
+}
+
+// In meters and seconds.
+const shortest_flying_step = 10.0
+const slowest_flying_speed = 10.0
+
+fn flies_after(readings: [Reading], at: Int) -> Bool {
+  speed_after(readings, at) is some(speed)
+    and speed >= slowest_flying_speed
+    and readings[at].offset_to(readings[at + 1]).length() >= shortest_flying_step
+}
+
+// A burst makes fast steps even for a glider that's standing still. But then the position is held
+// on both sides of the burst, unless that's at an end of the log.
+fn holds_clear_of_bursts(readings: [Reading]) -> List<Hold> {
+  holds = find_holds(readings)
+  var times_held = Map<(u64, u64), Int>()
+  for hold in holds { times_held.increment(position_key(readings[hold.first])) }
+  holds.filter(hold => {
+    times_held.get(position_key(readings[hold.first])) == 1
+      and not is_beside_end_burst(readings, hold)
+  })
+}
+
+fn position_key(reading: Reading) -> (u64, u64) {
+  (reading.latitude.bits(), reading.longitude.bits())
+}
+
+// Whether a jump that no glider could fly parts the hold from a few readings at an end of the log.
+fn is_beside_end_burst(readings: [Reading], hold: Hold) -> Bool {
+  (start, held, end) = (readings[0], readings[hold.first], readings[readings.size - 1])
+  (before, some(after)) = (readings[hold.previous], readings.get(hold.last + 1)) else return false
+  (start.seconds_to(before) < doubt_seconds and not can_fly(before, held))
+    or (after.seconds_to(end) < doubt_seconds and not can_fly(held, after))
 }
 
 // A spike is one reading that kinks the path too sharply. It kinks it at its good neighbors too, so
