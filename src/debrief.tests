@@ -410,3 +410,24 @@ test "a receiver that freezes in a thermal leaves a gap" {
 
     """
 }
+
+test "a wrong time doesn't cost the reading that really has it" {
+  var pilot = Pilot { log_every_ms: 10_000, airspeed: 25.01 }
+  pilot.fly(121)
+  pilot.readings[2].ms = 80_000
+  expect text(Flight.of(pilot.track())) == """
+      Start     Time  What     Height   m/s  Notes
+    0:00:00  0:00:10  Glide 1   -10 m  -1.0  distance 250 m
+    0:00:10  0:00:20  Gap 1                  -20 m that isn't counted
+    0:00:30  0:01:30  Glide 2   -90 m  -1.0  distance 2.3 km, glide ratio 25:1
+
+    Climbed         0 m
+    Glides          -100 m
+    Wasted circles  0 m
+    Gaps            1, lasting 0:00:20
+    Wind            unknown: no complete circle
+
+    12 readings kept, and 1 removed as wild or repeated.
+
+    """
+}
