@@ -346,3 +346,45 @@ test "a glider that's standing still keeps its readings between two small spikes
   log = with_burst(with_burst(pilot.readings, 100, 1, 60.0, 0.0), 200, 1, 60.0, 0.0)
   expect remove(log) == without(without(pilot.readings, 200, 1), 100, 1)
 }
+
+type Place = Int where 0 <= it < 60
+
+test "a reading that has another's time goes alone, wherever the two are" (
+  wrong: Place,
+  right: Place,
+  seconds: Interval,
+) {
+  // Either of the two readings before the right one may be the nearer, and so be the one that's
+  // kept.
+  if right - 2 <= wrong <= right { return }
+  var pilot = Pilot { log_every_ms: seconds * 1000 }
+  pilot.fly(60 * seconds, climb: -0.5)
+  var log = copy pilot.readings
+  log[wrong].ms = log[right].ms
+  expect remove(log) == without(pilot.readings, wrong, 1)
+}
+
+type Meters = Int where 0 <= it <= 5
+
+test "of readings that share a time, the first of the nearest over the ground is kept" (
+  errors: [(Meters, Meters); 4],
+) {
+  good = good_log()[..20]
+  at = each(0, 1, 10, 19)
+  rivals = errors.map(((north, up)) => displaced(good[at], F64(north), F64(up)))
+  nearest = errors.find_min_by(error => error.0) else panic("there are four")
+  expect remove(good[..at] + rivals + good[at + 1..])
+    == good[..at] + [rivals[if at == 0 { 0 } else { nearest }]] + good[at + 1..]
+}
+
+test "a wild reading doesn't cost the good one that shares its time, even if it's nearer" {
+  good = good_log()
+  wild = displaced(good[100], north: -10.0, up: 900.0)
+  expect remove(if each(true, false) { good + [wild] } else { [wild] + good }) == good
+}
+
+test "a wild reading doesn't decide between the two that follow it" {
+  good = good_log()
+  log = with_burst(good, 99, 1, 5000.0, 0.0) + [displaced(good[100], north: each(5.0, 5000.0))]
+  expect remove(log) == without(good, 99, 1)
+}
