@@ -6,8 +6,8 @@
   exactly is a gap, and the landing before it can be named as the steepest glide.
 - **Should a freeze be removed if the glider circles back to where it began?** Here it isn't, if the
   step out is under 10 m or 10 m/s. Nor is a freeze at the very start or end of a log.
-- **Of readings that share a time, should the most believable be kept?** Here it's the first. So one
-  whose time is wrongly that of a later reading costs that good one too, against rule 4.
+- **What if a wrong time is only a reading or two late?** Then the wrong reading can be the nearer to
+  the one before, so here it's kept in place of the true one, unless it's wild.
 
 ## Rules that must always hold
 1. Every reading that's kept belongs to exactly one stretch of my flight.
@@ -36,7 +36,9 @@
 - A time of day is put on the day that brings it nearest to the readings before it, so a flight can
   pass midnight, and a few wrong times don't move the rest. A gap of over 12 hours needs dates, and so
   do gaps that add up to that with only a few readings between them.
-- Readings are sorted by time, and of those that share a time only the first is kept.
+- Readings are sorted by time. Of those that share a time, the one that's nearest over the ground to
+  the reading before them is kept. On a tie, or with none before them, it's the first. By rule 4, if
+  the chosen one or the one before it turns out to be wild, the choice is made once more without it.
 - A reading is wild if it's at 0° N 0° E, if it kinks the path more sharply than a glider can and
   the path is much smoother without it, or if it's in a burst that would take over 150 m/s, or 30 m/s
   up or down, to reach or to leave.

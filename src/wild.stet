@@ -22,7 +22,21 @@ pub fn remove(logged: [Reading]) -> List<Reading> {
   claim is_in_time_order(result)
   claim every reading in result { logged.has(reading) }
 
-  fixes = one_per_moment(logged.filter(reading => has_fix(reading)))
+  fixes = logged.filter(reading => has_fix(reading))
+  chosen = one_per_moment(fixes, known_wild: Map())
+  kept = believable(chosen)
+  if chosen.size == fixes.size or kept.size == chosen.size { return kept }
+
+  // A wild reading may have been chosen over a good one, or have swayed the choice after it.
+  var known_wild = Map.of(chosen, reading => (Int(reading.ms), reading))
+  for reading in kept { _ = known_wild.swap_remove(reading.ms) }
+  believable(one_per_moment(fixes, known_wild))
+}
+
+fn believable(fixes: [Reading]) -> List<Reading> {
+  proved require is_in_time_order(fixes)
+  claim is_in_time_order(result)
+  claim every reading in result { fixes.has(reading) }
 
   // Freezes go first, or the jump by which the receiver catches up could cost good readings. Those
   // that may be standing still beside a burst wait until the bursts have gone.
@@ -66,18 +80,38 @@ proof fn vertical_limit(from: Reading, to: Reading) {
 // A receiver that doesn't know where it is often reports zeros.
 fn has_fix(reading: Reading) -> Bool { reading.latitude != 0.0 or reading.longitude != 0.0 }
 
-// Sorts by time, and keeps the first of any readings that share one.
-fn one_per_moment(readings: [Reading]) -> List<Reading> {
+// Sorts by time. Of readings that share one, it keeps the first of those that are nearest to the
+// reading before them. One that's in `known_wild`, by its time, is only kept if it has no rival,
+// and nothing is measured from it.
+fn one_per_moment(readings: [Reading], known_wild: Map<Int, Reading>) -> List<Reading> {
   claim is_in_time_order(result)
   claim every reading in result { readings.has(reading) }
 
-  var kept = List<Reading>()
-  for reading in readings.sorted_by(each_one => each_one.ms) {
-    if kept.last() is some(previous) and previous.ms >= reading.ms { continue }
-    kept.push(reading)
+  sorted = readings.sorted_by(reading => reading.ms)
+  var kept = List<Reading>(), before: Reading? = none
+  for at, reading in sorted {
+    invariant is_in_time_order(kept) and kept.last()?.ms == sorted.get(at - 1)?.ms
+
+    if kept.last() is some(rival) and rival.ms == reading.ms {
+      if rank(reading, before, known_wild) < rank(rival, before, known_wild) {
+        kept[kept.size - 1] = reading
+      }
+    } else {
+      if kept.last() is some(previous) and known_wild.get(previous.ms) != previous {
+        before = previous
+      }
+
+      kept.push(reading)
+    }
   }
 
   kept
+}
+
+// Lower is better.
+fn rank(reading: Reading, before: Reading?, known_wild: Map<Int, Reading>) -> (Bool, F64) {
+  meters = before.map(from => from.offset_to(reading).length()) else 0.0
+  (known_wild.get(reading.ms) == reading, meters)
 }
 
 fn select(readings: [Reading], keeps: [Bool]) -> List<Reading> {

@@ -206,9 +206,9 @@ test "a distant burst goes, and nothing else, however often the log is written" 
   }
 }
 
-test "of two readings with one time, the first is kept" {
+test "of two readings with one time and one position, the first is kept" {
   good = good_log()
-  expect remove(good + with_burst(good, 0, good.size, north: 1.0, up: 0.0)) == good
+  expect remove(good + with_burst(good, 0, good.size, north: 0.0, up: each(1.0, -1.0))) == good
 }
 
 test "a reading on the equator or at Greenwich has a fix" {
