@@ -24,8 +24,9 @@ pub fn remove(logged: [Reading]) -> List<Reading> {
 
   fixes = logged.filter(reading => has_fix(reading))
   chosen = one_per_moment(fixes, known_wild: Map())
+  if chosen.size == fixes.size { return believable(chosen) }
   kept = believable(chosen)
-  if chosen.size == fixes.size or kept.size == chosen.size { return kept }
+  if kept.size == chosen.size { return kept }
 
   // A wild reading may have been chosen over a good one, or have swayed the choice after it.
   var known_wild = Map.of(chosen, reading => (Int(reading.ms), reading))
@@ -33,17 +34,19 @@ pub fn remove(logged: [Reading]) -> List<Reading> {
   believable(one_per_moment(fixes, known_wild))
 }
 
-fn believable(fixes: [Reading]) -> List<Reading> {
+fn believable(take fixes: List<Reading>) -> List<Reading> {
   proved require is_in_time_order(fixes)
   claim is_in_time_order(result)
-  claim every reading in result { fixes.has(reading) }
+  claim every reading in result { (old fixes).has(reading) }
 
   // Freezes go first, or the jump by which the receiver catches up could cost good readings. Those
   // that may be standing still beside a burst wait until the bursts have gone.
-  live = without_freezes(fixes, holds_clear_of_bursts(fixes))
+  clear_holds = holds_clear_of_bursts(fixes)
+  live = without_freezes(fixes, clear_holds)
   smooth = select(live, List.filled_by(live.size, at => not is_spike(live, at)))
   path = select(smooth, mark_main_path(smooth))
-  without_freezes(path, find_holds(path))
+  other_holds = find_holds(path)
+  without_freezes(path, other_holds)
 }
 
 pub fn can_fly(from: Reading, to: Reading) -> Bool {
@@ -146,7 +149,8 @@ fn find_holds(readings: [Reading]) -> List<Hold> {
 }
 
 // A glider can't stop dead and then start again at flying speed, so there the receiver was frozen.
-fn without_freezes(readings: [Reading], holds: [Hold]) -> List<Reading> {
+fn without_freezes(take readings: List<Reading>, holds: [Hold]) -> List<Reading> {
+  if holds.is_empty() { return readings }
   var keeps = List.filled(readings.size, true)
   for hold in holds {
     if flies_after(readings, hold.first - 1) and flies_after(readings, hold.last) {
