@@ -3,7 +3,8 @@
 `glider` turns a position log into an animated SVG that shows where a pilot gained height and where
 she wasted it. It removes wild readings, divides the flight into climbs and glides, and estimates the
 wind from the drift of her circles. The replay hurries through glides, and zooms in on each circling
-climb to show its strongest side.
+climb to show its strongest side. Circling is cut where the lift died or came back, so staying too
+long shows as a climb and then wasted circles.
 
 ## Running it
 
@@ -31,6 +32,24 @@ to a circle.
 The exit code is 1 if the log can't be used, and 2 for a wrong option or a file that can't be read
 or written.
 
+## What could mislead you
+
+- The log can't say where the ground is. A stop at a field that's over 100 m above both ends of the
+  log shows as flight, and hovering below that height can show as standing still.
+- A frozen receiver is only noticed if the steps into and out of the freeze each cover 10 m, at
+  10 m/s or more. In a sparse log, a real stop can look the same, and show as a gap.
+- An error that a glider could have flown is kept. With a reading every 4 seconds, one can show as a
+  straight climb. Even at a reading a second, a burst of 100 m sideways or 30 m up can put a short
+  climb's wind out by 18 km/h, or give it a false strongest side.
+- With few readings to a circle, its wind can be out by 10 km/h or more. At a reading every 8
+  seconds, circles of under about 14 seconds show the opposite side as the strongest.
+- A glide of under 20 seconds usually joins a stretch beside it, so a short dive comes off a climb,
+  and two rises close together show as one.
+- A barometer that fails late in an IGC log shows as a gap and then level flight at 0 m. An altimeter
+  that drifts up by 80 m on the ground shows as a straight climb.
+- Where circles overlap, the map paints lift over sink. In calm air, a climb's color can cover the
+  wasted circles beside it, though their card and the chart show the sink.
+
 ## What's proved
 
 The proofs are about calls that return, so they don't rule out a panic. Apart from the last, they
@@ -50,6 +69,8 @@ stop before anything is printed or drawn.
   or more in it. Every straight climb holds such a rise, none of which is from a gap or the other
   side of one. Just where a straight climb starts and ends is only tested, and so is what counts as
   standing still. A rise that's partly in one stretch and partly in the next isn't covered.
+- No reading of a stretch of standing still is more than 100 m above both the first and the last
+  retained reading.
 - In each circle the course turned steadily through at least 360°, with no gap, and with no silence
   of over 8 seconds in it or at either end. The turn is the sum of the changes of course, each taken
   the short way. Measuring the course is only tested.
@@ -59,7 +80,11 @@ stop before anything is printed or drawn.
   before. That covers those that get 40 m from where they began, and take over 8 seconds without
   their last step. That smaller or quicker ones are dropped is only tested.
 - A stretch is a climb or wasted circles exactly when a circle starts in it, and it holds the whole
-  of that circle.
+  of that circle, which may end on the reading where the next stretch begins. Every circle starts in
+  exactly one stretch.
+- From one mark to a later one, no wasted circles hide a gain of 60 m or more, and no climb hides a
+  loss of 60 m or more. A stretch's marks are its start, the start of each of its circles but the
+  first, and its end. That circling is cut only at its tops and bottoms is only tested.
 - The flight's wind is the total drift of its circles over their total time, and there's a wind
   exactly when there's a circle. Measuring each circle's drift and time is only tested.
 - The strongest side has the highest of the sides' climb rates, and there's one exactly when they
@@ -78,9 +103,9 @@ Reading the log, telling wild readings from good ones, where one stretch gives w
 enlarging of climbs, and all that's printed or drawn.
 
 The tests fly exact and noisy flights whose wind and thermals are known, and compare straight climbs
-with a slow model. They put spikes and bursts in logs with a reading every second and every 4
-seconds, and jumps and distant bursts in logs as sparse as one a minute. They check that wrong times
-and damaged IGC lines leave the other readings alone. A small SVG viewer plays the replay, to see the
-cards come in order, the map zoom in, and the strongest side and the wind point the right way. A
-script runs a 15-hour log through the built program. None of them uses a real recorder's log or a
-real browser.
+and the cuts in circling with slow models. They put spikes and bursts in logs with a reading every
+second and every 4 seconds, and jumps and distant bursts in logs as sparse as one a minute. They
+check that wrong times, frozen positions and damaged IGC lines leave the other readings alone. A
+small SVG viewer plays the replay, to see the cards come in order, the map zoom in, and the
+strongest side and the wind point the right way. A script runs a 15-hour log through the built
+program. None of them uses a real recorder's log or a real browser.
