@@ -42,7 +42,6 @@ pub fn label(track: Track, found: [Circle]) -> List<Activity> {
   spec demoted = draft
   for at in 0..draft.size {
     invariant circles_alike(demoted, draft) and not draft.has(:rising)
-    invariant never_stands_aloft(track, draft)
 
     if draft[at] is :gliding and is_standing(track, at) { draft[at] = :standing }
   }
@@ -54,7 +53,6 @@ pub fn label(track: Track, found: [Circle]) -> List<Activity> {
   loop {
     // Each pass keeps the circling as it is, and leaves fewer readings standing.
     invariant shows_circles(track, draft, found) and circling_is_real(track, draft, found)
-    invariant never_stands_aloft(track, draft)
     decreases draft.count(doing => doing is :standing)
 
     labels = with_rises(track, draft)

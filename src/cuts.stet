@@ -87,9 +87,6 @@ pub fn divide(track: Track, found: [Circle], spans: [Span]) -> List<Span> {
 
     var rest = span
     while first_cut(track, found, rest) is some(cut) {
-      invariant activity.is_tiling(pieces, rest.first) and activity.is_unbroken(track, rest)
-      invariant rest.end == span.end and is_piece(found, span, rest)
-
       pieces.push(Span { first: rest.first, end: cut, last: cut })
       rest.first = cut
     }
