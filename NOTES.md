@@ -1,13 +1,11 @@
 # Notes
 
 ## Open questions about the spec
-- **Should a real stop be told from a freeze by more than its two steps?** Here it isn't. In a log so
-  sparse that the steps into and out of a stop both average 10 m/s, a stop that repeats its position
-  exactly is a gap, and the landing before it can be named as the steepest glide.
-- **Should a freeze be removed if the glider circles back to where it began?** Here it isn't, if the
-  step out is under 10 m or 10 m/s. Nor is a freeze at the very start or end of a log.
-- **What if a wrong time is only a reading or two late?** Then the wrong reading can be the nearer to
-  the one before, so here it's kept in place of the true one, unless it's wild.
+- **Is there a takeoff if standing still ends in a gap?** Here there is, at the first reading after
+  the gap, even if that's in the air. So the flight time leaves that gap out, and a straight climb
+  just after it is taken for a launch.
+- **May a launch reach its 80 m by adding what it gained on each side of a gap?** Here it may, since
+  a launch goes on past a gap. Rule 9 is taken to be about the rises that make straight climbs.
 
 ## Rules that must always hold
 1. Every reading that's kept belongs to exactly one stretch of my flight.
@@ -18,13 +16,16 @@
 6. The replay shows every stretch in order, hurries through glides, and enlarges every climb.
 7. My log is never overwritten.
 8. No glide hides a rise of 80 m or more that has no dip of 30 m or more in it, and nor does a
-   stretch of standing still.
+   landing or a stretch of standing still.
 9. Height that changed in a gap never counts toward a rise, and rises on either side of a gap are
    never added to reach 80 m.
 10. From one mark to a later one, no wasted circles hide a gain of 60 m or more, and no climb hides
     a loss of 60 m or more.
 11. Every circle that I completed belongs to exactly one stretch.
 12. I'm never standing still more than 100 m above both the first and the last reading kept.
+13. No height that I gained between a takeoff and its release counts toward "Climbed" or "Best
+    climb".
+14. Whatever release I give, the gaps and the flight's wind stay the same, and rules 1 and 11 hold.
 
 ## Other rules that a user would notice
 - A line that can't be read, or has a value out of range, is skipped with a warning. The exit code is
@@ -39,12 +40,16 @@
 - Readings are sorted by time. Of those that share a time, the one that's nearest over the ground to
   the reading before them is kept. On a tie, or with none before them, it's the first. By rule 4, if
   the chosen one or the one before it turns out to be wild, the choice is made once more without it.
+  A reading whose time is only one or two readings late can be the nearer, and displace the true one.
 - A reading is wild if it's at 0° N 0° E, if it kinks the path more sharply than a glider can and
   the path is much smoother without it, or if it's in a burst that would take over 150 m/s, or 30 m/s
   up or down, to reach or to leave.
 - Where readings in a row have exactly the same latitude and longitude, and the steps in and out each
   cover at least 10 m, at 10 m/s or more, all but the first are wild, whatever their altitudes. A
   glider that stands still beside a spike or a burst that's removed keeps its readings, by rule 4.
+- Only those two steps tell a freeze from a stop. So in a very sparse log a real stop can be a gap,
+  and the glide before it can be named as the steepest. A freeze is kept if it's at an end of the log,
+  or if the glider circles back so that the step out is under 10 m or 10 m/s.
 - An error that a glider could have flown is kept. With a reading every 4 seconds, that's a spike of
   up to about 90 m up or 200 m sideways (300 m in a tight turn), or a burst of up to about 120 m up
   or 500 m sideways. One of 80 m or more up can show as a straight climb. In a tight turn, one of 300
@@ -59,7 +64,8 @@
 - Under a minute of readings that's over an hour from the rest is wild. Readings that are over a
   minute apart count as a second each.
 - A gap is more than 10 seconds without a retained reading, or a jump that no glider could fly.
-- A stretch is a climb, wasted circles, a straight climb, a glide or standing still.
+- A stretch is a launch, a climb, wasted circles, a straight climb, a glide, a landing or standing
+  still.
 - The glider is standing still where it moves under 30 m in the 10 seconds before and in the 10
   after, and under 5 m up or down over all 20. Below the height in rule 12, that includes hovering
   in a headwind, unless it adds up to a rise of 80 m.
@@ -85,7 +91,33 @@
   next is looked for from there. Circling, standing still, a gap and the end of the log also end it.
 - A rise of 80 m or more is a straight climb, however slow, and a smaller one stays part of its
   glide. A straight climb counts toward the height climbed, but it has no sides, so it isn't enlarged.
-- An altimeter that drifts up by 80 m on the ground shows as a straight climb.
+- An altimeter that drifts up by 80 m on the ground shows as a launch if the glider stood still
+  before that, and otherwise as a straight climb.
+- A takeoff is the first reading after standing still ends. For takeoffs and releases, standing still
+  is judged as if there were no launches, so no release moves a takeoff or adds one.
+- To guess a release, the search runs from the takeoff up to and including the first reading that's
+  30 m or more below the highest so far, begins a circle of under 40 seconds, is standing still or
+  ends the log. The release is the first of the highest, if that's 80 m or more above the takeoff.
+  Otherwise there's no launch. These heights leave out what changed in gaps.
+- A release that's given is the first reading kept at or after its time. Its launch runs from the
+  latest takeoff, or with none from the first reading, whatever it gains. Other flights keep the guess.
+- `--release` refuses a time that's malformed or past the last reading kept, one whose reading is
+  standing still or would start its launch, and two for one launch, even equal ones. Not even a warning
+  is printed with the refusal. If the option is repeated, all of its times count.
+- A release inside a circle moves to that circle's end, after the 80 m is judged. One on the reading
+  where a circle begins stays there.
+- All from the takeoff to the release is a launch, in separately numbered pieces if it has gaps. Its
+  circles count for the flight's wind. It takes in no short glide, and a rise or a spell of circling
+  counts only from the release.
+- A release begins the next stretch, unless that would leave it alone before a gap or the end of the
+  log. Then it's the last reading of the launch that led up to it.
+- A glide that loses 30 m or more and ends in standing still, with no gap between, is cut at its last
+  reading that's 200 m or more above its end, and the rest is a landing. With no such reading, or under
+  20 seconds of glide left, it's all landing.
+- A landing's flight time runs from the latest takeoff to its end, gaps included. With no takeoff it's
+  left out.
+- Launches and landings have no glide ratio. Each kind has a total if there's such a stretch, and its
+  heights count in no other.
 - A wind and a side are given even from only a few readings to a circle. One circle's wind can be out
   by 3 km/h at a reading every 4 seconds, 10 km/h at 8, and 13 km/h beside a 7-second silence. At 8
   seconds, circles of under about 14 seconds look like slower ones the other way, so the side is the
@@ -93,9 +125,11 @@
 - A climb has no strongest side if its sides differ by less than 0.4 m/s.
 - A wind under 2 km/h is called calm. Bearings are from true north.
 - A glide ratio is over the ground, and is given only if 30 m or more was lost. The last glide is
-  never named as the steepest, since it includes the landing, and nor is one that ends in standing
-  still.
+  never named as the steepest, since it may include the landing, and nor is one that ends in standing
+  still. For that, a landing and what it was cut from count as one glide.
 - Times are shown from the first retained reading.
-- Circling plays at 24 times real speed, and straight flight at 100 times. The replay repeats.
+- Climbs and wasted circles play at 24 times real speed. Straight flight, launches and landings play
+  at 100 times, and aren't enlarged, even if the tow circled. The replay repeats.
+- The map marks each release whenever the whole flight is in view, once for all of a launch's pieces.
 - A close-up is at least twice as large as the view of the whole flight.
 - `-o` refuses any file that reads as a flight log, and replaces any other.
