@@ -6,7 +6,7 @@ import ./rises { Rise }
 import ./track { Track }
 
 // `rising` is a climb without circles, as on tow or along a ridge.
-pub type Activity = gliding | circling | rising | standing
+pub type Activity = gliding | circling | rising | standing | landing
 
 // The readings `first..end`. Its time and height are measured to `last`, which is the first reading
 // of the next span, or its own final reading if a gap or the end of the log comes first.
@@ -271,6 +271,11 @@ fn demote_turns(track: Track, edit labels: [Activity], found: [Circle]) {
   }
 }
 
+// Whether a glide between these readings is too short to be a stretch of its own.
+pub fn is_short(track: Track, from: Int, to: Int) -> Bool {
+  track.seconds(from, to) < shortest_glide_seconds
+}
+
 // Gives each short glide to the span before it, or else the one after it, but never across a gap.
 fn absorb_short_glides(track: Track, edit labels: [Activity]) {
   proved require labels.size == track.readings.size and climbs_are_real(track, labels)
@@ -288,8 +293,10 @@ fn absorb_short_glides(track: Track, edit labels: [Activity]) {
     invariant only_extends_circling(track, old labels, labels)
 
     prove span.first == end_before(spans, index)
-    is_short = track.seconds(span.first, span.last) < shortest_glide_seconds
-    if labels[span.first] is :gliding and is_short { absorb(track, edit labels, span, climb_start) }
+    if labels[span.first] is :gliding and is_short(track, span.first, span.last) {
+      absorb(track, edit labels, span, climb_start)
+    }
+
     if not rises_after(track, labels, span.end - 1) { climb_start = span.end }
   }
 }
@@ -337,7 +344,7 @@ fn takes_glide(doing: Activity, still_gains: Bool, stays_low: Bool) -> Bool {
   match doing {
     :rising => still_gains
     :standing => stays_low
-    :gliding | :circling => true
+    :gliding | :circling | :landing => true
   }
 }
 

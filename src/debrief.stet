@@ -50,6 +50,7 @@ pub fn facts(flight: Flight, stretch: Stretch) -> List<Fact> {
   match stretch.kind {
     :climb | :wasted_circles => circling_facts(flight, stretch)
     :glide | :straight_climb => straight_facts(flight, stretch)
+    :landing => [distance_fact(flight, stretch)]
     :standing => []
   }
 }
@@ -65,14 +66,16 @@ fn circling_facts(flight: Flight, stretch: Stretch) -> List<Fact> {
 }
 
 fn straight_facts(flight: Flight, stretch: Stretch) -> List<Fact> {
-  var found: List<Fact> = [
-    Fact { label: "Distance", value: words.distance(meters_flown(flight, stretch)) },
-  ]
+  var found: List<Fact> = [distance_fact(flight, stretch)]
   if glide_ratio(flight, stretch) is some(ratio) {
     found.push(Fact { label: "Glide ratio", value: "{words.whole(ratio)}:1" })
   }
 
   found
+}
+
+fn distance_fact(flight: Flight, stretch: Stretch) -> Fact {
+  Fact { label: "Distance", value: words.distance(meters_flown(flight, stretch)) }
 }
 
 fn wind_fact(wind: Wind?) -> Fact {
@@ -101,13 +104,11 @@ fn glide_ratio(flight: Flight, stretch: Stretch) -> F64? {
 pub fn summary(flight: Flight, entries: [Entry]) -> List<Fact> {
   var found: List<Fact> = [
     Fact { label: "Climbed", value: words.height_change(flight.climbed_cm()) },
-    Fact { label: "Glides", value: words.height_change(total_rise_cm(flight, :glide)) },
-    Fact {
-      label: "Wasted circles",
-      value: words.height_change(total_rise_cm(flight, :wasted_circles)),
-    },
+    total(flight, :glide, "Glides"),
+    total(flight, :wasted_circles, "Wasted circles"),
   ]
 
+  if flight.has(:landing) { found.push(total(flight, :landing, "Landings")) }
   if best_climb(flight, entries) is some(fact) { found.push(fact) }
   if steepest_glide(flight, entries) is some(fact) { found.push(fact) }
   gaps = entries.filter(entry => entry.content is :gap)
@@ -119,8 +120,9 @@ pub fn summary(flight: Flight, entries: [Entry]) -> List<Fact> {
   found + [wind_fact(flight.wind())]
 }
 
-fn total_rise_cm(flight: Flight, kind: Kind) -> Int {
-  flight.stretches.sum(stretch => if stretch.kind == kind { flight.rise_cm(stretch) } else { 0 })
+fn total(flight: Flight, kind: Kind, label: Str) -> Fact {
+  stretches = flight.stretches.filter(stretch => stretch.kind == kind)
+  Fact { label, value: words.height_change(stretches.sum(stretch => flight.rise_cm(stretch))) }
 }
 
 fn best_climb(flight: Flight, entries: [Entry]) -> Fact? {
@@ -134,18 +136,18 @@ fn best_climb(flight: Flight, entries: [Entry]) -> Fact? {
 }
 
 // A pilot throws height away on purpose to land. So this leaves out the last glide, and any that
-// ends in standing still.
+// ends in standing still. A landing counts as the end of the glide that it was cut from.
 fn steepest_glide(flight: Flight, entries: [Entry]) -> Fact? {
   glides = entries.filter_map(entry => {
-    if entry.content is :stretch(stretch) and stretch.kind is :glide {
+    if entry.content is :stretch(stretch) and stretch.kind is :glide | :landing {
       (entry, stretch)
     } else {
       none
     }
   })
 
-  standing = flight.stretches.filter(stretch => stretch.kind is :standing)
-  stops = Set.of(standing.map(stretch => stretch.span.first))
+  endings = flight.stretches.filter(stretch => stretch.kind is :landing | :standing)
+  stops = Set.of(endings.map(stretch => stretch.span.first))
   ratios = glides.first_items(max(glides.size - 1, 0))
     .filter(((entry, _)) => not stops.has(entry.to))
     .filter_map(((entry, stretch)) => (entry, try glide_ratio(flight, stretch)))

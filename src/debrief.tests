@@ -87,6 +87,17 @@ fn land(edit pilot: Pilot) {
   pilot.fly(40, climb: 0.0)
 }
 
+test "a landing has its own total and no glide ratio, and counts as the last glide" {
+  var pilot = Pilot {}
+  pilot.fly(101)
+  pilot.fly_unlogged(59)
+  pilot.fly(each(50, 100), climb: -4.0)
+  pilot.roll_to_stop()
+  report = text(Flight.of(pilot.track()))
+  expect report.contains("Landing 1         -200 m  -3.2  distance 1.3 km\n")
+  expect report.contains("0 m\nLandings        -200 m\nSteepest glide  Glide 1, at 25:1\n")
+}
+
 test "a glide ratio is given once 30 m is lost" {
   lost = each(29, 30)
   var pilot = Pilot {}

@@ -2,6 +2,7 @@
 import ./activity { Activity, Span }
 import ./circles { Circle, Wind }
 import ./cuts
+import ./landings
 import ./rises
 import ./track { Track }
 
@@ -10,6 +11,7 @@ pub table Kind   | title: Str       | is_climbing: Bool | is_circling: Bool {
   wasted_circles | "Wasted circles" | false             | true
   straight_climb | "Straight climb" | true              | false
   glide          | "Glide"          | false             | false
+  landing        | "Landing"        | false             | false
   standing       | "Standing still" | false             | false
 }
 
@@ -103,7 +105,8 @@ pub fn Flight.of(take track: Track) -> Flight {
   }
 
   found = circles.find(track)
-  labels = activity.label(track, found)
+  var labels = activity.label(track, found)
+  landings.mark(track, edit labels)
   spans = activity.divide(track, labels)
   proof activity.spans_hold_circles(track, labels, spans, found)
   proof activity.spans_hide_no_rise(track, labels, spans)
@@ -131,9 +134,12 @@ table kind_of(doing: Activity, has_gained: Bool) -> Kind {
   :circling | true  => :climb
   :circling | false => :wasted_circles
   :rising   | true  => :straight_climb
+  :landing  | _     => :landing
   :standing | _     => :standing
   _         | _     => :glide
 }
+
+pub fn Flight.has(self, kind: Kind) -> Bool { @stretches.any(stretch => stretch.kind == kind) }
 
 pub fn Flight.wind(self) -> Wind? {
   claim (result is none) == @circles.is_empty()

@@ -88,7 +88,8 @@ test "a glider stands still if it moves under 30 m in 10 seconds, and under 5 m 
     (0.0, 0.24, Kind.standing),
     (0.0, 0.26, Kind.glide),
     (0.0, -0.24, Kind.standing),
-    (0.0, -0.26, Kind.glide),
+    // The log's last readings are judged over less time, so they stand.
+    (0.0, -0.26, Kind.landing),
     (0.0, -3.0, Kind.glide),
   )
   var pilot = Pilot { airspeed, log_every_ms: each(1000, 5000) }
@@ -156,9 +157,9 @@ test "a rise of 80 m on the spot is a straight climb, however slow" {
   expect gains(hover([(1200, 0.2)], log_every_ms))
     == [(:glide, -60), (:straight_climb, 240), (:glide, -60)]
   expect gains(hover([(100, 0.0), (800, 0.1), (100, 0.0)], log_every_ms))
-    == [(:glide, -60), (:standing, 0), (:straight_climb, 80), (:standing, 0), (:glide, -60)]
+    == [(:landing, -60), (:standing, 0), (:straight_climb, 80), (:standing, 0), (:glide, -60)]
   expect gains(hover([(100, 0.0), (790, 0.1), (102, 0.0)], log_every_ms))
-    == [(:glide, -60), (:standing, 79), (:glide, -60)]
+    == [(:landing, -60), (:standing, 79), (:glide, -60)]
 }
 
 test "a short glide between two spells of standing still doesn't hide a rise in them" {

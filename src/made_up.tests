@@ -28,6 +28,7 @@ test "the analysis finds what was made up" {
     :glide,
     :climb,
     :glide,
+    :landing,
     :standing,
   ]
   expect found.stretches.map(stretch => stretch.kind) == story

@@ -38,7 +38,7 @@ spec fn is_paced(track: Track, scene: Scene) -> Bool {
     :climb | :wasted_circles => shown_ms == flown_ms / 24
       and scene.moves_at - scene.starts_at == 1000
       and scene.ends_at - scene.stops_at >= 1000
-    :glide | :straight_climb =>
+    :glide | :straight_climb | :landing =>
       shown_ms == flown_ms / 100 and scene.ends_at - scene.starts_at == max(shown_ms, 1200)
     :standing => scene.ends_at - scene.starts_at == 1200
   }
@@ -67,7 +67,7 @@ fn moving_ms(track: Track, entry: Entry) -> Int {
   flown_ms = track.readings[entry.to].ms - track.readings[entry.from].ms
   match stretch.kind {
     :climb | :wasted_circles => flown_ms / circling_speedup
-    :glide | :straight_climb => flown_ms / straight_speedup
+    :glide | :straight_climb | :landing => flown_ms / straight_speedup
     :standing => min(flown_ms / straight_speedup, standing_ms)
   }
 }

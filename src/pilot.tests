@@ -44,6 +44,22 @@ pub fn Pilot.circle_in_lift(
   }
 }
 
+// Moves over level ground at this speed.
+pub fn Pilot.roll(edit self, seconds: Int, speed: F64) {
+  (airspeed, wind) = (replace(edit @airspeed, speed), replace(edit @wind, vec2(0.0, 0.0)))
+  @fly(seconds, climb: 0.0)
+  @airspeed = airspeed
+  @wind = wind
+}
+
+pub fn Pilot.stand(edit self, seconds: Int) { @roll(seconds, 0.0) }
+
+// Slows down for 6 seconds, and stands for 41.
+pub fn Pilot.roll_to_stop(edit self) {
+  for speed in [18.0, 11.0, 3.0] { @roll(2, speed) }
+  @stand(41)
+}
+
 // Flies on with the recorder off.
 pub fn Pilot.fly_unlogged(edit self, seconds: Int, turn: F64 = 0.0, climb: F64 = -1.0) {
   logged = @readings.size
