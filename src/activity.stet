@@ -5,8 +5,8 @@ import ./circles { Circle }
 import ./rises { Rise }
 import ./track { Track }
 
-// `rising` is a climb without circles, as on tow or along a ridge.
-pub type Activity = gliding | circling | rising | standing | landing
+// `rising` is a climb without circles, as along a ridge.
+pub type Activity = gliding | circling | rising | standing | launching | landing
 
 // The readings `first..end`. Its time and height are measured to `last`, which is the first reading
 // of the next span, or its own final reading if a gap or the end of the log comes first.
@@ -25,8 +25,14 @@ const standing_climb_rate = 0.3
 // ends.
 const highest_ground_cm = 10_000
 
-// Returns one activity for each reading.
-pub fn label(track: Track, found: [Circle]) -> List<Activity> {
+// The first draft of the labels, in which every steady turn is circling and the rest is gliding.
+pub fn first_draft(track: Track) -> List<Activity> {
+  circles.mark_turning(track)
+    .map(is_turning => if is_turning { Activity.circling } else { Activity.gliding })
+}
+
+// Returns one activity for each reading. Any launches in the draft stay just as they are.
+pub fn label(track: Track, found: [Circle], take draft: List<Activity>) -> List<Activity> {
   proved require circles.is_in_order(found)
   proved require circles.are_turning(track, found, circles.mark_turning(track))
   claim result.size == track.readings.size
@@ -35,8 +41,6 @@ pub fn label(track: Track, found: [Circle]) -> List<Activity> {
   claim stands_through_no_rise(track, result, result.size) and never_stands_aloft(track, result)
   claim terminates
 
-  var draft: List<Activity> = circles.mark_turning(track)
-    .map(is_turning => if is_turning { Activity.circling } else { Activity.gliding })
   absorb_short_glides(track, edit draft)
   demote_turns(track, edit draft, found)
   spec demoted = draft
@@ -323,9 +327,10 @@ fn absorb(track: Track, edit labels: [Activity], glide: Span, climb_start: Int) 
   end = climb_end(track, labels, glide.last)
   still_gains = track.rise_cm(climb_start, end) > 0
   stays_low = every at in glide.first..glide.end { not is_aloft(track, at) }
-  if takes_glide(before, still_gains, stays_low) {
+  takes_off = after is :launching
+  if takes_glide(before, still_gains, stays_low, takes_off) {
     relabel(edit labels, glide, before)
-  } else if takes_glide(after, still_gains, stays_low) {
+  } else if takes_glide(after, still_gains, stays_low, takes_off) {
     relabel(edit labels, glide, after)
   }
 
@@ -339,12 +344,15 @@ fn absorb(track: Track, edit labels: [Activity], glide: Span, climb_start: Int) 
 }
 
 // A straight climb doesn't take a glide that cancels all that it gained, or its rise would be lost.
-// Standing still doesn't take one that's aloft.
-fn takes_glide(doing: Activity, still_gains: Bool, stays_low: Bool) -> Bool {
+// Standing still doesn't take one that's aloft. Circling doesn't take one that ends in a takeoff,
+// since that holds standing still that's yet to be marked.
+fn takes_glide(doing: Activity, still_gains: Bool, stays_low: Bool, takes_off: Bool) -> Bool {
   match doing {
     :rising => still_gains
     :standing => stays_low
-    :gliding | :circling | :landing => true
+    :circling => not takes_off
+    :gliding => true
+    :launching | :landing => false
   }
 }
 

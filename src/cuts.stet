@@ -1,5 +1,5 @@
 // Cuts each spell of circling where the lift died, and where it came back.
-import ./activity { Span }
+import ./activity { Activity, Span }
 import ./circles { Circle }
 import ./track { Track }
 
@@ -62,8 +62,9 @@ spec fn is_piece(found: [Circle], span: Span, piece: Span) -> Bool {
     or (span.first <= piece.first and piece.end <= span.end and has_circle(found, piece))
 }
 
-// A span that isn't circling has no marks between its ends, so it stays whole.
-pub fn divide(track: Track, found: [Circle], spans: [Span]) -> List<Span> {
+// A launch stays whole, even if it circles. So does a span with no circles, which has no marks
+// between its ends.
+pub fn divide(track: Track, found: [Circle], labels: [Activity], spans: [Span]) -> List<Span> {
   proved require circles.is_in_order(found) and activity.is_tiling(spans, track.readings.size)
   proved require every span in spans {
     activity.is_unbroken(track, span) and splits_no_circle(found, span)
@@ -86,7 +87,7 @@ pub fn divide(track: Track, found: [Circle], spans: [Span]) -> List<Span> {
     invariant activity.is_tiling(pieces, spans.get(index - 1)?.end else 0)
 
     var rest = span
-    while first_cut(track, found, rest) is some(cut) {
+    while labels[span.first] is not :launching and first_cut(track, found, rest) is some(cut) {
       pieces.push(Span { first: rest.first, end: cut, last: cut })
       rest.first = cut
     }

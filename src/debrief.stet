@@ -50,7 +50,7 @@ pub fn facts(flight: Flight, stretch: Stretch) -> List<Fact> {
   match stretch.kind {
     :climb | :wasted_circles => circling_facts(flight, stretch)
     :glide | :straight_climb => straight_facts(flight, stretch)
-    :landing => [distance_fact(flight, stretch)]
+    :launch | :landing => [distance_fact(flight, stretch)]
     :standing => []
   }
 }
@@ -108,6 +108,7 @@ pub fn summary(flight: Flight, entries: [Entry]) -> List<Fact> {
     total(flight, :wasted_circles, "Wasted circles"),
   ]
 
+  if flight.has(:launch) { found.insert(0, total(flight, :launch, "Launches")) }
   if flight.has(:landing) { found.push(total(flight, :landing, "Landings")) }
   if best_climb(flight, entries) is some(fact) { found.push(fact) }
   if steepest_glide(flight, entries) is some(fact) { found.push(fact) }

@@ -3,10 +3,12 @@ import ./activity { Activity, Span }
 import ./circles { Circle, Wind }
 import ./cuts
 import ./landings
+import ./launches { Launch }
 import ./rises
 import ./track { Track }
 
 pub table Kind   | title: Str       | is_climbing: Bool | is_circling: Bool {
+  launch         | "Launch"         | false             | false
   climb          | "Climb"          | true              | true
   wasted_circles | "Wasted circles" | false             | true
   straight_climb | "Straight climb" | true              | false
@@ -20,6 +22,8 @@ pub data Stretch { kind: Kind, span: Span }
 pub type Flight {
   pub readonly track: Track,
   pub readonly circles: List<Circle>,
+  pub readonly takeoffs: List<Int>,
+  pub readonly launches: List<Launch>,
   pub readonly stretches: List<Stretch>,
 }
   // Every retained reading belongs to exactly one stretch.
@@ -105,18 +109,27 @@ pub fn Flight.of(take track: Track) -> Flight {
   }
 
   found = circles.find(track)
-  var labels = activity.label(track, found)
+  var draft = activity.first_draft(track)
+  var labels = activity.label(track, found, draft)
+  takeoffs = launches.takeoffs(labels)
+  launched = launches.find(track, found, labels)
+  if not launched.is_empty() {
+    // A rise or a spell of circling counts only from the release, so the rest is judged again.
+    launches.mark(edit draft, launched)
+    labels = activity.label(track, found, draft)
+  }
+
   landings.mark(track, edit labels)
   spans = activity.divide(track, labels)
   proof activity.spans_hold_circles(track, labels, spans, found)
   proof activity.spans_hide_no_rise(track, labels, spans)
-  pieces = cuts.divide(track, found, spans)
+  pieces = cuts.divide(track, found, labels, spans)
   stretches = pieces.map(span => {
     Stretch { kind: kind_of(labels[span.first], track.rise_cm(span.first, span.last) > 0), span }
   })
 
   proof circles_belong_once(found, stretches, track.readings.size)
-  Flight { track, circles: found, stretches }
+  Flight { track, circles: found, takeoffs, launches: launched, stretches }
 }
 
 proof fn circles_belong_once(found: [Circle], stretches: [Stretch], size: Int) {
@@ -131,12 +144,13 @@ proof fn circles_belong_once(found: [Circle], stretches: [Stretch], size: Int) {
 }
 
 table kind_of(doing: Activity, has_gained: Bool) -> Kind {
-  :circling | true  => :climb
-  :circling | false => :wasted_circles
-  :rising   | true  => :straight_climb
-  :landing  | _     => :landing
-  :standing | _     => :standing
-  _         | _     => :glide
+  :circling  | true  => :climb
+  :circling  | false => :wasted_circles
+  :rising    | true  => :straight_climb
+  :launching | _     => :launch
+  :landing   | _     => :landing
+  :standing  | _     => :standing
+  _          | _     => :glide
 }
 
 pub fn Flight.has(self, kind: Kind) -> Bool { @stretches.any(stretch => stretch.kind == kind) }

@@ -39,7 +39,7 @@ test "a wait and a tow aren't glides" {
   pilot.airspeed = 30.0
   pilot.fly(200, climb: 2.5)
   pilot.fly(100)
-  expect kinds(Flight.of(pilot.track())) == [:standing, :straight_climb, :glide]
+  expect kinds(Flight.of(pilot.track())) == [:standing, :launch, :glide]
 }
 
 test "height that's gained in a gap isn't climbing, even in the middle of a climb" {
@@ -62,7 +62,8 @@ test "a reading between two gaps is a stretch of its own" {
 }
 
 test "circling and standing still each end a rise" {
-  (seconds, kind) = each((100, Kind.glide), (200, Kind.straight_climb))
+  (seconds, kind, after_takeoff) =
+    each((100, Kind.glide, Kind.glide), (200, Kind.straight_climb, Kind.launch))
   var pilot = Pilot {}
   pilot.fly(seconds, climb: 0.6)
   pilot.fly(60, turn: 15.0, climb: 0.1)
@@ -71,7 +72,7 @@ test "circling and standing still each end a rise" {
   pilot.fly(60, climb: 0.0)
   pilot.airspeed = 25.0
   pilot.fly(seconds, climb: 0.6)
-  expect kinds(Flight.of(pilot.track())) == [kind, :climb, kind, :standing, kind]
+  expect kinds(Flight.of(pilot.track())) == [kind, :climb, kind, :standing, after_takeoff]
 }
 
 test "climbing on the spot in a headwind isn't standing still" {
@@ -152,12 +153,12 @@ fn hover(legs: [(Int, F64)], log_every_ms: Int = 1000) -> Pilot {
   pilot
 }
 
-test "a rise of 80 m on the spot is a straight climb, however slow" {
+test "a rise of 80 m on the spot is a straight climb or a launch, however slow" {
   log_every_ms = each(1000, 4000)
   expect gains(hover([(1200, 0.2)], log_every_ms))
     == [(:glide, -60), (:straight_climb, 240), (:glide, -60)]
   expect gains(hover([(100, 0.0), (800, 0.1), (100, 0.0)], log_every_ms))
-    == [(:landing, -60), (:standing, 0), (:straight_climb, 80), (:standing, 0), (:glide, -60)]
+    == [(:landing, -60), (:standing, 0), (:launch, 80), (:standing, 0), (:glide, -60)]
   expect gains(hover([(100, 0.0), (790, 0.1), (102, 0.0)], log_every_ms))
     == [(:landing, -60), (:standing, 79), (:glide, -60)]
 }

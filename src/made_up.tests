@@ -15,7 +15,7 @@ test "the analysis finds what was made up" {
   found = analyze(made)
   story: List<Kind> = [
     :standing,
-    :straight_climb,
+    :launch,
     :glide,
     :climb,
     :glide,

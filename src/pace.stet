@@ -27,8 +27,8 @@ pub data Scene { entry: Entry, starts_at: Int, moves_at: Int, stops_at: Int, end
 // The glider is at the reading `index` at this time.
 pub data Frame { time: F64, index: Int }
 
-// Straight flight plays at 100 times real speed. Circling plays at 24 times, with a second at each
-// end for the camera to zoom.
+// Straight flight, launches and landings play at 100 times real speed. Circling plays at 24 times,
+// with a second at each end for the camera to zoom.
 spec fn is_paced(track: Track, scene: Scene) -> Bool {
   :stretch(stretch) = scene.entry.content else return scene.stops_at > scene.moves_at
   flown_ms = (track.readings.get(scene.entry.to)?.ms else 0)
@@ -38,7 +38,7 @@ spec fn is_paced(track: Track, scene: Scene) -> Bool {
     :climb | :wasted_circles => shown_ms == flown_ms / 24
       and scene.moves_at - scene.starts_at == 1000
       and scene.ends_at - scene.stops_at >= 1000
-    :glide | :straight_climb | :landing =>
+    :glide | :straight_climb | :launch | :landing =>
       shown_ms == flown_ms / 100 and scene.ends_at - scene.starts_at == max(shown_ms, 1200)
     :standing => scene.ends_at - scene.starts_at == 1200
   }
@@ -67,7 +67,7 @@ fn moving_ms(track: Track, entry: Entry) -> Int {
   flown_ms = track.readings[entry.to].ms - track.readings[entry.from].ms
   match stretch.kind {
     :climb | :wasted_circles => flown_ms / circling_speedup
-    :glide | :straight_climb | :landing => flown_ms / straight_speedup
+    :glide | :straight_climb | :launch | :landing => flown_ms / straight_speedup
     :standing => min(flown_ms / straight_speedup, standing_ms)
   }
 }

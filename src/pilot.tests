@@ -54,6 +54,12 @@ pub fn Pilot.roll(edit self, seconds: Int, speed: F64) {
 
 pub fn Pilot.stand(edit self, seconds: Int) { @roll(seconds, 0.0) }
 
+// Stands for 40 seconds, and speeds up for 4.
+pub fn Pilot.wait_and_roll(edit self) {
+  @stand(40)
+  for speed in [6.0, 18.0] { @roll(2, speed) }
+}
+
 // Slows down for 6 seconds, and stands for 41.
 pub fn Pilot.roll_to_stop(edit self) {
   for speed in [18.0, 11.0, 3.0] { @roll(2, speed) }

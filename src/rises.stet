@@ -1,4 +1,4 @@
-// Height that's gained without circles, as on tow, along a ridge or in weak lift.
+// Height that's gained without circles, as along a ridge or in weak lift.
 import ./track { Track }
 
 const smallest_rise_cm = 8000

@@ -1,0 +1,117 @@
+import ./flight { Flight, Kind }
+import ./pilot { Pilot, creeping }
+
+// Each stretch's kind, and the meters that it gained.
+fn gains(pilot: Pilot) -> List<(Kind, Int)> {
+  flown = Flight.of(pilot.track())
+  flown.stretches.map(stretch => (stretch.kind, flown.rise_cm(stretch) / 100))
+}
+
+fn kinds(pilot: Pilot) -> List<Kind> { gains(pilot).map(((kind, _)) => kind) }
+
+// Takes off after 44 seconds, and gains these meters in the next 50.
+fn towed(meters: F64) -> Pilot {
+  var pilot = Pilot {}
+  pilot.wait_and_roll()
+  pilot.fly(50, climb: meters / 50.0)
+  pilot
+}
+
+test "there's a launch only if the release is 80 m or more above the takeoff" {
+  (meters, second) = each((79.99, Kind.glide), (80.0, Kind.launch))
+  var pilot = towed(meters)
+  pilot.fly(60)
+  expect kinds(pilot)[1] == second
+}
+
+test "a dip of 30 m ends the search for the release, and one of 29 m doesn't" {
+  dip = each(29, 30)
+  var pilot = towed(100.0)
+  pilot.fly(dip)
+  pilot.fly(100, climb: 1.0)
+  pilot.fly(61)
+  if dip == 29 {
+    expect gains(pilot)[1..] == [(:launch, 171), (:glide, -60)]
+  } else {
+    expect gains(pilot)[1..]
+      == [(:launch, 100), (:glide, -30), (:straight_climb, 100), (:glide, -60)]
+  }
+}
+
+test "the release is the first of the highest readings, and a launch takes no short glide" {
+  var pilot = towed(100.0)
+  pilot.fly(5, climb: 0.0)
+  pilot.fly(6)
+  flown = Flight.of(pilot.track())
+  expect gains(pilot)[1..] == [(:launch, 100), (:glide, -5)]
+  expect flown.seconds(flown.stretches[2]) == 10.0
+}
+
+test "a circle of under 40 seconds ends the search, and a slower one is part of the launch" {
+  seconds = each(39, 41)
+  var pilot = towed(100.0)
+  pilot.fly(100, turn: 360.0 / F64(seconds), climb: 2.0)
+  pilot.fly(60)
+  expect kinds(pilot).has(:launch) and kinds(pilot).has(:climb) == (seconds == 39)
+  expect Flight.of(pilot.track()).wind()?.circle_count == 2
+}
+
+test "standing still ends the search" {
+  var pilot = towed(50.0)
+  pilot.roll(60, creeping)
+  pilot.fly(50, climb: 1.0)
+  pilot.fly(60)
+  expect kinds(pilot) == [:standing, :glide, :standing, :glide]
+}
+
+test "a release inside a circle moves to its end, though that's under 80 m up" {
+  (seconds, after) = each((40, Kind.glide), (100, Kind.wasted_circles))
+  var pilot = towed(60.0)
+  pilot.fly(25, turn: 7.5, climb: 1.0)
+  pilot.fly(seconds, turn: 7.5)
+  pilot.fly(60)
+  flown = Flight.of(pilot.track())
+  expect kinds(pilot)[1..3] == [:launch, after] and gains(pilot)[1].1 < 80
+  expect flown.stretches[1].span.last == flown.circles[0].last
+}
+
+test "a launch goes on past a gap, and what changed in the gap is left out" {
+  gained = each(29, 30)
+  var pilot = towed(50.0)
+  pilot.fly(1)
+  pilot.fly_unlogged(30, climb: each(-5.0, 5.0))
+  pilot.fly(gained, climb: 1.0)
+  pilot.fly(61)
+  if gained == 29 {
+    expect gains(pilot)[1..] == [(:glide, 50), (:glide, -31)]
+  } else {
+    expect gains(pilot)[1..] == [(:launch, 50), (:launch, 30), (:glide, -60)]
+  }
+}
+
+test "a release just before a gap or the end of the log isn't a stretch of its own" {
+  var pilot = towed(100.0)
+  pilot.fly(1)
+  expect gains(pilot)[1..] == [(:launch, 100)]
+  pilot.fly_unlogged(30, climb: 2.0)
+  pilot.fly(61)
+  expect gains(pilot)[1..] == [(:launch, 100), (:glide, -60)]
+}
+
+test "if standing still ends in a gap, the takeoff is the reading after it" {
+  var pilot = Pilot {}
+  pilot.stand(40)
+  pilot.fly_unlogged(30, climb: 2.0)
+  pilot.fly(50, climb: 2.0)
+  pilot.fly(61)
+  expect gains(pilot) == [(:standing, 0), (:launch, 100), (:glide, -60)]
+}
+
+test "circling doesn't take in a brief stop before a launch" {
+  var pilot = Pilot { airspeed: 8.0 }
+  pilot.fly(80, turn: 15.0, climb: 0.0)
+  pilot.roll(each(12, 15), creeping)
+  pilot.airspeed = 5.0
+  pilot.fly(200, climb: 0.5)
+  expect kinds(pilot) == [:wasted_circles, :standing, :launch]
+}
