@@ -2,6 +2,7 @@
 import unicode
 import ./circles { Wind }
 import ./flight { Flight, Kind, Stretch }
+import ./launches
 import ./lift
 import ./timeline { Entry }
 import ./words
@@ -50,7 +51,8 @@ pub fn facts(flight: Flight, stretch: Stretch) -> List<Fact> {
   match stretch.kind {
     :climb | :wasted_circles => circling_facts(flight, stretch)
     :glide | :straight_climb => straight_facts(flight, stretch)
-    :launch | :landing => [distance_fact(flight, stretch)]
+    :launch => [distance_fact(flight, stretch)]
+    :landing => landing_facts(flight, stretch)
     :standing => []
   }
 }
@@ -69,6 +71,16 @@ fn straight_facts(flight: Flight, stretch: Stretch) -> List<Fact> {
   var found: List<Fact> = [distance_fact(flight, stretch)]
   if glide_ratio(flight, stretch) is some(ratio) {
     found.push(Fact { label: "Glide ratio", value: "{words.whole(ratio)}:1" })
+  }
+
+  found
+}
+
+fn landing_facts(flight: Flight, stretch: Stretch) -> List<Fact> {
+  var found: List<Fact> = [distance_fact(flight, stretch)]
+  if launches.latest_takeoff(flight.takeoffs, stretch.span.first) is some(takeoff) {
+    seconds = flight.track.seconds(takeoff, stretch.span.last)
+    found.push(Fact { label: "Flight time", value: words.clock(seconds) })
   }
 
   found

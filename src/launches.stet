@@ -23,6 +23,11 @@ pub fn takeoffs(labels: [Activity]) -> List<Int> {
   starts
 }
 
+// The last of these takeoffs that's at or before a reading.
+pub fn latest_takeoff(starts: [Int], at: Int) -> Int? {
+  starts.get(starts.partition_point(start => start <= at) - 1)
+}
+
 // Takes the labels that the flight would have with no launches.
 pub fn find(track: Track, found: [Circle], labels: [Activity]) -> List<Launch> {
   var launched = List<Launch>()
