@@ -595,3 +595,58 @@ test "each landing's flight time runs from its own takeoff" {
   expect report.contains("flight time 0:02:22\n") and report.contains("flight time 0:03:12\n")
   expect report.contains("Launches        +250 m") and report.contains("Landings        -250 m")
 }
+
+test "a release that's given tells a tow from the ridge lift after it" {
+  var pilot = Pilot { log_every_ms: 2000 }
+  pilot.wait_and_roll()
+  pilot.roll(10, 25.0)
+  pilot.fly(80, climb: 2.5)
+  pilot.fly(120, climb: 1.0)
+  pilot.fly(41)
+  expect text(Flight.of(pilot.track(), releases: [133])) == """
+      Start     Time  What              Height   m/s  Notes
+    0:00:00  0:00:34  Standing still 1     0 m   0.0
+    0:00:34  0:01:40  Launch 1          +200 m  +2.0  distance 2.3 km
+    0:02:14  0:02:00  Straight climb 1  +120 m  +1.0  distance 3.0 km
+    0:04:14  0:00:40  Glide 1            -40 m  -1.0  distance 1.0 km, glide ratio 25:1
+
+    Launches        +200 m
+    Climbed         +120 m
+    Glides          -40 m
+    Wasted circles  0 m
+    Wind            unknown: no complete circle
+
+    148 readings kept, and 0 removed as wild or repeated.
+
+    """
+}
+
+test "a log that begins on tow has a launch from its first reading, and no flight time" {
+  var pilot = Pilot { log_every_ms: 2000 }
+  pilot.fly(40, climb: 2.5)
+  pilot.fly(10, turn: 14.0, climb: 2.5)
+  pilot.fly(106, turn: 14.0, climb: 1.5)
+  pilot.fly(64)
+  pilot.fly(134, climb: -2.0)
+  pilot.fly(2)
+  pilot.roll_to_stop()
+  expect text(Flight.of(pilot.track(), releases: [50])) == """
+      Start     Time  What              Height   m/s  Notes
+    0:00:00  0:01:08  Launch 1          +152 m  +2.2  distance 1.7 km
+    0:01:08  0:01:26  Climb 1           +129 m  +1.5  circles 3, strongest side none, wind calm
+    0:02:34  0:01:40  Glide 1           -129 m  -1.3  distance 2.5 km, glide ratio 19:1
+    0:04:14  0:01:54  Landing 1         -202 m  -1.8  distance 2.6 km
+    0:06:08  0:00:34  Standing still 1     0 m   0.0
+
+    Launches        +152 m
+    Climbed         +129 m
+    Glides          -129 m
+    Wasted circles  0 m
+    Landings        -202 m
+    Best climb      Climb 1, at +1.5 m/s
+    Wind            calm
+
+    202 readings kept, and 0 removed as wild or repeated.
+
+    """
+}

@@ -101,18 +101,24 @@ pub type Flight {
     }
   }
 
-pub fn Flight.of(take track: Track) -> Flight {
-  claim identical(result.track, old track)
-  claim identical(result.circles, circles.find(old track))
-  claim every circle in result.circles {
-    circles.is_complete(result.track, circles.degrees_turned(result.track), circle)
+// `releases` has the seconds into the log of any that the pilot gave.
+pub fn Flight.of(take track: Track, releases: [Int] = []) -> Flight {
+  claim if releases.is_empty() { succeeds }
+
+  // No release changes the gaps, or the circles that the wind comes from.
+  claim if succeeds { identical(result.track, old track) }
+  claim if succeeds { identical(result.circles, circles.find(old track)) }
+  claim if succeeds {
+    every circle in result.circles {
+      circles.is_complete(result.track, circles.degrees_turned(result.track), circle)
+    }
   }
 
   found = circles.find(track)
   var draft = activity.first_draft(track)
   var labels = activity.label(track, found, draft)
   takeoffs = launches.takeoffs(labels)
-  launched = launches.find(track, found, labels)
+  launched = launches.find(track, found, labels, releases)
   if not launched.is_empty() {
     // A rise or a spell of circling counts only from the release, so the rest is judged again.
     launches.mark(edit draft, launched)

@@ -13,6 +13,16 @@ const towed_circle_seconds = 40.0
 // after those, or else the last of them.
 pub data Launch { first: Int, release: Int, end: Int }
 
+// Why the release that the pilot gave for this many seconds into the log can't be one.
+pub data BadRelease { seconds: Int, reason: Reason }
+
+pub table Reason | message: LogLine {
+  past_end       | "is past the end of the log"
+  standing       | "is while the glider is standing still"
+  at_start       | "is where its launch would start"
+  repeated       | "is a second release for one launch"
+}
+
 // The first reading after each spell of standing still, in order.
 pub fn takeoffs(labels: [Activity]) -> List<Int> {
   var starts = List<Int>()
@@ -28,15 +38,41 @@ pub fn latest_takeoff(starts: [Int], at: Int) -> Int? {
   starts.get(starts.partition_point(start => start <= at) - 1)
 }
 
-// Takes the labels that the flight would have with no launches.
-pub fn find(track: Track, found: [Circle], labels: [Activity]) -> List<Launch> {
+// Takes the labels that the flight would have with no launches, and the seconds into the log of any
+// releases that the pilot gave. Those launches come first, and the guesses for the others follow.
+pub fn find(track: Track, found: [Circle], labels: [Activity], given: [Int]) -> List<Launch> {
+  starts = takeoffs(labels)
   var launched = List<Launch>()
-  for first in takeoffs(labels) {
+  for seconds in given {
+    launch = given_launch(track, found, labels, starts, seconds)
+    if launched.any(other => other.first == launch.first) {
+      fail BadRelease { seconds, reason: :repeated }
+    }
+
+    launched.push(launch)
+  }
+
+  for first in starts {
+    if launched[..given.size].any(launch => launch.first == first) { continue }
     release = guess_release(track, found, labels, first) else continue
     launched.push(Launch.of(track, labels, first, outside_circles(found, release)))
   }
 
   launched
+}
+
+fn given_launch(
+  track: Track,
+  found: [Circle],
+  labels: [Activity],
+  starts: [Int],
+  seconds: Int,
+) -> Launch {
+  release = track.first_from(seconds) else fail BadRelease { seconds, reason: :past_end }
+  if labels[release] is :standing { fail BadRelease { seconds, reason: :standing } }
+  first = latest_takeoff(starts, release) else 0
+  if first == release { fail BadRelease { seconds, reason: :at_start } }
+  Launch.of(track, labels, first, outside_circles(found, release))
 }
 
 fn Launch.of(track: Track, labels: [Activity], first: Int, release: Int) -> Launch {

@@ -4,10 +4,13 @@ import io
 import ./debrief
 import ./film { Film }
 import ./flight { Flight }
+import ./launches { BadRelease }
 import ./log
 import ./made_up
 import ./replay
+import ./times { Times }
 import ./track { GapSeconds, Track }
+import ./words
 
 // The only file that's written is one that was just found not to hold a flight log.
 claim before io.save_or_print(out, _) {
@@ -39,13 +42,15 @@ type Command =
 type Seconds = Int where it >= 1
 
 data Replay {
-  out: cli.File?,                               // save the SVG here instead of printing it
-  seconds: Seconds?,                            // make the whole replay last this long
+  out: cli.File?,  // save the SVG here instead of printing it
+  seconds: Seconds?,  // make the whole replay last this long
   gap: GapSeconds = track.default_gap_seconds,  // a longer silence than this is a gap
+  release: List<Times>,  // when each launch ended, as H:MM:SS, with commas between
 }
 
 data Report {
   gap: GapSeconds = track.default_gap_seconds,  // a longer silence than this is a gap
+  release: List<Times>,  // when each launch ended, as H:MM:SS, with commas between
 }
 
 data Invent {
@@ -55,33 +60,46 @@ data Invent {
 Command is cli.Cli
 
 Replay is cli.Cli {
-  out as "-o --out FILE", seconds as "--seconds N", gap as "--gap SECONDS"
+  out as "-o --out FILE",
+  seconds as "--seconds N",
+  gap as "--gap SECONDS",
+  release as "--release TIMES"
 }
 
-Report is cli.Cli { gap as "--gap SECONDS" }
+Report is cli.Cli { gap as "--gap SECONDS", release as "--release TIMES" }
 Invent is cli.Cli { seed as "--seed N" }
 
 type AllWild {}
 type OutputIsLog {}
 
-fn read_log(path: Path?) -> log.Log {
-  input = io.reader_or_stdin(path)
-  parsed = log.parse(input.read_all())
-  if parsed.damaged_lines.first() is some(line) {
-    count = parsed.damaged_lines.size.with_noun("line", "lines")
-    io.print_error("glider: skipped {count} that can't be read, starting at line {line}")
-  }
-
-  parsed
+fn warn_of_damage(lines: [Int]) {
+  first = lines.first() else return
+  count = lines.size.with_noun("line", "lines")
+  io.print_error("glider: skipped {count} that can't be read, starting at line {first}")
 }
 
-fn read_flight(path: Path?, gap: GapSeconds) -> Flight {
-  kept = Track.of(read_log(path).readings, gap) else fail AllWild {}
-  if kept.is_mostly_gaps() {
+// Also returns the numbers of the damaged lines, which are still to be warned of.
+fn read_track(path: Path?, gap: GapSeconds) -> (Track, List<Int>) {
+  input = io.reader_or_stdin(path)
+  parsed = log.parse(input.read_all())
+  kept = Track.of(parsed.readings, gap) else {
+    warn_of_damage(parsed.damaged_lines)
+    fail AllWild {}
+  }
+
+  (kept, parsed.damaged_lines)
+}
+
+// The warnings come last, since nothing else is printed if a release is refused.
+fn read_flight(path: Path?, gap: GapSeconds, releases: [Times]) -> Flight {
+  (kept, damaged_lines) = read_track(path, gap)
+  flown = Flight.of(kept, releases.flat_map(given => given.seconds))
+  warn_of_damage(damaged_lines)
+  if flown.track.is_mostly_gaps() {
     io.print_error("glider: most readings are more than {gap} s apart, so try a longer --gap")
   }
 
-  Flight.of(kept)
+  flown
 }
 
 // Going by what's in the file also protects a log that was piped in, or another flight's.
@@ -93,7 +111,8 @@ fn holds_log(path: Path) -> Bool {
 }
 
 fn write_replay(source: Path?, out: Path?, options: Replay) {
-  film = Film.of(read_flight(source, options.gap), options.seconds.map(seconds => F64(seconds)))
+  flown = read_flight(source, options.gap, options.release)
+  film = Film.of(flown, options.seconds.map(seconds => F64(seconds)))
   picture = replay.draw(film)
   if out is some(path) and holds_log(path) { fail OutputIsLog {} }
   io.save_or_print(out, add => add(picture))
@@ -105,7 +124,8 @@ fn print(text: Str) { io.with_stdout(add => add(text)) }
 fn run(command: Command) {
   match command {
     :replay(file, options) => write_replay(file.path(), options.out?.path(), options)
-    :report(file, options) => print(debrief.text(read_flight(file.path(), options.gap)))
+    :report(file, options) =>
+      print(debrief.text(read_flight(file.path(), options.gap, options.release)))
     :invent(options) => print(log.to_csv(made_up.flight(options.seed).readings))
   }
 }
@@ -116,6 +136,8 @@ fn main() -> u8 {
     return match failure {
       log.Problem(problem) => io.report(1, "glider: {problem.message}")
       AllWild(_) => io.report(1, "glider: no reading in the log has a position")
+      BadRelease(bad) =>
+        io.report(2, "glider: --release {words.whole_clock(bad.seconds)} {bad.reason.message}")
       OutputIsLog(_) => io.report(2, "glider: the replay would overwrite a flight log")
       io.Error(reason) => io.report(2, "glider: {reason}")
     }

@@ -1,5 +1,6 @@
 // These tests run the real main on a simulated machine.
 import server/scenarios { CommandResult, read_file, run_command, start_command, write_file }
+import ./pilot { Pilot }
 
 const short_log = "time,lat,lon,alt\n0,47,8,900\n4,47.001,8,896\n8,47.002,8,892\n"
 
@@ -114,5 +115,63 @@ test "a reader that goes away ends the tool with 141" with scenarios {
     process = start_command("invent")
     process.close_output()
     expect process.wait_for_exit(1m) == 141
+  })
+}
+
+// It takes off at 0:00:44 and 0:04:45, and each time climbs at 2 m/s for a minute. The first stop
+// is seen at 0:03:26, and the last reading is at 0:08:01.
+fn two_flights() -> Text {
+  var pilot = Pilot {}
+  for _ in 0..2 {
+    pilot.wait_and_roll()
+    pilot.fly(60, climb: 2.0)
+    pilot.fly(90, climb: -120.0 / 90.0)
+    pilot.roll_to_stop()
+  }
+
+  log.to_csv(pilot.readings)
+}
+
+test "releases are given in any order, and other flights keep the guess" with scenarios {
+  (given, total) = each(
+    ("0:00:45", "+122 m"),
+    ("0:05:05", "+160 m"),
+    ("0:00:54,0:05:05", "+60 m"),
+    ("0:05:05,0:00:54", "+60 m"),
+    ("0:05:05 --release 0:00:54", "+60 m"),
+    ("0:03:25", "+120 m"),
+  )
+  with_tool(() => {
+    write_file("in", two_flights())
+    expect run_command("report in --release {given}").stdout.contains("Launches        {total}")
+    expect run_command("replay in --release {given}").stdout.contains(`class="end">` + total)
+  })
+}
+
+test "a release that's refused is named, and nothing else is printed or saved" with scenarios {
+  command = each("report in", "replay in", "replay in -o out.svg")
+  (given, message) = each(
+    ("0:08:02", "0:08:02 is past the end of the log"),
+    ("0:08:01", "0:08:01 is while the glider is standing still"),
+    ("0:01:00,0:03:26", "0:03:26 is while the glider is standing still"),
+    ("0:00:43", "0:00:43 is while the glider is standing still"),
+    ("0:04:45", "0:04:45 is where its launch would start"),
+    ("0:01:00,0:05:05,0:00:50", "0:00:50 is a second release for one launch"),
+    ("0:01:00,0:01:00", "0:01:00 is a second release for one launch"),
+  )
+  with_tool(() => {
+    write_file("in", "{two_flights()}a damaged line")
+    expect run_command("{command} --release {given}")
+      == CommandResult { exit_code: 2, stderr: "glider: --release {message}\n" }
+    expect read_file("out.svg") is none
+  })
+}
+
+test "a malformed release is refused, and so is one on the first reading" with scenarios {
+  given = each("2:13", "0:00:04,", "0:00:00")
+  with_tool(() => {
+    refused = run_command("replay in -o out.svg --release {given}")
+    expect refused.exit_code == 2 and refused.stderr.contains("--release")
+    expect refused.stdout == "" and read_file("out.svg") is none
   })
 }

@@ -82,6 +82,12 @@ pub fn Track.look_ahead(self, at: Int, ms: Int) -> Int {
   min(latest, gap)
 }
 
+// The first reading that's this many seconds or more into the log.
+pub fn Track.first_from(self, seconds: Int) -> Int? {
+  at = @readings.partition_point(reading => (reading.ms - @readings[0].ms) / 1000 < seconds)
+  if at < @readings.size { at } else { none }
+}
+
 pub fn Track.ms(self, from: Int, to: Int) -> Int { @readings[to].ms - @readings[from].ms }
 
 pub fn Track.seconds(self, from: Int, to: Int) -> F64 { @readings[from].seconds_to(@readings[to]) }

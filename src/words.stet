@@ -6,8 +6,9 @@ pub fn whole(amount: F64) -> Int {
   amount.round().to_int() else panic("a flight's amounts are finite")
 }
 
-pub fn clock(seconds: F64) -> Text {
-  total = whole(seconds)
+pub fn clock(seconds: F64) -> Text { whole_clock(whole(seconds)) }
+
+pub fn whole_clock(total: Int) -> Text {
   "{total / 3600}:{(total / 60 % 60).zero_pad(2)}:{(total % 60).zero_pad(2)}"
 }
 
