@@ -2,6 +2,7 @@
 import markup
 import vectors { vec2 }
 import ./film { Film }
+import ./flight { Kind }
 import ./pace { Scene }
 import ./palette
 import ./svg { Point }
@@ -70,7 +71,15 @@ fn grid(axes: Axes) -> Html {
   "{heights}{times}"
 }
 
-// Shades a climb, wasted circles or a gap, and says what height it made if there's room.
+table shade(kind: Kind) -> Str {
+  :climb or :straight_climb => palette.glow
+  :wasted_circles           => palette.waste
+  :launch                   => palette.launch
+  :landing                  => palette.landing
+  :glide or :standing       => "none"
+}
+
+// Shades a stretch or a gap, and says what height it made if there's room.
 fn band(film: Film, axes: Axes, scene: Scene) -> Html {
   (from, to) = (axes.place(film, scene.entry.from), axes.place(film, scene.entry.to))
   var color = palette.gap, label = "gap", bridge: Html = ""
@@ -78,14 +87,7 @@ fn band(film: Film, axes: Axes, scene: Scene) -> Html {
     :gap => bridge = "<path d='{svg.polyline([from, to])}' class='gap'/>"
     :stretch(stretch) => {
       if stretch.kind is :standing { return "" }
-      color = if stretch.kind.is_climbing {
-        palette.glow
-      } else if stretch.kind.is_circling {
-        palette.waste
-      } else {
-        "none"
-      }
-
+      color = shade(stretch.kind)
       label = words.height_change(film.flight.rise_cm(stretch))
     }
   }

@@ -16,3 +16,18 @@ test "a climb is shaded with its gain, and a gap is dotted and has no gain" {
   expect axes.place(film, 0).x == left and axes.place(film, 201).x == right
   expect top < axes.place(film, 101).y < axes.place(film, 0).y < bottom
 }
+
+test "a launch and a landing each have a shade of their own" {
+  var pilot = Pilot {}
+  pilot.wait_and_roll()
+  pilot.fly(100, climb: 1.5)
+  pilot.fly(150)
+  pilot.roll_to_stop()
+  film = Film.of(Flight.of(pilot.track()))
+  bands = film.scenes.map(scene => band(film, axes_for(film), scene).into_text())
+  [_, launch, landing, _] = bands else panic("there are four")
+  expect launch.contains(">+150 m<") and launch.contains(palette.launch)
+  expect landing.contains(">-150 m<") and landing.contains(palette.landing)
+  shades: List<Text> = [palette.launch, palette.landing, palette.glow, palette.waste, palette.gap]
+  expect Set.of(shades).size == 5
+}

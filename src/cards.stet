@@ -56,7 +56,9 @@ fn summary(film: Film) -> Html {
     ""
   }
 
-  "{heading("The whole flight", "Where height was gained and lost")}{fact_rows(facts, 100, 33)}{dial}"
+  // With many totals, the rows close up to stay above the dial.
+  spacing = min(33, 200 / (facts.size - 1))
+  "{heading("The whole flight", "Where height was gained and lost")}{fact_rows(facts, 100, spacing)}{dial}"
 }
 
 fn card(film: Film, scene: Scene) -> Html {

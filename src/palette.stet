@@ -9,6 +9,8 @@ pub const unflown = "#3b4c66"
 pub const faint = "#93a4bc"
 pub const glow = "#ff7a3c"
 pub const waste = "#4d8dff"
+pub const launch = "#5fe07a"
+pub const landing = "#eef3f9"
 pub const wind = "#8fe8c4"
 pub const gap = "#b79cff"
 

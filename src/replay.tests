@@ -268,3 +268,42 @@ fn film_circles(take pilot: Pilot, turn: F64, glide_seconds: Int) -> (Text, F64)
 
 // In pixels to a meter.
 fn map_scale(screen: Screen) -> F64 { screen.only(`mask="url(#flown)"`).x_axis.length() }
+
+// A tow that circles and has a gap, a glide, a climb, another glide and a landing.
+fn whole_day() -> Film {
+  var pilot = Pilot { wind: vec2(3.0, 0.0) }
+  pilot.wait_and_roll()
+  pilot.fly(121, turn: 7.0, climb: 2.0)
+  pilot.fly_unlogged(29, climb: 2.0)
+  pilot.fly(50, climb: 2.0)
+  pilot.fly(100)
+  pilot.fly(100, turn: 15.0, climb: 1.0)
+  pilot.fly(400)
+  pilot.roll_to_stop()
+  Film.of(Flight.of(pilot.track()))
+}
+
+test "a launch and a landing each have a card, and play like glides even if the tow circled" {
+  film = whole_day()
+  (title, height, distance, flown_seconds) = each(
+    ("Launch 1", "+236 m at +2.0 m/s", "3.0 km", 118),
+    ("Landing 1", "-200 m at -0.9 m/s", "5.0 km", 212),
+  )
+  scene = film.scenes.first_where(one => one.entry.title() == title) else panic("it has a scene")
+  expect scene.stops_at - scene.moves_at == flown_seconds * 10
+  picture = draw(film)
+  expect_playable(picture)
+  screen = Screen.at(picture, F64(scene.moves_at + 1100) / 1000.0)
+  expect screen.only(`y="36" class="title"`).text == title and screen.all(height).size == 1
+  expect screen.all(`class="end"`).map(mark => mark.text).join(", ")
+    == if title == "Launch 1" { Text(distance) } else { "{distance}, 0:13:30" }
+  expect map_scale(screen).is_near(map_scale(Screen.at(picture, 0.0)), 0.000_001)
+}
+
+test "the whole flight's card has room for all nine totals above its wind dial" {
+  screen = Screen.at(draw(whole_day()), 0.0)
+  rows = screen.all(`class="end"`).map(mark => mark.origin.y)
+  expect rows.size == 9 and every k in 1..rows.size { rows[k] - rows[k - 1] >= 20.0 }
+  dial = screen.only("r='26'")
+  expect rows[8] + 10.0 < dial.origin.y - 26.0 * dial.x_axis.length()
+}
