@@ -47,11 +47,15 @@ fn track_camera(
   film.reel.animate(property, shots.map(shot => Key { time: shot.time, values: values(shot.view) }))
 }
 
-// Names each spell of circling that has room, whenever the whole flight is in view. A long flight's
-// names would bury its track, so that gets only the numbers of its climbs.
+// The room that a name takes on the map, in pixels.
+data Label { at: Point, width: F64 }
+
+// Marks each release, and names each spell of circling that has room, whenever the whole flight is
+// in view. A long flight's names would bury its track, so that gets only the numbers of its climbs.
 fn overview_labels(film: Film, whole: View) -> Html {
   is_crowded = film.scenes.count(scene => scene.entry.is_circling()) > 8
-  var names = List<Html>(), taken = List<Point>(), close = List<(Int, Int)>()
+  var names = List<Html>(), taken = List<Label>(), close = List<(Int, Int)>()
+  releases = release_marks(film, whole, edit taken)
   for k, scene in film.scenes {
     if scene.entry.is_circling() or camera.stays_close(film, k) {
       close.push((scene.starts_at, scene.ends_at))
@@ -65,26 +69,55 @@ fn overview_labels(film: Film, whole: View) -> Html {
       (scene.entry.title(), 90.0)
     }
 
-    middle = place(film.flight.track, (scene.entry.from + scene.entry.to) / 2)
-    spot = (middle - whole.corner()).scale(1.0 / whole.scale)
+    spot = pixel(film, whole, (scene.entry.from + scene.entry.to) / 2)
     at = [spot - vec2(0.0, 13.0), spot + vec2(0.0, 22.0)].first_where(
       choice => has_room(taken, choice, width)
     ) else continue
-    taken.push(at)
+    taken.push(Label { at, width })
     names.push(
       "<text transform='translate({svg.pair(at)})' class='small middle halo'>{name}</text>"
     )
   }
 
   """
-    <g>{film.reel.hide(close)}{names}
+    <g>{film.reel.hide(close)}{names}{releases}
     <text x="14" y="456" class="small halo">North is up. Squares are {words.distance(grid_meters(whole))}.</text>
     </g>
     """
 }
 
-fn has_room(names: [Point], at: Point, width: F64) -> Bool {
-  names.all(other => (other.x - at.x).abs() > width or (other.y - at.y).abs() > 16.0)
+// The word goes below its ring if it can, which leaves room above for the name of a climb.
+const release_offsets = [vec2(0.0, 19.0), vec2(0.0, -11.0), vec2(34.0, 4.0), vec2(-34.0, 4.0)]
+const release_width = 50.0
+
+// Unlike a climb, a release is named even if there's no room.
+fn release_marks(film: Film, whole: View, edit taken: List<Label>) -> Html {
+  var rings = List<Html>(), names = List<Html>()
+  for launch in film.flight.launches {
+    spot = pixel(film, whole, launch.release)
+    choices = release_offsets.map(offset => spot + offset)
+    at = choices.first_where(choice => has_room(taken, choice, release_width)) else choices[0]
+    taken.push(Label { at, width: release_width })
+    rings.push(
+      "<circle transform='translate({svg.pair(spot)})' r='5' fill='none' stroke='{palette.launch}' stroke-width='2'/>"
+    )
+    names.push(
+      "<text transform='translate({svg.pair(at)})' class='small middle halo'>Release</text>"
+    )
+  }
+
+  "{rings}{names}"
+}
+
+// Where a reading is in the view of the whole flight.
+fn pixel(film: Film, whole: View, index: Int) -> Point {
+  (place(film.flight.track, index) - whole.corner()).scale(1.0 / whole.scale)
+}
+
+fn has_room(taken: [Label], at: Point, width: F64) -> Bool {
+  taken.all(other => {
+    (other.at.x - at.x).abs() > (other.width + width) / 2.0 or (other.at.y - at.y).abs() > 16.0
+  })
 }
 
 fn grid_meters(whole: View) -> F64 { svg.round_step(whole.scale * 40.0) }

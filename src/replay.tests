@@ -307,3 +307,29 @@ test "the whole flight's card has room for all nine totals above its wind dial" 
   dial = screen.only("r='26'")
   expect rows[8] + 10.0 < dial.origin.y - 26.0 * dial.x_axis.length()
 }
+
+test "the map marks a release once, where the last piece of its launch ends" {
+  film = whole_day()
+  scene = film.scenes.first_where(one => one.entry.title() == "Launch 2") else panic("it has a gap")
+  screen = Screen.at(draw(film), F64(scene.stops_at) / 1000.0)
+  glider = screen.only(`id="glider"`).origin
+  expect (screen.only("stroke='{palette.launch}'").origin - glider).length() < 1.0
+  expect (screen.only("Release").origin - glider).length() < 20.0
+}
+
+test "every release is marked, even if they're all at one place" {
+  flights = each(0, 2, 6)
+  var pilot = Pilot {}
+  pilot.stand(1)
+  for _ in 0..flights {
+    pilot.wait_and_roll()
+    pilot.fly(20, climb: 5.0)
+    pilot.fly(50, climb: -2.0)
+    pilot.fly_unlogged(600, climb: 0.0)
+    pilot.position = vec2(0.0, 0.0)
+  }
+
+  names = Screen.at(picture_of(pilot), 0.0).all("Release")
+  expect names.size == flights
+  if flights > 0 { expect (names[0].origin.y - names[1].origin.y).abs() > 16.0 }
+}
