@@ -23,3 +23,29 @@ grep -q '^Wind  *18 km/h from 270°' report
 "$PROGRAM" replay long.csv -o long.svg
 python3 -c 'import xml.dom.minidom; xml.dom.minidom.parse("long.svg")'
 grep -q '>Climb 90<' long.svg
+
+# The same flight, after a wait and a tow from 400 m, and before a landing there.
+awk -F, 'NR == 1 {
+  print
+  for (second = -260; second < 0; second++) {
+    towed = second < -200 ? -200 : second
+    printf "%d,%.7f,8,%d\n", 260 + second, 1 + 25 * towed / 111195, 1000 + 3 * towed
+  }
+}
+NR > 1 { time = 260 + $1; lat = $2; lon = $3; printf "%.1f,%s,%s,%s\n", time, lat, lon, $4 }
+END {
+  for (second = 1; second <= 260; second++) {
+    flown = second > 200 ? 200 : second
+    printf "%d,%.7f,%s,%d\n", time + second, lat + 25 * flown / 111195, lon, 1000 - 3 * flown
+  }
+}' long.csv > day.csv
+
+"$PROGRAM" report day.csv > report
+grep -q '^Launches  *+600 m' report
+grep -q ' Landing 1 .* flight time 15:06:49' report
+[ "$(grep -c ' Climb [0-9]* ' report)" = 90 ]
+
+"$PROGRAM" replay day.csv --release 10:06:00 -o day.svg
+python3 -c 'import xml.dom.minidom; xml.dom.minidom.parse("day.svg")'
+grep -q '>0:01:00 to 10:06:00<' day.svg
+grep -q '>Release<' day.svg
