@@ -27,6 +27,8 @@ const highest_ground_cm = 10_000
 
 // The first draft of the labels, in which every steady turn is circling and the rest is gliding.
 pub fn first_draft(track: Track) -> List<Activity> {
+  claim is_draft(track, result, circles.find(track)) and not result.has(:launching)
+
   circles.mark_turning(track)
     .map(is_turning => if is_turning { Activity.circling } else { Activity.gliding })
 }
@@ -34,11 +36,8 @@ pub fn first_draft(track: Track) -> List<Activity> {
 // Returns one activity for each reading. Any launches in the draft stay just as they are.
 pub fn label(track: Track, found: [Circle], take draft: List<Activity>) -> List<Activity> {
   proved require circles.is_in_order(found)
-  proved require circles.are_turning(track, found, circles.mark_turning(track))
-  claim result.size == track.readings.size
-  claim shows_circles(track, result, found) and circling_is_real(track, result, found)
-  claim hides_no_rise(track, result, result.size) and climbs_are_real(track, result)
-  claim stands_through_no_rise(track, result, result.size) and never_stands_aloft(track, result)
+  proved require is_draft(track, draft, found)
+  claim is_sound(track, result, found) and ends_alike(old draft, result)
   claim terminates
 
   absorb_short_glides(track, edit draft)
@@ -57,6 +56,7 @@ pub fn label(track: Track, found: [Circle], take draft: List<Activity>) -> List<
   loop {
     // Each pass keeps the circling as it is, and leaves fewer readings standing.
     invariant shows_circles(track, draft, found) and circling_is_real(track, draft, found)
+    invariant ends_alike(old draft, draft)
     decreases draft.count(doing => doing is :standing)
 
     labels = with_rises(track, draft)
@@ -250,7 +250,7 @@ fn demote_turns(track: Track, edit labels: [Activity], found: [Circle]) {
   proved require labels.size == track.readings.size
   proved require circles.is_in_order(found) and shows_circles(track, labels, found)
   claim if labels.has(:rising) { (old labels).has(:rising) }
-  claim adds_no_standing(old labels, labels)
+  claim adds_no_standing(old labels, labels) and ends_alike(old labels, labels)
   claim shows_circles(track, labels, found) and circling_is_real(track, labels, found)
 
   spans = divide(track, labels)
@@ -314,7 +314,7 @@ fn absorb(track: Track, edit labels: [Activity], glide: Span, climb_start: Int) 
     labels[at] == if glide.first <= at < glide.end { labels[glide.first] } else { (old labels)[at] }
   }
 
-  claim (old labels).has(labels[glide.first])
+  claim (old labels).has(labels[glide.first]) and labels[glide.first] is not :launching | :landing
   claim if labels[glide.first] is :circling {
     is_step(track, labels, glide.first - 1, :circling) or (old labels)[glide.last] is :circling
   }

@@ -1,7 +1,25 @@
 // The terms and lemmas with which activity.stet proves that each rise ends up in a straight climb,
-// and each circle in a spell of circling.
+// and each circle in a spell of circling or a launch.
 // A reading's label is that of the step from it to the next reading.
 part of activity
+
+// It has only gliding, turns and launches, and each circle is all in a turn or all in a launch.
+pub spec fn is_draft(track: Track, labels: [Activity], found: [Circle]) -> Bool {
+  labels.size == track.readings.size
+    and shows_circles(track, labels, found)
+    and every doing in labels { doing is :gliding | :circling | :launching }
+}
+
+// What holds of the labels once they're finished, both before and after the landings are marked.
+pub spec fn is_sound(track: Track, labels: [Activity], found: [Circle]) -> Bool {
+  labels.size == track.readings.size
+    and shows_circles(track, labels, found)
+    and circling_is_real(track, labels, found)
+    and hides_no_rise(track, labels, labels.size)
+    and climbs_are_real(track, labels)
+    and stands_through_no_rise(track, labels, labels.size)
+    and never_stands_aloft(track, labels)
+}
 
 // The span has one activity, and the readings that adjoin it have others.
 spec fn is_whole(track: Track, labels: [Activity], span: Span) -> Bool {
@@ -154,7 +172,10 @@ spec fn circles_between(track: Track, labels: [Activity], one: Int, other: Int) 
 }
 
 spec fn shows_circles(track: Track, labels: [Activity], found: [Circle]) -> Bool {
-  every circle in found { circles_between(track, labels, circle.first, circle.last) }
+  every circle in found {
+    circles_between(track, labels, circle.first, circle.last)
+      or are_steps(track, labels, circle.first, circle.last, :launching)
+  }
 }
 
 // Each spell of circling has a circle in it.
@@ -166,14 +187,22 @@ spec fn circling_is_real(track: Track, labels: [Activity], found: [Circle]) -> B
   }
 }
 
+// They have the same launches and the same landings.
+pub spec fn ends_alike(before: [Activity], after: [Activity]) -> Bool {
+  before.size == after.size and every at in 0..after.size {
+    (after[at] is :launching) == (before[at] is :launching)
+      and (after[at] is :landing) == (before[at] is :landing)
+  }
+}
+
 spec fn circles_alike(before: [Activity], after: [Activity]) -> Bool {
-  before.size == after.size
+  ends_alike(before, after)
     and every at in 0..after.size { (after[at] is :circling) == (before[at] is :circling) }
 }
 
 // A spell of circling may have grown, but none has shrunk, and none is new.
 spec fn only_extends_circling(track: Track, before: [Activity], after: [Activity]) -> Bool {
-  before.size == after.size
+  ends_alike(before, after)
     and (every at in 0..after.size {
       if before[at] is :circling { after[at] is :circling }
     })
@@ -192,19 +221,48 @@ proof fn circling_stays_real(track: Track, before: [Activity], after: [Activity]
   claim shows_circles(track, after, found) and circling_is_real(track, after, found)
 }
 
+pub spec fn only_lands_glides(before: [Activity], after: [Activity]) -> Bool {
+  before.size == after.size and every at in 0..after.size {
+    after[at] == before[at] or (before[at] is :gliding and after[at] is :landing)
+  }
+}
+
+pub spec fn lands_through_no_rise(track: Track, labels: [Activity]) -> Bool {
+  every from in 0..labels.size {
+    every to in 0..labels.size {
+      not (rises.is_rise(track, from, to) and are_steps(track, labels, from, to, :landing))
+    }
+  }
+}
+
+pub proof fn landings_stay_sound(
+  track: Track,
+  before: [Activity],
+  after: [Activity],
+  found: [Circle],
+) {
+  require is_sound(track, before, found) and not before.has(:landing)
+  require only_lands_glides(before, after)
+  claim is_sound(track, after, found) and lands_through_no_rise(track, after)
+
+  climbs_stay_real(track, before, after, 0, 0)
+  rises_stay_shown(track, before, after, after.size)
+}
+
 pub proof fn spans_hold_circles(track: Track, labels: [Activity], spans: [Span], found: [Circle]) {
   require labels.size == track.readings.size
   require every span in spans { is_unbroken(track, span) and is_whole(track, labels, span) }
   require shows_circles(track, labels, found) and circling_is_real(track, labels, found)
   require circles.is_in_order(found)
   claim every span in spans {
-    (labels[span.first] is :circling)
-      == any circle in found { span.first <= circle.first < span.end }
+    labels[span.first] is :launching
+      or (labels[span.first] is :circling)
+        == any circle in found { span.first <= circle.first < span.end }
   }
 
   claim every span in spans {
     every circle in found {
-      if span.first <= circle.first < span.end { circle.last < span.end }
+      if span.first <= circle.first < span.end { circle.last <= span.last }
     }
   }
 }
@@ -214,8 +272,9 @@ pub proof fn spans_hide_no_rise(track: Track, labels: [Activity], spans: [Span])
   require every span in spans { is_unbroken(track, span) and is_whole(track, labels, span) }
   require hides_no_rise(track, labels, labels.size) and climbs_are_real(track, labels)
   require stands_through_no_rise(track, labels, labels.size)
+    and lands_through_no_rise(track, labels)
   claim every span in spans {
-    if labels[span.first] is :gliding | :standing {
+    if labels[span.first] is :gliding | :landing | :standing {
       not rises.has_rise(track, span.first, span.last)
     }
   }

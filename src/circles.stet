@@ -110,15 +110,6 @@ pub spec fn is_in_order(found: [Circle]) -> Bool {
   }
 }
 
-// Each circle is in the log, with no gap, and turning steadily at all of its readings.
-pub spec fn are_turning(track: Track, found: [Circle], is_turning: [Bool]) -> Bool {
-  every circle in found {
-    0 <= circle.first < circle.last < is_turning.size
-      and (every at in circle.first..circle.last { track.continues_after(at) })
-      and every at in circle.first..=circle.last { is_turning[at] }
-  }
-}
-
 pub fn find(track: Track) -> List<Circle> {
   spec turns = degrees_turned(track)
   spec steady = steady_hands(track, turns)

@@ -66,6 +66,7 @@ spec fn is_piece(found: [Circle], span: Span, piece: Span) -> Bool {
 // between its ends.
 pub fn divide(track: Track, found: [Circle], labels: [Activity], spans: [Span]) -> List<Span> {
   proved require circles.is_in_order(found) and activity.is_tiling(spans, track.readings.size)
+  proved require labels.size == track.readings.size
   proved require every span in spans {
     activity.is_unbroken(track, span) and splits_no_circle(found, span)
   }
@@ -77,7 +78,10 @@ pub fn divide(track: Track, found: [Circle], labels: [Activity], spans: [Span]) 
 
   claim every piece in result { activity.is_unbroken(track, piece) }
   claim every piece in result { splits_no_circle(found, piece) }
-  claim every piece in result { hides_no_swing(track, found, piece) }
+  claim every piece in result {
+    labels[piece.first] is :launching or hides_no_swing(track, found, piece)
+  }
+
   claim every piece in result {
     any span in spans { is_piece(found, span, piece) }
   }

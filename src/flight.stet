@@ -47,12 +47,25 @@ pub type Flight {
     }
   }
 
-  // A stretch is called circling exactly when a circle starts in it, and then it holds all of that
-  // circle.
+  // A reading is in a stretch that's called a launch exactly when it's in one of the launches.
+  claim @takeoffs.is_sorted()
+  claim every launch in @launches { launches.is_placed(@track, @circles, launch) }
+  claim every stretch in @stretches { matches_launches(@launches, stretch) }
+
+  // No step from a takeoff up to its release is part of a climb of either kind.
+  claim every launch in @launches {
+    every stretch in @stretches {
+      if stretch.kind.is_climbing { is_apart(stretch.span, launch) }
+    }
+  }
+
+  // Launches aside, a stretch is called circling exactly when a circle starts in it. Any stretch
+  // holds all of a circle that starts in it.
   claim circles.is_in_order(@circles)
   claim every stretch in @stretches {
-    stretch.kind.is_circling
-      == any circle in @circles { stretch.span.first <= circle.first < stretch.span.end }
+    stretch.kind is :launch
+      or stretch.kind.is_circling
+        == any circle in @circles { stretch.span.first <= circle.first < stretch.span.end }
   }
 
   claim every stretch in @stretches {
@@ -68,7 +81,9 @@ pub type Flight {
 
   // From one mark to a later one, no wasted circles hide a gain of 60 m or more, and no climb hides
   // a loss of 60 m or more.
-  claim every stretch in @stretches { cuts.hides_no_swing(@track, @circles, stretch.span) }
+  claim every stretch in @stretches {
+    stretch.kind is :launch or cuts.hides_no_swing(@track, @circles, stretch.span)
+  }
 
   // No glide hides a rise of 80 m or more that has no dip of 30 m or more in it.
   claim every stretch in @stretches {
@@ -77,9 +92,9 @@ pub type Flight {
     }
   }
 
-  // Nor does standing still.
+  // Nor does a landing, or standing still.
   claim every stretch in @stretches {
-    if stretch.kind is :standing {
+    if stretch.kind is :landing | :standing {
       not rises.has_rise(@track, stretch.span.first, stretch.span.last)
     }
   }
@@ -101,6 +116,16 @@ pub type Flight {
     }
   }
 
+spec fn matches_launches(launched: [Launch], stretch: Stretch) -> Bool {
+  every at in stretch.span.first..stretch.span.end {
+    (stretch.kind is :launch) == launches.holds(launched, at)
+  }
+}
+
+spec fn is_apart(span: Span, launch: Launch) -> Bool {
+  span.last <= launch.first or launch.release <= span.first
+}
+
 // `releases` has the seconds into the log of any that the pilot gave.
 pub fn Flight.of(take track: Track, releases: [Int] = []) -> Flight {
   claim if releases.is_empty() { succeeds }
@@ -114,6 +139,17 @@ pub fn Flight.of(take track: Track, releases: [Int] = []) -> Flight {
     }
   }
 
+  // Each release that's given has its launch, and any other launch begins at a takeoff.
+  claim if succeeds {
+    releases.size <= result.launches.size and every k, seconds in releases {
+      launches.is_given(result.track, result.circles, result.takeoffs, seconds, result.launches[k])
+    }
+  }
+
+  claim if succeeds {
+    every k in releases.size..result.launches.size { result.takeoffs.has(result.launches[k].first) }
+  }
+
   found = circles.find(track)
   var draft = activity.first_draft(track)
   var labels = activity.label(track, found, draft)
@@ -121,11 +157,16 @@ pub fn Flight.of(take track: Track, releases: [Int] = []) -> Flight {
   launched = launches.find(track, found, labels, releases)
   if not launched.is_empty() {
     // A rise or a spell of circling counts only from the release, so the rest is judged again.
+    spec unmarked = draft
     launches.mark(edit draft, launched)
+    proof launches.stays_draft(track, found, unmarked, draft, launched)
     labels = activity.label(track, found, draft)
   }
 
+  spec unlanded = labels
   landings.mark(track, edit labels)
+  proof activity.landings_stay_sound(track, unlanded, labels, found)
+  prove every at in 0..labels.size { (labels[at] is :launching) == launches.holds(launched, at) }
   spans = activity.divide(track, labels)
   proof activity.spans_hold_circles(track, labels, spans, found)
   proof activity.spans_hide_no_rise(track, labels, spans)
@@ -134,8 +175,38 @@ pub fn Flight.of(take track: Track, releases: [Int] = []) -> Flight {
     Stretch { kind: kind_of(labels[span.first], track.rise_cm(span.first, span.last) > 0), span }
   })
 
+  proof climbs_miss_launches(track, launched, stretches)
   proof circles_belong_once(found, stretches, track.readings.size)
   Flight { track, circles: found, takeoffs, launches: launched, stretches }
+}
+
+proof fn climbs_miss_launches(track: Track, launched: [Launch], stretches: [Stretch]) {
+  require every launch in launched { launch.first < launch.release <= launch.end }
+  require every stretch in stretches { activity.is_unbroken(track, stretch.span) }
+  require every stretch in stretches { matches_launches(launched, stretch) }
+  claim every launch in launched {
+    every stretch in stretches {
+      if stretch.kind.is_climbing { is_apart(stretch.span, launch) }
+    }
+  }
+
+  prove every launch in launched {
+    every stretch in stretches {
+      if stretch.kind.is_climbing { is_apart(stretch.span, launch) }
+    }
+  } by {
+    climb_misses_launch(launched, launch, stretch)
+  }
+}
+
+proof fn climb_misses_launch(launched: [Launch], launch: Launch, stretch: Stretch) {
+  require launched.has(launch) and launch.first < launch.release <= launch.end
+  require stretch.span.first < stretch.span.end and stretch.span.last <= stretch.span.end
+  require matches_launches(launched, stretch)
+  claim if stretch.kind.is_climbing { is_apart(stretch.span, launch) }
+
+  prove is_apart(stretch.span, launch)
+    or launches.holds(launched, max(launch.first, stretch.span.first))
 }
 
 proof fn circles_belong_once(found: [Circle], stretches: [Stretch], size: Int) {

@@ -8,7 +8,11 @@ const smallest_loss_cm = 3000
 const circuit_height_cm = 20_000
 
 pub fn mark(track: Track, edit labels: [Activity]) {
+  claim activity.only_lands_glides(old labels, labels)
+
   for span in activity.divide(track, labels) {
+    invariant activity.only_lands_glides(old labels, labels)
+
     if labels[span.first] is not :gliding or labels[span.last] is not :standing { continue }
     if track.rise_cm(span.first, span.last) > -smallest_loss_cm { continue }
     for at in start_in(track, span)..span.end { labels[at] = :landing }
@@ -16,6 +20,8 @@ pub fn mark(track: Track, edit labels: [Activity]) {
 }
 
 fn start_in(track: Track, glide: Span) -> Int {
+  claim result >= glide.first
+
   for at in reverse glide.first..glide.last {
     if activity.is_short(track, glide.first, at) { break }
     if track.rise_cm(glide.last, at) >= circuit_height_cm { return at }

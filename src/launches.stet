@@ -23,10 +23,63 @@ pub table Reason | message: LogLine {
   repeated       | "is a second release for one launch"
 }
 
+// The launch is in the log, and neither of its ends splits a circle.
+pub spec fn is_placed(track: Track, found: [Circle], launch: Launch) -> Bool {
+  0 <= launch.first < launch.release < track.readings.size
+    and (launch.end == launch.release
+      or (launch.end == launch.release + 1 and not track.continues_after(launch.release)))
+    and every circle in found {
+      not circle.first < launch.first <= circle.last
+        and not circle.first < launch.release < circle.last
+    }
+}
+
+// It runs from the latest takeoff, or with none from the start of the log, to the first reading at
+// or after this time, or to the end of the circle that that's inside.
+pub spec fn is_given(
+  track: Track,
+  found: [Circle],
+  starts: [Int],
+  seconds: Int,
+  launch: Launch,
+) -> Bool {
+  any at in launch.first + 1..=launch.release {
+    track.is_first_from(seconds, at)
+      and (launch.first == 0 or starts.has(launch.first))
+      and (every start in starts { not launch.first < start <= at })
+      and is_moved_from(found, at, launch.release)
+  }
+}
+
+spec fn is_moved_from(found: [Circle], at: Int, release: Int) -> Bool {
+  release == at
+    or any circle in found { circle.first < at < circle.last and circle.last == release }
+}
+
+// Each circle is in the log, and no step of it is standing still.
+pub spec fn are_airborne(found: [Circle], labels: [Activity]) -> Bool {
+  every circle in found {
+    0 <= circle.first
+      and circle.last < labels.size
+      and every at in circle.first..circle.last { labels.get(at) != some(:standing) }
+  }
+}
+
+spec fn is_takeoff(labels: [Activity], at: Int) -> Bool {
+  0 < at < labels.size and labels[at - 1] is :standing and labels[at] is not :standing
+}
+
 // The first reading after each spell of standing still, in order.
 pub fn takeoffs(labels: [Activity]) -> List<Int> {
+  claim result.is_sorted() and every at in result { is_takeoff(labels, at) }
+  claim every at in 0..labels.size {
+    if is_takeoff(labels, at) { result.has(at) }
+  }
+
   var starts = List<Int>()
   for at in 1..labels.size {
+    invariant every start in starts { start < at }
+
     if labels[at - 1] is :standing and labels[at] is not :standing { starts.push(at) }
   }
 
@@ -35,15 +88,41 @@ pub fn takeoffs(labels: [Activity]) -> List<Int> {
 
 // The last of these takeoffs that's at or before a reading.
 pub fn latest_takeoff(starts: [Int], at: Int) -> Int? {
+  proved require starts.is_sorted()
+  claim if result is some(latest) {
+    starts.has(latest) and latest <= at and every start in starts { not latest < start <= at }
+  } else {
+    every start in starts { start > at }
+  }
+
   starts.get(starts.partition_point(start => start <= at) - 1)
 }
 
 // Takes the labels that the flight would have with no launches, and the seconds into the log of any
 // releases that the pilot gave. Those launches come first, and the guesses for the others follow.
 pub fn find(track: Track, found: [Circle], labels: [Activity], given: [Int]) -> List<Launch> {
+  proved require labels.size == track.readings.size
+  proved require circles.is_in_order(found) and are_airborne(found, labels)
+  claim if given.is_empty() { succeeds }
+  claim if succeeds {
+    every launch in result { is_placed(track, found, launch) }
+  }
+
+  claim if succeeds {
+    given.size <= result.size
+      and every k, seconds in given { is_given(track, found, takeoffs(labels), seconds, result[k]) }
+  }
+
+  claim if succeeds {
+    every k in given.size..result.size { takeoffs(labels).has(result[k].first) }
+  }
+
   starts = takeoffs(labels)
   var launched = List<Launch>()
-  for seconds in given {
+  for index, seconds in given {
+    invariant launched.size == index
+    invariant every k in 0..index { is_given(track, found, starts, given[k], launched[k]) }
+
     launch = given_launch(track, found, labels, starts, seconds)
     if launched.any(other => other.first == launch.first) {
       fail BadRelease { seconds, reason: :repeated }
@@ -68,6 +147,12 @@ fn given_launch(
   starts: [Int],
   seconds: Int,
 ) -> Launch {
+  proved require labels.size == track.readings.size
+  proved require circles.is_in_order(found) and are_airborne(found, labels)
+  proved require starts.is_sorted() and every start in starts { is_takeoff(labels, start) }
+  claim if succeeds { is_placed(track, found, result) }
+  claim if succeeds { is_given(track, found, starts, seconds, result) }
+
   release = track.first_from(seconds) else fail BadRelease { seconds, reason: :past_end }
   if labels[release] is :standing { fail BadRelease { seconds, reason: :standing } }
   first = latest_takeoff(starts, release) else 0
@@ -84,8 +169,13 @@ fn Launch.of(track: Track, labels: [Activity], first: Int, release: Int) -> Laun
 }
 
 fn guess_release(track: Track, found: [Circle], labels: [Activity], takeoff: Int) -> Int? {
+  claim if result is some(release) { takeoff < release < labels.size }
+
   var height_cm = 0, highest_cm = 0, highest = takeoff
   for at in takeoff..labels.size {
+    invariant if at == takeoff { height_cm == 0 }
+    invariant highest_cm >= 0 and if highest_cm > 0 { takeoff < highest < labels.size }
+
     if height_cm > highest_cm {
       highest_cm = height_cm
       highest = at
@@ -105,12 +195,49 @@ fn begins_quick_circle(found: [Circle], at: Int) -> Bool {
 
 // A release inside a circle moves to its end, so that the circle belongs to one stretch.
 fn outside_circles(found: [Circle], release: Int) -> Int {
+  proved require circles.is_in_order(found)
+  claim is_moved_from(found, release, result)
+  claim every circle in found { not circle.first < result < circle.last }
+
   latest = found.get(found.partition_point(circle => circle.first < release) - 1)
   max(release, latest?.last else release)
 }
 
+pub spec fn holds(launched: [Launch], at: Int) -> Bool {
+  launched.any(launch => launch.first <= at < launch.end)
+}
+
+pub spec fn is_marked(before: [Activity], after: [Activity], launched: [Launch]) -> Bool {
+  before.size == after.size and every at in 0..after.size {
+    after[at] == if holds(launched, at) { :launching } else { before[at] }
+  }
+}
+
 pub fn mark(edit labels: [Activity], launched: [Launch]) {
+  claim is_marked(old labels, labels, launched)
+
   for launch in launched {
     for at in launch.first..launch.end { labels[at] = :launching }
+  }
+}
+
+pub proof fn stays_draft(
+  track: Track,
+  found: [Circle],
+  before: [Activity],
+  after: [Activity],
+  launched: [Launch],
+) {
+  require activity.is_draft(track, before, found) and not before.has(:launching)
+  require circles.is_in_order(found) and is_marked(before, after, launched)
+  require every launch in launched { is_placed(track, found, launch) }
+  claim activity.is_draft(track, after, found)
+
+  prove every circle in found {
+    if holds(launched, circle.first) {
+      every at in circle.first..circle.last { holds(launched, at) }
+    } else {
+      every at in circle.first..=circle.last { not holds(launched, at) }
+    }
   }
 }

@@ -82,8 +82,20 @@ pub fn Track.look_ahead(self, at: Int, ms: Int) -> Int {
   min(latest, gap)
 }
 
+pub spec fn Track.is_first_from(self, seconds: Int, at: Int) -> Bool {
+  0 <= at < @readings.size
+    and @readings[at].ms - @readings[0].ms >= seconds * 1000
+    and (at == 0 or @readings[at - 1].ms - @readings[0].ms < seconds * 1000)
+}
+
 // The first reading that's this many seconds or more into the log.
 pub fn Track.first_from(self, seconds: Int) -> Int? {
+  claim if result is some(at) {
+    @is_first_from(seconds, at)
+  } else {
+    @readings[@readings.size - 1].ms - @readings[0].ms < seconds * 1000
+  }
+
   at = @readings.partition_point(reading => (reading.ms - @readings[0].ms) / 1000 < seconds)
   if at < @readings.size { at } else { none }
 }
