@@ -8,16 +8,16 @@ import ./pilot { Pilot, creeping }
 import ./timeline
 import ./track { Track }
 
-data Leg { doing: Doing, tens_of_seconds: Tens, slope: Slope }
-type Doing = straight | slow_turn | quick_turn | stop | unlogged
-type Tens = Int where 1 <= it <= 9
+pub data Leg { doing: Doing, tens_of_seconds: Tens, slope: Slope }
+pub type Doing = straight | slow_turn | quick_turn | stop | unlogged
+pub type Tens = Int where 1 <= it <= 9
 
 // What a leg gains. The meters lie on and beside the limits, alone and added up.
-type Slope = Int where 0 <= it < 12
+pub type Slope = Int where 0 <= it < 12
 const leg_meters = [80, 79, 50, 30, 1, 0, 110, -1, -29, -30, -100, -200]
 
 // The log ends above all the rest, so that the glider can stand still anywhere.
-fn flown(legs: [Leg], begins_standing: Bool) -> Track {
+pub fn flown(legs: [Leg], begins_standing: Bool) -> Track {
   var pilot = Pilot { wind: vec2(2.0, 1.0), log_every_ms: 2000 }
   if begins_standing { pilot.wait_and_roll() }
   for leg in legs {

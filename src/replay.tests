@@ -1,5 +1,7 @@
 import vectors { vec2 }
 import ./flight { Flight }
+import ./launch_model { Leg }
+import ./launches { BadRelease }
 import ./pilot { Pilot }
 import ./reading { Reading }
 import ./track { Track }
@@ -44,6 +46,14 @@ test "any flying makes a replay that plays" (maneuvers: [Maneuver; 5], is_sparse
 
 test "any readings make a replay that plays" (readings: List<Reading>, gap: track.GapSeconds) {
   if Track.of(readings, gap) is some(kept) { expect_playable(draw(Film.of(Flight.of(kept)))) }
+}
+
+test "any launches and landings make a replay that plays" (legs: [Leg; 6], release: u8) {
+  track = launch_model.flown(legs, begins_standing: true)
+  flown = Flight.of(track, releases: [Int(release)]) catch BadRelease(_) { Flight.of(track) }
+  picture = draw(Film.of(flown))
+  expect_playable(picture)
+  expect picture.count(">Release<") == flown.launches.size
 }
 
 test "no line is flown across a gap, and the glider is hidden there" {
