@@ -56,7 +56,6 @@ pub fn label(track: Track, found: [Circle], take draft: List<Activity>) -> List<
   loop {
     // Each pass keeps the circling as it is, and leaves fewer readings standing.
     invariant shows_circles(track, draft, found) and circling_is_real(track, draft, found)
-    invariant ends_alike(old draft, draft)
     decreases draft.count(doing => doing is :standing)
 
     labels = with_rises(track, draft)
@@ -118,7 +117,6 @@ fn rises_while_standing(track: Track, labels: [Activity]) -> List<Rise> {
       stands_through_no_rise(track, labels, end_before(spans, index))
     }
 
-    prove span.first == end_before(spans, index)
     if labels[span.first] is not :standing { continue }
     hidden.append(rises.find(track, span.first, span.last))
   }
@@ -332,6 +330,13 @@ fn absorb(track: Track, edit labels: [Activity], glide: Span, climb_start: Int) 
     relabel(edit labels, glide, before)
   } else if takes_glide(after, still_gains, stays_low, takes_off) {
     relabel(edit labels, glide, after)
+  }
+
+  // Without this, proving that the glider never stands aloft takes a long search.
+  prove if labels[glide.first] is :standing {
+    every at in glide.first..glide.end {
+      track.rise_cm(0, at) <= 10_000 or track.rise_cm(labels.size - 1, at) <= 10_000
+    }
   }
 
   spec is_joined = labels[glide.first] is :rising

@@ -11,8 +11,6 @@ pub fn mark(track: Track, edit labels: [Activity]) {
   claim activity.only_lands_glides(old labels, labels)
 
   for span in activity.divide(track, labels) {
-    invariant activity.only_lands_glides(old labels, labels)
-
     if labels[span.first] is not :gliding or labels[span.last] is not :standing { continue }
     if track.rise_cm(span.first, span.last) > -smallest_loss_cm { continue }
     for at in start_in(track, span)..span.end { labels[at] = :landing }

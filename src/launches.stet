@@ -78,8 +78,6 @@ pub fn takeoffs(labels: [Activity]) -> List<Int> {
 
   var starts = List<Int>()
   for at in 1..labels.size {
-    invariant every start in starts { start < at }
-
     if labels[at - 1] is :standing and labels[at] is not :standing { starts.push(at) }
   }
 
@@ -120,7 +118,6 @@ pub fn find(track: Track, found: [Circle], labels: [Activity], given: [Int]) -> 
   starts = takeoffs(labels)
   var launched = List<Launch>()
   for index, seconds in given {
-    invariant launched.size == index
     invariant every k in 0..index { is_given(track, found, starts, given[k], launched[k]) }
 
     launch = given_launch(track, found, labels, starts, seconds)
@@ -173,9 +170,6 @@ fn guess_release(track: Track, found: [Circle], labels: [Activity], takeoff: Int
 
   var height_cm = 0, highest_cm = 0, highest = takeoff
   for at in takeoff..labels.size {
-    invariant if at == takeoff { height_cm == 0 }
-    invariant highest_cm >= 0 and if highest_cm > 0 { takeoff < highest < labels.size }
-
     if height_cm > highest_cm {
       highest_cm = height_cm
       highest = at
@@ -233,6 +227,7 @@ pub proof fn stays_draft(
   require every launch in launched { is_placed(track, found, launch) }
   claim activity.is_draft(track, after, found)
 
+  // No launch splits a circle, so each circle is either all marked or left alone.
   prove every circle in found {
     if holds(launched, circle.first) {
       every at in circle.first..circle.last { holds(launched, at) }
