@@ -4,7 +4,8 @@
 she wasted it. It removes wild readings, divides the flight into climbs and glides, and estimates the
 wind from the drift of her circles. The replay hurries through glides, and zooms in on each circling
 climb to show its strongest side. Circling is cut where the lift died or came back, so staying too
-long shows as a climb and then wasted circles.
+long shows as a climb and then wasted circles. Her launch and her landing are shown apart, so that
+neither the tug's work nor the height that she throws away to land counts as soaring.
 
 ## Running it
 
@@ -14,9 +15,15 @@ long shows as a climb and then wasted circles.
     glider invent --seed 7 > tmp/flight.csv           # another one, as a log
     glider report tmp/flight.csv                      # each climb and glide, as text
     glider replay tmp/flight.csv --seconds 45 -o tmp/flight.svg
+    glider report tmp/flight.csv --release 0:02:13    # say when the tow ended
 
 `--seconds` sets the length of the whole replay. `--gap` sets how many seconds of silence make a
 gap, which is more than 10 unless you say otherwise.
+
+The release is guessed to be the highest point after the takeoff, before the glider first sinks by
+30 m, flies a circle in under 40 seconds or stands still. It has to be 80 m or more up. If the guess
+is wrong, give `report` or `replay` the time with `--release`, in the report's H:MM:SS. For several
+flights, separate the times with commas, in any order. Any other flight keeps the guess.
 
 A log is an IGC file from a flight recorder, or CSV like this:
 
@@ -32,10 +39,28 @@ to a circle.
 The exit code is 1 if the log can't be used, and 2 for a wrong option or a file that can't be read
 or written.
 
+## When to give the release
+
+- If you're towed into ridge lift, or go on climbing straight or in circles of 40 seconds or more,
+  the guess takes that climb for part of the launch.
+- If the tug flies a circle in under 40 seconds, or sinks by 30 m, the guess ends the launch there,
+  and you're credited with the rest of the tow. Under 80 m up, it finds no launch at all.
+- A log that begins on the move has no takeoff, so no launch is guessed. With `--release`, the launch
+  runs from the first reading, but there's still no flight time.
+- A launch that gains under 80 m outside gaps, as after an early cable break, isn't found.
+- If the recorder is silent from standing still until after the release, a straight climb just after
+  that gap is taken for a launch.
+
 ## What could mislead you
 
+- A landing is only found if the log goes on, with no gap, until you've stood still for about 10
+  seconds. Otherwise it counts as a glide.
+- The flight time runs from standing still to standing still. So it includes the ground runs, any
+  towing on the ground with no stop before the launch or after the landing, and up to about 10
+  seconds at rest at each end.
 - The log can't say where the ground is. A stop at a field that's over 100 m above both ends of the
-  log shows as flight, and hovering below that height can show as standing still.
+  log shows as flight, and hovering below that height can show as standing still, with a landing before
+  it and a launch after it.
 - A frozen receiver is only noticed if the steps into and out of the freeze each cover 10 m, at
   10 m/s or more. In a sparse log, a real stop can look the same, and show as a gap.
 - An error that a glider could have flown is kept. With a reading every 4 seconds, one can show as a
@@ -46,7 +71,7 @@ or written.
 - A glide of under 20 seconds usually joins a stretch beside it, so a short dive comes off a climb,
   and two rises close together show as one.
 - A barometer that fails late in an IGC log shows as a gap and then level flight at 0 m. An altimeter
-  that drifts up by 80 m on the ground shows as a straight climb.
+  that drifts up by 80 m on the ground shows as a launch or a straight climb.
 - Where circles overlap, the map paints lift over sink. In calm air, a climb's color can cover the
   wasted circles beside it, though their card and the chart show the sink.
 
@@ -65,7 +90,14 @@ stop before anything is printed or drawn.
   order, and no gap that the log doesn't have.
 - The total that's climbed is never more than the log shows to be gained outside those silences. No
   stretch is called a climb unless it gained height, and no circling that did is called wasted.
-- No glide, and no stretch of standing still, hides a rise of 80 m or more that has no dip of 30 m
+- No step from the start of a launch to its release is part of a climb or a straight climb, so none
+  counts toward the total that's climbed. Finding the takeoffs and guessing a release are only tested,
+  and so is choosing the best climb from among the climbs.
+- Each release that's given and accepted has a launch. It runs from the latest takeoff, or with none
+  from the first reading, to the first reading at or after that time, or to the end of the circle that
+  this is inside. Any other launch begins at a takeoff. Which times are refused is only tested.
+- No release changes the retained readings, the gaps, the circles or the flight's wind.
+- No glide, landing or stretch of standing still hides a rise of 80 m or more that has no dip of 30 m
   or more in it. Every straight climb holds such a rise, none of which is from a gap or the other
   side of one. Just where a straight climb starts and ends is only tested, and so is what counts as
   standing still. A rise that's partly in one stretch and partly in the next isn't covered.
@@ -79,9 +111,9 @@ stop before anything is printed or drawn.
 - Each 360° of a steady turn is found as a circle, counting from the turn's start or from the circle
   before. That covers those that get 40 m from where they began, and take over 8 seconds without
   their last step. That smaller or quicker ones are dropped is only tested.
-- A stretch is a climb or wasted circles exactly when a circle starts in it, and it holds the whole
-  of that circle, which may end on the reading where the next stretch begins. Every circle starts in
-  exactly one stretch.
+- Launches aside, a stretch is a climb or wasted circles exactly when a circle starts in it. Every
+  circle starts in exactly one stretch. That holds the whole of the circle, which may end on the
+  reading where the next stretch begins.
 - From one mark to a later one, no wasted circles hide a gain of 60 m or more, and no climb hides a
   loss of 60 m or more. A stretch's marks are its start, the start of each of its circles but the
   first, and its end. That circling is cut only at its tops and bottoms is only tested.
@@ -90,8 +122,8 @@ stop before anything is printed or drawn.
 - The strongest side has the highest of the sides' climb rates, and there's one exactly when they
   differ by 0.4 m/s or more. Measuring those is only tested.
 - Each stretch and gap gets one scene of the replay, in order, with no time between one scene and
-  the next. Before `--seconds` rescales them, straight flight plays at 100 times real speed, and
-  circling at 24 times.
+  the next. Before `--seconds` rescales them, straight flight, launches and landings play at 100
+  times real speed, and climbs and wasted circles at 24 times.
 - The program writes a file only after it has checked that the file doesn't read as a flight log.
   That check is made on every run, after the input is read and the picture is drawn. What it takes
   for a log is only tested. It doesn't cover a log that another program puts there in the moment
@@ -99,13 +131,13 @@ stop before anything is printed or drawn.
 
 ## What's only tested
 
-Reading the log, telling wild readings from good ones, where one stretch gives way to the next, the
-enlarging of climbs, and all that's printed or drawn.
+Reading the log, telling wild readings from good ones, where one stretch gives way to the next,
+finding landings, the enlarging of climbs, and all that's printed or drawn.
 
-The tests fly exact and noisy flights whose wind and thermals are known, and compare straight climbs
-and the cuts in circling with slow models. They put spikes and bursts in logs with a reading every
-second and every 4 seconds, and jumps and distant bursts in logs as sparse as one a minute. They
-check that wrong times, frozen positions and damaged IGC lines leave the other readings alone. A
-small SVG viewer plays the replay, to see the cards come in order, the map zoom in, and the
-strongest side and the wind point the right way. A script runs a 15-hour log through the built
-program. None of them uses a real recorder's log or a real browser.
+The tests fly exact and noisy flights whose wind and thermals are known, and compare launches,
+landings, straight climbs and the cuts in circling with slow models. They put spikes and bursts in
+logs with a reading every second and every 4 seconds, and jumps and distant bursts in logs as sparse
+as one a minute. They check that wrong times, frozen positions and damaged IGC lines leave the other
+readings alone. A small SVG viewer plays the replay, to see the cards come in order, the map zoom in
+and mark each release, and the strongest side and the wind point the right way. A script runs a
+15-hour log through the built program. None of them uses a real recorder's log or a real browser.
