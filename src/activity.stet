@@ -185,6 +185,17 @@ fn is_aloft(track: Track, at: Int) -> Bool {
   min(track.rise_cm(0, at), track.rise_cm(track.readings.size - 1, at)) > highest_ground_cm
 }
 
+fn is_never_aloft(track: Track, span: Span) -> Bool {
+  proved require 0 <= span.first and span.end <= track.readings.size
+  claim if result {
+    every at in span.first..span.end {
+      track.rise_cm(0, at) <= 10_000 or track.rise_cm(track.readings.size - 1, at) <= 10_000
+    }
+  }
+
+  every at in span.first..span.end { not is_aloft(track, at) }
+}
+
 // Each glide is searched on its own, so circling, standing still and a gap all end a rise.
 fn mark_rises(track: Track, edit labels: [Activity]) {
   proved require labels.size == track.readings.size and not labels.has(:rising)
@@ -324,19 +335,12 @@ fn absorb(track: Track, edit labels: [Activity], glide: Span, climb_start: Int) 
   before = if track.continues_after(glide.first - 1) { labels[glide.first - 1] } else { after }
   end = climb_end(track, labels, glide.last)
   still_gains = track.rise_cm(climb_start, end) > 0
-  stays_low = every at in glide.first..glide.end { not is_aloft(track, at) }
+  stays_low = is_never_aloft(track, glide)
   takes_off = after is :launching
   if takes_glide(before, still_gains, stays_low, takes_off) {
     relabel(edit labels, glide, before)
   } else if takes_glide(after, still_gains, stays_low, takes_off) {
     relabel(edit labels, glide, after)
-  }
-
-  // Without this, proving that the glider never stands aloft takes a long search.
-  prove if labels[glide.first] is :standing {
-    every at in glide.first..glide.end {
-      track.rise_cm(0, at) <= 10_000 or track.rise_cm(labels.size - 1, at) <= 10_000
-    }
   }
 
   spec is_joined = labels[glide.first] is :rising
