@@ -1,11 +1,9 @@
 # Notes
 
 ## Open questions about the spec
-- **Is there a takeoff if standing still ends in a gap?** Here there is, at the first reading after
-  the gap, even if that's in the air. So the flight time leaves that gap out, and a straight climb
-  just after it is taken for a launch.
-- **May a launch reach its 80 m by adding what it gained on each side of a gap?** Here it may, since
-  a launch goes on past a gap. Rule 9 is taken to be about the rises that make straight climbs.
+- **Should a part that cuts a launch count the rest of the tow as a climb?** A log of just those
+  readings would, since it has no takeoff or no release, but rule 13 forbids it. Here rule 13 wins: a
+  part that would count any of a tow as climbing takes its launches from the whole log.
 
 ## Rules that must always hold
 1. Every reading that's kept belongs to exactly one stretch of my flight.
@@ -26,6 +24,8 @@
 13. No height that I gained between a takeoff and its release counts toward "Climbed" or "Best
     climb".
 14. Whatever release I give, the gaps and the flight's wind stay the same, and rules 1 and 11 hold.
+15. Nothing that I flew outside a part counts in its totals or its wind.
+16. Without `--from` or `--to`, every report and replay is of the whole log, with no word of a part.
 
 ## Other rules that a user would notice
 - A line that can't be read, or has a value out of range, is skipped with a warning. The exit code is
@@ -94,11 +94,13 @@
 - An altimeter that drifts up by 80 m on the ground shows as a launch if the glider stood still
   before that, and otherwise as a straight climb.
 - A takeoff is the first reading after standing still ends. For takeoffs and releases, standing still
-  is judged as if there were no launches, so no release moves a takeoff or adds one.
+  is judged as if there were no launches, so no release moves a takeoff or adds one. If standing still
+  ends in a gap, the takeoff is the reading after it, even in the air.
 - To guess a release, the search runs from the takeoff up to and including the first reading that's
   30 m or more below the highest so far, begins a circle of under 40 seconds, is standing still or
   ends the log. The release is the first of the highest, if that's 80 m or more above the takeoff.
-  Otherwise there's no launch. These heights leave out what changed in gaps.
+  Otherwise there's no launch. These heights leave out what changed in gaps, and add up what was
+  gained on each side of one, since rule 9 is only about straight climbs.
 - A release that's given is the first reading kept at or after its time. Its launch runs from the
   latest takeoff, or with none from the first reading, whatever it gains. Other flights keep the guess.
 - `--release` refuses a time that's malformed or past the last reading kept, one whose reading is
@@ -127,7 +129,21 @@
 - A glide ratio is over the ground, and is given only if 30 m or more was lost. The last glide is
   never named as the steepest, since it may include the landing, and nor is one that ends in standing
   still. For that, a landing and what it was cut from count as one glide.
-- Times are shown from the first retained reading.
+- Times are shown and given from the whole log's first retained reading, even in a part.
+- Wild readings are removed from the whole log. A part then runs from the first reading at or after
+  `--from` to the last at or before `--to`, or to that end of the log if one isn't given.
+- A malformed `--from` or `--to` is refused by name. A part of under two readings is refused, naming
+  whichever of the two were given, before any release is judged. No warning is printed with either.
+- A part is divided, numbered and totaled like a log of just its readings, with its own wind. Those are
+  the readings "kept", in rules 1 and 12 too. A landing whose takeoff isn't in it has no flight time.
+- `--release` is judged on the whole log. A part then passes over any release that a log of just its
+  readings would refuse, and of two for one of its launches it uses the earlier.
+- By rule 13, a part may have no climb or straight climb between one of the whole log's takeoffs and
+  its release, as given or guessed. If it would, its launches are the whole log's, cut to the part and
+  widened to split none of its circles. One that's cut short has its release marked at the part's end.
+- With either option, the count says how many readings were left out, even if none were, and the
+  replay's card of totals is "This part". The readings removed and the damaged lines are the whole
+  log's, and the warning about gaps is the part's.
 - Climbs and wasted circles play at 24 times real speed. Straight flight, launches and landings play
   at 100 times, and aren't enlarged, even if the tow circled. The replay repeats.
 - The map marks each release whenever the whole flight is in view, once for all of a launch's pieces.
