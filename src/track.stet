@@ -1,15 +1,21 @@
 // The readings that are kept, and the gaps between them.
-import ./reading { Reading, Vector }
+import ./reading { Millis, Reading, Vector }
 import ./wild
 
 pub type GapSeconds = Int where it >= 1
 
 pub const default_gap_seconds = 10
 
-// `gaps` has the index of the reading before each gap, in order.
+// The readings `first..=last` of a log.
+pub data Part { first: Int, last: Int }
+
+// Times are counted from `origin_ms`, which is that of the whole log's first reading. Only a part
+// has a `left_out_count`. `gaps` has the index of the reading before each gap, in order.
 pub type Track {
   pub readonly readings: List<Reading>,
+  pub readonly origin_ms: Millis,
   pub readonly removed_count: Int,
+  pub readonly left_out_count: Int?,
   pub readonly gap_seconds: GapSeconds,
   gaps: List<Int>,
 }
@@ -30,14 +36,56 @@ pub fn Track.of(logged: [Reading], gap_seconds: GapSeconds = default_gap_seconds
     track.gap_seconds == gap_seconds and every reading in track.readings { logged.has(reading) }
   }
 
+  claim if result is some(track) {
+    track.origin_ms == track.readings[0].ms and track.left_out_count is none
+  }
+
   readings = wild.remove(logged)
   if readings.is_empty() { return none }
+  Track {
+    origin_ms: readings[0].ms,
+    removed_count: logged.size - readings.size,
+    left_out_count: none,
+    gap_seconds,
+    gaps: find_gaps(readings, gap_seconds),
+    readings,
+  }
+}
+
+// Takes seconds into the log. Returns none if there are fewer than two readings between them.
+pub fn Track.part_between(self, from: Int?, to: Int?) -> Part? {
+  first = if from is some(seconds) { try @first_from(seconds) } else { 0 }
+  end = if to is some(seconds) {
+    @readings.partition_point(reading => (reading.ms - @origin_ms).ceil_div(1000) <= seconds)
+  } else {
+    @readings.size
+  }
+
+  if end - first >= 2 { Part { first, last: end - 1 } } else { none }
+}
+
+// Wild readings aren't looked for again, since the part's ends could make good ones look wild.
+pub fn Track.cut_to(self, part: Part) -> Track {
+  require 0 <= part.first <= part.last < @readings.size
+
+  readings = @readings[part.first..=part.last]
+  Track {
+    readings,
+    origin_ms: @origin_ms,
+    removed_count: @removed_count,
+    left_out_count: (@left_out_count else 0) + @readings.size - readings.size,
+    gap_seconds: @gap_seconds,
+    gaps: find_gaps(readings, @gap_seconds),
+  }
+}
+
+fn find_gaps(readings: [Reading], gap_seconds: GapSeconds) -> List<Int> {
   var gaps = List<Int>()
   for at in 0..readings.size - 1 {
     if is_gap(readings[at], readings[at + 1], gap_seconds) { gaps.push(at) }
   }
 
-  Track { readings, removed_count: logged.size - readings.size, gap_seconds, gaps }
+  gaps
 }
 
 fn is_gap(from: Reading, to: Reading, gap_seconds: GapSeconds) -> Bool {
@@ -84,8 +132,8 @@ pub fn Track.look_ahead(self, at: Int, ms: Int) -> Int {
 
 pub spec fn Track.is_first_from(self, seconds: Int, at: Int) -> Bool {
   0 <= at < @readings.size
-    and @readings[at].ms - @readings[0].ms >= seconds * 1000
-    and (at == 0 or @readings[at - 1].ms - @readings[0].ms < seconds * 1000)
+    and @readings[at].ms - @origin_ms >= seconds * 1000
+    and (at == 0 or @readings[at - 1].ms - @origin_ms < seconds * 1000)
 }
 
 // The first reading that's this many seconds or more into the log.
@@ -93,12 +141,15 @@ pub fn Track.first_from(self, seconds: Int) -> Int? {
   claim if result is some(at) {
     @is_first_from(seconds, at)
   } else {
-    @readings[@readings.size - 1].ms - @readings[0].ms < seconds * 1000
+    @readings[@readings.size - 1].ms - @origin_ms < seconds * 1000
   }
 
-  at = @readings.partition_point(reading => (reading.ms - @readings[0].ms) / 1000 < seconds)
+  at = @readings.partition_point(reading => (reading.ms - @origin_ms) / 1000 < seconds)
   if at < @readings.size { at } else { none }
 }
+
+// How far into the whole log a reading is, in seconds.
+pub fn Track.time_of(self, at: Int) -> F64 { F64(@readings[at].ms - @origin_ms) / 1000.0 }
 
 pub fn Track.ms(self, from: Int, to: Int) -> Int { @readings[to].ms - @readings[from].ms }
 

@@ -42,3 +42,37 @@ test "looking back or ahead stops at a gap" {
   expect track.look_back(12, 60_000) == 10 and track.look_ahead(5, 60_000) == 9
   expect track.look_back(10, 60_000) == 10 and track.look_ahead(9, 60_000) == 9
 }
+
+test "a part runs from the first reading at or after one time to the last at or before another" (
+  from: u8?,
+  to: u8?,
+) {
+  var pilot = Pilot { ms: 7000, log_every_ms: each(500, 700, 3500) }
+  pilot.fly(60)
+  pilot.fly_unlogged(30)
+  pilot.fly(60)
+  whole = pilot.track()
+  inside = whole.readings.filter(reading => {
+    seconds = F64(reading.ms - 7000) / 1000.0
+    F64(from else 0) <= seconds <= F64(to else 255)
+  })
+
+  found = whole.part_between(from.map(seconds => Int(seconds)), to.map(seconds => Int(seconds)))
+  expect (found is none) == (inside.size < 2)
+  if found is some(part) { expect whole.cut_to(part).readings == inside }
+}
+
+test "any time past the end can end a part, and none can start one" {
+  (whole, late) = (silent_for(11).track(), each(30, Int.max_value()))
+  expect whole.part_between(none, late) == Part { first: 0, last: 19 }
+  expect whole.part_between(late, none) is none
+}
+
+test "a part has its own gaps, and the whole log's times and removed readings" {
+  var pilot = silent_for(11)
+  pilot.readings.insert(0, Reading { ms: -5000, latitude: 0.0, longitude: 0.0, altitude_cm: 0 })
+  part = pilot.track().cut_to(Part { first: 4, last: 12 })
+  expect part.gaps == [5] and part.time_of(0) == 4.0 and part.first_from(6) == 2
+  expect part.left_out_count == 11 and part.removed_count == 1
+  expect pilot.track().cut_to(Part { first: 10, last: 19 }).gaps.is_empty()
+}
