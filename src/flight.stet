@@ -5,7 +5,7 @@ import ./cuts
 import ./landings
 import ./launches { Launch }
 import ./rises
-import ./track { Track }
+import ./track { Part, Track }
 
 pub table Kind   | title: Str       | is_climbing: Bool | is_circling: Bool {
   launch         | "Launch"         | false             | false
@@ -151,10 +151,32 @@ pub fn Flight.of(take track: Track, releases: [Int] = []) -> Flight {
   }
 
   found = circles.find(track)
-  var draft = activity.first_draft(track)
-  var labels = activity.label(track, found, draft)
-  takeoffs = launches.takeoffs(labels)
+  draft = activity.first_draft(track)
+  labels = activity.label(track, found, draft)
   launched = launches.find(track, found, labels, releases)
+  Flight.around(track, found, draft, labels, launched)
+}
+
+// Divides a part afresh, like a log of just its readings. Takes the releases that the whole flight
+// was given.
+pub fn Flight.cut_to(self, part: Part, releases: [Int] = []) -> Flight {
+  kept = @track.cut_to(part)
+  found = circles.find(kept)
+  draft = activity.first_draft(kept)
+  labels = activity.label(kept, found, draft)
+  launched = launches.find_in_part(kept, found, labels, releases)
+  Flight.around(kept, found, draft, labels, launched)
+}
+
+// Divides the rest of a flight around its launches. The draft and the labels have none yet.
+fn Flight.around(
+  take track: Track,
+  take found: List<Circle>,
+  take draft: List<Activity>,
+  take labels: List<Activity>,
+  take launched: List<Launch>,
+) -> Flight {
+  takeoffs = launches.takeoffs(labels)
   if not launched.is_empty() {
     // A rise or a spell of circling counts only from the release, so the rest is judged again.
     spec unmarked = draft

@@ -128,13 +128,51 @@ pub fn find(track: Track, found: [Circle], labels: [Activity], given: [Int]) -> 
     launched.push(launch)
   }
 
-  for first in starts {
-    if launched[..given.size].any(launch => launch.first == first) { continue }
-    release = guess_release(track, found, labels, first) else continue
-    launched.push(Launch.of(track, labels, first, outside_circles(found, release)))
+  launched + guesses(track, found, labels, starts, launched)
+}
+
+// The releases were judged on the whole log, so any that a part can't use is passed over.
+pub fn find_in_part(
+  track: Track,
+  found: [Circle],
+  labels: [Activity],
+  given: [Int],
+) -> List<Launch> {
+  proved require labels.size == track.readings.size
+  proved require circles.is_in_order(found) and are_airborne(found, labels)
+  claim every launch in result { is_placed(track, found, launch) }
+
+  starts = takeoffs(labels)
+  var launched = List<Launch>()
+  for seconds in given.sorted() {
+    launch = given_launch(track, found, labels, starts, seconds) catch BadRelease(_) { continue }
+    if not launched.any(other => other.first == launch.first) { launched.push(launch) }
   }
 
-  launched
+  launched + guesses(track, found, labels, starts, launched)
+}
+
+// The launches from those takeoffs that have none given.
+fn guesses(
+  track: Track,
+  found: [Circle],
+  labels: [Activity],
+  starts: [Int],
+  given: [Launch],
+) -> List<Launch> {
+  proved require labels.size == track.readings.size
+  proved require circles.is_in_order(found) and are_airborne(found, labels)
+  proved require every start in starts { is_takeoff(labels, start) }
+  claim every launch in result { is_placed(track, found, launch) and starts.has(launch.first) }
+
+  var guessed = List<Launch>()
+  for first in starts {
+    if given.any(launch => launch.first == first) { continue }
+    release = guess_release(track, found, labels, first) else continue
+    guessed.push(Launch.of(track, labels, first, outside_circles(found, release)))
+  }
+
+  guessed
 }
 
 fn given_launch(

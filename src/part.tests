@@ -1,0 +1,105 @@
+// Compares a part of a log with a log of just its readings.
+import vectors { vec2 }
+import ./flight { Flight, Kind }
+import ./launch_model { Leg }
+import ./pilot { Pilot, creeping }
+import ./track { Part, Track }
+
+fn part_of(pilot: Pilot, from: Int?, to: Int?, releases: [Int] = []) -> Flight {
+  whole = Flight.of(pilot.track(), releases)
+  whole.cut_to(whole.track.part_between(from, to) else panic("it has readings"), releases)
+}
+
+// Each stretch's kind, and the meters that it gained.
+fn gains(flown: Flight) -> List<(Kind, Int)> {
+  flown.stretches.map(stretch => (stretch.kind, flown.rise_cm(stretch) / 100))
+}
+
+test "a part has its own circles, totals and wind" {
+  var pilot = Pilot { wind: vec2(5.0, 0.0) }
+  pilot.fly(120, turn: 15.0, climb: 2.0)
+  pilot.fly(120)
+  pilot.wind = vec2(0.0, -10.0)
+  pilot.fly(121, turn: 15.0, climb: 1.0)
+  late = part_of(pilot, 300, none)
+  expect gains(late) == [(:climb, 60)] and late.circles.size == 2
+  expect late.wind()?.from_bearing() == 0 and part_of(pilot, none, 60).wind()?.from_bearing() == 270
+
+  // No circle is complete inside this one.
+  expect part_of(pilot, 30, 50).wind() is none and part_of(pilot, 30, 50).climbed_cm() == 0
+}
+
+// Takes off at 44 seconds, is towed up 200 m by 144, and climbs 120 m more on a ridge by 264.
+fn towed_to_ridge() -> Pilot {
+  var pilot = Pilot {}
+  pilot.wait_and_roll()
+  pilot.fly(100, climb: 2.0)
+  pilot.fly(120, climb: 1.0)
+  pilot.fly(61)
+  pilot
+}
+
+test "a release in a part is counted from the whole log's first reading" {
+  expect gains(part_of(towed_to_ridge(), 20, 264, [144]))
+    == [(:standing, 0), (:launch, 200), (:straight_climb, 120)]
+  expect gains(part_of(towed_to_ridge(), 134, 264, [144]))
+    == [(:launch, 20), (:straight_climb, 120)]
+}
+
+test "a release before a part, or on its first reading, gives it no launch" {
+  from = each(144, 150)
+  expect gains(part_of(towed_to_ridge(), from, 264, [144])) == [(:straight_climb, 264 - from)]
+}
+
+test "a release is no error where only the part stands still" {
+  var pilot = Pilot {}
+  pilot.fly(100, climb: 2.0)
+  pilot.roll(100, creeping)
+  pilot.fly(201)
+  expect gains(part_of(pilot, 120, 180, [150])) == [(:standing, 0)]
+}
+
+// The stop between the flights is over 100 m above both ends of the part, so it has no takeoff.
+fn hill_top_stop() -> Pilot {
+  var pilot = Pilot {}
+  pilot.wait_and_roll()
+  pilot.fly(100, climb: 3.0)
+  pilot.fly(100)
+  pilot.roll(60, creeping)
+  pilot.fly(30, climb: 2.0)
+  pilot.fly(130, climb: -2.0)
+  pilot.fly(200, climb: 1.0)
+  pilot
+}
+
+test "of two releases that a part takes for one launch's, it uses the earlier" {
+  releases = each([144, 334], [334, 144])
+  expect gains(part_of(hill_top_stop(), none, 464, releases))
+    == [(:standing, 0), (:launch, 300), (:glide, -300)]
+}
+
+// Some two readings or more of the track.
+fn pick(track: Track, start: u16, length: u16) -> Part {
+  first = Int(start) % (track.readings.size - 1)
+  Part { first, last: first + 1 + Int(length) % (track.readings.size - 1 - first) }
+}
+
+test "a part is divided like a log of just its readings" (
+  legs: [Leg; 10],
+  begins_standing: Bool,
+  start: u16,
+  length: u16,
+) {
+  whole = Flight.of(launch_model.flown(legs, begins_standing))
+  part = pick(whole.track, start, length)
+  readings = whole.track.readings[part.first..=part.last]
+  shown = whole.cut_to(part)
+  expect shown.track.readings == readings
+
+  // On their own, a few readings beyond a gap can look wild.
+  own_log = Track.of(readings) else return
+  if own_log.removed_count > 0 { return }
+  alone = Flight.of(own_log)
+  expect shown.stretches == alone.stretches and shown.takeoffs == alone.takeoffs
+  expect shown.circles == alone.circles and shown.wind() == alone.wind()
+}
