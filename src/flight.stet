@@ -3,7 +3,7 @@ import ./activity { Activity, Span }
 import ./circles { Circle, Wind }
 import ./cuts
 import ./landings
-import ./launches { Launch }
+import ./launches { Launch, Tow }
 import ./rises
 import ./track { Part, Track }
 
@@ -165,7 +165,18 @@ pub fn Flight.cut_to(self, part: Part, releases: [Int] = []) -> Flight {
   draft = activity.first_draft(kept)
   labels = activity.label(kept, found, draft)
   launched = launches.find_in_part(kept, found, labels, releases)
-  Flight.around(kept, found, draft, labels, launched)
+  alone = Flight.around(kept, found, draft, labels, launched)
+
+  // A part that misses a takeoff or a release could take the tow for a climb.
+  tows = launches.tows_in(part, @launches)
+  if not tows.any(tow => alone.climbs_on(tow)) { return alone }
+  Flight.around(kept, found, draft, labels, tows.map(tow => tow.launch(kept, found, labels)))
+}
+
+fn Flight.climbs_on(self, tow: Tow) -> Bool {
+  @stretches.any(stretch => {
+    stretch.kind.is_climbing and stretch.span.first < tow.to and tow.from < stretch.span.last
+  })
 }
 
 // Divides the rest of a flight around its launches. The draft and the labels have none yet.

@@ -1,7 +1,7 @@
 // Tells the height that a tug or a winch gave from what the pilot found for herself.
 import ./activity { Activity }
 import ./circles { Circle }
-import ./track { Track }
+import ./track { Part, Track }
 
 const smallest_gain_cm = 8000
 const ending_dip_cm = 3000
@@ -10,8 +10,12 @@ const ending_dip_cm = 3000
 const towed_circle_seconds = 40.0
 
 // It holds the readings `first..end`, which may have gaps among them. The release is the reading
-// after those, or else the last of them.
-pub data Launch { first: Int, release: Int, end: Int }
+// after those, or else the last of them. `let_go` is where it was given or guessed to be, before it
+// was moved out of any circle.
+pub data Launch { first: Int, let_go: Int, release: Int, end: Int }
+
+// The steps from the reading `from` to the reading `to` were flown on a rope or a cable.
+pub data Tow { from: Int, to: Int }
 
 // Why the release that the pilot gave for this many seconds into the log can't be one.
 pub data BadRelease { seconds: Int, reason: Reason }
@@ -169,7 +173,7 @@ fn guesses(
   for first in starts {
     if given.any(launch => launch.first == first) { continue }
     release = guess_release(track, found, labels, first) else continue
-    guessed.push(Launch.of(track, labels, first, outside_circles(found, release)))
+    guessed.push(Launch.of(track, found, labels, first, release))
   }
 
   guessed
@@ -192,15 +196,35 @@ fn given_launch(
   if labels[release] is :standing { fail BadRelease { seconds, reason: :standing } }
   first = latest_takeoff(starts, release) else 0
   if first == release { fail BadRelease { seconds, reason: :at_start } }
-  Launch.of(track, labels, first, outside_circles(found, release))
+  Launch.of(track, found, labels, first, release)
 }
 
-fn Launch.of(track: Track, labels: [Activity], first: Int, release: Int) -> Launch {
+// What a part holds of the whole log's launches, in terms of its own readings.
+pub fn tows_in(part: Part, launched: [Launch]) -> List<Tow> {
+  launched.filter_map(launch => {
+    (from, to) = (max(launch.first, part.first), min(launch.let_go, part.last))
+    if from < to { Tow { from: from - part.first, to: to - part.first } } else { none }
+  })
+}
+
+// The launch that holds all of a tow. A part has circles of its own, which it mustn't split.
+pub fn Tow.launch(self, track: Track, found: [Circle], labels: [Activity]) -> Launch {
+  var first = @from
+  for circle in reverse found {
+    if circle.first < first <= circle.last { first = circle.first }
+  }
+
+  Launch.of(track, found, labels, first, @to)
+}
+
+fn Launch.of(track: Track, found: [Circle], labels: [Activity], first: Int, let_go: Int) -> Launch {
+  release = outside_circles(found, let_go)
+
   // Just before a gap or the end of the log, the release would be left as a glide of one reading.
   is_left_alone = track.continues_after(release - 1)
     and not track.continues_after(release)
     and labels[release] is not :standing
-  Launch { first, release, end: if is_left_alone { release + 1 } else { release } }
+  Launch { first, let_go, release, end: if is_left_alone { release + 1 } else { release } }
 }
 
 fn guess_release(track: Track, found: [Circle], labels: [Activity], takeoff: Int) -> Int? {

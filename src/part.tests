@@ -1,7 +1,9 @@
 // Compares a part of a log with a log of just its readings.
 import vectors { vec2 }
+import ./activity
 import ./flight { Flight, Kind }
 import ./launch_model { Leg }
+import ./launches { BadRelease, Tow }
 import ./pilot { Pilot, creeping }
 import ./track { Part, Track }
 
@@ -78,28 +80,88 @@ test "of two releases that a part takes for one launch's, it uses the earlier" {
     == [(:standing, 0), (:launch, 300), (:glide, -300)]
 }
 
+test "a part that begins on tow isn't credited with the tow" {
+  from = each(40, 44, 45, 134)
+  shown = part_of(towed_to_ridge(), from, none)
+  expect gains(shown).last_items(2) == [(:launch, 320 - 2 * max(from - 44, 0)), (:glide, -60)]
+  expect shown.climbed_cm() == 0 and shown.takeoffs.is_empty()
+}
+
+test "the end of a tow is part of a glide if a log of just that part would call it one" {
+  expect gains(part_of(towed_to_ridge(), 185, none)) == [(:glide, 19)]
+  expect gains(part_of(towed_to_ridge(), 184, none)) == [(:launch, 80), (:glide, -60)]
+}
+
+test "a part that ends before the release that's given isn't credited with the tow" {
+  var pilot = Pilot {}
+  pilot.wait_and_roll()
+  pilot.fly(50, climb: 2.0)
+  pilot.fly(120, turn: 15.0, climb: 2.0)
+  pilot.fly(60)
+
+  // The guess ends the launch at the tug's first quick circle.
+  expect gains(part_of(pilot, none, 194)).last()?.0 == :climb
+  expect gains(part_of(pilot, none, 194, [214])) == [(:standing, 0), (:launch, 300)]
+}
+
+test "a part's launch ends with its own circle, wherever the whole log's circles end" {
+  var pilot = Pilot {}
+  pilot.fly(241, turn: 15.0, climb: 1.0)
+  expect Flight.of(pilot.track(), [55]).launches[0].release == 73
+  expect gains(part_of(pilot, 10, none, [55])) == [(:launch, 49), (:climb, 181)]
+}
+
+test "a launch is widened to hold whole circles of the part" {
+  var pilot = Pilot {}
+  pilot.fly(20)
+  pilot.fly(120, turn: 15.0)
+  flown = Flight.of(pilot.track())
+  (found, labels) = (flown.circles, activity.first_draft(flown.track))
+  launch =
+    Tow { from: found[1].first + 3, to: found[2].first + 3 }.launch(flown.track, found, labels)
+  expect launch.first == found[0].first and launch.release == found[2].last
+}
+
+// Whether a step that the whole flight made before letting go is in one of the part's climbs.
+fn credits_a_tow(whole: Flight, part: Part, shown: Flight) -> Bool {
+  climbs = shown.stretches.filter(stretch => stretch.kind is :climb | :straight_climb)
+  any at in part.first..part.last {
+    whole.launches.any(launch => launch.first <= at < launch.let_go)
+      and climbs.any(climb => climb.span.first <= at - part.first < climb.span.last)
+  }
+}
+
 // Some two readings or more of the track.
 fn pick(track: Track, start: u16, length: u16) -> Part {
   first = Int(start) % (track.readings.size - 1)
   Part { first, last: first + 1 + Int(length) % (track.readings.size - 1 - first) }
 }
 
-test "a part is divided like a log of just its readings" (
+test "a part is divided like a log of just its readings, unless that would credit a tow" (
   legs: [Leg; 10],
   begins_standing: Bool,
   start: u16,
   length: u16,
+  release: u8,
 ) {
-  whole = Flight.of(launch_model.flown(legs, begins_standing))
+  logged = launch_model.flown(legs, begins_standing)
+  var given: List<Int> = [Int(release)]
+  if each(true, false) { given.clear() }
+  whole = Flight.of(logged, given) catch BadRelease(_) { return }
   part = pick(whole.track, start, length)
   readings = whole.track.readings[part.first..=part.last]
-  shown = whole.cut_to(part)
-  expect shown.track.readings == readings
+  shown = whole.cut_to(part, given)
+  expect shown.track.readings == readings and not credits_a_tow(whole, part, shown)
 
   // On their own, a few readings beyond a gap can look wild.
   own_log = Track.of(readings) else return
   if own_log.removed_count > 0 { return }
-  alone = Flight.of(own_log)
-  expect shown.stretches == alone.stretches and shown.takeoffs == alone.takeoffs
+
+  // Each reading is on a whole second.
+  skipped = logged.ms(0, part.first) / 1000
+  inside = given.filter(seconds => seconds >= skipped).map(seconds => seconds - skipped)
+  alone = Flight.of(own_log, inside) catch BadRelease(_) { Flight.of(own_log) }
+  expect (shown.stretches == alone.stretches) != credits_a_tow(whole, part, alone)
+  expect shown.takeoffs == alone.takeoffs
   expect shown.circles == alone.circles and shown.wind() == alone.wind()
 }
