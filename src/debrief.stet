@@ -24,7 +24,7 @@ pub fn text(flight: Flight) -> Text {
 
 fn row(flight: Flight, entry: Entry) -> List<Text> {
   var cells: List<Text> = [
-    words.clock(flight.track.seconds(0, entry.from)),
+    words.clock(flight.track.time_of(entry.from)),
     words.clock(flight.track.seconds(entry.from, entry.to)),
     entry.title(),
   ]
@@ -43,7 +43,8 @@ pub fn gap_note(flight: Flight, gap: Entry) -> Text {
 
 pub fn about_log(flight: Flight) -> Text {
   kept = flight.track.readings.size.with_noun("reading", "readings")
-  "{kept} kept, and {flight.track.removed_count} removed as wild or repeated."
+  left_out = flight.track.left_out_count.map(count => " {count.with_commas()} left out,") else ""
+  "{kept} kept,{left_out} and {flight.track.removed_count} removed as wild or repeated."
 }
 
 // What's worth knowing of a stretch, beyond its time and height.

@@ -8,7 +8,7 @@ import ./launches { BadRelease }
 import ./log
 import ./made_up
 import ./replay
-import ./times { Times }
+import ./times { Time, Times }
 import ./track { GapSeconds, Track }
 import ./words
 
@@ -51,6 +51,8 @@ data Replay {
 data Report {
   gap: GapSeconds = track.default_gap_seconds,  // a longer silence than this is a gap
   release: List<Times>,  // when each launch ended, as H:MM:SS, with commas between
+  from: Time?,  // leave out the readings before this time, as H:MM:SS
+  to: Time?,  // leave out the readings after this time, as H:MM:SS
 }
 
 data Invent {
@@ -66,11 +68,21 @@ Replay is cli.Cli {
   release as "--release TIMES"
 }
 
-Report is cli.Cli { gap as "--gap SECONDS", release as "--release TIMES" }
+Report is cli.Cli {
+  gap as "--gap SECONDS", release as "--release TIMES", from as "--from TIME", to as "--to TIME"
+}
+
 Invent is cli.Cli { seed as "--seed N" }
 
 type AllWild {}
 type OutputIsLog {}
+
+// The options that were given for a part with fewer than two readings.
+table ShortPart | options: LogLine {
+  from          | "--from leaves"
+  to            | "--to leaves"
+  both          | "--from and --to leave"
+}
 
 fn warn_of_damage(lines: [Int]) {
   first = lines.first() else return
@@ -90,10 +102,26 @@ fn read_track(path: Path?, gap: GapSeconds) -> (Track, List<Int>) {
   (kept, parsed.damaged_lines)
 }
 
-// The warnings come last, since nothing else is printed if a release is refused.
-fn read_flight(path: Path?, gap: GapSeconds, releases: [Times]) -> Flight {
+// The releases are judged on the whole log, even if only a part is wanted.
+fn divide(take whole: Track, releases: [Int], from: Time?, to: Time?) -> Flight {
+  if from is none and to is none { return Flight.of(whole, releases) }
+  part = whole.part_between(from?.seconds, to?.seconds) else {
+    fail if to is none {
+      ShortPart.from
+    } else if from is none {
+      ShortPart.to
+    } else {
+      ShortPart.both
+    }
+  }
+
+  Flight.of(whole, releases).cut_to(part, releases)
+}
+
+// The warnings come last, since nothing else is printed if a part or a release is refused.
+fn read_flight(path: Path?, gap: GapSeconds, releases: [Times], from: Time?, to: Time?) -> Flight {
   (kept, damaged_lines) = read_track(path, gap)
-  flown = Flight.of(kept, releases.flat_map(given => given.seconds))
+  flown = divide(kept, releases.flat_map(given => given.seconds), from, to)
   warn_of_damage(damaged_lines)
   if flown.track.is_mostly_gaps() {
     io.print_error("glider: most readings are more than {gap} s apart, so try a longer --gap")
@@ -111,7 +139,7 @@ fn holds_log(path: Path) -> Bool {
 }
 
 fn write_replay(source: Path?, out: Path?, options: Replay) {
-  flown = read_flight(source, options.gap, options.release)
+  flown = read_flight(source, options.gap, options.release, none, none)
   film = Film.of(flown, options.seconds.map(seconds => F64(seconds)))
   picture = replay.draw(film)
   if out is some(path) and holds_log(path) { fail OutputIsLog {} }
@@ -124,8 +152,10 @@ fn print(text: Str) { io.with_stdout(add => add(text)) }
 fn run(command: Command) {
   match command {
     :replay(file, options) => write_replay(file.path(), options.out?.path(), options)
-    :report(file, options) =>
-      print(debrief.text(read_flight(file.path(), options.gap, options.release)))
+    :report(file, options) => {
+      flown = read_flight(file.path(), options.gap, options.release, options.from, options.to)
+      print(debrief.text(flown))
+    }
     :invent(options) => print(log.to_csv(made_up.flight(options.seed).readings))
   }
 }
@@ -138,6 +168,7 @@ fn main() -> u8 {
       AllWild(_) => io.report(1, "glider: no reading in the log has a position")
       BadRelease(bad) =>
         io.report(2, "glider: --release {words.whole_clock(bad.seconds)} {bad.reason.message}")
+      ShortPart(short) => io.report(2, "glider: {short.options} fewer than two readings")
       OutputIsLog(_) => io.report(2, "glider: the replay would overwrite a flight log")
       io.Error(reason) => io.report(2, "glider: {reason}")
     }

@@ -175,3 +175,51 @@ test "a malformed release is refused, and so is one on the first reading" with s
     expect refused.stdout == "" and read_file("out.svg") is none
   })
 }
+
+test "a part that's refused is named, and nothing else is printed or saved" with scenarios {
+  command = "report in"
+  (given, message) = each(
+    ("--from 0:00:05", "--from leaves fewer than two readings"),
+    ("--from 0:00:09", "--from leaves fewer than two readings"),
+    ("--to 0:00:03", "--to leaves fewer than two readings"),
+    ("--from 0:00:01 --to 0:00:07", "--from and --to leave fewer than two readings"),
+    ("--from 0:00:08 --to 0:00:00", "--from and --to leave fewer than two readings"),
+    ("--to 0:00:00 --release 0:00:09", "--to leaves fewer than two readings"),
+    ("--from 0:00:00 --to 5:00", "--to must be a time like 0:02:13 (see --help)"),
+    ("--from 0:00:00,0:00:04 --to 0:00:08", "--from must be a time like 0:02:13 (see --help)"),
+  )
+  with_tool(() => {
+    write_file("in", "{short_log}a damaged line")
+    expect run_command("{command} {given}")
+      == CommandResult { exit_code: 2, stderr: "glider: {message}\n" }
+    expect read_file("out.svg") is none
+  })
+}
+
+test "a part changes nothing about which releases are refused" with scenarios {
+  part = each("--to 0:00:30", "--from 0:01:00", "--from 0:04:45 --to 0:06:00")
+  given = each("0:08:02", "0:00:43", "0:04:45", "0:01:00,0:00:50", "0:01:00", "0:00:45,0:05:05")
+  with_tool(() => {
+    write_file("in", "{two_flights()}a damaged line")
+    whole = run_command("report in --release {given}")
+    shown = run_command("report in --release {given} {part}")
+    expect shown.exit_code == whole.exit_code and shown.stderr == whole.stderr
+    expect shown.stdout.is_empty() == whole.stdout.is_empty()
+  })
+}
+
+test "either option counts the readings left out, even if there are none" with scenarios {
+  given = each("--from 0:00:00", "--to 0:00:08", "--to 99:00:00")
+  with_tool(() => {
+    expect run_command("report in {given}").stdout
+      == run_command("report in").stdout.replace("kept, and", "kept, 0 left out, and")
+  })
+}
+
+test "the warning about gaps is the part's" with scenarios {
+  with_tool(() => {
+    write_file("in", "{short_log}28,47.007,8,872\n48,47.012,8,852\n")
+    expect run_command("report in").stderr == ""
+    expect run_command("report in --from 0:00:08").stderr.contains("try a longer --gap")
+  })
+}

@@ -1,7 +1,20 @@
-// Times that the pilot gives, written as the report shows them and separated by commas.
+// Times that the pilot gives, written as the report shows them. Each is counted from the first
+// reading of the whole log that isn't wild.
 import ./words
 
-// Each is counted from the first reading that's kept.
+pub data Time { seconds: Int }
+
+pub Time is Shown {
+  fn text(self) -> Text { words.whole_clock(@seconds) }
+}
+
+pub Time is FromText {
+  misfit = "must be a time like 0:02:13"
+
+  fn read(text: Str) -> Time? { Time { seconds: try read_clock(text) } }
+}
+
+// These are separated by commas.
 pub data Times { seconds: List<Int> }
 
 pub Times is Shown {
