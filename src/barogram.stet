@@ -16,8 +16,9 @@ const right = 1136.0
 const top = 26.0
 const bottom = 154.0
 
-// The plot runs from 0 to `seconds`, and from `low` to `high` in meters.
-data Axes { seconds: F64, low: F64, high: F64 }
+// The plot runs for `seconds` from `start` seconds into the log, and from `low` to `high` in
+// meters.
+data Axes { start: F64, seconds: F64, low: F64, high: F64 }
 
 fn Axes.x(self, seconds: F64) -> F64 { left + (right - left) * seconds / @seconds }
 
@@ -33,6 +34,7 @@ fn axes_for(film: Film) -> Axes {
   (low, high) = track.altitude_range(0, track.readings.size - 1)
   margin = (high - low) * 0.04 + 10.0
   Axes {
+    start: track.time_of(0),
     seconds: max(track.seconds(0, track.readings.size - 1), 1.0),
     low: low - margin,
     high: high + margin,
@@ -65,8 +67,12 @@ fn grid(axes: Axes) -> Html {
       """)
   minutes = svg.round_step(max(axes.seconds / 60.0 / 12.0, 1.0))
   step = 60.0 * if minutes > 20.0 { 60.0 * svg.round_step(minutes / 60.0) } else { minutes }
-  times: List<Html> = svg.multiples(step, 0.0, axes.seconds * 0.985).map(seconds => """
-    <text x="{axes.x(seconds).round()}" y="{bottom + 17.0}" class="small middle">{words.clock(seconds)}</text>
+  var ticks = svg.multiples(step, axes.start, axes.start + axes.seconds * 0.985)
+
+  // A short part may hold no whole minute.
+  if ticks.is_empty() { ticks.push(axes.start) }
+  times: List<Html> = ticks.map(seconds => """
+    <text x="{axes.x(seconds - axes.start).round()}" y="{bottom + 17.0}" class="small middle">{words.clock(seconds)}</text>
     """)
   "{heights}{times}"
 }

@@ -1,4 +1,4 @@
-// The panel beside the map. It has a card for each scene, and one for the whole flight.
+// The panel beside the map. It has a card for each scene, and one for the totals.
 import markup
 import vectors { vec2 }
 import ./camera { on_map }
@@ -58,12 +58,13 @@ fn summary(film: Film) -> Html {
 
   // With many totals, the rows close up to stay above the dial.
   spacing = min(33, 200 / (facts.size - 1))
-  "{heading("The whole flight", "Where height was gained and lost")}{fact_rows(facts, 100, spacing)}{dial}"
+  title = if film.flight.track.left_out_count is none { "The whole flight" } else { "This part" }
+  "{heading(title, "Where height was gained and lost")}{fact_rows(facts, 100, spacing)}{dial}"
 }
 
 fn card(film: Film, scene: Scene) -> Html {
   (track, entry) = (film.flight.track, scene.entry)
-  times = "{words.clock(track.seconds(0, entry.from))} to {words.clock(track.seconds(0, entry.to))}"
+  times = "{words.clock(track.time_of(entry.from))} to {words.clock(track.time_of(entry.to))}"
   body = if entry.content is :stretch(stretch) {
     stretch_body(film, scene, stretch)
   } else {

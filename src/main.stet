@@ -46,6 +46,8 @@ data Replay {
   seconds: Seconds?,  // make the whole replay last this long
   gap: GapSeconds = track.default_gap_seconds,  // a longer silence than this is a gap
   release: List<Times>,  // when each launch ended, as H:MM:SS, with commas between
+  from: Time?,  // leave out the readings before this time, as H:MM:SS
+  to: Time?,  // leave out the readings after this time, as H:MM:SS
 }
 
 data Report {
@@ -65,7 +67,9 @@ Replay is cli.Cli {
   out as "-o --out FILE",
   seconds as "--seconds N",
   gap as "--gap SECONDS",
-  release as "--release TIMES"
+  release as "--release TIMES",
+  from as "--from TIME",
+  to as "--to TIME"
 }
 
 Report is cli.Cli {
@@ -139,7 +143,7 @@ fn holds_log(path: Path) -> Bool {
 }
 
 fn write_replay(source: Path?, out: Path?, options: Replay) {
-  flown = read_flight(source, options.gap, options.release, none, none)
+  flown = read_flight(source, options.gap, options.release, options.from, options.to)
   film = Film.of(flown, options.seconds.map(seconds => F64(seconds)))
   picture = replay.draw(film)
   if out is some(path) and holds_log(path) { fail OutputIsLog {} }

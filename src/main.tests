@@ -177,7 +177,7 @@ test "a malformed release is refused, and so is one on the first reading" with s
 }
 
 test "a part that's refused is named, and nothing else is printed or saved" with scenarios {
-  command = "report in"
+  command = each("report in", "replay in", "replay in -o out.svg")
   (given, message) = each(
     ("--from 0:00:05", "--from leaves fewer than two readings"),
     ("--from 0:00:09", "--from leaves fewer than two readings"),
@@ -213,6 +213,20 @@ test "either option counts the readings left out, even if there are none" with s
   with_tool(() => {
     expect run_command("report in {given}").stdout
       == run_command("report in").stdout.replace("kept, and", "kept, 0 left out, and")
+  })
+}
+
+test "a part's replay has its length and count, and lasts as long as is asked" with scenarios {
+  with_tool(() => {
+    write_file("in", club_day())
+    command = "replay in --from 0:06:00 --to 0:14:00 --release 0:07:10 --seconds 12 -o out.svg"
+    expect run_command(command) == CommandResult {}
+    saved = read_file("out.svg") else panic("it was saved")
+    expect saved.contains(
+      ">0:08:00 of log. 241 readings kept, 201 left out, and 0 removed as wild or repeated.<"
+    )
+    expect saved.contains(">0:06:54 to 0:07:10<") and saved.count(">Release<") == 1
+    expect saved.count(`dur="12s"`) == saved.count("dur=")
   })
 }
 

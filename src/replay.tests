@@ -343,3 +343,49 @@ test "every release is marked, even if they're all at one place" {
   expect names.size == flights
   if flights > 0 { expect (names[0].origin.y - names[1].origin.y).abs() > 16.0 }
 }
+
+fn picture_of_part(whole: Flight, from: Int, to: Int) -> Text {
+  draw(Film.of(whole.cut_to(whole.track.part_between(from, to) else panic("it has readings"))))
+}
+
+test "a part's replay plays only the part, with the whole log's times" {
+  picture = picture_of_part(whole_day().flight, 300, 500)
+  var seen = List<Text>()
+  for tick in 0..words.whole(viewer.length(picture) * 2.0) - 1 {
+    screen = Screen.at(picture, F64(tick) / 2.0)
+    seen.push("{screen.only(`y="36" class="title"`).text}: {screen.only(`y="58"`).text}")
+  }
+
+  seen.dedup()
+  expect seen == [
+    "This part: Where height was gained and lost",
+    "Glide 1: 0:05:00 to 0:05:46",
+    "Climb 1: 0:05:46 to 0:07:23",
+    "Glide 2: 0:07:23 to 0:08:20",
+    "This part: Where height was gained and lost",
+  ]
+  expect not picture.contains("The whole flight") and not picture.contains(">Release<")
+}
+
+test "a part's map and chart fit it, as they would a log of just its readings" {
+  whole = whole_day().flight
+  inside = whole.track.readings.filter(reading => 300_000 <= reading.ms <= 500_000)
+  alone = Screen.at(picture_of(Pilot { readings: inside }), 0.0)
+  screen = Screen.at(picture_of_part(whole, 300, 500), 0.0)
+  expect screen.all("path ") == alone.all("path ") and not alone.all("path ").is_empty()
+  expect screen.all(`class="small end"`) == alone.all(`class="small end"`)
+  expect map_scale(screen) > map_scale(Screen.at(draw(whole_day()), 0.0)) * 2.0
+}
+
+test "a part's chart marks the whole log's minutes, or else its own start" {
+  (from, to, expected) =
+    each((330, 436, `0:06:00 at x="376", 0:07:00 at x="976"`), (310, 330, `0:05:10 at x="76"`))
+  ticks = Screen.at(picture_of_part(whole_day().flight, from, to), 0.0).all(`y="171"`)
+  expect ticks.map(tick => "{tick.text} at {tick.tag.words().list()[1]}").join(", ") == expected
+}
+
+test "any part makes a replay that plays" (legs: [Leg; 6], from: u8, seconds: u8) {
+  whole = Flight.of(launch_model.flown(legs, begins_standing: true))
+  part = whole.track.part_between(Int(from), Int(from) + seconds) else return
+  expect_playable(draw(Film.of(whole.cut_to(part))))
+}
