@@ -160,6 +160,23 @@ pub fn Flight.of(take track: Track, releases: [Int] = []) -> Flight {
 // Divides a part afresh, like a log of just its readings. Takes the releases that the whole flight
 // was given.
 pub fn Flight.cut_to(self, part: Part, releases: [Int] = []) -> Flight {
+  require 0 <= part.first <= part.last < @track.readings.size
+
+  // Its totals and its wind have nothing to come from but the part's own readings and circles.
+  claim identical(result.track, @track.cut_to(part))
+  claim identical(result.circles, circles.find(result.track))
+
+  // No step from one of the whole log's takeoffs up to its release is part of a climb of either
+  // kind.
+  claim every launch in @launches {
+    every stretch in result.stretches {
+      if stretch.kind.is_climbing {
+        part.first + stretch.span.last <= launch.first
+          or launch.let_go <= part.first + stretch.span.first
+      }
+    }
+  }
+
   kept = @track.cut_to(part)
   found = circles.find(kept)
   draft = activity.first_draft(kept)
@@ -187,6 +204,14 @@ fn Flight.around(
   take labels: List<Activity>,
   take launched: List<Launch>,
 ) -> Flight {
+  proved require circles.is_in_order(found) and activity.is_draft(track, draft, found)
+  proved require activity.is_sound(track, labels, found)
+  proved require not draft.has(:launching) and not labels.has(:launching)
+  proved require not labels.has(:landing)
+  proved require every launch in launched { launches.is_placed(track, found, launch) }
+  claim identical(result.track, old track) and identical(result.circles, old found)
+  claim result.launches == old launched and result.takeoffs == launches.takeoffs(old labels)
+
   takeoffs = launches.takeoffs(labels)
   if not launched.is_empty() {
     // A rise or a spell of circling counts only from the release, so the rest is judged again.

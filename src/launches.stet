@@ -29,7 +29,8 @@ pub table Reason | message: LogLine {
 
 // The launch is in the log, and neither of its ends splits a circle.
 pub spec fn is_placed(track: Track, found: [Circle], launch: Launch) -> Bool {
-  0 <= launch.first < launch.release < track.readings.size
+  0 <= launch.first < launch.let_go <= launch.release < track.readings.size
+    and is_moved_from(found, launch.let_go, launch.release)
     and (launch.end == launch.release
       or (launch.end == launch.release + 1 and not track.continues_after(launch.release)))
     and every circle in found {
@@ -47,12 +48,11 @@ pub spec fn is_given(
   seconds: Int,
   launch: Launch,
 ) -> Bool {
-  any at in launch.first + 1..=launch.release {
-    track.is_first_from(seconds, at)
-      and (launch.first == 0 or starts.has(launch.first))
-      and (every start in starts { not launch.first < start <= at })
-      and is_moved_from(found, at, launch.release)
-  }
+  launch.first < launch.let_go <= launch.release
+    and track.is_first_from(seconds, launch.let_go)
+    and (launch.first == 0 or starts.has(launch.first))
+    and (every start in starts { not launch.first < start <= launch.let_go })
+    and is_moved_from(found, launch.let_go, launch.release)
 }
 
 spec fn is_moved_from(found: [Circle], at: Int, release: Int) -> Bool {
@@ -209,8 +209,15 @@ pub fn tows_in(part: Part, launched: [Launch]) -> List<Tow> {
 
 // The launch that holds all of a tow. A part has circles of its own, which it mustn't split.
 pub fn Tow.launch(self, track: Track, found: [Circle], labels: [Activity]) -> Launch {
+  proved require labels.size == track.readings.size and 0 <= @from < @to < labels.size
+  proved require circles.is_in_order(found) and are_airborne(found, labels)
+  claim is_placed(track, found, result) and result.first <= @from and result.let_go == @to
+
   var first = @from
-  for circle in reverse found {
+  for index, circle in reverse found {
+    invariant 0 <= first <= @from
+    invariant every k in index..found.size { not found[k].first < first <= found[k].last }
+
     if circle.first < first <= circle.last { first = circle.first }
   }
 
@@ -218,6 +225,8 @@ pub fn Tow.launch(self, track: Track, found: [Circle], labels: [Activity]) -> La
 }
 
 fn Launch.of(track: Track, found: [Circle], labels: [Activity], first: Int, let_go: Int) -> Launch {
+  proved require circles.is_in_order(found)
+
   release = outside_circles(found, let_go)
 
   // Just before a gap or the end of the log, the release would be left as a glide of one reading.

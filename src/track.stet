@@ -19,7 +19,7 @@ pub type Track {
   pub readonly gap_seconds: GapSeconds,
   gaps: List<Int>,
 }
-  claim @readings.size > 0
+  claim @readings.size > 0 and @origin_ms <= @readings[0].ms
   claim wild.is_in_time_order(@readings)
   claim every i in 0..@gaps.size {
     every j in 0..i { @gaps[j] < @gaps[i] }
@@ -52,8 +52,26 @@ pub fn Track.of(logged: [Reading], gap_seconds: GapSeconds = default_gap_seconds
   }
 }
 
+spec fn Track.is_between(self, from: Int?, to: Int?, at: Int) -> Bool {
+  0 <= at < @readings.size
+    and (if from is some(seconds) { @readings[at].ms - @origin_ms >= seconds * 1000 })
+    and (if to is some(seconds) { @readings[at].ms - @origin_ms <= seconds * 1000 })
+}
+
 // Takes seconds into the log. Returns none if there are fewer than two readings between them.
 pub fn Track.part_between(self, from: Int?, to: Int?) -> Part? {
+  claim if result is some(part) {
+    0 <= part.first < part.last < @readings.size and every at in 0..@readings.size {
+      (part.first <= at <= part.last) == @is_between(from, to, at)
+    }
+  } else {
+    every at in 0..@readings.size {
+      every other in 0..at {
+        not (@is_between(from, to, at) and @is_between(from, to, other))
+      }
+    }
+  }
+
   first = if from is some(seconds) { try @first_from(seconds) } else { 0 }
   end = if to is some(seconds) {
     @readings.partition_point(reading => (reading.ms - @origin_ms).ceil_div(1000) <= seconds)
@@ -67,6 +85,13 @@ pub fn Track.part_between(self, from: Int?, to: Int?) -> Part? {
 // Wild readings aren't looked for again, since the part's ends could make good ones look wild.
 pub fn Track.cut_to(self, part: Part) -> Track {
   require 0 <= part.first <= part.last < @readings.size
+  claim identical(result.readings, @readings[part.first..=part.last])
+  claim result.origin_ms == @origin_ms and result.gap_seconds == @gap_seconds
+
+  // Each reading of the log is counted once, as kept, left out or removed.
+  claim result.removed_count == @removed_count
+  claim result.left_out_count is some(count)
+    and result.readings.size + count == @readings.size + (@left_out_count else 0)
 
   readings = @readings[part.first..=part.last]
   Track {
