@@ -49,3 +49,16 @@ grep -q ' Landing 1 .* flight time 15:06:49' report
 python3 -c 'import xml.dom.minidom; xml.dom.minidom.parse("day.svg")'
 grep -q '>0:01:00 to 10:06:00<' day.svg
 grep -q '>Release<' day.svg
+
+# An hour of it, and then a part that begins on tow.
+"$PROGRAM" report day.csv --from 7:04:20 --to 8:04:20 > report
+grep -q '^7:04:20 .* Glide 1 ' report
+grep -q '^36,001 readings kept, 504,520 left out, and 0 removed' report
+grep -q '^Wind  *18 km/h from 270°' report
+[ "$(grep -c ' Climb [0-9]* ' report)" = 6 ]
+
+"$PROGRAM" replay day.csv --from 0:02:00 -o part.svg
+python3 -c 'import xml.dom.minidom; xml.dom.minidom.parse("part.svg")'
+grep -q '>Launch 1<' part.svg
+grep -q '>0:02:00 to 0:04:20<' part.svg
+grep -q '>Climb 90<' part.svg
