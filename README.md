@@ -16,6 +16,7 @@ neither the tug's work nor the height that she throws away to land counts as soa
     glider report tmp/flight.csv                      # each climb and glide, as text
     glider replay tmp/flight.csv --seconds 45 -o tmp/flight.svg
     glider report tmp/flight.csv --release 0:02:13    # say when the tow ended
+    glider replay tmp/flight.csv --from 0:06:00 --to 0:14:00 -o tmp/part.svg   # just a part
 
 `--seconds` sets the length of the whole replay. `--gap` sets how many seconds of silence make a
 gap, which is more than 10 unless you say otherwise.
@@ -24,6 +25,12 @@ The release is guessed to be the highest point after the takeoff, before the gli
 30 m, flies a circle in under 40 seconds or stands still. It has to be 80 m or more up. If the guess
 is wrong, give `report` or `replay` the time with `--release`, in the report's H:MM:SS. For several
 flights, separate the times with commas, in any order. Any other flight keeps the guess.
+
+To see just a part of a log, give `report` or `replay` a `--from`, a `--to` or both, in the report's
+H:MM:SS. The part is divided, numbered and totaled like a log of just its readings, with its own
+wind, and it needs at least two of them. Its times, and those for `--release`, are still the full
+report's. One thing carries over: a part that cuts a launch shows it as a launch if the tow would
+otherwise count as a climb.
 
 A log is an IGC file from a flight recorder, or CSV like this:
 
@@ -61,6 +68,9 @@ or written.
 - The log can't say where the ground is. A stop at a field that's over 100 m above both ends of the
   log shows as flight, and hovering below that height can show as standing still, with a landing before
   it and a launch after it.
+- A part knows only its own ends. For a flight's landing and flight time, include 10 seconds or more
+  of standing still before the takeoff and after the stop. In a part that begins or ends high up,
+  hovering can show as standing still. In one that ends on tow, the map marks a release too early.
 - A frozen receiver is only noticed if the steps into and out of the freeze each cover 10 m, at
   10 m/s or more. In a sparse log, a real stop can look the same, and show as a gap.
 - An error that a glider could have flown is kept. With a reading every 4 seconds, one can show as a
@@ -78,7 +88,8 @@ or written.
 ## What's proved
 
 The proofs are about calls that return, so they don't rule out a panic. Apart from the last, they
-stop before anything is printed or drawn.
+stop before anything is printed or drawn. With `--from` or `--to`, the retained readings are the
+part's.
 
 - Every retained reading belongs to exactly one stretch, and the stretches are in order.
 - Every retained reading is one that was read from the log, and they're in order of time. Which ones
@@ -93,9 +104,15 @@ stop before anything is printed or drawn.
 - No step from the start of a launch to its release is part of a climb or a straight climb, so none
   counts toward the total that's climbed. Finding the takeoffs and guessing a release are only tested,
   and so is choosing the best climb from among the climbs.
-- Each release that's given and accepted has a launch. It runs from the latest takeoff, or with none
-  from the first reading, to the first reading at or after that time, or to the end of the circle that
-  this is inside. Any other launch begins at a takeoff. Which times are refused is only tested.
+- In a whole log, each release that's given and accepted has a launch. It runs from the latest
+  takeoff, or with none from the first reading, to the first reading at or after that time, or to the
+  end of the circle that this is inside. Any other launch begins at a takeoff. Which times are refused
+  is only tested, and so is where a part's launches are.
+- A part has exactly the whole log's retained readings from `--from` to `--to`, and there's none only
+  if they're fewer than two. Its stretches cover just those, and its wind comes from circles found in
+  them alone. That it's divided like a log of just those readings is only tested.
+- No step from the start of one of the whole log's launches to its release, as given or guessed, is
+  part of a climb or a straight climb in any part.
 - No release changes the retained readings, the gaps, the circles or the flight's wind.
 - No glide, landing or stretch of standing still hides a rise of 80 m or more that has no dip of 30 m
   or more in it. Every straight climb holds such a rise, none of which is from a gap or the other
@@ -132,12 +149,14 @@ stop before anything is printed or drawn.
 ## What's only tested
 
 Reading the log, telling wild readings from good ones, where one stretch gives way to the next,
-finding landings, the enlarging of climbs, and all that's printed or drawn.
+finding landings, the enlarging of climbs, and all that's printed or drawn. That includes the times
+that a part shows, and that a run with neither `--from` nor `--to` says nothing of parts.
 
 The tests fly exact and noisy flights whose wind and thermals are known, and compare launches,
-landings, straight climbs and the cuts in circling with slow models. They put spikes and bursts in
-logs with a reading every second and every 4 seconds, and jumps and distant bursts in logs as sparse
-as one a minute. They check that wrong times, frozen positions and damaged IGC lines leave the other
-readings alone. A small SVG viewer plays the replay, to see the cards come in order, the map zoom in
-and mark each release, and the strongest side and the wind point the right way. A script runs a
-15-hour log through the built program. None of them uses a real recorder's log or a real browser.
+landings, straight climbs and the cuts in circling with slow models, and parts with logs of just
+their readings. They put spikes and bursts in logs with a reading every second and every 4 seconds,
+and jumps and distant bursts in logs as sparse as one a minute. They check that wrong times, frozen
+positions and damaged IGC lines leave the other readings alone. A small SVG viewer plays the replay,
+to see the cards come in order, the map zoom in and mark each release, and the strongest side and
+the wind point the right way. A script runs a 15-hour log through the built program. None of them
+uses a real recorder's log or a real browser.
