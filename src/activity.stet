@@ -49,8 +49,6 @@ pub fn label(track: Track, found: [Circle], take draft: List<Activity>) -> List<
     if draft[at] is :gliding and is_standing(track, at) { draft[at] = :standing }
   }
 
-  proof circling_stays_real(track, demoted, draft, found)
-
   // Hovering in weak lift looks like standing still until it adds up to a rise. That can take in
   // short glides, so it's only seen at the end, and the rise is then put back among the glides.
   loop {

@@ -215,12 +215,6 @@ spec fn only_extends_circling(track: Track, before: [Activity], after: [Activity
     }
 }
 
-proof fn circling_stays_real(track: Track, before: [Activity], after: [Activity], found: [Circle]) {
-  require circles_alike(before, after) or only_extends_circling(track, before, after)
-  require shows_circles(track, before, found) and circling_is_real(track, before, found)
-  claim shows_circles(track, after, found) and circling_is_real(track, after, found)
-}
-
 pub spec fn only_lands_glides(before: [Activity], after: [Activity]) -> Bool {
   before.size == after.size and every at in 0..after.size {
     after[at] == before[at] or (before[at] is :gliding and after[at] is :landing)

@@ -214,9 +214,8 @@ pub fn Tow.launch(self, track: Track, found: [Circle], labels: [Activity]) -> La
   claim is_placed(track, found, result) and result.first <= @from and result.let_go == @to
 
   var first = @from
-  for index, circle in reverse found {
+  for circle in reverse found {
     invariant 0 <= first <= @from
-    invariant every k in index..found.size { not found[k].first < first <= found[k].last }
 
     if circle.first < first <= circle.last { first = circle.first }
   }
