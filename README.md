@@ -87,70 +87,80 @@ or written.
 
 ## What's proved
 
-The proofs are about calls that return, so they don't rule out a panic. Apart from the last, they
-stop before anything is printed or drawn. With `--from` or `--to`, the retained readings are the
-part's.
+The proofs don't rule out a panic. They start once the options and the log have been read and,
+apart from the last, stop before anything is printed or drawn. They take distances, courses, drift
+and each side's climb rate as given: measuring those is only tested. With `--from` or `--to`, the
+retained readings are the part's.
+
+**Readings and gaps**
 
 - Every retained reading belongs to exactly one stretch, and the stretches are in order.
-- Every retained reading is one that was read from the log, and they're in order of time. Which ones
-  are retained is only tested.
+- Every retained reading was read from the log, and they're in order of time. Which ones are
+  retained is only tested.
 - A silence that's longer than the gap limit is always a gap, and no stretch spans a gap. A shorter
-  step is never a gap if it takes at most 150 m/s over the ground and 30 m/s up or down. Measuring
-  distance over the ground is only tested.
-- The list from which the report and the replay are made has each stretch and each gap once, in
-  order, and no gap that the log doesn't have.
-- The total that's climbed is never more than the log shows to be gained outside those silences. No
-  stretch is called a climb unless it gained height, and no circling that did is called wasted.
-- No step from the start of a launch to its release is part of a climb or a straight climb, so none
-  counts toward the total that's climbed. Finding the takeoffs and guessing a release are only tested,
-  and so is choosing the best climb from among the climbs.
-- In a whole log, each release that's given and accepted has a launch. It runs from the latest
-  takeoff, or with none from the first reading, to the first reading at or after that time, or to the
-  end of the circle that this is inside. Any other launch begins at a takeoff. Which times are refused
-  is only tested, and so is where a part's launches are.
-- A part has exactly the whole log's retained readings from `--from` to `--to`, and there's none only
-  if they're fewer than two. Its stretches cover just those, and its wind comes from circles found in
-  them alone. That it's divided like a log of just those readings is only tested.
-- No step from the start of one of the whole log's launches to its release, as given or guessed, is
-  part of a climb or a straight climb in any part.
+  step is never a gap if it takes at most 150 m/s over the ground and 30 m/s up or down.
+- The report and the replay are made from a list that has each stretch and each gap once, in order,
+  and no gap that the log doesn't have.
+
+**Height**
+
+- "Climbed" is never more than the log shows you gaining outside those silences.
+- Every climb gained height, and no wasted circles did.
+- No glide, landing or stretch of standing still hides a rise, which is a gain of 80 m or more with
+  no dip of 30 m or more. A rise that's split between two stretches isn't covered.
+- Every straight climb holds such a rise, with no gap in it.
+- No wasted circles hide a gain of 60 m or more, and no climb hides a loss of 60 m or more. That's
+  measured only at the stretch's ends, and where each circle after its first begins.
+- You're never standing still more than 100 m above both the first and the last retained reading.
+  What else counts as standing still is only tested.
+
+**Launches and parts**
+
+- Nothing from the start of a launch to its release counts as a climb or a straight climb, or toward
+  "Climbed". That covers only the launches that are found: a tow that's missed can count as a climb.
+  Finding takeoffs, guessing releases and choosing the best climb are only tested.
+- In a whole log, each `--release` that's accepted has a launch. It starts at the latest takeoff, or
+  with none at the first reading. It ends at the first reading at or after your time or, if that's
+  inside a circle, at the circle's end. Any other launch starts at a takeoff. Which times are refused
+  is only tested.
 - No release changes the retained readings, the gaps, the circles or the flight's wind.
-- No glide, landing or stretch of standing still hides a rise of 80 m or more that has no dip of 30 m
-  or more in it. Every straight climb holds such a rise, none of which is from a gap or the other
-  side of one. Just where a straight climb starts and ends is only tested, and so is what counts as
-  standing still. A rise that's partly in one stretch and partly in the next isn't covered.
-- No reading of a stretch of standing still is more than 100 m above both the first and the last
-  retained reading.
-- In each circle the course turned steadily through at least 360°, with no gap, and with no silence
-  of over 8 seconds in it or at either end. The turn is the sum of the changes of course, each taken
-  the short way. Measuring the course is only tested.
-- A reading that has a course is in a steady turn if, for 4 seconds each side of it, every step
-  turns one way at 4° a second or more, by at most 150°, and takes at most 8 seconds.
-- Each 360° of a steady turn is found as a circle, counting from the turn's start or from the circle
-  before. That covers those that get 40 m from where they began, and take over 8 seconds without
-  their last step. That smaller or quicker ones are dropped is only tested.
-- Launches aside, a stretch is a climb or wasted circles exactly when a circle starts in it. Every
-  circle starts in exactly one stretch. That holds the whole of the circle, which may end on the
-  reading where the next stretch begins.
-- From one mark to a later one, no wasted circles hide a gain of 60 m or more, and no climb hides a
-  loss of 60 m or more. A stretch's marks are its start, the start of each of its circles but the
-  first, and its end. That circling is cut only at its tops and bottoms is only tested.
+- A part has exactly the whole log's retained readings from `--from` to `--to`, as long as there are
+  two or more. Its stretches and its wind come from those alone.
+- No part counts any of the whole log's launches as climbing, up to the release that was given or
+  guessed. A launch that only the part could find isn't covered. Where a part's launches are is only
+  tested, and so is dividing it like a log of its own.
+
+**Circles and wind**
+
+- In each circle your course turned through at least 360°, with no gap, and with no silence of over
+  8 seconds in it or at either end. That you didn't straighten out on the way is only tested.
+- Each 360° of a steady turn is found as a circle, if it gets 40 m from where it began and takes over
+  8 seconds without its last step. Circles are counted from the start of the turn, one after another.
+  That smaller or quicker ones are dropped is only tested.
+- A turn always counts as steady where you have a course and, for 4 seconds before and after, every
+  step turns the same way at 4° a second or more. No step may take over 8 seconds or turn over 150°.
+- Every circle starts in exactly one stretch, and is over by the time that the next stretch begins.
+  Launches aside, a stretch is a climb or wasted circles exactly when a circle starts in it.
 - The flight's wind is the total drift of its circles over their total time, and there's a wind
-  exactly when there's a circle. Measuring each circle's drift and time is only tested.
-- The strongest side has the highest of the sides' climb rates, and there's one exactly when they
-  differ by 0.4 m/s or more. Measuring those is only tested.
-- Each stretch and gap gets one scene of the replay, in order, with no time between one scene and
-  the next. Before `--seconds` rescales them, straight flight, launches and landings play at 100
-  times real speed, and climbs and wasted circles at 24 times.
-- The program writes a file only after it has checked that the file doesn't read as a flight log.
-  That check is made on every run, after the input is read and the picture is drawn. What it takes
-  for a log is only tested. It doesn't cover a log that another program puts there in the moment
-  that the saving takes.
+  exactly when there's a circle.
+- The strongest side is the one with the highest climb rate, and there's one exactly when the sides
+  differ by 0.4 m/s or more.
+
+**The replay**
+
+- Each stretch and gap gets one scene, in order, with no time between one scene and the next. Before
+  `--seconds` rescales them, straight flight, launches and landings play at 100 times real speed, and
+  climbs and wasted circles at 24 times.
+- Just before a file is written, it's checked, on every run, not to read as a flight log. What
+  counts as a log is only tested. A log that another program puts there during the saving isn't
+  covered.
 
 ## What's only tested
 
-Reading the log, telling wild readings from good ones, where one stretch gives way to the next,
-finding landings, the enlarging of climbs, and all that's printed or drawn. That includes the times
-that a part shows, and that a run with neither `--from` nor `--to` says nothing of parts.
+Reading the log, reading the options and passing them on, telling wild readings from good ones, where
+one stretch gives way to the next, finding landings, the enlarging of climbs, and all that's printed
+or drawn. That includes the times that a part shows, and that a run with neither `--from` nor `--to`
+says nothing of parts.
 
 The tests fly exact and noisy flights whose wind and thermals are known, and compare launches,
 landings, straight climbs and the cuts in circling with slow models, and parts with logs of just
