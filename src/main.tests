@@ -447,3 +447,100 @@ test "one reading doesn't make a part, and a time needs its hours" with scenario
     expect refused.exit_code == 2 and refused.stdout == "" and refused.stderr.contains(named)
   })
 }
+
+// A tow from 0:00:44 to 0:04:44, a hover 600 m up, a straight climb, and a stop at 0:17:48.
+fn wave_flight() -> Text {
+  var pilot = Pilot { log_every_ms: 2000, airspeed: 24.97 }
+  pilot.wait_and_roll()
+  pilot.fly(240, climb: 3.0)
+  pilot.fly(120)
+  pilot.roll(90, 1.0)
+  for (seconds, climb) in [(120, 1.0), (160, -1.0), (280, -2.0), (2, 0.0)] {
+    pilot.fly(seconds, climb: climb)
+  }
+
+  pilot.roll_to_stop()
+  log.to_csv(pilot.readings)
+}
+
+test "a part doesn't land where the glider hovered high up" with scenarios {
+  expect_report(
+    wave_flight(),
+    "--from 0:05:30 --to 0:11:58",
+    """
+        Start     Time  What              Height   m/s  Notes
+      0:05:30  0:02:44  Glide 1            -74 m  -0.5  distance 1.9 km, glide ratio 26:1
+      0:08:14  0:02:00  Straight climb 1  +120 m  +1.0  distance 3.0 km
+      0:10:14  0:01:44  Glide 2           -104 m  -1.0  distance 2.6 km, glide ratio 25:1
+
+      Climbed         +120 m
+      Glides          -178 m
+      Wasted circles  0 m
+      Steepest glide  Glide 1, at 26:1
+      Wind            unknown: no complete circle
+
+      195 readings kept, 357 left out, and 0 removed as wild or repeated.
+
+      """,
+  )
+}
+
+test "a part cuts the whole log's launch and landing" with scenarios {
+  expect_report(
+    wave_flight(),
+    "--from 0:04:20 --to 0:17:06",
+    """
+        Start     Time  What              Height   m/s  Notes
+      0:04:20  0:00:24  Launch 1           +72 m  +3.0  distance 599 m
+      0:04:44  0:03:30  Glide 1           -120 m  -0.6  distance 3.1 km, glide ratio 26:1
+      0:08:14  0:02:00  Straight climb 1  +120 m  +1.0  distance 3.0 km
+      0:10:14  0:05:40  Glide 2           -520 m  -1.5  distance 8.5 km, glide ratio 16:1
+      0:15:54  0:01:12  Landing 1         -144 m  -2.0  distance 1.8 km
+
+      Launches        +72 m
+      Climbed         +120 m
+      Glides          -640 m
+      Wasted circles  0 m
+      Landings        -144 m
+      Steepest glide  Glide 1, at 26:1
+      Wind            unknown: no complete circle
+
+      384 readings kept, 168 left out, and 0 removed as wild or repeated.
+
+      """,
+  )
+}
+
+test "a part from a takeoff to a stop has the landing and its flight time" with scenarios {
+  expect_report(
+    wave_flight(),
+    "--from 0:00:44 --to 0:17:48",
+    """
+        Start     Time  What              Height   m/s  Notes
+      0:00:44  0:04:00  Launch 1          +720 m  +3.0  distance 6.0 km
+      0:04:44  0:03:30  Glide 1           -120 m  -0.6  distance 3.1 km, glide ratio 26:1
+      0:08:14  0:02:00  Straight climb 1  +120 m  +1.0  distance 3.0 km
+      0:10:14  0:05:40  Glide 2           -520 m  -1.5  distance 8.5 km, glide ratio 16:1
+      0:15:54  0:01:54  Landing 1         -200 m  -1.8  distance 2.6 km, flight time 0:17:04
+
+      Launches        +720 m
+      Climbed         +120 m
+      Glides          -640 m
+      Wasted circles  0 m
+      Landings        -200 m
+      Steepest glide  Glide 1, at 26:1
+      Wind            unknown: no complete circle
+
+      513 readings kept, 39 left out, and 0 removed as wild or repeated.
+
+      """,
+  )
+}
+
+test "the map marks no release that's past the part's end" with scenarios {
+  (to, marks) = each(("0:03:00", 0), ("0:04:42", 0), ("0:04:44", 1), ("0:04:46", 1))
+  with_tool(() => {
+    picture = run_command("replay - --to {to}", input: wave_flight()).stdout
+    expect picture.contains(">Launch 1<") and picture.count(">Release<") == marks
+  })
+}
