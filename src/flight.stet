@@ -126,6 +126,12 @@ spec fn is_apart(span: Span, launch: Launch) -> Bool {
   span.last <= launch.first or launch.release <= span.first
 }
 
+spec fn Flight.shows(self, kind: Kind, at: Int) -> Bool {
+  any stretch in @stretches {
+    stretch.kind == kind and stretch.span.first <= at < stretch.span.end
+  }
+}
+
 // `releases` has the seconds into the log of any that the pilot gave.
 pub fn Flight.of(take track: Track, releases: [Int] = []) -> Flight {
   claim if releases.is_empty() { succeeds }
@@ -174,6 +180,13 @@ pub fn Flight.cut_to(self, part: Part, releases: [Int] = []) -> Flight {
         part.first + stretch.span.last <= launch.first
           or launch.let_go <= part.first + stretch.span.first
       }
+    }
+  }
+
+  // It never shows standing still or a landing where the whole log doesn't.
+  claim every stretch in result.stretches {
+    every at in stretch.span.first..max(stretch.span.last, stretch.span.first + 1) {
+      if stretch.kind is :standing | :landing { @shows(stretch.kind, part.first + at) }
     }
   }
 

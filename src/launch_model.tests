@@ -16,8 +16,8 @@ pub type Tens = Int where 1 <= it <= 9
 pub type Slope = Int where 0 <= it < 12
 const leg_meters = [80, 79, 50, 30, 1, 0, 110, -1, -29, -30, -100, -200]
 
-// The log ends above all the rest, so that the glider can stand still anywhere.
-pub fn flown(legs: [Leg], begins_standing: Bool) -> Track {
+// If the log ends high above all the rest, the glider can stand still anywhere.
+pub fn flown(legs: [Leg], begins_standing: Bool, ends_high: Bool = true) -> Track {
   var pilot = Pilot { wind: vec2(2.0, 1.0), log_every_ms: 2000 }
   if begins_standing { pilot.wait_and_roll() }
   for leg in legs {
@@ -32,7 +32,7 @@ pub fn flown(legs: [Leg], begins_standing: Bool) -> Track {
     }
   }
 
-  pilot.fly_unlogged(600, climb: 5.0)
+  pilot.fly_unlogged(600, climb: if ends_high { 5.0 } else { -1.0 })
   pilot.fly(10)
   pilot.track()
 }

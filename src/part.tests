@@ -1,9 +1,12 @@
 // Compares a part of a log with a log of just its readings.
 import vectors { vec2 }
 import ./activity
-import ./flight { Flight, Kind }
+import ./debrief
+import ./film { Film }
+import ./flight { Flight, Kind, Stretch }
 import ./launch_model { Leg }
 import ./launches { BadRelease, Tow }
+import ./map
 import ./pilot { Pilot, creeping }
 import ./track { Part, Track }
 
@@ -164,4 +167,70 @@ test "a part is divided like a log of just its readings, unless that would credi
   expect (shown.stretches == alone.stretches) != credits_a_tow(whole, part, alone)
   expect shown.takeoffs == alone.takeoffs
   expect shown.circles == alone.circles and shown.wind() == alone.wind()
+}
+
+fn stretch_at(flown: Flight, at: Int) -> Stretch {
+  flown.stretches.first_where(stretch => at < stretch.span.end) else panic("each reading has one")
+}
+
+// The kinds that a part takes from the whole log.
+fn settled(stretch: Stretch) -> Kind? {
+  if stretch.kind is :standing | :launch | :landing { stretch.kind } else { none }
+}
+
+fn flight_time(flown: Flight, stretch: Stretch) -> Text? {
+  debrief.facts(flown, stretch).first_where(fact => fact.label == "Flight time")?.value
+}
+
+fn expect_agreement(whole: Flight, part: Part, given: [Int]) {
+  shown = whole.cut_to(part, given)
+  for at in part.first..=part.last {
+    own_at = at - part.first
+    (own, full) = (stretch_at(shown, own_at), stretch_at(whole, at))
+    if at == part.last and whole.track.continues_after(at - 1) {
+      expect own.span.first < own_at
+    } else if settled(own) != settled(full) {
+      // Only a circle that would have been split changes anything.
+      expect own.kind is :launch or (own.kind.is_circling and full.kind is not :launch)
+      expect shown.circles.any(circle => {
+        circle.first <= own_at < circle.last
+          and stretch_at(whole, part.first + circle.first).span.last < part.first + circle.last
+      })
+    } else if own.kind is :landing and own.span.first == own_at {
+      is_held =
+        full.span.last <= part.last and whole.takeoffs.any(start => part.first <= start <= at)
+      expect flight_time(shown, own) == if is_held { flight_time(whole, full) } else { none }
+    }
+  }
+
+  expect map.draw(Film.of(shown)).text().count(">Release<")
+    == whole.launches.count(launch => part.first < launch.end and launch.release <= part.last)
+}
+
+// The readings on and beside the start of each stretch.
+fn edges_of(whole: Flight) -> List<Int> {
+  whole.stretches
+    .flat_map(stretch => List.filled_by(3, k => stretch.span.first + k - 1))
+    .filter(at => 0 <= at < whole.track.readings.size)
+}
+
+test "a part's standing still, launches and landings are the whole log's" (
+  legs: [Leg; 10],
+  begins_standing: Bool,
+  ends_high: Bool,
+  picks: [(u16, u16); 4],
+  release: u8?,
+) {
+  var given = List<Int>()
+  if release is some(seconds) { given.push(seconds) }
+  logged = launch_model.flown(legs, begins_standing, ends_high)
+  whole = Flight.of(logged, given) catch BadRelease(_) { return }
+  edges = edges_of(whole)
+  for (one, other) in picks {
+    expect_agreement(whole, pick(logged, one, other), given)
+    (a, b) = (edges[Int(one) % edges.size], edges[Int(other) % edges.size])
+    if a != b {
+      expect_agreement(whole, Part { first: min(a, b), last: max(a, b) }, given)
+    }
+  }
 }
