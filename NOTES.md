@@ -1,9 +1,7 @@
 # Notes
 
 ## Open questions about the spec
-- **Should a part that cuts a launch count the rest of the tow as a climb?** A log of just those
-  readings would, since it has no takeoff or no release, but rule 13 forbids it. Here rule 13 wins: a
-  part that would count any of a tow as climbing takes its launches from the whole log.
+None.
 
 ## Rules that must always hold
 1. Every reading that's kept belongs to exactly one stretch of my flight.
@@ -20,12 +18,13 @@
 10. From one mark to a later one, no wasted circles hide a gain of 60 m or more, and no climb hides
     a loss of 60 m or more.
 11. Every circle that I completed belongs to exactly one stretch.
-12. I'm never standing still more than 100 m above both the first and the last reading kept.
-13. No height that I gained between a takeoff and its release counts toward "Climbed" or "Best
-    climb".
+12. I'm never standing still more than 100 m above both the first and the last reading kept of the
+    whole log.
+13. No height that I gained in a launch counts toward "Climbed" or "Best climb", even in a part.
 14. Whatever release I give, the gaps and the flight's wind stay the same, and rules 1 and 11 hold.
 15. Nothing that I flew outside a part counts in its totals or its wind.
 16. Without `--from` or `--to`, every report and replay is of the whole log, with no word of a part.
+17. A part never shows me standing still or landing where the full report doesn't.
 
 ## Other rules that a user would notice
 - A line that can't be read, or has a value out of range, is skipped with a warning. The exit code is
@@ -134,13 +133,15 @@
   `--from` to the last at or before `--to`, or to that end of the log if one isn't given.
 - A malformed `--from` or `--to` is refused by name. A part of under two readings is refused, naming
   whichever of the two were given, before any release is judged. No warning is printed with either.
-- A part is divided, numbered and totaled like a log of just its readings, with its own wind. Those are
-  the readings "kept", in rules 1 and 12 too. A landing whose takeoff isn't in it has no flight time.
-- `--release` is judged on the whole log. A part then passes over any release that a log of just its
-  readings would refuse, and of two for one of its launches it uses the earlier.
-- By rule 13, a part may have no climb or straight climb between one of the whole log's takeoffs and
-  its release, as given or guessed. If it would, its launches are the whole log's, cut to the part and
-  widened to split none of its circles. One that's cut short has its release marked at the part's end.
+- A part's standing still, launches and landings are the whole log's, cut to the part, and take in no
+  further short glide. The rest is divided like a log of just its readings, with its own circles.
+- No stretch begins on a part's last reading, unless that follows a gap. A landing has its flight time
+  only if the part holds its takeoff and its end.
+- A part's launch grows to hold any of the part's circles that it would split, and its release is
+  marked where it then ends. Standing still or a landing gives way to a circle that it would split. A
+  circle that's wholly inside one changes only the wind.
+- `--release` is judged on the whole log. A part's map marks a release only if the part shows some of
+  its launch, and the whole log's release isn't past the part's end.
 - With either option, the count says how many readings were left out, even if none were, and the
   replay's card of totals is "This part". The readings removed and the damaged lines are the whole
   log's, and the warning about gaps is the part's.

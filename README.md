@@ -27,10 +27,10 @@ is wrong, give `report` or `replay` the time with `--release`, in the report's H
 flights, separate the times with commas, in any order. Any other flight keeps the guess.
 
 To see just a part of a log, give `report` or `replay` a `--from`, a `--to` or both, in the report's
-H:MM:SS. The part is divided, numbered and totaled like a log of just its readings, with its own
-wind, and it needs at least two of them. Its times, and those for `--release`, are still the full
-report's. One thing carries over: a part that cuts a launch shows it as a launch if the tow would
-otherwise count as a climb.
+H:MM:SS. The part needs at least two readings. Its standing still, launches and landings are the whole
+log's, cut to the part, and change only to keep a circle whole. The rest is divided like a log of just
+its readings. It has its own numbers, totals and wind, but its times, and those for `--release`, are
+still the full report's.
 
 A log is an IGC file from a flight recorder, or CSV like this:
 
@@ -68,9 +68,7 @@ or written.
 - The log can't say where the ground is. A stop at a field that's over 100 m above both ends of the
   log shows as flight, and hovering below that height can show as standing still, with a landing before
   it and a launch after it.
-- A part knows only its own ends. For a flight's landing and flight time, include 10 seconds or more
-  of standing still before the takeoff and after the stop. In a part that begins or ends high up,
-  hovering can show as standing still. In one that ends on tow, the map marks a release too early.
+- A part gives a landing its flight time only if it holds both the takeoff and the end of the landing.
 - A frozen receiver is only noticed if the steps into and out of the freeze each cover 10 m, at
   10 m/s or more. In a sparse log, a real stop can look the same, and show as a gap.
 - An error that a glider could have flown is kept. With a reading every 4 seconds, one can show as a
@@ -90,7 +88,7 @@ or written.
 The proofs don't rule out a panic. They start once the options and the log have been read and,
 apart from the last, stop before anything is printed or drawn. They take distances, courses, drift
 and each side's climb rate as given: measuring those is only tested. With `--from` or `--to`, the
-retained readings are the part's.
+retained readings are the part's, except where the whole log is named.
 
 **Readings and gaps**
 
@@ -111,8 +109,8 @@ retained readings are the part's.
 - Every straight climb holds such a rise, with no gap in it.
 - No wasted circles hide a gain of 60 m or more, and no climb hides a loss of 60 m or more. That's
   measured only at the stretch's ends, and where each circle after its first begins.
-- You're never standing still more than 100 m above both the first and the last retained reading.
-  What else counts as standing still is only tested.
+- You're never standing still more than 100 m above both the first and the last retained reading of
+  the whole log. What else counts as standing still is only tested.
 
 **Launches and parts**
 
@@ -126,9 +124,9 @@ retained readings are the part's.
 - No release changes the retained readings, the gaps, the circles or the flight's wind.
 - A part has exactly the whole log's retained readings from `--from` to `--to`, as long as there are
   two or more. Its stretches and its wind come from those alone.
-- No part counts any of the whole log's launches as climbing, up to the release that was given or
-  guessed. A launch that only the part could find isn't covered. Where a part's launches are is only
-  tested, and so is dividing it like a log of its own.
+- No part counts any of the whole log's launches as climbing.
+- No part shows standing still or a landing where the whole log doesn't. That it shows all of those
+  that it should, and no other launch, is only tested, and so are its flight times.
 
 **Circles and wind**
 
@@ -140,7 +138,8 @@ retained readings are the part's.
 - A turn always counts as steady where you have a course and, for 4 seconds before and after, every
   step turns the same way at 4° a second or more. No step may take over 8 seconds or turn over 150°.
 - Every circle starts in exactly one stretch, and is over by the time that the next stretch begins.
-  Launches aside, a stretch is a climb or wasted circles exactly when a circle starts in it.
+  A stretch is a climb or wasted circles exactly when a circle starts in it, apart from launches, and
+  a part's landings and standing still.
 - The flight's wind is the total drift of its circles over their total time, and there's a wind
   exactly when there's a circle.
 - The strongest side is the one with the highest climb rate, and there's one exactly when the sides
@@ -163,8 +162,9 @@ or drawn. That includes the times that a part shows, and that a run with neither
 says nothing of parts.
 
 The tests fly exact and noisy flights whose wind and thermals are known, and compare launches,
-landings, straight climbs and the cuts in circling with slow models, and parts with logs of just
-their readings. They put spikes and bursts in logs with a reading every second and every 4 seconds,
+landings, straight climbs and the cuts in circling with slow models, and parts with the whole log
+and with logs of just their readings.
+They put spikes and bursts in logs with a reading every second and every 4 seconds,
 and jumps and distant bursts in logs as sparse as one a minute. They check that wrong times, frozen
 positions and damaged IGC lines leave the other readings alone. A small SVG viewer plays the replay,
 to see the cards come in order, the map zoom in and mark each release, and the strongest side and

@@ -12,6 +12,9 @@ pub type Activity = gliding | circling | rising | standing | launching | landing
 // of the next span, or its own final reading if a gap or the end of the log comes first.
 pub data Span { first: Int, end: Int, last: Int }
 
+// How far standing still has been decided. In a part it's `settled`, since it's the whole log's.
+type Stops = unmarked | marked | settled
+
 // A pilot who levels her wings for less than this is still working the same lift.
 const shortest_glide_seconds = 20.0
 
@@ -38,9 +41,10 @@ pub fn label(track: Track, found: [Circle], take draft: List<Activity>) -> List<
   proved require circles.is_in_order(found)
   proved require is_draft(track, draft, found)
   claim is_sound(track, result, found) and ends_alike(old draft, result)
+  claim fits_whole_log(track, result, found)
   claim terminates
 
-  absorb_short_glides(track, edit draft)
+  absorb_short_glides(track, edit draft, :unmarked)
   demote_turns(track, edit draft, found)
   spec demoted = draft
   for at in 0..draft.size {
@@ -56,7 +60,7 @@ pub fn label(track: Track, found: [Circle], take draft: List<Activity>) -> List<
     invariant shows_circles(track, draft, found) and circling_is_real(track, draft, found)
     decreases draft.count(doing => doing is :standing)
 
-    labels = with_rises(track, draft)
+    labels = with_rises(track, draft, :marked)
     hidden = rises_while_standing(track, labels)
     if hidden.is_empty() { return labels }
     prove stands_in(draft, hidden[0].low, hidden[0].high)
@@ -65,6 +69,21 @@ pub fn label(track: Track, found: [Circle], take draft: List<Activity>) -> List<
     proof fewer_stand(before, draft)
     prove circles_alike(before, draft)
   }
+}
+
+// Labels the rest of a part, whose draft has all its standing still, launches and landings.
+pub fn label_part(track: Track, found: [Circle], take draft: List<Activity>) -> List<Activity> {
+  proved require circles.is_in_order(found) and is_draft_of_part(track, draft, found)
+  claim is_sound(track, result, found)
+  claim ends_alike(old draft, result) and stands_alike(old draft, result)
+
+  absorb_short_glides(track, edit draft, :settled)
+  demote_turns(track, edit draft, found)
+  spec demoted = draft
+  labels = with_rises(track, draft, :settled)
+  proof circling_stays_real(track, demoted, labels, found)
+  proof ground_hides_no_rise(track, old draft, labels)
+  labels
 }
 
 fn unmark_standing(edit labels: [Activity], hidden: [Rise]) {
@@ -79,12 +98,13 @@ fn unmark_standing(edit labels: [Activity], hidden: [Rise]) {
   }
 }
 
-fn with_rises(track: Track, take labels: List<Activity>) -> List<Activity> {
+fn with_rises(track: Track, take labels: List<Activity>, stops: Stops) -> List<Activity> {
   proved require labels.size == track.readings.size and not labels.has(:rising)
   claim result.size == track.readings.size
   claim hides_no_rise(track, result, result.size) and climbs_are_real(track, result)
   claim only_extends_circling(track, old labels, result)
   claim if never_stands_aloft(track, old labels) { never_stands_aloft(track, result) }
+  claim if stops is :settled { stands_alike(old labels, result) }
   claim every from in 0..result.size {
     every to in 0..result.size {
       if rises.is_rise(track, from, to) and are_steps(track, result, from, to, :standing) {
@@ -94,7 +114,7 @@ fn with_rises(track: Track, take labels: List<Activity>) -> List<Activity> {
   }
 
   mark_rises(track, edit labels)
-  absorb_short_glides(track, edit labels)
+  absorb_short_glides(track, edit labels, stops)
   labels
 }
 
@@ -197,7 +217,7 @@ fn is_never_aloft(track: Track, span: Span) -> Bool {
 // Each glide is searched on its own, so circling, standing still and a gap all end a rise.
 fn mark_rises(track: Track, edit labels: [Activity]) {
   proved require labels.size == track.readings.size and not labels.has(:rising)
-  claim hides_no_rise(track, labels, labels.size) and adds_no_standing(old labels, labels)
+  claim hides_no_rise(track, labels, labels.size) and stands_alike(old labels, labels)
   claim circles_alike(old labels, labels)
   claim climbs_are_real(track, labels) and only_steps_rise(track, labels)
 
@@ -216,7 +236,7 @@ fn mark_rises_in(track: Track, edit labels: [Activity], glide: Span) {
   proved require not is_step(track, labels, glide.first - 1, :rising)
   proved require not is_step(track, labels, glide.last, :rising)
   proved require climbs_are_real(track, labels) and only_steps_rise(track, labels)
-  claim changes_only_glides(old labels, labels, glide.end) and adds_no_standing(old labels, labels)
+  claim changes_only_glides(old labels, labels, glide.end) and stands_alike(old labels, labels)
   claim circles_alike(old labels, labels)
   claim hides_no_rise(track, labels, glide.end)
   claim climbs_are_real(track, labels) and only_steps_rise(track, labels)
@@ -255,15 +275,18 @@ fn mark_rises_in(track: Track, edit labels: [Activity], glide: Span) {
 // Turning with no complete circle goes back to being gliding.
 fn demote_turns(track: Track, edit labels: [Activity], found: [Circle]) {
   proved require labels.size == track.readings.size
-  proved require circles.is_in_order(found) and shows_circles(track, labels, found)
+  proved require circles.is_in_order(found) and keeps_circles_whole(track, labels, found)
   claim if labels.has(:rising) { (old labels).has(:rising) }
-  claim adds_no_standing(old labels, labels) and ends_alike(old labels, labels)
-  claim shows_circles(track, labels, found) and circling_is_real(track, labels, found)
+  claim stands_alike(old labels, labels) and ends_alike(old labels, labels)
+  claim keeps_circles_whole(track, labels, found) and circling_is_real(track, labels, found)
 
   spans = divide(track, labels)
   for index, span in spans {
     invariant every at in 0..labels.size {
-      labels[at] == (old labels)[at] or (at < end_before(spans, index) and labels[at] is :gliding)
+      labels[at] == (old labels)[at]
+        or (at < end_before(spans, index)
+          and (old labels)[at] is :circling
+          and labels[at] is :gliding)
     }
 
     invariant every at in 0..end_before(spans, index) {
@@ -288,13 +311,14 @@ pub fn is_short(track: Track, from: Int, to: Int) -> Bool {
 }
 
 // Gives each short glide to the span before it, or else the one after it, but never across a gap.
-fn absorb_short_glides(track: Track, edit labels: [Activity]) {
+fn absorb_short_glides(track: Track, edit labels: [Activity], stops: Stops) {
   proved require labels.size == track.readings.size and climbs_are_real(track, labels)
   proved require only_steps_rise(track, labels)
   claim changes_only_glides(old labels, labels, labels.size)
   claim climbs_are_real(track, labels) and only_extends_circling(track, old labels, labels)
   claim if labels.has(:rising) { (old labels).has(:rising) }
   claim if never_stands_aloft(track, old labels) { never_stands_aloft(track, labels) }
+  claim if stops is :settled { stands_alike(old labels, labels) }
 
   spans = divide(track, labels)
   var climb_start = 0
@@ -305,7 +329,7 @@ fn absorb_short_glides(track: Track, edit labels: [Activity]) {
 
     prove span.first == end_before(spans, index)
     if labels[span.first] is :gliding and is_short(track, span.first, span.last) {
-      absorb(track, edit labels, span, climb_start)
+      absorb(track, edit labels, span, climb_start, stops)
     }
 
     if not rises_after(track, labels, span.end - 1) { climb_start = span.end }
@@ -313,7 +337,7 @@ fn absorb_short_glides(track: Track, edit labels: [Activity]) {
 }
 
 // `climb_start` is where the straight climb before the glide began, or else where the glide does.
-fn absorb(track: Track, edit labels: [Activity], glide: Span, climb_start: Int) {
+fn absorb(track: Track, edit labels: [Activity], glide: Span, climb_start: Int, stops: Stops) {
   proved require is_glide(track, labels, glide) and climbs_are_real(track, labels)
   proved require climbs_from(track, labels, climb_start, glide.first)
   proved require if labels[glide.last] is :rising { track.continues_after(glide.last) }
@@ -328,16 +352,17 @@ fn absorb(track: Track, edit labels: [Activity], glide: Span, climb_start: Int) 
 
   claim climbs_are_real(track, labels)
   claim if never_stands_aloft(track, old labels) { never_stands_aloft(track, labels) }
+  claim if stops is :settled { stands_alike(old labels, labels) }
 
   after = labels[glide.last]
   before = if track.continues_after(glide.first - 1) { labels[glide.first - 1] } else { after }
   end = climb_end(track, labels, glide.last)
   still_gains = track.rise_cm(climb_start, end) > 0
-  stays_low = is_never_aloft(track, glide)
-  takes_off = after is :launching
-  if takes_glide(before, still_gains, stays_low, takes_off) {
+  may_stand = stops is :marked and is_never_aloft(track, glide)
+  takes_off = stops is :unmarked and after is :launching
+  if takes_glide(before, still_gains, may_stand, takes_off) {
     relabel(edit labels, glide, before)
-  } else if takes_glide(after, still_gains, stays_low, takes_off) {
+  } else if takes_glide(after, still_gains, may_stand, takes_off) {
     relabel(edit labels, glide, after)
   }
 
@@ -351,12 +376,12 @@ fn absorb(track: Track, edit labels: [Activity], glide: Span, climb_start: Int) 
 }
 
 // A straight climb doesn't take a glide that cancels all that it gained, or its rise would be lost.
-// Standing still doesn't take one that's aloft. Circling doesn't take one that ends in a takeoff,
-// since that holds standing still that's yet to be marked.
-fn takes_glide(doing: Activity, still_gains: Bool, stays_low: Bool, takes_off: Bool) -> Bool {
+// Standing still doesn't take one that's aloft, or any in a part. Circling doesn't take one that
+// ends in a takeoff while that may hold standing still that's yet to be marked.
+fn takes_glide(doing: Activity, still_gains: Bool, may_stand: Bool, takes_off: Bool) -> Bool {
   match doing {
     :rising => still_gains
-    :standing => stays_low
+    :standing => may_stand
     :circling => not takes_off
     :gliding => true
     :launching | :landing => false

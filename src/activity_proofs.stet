@@ -10,15 +10,29 @@ pub spec fn is_draft(track: Track, labels: [Activity], found: [Circle]) -> Bool 
     and every doing in labels { doing is :gliding | :circling | :launching }
 }
 
+// A part's draft may also have standing still and landings.
+pub spec fn is_draft_of_part(track: Track, labels: [Activity], found: [Circle]) -> Bool {
+  labels.size == track.readings.size
+    and not labels.has(:rising)
+    and keeps_circles_whole(track, labels, found)
+    and stands_through_no_rise(track, labels, labels.size)
+    and lands_through_no_rise(track, labels)
+}
+
 // What holds of the labels once they're finished, both before and after the landings are marked.
 pub spec fn is_sound(track: Track, labels: [Activity], found: [Circle]) -> Bool {
   labels.size == track.readings.size
-    and shows_circles(track, labels, found)
+    and keeps_circles_whole(track, labels, found)
     and circling_is_real(track, labels, found)
     and hides_no_rise(track, labels, labels.size)
     and climbs_are_real(track, labels)
     and stands_through_no_rise(track, labels, labels.size)
-    and never_stands_aloft(track, labels)
+    and lands_through_no_rise(track, labels)
+}
+
+// What also holds of a whole log's. A part has other ends, and may find circles of its own.
+pub spec fn fits_whole_log(track: Track, labels: [Activity], found: [Circle]) -> Bool {
+  shows_circles(track, labels, found) and never_stands_aloft(track, labels)
 }
 
 // The span has one activity, and the readings that adjoin it have others.
@@ -90,6 +104,10 @@ spec fn adds_no_standing(before: [Activity], after: [Activity]) -> Bool {
   before.size == after.size and every at in 0..after.size {
     if after[at] is :standing { before[at] is :standing }
   }
+}
+
+pub spec fn stands_alike(before: [Activity], after: [Activity]) -> Bool {
+  adds_no_standing(before, after) and adds_no_standing(after, before)
 }
 
 proof fn fewer_stand(before: [Activity], after: [Activity]) {
@@ -171,9 +189,18 @@ spec fn circles_between(track: Track, labels: [Activity], one: Int, other: Int) 
     and every at in from..to { track.continues_after(at) }
 }
 
+// All the steps of a circle have one activity, which isn't straight flight.
+pub spec fn keeps_circles_whole(track: Track, labels: [Activity], found: [Circle]) -> Bool {
+  every circle in found {
+    labels.get(circle.first) is some(doing)
+      and doing is not :gliding | :rising
+      and are_steps(track, labels, circle.first, circle.last, doing)
+  }
+}
+
 spec fn shows_circles(track: Track, labels: [Activity], found: [Circle]) -> Bool {
   every circle in found {
-    circles_between(track, labels, circle.first, circle.last)
+    are_steps(track, labels, circle.first, circle.last, :circling)
       or are_steps(track, labels, circle.first, circle.last, :launching)
   }
 }
@@ -221,11 +248,90 @@ pub spec fn only_lands_glides(before: [Activity], after: [Activity]) -> Bool {
   }
 }
 
-pub spec fn lands_through_no_rise(track: Track, labels: [Activity]) -> Bool {
+spec fn lands_through_no_rise(track: Track, labels: [Activity]) -> Bool {
   every from in 0..labels.size {
     every to in 0..labels.size {
       not (rises.is_rise(track, from, to) and are_steps(track, labels, from, to, :landing))
     }
+  }
+}
+
+proof fn circling_stays_real(track: Track, before: [Activity], after: [Activity], found: [Circle]) {
+  require circling_is_real(track, before, found) and only_extends_circling(track, before, after)
+  require keeps_circles_whole(track, before, found) and stands_alike(before, after)
+  claim circling_is_real(track, after, found) and keeps_circles_whole(track, after, found)
+}
+
+proof fn ground_hides_no_rise(track: Track, before: [Activity], after: [Activity]) {
+  require ends_alike(before, after) and stands_alike(before, after)
+  require stands_through_no_rise(track, before, before.size)
+    and lands_through_no_rise(track, before)
+  claim stands_through_no_rise(track, after, after.size) and lands_through_no_rise(track, after)
+}
+
+// The part's readings are the whole log's, from `first` on.
+pub spec fn is_cut_from(whole: Track, first: Int, kept: Track) -> Bool {
+  0 <= first
+    and first + kept.readings.size <= whole.readings.size
+    and (every at in 0..kept.readings.size {
+      kept.readings[at].altitude_cm == whole.readings[first + at].altitude_cm
+    })
+    and every at in 0..kept.readings.size - 1 {
+      kept.continues_after(at) == whole.continues_after(first + at)
+    }
+}
+
+// A part stands or lands only on steps where the whole log does, so those hide no rise either.
+pub proof fn part_hides_no_rise(
+  whole: Track,
+  all: [Activity],
+  first: Int,
+  kept: Track,
+  labels: [Activity],
+) {
+  require is_cut_from(whole, first, kept)
+  require all.size == whole.readings.size and labels.size == kept.readings.size
+  require stands_through_no_rise(whole, all, all.size) and lands_through_no_rise(whole, all)
+  require every at in 0..labels.size - 1 {
+    if labels[at] is :standing | :landing { labels[at] == all[first + at] }
+  }
+
+  claim stands_through_no_rise(kept, labels, labels.size) and lands_through_no_rise(kept, labels)
+
+  prove every from in 0..labels.size {
+    every to in 0..labels.size {
+      if rises.is_rise(kept, from, to) and labels[from] is :standing | :landing {
+        not are_steps(kept, labels, from, to, labels[from])
+      }
+    }
+  } by {
+    rise_is_in_whole(whole, all, first, kept, labels, from, to)
+  }
+}
+
+proof fn rise_is_in_whole(
+  whole: Track,
+  all: [Activity],
+  first: Int,
+  kept: Track,
+  labels: [Activity],
+  from: Int,
+  to: Int,
+) {
+  require is_cut_from(whole, first, kept) and 0 <= from < labels.size and 0 <= to < labels.size
+  require all.size == whole.readings.size and labels.size == kept.readings.size
+  claim if rises.is_rise(kept, from, to) { rises.is_rise(whole, first + from, first + to) }
+  claim if are_steps(kept, labels, from, to, labels[from])
+      and every at in from..to { labels[at] == all[first + at] } {
+    are_steps(whole, all, first + from, first + to, labels[from])
+  }
+
+  prove every at in first + from..=first + to {
+    whole.readings[at].altitude_cm == kept.readings[at - first].altitude_cm
+  }
+
+  prove every at in first + from..first + to {
+    whole.continues_after(at) == kept.continues_after(at - first)
   }
 }
 
@@ -236,8 +342,8 @@ pub proof fn landings_stay_sound(
   found: [Circle],
 ) {
   require is_sound(track, before, found) and not before.has(:landing)
-  require only_lands_glides(before, after)
-  claim is_sound(track, after, found) and lands_through_no_rise(track, after)
+  require fits_whole_log(track, before, found) and only_lands_glides(before, after)
+  claim is_sound(track, after, found) and fits_whole_log(track, after, found)
 
   climbs_stay_real(track, before, after, 0, 0)
   rises_stay_shown(track, before, after, after.size)
@@ -246,10 +352,11 @@ pub proof fn landings_stay_sound(
 pub proof fn spans_hold_circles(track: Track, labels: [Activity], spans: [Span], found: [Circle]) {
   require labels.size == track.readings.size
   require every span in spans { is_unbroken(track, span) and is_whole(track, labels, span) }
-  require shows_circles(track, labels, found) and circling_is_real(track, labels, found)
+  require keeps_circles_whole(track, labels, found) and circling_is_real(track, labels, found)
   require circles.is_in_order(found)
   claim every span in spans {
     labels[span.first] is :launching
+      or (labels[span.first] is :landing | :standing and not shows_circles(track, labels, found))
       or (labels[span.first] is :circling)
         == any circle in found { span.first <= circle.first < span.end }
   }

@@ -58,7 +58,7 @@ fn summary(film: Film) -> Html {
 
   // With many totals, the rows close up to stay above the dial.
   spacing = min(33, 200 / (facts.size - 1))
-  title = if film.flight.track.left_out_count is none { "The whole flight" } else { "This part" }
+  title = if film.flight.track.is_part() { "This part" } else { "The whole flight" }
   "{heading(title, "Where height was gained and lost")}{fact_rows(facts, 100, spacing)}{dial}"
 }
 

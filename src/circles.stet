@@ -177,6 +177,19 @@ pub fn starting_in(circles: [Circle], first: Int, end: Int) -> [Circle] {
   rest[..rest.partition_point(circle => circle.first < end)]
 }
 
+// Returns the circle that begins before this reading and ends after it.
+pub fn around(found: [Circle], at: Int) -> Circle? {
+  proved require is_in_order(found)
+  claim if result is some(circle) {
+    (any other in found { identical(other, circle) }) and circle.first < at < circle.last
+  } else {
+    every circle in found { not circle.first < at < circle.last }
+  }
+
+  latest = try found.get(found.partition_point(circle => circle.first < at) - 1)
+  if at < latest.last { latest } else { none }
+}
+
 // To a millimeter, for anything from a second to years, and a drift of up to a million kilometers.
 spec fn carries(speed: F64, seconds: F64, meters: F64) -> Bool {
   if 1.0 <= seconds <= 1e9 and -1e9 <= meters <= 1e9 { (speed * seconds - meters).abs() <= 0.001 }

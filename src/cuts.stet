@@ -62,8 +62,7 @@ spec fn is_piece(found: [Circle], span: Span, piece: Span) -> Bool {
     or (span.first <= piece.first and piece.end <= span.end and has_circle(found, piece))
 }
 
-// A launch stays whole, even if it circles. So does a span with no circles, which has no marks
-// between its ends.
+// Only circling is cut, so a launch stays whole even if it circles.
 pub fn divide(track: Track, found: [Circle], labels: [Activity], spans: [Span]) -> List<Span> {
   proved require circles.is_in_order(found) and activity.is_tiling(spans, track.readings.size)
   proved require labels.size == track.readings.size
@@ -79,7 +78,7 @@ pub fn divide(track: Track, found: [Circle], labels: [Activity], spans: [Span]) 
   claim every piece in result { activity.is_unbroken(track, piece) }
   claim every piece in result { splits_no_circle(found, piece) }
   claim every piece in result {
-    labels[piece.first] is :launching or hides_no_swing(track, found, piece)
+    if labels[piece.first] is :circling { hides_no_swing(track, found, piece) }
   }
 
   claim every piece in result {
@@ -91,7 +90,7 @@ pub fn divide(track: Track, found: [Circle], labels: [Activity], spans: [Span]) 
     invariant activity.is_tiling(pieces, spans.get(index - 1)?.end else 0)
 
     var rest = span
-    while labels[span.first] is not :launching and first_cut(track, found, rest) is some(cut) {
+    while labels[span.first] is :circling and first_cut(track, found, rest) is some(cut) {
       pieces.push(Span { first: rest.first, end: cut, last: cut })
       rest.first = cut
     }

@@ -2,7 +2,6 @@
 import unicode
 import ./circles { Wind }
 import ./flight { Flight, Kind, Stretch }
-import ./launches
 import ./lift
 import ./timeline { Entry }
 import ./words
@@ -79,8 +78,7 @@ fn straight_facts(flight: Flight, stretch: Stretch) -> List<Fact> {
 
 fn landing_facts(flight: Flight, stretch: Stretch) -> List<Fact> {
   var found: List<Fact> = [distance_fact(flight, stretch)]
-  if launches.latest_takeoff(flight.takeoffs, stretch.span.first) is some(takeoff) {
-    seconds = flight.track.seconds(takeoff, stretch.span.last)
+  if flight.flight_seconds(stretch) is some(seconds) {
     found.push(Fact { label: "Flight time", value: words.clock(seconds) })
   }
 

@@ -3,7 +3,8 @@ import ./activity { Activity, Span }
 import ./circles { Circle, Wind }
 import ./cuts
 import ./landings
-import ./launches { Launch, Tow }
+import ./launches { Launch }
+import ./parts
 import ./rises
 import ./track { Part, Track }
 
@@ -19,12 +20,15 @@ pub table Kind   | title: Str       | is_climbing: Bool | is_circling: Bool {
 
 pub data Stretch { kind: Kind, span: Span }
 
+// `is_landing_cut_short` is true of a part that ends before its last landing does.
 pub type Flight {
   pub readonly track: Track,
   pub readonly circles: List<Circle>,
   pub readonly takeoffs: List<Int>,
   pub readonly launches: List<Launch>,
   pub readonly stretches: List<Stretch>,
+  pub readonly is_landing_cut_short: Bool,
+  labels: List<Activity>,
 }
   // Every retained reading belongs to exactly one stretch.
   claim every at in 0..@track.readings.size {
@@ -34,6 +38,10 @@ pub type Flight {
   // The stretches are in order, and none has a gap in it.
   claim activity.is_tiling(@stretches.map(stretch => stretch.span), @track.readings.size)
   claim every stretch in @stretches { activity.is_unbroken(@track, stretch.span) }
+
+  // Each reading's label is that of its stretch.
+  claim activity.is_sound(@track, @labels, @circles)
+  claim every stretch in @stretches { matches_labels(@labels, stretch) }
 
   // Nothing is called a climb unless it gained height.
   claim every stretch in @stretches {
@@ -59,11 +67,12 @@ pub type Flight {
     }
   }
 
-  // Launches aside, a stretch is called circling exactly when a circle starts in it. Any stretch
-  // holds all of a circle that starts in it.
+  // A stretch is called circling exactly when a circle starts in it, apart from launches and what a
+  // part takes from the whole log. Any stretch holds all of a circle that starts in it.
   claim circles.is_in_order(@circles)
   claim every stretch in @stretches {
     stretch.kind is :launch
+      or (@track.is_part() and stretch.kind is :landing | :standing)
       or stretch.kind.is_circling
         == any circle in @circles { stretch.span.first <= circle.first < stretch.span.end }
   }
@@ -82,7 +91,7 @@ pub type Flight {
   // From one mark to a later one, no wasted circles hide a gain of 60 m or more, and no climb hides
   // a loss of 60 m or more.
   claim every stretch in @stretches {
-    stretch.kind is :launch or cuts.hides_no_swing(@track, @circles, stretch.span)
+    if stretch.kind.is_circling { cuts.hides_no_swing(@track, @circles, stretch.span) }
   }
 
   // No glide hides a rise of 80 m or more that has no dip of 30 m or more in it.
@@ -107,14 +116,21 @@ pub type Flight {
     }
   }
 
-  // The glider never stands still more than 100 m above both the first and the last reading.
+  // The glider never stands still more than 100 m above both the first and the last reading of the
+  // whole log. For a part, that follows from what `cut_to` claims.
   claim every stretch in @stretches {
     every at in stretch.span.first..stretch.span.end {
-      if stretch.kind is :standing {
+      if stretch.kind is :standing and not @track.is_part() {
         @track.rise_cm(0, at) <= 10_000 or @track.rise_cm(@track.readings.size - 1, at) <= 10_000
       }
     }
   }
+
+spec fn matches_labels(labels: [Activity], stretch: Stretch) -> Bool {
+  every at in stretch.span.first..stretch.span.end {
+    0 <= at < labels.size and stretch.kind == kind_of(labels[at], stretch.kind.is_climbing)
+  }
+}
 
 spec fn matches_launches(launched: [Launch], stretch: Stretch) -> Bool {
   every at in stretch.span.first..stretch.span.end {
@@ -163,9 +179,8 @@ pub fn Flight.of(take track: Track, releases: [Int] = []) -> Flight {
   Flight.around(track, found, draft, labels, launched)
 }
 
-// Divides a part afresh, like a log of just its readings. Takes the releases that the whole flight
-// was given.
-pub fn Flight.cut_to(self, part: Part, releases: [Int] = []) -> Flight {
+// A part has the whole log's standing still, launches and landings. The rest is divided afresh.
+pub fn Flight.cut_to(self, part: Part) -> Flight {
   require 0 <= part.first <= part.last < @track.readings.size
 
   // Its totals and its wind have nothing to come from but the part's own readings and circles.
@@ -178,7 +193,7 @@ pub fn Flight.cut_to(self, part: Part, releases: [Int] = []) -> Flight {
     every stretch in result.stretches {
       if stretch.kind.is_climbing {
         part.first + stretch.span.last <= launch.first
-          or launch.let_go <= part.first + stretch.span.first
+          or launch.release <= part.first + stretch.span.first
       }
     }
   }
@@ -191,22 +206,47 @@ pub fn Flight.cut_to(self, part: Part, releases: [Int] = []) -> Flight {
   }
 
   kept = @track.cut_to(part)
+  prove activity.is_cut_from(@track, part.first, kept)
   found = circles.find(kept)
-  draft = activity.first_draft(kept)
-  labels = activity.label(kept, found, draft)
-  launched = launches.find_in_part(kept, found, labels, releases)
-  alone = Flight.around(kept, found, draft, labels, launched)
+  launched = parts.cut_launches(@launches, part, kept, found)
+  var draft = activity.first_draft(kept)
+  parts.mark_ground(@labels, part, kept, found, edit draft)
+  spec unmarked = draft
+  launches.mark(edit draft, launched)
+  proof launches.circles_stay_whole(kept, found, unmarked, draft, launched)
+  proof activity.part_hides_no_rise(@track, @labels, part.first, kept, draft)
+  labels = activity.label_part(kept, found, draft)
+  takeoffs = @takeoffs.filter(at => part.first <= at <= part.last).map(at => at - part.first)
+  is_landing_cut_short = @labels[part.last] is :landing
+  shown = Flight.divided(kept, found, labels, takeoffs, launched, is_landing_cut_short)
+  prove every launch in @launches {
+    every stretch in shown.stretches {
+      if stretch.kind.is_climbing {
+        part.first + stretch.span.last <= launch.first
+          or launch.release <= part.first + stretch.span.first
+      }
+    }
+  } by {
+    climb_misses_launch(shown.launches, launch, stretch, part.first)
+  }
 
-  // A part that misses a takeoff or a release could take the tow for a climb.
-  tows = launches.tows_in(part, @launches)
-  if not tows.any(tow => alone.climbs_on(tow)) { return alone }
-  Flight.around(kept, found, draft, labels, tows.map(tow => tow.launch(kept, found, labels)))
+  prove every stretch in shown.stretches {
+    every at in stretch.span.first..max(stretch.span.last, stretch.span.first + 1) {
+      if stretch.kind is :standing | :landing {
+        stretch.kind == kind_of(@labels[part.first + at], false)
+      }
+    }
+  }
+
+  proof shows_its_labels(self)
+  shown
 }
 
-fn Flight.climbs_on(self, tow: Tow) -> Bool {
-  @stretches.any(stretch => {
-    stretch.kind.is_climbing and stretch.span.first < tow.to and tow.from < stretch.span.last
-  })
+proof fn shows_its_labels(flight: Flight) {
+  claim every at, doing in flight.labels {
+    (if doing is :standing { flight.shows(:standing, at) })
+      and (if doing is :landing { flight.shows(:landing, at) })
+  }
 }
 
 // Divides the rest of a flight around its launches. The draft and the labels have none yet.
@@ -219,6 +259,7 @@ fn Flight.around(
 ) -> Flight {
   proved require circles.is_in_order(found) and activity.is_draft(track, draft, found)
   proved require activity.is_sound(track, labels, found)
+  proved require activity.fits_whole_log(track, labels, found)
   proved require not draft.has(:launching) and not labels.has(:launching)
   proved require not labels.has(:landing)
   proved require every launch in launched { launches.is_placed(track, found, launch) }
@@ -230,14 +271,44 @@ fn Flight.around(
     // A rise or a spell of circling counts only from the release, so the rest is judged again.
     spec unmarked = draft
     launches.mark(edit draft, launched)
-    proof launches.stays_draft(track, found, unmarked, draft, launched)
+    proof launches.circles_stay_whole(track, found, unmarked, draft, launched)
     labels = activity.label(track, found, draft)
   }
 
   spec unlanded = labels
   landings.mark(track, edit labels)
   proof activity.landings_stay_sound(track, unlanded, labels, found)
-  prove every at in 0..labels.size { (labels[at] is :launching) == launches.holds(launched, at) }
+  Flight.divided(track, found, labels, takeoffs, launched, is_landing_cut_short: false)
+}
+
+// Groups finished labels into stretches.
+fn Flight.divided(
+  take track: Track,
+  take found: List<Circle>,
+  take labels: List<Activity>,
+  take takeoffs: List<Int>,
+  take launched: List<Launch>,
+  is_landing_cut_short: Bool,
+) -> Flight {
+  proved require circles.is_in_order(found) and activity.is_sound(track, labels, found)
+  proved require track.is_part() or activity.fits_whole_log(track, labels, found)
+  proved require takeoffs.is_sorted()
+  proved require every launch in launched { launches.is_placed(track, found, launch) }
+  proved require every at in 0..labels.size {
+    (labels[at] is :launching) == launches.holds(launched, at)
+  }
+
+  claim identical(result.track, old track) and identical(result.circles, old found)
+  claim result.launches == old launched and result.takeoffs == old takeoffs
+  claim result.labels == old labels
+  claim every stretch in result.stretches {
+    if stretch.kind is :standing | :landing
+        and stretch.span.first == stretch.span.last
+        and result.track.continues_after(stretch.span.first - 1) {
+      result.labels[stretch.span.first - 1] != result.labels[stretch.span.first]
+    }
+  }
+
   spans = activity.divide(track, labels)
   proof activity.spans_hold_circles(track, labels, spans, found)
   proof activity.spans_hide_no_rise(track, labels, spans)
@@ -248,12 +319,24 @@ fn Flight.around(
 
   proof climbs_miss_launches(track, launched, stretches)
   proof circles_belong_once(found, stretches, track.readings.size)
-  Flight { track, circles: found, takeoffs, launches: launched, stretches }
+  Flight {
+    track,
+    circles: found,
+    takeoffs,
+    launches: launched,
+    stretches,
+    is_landing_cut_short,
+    labels,
+  }
 }
 
 proof fn climbs_miss_launches(track: Track, launched: [Launch], stretches: [Stretch]) {
-  require every launch in launched { launch.first < launch.release <= launch.end }
+  require every launch in launched { launch.first < launch.end and launch.release <= launch.end }
   require every stretch in stretches { activity.is_unbroken(track, stretch.span) }
+  require every stretch in stretches {
+    if stretch.kind.is_climbing { stretch.span.first < stretch.span.last }
+  }
+
   require every stretch in stretches { matches_launches(launched, stretch) }
   claim every launch in launched {
     every stretch in stretches {
@@ -266,18 +349,16 @@ proof fn climbs_miss_launches(track: Track, launched: [Launch], stretches: [Stre
       if stretch.kind.is_climbing { is_apart(stretch.span, launch) }
     }
   } by {
-    climb_misses_launch(launched, launch, stretch)
+    climb_misses_launch(launched, launch, stretch, 0)
   }
 }
 
-proof fn climb_misses_launch(launched: [Launch], launch: Launch, stretch: Stretch) {
-  require launched.has(launch) and launch.first < launch.release <= launch.end
-  require stretch.span.first < stretch.span.end and stretch.span.last <= stretch.span.end
-  require matches_launches(launched, stretch)
-  claim if stretch.kind.is_climbing { is_apart(stretch.span, launch) }
+// The launch is the whole log's, and the rest are counted from its reading `skipped`.
+proof fn climb_misses_launch(launched: [Launch], launch: Launch, stretch: Stretch, skipped: Int) {
+  require matches_launches(launched, stretch) and stretch.span.last <= stretch.span.end
 
-  prove is_apart(stretch.span, launch)
-    or launches.holds(launched, max(launch.first, stretch.span.first))
+  spec at = max(launch.first - skipped, stretch.span.first)
+  claim if stretch.kind.is_climbing and at < stretch.span.last { not launches.holds(launched, at) }
 }
 
 proof fn circles_belong_once(found: [Circle], stretches: [Stretch], size: Int) {
@@ -325,6 +406,12 @@ pub fn Flight.rise_cm(self, stretch: Stretch) -> Int {
 
 pub fn Flight.seconds(self, stretch: Stretch) -> F64 {
   @track.seconds(stretch.span.first, stretch.span.last)
+}
+
+// From the latest takeoff to the end of this landing, if the track has both.
+pub fn Flight.flight_seconds(self, landing: Stretch) -> F64? {
+  if @is_landing_cut_short and landing.span.end == @track.readings.size { return none }
+  @track.seconds(try launches.latest_takeoff(@takeoffs, landing.span.first), landing.span.last)
 }
 
 // Returns the readings on each side of the gap that follows this stretch, if there is one.

@@ -1,7 +1,7 @@
 // Tells the height that a tug or a winch gave from what the pilot found for herself.
 import ./activity { Activity }
 import ./circles { Circle }
-import ./track { Part, Track }
+import ./track { Track }
 
 const smallest_gain_cm = 8000
 const ending_dip_cm = 3000
@@ -11,11 +11,8 @@ const towed_circle_seconds = 40.0
 
 // It holds the readings `first..end`, which may have gaps among them. The release is the reading
 // after those, or else the last of them. `let_go` is where it was given or guessed to be, before it
-// was moved out of any circle.
-pub data Launch { first: Int, let_go: Int, release: Int, end: Int }
-
-// The steps from the reading `from` to the reading `to` were flown on a rope or a cable.
-pub data Tow { from: Int, to: Int }
+// was moved out of any circle. If a part cuts it short, both are only the part's last reading.
+pub data Launch { first: Int, let_go: Int, release: Int, end: Int, is_cut_short: Bool = false }
 
 // Why the release that the pilot gave for this many seconds into the log can't be one.
 pub data BadRelease { seconds: Int, reason: Reason }
@@ -29,12 +26,13 @@ pub table Reason | message: LogLine {
 
 // The launch is in the log, and neither of its ends splits a circle.
 pub spec fn is_placed(track: Track, found: [Circle], launch: Launch) -> Bool {
-  0 <= launch.first < launch.let_go <= launch.release < track.readings.size
+  0 <= launch.first <= launch.let_go <= launch.release < track.readings.size
+    and launch.first < launch.end
     and is_moved_from(found, launch.let_go, launch.release)
     and (launch.end == launch.release
       or (launch.end == launch.release + 1 and not track.continues_after(launch.release)))
     and every circle in found {
-      not circle.first < launch.first <= circle.last
+      not circle.first < launch.first < circle.last
         and not circle.first < launch.release < circle.last
     }
 }
@@ -135,27 +133,6 @@ pub fn find(track: Track, found: [Circle], labels: [Activity], given: [Int]) -> 
   launched + guesses(track, found, labels, starts, launched)
 }
 
-// The releases were judged on the whole log, so any that a part can't use is passed over.
-pub fn find_in_part(
-  track: Track,
-  found: [Circle],
-  labels: [Activity],
-  given: [Int],
-) -> List<Launch> {
-  proved require labels.size == track.readings.size
-  proved require circles.is_in_order(found) and are_airborne(found, labels)
-  claim every launch in result { is_placed(track, found, launch) }
-
-  starts = takeoffs(labels)
-  var launched = List<Launch>()
-  for seconds in given.sorted() {
-    launch = given_launch(track, found, labels, starts, seconds) catch BadRelease(_) { continue }
-    if not launched.any(other => other.first == launch.first) { launched.push(launch) }
-  }
-
-  launched + guesses(track, found, labels, starts, launched)
-}
-
 // The launches from those takeoffs that have none given.
 fn guesses(
   track: Track,
@@ -199,34 +176,11 @@ fn given_launch(
   Launch.of(track, found, labels, first, release)
 }
 
-// What a part holds of the whole log's launches, in terms of its own readings.
-pub fn tows_in(part: Part, launched: [Launch]) -> List<Tow> {
-  launched.filter_map(launch => {
-    (from, to) = (max(launch.first, part.first), min(launch.let_go, part.last))
-    if from < to { Tow { from: from - part.first, to: to - part.first } } else { none }
-  })
-}
-
-// The launch that holds all of a tow. A part has circles of its own, which it mustn't split.
-pub fn Tow.launch(self, track: Track, found: [Circle], labels: [Activity]) -> Launch {
-  proved require labels.size == track.readings.size and 0 <= @from < @to < labels.size
-  proved require circles.is_in_order(found) and are_airborne(found, labels)
-  claim is_placed(track, found, result) and result.first <= @from and result.let_go == @to
-
-  var first = @from
-  for circle in reverse found {
-    invariant 0 <= first <= @from
-
-    if circle.first < first <= circle.last { first = circle.first }
-  }
-
-  Launch.of(track, found, labels, first, @to)
-}
-
 fn Launch.of(track: Track, found: [Circle], labels: [Activity], first: Int, let_go: Int) -> Launch {
   proved require circles.is_in_order(found)
 
-  release = outside_circles(found, let_go)
+  // A release inside a circle moves to its end, so that the circle belongs to one stretch.
+  release = circles.around(found, let_go)?.last else let_go
 
   // Just before a gap or the end of the log, the release would be left as a glide of one reading.
   is_left_alone = track.continues_after(release - 1)
@@ -257,16 +211,6 @@ fn begins_quick_circle(found: [Circle], at: Int) -> Bool {
   circles.starting_in(found, at, at + 1).any(circle => circle.seconds < towed_circle_seconds)
 }
 
-// A release inside a circle moves to its end, so that the circle belongs to one stretch.
-fn outside_circles(found: [Circle], release: Int) -> Int {
-  proved require circles.is_in_order(found)
-  claim is_moved_from(found, release, result)
-  claim every circle in found { not circle.first < result < circle.last }
-
-  latest = found.get(found.partition_point(circle => circle.first < release) - 1)
-  max(release, latest?.last else release)
-}
-
 pub spec fn holds(launched: [Launch], at: Int) -> Bool {
   launched.any(launch => launch.first <= at < launch.end)
 }
@@ -285,24 +229,24 @@ pub fn mark(edit labels: [Activity], launched: [Launch]) {
   }
 }
 
-pub proof fn stays_draft(
+pub proof fn circles_stay_whole(
   track: Track,
   found: [Circle],
   before: [Activity],
   after: [Activity],
   launched: [Launch],
 ) {
-  require activity.is_draft(track, before, found) and not before.has(:launching)
+  require activity.keeps_circles_whole(track, before, found)
   require circles.is_in_order(found) and is_marked(before, after, launched)
   require every launch in launched { is_placed(track, found, launch) }
-  claim activity.is_draft(track, after, found)
+  claim activity.keeps_circles_whole(track, after, found)
 
   // No launch splits a circle, so each circle is either all marked or left alone.
   prove every circle in found {
     if holds(launched, circle.first) {
       every at in circle.first..circle.last { holds(launched, at) }
     } else {
-      every at in circle.first..=circle.last { not holds(launched, at) }
+      every at in circle.first..circle.last { not holds(launched, at) }
     }
   }
 }

@@ -119,7 +119,7 @@ fn divide(take whole: Track, releases: [Int], from: Time?, to: Time?) -> Flight 
     }
   }
 
-  Flight.of(whole, releases).cut_to(part, releases)
+  Flight.of(whole, releases).cut_to(part)
 }
 
 // The warnings come last, since nothing else is printed if a part or a release is refused.

@@ -94,6 +94,7 @@ const release_width = 50.0
 fn release_marks(film: Film, whole: View, edit taken: List<Label>) -> Html {
   var rings = List<Html>(), names = List<Html>()
   for launch in film.flight.launches {
+    if launch.is_cut_short { continue }
     spot = pixel(film, whole, launch.release)
     choices = release_offsets.map(offset => spot + offset)
     at = choices.first_where(choice => has_room(taken, choice, release_width)) else choices[0]

@@ -1,18 +1,19 @@
-// Compares a part of a log with a log of just its readings.
+// Compares a part of a log with the whole log, and with a log of just its readings.
 import vectors { vec2 }
-import ./activity
+import ./activity { Activity }
 import ./debrief
 import ./film { Film }
 import ./flight { Flight, Kind, Stretch }
 import ./launch_model { Leg }
-import ./launches { BadRelease, Tow }
+import ./launches { BadRelease, Launch }
 import ./map
+import ./parts
 import ./pilot { Pilot, creeping }
 import ./track { Part, Track }
 
 fn part_of(pilot: Pilot, from: Int?, to: Int?, releases: [Int] = []) -> Flight {
   whole = Flight.of(pilot.track(), releases)
-  whole.cut_to(whole.track.part_between(from, to) else panic("it has readings"), releases)
+  whole.cut_to(whole.track.part_between(from, to) else panic("it has readings"))
 }
 
 // Each stretch's kind, and the meters that it gained.
@@ -56,15 +57,15 @@ test "a release before a part, or on its first reading, gives it no launch" {
   expect gains(part_of(towed_to_ridge(), from, 264, [144])) == [(:straight_climb, 264 - from)]
 }
 
-test "a release is no error where only the part stands still" {
+test "a part of a hover on tow is a launch up to the release" {
   var pilot = Pilot {}
   pilot.fly(100, climb: 2.0)
   pilot.roll(100, creeping)
   pilot.fly(201)
-  expect gains(part_of(pilot, 120, 180, [150])) == [(:standing, 0)]
+  expect gains(part_of(pilot, 120, 180, [150])) == [(:launch, 0), (:glide, 0)]
 }
 
-// The stop between the flights is over 100 m above both ends of the part, so it has no takeoff.
+// The stop between the flights is over 100 m above both ends of the part, but not of the log.
 fn hill_top_stop() -> Pilot {
   var pilot = Pilot {}
   pilot.wait_and_roll()
@@ -77,21 +78,27 @@ fn hill_top_stop() -> Pilot {
   pilot
 }
 
-test "of two releases that a part takes for one launch's, it uses the earlier" {
+test "the limit on standing still goes by the whole log's ends" {
   releases = each([144, 334], [334, 144])
-  expect gains(part_of(hill_top_stop(), none, 464, releases))
-    == [(:standing, 0), (:launch, 300), (:glide, -300)]
+  expect gains(part_of(hill_top_stop(), none, 464, releases)) == [
+    (:standing, 0),
+    (:launch, 300),
+    (:landing, -100),
+    (:standing, 0),
+    (:launch, 60),
+    (:glide, -260),
+  ]
 }
 
 test "a part that begins on tow isn't credited with the tow" {
   from = each(40, 44, 45, 134)
   shown = part_of(towed_to_ridge(), from, none)
   expect gains(shown).last_items(2) == [(:launch, 320 - 2 * max(from - 44, 0)), (:glide, -60)]
-  expect shown.climbed_cm() == 0 and shown.takeoffs.is_empty()
+  expect shown.climbed_cm() == 0 and shown.takeoffs.is_empty() == (from > 44)
 }
 
-test "the end of a tow is part of a glide if a log of just that part would call it one" {
-  expect gains(part_of(towed_to_ridge(), 185, none)) == [(:glide, 19)]
+test "the end of a tow is a launch, however little it gains" {
+  expect gains(part_of(towed_to_ridge(), 185, none)) == [(:launch, 79), (:glide, -60)]
   expect gains(part_of(towed_to_ridge(), 184, none)) == [(:launch, 80), (:glide, -60)]
 }
 
@@ -107,11 +114,11 @@ test "a part that ends before the release that's given isn't credited with the t
   expect gains(part_of(pilot, none, 194, [214])) == [(:standing, 0), (:launch, 300)]
 }
 
-test "a part's launch ends with its own circle, wherever the whole log's circles end" {
+test "a launch goes on to the end of the part's circle that the whole log's release is in" {
   var pilot = Pilot {}
   pilot.fly(241, turn: 15.0, climb: 1.0)
   expect Flight.of(pilot.track(), [55]).launches[0].release == 73
-  expect gains(part_of(pilot, 10, none, [55])) == [(:launch, 49), (:climb, 181)]
+  expect gains(part_of(pilot, 10, none, [55])) == [(:launch, 73), (:climb, 157)]
 }
 
 test "a launch is widened to hold whole circles of the part" {
@@ -119,10 +126,11 @@ test "a launch is widened to hold whole circles of the part" {
   pilot.fly(20)
   pilot.fly(120, turn: 15.0)
   flown = Flight.of(pilot.track())
-  (found, labels) = (flown.circles, activity.first_draft(flown.track))
-  launch =
-    Tow { from: found[1].first + 3, to: found[2].first + 3 }.launch(flown.track, found, labels)
-  expect launch.first == found[0].first and launch.release == found[2].last
+  found = flown.circles
+  (first, release) = (found[1].first + 3, found[2].first + 3)
+  whole = Launch { first, let_go: release, release, end: release }
+  launch = parts.cut_launches([whole], Part { first: 0, last: 139 }, flown.track, found)[0]
+  expect launch.first == found[1].first and launch.release == found[2].last
 }
 
 // Whether a step that the whole flight made before letting go is in one of the part's climbs.
@@ -140,20 +148,21 @@ fn pick(track: Track, start: u16, length: u16) -> Part {
   Part { first, last: first + 1 + Int(length) % (track.readings.size - 1 - first) }
 }
 
-test "a part is divided like a log of just its readings, unless that would credit a tow" (
+test "a part is divided like a log of just its readings, where both are all free flight" (
   legs: [Leg; 10],
   begins_standing: Bool,
+  ends_high: Bool,
   start: u16,
   length: u16,
   release: u8,
 ) {
-  logged = launch_model.flown(legs, begins_standing)
+  logged = launch_model.flown(legs, begins_standing, ends_high)
   var given: List<Int> = [Int(release)]
   if each(true, false) { given.clear() }
   whole = Flight.of(logged, given) catch BadRelease(_) { return }
   part = pick(whole.track, start, length)
   readings = whole.track.readings[part.first..=part.last]
-  shown = whole.cut_to(part, given)
+  shown = whole.cut_to(part)
   expect shown.track.readings == readings and not credits_a_tow(whole, part, shown)
 
   // On their own, a few readings beyond a gap can look wild.
@@ -164,8 +173,10 @@ test "a part is divided like a log of just its readings, unless that would credi
   skipped = logged.ms(0, part.first) / 1000
   inside = given.filter(seconds => seconds >= skipped).map(seconds => seconds - skipped)
   alone = Flight.of(own_log, inside) catch BadRelease(_) { Flight.of(own_log) }
-  expect (shown.stretches == alone.stretches) != credits_a_tow(whole, part, alone)
-  expect shown.takeoffs == alone.takeoffs
+  if (shown.stretches + alone.stretches).all(stretch => settled(stretch) is none) {
+    expect shown.stretches == alone.stretches
+  }
+
   expect shown.circles == alone.circles and shown.wind() == alone.wind()
 }
 
@@ -182,8 +193,8 @@ fn flight_time(flown: Flight, stretch: Stretch) -> Text? {
   debrief.facts(flown, stretch).first_where(fact => fact.label == "Flight time")?.value
 }
 
-fn expect_agreement(whole: Flight, part: Part, given: [Int]) {
-  shown = whole.cut_to(part, given)
+fn expect_agreement(whole: Flight, part: Part) {
+  shown = whole.cut_to(part)
   for at in part.first..=part.last {
     own_at = at - part.first
     (own, full) = (stretch_at(shown, own_at), stretch_at(whole, at))
@@ -227,10 +238,35 @@ test "a part's standing still, launches and landings are the whole log's" (
   whole = Flight.of(logged, given) catch BadRelease(_) { return }
   edges = edges_of(whole)
   for (one, other) in picks {
-    expect_agreement(whole, pick(logged, one, other), given)
+    expect_agreement(whole, pick(logged, one, other))
     (a, b) = (edges[Int(one) % edges.size], edges[Int(other) % edges.size])
     if a != b {
-      expect_agreement(whole, Part { first: min(a, b), last: max(a, b) }, given)
+      expect_agreement(whole, Part { first: min(a, b), last: max(a, b) })
     }
   }
+}
+
+// A part judges the turn at its ends over less time, so it can find a circle that the whole log
+// doesn't.
+test "a landing stays whole if a part finds a circle inside it" {
+  var pilot = Pilot {}
+  pilot.fly(30)
+  pilot.fly(64, turn: 6.0)
+  pilot.fly(40)
+  pilot.roll_to_stop()
+  shown = part_of(pilot, 30, 94)
+  expect Flight.of(pilot.track()).circles.is_empty() and shown.circles.size == 1
+  expect gains(shown) == [(:landing, -64)]
+}
+
+test "standing still or a landing gives way to a circle that it would split" {
+  var pilot = Pilot {}
+  pilot.fly(60, turn: 15.0)
+  pilot.fly(60)
+  flown = Flight.of(pilot.track())
+  (end, doing) = (flown.circles[1].last, each(Activity.standing, Activity.landing))
+  whole = List.filled_by(120, at => if at < end - 2 { Activity.circling } else { doing })
+  var labels = activity.first_draft(flown.track)
+  parts.mark_ground(whole, Part { first: 0, last: 119 }, flown.track, flown.circles, edit labels)
+  expect labels.find(doing) == end
 }

@@ -124,6 +124,8 @@ pub fn Track.continues_after(self, at: Int) -> Bool {
   0 <= at < @readings.size - 1 and not is_gap(@readings[at], @readings[at + 1], @gap_seconds)
 }
 
+pub fn Track.is_part(self) -> Bool { @left_out_count is not none }
+
 pub fn Track.is_mostly_gaps(self) -> Bool { @gaps.size * 2 > @readings.size }
 
 // The earliest reading that's at most `ms` before this one, with no gap between them.
