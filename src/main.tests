@@ -544,3 +544,56 @@ test "the map marks no release that's past the part's end" with scenarios {
     expect picture.contains(">Launch 1<") and picture.count(">Release<") == marks
   })
 }
+
+// Five minutes of a glide, with these errors in altitude from 0:01:40 on.
+fn glide_with(errors: [F64]) -> Text {
+  var pilot = Pilot {}
+  pilot.fly(301)
+  for k, up in errors {
+    pilot.readings[100 + k] = displaced(pilot.readings[100 + k], up: up)
+  }
+
+  log.to_csv(pilot.readings)
+}
+
+fn uneven_burst() -> List<F64> {
+  List.filled_by(16, k => if k is 7 | 8 { 200.0 } else { 400.0 })
+}
+
+test "all of an uneven burst goes, and leaves a gap" with scenarios {
+  expect_report(
+    glide_with(uneven_burst()),
+    "",
+    """
+        Start     Time  What     Height   m/s  Notes
+      0:00:00  0:01:39  Glide 1   -99 m  -1.0  distance 2.5 km, glide ratio 25:1
+      0:01:39  0:00:17  Gap 1                  -17 m that isn't counted
+      0:01:56  0:03:04  Glide 2  -184 m  -1.0  distance 4.6 km, glide ratio 25:1
+
+      Climbed         0 m
+      Glides          -283 m
+      Wasted circles  0 m
+      Steepest glide  Glide 1, at 25:1
+      Gaps            1, lasting 0:00:17
+      Wind            unknown: no complete circle
+
+      285 readings kept, and 16 removed as wild or repeated.
+
+      """,
+  )
+}
+
+test "an uneven burst doesn't end a launch" with scenarios {
+  var pilot = Pilot {}
+  pilot.wait_and_roll()
+  pilot.fly(200, climb: 3.0)
+  pilot.fly(100)
+  for k, up in uneven_burst() {
+    pilot.readings[84 + k] = displaced(pilot.readings[84 + k], up: up)
+  }
+
+  with_tool(() => {
+    expect run_command("report -", input: log.to_csv(pilot.readings)).stdout
+      .contains("Launches        +549 m\nClimbed         0 m\n")
+  })
+}
