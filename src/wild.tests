@@ -388,3 +388,42 @@ test "a wild reading doesn't decide between the two that follow it" {
   log = with_burst(good, 99, 1, 5000.0, 0.0) + [displaced(good[100], north: each(5.0, 5000.0))]
   expect remove(log) == without(good, 99, 1)
 }
+
+type Step = Int where 1 <= it <= 4
+type Error = Int where 200 <= it <= 500
+type Repeats = Int where 1 <= it <= 20
+
+// In tenths of a meter a second.
+type Rate = Int where -50 <= it <= 60
+
+data Level { meters: Error, is_low: Bool, repeats: Repeats }
+
+// At least 60 errors in altitude. Each lasts for its `repeats`, or else for one reading.
+fn errors_of(levels: [Level; 60], are_held: Bool) -> List<F64> {
+  levels.flat_map(level => {
+    up = F64(if level.is_low { -level.meters } else { level.meters })
+    List.filled(if are_held { level.repeats } else { 1 }, up)
+  })
+}
+
+fn steady_flight(step: Step, turn: F64, rate: Rate) -> List<Reading> {
+  var pilot = Pilot { log_every_ms: step * 1000, wind: vec2(6.0, 0.0) }
+  pilot.fly(300, turn, climb: F64(rate) / 10.0)
+  pilot.readings
+}
+
+test "any burst of up to a minute, 200 to 500 m too high or low, leaves just the good readings" (
+  levels: [Level; 60],
+  step: Step,
+  seconds: Interval,
+  rate: Rate,
+) {
+  good = steady_flight(step, 0.0, rate)
+  (first, count) = (120 / step, each(seconds, 60) / step)
+  var log = copy good
+  for k, up in errors_of(levels, are_held: each(true, false))[..count] {
+    log[first + k] = displaced(log[first + k], up: up)
+  }
+
+  expect remove(log) == without(good, first, count)
+}
