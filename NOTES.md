@@ -1,7 +1,8 @@
 # Notes
 
 ## Open questions about the spec
-None.
+- **Should a burst of 200 to 500 m sideways go too?** The rule for bursts of that size is built for
+  errors in altitude. A glider can fly 500 m in 4 seconds, so the limit below on such errors stands.
 
 ## Rules that must always hold
 1. Every reading that's kept belongs to exactly one stretch of my flight.
@@ -25,6 +26,8 @@ None.
 15. Nothing that I flew outside a part counts in its totals or its wind.
 16. Without `--from` or `--to`, every report and replay is of the whole log, with no word of a part.
 17. A part never shows me standing still or landing where the full report doesn't.
+18. Within the limits in README.md, a log with bursts has the same stretches and totals as a log of
+    just its good readings.
 
 ## Other rules that a user would notice
 - A line that can't be read, or has a value out of range, is skipped with a warning. The exit code is
@@ -43,6 +46,9 @@ None.
 - A reading is wild if it's at 0° N 0° E, if it kinks the path more sharply than a glider can and
   the path is much smoother without it, or if it's in a burst that would take over 150 m/s, or 30 m/s
   up or down, to reach or to leave.
+- Among jumps that are up to a minute apart, the readings kept are those that cover the most time, less
+  the seconds that ordinary flight would lack to cross each jump. README.md says what's ordinary, and
+  gives the limits, which are limits of rule 4 too.
 - Where readings in a row have exactly the same latitude and longitude, and the steps in and out each
   cover at least 10 m, at 10 m/s or more, all but the first are wild, whatever their altitudes. A
   glider that stands still beside a spike or a burst that's removed keeps its readings, by rule 4.

@@ -58,6 +58,22 @@ or written.
 - If the recorder is silent from standing still until after the release, a straight climb just after
   that gap is taken for a launch.
 
+## Bursts of wild readings
+
+A jump is a step that no glider could fly: over 150 m/s, or 30 m/s up or down. Where jumps come within
+a minute of each other, the log can't say which of the readings between them are good. So there's one
+rule: across a jump, you're taken to have flown as usual. That's within 40 m/s over the ground, and
+within 3 m/s or 120 m up or down, either of staying put or of your average from the first jump to the
+last. Readings that would need more go, unless they last longer than the extra time that they'd need.
+
+In a glide, a steady tow or a steady thermal, that removes just the wild readings from any minute of
+errors that are 200 m or more up or down, or 2 km or more sideways, at a reading every 1 to 4 seconds.
+It needs a clean minute on each side. Wild readings can be kept, or good ones lost, if:
+
+- the errors are smaller, or go on for longer. After about two minutes, they can pass for the flight.
+- they're nearer than that to a gap, an end of the log or other bursts.
+- your climb rate changes by more than about 4 m/s among them, as at either end of a winch launch.
+
 ## What could mislead you
 
 - A landing is only found if the log goes on, with no gap, until you've stood still for about 10

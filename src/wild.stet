@@ -1,4 +1,5 @@
 // Removes the readings that can't be where the glider was.
+import ./jumps { Jump }
 import ./reading { Reading }
 
 // No glider beats these, even with a gale behind it. In meters and seconds.
@@ -8,7 +9,7 @@ const top_acceleration = 20.0
 const top_vertical_acceleration = 10.0
 
 // How far an honest receiver may be out, in meters.
-const position_error = 20.0
+pub const position_error = 20.0
 const altitude_error = 8.0
 
 pub spec fn is_in_time_order(readings: [Reading]) -> Bool {
@@ -44,7 +45,7 @@ fn believable(take fixes: List<Reading>) -> List<Reading> {
   clear_holds = holds_clear_of_bursts(fixes)
   live = without_freezes(fixes, clear_holds)
   smooth = select(live, List.filled_by(live.size, at => not is_spike(live, at)))
-  path = select(smooth, mark_main_path(smooth))
+  path = select(smooth, mark_main_path(smooth, jumps.find(live)))
   other_holds = find_holds(path)
   without_freezes(path, other_holds)
 }
@@ -245,21 +246,24 @@ fn kink(readings: [Reading], axis: Axis, before: Int, middle: Int, after: Int) -
 data Run { first: Int, last: Int, score: F64, previous: Int? }
 
 const effort_that_stands_out = 0.25
-const runs_to_look_back = 50
+
+// This reaches back past a minute of readings, a second apart, that all disagree.
+const runs_to_look_back = 64
 
 // A path scores the seconds that its runs cover, less this for each doubtful link between them.
+// A link across a jump costs the seconds that it lacks for ordinary flight, up to this.
 const doubt_seconds = 60.0
 const doubtful_silence = 3600.0
 const farthest_jump = 10_000.0
 
 // A receiver can be wrong for many readings in a row, even from the first, so no one reading can be
 // trusted to judge the next. This finds the path through the runs that explains most of the log.
-fn mark_main_path(readings: [Reading]) -> List<Bool> {
+fn mark_main_path(readings: [Reading], jumped: [Jump]) -> List<Bool> {
   efforts = List.filled_by(readings.size, at => effort_after(readings, at))
   var runs = List<Run>(), best: Int? = none, first = 0
   for last in 0..readings.size {
-    if continues_run(readings, efforts, last) { continue }
-    run = link_run(readings, runs, best, first, last)
+    if continues_run(readings, jumped, efforts, last) { continue }
+    run = link_run(readings, jumped, runs, best, first, last)
     if best is not some(leader) or run.score > runs[leader].score { best = runs.size }
     runs.push(run)
     first = last + 1
@@ -286,10 +290,12 @@ fn effort_after(readings: [Reading], at: Int) -> F64 {
 // The glider's own speed adds to the jump at one end of a burst and takes from the other, which may
 // then be one that it could fly. So a run also ends at a step that stands out from one beside it.
 // Otherwise the burst would share a run with good readings, and they'd stay or go together.
-fn continues_run(readings: [Reading], efforts: [F64], at: Int) -> Bool {
+// Removing a spike can hide a jump, which ends a run too unless ordinary flight explains it.
+fn continues_run(readings: [Reading], jumped: [Jump], efforts: [F64], at: Int) -> Bool {
   efforts[at] <= 1.0
     and efforts[at] <= min(efforts[max(at - 1, 0)], efforts[at + 1]) + effort_that_stands_out
     and not is_silence_after(readings, at)
+    and jumps.seconds_lacking(jumped, readings[at], readings[at + 1]) == 0.0
 }
 
 // In seconds. Between these, a step may just be how often the recorder writes.
@@ -310,13 +316,21 @@ fn seconds_after(readings: [Reading], at: Int) -> F64? {
 }
 
 // Joins a new run to whichever gives it the best path: a recent run, the best one so far, or none.
-fn link_run(readings: [Reading], runs: [Run], best: Int?, first: Int, last: Int) -> Run {
+fn link_run(
+  readings: [Reading],
+  jumped: [Jump],
+  runs: [Run],
+  best: Int?,
+  first: Int,
+  last: Int,
+) -> Run {
   seconds = readings[first].seconds_to(readings[last]) + 1.0
   var run = Run { first, last, score: seconds, previous: none }
   var candidates = List.filled_by(min(runs.size, runs_to_look_back), back => runs.size - 1 - back)
   if best is some(leader) { candidates.push(leader) }
   for index in candidates {
-    cost = link_cost(readings[runs[index].last], readings[first]) else continue
+    if runs[index].score + seconds <= run.score { continue }
+    cost = link_cost(jumped, readings[runs[index].last], readings[first]) else continue
     score = runs[index].score + seconds - cost
     if score > run.score { run = Run { first, last, score, previous: index } }
   }
@@ -326,9 +340,10 @@ fn link_run(readings: [Reading], runs: [Run], best: Int?, first: Int, last: Int)
 
 // A jump that lasts, as when an altimeter is reset, is doubtful but possible. Returns none if the
 // two readings are too far apart to be of one flight.
-fn link_cost(from: Reading, to: Reading) -> F64? {
+fn link_cost(jumped: [Jump], from: Reading, to: Reading) -> F64? {
   if can_fly(from, to) {
-    return if from.seconds_to(to) > doubtful_silence { doubt_seconds } else { 0.0 }
+    if from.seconds_to(to) > doubtful_silence { return doubt_seconds }
+    return min(jumps.seconds_lacking(jumped, from, to), doubt_seconds)
   }
 
   if from.offset_to(to).length() <= farthest_jump { doubt_seconds } else { none }
