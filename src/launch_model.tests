@@ -138,3 +138,15 @@ test "the landings are the model's" (legs: [Leg; 10], begins_standing: Bool) {
 
   expect steps_of(flight, :landing) == expected
 }
+
+test "circling doesn't take in a brief stop just after a release" {
+  legs = [
+    (Doing.stop, 2),
+    (Doing.unlogged, 2),
+    (Doing.quick_turn, 4),
+    (Doing.stop, 2),
+    (Doing.quick_turn, 4),
+  ].map(((doing, tens_of_seconds)) => Leg { doing, tens_of_seconds, slope: 0 })
+  track = flown(legs, begins_standing: true)
+  expect steps_of(Flight.of(track, [127]), :standing) == steps_of(Flight.of(track), :standing)
+}
