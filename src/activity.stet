@@ -359,10 +359,12 @@ fn absorb(track: Track, edit labels: [Activity], glide: Span, climb_start: Int, 
   end = climb_end(track, labels, glide.last)
   still_gains = track.rise_cm(climb_start, end) > 0
   may_stand = stops is :marked and is_never_aloft(track, glide)
-  takes_off = stops is :unmarked and after is :launching
-  if takes_glide(before, still_gains, may_stand, takes_off) {
+  hides_stop = stops is :unmarked
+    and (before is :launching or after is :launching)
+    and any at in glide.first..glide.end { is_standing(track, at) }
+  if takes_glide(before, still_gains, may_stand, hides_stop) {
     relabel(edit labels, glide, before)
-  } else if takes_glide(after, still_gains, may_stand, takes_off) {
+  } else if takes_glide(after, still_gains, may_stand, hides_stop) {
     relabel(edit labels, glide, after)
   }
 
@@ -376,13 +378,13 @@ fn absorb(track: Track, edit labels: [Activity], glide: Span, climb_start: Int, 
 }
 
 // A straight climb doesn't take a glide that cancels all that it gained, or its rise would be lost.
-// Standing still doesn't take one that's aloft, or any in a part. Circling doesn't take one that
-// ends in a takeoff while that may hold standing still that's yet to be marked.
-fn takes_glide(doing: Activity, still_gains: Bool, may_stand: Bool, takes_off: Bool) -> Bool {
+// Standing still doesn't take one that's aloft, or any in a part. Circling doesn't take one
+// beside a launch if it holds standing still that's yet to be marked.
+fn takes_glide(doing: Activity, still_gains: Bool, may_stand: Bool, hides_stop: Bool) -> Bool {
   match doing {
     :rising => still_gains
     :standing => may_stand
-    :circling => not takes_off
+    :circling => not hides_stop
     :gliding => true
     :launching | :landing => false
   }

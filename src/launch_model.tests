@@ -148,5 +148,8 @@ test "circling doesn't take in a brief stop just after a release" {
     (Doing.quick_turn, 4),
   ].map(((doing, tens_of_seconds)) => Leg { doing, tens_of_seconds, slope: 0 })
   track = flown(legs, begins_standing: true)
-  expect steps_of(Flight.of(track, [127]), :standing) == steps_of(Flight.of(track), :standing)
+
+  // The stop also takes the short glide after the release, since a launch takes none.
+  expect steps_of(Flight.of(track, [127]), :standing)
+    == (steps_of(Flight.of(track), :standing) + places(54, 57)).sorted()
 }
