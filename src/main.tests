@@ -597,3 +597,22 @@ test "an uneven burst doesn't end a launch" with scenarios {
       .contains("Launches        +549 m\nClimbed         0 m\n")
   })
 }
+
+test "close bursts cost only their own readings, and leave no gap" with scenarios {
+  expect_report(
+    glide_with(List.filled_by(60, k => if k % 3 < 2 { 400.0 } else { 0.0 })),
+    "",
+    """
+        Start     Time  What     Height   m/s  Notes
+      0:00:00  0:05:00  Glide 1  -300 m  -1.0  distance 7.5 km, glide ratio 25:1
+
+      Climbed         0 m
+      Glides          -300 m
+      Wasted circles  0 m
+      Wind            unknown: no complete circle
+
+      261 readings kept, and 40 removed as wild or repeated.
+
+      """,
+  )
+}
