@@ -427,3 +427,30 @@ test "any burst of up to a minute, 200 to 500 m too high or low, leaves just the
 
   expect remove(log) == without(good, first, count)
 }
+
+type WildCount = Int where 1 <= it <= 5
+type GoodCount = Int where 1 <= it <= 3
+
+test "any minute of close bursts leaves just the good readings, in a thermal too" (
+  levels: [Level; 60],
+  counts: [(WildCount, GoodCount); 30],
+  step: Step,
+  turn: Turn,
+  rate: Rate,
+) {
+  good = steady_flight(step, F64(turn), rate)
+  are_wild = counts.flat_map(((wild, tame)) => List.filled(wild, true) + List.filled(tame, false))
+  (errors, is_even, is_sideways) = (errors_of(levels, false), each(true, false), each(true, false))
+  var log = copy good
+  for k in 0..60 / step {
+    (at, meters) = (120 / step + k, errors[if is_even { 0 } else { k }])
+    if not are_wild[k] { continue }
+    log[at] = if is_sideways {
+      displaced(log[at], north: meters * 10.0)
+    } else {
+      displaced(log[at], up: meters)
+    }
+  }
+
+  expect remove(log) == log.filter(reading => good.has(reading))
+}
