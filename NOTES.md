@@ -46,6 +46,8 @@
 - A reading is wild if it's at 0° N 0° E, if it kinks the path more sharply than a glider can and
   the path is much smoother without it, or if it's in a burst that would take over 150 m/s, or 30 m/s
   up or down, to reach or to leave.
+- By rule 4, a reading that looks like a spike is kept after all if a jump sets it apart, a reading
+  beside it is removed, and it fits the readings that are left.
 - Among jumps that are up to a minute apart, the readings kept are those that cover the most time, less
   the seconds that ordinary flight would lack to cross each jump. README.md says what's ordinary, and
   gives the limits, which are limits of rule 4 too.

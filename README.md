@@ -180,7 +180,7 @@ says nothing of parts.
 The tests fly exact and noisy flights whose wind and thermals are known, and compare launches,
 landings, straight climbs and the cuts in circling with slow models, and parts with the whole log
 and with logs of just their readings.
-They put spikes and bursts in logs with a reading every second and every 4 seconds,
+They put spikes, and even, uneven and close bursts, in logs with a reading every 1 to 4 seconds,
 and jumps and distant bursts in logs as sparse as one a minute. They check that wrong times, frozen
 positions and damaged IGC lines leave the other readings alone. A small SVG viewer plays the replay,
 to see the cards come in order, the map zoom in and mark each release, and the strongest side and

@@ -44,10 +44,44 @@ fn believable(take fixes: List<Reading>) -> List<Reading> {
   // that may be standing still beside a burst wait until the bursts have gone.
   clear_holds = holds_clear_of_bursts(fixes)
   live = without_freezes(fixes, clear_holds)
-  smooth = select(live, List.filled_by(live.size, at => not is_spike(live, at)))
-  path = select(smooth, mark_main_path(smooth, jumps.find(live)))
+  path = without_spikes_or_bursts(live)
   other_holds = find_holds(path)
   without_freezes(path, other_holds)
+}
+
+fn without_spikes_or_bursts(readings: [Reading]) -> List<Reading> {
+  claim if is_in_time_order(readings) { is_in_time_order(result) }
+  claim every reading in result { readings.has(reading) }
+
+  jumped = jumps.find(readings)
+  are_smooth = List.filled_by(readings.size, at => not is_spike(readings, at))
+  keeps = mark_path_among(readings, jumped, are_smooth)
+
+  // A good reading between two bursts looks like a spike, so it gets another try once they've gone.
+  tries = List.filled_by(readings.size, at => {
+    keeps[at] or (not are_smooth[at] and jumps_from_wild(readings, keeps, at))
+  })
+
+  select(readings, if tries == keeps { keeps } else { mark_path_among(readings, jumped, tries) })
+}
+
+// Whether a spike was judged against a wild neighbor, and a jump sets it apart from that burst.
+fn jumps_from_wild(readings: [Reading], keeps: [Bool], at: Int) -> Bool {
+  not (keeps[at - 1] and keeps[at + 1])
+    and not (can_fly(readings[at - 1], readings[at]) and can_fly(readings[at], readings[at + 1]))
+}
+
+// Of the readings that are marked, unmarks any that are off their main path.
+fn mark_path_among(readings: [Reading], jumped: [Jump], take marks: List<Bool>) -> List<Bool> {
+  on_path = mark_main_path(select(readings, marks), jumped)
+  var next = 0
+  for edit is_marked in marks {
+    if not is_marked { continue }
+    is_marked = on_path[next]
+    next += 1
+  }
+
+  marks
 }
 
 pub fn can_fly(from: Reading, to: Reading) -> Bool {
