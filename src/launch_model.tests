@@ -64,14 +64,27 @@ fn Model.guess(self, takeoff: Int) -> Int? {
   takeoff + try heights.find_where(top => top >= 8000 and heights.max() == top)
 }
 
+fn Model.second_start(self, earlier: Int, later: Int) -> Int? {
+  between = places(earlier, later + 1)
+  low = try between.filter(at => between.all(other => @track.rise_cm(at, other) >= 0)).max()
+  if [earlier, later].any(release => @track.rise_cm(low, release) < 8000) { return none }
+  if @found.any(circle => places(circle.first, circle.last + 1).has(low)) { return none }
+  low
+}
+
 // Each launch's first reading and release, or none if a time is refused.
 fn Model.launches(self, given: [Int]) -> List<(Int, Int)>? {
-  var releases = Map<Int, Int>()
-  for seconds in given {
+  var releases = Map<Int, Int>(), previous: Int? = none
+  for seconds in given.sorted() {
     release = try places(0, @stands.size).find_where(at => @track.ms(0, at) >= seconds * 1000)
-    first = @takeoffs().filter(takeoff => takeoff <= release).max() else 0
-    if @stands[release] or first == release or releases.has(first) { return none }
+    var first = @takeoffs().filter(takeoff => takeoff <= release).max() else 0
+    if previous is some(earlier) and first <= earlier {
+      first = try @second_start(earlier, release)
+    }
+
+    if @stands[release] or first == release { return none }
     releases[first] = release
+    previous = release
   }
 
   for takeoff in @takeoffs() {
@@ -97,7 +110,7 @@ fn gaps_of(flight: Flight) -> List<timeline.Entry> {
 }
 
 type Second = Int where 0 <= it <= 400
-type Given = List<Second> where it.size <= 2
+type Given = List<Second> where it.size <= 3
 
 test "the launches are the model's, and no release changes the gaps or the wind" (
   legs: [Leg; 10],

@@ -140,3 +140,68 @@ test "a release can be given on the last reading, but not a moment after it" {
   expect Flight.of(pilot.track(), releases: [60]).stretches.map(stretch => stretch.kind)
     == [:launch]
 }
+
+type Meters = Int where 80 <= it <= 600
+type Pause = stop | recorder_off | touch_and_go
+data Hop { towed_up: Meters, came_down: Meters, pause: Pause }
+
+test "with every release given, each tow is a launch, wherever and however the glider paused" (
+  hops: [Hop; 3],
+) {
+  var pilot = Pilot { log_every_ms: 2000 }, releases = List<Int>()
+  pilot.wait_and_roll()
+  for hop in hops {
+    pilot.fly(100, climb: F64(hop.towed_up) / 100.0)
+    releases.insert(0, pilot.ms / 1000)
+    pilot.fly(150, climb: F64(-hop.came_down) / 150.0)
+    match hop.pause {
+      :stop => pilot.roll(60, creeping)
+      :recorder_off => pilot.fly_unlogged(600, climb: 0.0)
+      :touch_and_go => {}
+    }
+  }
+
+  flown = Flight.of(pilot.track(), releases)
+  towing = flown.stretches.filter(stretch => stretch.kind is :launch)
+  expect towing.map(stretch => flown.rise_cm(stretch)) == hops.map(hop => hop.towed_up * 100)
+  expect flown.climbed_cm() == 0
+}
+
+test "a second launch starts 80 m or more below both releases" {
+  (down, up) = (each(79.99, 80.0), each(79.99, 80.0))
+  var pilot = towed(200.0)
+  for meters in [-down, 0.0, up, -50.0] { pilot.fly(50, climb: meters / 50.0) }
+  if down == 80.0 and up == 80.0 {
+    expect Flight.of(pilot.track(), [94, 244]).launches[1].first == 194
+  } else {
+    expect Flight.of(pilot.track(), [94, 244]) fails BadRelease { seconds: 244, reason: :repeated }
+  }
+}
+
+test "a second launch doesn't start in a circle, or at an end of one" {
+  low = each(140..180)
+  var pilot = towed(200.0)
+  for at in 94..300 {
+    pilot.fly(
+      1,
+      turn: if 144 <= at < 176 { 15.0 } else { 0.0 },
+      climb: if at < low { -2.0 } else { 2.0 },
+    )
+  }
+
+  circle = Flight.of(pilot.track()).circles[0]
+  if circle.first <= low <= circle.last {
+    expect Flight.of(pilot.track(), [94, 250]) fails BadRelease { reason: :repeated, .. }
+  } else {
+    expect Flight.of(pilot.track(), [94, 250]).launches[1].first == low
+  }
+}
+
+test "circling takes a short glide that ends in a second launch" {
+  var pilot = towed(200.0)
+  pilot.fly(100, turn: 15.0)
+  pilot.fly(10)
+  pilot.fly(101, climb: 2.0)
+  expect Flight.of(pilot.track(), [94, 304]).stretches.map(stretch => stretch.kind)
+    == [:standing, :launch, :wasted_circles, :launch]
+}
