@@ -101,8 +101,12 @@
 - An altimeter that drifts up by 80 m on the ground shows as a launch if the glider stood still
   before that, and otherwise as a straight climb.
 - A takeoff is the first reading after standing still ends. For takeoffs and releases, standing still
-  is judged as if there were no launches, so no release moves a takeoff or adds one. If standing still
+  is judged as if there were no launches, so no release moves such a takeoff. If standing still
   ends in a gap, the takeoff is the reading after it, even in the air.
+- Where one given release follows another in time with no takeoff between them, the last of the lowest
+  readings between them is a takeoff too. It has to be 80 m or more below both, by the altitudes as
+  logged and before either is moved out of a circle, and neither in a circle nor at an end of one.
+  Otherwise they're two releases for one launch, and the refusal names the later on the command line.
 - To guess a release, the search runs from the takeoff up to and including the first reading that's
   30 m or more below the highest so far, begins a circle of under 40 seconds, is standing still or
   ends the log. The release is the first of the highest, if that's 80 m or more above the takeoff.

@@ -54,6 +54,11 @@ or written.
   and you're credited with the rest of the tow. Under 80 m up, it finds no launch at all.
 - A log that begins on the move has no takeoff, so no launch is guessed. With `--release`, the launch
   runs from the first reading, but there's still no flight time.
+- If you're launched again from a field that's over 100 m above both ends of the log, or the recorder
+  is off between flights, the second tow counts as your climb. Give both releases, as in
+  `--release 0:04:04,0:13:06`: with just the second, the first flight is all launch. The second launch
+  and its flight time then start at the last of the lowest readings between the two. They're refused
+  if that's under 80 m below either release, or is in a circle or at an end of one.
 - A launch that gains under 80 m outside gaps, as after an early cable break, isn't found.
 - If the recorder is silent from standing still until after the release, a straight climb just after
   that gap is taken for a launch.
@@ -137,6 +142,8 @@ retained readings are the part's, except where the whole log is named.
   with none at the first reading. It ends at the first reading at or after your time or, if that's
   inside a circle, at the circle's end. Any other launch starts at a takeoff. Which times are refused
   is only tested.
+- A takeoff that's put between two releases is the last of the lowest readings between them, 80 m or
+  more below both and clear of any circle. Which pairs of releases get one is only tested.
 - No release changes the retained readings, the gaps, the circles or the flight's wind.
 - A part has exactly the whole log's retained readings from `--from` to `--to`, as long as there are
   two or more. Its stretches and its wind come from those alone.

@@ -175,8 +175,9 @@ pub fn Flight.of(take track: Track, releases: [Int] = []) -> Flight {
   found = circles.find(track)
   draft = activity.first_draft(track)
   labels = activity.label(track, found, draft)
-  launched = launches.find(track, found, labels, releases)
-  Flight.around(track, found, draft, labels, launched)
+  takeoffs = launches.takeoffs(track, found, labels, releases)
+  launched = launches.find(track, found, labels, takeoffs, releases)
+  Flight.around(track, found, draft, labels, takeoffs, launched)
 }
 
 // A part has the whole log's standing still, launches and landings. The rest is divided afresh.
@@ -255,18 +256,18 @@ fn Flight.around(
   take found: List<Circle>,
   take draft: List<Activity>,
   take labels: List<Activity>,
+  take takeoffs: List<Int>,
   take launched: List<Launch>,
 ) -> Flight {
   proved require circles.is_in_order(found) and activity.is_draft(track, draft, found)
   proved require activity.is_sound(track, labels, found)
   proved require activity.fits_whole_log(track, labels, found)
   proved require not draft.has(:launching) and not labels.has(:launching)
-  proved require not labels.has(:landing)
+  proved require not labels.has(:landing) and takeoffs.is_sorted()
   proved require every launch in launched { launches.is_placed(track, found, launch) }
   claim identical(result.track, old track) and identical(result.circles, old found)
-  claim result.launches == old launched and result.takeoffs == launches.takeoffs(old labels)
+  claim result.launches == old launched and result.takeoffs == old takeoffs
 
-  takeoffs = launches.takeoffs(labels)
   if not launched.is_empty() {
     // A rise or a spell of circling counts only from the release, so the rest is judged again.
     spec unmarked = draft

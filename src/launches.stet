@@ -67,15 +67,15 @@ pub spec fn are_airborne(found: [Circle], labels: [Activity]) -> Bool {
   }
 }
 
-spec fn is_takeoff(labels: [Activity], at: Int) -> Bool {
+spec fn ends_stop(labels: [Activity], at: Int) -> Bool {
   0 < at < labels.size and labels[at - 1] is :standing and labels[at] is not :standing
 }
 
 // The first reading after each spell of standing still, in order.
-pub fn takeoffs(labels: [Activity]) -> List<Int> {
-  claim result.is_sorted() and every at in result { is_takeoff(labels, at) }
+fn ends_of_stops(labels: [Activity]) -> List<Int> {
+  claim result.is_sorted() and every at in result { ends_stop(labels, at) }
   claim every at in 0..labels.size {
-    if is_takeoff(labels, at) { result.has(at) }
+    if ends_stop(labels, at) { result.has(at) }
   }
 
   var starts = List<Int>()
@@ -84,6 +84,75 @@ pub fn takeoffs(labels: [Activity]) -> List<Int> {
   }
 
   starts
+}
+
+// The takeoffs, in order. One follows each stop, and one comes between any two releases that the
+// pilot gave if the log shows that she could have been launched again.
+pub fn takeoffs(track: Track, found: [Circle], labels: [Activity], given: [Int]) -> List<Int> {
+  proved require are_airborne(found, labels)
+  claim are_takeoffs(found, labels, result)
+  claim if given.size < 2 {
+    every at in result { ends_stop(labels, at) }
+  }
+
+  var starts = ends_of_stops(labels)
+  spec stops = starts
+  releases = given.filter_map(seconds => track.first_from(seconds)).sorted()
+  for k in 1..releases.size {
+    invariant every at in starts { may_start(found, at) }
+    invariant every at in stops { starts.has(at) }
+    invariant if k == 1 { starts == stops }
+
+    (earlier, later) = (releases[k - 1], releases[k])
+    if starts.any(start => earlier < start <= later) { continue }
+    if takeoff_between(track, found, earlier, later) is some(start) { starts.push(start) }
+  }
+
+  starts.sorted()
+}
+
+// They're in order, none is inside a circle, and they include the end of every stop.
+spec fn are_takeoffs(found: [Circle], labels: [Activity], starts: [Int]) -> Bool {
+  starts.is_sorted()
+    and (every at in starts { may_start(found, at) })
+    and every at in 0..labels.size {
+      if ends_stop(labels, at) { starts.has(at) }
+    }
+}
+
+spec fn may_start(found: [Circle], at: Int) -> Bool {
+  at >= 0 and every circle in found { not circle.first < at < circle.last }
+}
+
+// Where a second launch began, if no standing still shows it.
+fn takeoff_between(track: Track, found: [Circle], earlier: Int, later: Int) -> Int? {
+  require 0 <= earlier <= later < track.readings.size
+
+  // It's the last of the lowest readings, 80 m or more below both releases, and clear of circles.
+  claim if result is some(start) {
+    earlier < start < later
+      and (every at in earlier..start { track.rise_cm(start, at) >= 0 })
+      and (every at in start + 1..=later { track.rise_cm(start, at) > 0 })
+      and track.rise_cm(start, earlier) >= 8000
+      and track.rise_cm(start, later) >= 8000
+      and every circle in found { start < circle.first or circle.last < start }
+  }
+
+  var lowest = earlier
+  for at in earlier..later + 1 {
+    invariant earlier <= lowest <= min(at, later)
+    invariant every other in earlier..at {
+      track.rise_cm(lowest, other) >= if other > lowest { 1 } else { 0 }
+    }
+
+    if track.rise_cm(lowest, at) <= 0 { lowest = at }
+  }
+
+  if min(track.rise_cm(lowest, earlier), track.rise_cm(lowest, later)) < smallest_gain_cm {
+    return none
+  }
+
+  if found.any(circle => circle.first <= lowest <= circle.last) { none } else { lowest }
 }
 
 // The last of these takeoffs that's at or before a reading.
@@ -100,8 +169,14 @@ pub fn latest_takeoff(starts: [Int], at: Int) -> Int? {
 
 // Takes the labels that the flight would have with no launches, and the seconds into the log of any
 // releases that the pilot gave. Those launches come first, and the guesses for the others follow.
-pub fn find(track: Track, found: [Circle], labels: [Activity], given: [Int]) -> List<Launch> {
-  proved require labels.size == track.readings.size
+pub fn find(
+  track: Track,
+  found: [Circle],
+  labels: [Activity],
+  starts: [Int],
+  given: [Int],
+) -> List<Launch> {
+  proved require labels.size == track.readings.size and are_takeoffs(found, labels, starts)
   proved require circles.is_in_order(found) and are_airborne(found, labels)
   claim if given.is_empty() { succeeds }
   claim if succeeds {
@@ -110,14 +185,13 @@ pub fn find(track: Track, found: [Circle], labels: [Activity], given: [Int]) -> 
 
   claim if succeeds {
     given.size <= result.size
-      and every k, seconds in given { is_given(track, found, takeoffs(labels), seconds, result[k]) }
+      and every k, seconds in given { is_given(track, found, starts, seconds, result[k]) }
   }
 
   claim if succeeds {
-    every k in given.size..result.size { takeoffs(labels).has(result[k].first) }
+    every k in given.size..result.size { starts.has(result[k].first) }
   }
 
-  starts = takeoffs(labels)
   var launched = List<Launch>()
   for index, seconds in given {
     invariant every k in 0..index { is_given(track, found, starts, given[k], launched[k]) }
@@ -141,9 +215,8 @@ fn guesses(
   starts: [Int],
   given: [Launch],
 ) -> List<Launch> {
-  proved require labels.size == track.readings.size
+  proved require labels.size == track.readings.size and are_takeoffs(found, labels, starts)
   proved require circles.is_in_order(found) and are_airborne(found, labels)
-  proved require every start in starts { is_takeoff(labels, start) }
   claim every launch in result { is_placed(track, found, launch) and starts.has(launch.first) }
 
   var guessed = List<Launch>()
@@ -163,9 +236,8 @@ fn given_launch(
   starts: [Int],
   seconds: Int,
 ) -> Launch {
-  proved require labels.size == track.readings.size
+  proved require labels.size == track.readings.size and are_takeoffs(found, labels, starts)
   proved require circles.is_in_order(found) and are_airborne(found, labels)
-  proved require starts.is_sorted() and every start in starts { is_takeoff(labels, start) }
   claim if succeeds { is_placed(track, found, result) }
   claim if succeeds { is_given(track, found, starts, seconds, result) }
 
