@@ -42,6 +42,13 @@ fn clock_text(second: Int) -> Text {
   [second / 3600 % 24, second / 60 % 60, second % 60].map(part => part.zero_pad(2)).join(":")
 }
 
+test "any time of day reads the same without its leading zero" (start: SecondOfDay) {
+  (size, fraction) = each((5, ""), (8, ""), (8, ".25"))
+  cells = List.filled_by(30, hour => "{clock_text(start + hour * 3600)[..size]}{fraction}")
+  padded = times(cells.map(cell => cell[..]))
+  expect padded.size == 30 and times(cells.map(cell => cell.trim_prefix("0"))) == padded
+}
+
 test "wrong times don't move the good ones" (start: SecondOfDay, wrong: [SecondOfDay; 20]) {
   (first, count) = each((0, 1), (1, 1), (5, 1), (5, 2), (5, 3), (5, 20))
   is_cut_short = each(false, true)
@@ -74,6 +81,8 @@ test "a damaged line costs only itself" {
     "1,47,8,1e9",
     "1e300,47,8,5",
     "noon,47,8,5",
+    "9:7:00,47,8,5",
+    ":57:00,47,8,5",
     "\"1,47,8,5",
   )
   log = parse("{header}0,47,8,500\n{line}\n2,47,8,500")
