@@ -39,9 +39,9 @@ A log is an IGC file from a flight recorder, or CSV like this:
     12:00:02,48.60045,9.50001,1248
 
 The columns may be in any order, among others, and `lat`, `lon` and `alt` will do for names. A time
-is a number of seconds, a time of day or an RFC 3339 timestamp. Positions are in decimal degrees, and
-altitudes are in meters. Finding circles takes a reading at least every 8 seconds, and at least three
-to a circle.
+is a number of seconds, a time of day like 09:57:00 or 9:57:00, or an RFC 3339 timestamp. Positions
+are in decimal degrees, and altitudes are in meters. Finding circles takes a reading at least every 8
+seconds, and at least three to a circle.
 
 The exit code is 1 if the log can't be used, and 2 for a wrong option or a file that can't be read
 or written.

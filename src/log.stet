@@ -114,8 +114,13 @@ fn parse_row(line: Str, columns: Columns, calendar: Calendar) -> Reading? {
 // Takes a number of seconds, a time of day or an RFC 3339 timestamp, and returns milliseconds.
 fn parse_time(cell: Str, calendar: Calendar) -> Int? {
   if cell.to_float() is some(seconds) { return (seconds * 1000.0).round().to_int() }
-  if time.TimeOfDay.parse(cell) is some(clock) { return calendar.place(clock) }
+  if parse_clock(cell) is some(clock) { return calendar.place(clock) }
   (try time.parse(cell)).ms()
+}
+
+// The hour may have just one digit.
+fn parse_clock(cell: Str) -> time.TimeOfDay? {
+  if cell.get(1) == ':' { time.TimeOfDay.parse("0{cell}") } else { time.TimeOfDay.parse(cell) }
 }
 
 pub fn to_csv(readings: [Reading]) -> Text {
