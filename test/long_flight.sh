@@ -62,3 +62,10 @@ python3 -c 'import xml.dom.minidom; xml.dom.minidom.parse("part.svg")'
 grep -q '>Launch 1<' part.svg
 grep -q '>0:02:00 to 0:04:20<' part.svg
 grep -q '>Climb 90<' part.svg
+
+# In the second minute of every glide, two readings in three are 200 to 500 m too high.
+awk -F, -v OFS=, '
+  NR > 1 && int($1 / 60) % 10 == 1 && NR % 3 { $4 += 200 + NR * NR % 301; print; next }
+  { print; print > "good.csv" }' long.csv > bursts.csv
+"$PROGRAM" report good.csv | sed 's/and 0 removed/and 36000 removed/' > expected
+"$PROGRAM" report bursts.csv | cmp - expected
