@@ -454,3 +454,11 @@ test "any minute of close bursts leaves just the good readings, in a thermal too
 
   expect remove(log) == log.filter(reading => good.has(reading))
 }
+
+test "a lone good reading isn't lost with a wild one that's nearly level with it" {
+  good = steady_flight(4, 0.0, 40)
+  errors = [400, 500, 500, 0, 400, 400, 400, 400, 400, 200, 500, 500, 400, 500]
+  var log = copy good
+  for k, down in errors { log[30 + k] = displaced(log[30 + k], up: F64(-down)) }
+  expect remove(log) == without(without(good, 34, 10), 30, 3)
+}
