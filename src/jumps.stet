@@ -51,10 +51,14 @@ fn Trend.between(from: Reading, to: Reading) -> Trend {
   }
 }
 
+pub fn first_between(found: [Jump], from: Reading, to: Reading) -> Jump? {
+  jump = try found.get(found.partition_point(one => one.ms < from.ms))
+  if jump.ms < to.ms { jump } else { none }
+}
+
 // How many more seconds ordinary flight would need between two readings, if a jump parts them.
 pub fn seconds_lacking(found: [Jump], from: Reading, to: Reading) -> F64 {
-  jump = found.get(found.partition_point(one => one.ms < from.ms)) else return 0.0
-  if jump.ms >= to.ms { return 0.0 }
+  jump = first_between(found, from, to) else return 0.0
 
   // A spell that begins or ends with a wild reading has a false trend, so having none will do too.
   needed = min(jump.trend.seconds_to_stray(from, to), Trend {}.seconds_to_stray(from, to))

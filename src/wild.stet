@@ -324,12 +324,17 @@ fn effort_after(readings: [Reading], at: Int) -> F64 {
 // The glider's own speed adds to the jump at one end of a burst and takes from the other, which may
 // then be one that it could fly. So a run also ends at a step that stands out from one beside it.
 // Otherwise the burst would share a run with good readings, and they'd stay or go together.
-// Removing a spike can hide a jump, which ends a run too unless ordinary flight explains it.
 fn continues_run(readings: [Reading], jumped: [Jump], efforts: [F64], at: Int) -> Bool {
   efforts[at] <= 1.0
     and efforts[at] <= min(efforts[max(at - 1, 0)], efforts[at + 1]) + effort_that_stands_out
     and not is_silence_after(readings, at)
-    and jumps.seconds_lacking(jumped, readings[at], readings[at + 1]) == 0.0
+    and not crosses_doubtful_jump(jumped, readings[at], readings[at + 1])
+}
+
+// A step may take the place of readings that jumped. It's trusted only if it's brief and ordinary.
+fn crosses_doubtful_jump(jumped: [Jump], from: Reading, to: Reading) -> Bool {
+  jumps.first_between(jumped, from, to) is not none
+    and (from.seconds_to(to) > longest_usual_step or jumps.seconds_lacking(jumped, from, to) > 0.0)
 }
 
 // In seconds. Between these, a step may just be how often the recorder writes.

@@ -428,7 +428,7 @@ test "any burst of up to a minute, 200 to 500 m too high or low, leaves just the
   expect remove(log) == without(good, first, count)
 }
 
-type WildCount = Int where 1 <= it <= 5
+type WildCount = Int where 1 <= it <= 12
 type GoodCount = Int where 1 <= it <= 3
 
 test "any minute of close bursts leaves just the good readings, in a thermal too" (
