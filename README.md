@@ -71,7 +71,7 @@ rule: across a jump, you're taken to have flown as usual. That's within 40 m/s o
 within 3 m/s or 120 m up or down, either of staying put or of your average from the first jump to the
 last. Readings that would need more go, unless they last longer than the extra time that they'd need.
 
-In a glide, a steady tow or a steady thermal, that removes just the wild readings from any minute of
+In a glide, or a steady climb of up to 6 m/s, that removes just the wild readings from any minute of
 errors that are 200 m or more up or down, or 2 km or more sideways, at a reading every 1 to 4 seconds.
 It needs a clean minute on each side. Wild readings can be kept, or good ones lost, if:
 
@@ -85,7 +85,8 @@ It needs a clean minute on each side. Wild readings can be kept, or good ones lo
   seconds. Otherwise it counts as a glide.
 - The flight time runs from standing still to standing still. So it includes the ground runs, any
   towing on the ground with no stop before the launch or after the landing, and up to about 10
-  seconds at rest at each end.
+  seconds at rest at each end. If a second launch's lowest reading comes before a wait or a gap, its
+  flight time includes that too.
 - The log can't say where the ground is. A stop at a field that's over 100 m above both ends of the
   log shows as flight, and hovering below that height can show as standing still, with a landing before
   it and a launch after it.
@@ -101,6 +102,14 @@ It needs a clean minute on each side. Wild readings can be kept, or good ones lo
   and two rises close together show as one.
 - A barometer that fails late in an IGC log shows as a gap and then level flight at 0 m. An altimeter
   that drifts up by 80 m on the ground shows as a launch or a straight climb.
+- Centering can hide circles or pass for wind. Leveling your wings for 4 seconds in every turn makes a
+  thermal a straight climb, and for 3 seconds gives 9 km/h in still air.
+- A wind of about three quarters of your airspeed or more can hide your circles.
+- Lift that fades as you circle gets a strongest side, even if it has none.
+- A loop on the ground, as behind a car, is a circle, and counts for the wind.
+- An IGC barometer that's stuck at anything but 0 is believed, even if the GPS altitudes are good.
+- An IGC file's date is ignored, so flights from different days in one file get mixed up.
+- A CSV time like 125959 is read as a number of seconds, and not as 12:59:59.
 - Where circles overlap, the map paints lift over sink. In calm air, a climb's color can cover the
   wasted circles beside it, though their card and the chart show the sink.
 
@@ -185,11 +194,10 @@ or drawn. That includes the times that a part shows, and that a run with neither
 says nothing of parts.
 
 The tests fly exact and noisy flights whose wind and thermals are known, and compare launches,
-landings, straight climbs and the cuts in circling with slow models, and parts with the whole log
-and with logs of just their readings.
-They put spikes, and even, uneven and close bursts, in logs with a reading every 1 to 4 seconds,
-and jumps and distant bursts in logs as sparse as one a minute. They check that wrong times, frozen
-positions and damaged IGC lines leave the other readings alone. A small SVG viewer plays the replay,
-to see the cards come in order, the map zoom in and mark each release, and the strongest side and
-the wind point the right way. A script runs a 15-hour log through the built program. None of them
-uses a real recorder's log or a real browser.
+landings, straight climbs and the cuts in circling with slow models, and parts with the whole log and
+with logs of just their readings. They put spikes, and even, uneven and close bursts, in logs with a
+reading every 1 to 4 seconds, and jumps and distant bursts in logs as sparse as one a minute. They
+check that wrong times, frozen positions and damaged IGC lines leave the other readings alone. A small
+SVG viewer plays the replay, to see the cards come in order, the map zoom in and mark each release,
+and the strongest side and the wind point the right way. A script runs a 15-hour log through the built
+program. None of them uses a real recorder's log or a real browser.
