@@ -325,14 +325,6 @@ proof fn rise_is_in_whole(
       and every at in from..to { labels[at] == all[first + at] } {
     are_steps(whole, all, first + from, first + to, labels[from])
   }
-
-  prove every at in first + from..=first + to {
-    whole.readings[at].altitude_cm == kept.readings[at - first].altitude_cm
-  }
-
-  prove every at in first + from..first + to {
-    whole.continues_after(at) == kept.continues_after(at - first)
-  }
 }
 
 pub proof fn landings_stay_sound(

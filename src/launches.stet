@@ -96,12 +96,9 @@ pub fn takeoffs(track: Track, found: [Circle], labels: [Activity], given: [Int])
   }
 
   var starts = ends_of_stops(labels)
-  spec stops = starts
   releases = given.filter_map(seconds => track.first_from(seconds)).sorted()
   for k in 1..releases.size {
     invariant every at in starts { may_start(found, at) }
-    invariant every at in stops { starts.has(at) }
-    invariant if k == 1 { starts == stops }
 
     (earlier, later) = (releases[k - 1], releases[k])
     if starts.any(start => earlier < start <= later) { continue }
@@ -140,7 +137,6 @@ fn takeoff_between(track: Track, found: [Circle], earlier: Int, later: Int) -> I
 
   var lowest = earlier
   for at in earlier..later + 1 {
-    invariant earlier <= lowest <= min(at, later)
     invariant every other in earlier..at {
       track.rise_cm(lowest, other) >= if other > lowest { 1 } else { 0 }
     }
