@@ -157,8 +157,9 @@ retained readings are the part's, except where the whole log is named.
 - A part has exactly the whole log's retained readings from `--from` to `--to`, as long as there are
   two or more. Its stretches and its wind come from those alone.
 - No part counts any of the whole log's launches as climbing.
-- No part shows standing still or a landing where the whole log doesn't. That it shows all of those
-  that it should, and no other launch, is only tested, and so are its flight times.
+- No part shows standing still or a landing where the whole log doesn't. Here, and for the 100 m
+  above, a part's last reading only marks where a stretch ends, unless it follows a gap. That a part
+  shows all of those that it should, and no other launch, is only tested, and so are its flight times.
 
 **Circles and wind**
 
