@@ -131,8 +131,22 @@ test "the launches are the model's, and no release changes the gaps or the wind"
     expect steps_of(flight, :launch) == steps.filter(step => track.continues_after(step))
     expect gaps_of(flight) == gaps_of(guessed) and flight.wind() == guessed.wind()
     stops = flight.stretches.filter(stretch => stretch.kind is :standing)
-    expect model.takeoffs().all(takeoff => stops.any(stop => stop.span.end == takeoff))
+    for takeoff in model.takeoffs() {
+      // Only a rise that the stop would have hidden can take its place.
+      stopped = (model.stands[..takeoff].find_last_where(stands => not stands) else -1) + 1
+      expect stops.any(stop => stop.span.end == takeoff)
+        or steps_of(flight, :straight_climb).any(step => stopped <= step < takeoff)
+    }
   }
+}
+
+test "a stop is a straight climb if the short glide after a release gives it a rise" {
+  legs = [(Doing.straight, 1), (Doing.stop, 2), (Doing.straight, 1)].map(
+    ((doing, tens_of_seconds)) => Leg { doing, tens_of_seconds, slope: 0 }
+  )
+  track = flown(legs, begins_standing: false)
+  expect steps_of(Flight.of(track), :standing) == places(10, 19)
+  expect steps_of(Flight.of(track, [1]), :straight_climb) == places(1, 19)
 }
 
 test "the landings are the model's" (legs: [Leg; 10], begins_standing: Bool) {
