@@ -1,9 +1,5 @@
 # Notes
 
-## Open questions about the spec
-- **Should a burst of 200 to 500 m sideways go too?** The rule for bursts of that size is built for
-  errors in altitude. A glider can fly 500 m in 4 seconds, so the limit below on such errors stands.
-
 ## Rules that must always hold
 1. Every reading that's kept belongs to exactly one stretch of my flight.
 2. The wind comes only from circles that I completed. With no complete circle, there's no wind.
@@ -75,7 +71,8 @@
   still.
 - The glider is standing still where it moves under 30 m in the 10 seconds before and in the 10
   after, and under 5 m up or down over all 20. Below the height in rule 12, that includes hovering
-  in a headwind, unless it adds up to a rise of 80 m.
+  in a headwind, unless it adds up to a rise of 80 m. Where the log has less than those 20 seconds,
+  10 will do, but a climb of 0.3 m/s or more over them is never standing still.
 - A gap ends a stretch, so a climb with a gap in it is shown as two climbs.
 - A circle counts only if the turn is steady, at 4° a second or more, from just before it to just
   after it. Turning with no such circle is part of a glide or a straight climb.
