@@ -1,5 +1,8 @@
 import vectors { vec2 }
+import server/scenarios
+import ./log
 import ./pilot { Pilot, creeping }
+import ./reports { expect_report }
 
 fn kinds(flight: Flight) -> List<Kind> { flight.stretches.map(stretch => stretch.kind) }
 
@@ -80,6 +83,27 @@ test "climbing on the spot in a headwind isn't standing still" {
   pilot.fly(301, climb: 0.4)
   flight = Flight.of(pilot.track())
   expect kinds(flight) == [:straight_climb] and flight.climbed_cm() == 12_000
+}
+
+test "a log that begins and ends climbing on the spot has no stop and no launch" with scenarios {
+  var pilot = Pilot { log_every_ms: 2000, airspeed: 1.0 }
+  pilot.fly(241, climb: 0.4)
+  expect_report(
+    log.to_csv(pilot.readings),
+    "",
+    """
+        Start     Time  What              Height   m/s  Notes
+      0:00:00  0:04:00  Straight climb 1   +96 m  +0.4  distance 240 m
+
+      Climbed         +96 m
+      Glides          0 m
+      Wasted circles  0 m
+      Wind            unknown: no complete circle
+
+      121 readings kept, and 0 removed as wild or repeated.
+
+      """,
+  )
 }
 
 test "a glider stands still if it moves under 30 m in 10 seconds, and under 5 m up or down in 20" {

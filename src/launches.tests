@@ -1,5 +1,8 @@
+import server/scenarios
 import ./flight { Flight, Kind }
+import ./log
 import ./pilot { Pilot, creeping }
+import ./reports { expect_report }
 
 // Each stretch's kind, and the meters that it gained.
 fn gains(pilot: Pilot) -> List<(Kind, Int)> {
@@ -204,4 +207,78 @@ test "circling takes a short glide that ends in a second launch" {
   pilot.fly(101, climb: 2.0)
   expect Flight.of(pilot.track(), [94, 304]).stretches.map(stretch => stretch.kind)
     == [:standing, :launch, :wasted_circles, :launch]
+}
+
+test "a brief stop between a launch and circles is shown" with scenarios {
+  var pilot = Pilot { log_every_ms: 2000, airspeed: 25.02 }
+  pilot.wait_and_roll()
+  pilot.fly(40, climb: 2.0)
+  for (seconds, speed) in [(2, 12.0), (22, 1.0), (2, 12.0)] { pilot.roll(seconds, speed) }
+  pilot.fly(90, turn: 14.0, climb: 0.0)
+  pilot.fly(61)
+  expect_report(
+    log.to_csv(pilot.readings),
+    "",
+    """
+        Start     Time  What              Height   m/s  Notes
+      0:00:00  0:00:44  Standing still 1     0 m   0.0
+      0:00:44  0:00:40  Launch 1           +80 m  +2.0  distance 1.0 km
+      0:01:24  0:00:28  Standing still 2     0 m   0.0
+      0:01:52  0:01:26  Wasted circles 1     0 m   0.0  circles 3, strongest side none, wind calm
+      0:03:18  0:01:02  Glide 1            -60 m  -1.0  distance 1.6 km, glide ratio 26:1
+
+      Launches        +80 m
+      Climbed         0 m
+      Glides          -60 m
+      Wasted circles  0 m
+      Wind            calm
+
+      131 readings kept, and 0 removed as wild or repeated.
+
+      """,
+  )
+}
+
+test "a second tow after the recorder was off is a launch if both releases are given"
+    with scenarios {
+  var pilot = Pilot { log_every_ms: 2000, airspeed: 25.02 }
+  pilot.wait_and_roll()
+  for (seconds, climb) in [(120, 2.5), (60, -1.0), (120, -2.0), (1, 0.0)] {
+    pilot.fly(seconds, climb: climb)
+  }
+
+  pilot.fly_unlogged(299, climb: 0.0)
+  for (seconds, climb) in [(4, 0.0), (120, 2.5), (40, -1.0), (130, -2.0), (2, 0.0)] {
+    pilot.fly(seconds, climb: climb)
+  }
+
+  pilot.roll_to_stop()
+  expect_report(
+    log.to_csv(pilot.readings),
+    "--release 0:02:44,0:12:48",
+    """
+        Start     Time  What              Height   m/s  Notes
+      0:00:00  0:00:44  Standing still 1     0 m   0.0
+      0:00:44  0:02:00  Launch 1          +300 m  +2.5  distance 3.0 km
+      0:02:44  0:03:00  Glide 1           -300 m  -1.7  distance 4.5 km, glide ratio 15:1
+      0:05:44  0:05:00  Gap 1                           0 m that isn't counted
+      0:10:44  0:00:04  Glide 2              0 m   0.0  distance 100 m
+      0:10:48  0:02:00  Launch 2          +300 m  +2.5  distance 3.0 km
+      0:12:48  0:01:10  Glide 3           -100 m  -1.4  distance 1.8 km, glide ratio 18:1
+      0:13:58  0:01:54  Landing 1         -200 m  -1.8  distance 2.6 km, flight time 0:05:04
+      0:15:52  0:00:34  Standing still 2     0 m   0.0
+
+      Launches        +600 m
+      Climbed         0 m
+      Glides          -400 m
+      Wasted circles  0 m
+      Landings        -200 m
+      Steepest glide  Glide 1, at 15:1
+      Gaps            1, lasting 0:05:00
+      Wind            unknown: no complete circle
+
+      345 readings kept, and 0 removed as wild or repeated.
+
+      """,
+  )
 }

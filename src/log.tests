@@ -1,3 +1,9 @@
+import vectors { vec2 }
+import server/scenarios
+import ./pilot { Pilot }
+import ./reports { expect_report }
+import ./words
+
 const header = "time,latitude,longitude,altitude\n"
 
 fn times(cells: [Str]) -> List<Int> {
@@ -149,4 +155,80 @@ test "damage to one line of an IGC file changes no other reading, whatever the r
     readings = parse(damaged).readings
     expect readings.first_items(2) == good[..2] and readings.last_items(2) == good[3..]
   }
+}
+
+// Degrees, and then thousandths of a minute.
+fn igc_angle(degrees: F64, digits: Int) -> Text {
+  thousandths = words.whole(degrees * 60_000.0)
+  "{(thousandths / 60_000).zero_pad(digits)}{(thousandths % 60_000).zero_pad(5)}"
+}
+
+fn igc_line(fix: Reading) -> Text {
+  clock = clock_text(fix.ms / 1000).replace(":", "")
+  meters = words.whole(fix.altitude())
+  position = "{igc_angle(fix.latitude, 2)}N{igc_angle(fix.longitude, 3)}E"
+  "B{clock}{position}A{meters.zero_pad(5)}{(meters + 40).zero_pad(5)}005"
+}
+
+test "an IGC flight past midnight is reported without its damaged and invalid fixes"
+    with scenarios {
+  var pilot = Pilot { log_every_ms: 2000, wind: vec2(5.0, 0.0), ms: 86_280_000 }
+  pilot.fly(60)
+  pilot.circle_in_lift(168, turn: 15.0, bearing: 90.0, lean: 1.5)
+  pilot.fly(61)
+  var lines = pilot.readings.map(fix => igc_line(fix))
+  lines[20].truncate(17)
+  lines[25] = lines[25].replace("EA", "EV")
+  expect_report(
+    "AXXX001\r\nHFDTE070127\r\nI013638FXA\r\n{lines.join("\r\n")}\r\nGABCDEF\r\n",
+    "",
+    """
+        Start     Time  What     Height   m/s  Notes
+      0:00:00  0:01:02  Glide 1   -59 m  -1.0  distance 1.6 km, glide ratio 27:1
+      0:01:02  0:02:44  Climb 1  +334 m  +2.0  circles 6, strongest side east, wind 18 km/h from 270°
+      0:03:46  0:01:02  Glide 2   -59 m  -1.0  distance 1.6 km, glide ratio 27:1
+
+      Climbed         +334 m
+      Glides          -118 m
+      Wasted circles  0 m
+      Best climb      Climb 1, at +2.0 m/s
+      Steepest glide  Glide 1, at 27:1
+      Wind            18 km/h from 270°
+
+      143 readings kept, and 0 removed as wild or repeated.
+
+      """,
+    warnings: "glider: skipped 1 line that can't be read, starting at line 24\n",
+  )
+}
+
+test "a flight is reported from timestamps, in columns of any order" with scenarios {
+  var pilot = Pilot { log_every_ms: 2000, wind: vec2(0.0, 7.5), ms: 50_280_000 }
+  pilot.fly(60)
+  pilot.circle_in_lift(144, turn: -15.0, bearing: 315.0, lean: 1.5, climb: -1.0)
+  pilot.fly(61, climb: -2.0)
+  rows = pilot.readings.map(fix => {
+    stamp = "2026-07-04T{clock_text(fix.ms / 1000)}+02:00"
+    "{words.whole(fix.altitude())},ok,{fix.longitude},{fix.latitude},{stamp}\n"
+  })
+
+  expect_report(
+    "Altitude,note,Longitude,Latitude,Time\n{rows.join("")}",
+    "",
+    """
+        Start     Time  What              Height   m/s  Notes
+      0:00:00  0:01:02  Glide 1            -63 m  -1.0  distance 2.0 km, glide ratio 32:1
+      0:01:02  0:02:20  Wasted circles 1  -136 m  -1.0  circles 5, strongest side north-west, wind 27 km/h from 180°
+      0:03:22  0:01:02  Glide 2           -125 m  -2.0  distance 2.0 km, glide ratio 16:1
+
+      Climbed         0 m
+      Glides          -188 m
+      Wasted circles  -136 m
+      Steepest glide  Glide 1, at 32:1
+      Wind            27 km/h from 180°
+
+      133 readings kept, and 0 removed as wild or repeated.
+
+      """,
+  )
 }

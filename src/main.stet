@@ -164,7 +164,7 @@ fn run(command: Command) {
   }
 }
 
-fn main() -> u8 {
+pub fn main() -> u8 {
   command = cli.read<Command>("glider") catch e { return cli.report(e) }
   run(command) catch failure {
     return match failure {

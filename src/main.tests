@@ -1,6 +1,7 @@
 // These tests run the real main on a simulated machine.
 import server/scenarios { CommandResult, read_file, run_command, start_command, write_file }
 import ./pilot { Pilot, displaced }
+import ./reports { expect_report }
 
 const short_log = "time,lat,lon,alt\n0,47,8,900\n4,47.001,8,896\n8,47.002,8,892\n"
 
@@ -70,10 +71,16 @@ test "a log that's saved while it's piped in, as by tee, isn't overwritten" with
 }
 
 test "another flight's log isn't overwritten either, even if it's damaged" with scenarios {
-  other = each("AXXX001\nB1101355230000N00015000WA0000000558\n", "{short_log}12,47.0")
+  other = each(
+    "time,lat,lon,alt\n0,47,8,400\n2,47.00045,8,402\n",
+    "AXXX001\nB1101355230000N00015000WA0000000558\n",
+    "{short_log}12,47.0",
+  )
   with_tool(() => {
     write_file("other", other)
-    expect run_command("replay in -o other").exit_code == 2 and read_file("other") == other
+    expect run_command("replay in -o other")
+      == CommandResult { exit_code: 2, stderr: "glider: the replay would overwrite a flight log\n" }
+    expect read_file("other") == other
   })
 }
 
@@ -107,6 +114,15 @@ test "each failure has its message and exit code" with scenarios {
     expect run_command("report -", input: "time,lat,lon,alt\n0,0,0,0")
       == CommandResult { exit_code: 1, stderr: "glider: no reading in the log has a position\n" }
     expect run_command("--help").stdout.contains("usage")
+  })
+}
+
+test "a log with no altitudes is refused" with scenarios {
+  with_tool(() => {
+    expect run_command("report -", input: "time,lat,lon\n0,47,8\n2,47.00045,8\n") == CommandResult {
+      exit_code: 1,
+      stderr: "glider: expected IGC, or CSV with the columns time, latitude, longitude and altitude\n",
+    }
   })
 }
 
@@ -293,12 +309,6 @@ fn onto_a_ridge() -> Text {
 
   pilot.roll_to_stop()
   log.to_csv(pilot.readings)
-}
-
-fn expect_report(logged: Str, options: Str, expected: Str) {
-  with_tool(() => {
-    expect run_command("report - {options}", input: logged) == CommandResult { stdout: expected }
-  })
 }
 
 test "a later flight is numbered from 1, and keeps the times of the full report" with scenarios {

@@ -1,4 +1,7 @@
+import server/scenarios
+import ./log
 import ./pilot { Pilot }
+import ./reports { expect_report }
 
 // Ten readings, a silence of this many seconds, and ten more.
 fn silent_for(seconds: Int) -> Pilot {
@@ -13,6 +16,34 @@ test "a gap is a silence of more than the limit" {
   expect silent_for(10).track().continues_after(9)
   expect not silent_for(11).track().continues_after(9)
   expect Track.of(silent_for(11).readings, 11) is some(track) and track.continues_after(9)
+}
+
+test "a silence that's no longer than --gap doesn't cut a climb" with scenarios {
+  var pilot = Pilot { log_every_ms: 2000 }
+  pilot.fly(60)
+  pilot.fly(41, climb: 1.0)
+  pilot.fly_unlogged(29, climb: 1.0)
+  pilot.fly(42, climb: 1.0)
+  pilot.fly(61)
+  expect_report(
+    log.to_csv(pilot.readings),
+    "--gap 30",
+    """
+        Start     Time  What              Height   m/s  Notes
+      0:00:00  0:01:00  Glide 1            -60 m  -1.0  distance 1.5 km, glide ratio 25:1
+      0:01:00  0:01:52  Straight climb 1  +112 m  +1.0  distance 2.8 km
+      0:02:52  0:01:00  Glide 2            -60 m  -1.0  distance 1.5 km, glide ratio 25:1
+
+      Climbed         +112 m
+      Glides          -120 m
+      Wasted circles  0 m
+      Steepest glide  Glide 1, at 25:1
+      Wind            unknown: no complete circle
+
+      103 readings kept, and 0 removed as wild or repeated.
+
+      """,
+  )
 }
 
 test "a jump that no glider could fly is a gap" {
