@@ -1,5 +1,5 @@
 // Decides what the glider was doing at each reading, and groups the readings into spans.
-part activity_proofs
+part short_glides, activity_proofs
 
 import ./circles { Circle }
 import ./rises { Rise }
@@ -11,12 +11,6 @@ pub type Activity = gliding | circling | rising | standing | launching | landing
 // The readings `first..end`. Its time and height are measured to `last`, which is the first reading
 // of the next span, or its own final reading if a gap or the end of the log comes first.
 pub data Span { first: Int, end: Int, last: Int }
-
-// How far standing still has been decided. In a part it's `settled`, since it's the whole log's.
-type Stops = unmarked | marked | settled
-
-// A pilot who levels her wings for less than this is still working the same lift.
-const shortest_glide_seconds = 20.0
 
 // Standing is judged over this long on each side of a reading.
 const trend_ms = 10_000
@@ -44,7 +38,7 @@ pub fn label(track: Track, found: [Circle], take draft: List<Activity>) -> List<
   claim fits_whole_log(track, result, found)
   claim terminates
 
-  absorb_short_glides(track, edit draft, :unmarked)
+  absorb_short_glides(track, edit draft)
   demote_turns(track, edit draft, found)
   spec demoted = draft
   for at in 0..draft.size {
@@ -60,7 +54,7 @@ pub fn label(track: Track, found: [Circle], take draft: List<Activity>) -> List<
     invariant shows_circles(track, draft, found) and circling_is_real(track, draft, found)
     decreases draft.count(doing => doing is :standing)
 
-    labels = with_rises(track, draft, :marked)
+    labels = with_rises(track, draft)
     hidden = rises_while_standing(track, labels)
     if hidden.is_empty() { return labels }
     prove stands_in(draft, hidden[0].low, hidden[0].high)
@@ -77,10 +71,10 @@ pub fn label_part(track: Track, found: [Circle], take draft: List<Activity>) -> 
   claim is_sound(track, result, found)
   claim ends_alike(old draft, result) and stands_alike(old draft, result)
 
-  absorb_short_glides(track, edit draft, :settled)
+  absorb_short_glides(track, edit draft)
   demote_turns(track, edit draft, found)
   spec demoted = draft
-  labels = with_rises(track, draft, :settled)
+  labels = with_rises(track, draft)
   proof circling_stays_real(track, demoted, labels, found)
   proof ground_hides_no_rise(track, old draft, labels)
   labels
@@ -98,13 +92,13 @@ fn unmark_standing(edit labels: [Activity], hidden: [Rise]) {
   }
 }
 
-fn with_rises(track: Track, take labels: List<Activity>, stops: Stops) -> List<Activity> {
+fn with_rises(track: Track, take labels: List<Activity>) -> List<Activity> {
   proved require labels.size == track.readings.size and not labels.has(:rising)
   claim result.size == track.readings.size
   claim hides_no_rise(track, result, result.size) and climbs_are_real(track, result)
   claim only_extends_circling(track, old labels, result)
   claim if never_stands_aloft(track, old labels) { never_stands_aloft(track, result) }
-  claim if stops is :settled { stands_alike(old labels, result) }
+  claim if track.is_part() { stands_alike(old labels, result) }
   claim every from in 0..result.size {
     every to in 0..result.size {
       if rises.is_rise(track, from, to) and are_steps(track, result, from, to, :standing) {
@@ -114,7 +108,7 @@ fn with_rises(track: Track, take labels: List<Activity>, stops: Stops) -> List<A
   }
 
   mark_rises(track, edit labels)
-  absorb_short_glides(track, edit labels, stops)
+  absorb_short_glides(track, edit labels)
   labels
 }
 
@@ -201,17 +195,6 @@ fn is_standing(track: Track, at: Int) -> Bool {
 
 fn is_aloft(track: Track, at: Int) -> Bool {
   min(track.rise_cm(0, at), track.rise_cm(track.readings.size - 1, at)) > highest_ground_cm
-}
-
-fn is_never_aloft(track: Track, span: Span) -> Bool {
-  proved require 0 <= span.first and span.end <= track.readings.size
-  claim if result {
-    every at in span.first..span.end {
-      track.rise_cm(0, at) <= 10_000 or track.rise_cm(track.readings.size - 1, at) <= 10_000
-    }
-  }
-
-  every at in span.first..span.end { not is_aloft(track, at) }
 }
 
 // Each glide is searched on its own, so circling, standing still and a gap all end a rise.
@@ -303,107 +286,6 @@ fn demote_turns(track: Track, edit labels: [Activity], found: [Circle]) {
       relabel(edit labels, span, :gliding)
     }
   }
-}
-
-// Whether a glide between these readings is too short to be a stretch of its own.
-pub fn is_short(track: Track, from: Int, to: Int) -> Bool {
-  track.seconds(from, to) < shortest_glide_seconds
-}
-
-// Gives each short glide to the span before it, or else the one after it, but never across a gap.
-fn absorb_short_glides(track: Track, edit labels: [Activity], stops: Stops) {
-  proved require labels.size == track.readings.size and climbs_are_real(track, labels)
-  proved require only_steps_rise(track, labels)
-  claim changes_only_glides(old labels, labels, labels.size)
-  claim climbs_are_real(track, labels) and only_extends_circling(track, old labels, labels)
-  claim if labels.has(:rising) { (old labels).has(:rising) }
-  claim if never_stands_aloft(track, old labels) { never_stands_aloft(track, labels) }
-  claim if stops is :settled { stands_alike(old labels, labels) }
-
-  spans = divide(track, labels)
-  var climb_start = 0
-  for index, span in spans {
-    invariant changes_only_glides(old labels, labels, end_before(spans, index))
-    invariant climbs_from(track, labels, climb_start, end_before(spans, index))
-    invariant only_extends_circling(track, old labels, labels)
-
-    prove span.first == end_before(spans, index)
-    if labels[span.first] is :gliding and is_short(track, span.first, span.last) {
-      absorb(track, edit labels, span, climb_start, stops)
-    }
-
-    if not rises_after(track, labels, span.end - 1) { climb_start = span.end }
-  }
-}
-
-// `climb_start` is where the straight climb before the glide began, or else where the glide does.
-fn absorb(track: Track, edit labels: [Activity], glide: Span, climb_start: Int, stops: Stops) {
-  proved require is_glide(track, labels, glide) and climbs_are_real(track, labels)
-  proved require climbs_from(track, labels, climb_start, glide.first)
-  proved require if labels[glide.last] is :rising { track.continues_after(glide.last) }
-  claim every at in 0..labels.size {
-    labels[at] == if glide.first <= at < glide.end { labels[glide.first] } else { (old labels)[at] }
-  }
-
-  claim (old labels).has(labels[glide.first]) and labels[glide.first] is not :launching | :landing
-  claim if labels[glide.first] is :circling {
-    is_step(track, labels, glide.first - 1, :circling) or (old labels)[glide.last] is :circling
-  }
-
-  claim climbs_are_real(track, labels)
-  claim if never_stands_aloft(track, old labels) { never_stands_aloft(track, labels) }
-  claim if stops is :settled { stands_alike(old labels, labels) }
-
-  after = labels[glide.last]
-  before = if track.continues_after(glide.first - 1) { labels[glide.first - 1] } else { after }
-  end = climb_end(track, labels, glide.last)
-  still_gains = track.rise_cm(climb_start, end) > 0
-  may_stand = stops is :marked and is_never_aloft(track, glide)
-  hides_stop = stops is :unmarked
-    and (before is :launching or after is :launching)
-    and any at in glide.first..glide.end { is_standing(track, at) }
-  if takes_glide(before, still_gains, may_stand, hides_stop) {
-    relabel(edit labels, glide, before)
-  } else if takes_glide(after, still_gains, may_stand, hides_stop) {
-    relabel(edit labels, glide, after)
-  }
-
-  spec is_joined = labels[glide.first] is :rising
-  prove if is_joined {
-    is_climb(track, old labels, climb_start, glide.first)
-      or is_climb(track, old labels, glide.last, end)
-  }
-
-  proof climbs_stay_real(track, old labels, labels, if is_joined { climb_start } else { end }, end)
-}
-
-// A straight climb doesn't take a glide that cancels all that it gained, or its rise would be lost.
-// Standing still doesn't take one that's aloft, or any in a part. Circling doesn't take one
-// beside a launch if it holds standing still that's yet to be marked.
-fn takes_glide(doing: Activity, still_gains: Bool, may_stand: Bool, hides_stop: Bool) -> Bool {
-  match doing {
-    :rising => still_gains
-    :standing => may_stand
-    :circling => not hides_stop
-    :gliding => true
-    :launching | :landing => false
-  }
-}
-
-// Whether the step from this reading to the next is part of a straight climb.
-fn rises_after(track: Track, labels: [Activity], at: Int) -> Bool {
-  track.continues_after(at) and labels[at] is :rising
-}
-
-// Where the straight climb that goes on from this reading ends, or else the reading itself.
-fn climb_end(track: Track, labels: [Activity], from: Int) -> Int {
-  proved require labels.size == track.readings.size and 0 <= from < labels.size
-  claim from <= result < labels.size and are_steps(track, labels, from, result, :rising)
-  claim not is_step(track, labels, result, :rising)
-
-  var at = from
-  while rises_after(track, labels, at) { at += 1 }
-  at
 }
 
 fn relabel(edit labels: [Activity], span: Span, activity: Activity) {

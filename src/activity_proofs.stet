@@ -12,7 +12,8 @@ pub spec fn is_draft(track: Track, labels: [Activity], found: [Circle]) -> Bool 
 
 // A part's draft may also have standing still and landings.
 pub spec fn is_draft_of_part(track: Track, labels: [Activity], found: [Circle]) -> Bool {
-  labels.size == track.readings.size
+  track.is_part()
+    and labels.size == track.readings.size
     and not labels.has(:rising)
     and keeps_circles_whole(track, labels, found)
     and stands_through_no_rise(track, labels, labels.size)
