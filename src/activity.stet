@@ -1,5 +1,5 @@
 // Decides what the glider was doing at each reading, and groups the readings into spans.
-part short_glides, activity_proofs
+part short_glides, stops, activity_proofs
 
 import ./circles { Circle }
 import ./rises { Rise }
@@ -11,16 +11,6 @@ pub type Activity = gliding | circling | rising | standing | launching | landing
 // The readings `first..end`. Its time and height are measured to `last`, which is the first reading
 // of the next span, or its own final reading if a gap or the end of the log comes first.
 pub data Span { first: Int, end: Int, last: Int }
-
-// Standing is judged over this long on each side of a reading.
-const trend_ms = 10_000
-const standing_meters = 30.0
-const standing_cm = 500
-const standing_climb_rate = 0.3
-
-// The log can't say where the ground is, so it's taken to be at most this far above one of its
-// ends.
-const highest_ground_cm = 10_000
 
 // The first draft of the labels, in which every steady turn is circling and the rest is gliding.
 pub fn first_draft(track: Track) -> List<Activity> {
@@ -38,31 +28,8 @@ pub fn label(track: Track, found: [Circle], take draft: List<Activity>) -> List<
   claim fits_whole_log(track, result, found)
   claim terminates
 
-  absorb_short_glides(track, edit draft)
-  demote_turns(track, edit draft, found)
-  spec demoted = draft
-  for at in 0..draft.size {
-    invariant circles_alike(demoted, draft) and not draft.has(:rising)
-
-    if draft[at] is :gliding and is_standing(track, at) { draft[at] = :standing }
-  }
-
-  // Hovering in weak lift looks like standing still until it adds up to a rise. That can take in
-  // short glides, so it's only seen at the end, and the rise is then put back among the glides.
-  loop {
-    // Each pass keeps the circling as it is, and leaves fewer readings standing.
-    invariant shows_circles(track, draft, found) and circling_is_real(track, draft, found)
-    decreases draft.count(doing => doing is :standing)
-
-    labels = with_rises(track, draft)
-    hidden = rises_while_standing(track, labels)
-    if hidden.is_empty() { return labels }
-    prove stands_in(draft, hidden[0].low, hidden[0].high)
-    spec before = draft
-    unmark_standing(edit draft, hidden)
-    proof fewer_stand(before, draft)
-    prove circles_alike(before, draft)
-  }
+  settle_circling(track, edit draft, found)
+  with_stops_and_rises(track, draft)
 }
 
 // Labels the rest of a part, whose draft has all its standing still, launches and landings.
@@ -71,24 +38,56 @@ pub fn label_part(track: Track, found: [Circle], take draft: List<Activity>) -> 
   claim is_sound(track, result, found)
   claim ends_alike(old draft, result) and stands_alike(old draft, result)
 
-  absorb_short_glides(track, edit draft)
-  demote_turns(track, edit draft, found)
-  spec demoted = draft
+  settle_circling(track, edit draft, found)
+  spec settled = draft
   labels = with_rises(track, draft)
-  proof circling_stays_real(track, demoted, labels, found)
+  proof circling_stays_real(track, settled, labels, found)
   proof ground_hides_no_rise(track, old draft, labels)
   labels
 }
 
-fn unmark_standing(edit labels: [Activity], hidden: [Rise]) {
-  claim labels.size == (old labels).size
-  claim every at in 0..labels.size {
-    labels[at]
-      == if hidden.any(rise => rise.low <= at < rise.high) { :gliding } else { (old labels)[at] }
-  }
+// Turns that have only short glides between them are one spell, which needs a complete circle.
+fn settle_circling(track: Track, edit draft: [Activity], found: [Circle]) {
+  proved require draft.size == track.readings.size and not draft.has(:rising)
+  proved require circles.is_in_order(found) and keeps_circles_whole(track, draft, found)
+  claim keeps_circles_whole(track, draft, found) and circling_is_real(track, draft, found)
+  claim ends_alike(old draft, draft) and not draft.has(:rising)
+  claim if track.is_part() or not (old draft).has(:standing) { stands_alike(old draft, draft) }
 
-  for rise in hidden {
-    for at in rise.low..rise.high { labels[at] = :gliding }
+  absorb_short_glides(track, edit draft)
+  demote_turns(track, edit draft, found)
+}
+
+// Turning with no complete circle goes back to being gliding.
+fn demote_turns(track: Track, edit labels: [Activity], found: [Circle]) {
+  proved require labels.size == track.readings.size
+  proved require circles.is_in_order(found) and keeps_circles_whole(track, labels, found)
+  claim if labels.has(:rising) { (old labels).has(:rising) }
+  claim stands_alike(old labels, labels) and ends_alike(old labels, labels)
+  claim keeps_circles_whole(track, labels, found) and circling_is_real(track, labels, found)
+
+  spans = divide(track, labels)
+  for index, span in spans {
+    invariant every at in 0..labels.size {
+      labels[at] == (old labels)[at]
+        or (at < end_before(spans, index)
+          and (old labels)[at] is :circling
+          and labels[at] is :gliding)
+    }
+
+    invariant every at in 0..end_before(spans, index) {
+      if labels[at] is :circling {
+        any circle in found {
+          circle.first < end_before(spans, index)
+            and circles_between(track, labels, at, circle.first)
+        }
+      }
+    }
+
+    if labels[span.first] is not :circling { continue }
+    if circles.starting_in(found, span.first, span.end).is_empty() {
+      relabel(edit labels, span, :gliding)
+    }
   }
 }
 
@@ -110,91 +109,6 @@ fn with_rises(track: Track, take labels: List<Activity>) -> List<Activity> {
   mark_rises(track, edit labels)
   absorb_short_glides(track, edit labels)
   labels
-}
-
-fn rises_while_standing(track: Track, labels: [Activity]) -> List<Rise> {
-  proved require labels.size == track.readings.size
-  claim if result.is_empty() { stands_through_no_rise(track, labels, labels.size) }
-  claim every rise in result {
-    0 <= rise.low
-      and rise.high < labels.size
-      and rises.is_rise(track, rise.low, rise.high)
-      and are_steps(track, labels, rise.low, rise.high, :standing)
-  }
-
-  spans = divide(track, labels)
-  var hidden = List<Rise>()
-  for index, span in spans {
-    invariant if hidden.is_empty() {
-      stands_through_no_rise(track, labels, end_before(spans, index))
-    }
-
-    if labels[span.first] is not :standing { continue }
-    hidden.append(rises.find(track, span.first, span.last))
-  }
-
-  hidden
-}
-
-// A span holds readings, has no gap in it, and is measured to the next span unless a gap
-// intervenes.
-pub spec fn is_unbroken(track: Track, span: Span) -> Bool {
-  0 <= span.first < span.end <= track.readings.size
-    and span.last == (if track.continues_after(span.end - 1) { span.end } else { span.end - 1 })
-    and every at in span.first..span.last { track.continues_after(at) }
-}
-
-// Each span begins where the one before it ended, and together they hold the readings `0..end`.
-pub spec fn is_tiling(spans: [Span], end: Int) -> Bool {
-  if spans.size == 0 { return end == 0 }
-  spans[0].first == 0
-    and spans[spans.size - 1].end == end
-    and every k in 1..spans.size { spans[k].first == spans[k - 1].end }
-}
-
-// Cuts the track at every gap, and wherever the activity changes.
-pub fn divide(track: Track, labels: [Activity]) -> List<Span> {
-  require labels.size == track.readings.size
-  claim is_tiling(result, track.readings.size)
-  claim every span in result { is_unbroken(track, span) }
-  claim every span in result { is_whole(track, labels, span) }
-  claim every at in 0..track.readings.size {
-    result.count(span => span.first <= at < span.end) == 1
-  }
-
-  var spans = List<Span>(), first = 0
-  for at in 0..labels.size {
-    invariant 0 <= first <= at and is_tiling(spans, first)
-    invariant every step in first..at { track.continues_after(step) }
-    invariant every step in first..min(at + 1, labels.size) { labels[step] == labels[first] }
-    invariant every other in 0..labels.size {
-      spans.count(span => span.first <= other < span.end) == if other < first { 1 } else { 0 }
-    }
-
-    continues = track.continues_after(at)
-    if continues and labels[at + 1] == labels[at] { continue }
-    spans.push(Span { first, end: at + 1, last: if continues { at + 1 } else { at } })
-    first = at + 1
-  }
-
-  spans
-}
-
-fn is_standing(track: Track, at: Int) -> Bool {
-  claim if result {
-    -500 < track.rise_cm(track.look_back(at, 10_000), track.look_ahead(at, 10_000)) < 500
-  }
-
-  if is_aloft(track, at) { return false }
-  (from, to) = (track.look_back(at, trend_ms), track.look_ahead(at, trend_ms))
-  if track.climb_rate(from, to) is some(rate) and rate >= standing_climb_rate { return false }
-  track.seconds(from, to) * 1000.0 >= F64(trend_ms)
-    and max(track.offset(from, at).length(), track.offset(at, to).length()) < standing_meters
-    and track.rise_cm(from, to).abs() < standing_cm
-}
-
-fn is_aloft(track: Track, at: Int) -> Bool {
-  min(track.rise_cm(0, at), track.rise_cm(track.readings.size - 1, at)) > highest_ground_cm
 }
 
 // Each glide is searched on its own, so circling, standing still and a gap all end a rise.
@@ -255,39 +169,50 @@ fn mark_rises_in(track: Track, edit labels: [Activity], glide: Span) {
   proof rises_stay_shown(track, old labels, labels, glide.first)
 }
 
-// Turning with no complete circle goes back to being gliding.
-fn demote_turns(track: Track, edit labels: [Activity], found: [Circle]) {
-  proved require labels.size == track.readings.size
-  proved require circles.is_in_order(found) and keeps_circles_whole(track, labels, found)
-  claim if labels.has(:rising) { (old labels).has(:rising) }
-  claim stands_alike(old labels, labels) and ends_alike(old labels, labels)
-  claim keeps_circles_whole(track, labels, found) and circling_is_real(track, labels, found)
-
-  spans = divide(track, labels)
-  for index, span in spans {
-    invariant every at in 0..labels.size {
-      labels[at] == (old labels)[at]
-        or (at < end_before(spans, index)
-          and (old labels)[at] is :circling
-          and labels[at] is :gliding)
-    }
-
-    invariant every at in 0..end_before(spans, index) {
-      if labels[at] is :circling {
-        any circle in found {
-          circle.first < end_before(spans, index)
-            and circles_between(track, labels, at, circle.first)
-        }
-      }
-    }
-
-    if labels[span.first] is not :circling { continue }
-    if circles.starting_in(found, span.first, span.end).is_empty() {
-      relabel(edit labels, span, :gliding)
-    }
-  }
-}
-
 fn relabel(edit labels: [Activity], span: Span, activity: Activity) {
   for at in span.first..span.end { labels[at] = activity }
+}
+
+// A span holds readings, has no gap in it, and is measured to the next span unless a gap
+// intervenes.
+pub spec fn is_unbroken(track: Track, span: Span) -> Bool {
+  0 <= span.first < span.end <= track.readings.size
+    and span.last == (if track.continues_after(span.end - 1) { span.end } else { span.end - 1 })
+    and every at in span.first..span.last { track.continues_after(at) }
+}
+
+// Each span begins where the one before it ended, and together they hold the readings `0..end`.
+pub spec fn is_tiling(spans: [Span], end: Int) -> Bool {
+  if spans.size == 0 { return end == 0 }
+  spans[0].first == 0
+    and spans[spans.size - 1].end == end
+    and every k in 1..spans.size { spans[k].first == spans[k - 1].end }
+}
+
+// Cuts the track at every gap, and wherever the activity changes.
+pub fn divide(track: Track, labels: [Activity]) -> List<Span> {
+  require labels.size == track.readings.size
+  claim is_tiling(result, track.readings.size)
+  claim every span in result { is_unbroken(track, span) }
+  claim every span in result { is_whole(track, labels, span) }
+  claim every at in 0..track.readings.size {
+    result.count(span => span.first <= at < span.end) == 1
+  }
+
+  var spans = List<Span>(), first = 0
+  for at in 0..labels.size {
+    invariant 0 <= first <= at and is_tiling(spans, first)
+    invariant every step in first..at { track.continues_after(step) }
+    invariant every step in first..min(at + 1, labels.size) { labels[step] == labels[first] }
+    invariant every other in 0..labels.size {
+      spans.count(span => span.first <= other < span.end) == if other < first { 1 } else { 0 }
+    }
+
+    continues = track.continues_after(at)
+    if continues and labels[at + 1] == labels[at] { continue }
+    spans.push(Span { first, end: at + 1, last: if continues { at + 1 } else { at } })
+    first = at + 1
+  }
+
+  spans
 }

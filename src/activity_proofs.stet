@@ -111,15 +111,18 @@ pub spec fn stands_alike(before: [Activity], after: [Activity]) -> Bool {
   adds_no_standing(before, after) and adds_no_standing(after, before)
 }
 
-proof fn fewer_stand(before: [Activity], after: [Activity]) {
-  require adds_no_standing(before, after)
-  claim after.count(doing => doing is :standing) <= before.count(doing => doing is :standing)
-  claim if any at in 0..after.size { before[at] is :standing and after[at] is not :standing } {
-    after.count(doing => doing is :standing) < before.count(doing => doing is :standing)
+proof fn fewer_may_stand(before: [Bool], after: [Bool]) {
+  require before.size == after.size and every at in 0..after.size {
+    if after[at] { before[at] }
+  }
+
+  claim after.count(may => may) <= before.count(may => may)
+  claim if any at in 0..after.size { before[at] and not after[at] } {
+    after.count(may => may) < before.count(may => may)
   }
 
   if after.size > 0 {
-    fewer_stand(before[..before.size - 1], after[..after.size - 1])
+    fewer_may_stand(before[..before.size - 1], after[..after.size - 1])
   }
 }
 

@@ -51,7 +51,7 @@ fn neighbors_of(track: Track, labels: [Activity], glide: Span) -> (Activity, Act
 fn holds_stop_beside_launch(track: Track, labels: [Activity], glide: Span) -> Bool {
   (before, after) = neighbors_of(track, labels, glide)
   (before is :launching or after is :launching)
-    and any at in glide.first..glide.end { is_standing(track, at) }
+    and any at in glide.first..glide.end { looks_still(track, at) }
 }
 
 fn is_never_aloft(track: Track, span: Span) -> Bool {
@@ -72,6 +72,7 @@ fn absorb_short_glides(track: Track, edit labels: [Activity]) {
   claim changes_only_glides(old labels, labels, labels.size)
   claim climbs_are_real(track, labels) and only_extends_circling(track, old labels, labels)
   claim if labels.has(:rising) { (old labels).has(:rising) }
+  claim if labels.has(:standing) { (old labels).has(:standing) }
   claim if never_stands_aloft(track, old labels) { never_stands_aloft(track, labels) }
   claim if track.is_part() { stands_alike(old labels, labels) }
 
