@@ -3,8 +3,8 @@
 // The limits of what a glider can fly are no help there. Leave out a few seconds of a burst, and it
 // could reach the rest. So across a jump, the path is held to ordinary flight.
 import vectors { vec2 }
+import ./flyable { can_fly }
 import ./reading { Reading, Vector }
-import ./wild
 
 // How far ordinary flight strays from its trend, in meters a second.
 const ordinary_speed = 40.0
@@ -26,7 +26,7 @@ pub type Jump { ms: Int, trend: Trend }
 pub fn find(readings: [Reading]) -> List<Jump> {
   var spells = List<List<Int>>()
   for at in 0..readings.size - 1 {
-    if wild.can_fly(readings[at], readings[at + 1]) { continue }
+    if can_fly(readings[at], readings[at + 1]) { continue }
     if spells.last()?.last() is some(previous)
         and readings[previous + 1].seconds_to(readings[at]) <= longest_burst_seconds {
       spells[spells.size - 1].push(at)
@@ -43,7 +43,7 @@ pub fn find(readings: [Reading]) -> List<Jump> {
 
 fn Trend.between(from: Reading, to: Reading) -> Trend {
   // If one of these is wild, they say nothing of how the glider moved.
-  if not wild.can_fly(from, to) { return Trend {} }
+  if not can_fly(from, to) { return Trend {} }
   seconds = from.seconds_to(to)
   Trend {
     velocity: from.offset_to(to).scale(1.0 / seconds),
@@ -68,7 +68,7 @@ pub fn seconds_lacking(found: [Jump], from: Reading, to: Reading) -> F64 {
 // How long ordinary flight takes to get as far from the trend as the second reading is.
 fn Trend.seconds_to_stray(self, from: Reading, to: Reading) -> F64 {
   seconds = from.seconds_to(to)
-  sideways = (from.offset_to(to) - @velocity.scale(seconds)).length() - wild.position_error
+  sideways = (from.offset_to(to) - @velocity.scale(seconds)).length() - flyable.position_error
   vertical = (to.altitude() - from.altitude() - @climb_rate * seconds).abs()
   max(
     sideways / ordinary_speed,

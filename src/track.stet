@@ -1,4 +1,5 @@
 // The readings that are kept, and the gaps between them.
+import ./flyable { can_fly }
 import ./reading { Millis, Reading, Vector }
 import ./wild
 
@@ -114,9 +115,9 @@ fn find_gaps(readings: [Reading], gap_seconds: GapSeconds) -> List<Int> {
 }
 
 fn is_gap(from: Reading, to: Reading, gap_seconds: GapSeconds) -> Bool {
-  claim result == (to.ms - from.ms > gap_seconds * 1000 or not wild.can_fly(from, to))
+  claim result == (to.ms - from.ms > gap_seconds * 1000 or not can_fly(from, to))
 
-  (to.ms - from.ms).ceil_div(1000) > gap_seconds or not wild.can_fly(from, to)
+  (to.ms - from.ms).ceil_div(1000) > gap_seconds or not can_fly(from, to)
 }
 
 // Whether the log shows how the glider got from this reading to a next one.

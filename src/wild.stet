@@ -1,16 +1,7 @@
 // Removes the readings that can't be where the glider was.
+import ./flyable { can_fly }
 import ./jumps { Jump }
 import ./reading { Reading }
-
-// No glider beats these, even with a gale behind it. In meters and seconds.
-const top_speed = 150.0
-const top_vertical_speed = 30.0
-const top_acceleration = 20.0
-const top_vertical_acceleration = 10.0
-
-// How far an honest receiver may be out, in meters.
-pub const position_error = 20.0
-const altitude_error = 8.0
 
 pub spec fn is_in_time_order(readings: [Reading]) -> Bool {
   every i in 0..readings.size {
@@ -82,37 +73,6 @@ fn mark_path_among(readings: [Reading], jumped: [Jump], take marks: List<Bool>) 
   }
 
   marks
-}
-
-pub fn can_fly(from: Reading, to: Reading) -> Bool {
-  // Up to 150 m/s over the ground, and 30 m/s up or down, is always believed.
-  claim if from.ms < to.ms
-      and (to.altitude_cm - from.altitude_cm).abs() <= 3 * (to.ms - from.ms)
-      and from.offset_to(to).length() <= 150.0 * from.seconds_to(to) {
-    result
-  }
-
-  // More than 30 m/s up or down never is, beyond the receiver's error of about 8 m.
-  claim if from.ms < to.ms and result {
-    (to.altitude_cm - from.altitude_cm).abs() <= 3 * (to.ms - from.ms) + 801
-  }
-
-  seconds = from.seconds_to(to)
-  proof vertical_limit(from, to)
-  from.offset_to(to).length() <= top_speed * seconds + position_error
-    and (to.altitude() - from.altitude()).abs() <= top_vertical_speed * seconds + altitude_error
-}
-
-proof fn vertical_limit(from: Reading, to: Reading) {
-  spec rise = (to.altitude() - from.altitude()).abs()
-  spec cm = (to.altitude_cm - from.altitude_cm).abs()
-  claim if from.ms < to.ms and cm <= 3 * (to.ms - from.ms) {
-    rise <= 30.0 * from.seconds_to(to) + 8.0
-  }
-
-  claim if from.ms < to.ms and rise <= 30.0 * from.seconds_to(to) + 8.0 {
-    cm <= 3 * (to.ms - from.ms) + 801
-  }
 }
 
 // A receiver that doesn't know where it is often reports zeros.
@@ -250,7 +210,8 @@ const speed_spread = 12.0
 fn hides_jump(readings: [Reading], at: Int) -> Bool {
   around = max(speed_after(readings, at - 2) else 0.0, speed_after(readings, at + 1) else 0.0)
   (from, to) = (readings[at - 1], readings[at + 1])
-  from.offset_to(to).length() > (around + speed_spread) * from.seconds_to(to) + position_error
+  from.offset_to(to).length()
+    > (around + speed_spread) * from.seconds_to(to) + flyable.position_error
 }
 
 fn speed_after(readings: [Reading], at: Int) -> F64? {
@@ -269,9 +230,9 @@ fn kink(readings: [Reading], axis: Axis, before: Int, middle: Int, after: Int) -
   swerve = a.seconds_to(b) * b.seconds_to(c) / 2.0
   match axis {
     :sideways => (a.offset_to(b) - a.offset_to(c).scale(share)).length()
-      / (top_acceleration * swerve + position_error)
+      / (flyable.top_acceleration * swerve + flyable.position_error)
     :vertical => (b.altitude() - a.altitude() - (c.altitude() - a.altitude()) * share).abs()
-      / (top_vertical_acceleration * swerve + altitude_error)
+      / (flyable.top_vertical_acceleration * swerve + flyable.altitude_error)
   }
 }
 
@@ -316,8 +277,9 @@ fn mark_main_path(readings: [Reading], jumped: [Jump]) -> List<Bool> {
 // may be only the receiver's error takes none.
 fn effort_after(readings: [Reading], at: Int) -> F64 {
   (from, some(to)) = (readings[at], readings.get(at + 1)) else return F64.infinity()
-  sideways = (from.offset_to(to).length() - position_error) / top_speed
-  vertical = ((to.altitude() - from.altitude()).abs() - altitude_error) / top_vertical_speed
+  sideways = (from.offset_to(to).length() - flyable.position_error) / flyable.top_speed
+  vertical =
+    ((to.altitude() - from.altitude()).abs() - flyable.altitude_error) / flyable.top_vertical_speed
   max(max(sideways, vertical), 0.0) / from.seconds_to(to)
 }
 
