@@ -1,6 +1,7 @@
 // The readings that are kept, and the gaps between them.
 import ./flyable { can_fly }
 import ./reading { Millis, Reading, Vector }
+import ./series
 import ./wild
 
 pub type GapSeconds = Int where it >= 1
@@ -21,7 +22,7 @@ pub type Track {
   gaps: List<Int>,
 }
   claim @readings.size > 0 and @origin_ms <= @readings[0].ms
-  claim wild.is_in_time_order(@readings)
+  claim series.is_in_time_order(@readings)
   claim every i in 0..@gaps.size {
     every j in 0..i { @gaps[j] < @gaps[i] }
   }

@@ -1,13 +1,10 @@
 // Removes the readings that can't be where the glider was.
 import ./flyable { can_fly }
+import ./freezes
 import ./jumps { Jump }
 import ./reading { Reading }
-
-pub spec fn is_in_time_order(readings: [Reading]) -> Bool {
-  every i in 0..readings.size {
-    every j in 0..i { readings[j].ms < readings[i].ms }
-  }
-}
+import ./series { is_in_time_order, seconds_after, select, speed_after }
+import ./shared_times
 
 // Returns the believable readings, in order of time.
 pub fn remove(logged: [Reading]) -> List<Reading> {
@@ -15,7 +12,7 @@ pub fn remove(logged: [Reading]) -> List<Reading> {
   claim every reading in result { logged.has(reading) }
 
   fixes = logged.filter(reading => has_fix(reading))
-  chosen = one_per_moment(fixes, known_wild: Map())
+  chosen = shared_times.one_per_moment(fixes, known_wild: Map())
   if chosen.size == fixes.size { return believable(chosen) }
   kept = believable(chosen)
   if kept.size == chosen.size { return kept }
@@ -23,7 +20,7 @@ pub fn remove(logged: [Reading]) -> List<Reading> {
   // A wild reading may have been chosen over a good one, or have swayed the choice after it.
   var known_wild = Map.of(chosen, reading => (Int(reading.ms), reading))
   for reading in kept { _ = known_wild.swap_remove(reading.ms) }
-  believable(one_per_moment(fixes, known_wild))
+  believable(shared_times.one_per_moment(fixes, known_wild))
 }
 
 fn believable(take fixes: List<Reading>) -> List<Reading> {
@@ -33,11 +30,8 @@ fn believable(take fixes: List<Reading>) -> List<Reading> {
 
   // Freezes go first, or the jump by which the receiver catches up could cost good readings. Those
   // that may be standing still beside a burst wait until the bursts have gone.
-  clear_holds = holds_clear_of_bursts(fixes)
-  live = without_freezes(fixes, clear_holds)
-  path = without_spikes_or_bursts(live)
-  other_holds = find_holds(path)
-  without_freezes(path, other_holds)
+  live = freezes.remove_clear_of_bursts(fixes)
+  freezes.remove_all(without_spikes_or_bursts(live))
 }
 
 fn without_spikes_or_bursts(readings: [Reading]) -> List<Reading> {
@@ -78,118 +72,6 @@ fn mark_path_among(readings: [Reading], jumped: [Jump], take marks: List<Bool>) 
 // A receiver that doesn't know where it is often reports zeros.
 fn has_fix(reading: Reading) -> Bool { reading.latitude != 0.0 or reading.longitude != 0.0 }
 
-// Sorts by time. Of readings that share one, it keeps the first of those that are nearest to the
-// reading before them. One that's in `known_wild`, by its time, is only kept if it has no rival,
-// and nothing is measured from it.
-fn one_per_moment(readings: [Reading], known_wild: Map<Int, Reading>) -> List<Reading> {
-  claim is_in_time_order(result)
-  claim every reading in result { readings.has(reading) }
-
-  sorted = readings.sorted_by(reading => reading.ms)
-  var kept = List<Reading>(), before: Reading? = none
-  for at, reading in sorted {
-    invariant is_in_time_order(kept) and kept.last()?.ms == sorted.get(at - 1)?.ms
-
-    if kept.last() is some(rival) and rival.ms == reading.ms {
-      if rank(reading, before, known_wild) < rank(rival, before, known_wild) {
-        kept[kept.size - 1] = reading
-      }
-    } else {
-      if kept.last() is some(previous) and known_wild.get(previous.ms) != previous {
-        before = previous
-      }
-
-      kept.push(reading)
-    }
-  }
-
-  kept
-}
-
-// Lower is better.
-fn rank(reading: Reading, before: Reading?, known_wild: Map<Int, Reading>) -> (Bool, F64) {
-  meters = before.map(from => from.offset_to(reading).length()) else 0.0
-  (known_wild.get(reading.ms) == reading, meters)
-}
-
-fn select(readings: [Reading], keeps: [Bool]) -> List<Reading> {
-  require keeps.size == readings.size
-  claim if is_in_time_order(readings) { is_in_time_order(result) }
-  claim every reading in result { readings.has(reading) }
-
-  var kept = List<Reading>()
-  for at, reading in readings {
-    if keeps[at] { kept.push(reading) }
-  }
-
-  kept
-}
-
-// Two or more readings in a row that have exactly the same position. `previous` is the first
-// reading of the position before that, or else the start of the log.
-data Hold { previous: Int, first: Int, last: Int }
-
-fn find_holds(readings: [Reading]) -> List<Hold> {
-  var holds = List<Hold>(), previous = 0, first = 0
-  for same in readings.chunks_by(reading => (reading.latitude, reading.longitude)) {
-    if same.size > 1 {
-      holds.push(Hold { previous, first, last: first + same.size - 1 })
-    }
-
-    previous = first
-    first += same.size
-  }
-
-  holds
-}
-
-// A glider can't stop dead and then start again at flying speed, so there the receiver was frozen.
-fn without_freezes(take readings: List<Reading>, holds: [Hold]) -> List<Reading> {
-  if holds.is_empty() { return readings }
-  var keeps = List.filled(readings.size, true)
-  for hold in holds {
-    if flies_after(readings, hold.first - 1) and flies_after(readings, hold.last) {
-      for at in hold.first + 1..=hold.last { keeps[at] = false }
-    }
-  }
-
-  select(readings, keeps)
-}
-
-// In meters and seconds.
-const shortest_flying_step = 10.0
-const slowest_flying_speed = 10.0
-
-fn flies_after(readings: [Reading], at: Int) -> Bool {
-  speed_after(readings, at) is some(speed)
-    and speed >= slowest_flying_speed
-    and readings[at].offset_to(readings[at + 1]).length() >= shortest_flying_step
-}
-
-// A burst makes fast steps even for a glider that's standing still. But then the position is held
-// on both sides of the burst, unless that's at an end of the log.
-fn holds_clear_of_bursts(readings: [Reading]) -> List<Hold> {
-  holds = find_holds(readings)
-  var times_held = Map<(u64, u64), Int>()
-  for hold in holds { times_held.increment(position_key(readings[hold.first])) }
-  holds.filter(hold => {
-    times_held.get(position_key(readings[hold.first])) == 1
-      and not is_beside_end_burst(readings, hold)
-  })
-}
-
-fn position_key(reading: Reading) -> (u64, u64) {
-  (reading.latitude.bits(), reading.longitude.bits())
-}
-
-// Whether a jump that no glider could fly parts the hold from a few readings at an end of the log.
-fn is_beside_end_burst(readings: [Reading], hold: Hold) -> Bool {
-  (start, held, end) = (readings[0], readings[hold.first], readings[readings.size - 1])
-  (before, some(after)) = (readings[hold.previous], readings.get(hold.last + 1)) else return false
-  (start.seconds_to(before) < doubt_seconds and not can_fly(before, held))
-    or (after.seconds_to(end) < doubt_seconds and not can_fly(held, after))
-}
-
 // A spike is one reading that kinks the path too sharply. It kinks it at its good neighbors too, so
 // the test is whether the path is much smoother without it. Each axis is judged alone, or the bend
 // of a tight turn would excuse a spike in altitude.
@@ -212,11 +94,6 @@ fn hides_jump(readings: [Reading], at: Int) -> Bool {
   (from, to) = (readings[at - 1], readings[at + 1])
   from.offset_to(to).length()
     > (around + speed_spread) * from.seconds_to(to) + flyable.position_error
-}
-
-fn speed_after(readings: [Reading], at: Int) -> F64? {
-  (from, to) = (try readings.get(at), try readings.get(at + 1))
-  from.offset_to(to).length() / from.seconds_to(to)
 }
 
 type Axis = sideways | vertical
@@ -310,10 +187,6 @@ fn is_silence_after(readings: [Reading], at: Int) -> Bool {
   after = seconds_after(readings, at + 1) else seconds
   seconds > longest_sparse_step
     or (seconds > longest_usual_step and seconds >= 2.0 * min(before, after))
-}
-
-fn seconds_after(readings: [Reading], at: Int) -> F64? {
-  (try readings.get(at)).seconds_to(try readings.get(at + 1))
 }
 
 // Joins a new run to whichever gives it the best path: a recent run, the best one so far, or none.
