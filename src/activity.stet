@@ -24,7 +24,7 @@ pub fn first_draft(track: Track) -> List<Activity> {
 pub fn label(track: Track, found: [Circle], take draft: List<Activity>) -> List<Activity> {
   proved require circles.is_in_order(found)
   proved require is_draft(track, draft, found)
-  claim is_sound(track, result, found) and ends_alike(old draft, result)
+  claim is_sound(track, result, found) and agree_on_launches_and_landings(old draft, result)
   claim fits_whole_log(track, result, found)
   claim terminates
 
@@ -36,23 +36,25 @@ pub fn label(track: Track, found: [Circle], take draft: List<Activity>) -> List<
 pub fn label_part(track: Track, found: [Circle], take draft: List<Activity>) -> List<Activity> {
   proved require circles.is_in_order(found) and is_draft_of_part(track, draft, found)
   claim is_sound(track, result, found)
-  claim ends_alike(old draft, result) and stands_alike(old draft, result)
+  claim agree_on_launches_and_landings(old draft, result) and agree_on(old draft, result, :standing)
 
   settle_circling(track, edit draft, found)
   spec settled = draft
   labels = with_rises(track, draft)
   proof circling_stays_real(track, settled, labels, found)
-  proof ground_hides_no_rise(track, old draft, labels)
+  proof ground_still_hides_no_rise(track, old draft, labels)
   labels
 }
 
 // Turns that have only short glides between them are one spell, which needs a complete circle.
 fn settle_circling(track: Track, edit draft: [Activity], found: [Circle]) {
   proved require draft.size == track.readings.size and not draft.has(:rising)
-  proved require circles.is_in_order(found) and keeps_circles_whole(track, draft, found)
-  claim keeps_circles_whole(track, draft, found) and circling_is_real(track, draft, found)
-  claim ends_alike(old draft, draft) and not draft.has(:rising)
-  claim if track.is_part() or not (old draft).has(:standing) { stands_alike(old draft, draft) }
+  proved require circles.is_in_order(found) and each_circle_has_one_label(track, draft, found)
+  claim each_circle_has_one_label(track, draft, found) and circling_is_real(track, draft, found)
+  claim agree_on_launches_and_landings(old draft, draft) and not draft.has(:rising)
+  claim if track.is_part() or not (old draft).has(:standing) {
+    agree_on(old draft, draft, :standing)
+  }
 
   absorb_short_glides(track, edit draft)
   demote_turns(track, edit draft, found)
@@ -61,10 +63,10 @@ fn settle_circling(track: Track, edit draft: [Activity], found: [Circle]) {
 // Turning with no complete circle goes back to being gliding.
 fn demote_turns(track: Track, edit labels: [Activity], found: [Circle]) {
   proved require labels.size == track.readings.size
-  proved require circles.is_in_order(found) and keeps_circles_whole(track, labels, found)
+  proved require circles.is_in_order(found) and each_circle_has_one_label(track, labels, found)
   claim if labels.has(:rising) { (old labels).has(:rising) }
-  claim stands_alike(old labels, labels) and ends_alike(old labels, labels)
-  claim keeps_circles_whole(track, labels, found) and circling_is_real(track, labels, found)
+  claim only_relabels(old labels, labels, from: :circling, to: :gliding)
+  claim each_circle_has_one_label(track, labels, found) and circling_is_real(track, labels, found)
 
   spans = divide(track, labels)
   for index, span in spans {
@@ -94,10 +96,10 @@ fn demote_turns(track: Track, edit labels: [Activity], found: [Circle]) {
 fn with_rises(track: Track, take labels: List<Activity>) -> List<Activity> {
   proved require labels.size == track.readings.size and not labels.has(:rising)
   claim result.size == track.readings.size
-  claim hides_no_rise(track, result, result.size) and climbs_are_real(track, result)
+  claim hides_no_rise(track, result, :gliding, result.size) and climbs_are_real(track, result)
   claim only_extends_circling(track, old labels, result)
   claim if never_stands_aloft(track, old labels) { never_stands_aloft(track, result) }
-  claim if track.is_part() { stands_alike(old labels, result) }
+  claim if track.is_part() { agree_on(old labels, result, :standing) }
   claim every from in 0..result.size {
     every to in 0..result.size {
       if rises.is_rise(track, from, to) and are_steps(track, result, from, to, :standing) {
@@ -114,14 +116,14 @@ fn with_rises(track: Track, take labels: List<Activity>) -> List<Activity> {
 // Each glide is searched on its own, so circling, standing still and a gap all end a rise.
 fn mark_rises(track: Track, edit labels: [Activity]) {
   proved require labels.size == track.readings.size and not labels.has(:rising)
-  claim hides_no_rise(track, labels, labels.size) and stands_alike(old labels, labels)
-  claim circles_alike(old labels, labels)
+  claim only_relabels(old labels, labels, from: :gliding, to: :rising)
+  claim hides_no_rise(track, labels, :gliding, labels.size)
   claim climbs_are_real(track, labels) and only_steps_rise(track, labels)
 
   spans = divide(track, labels)
   for index, span in spans {
     invariant changes_only_glides(old labels, labels, end_before(spans, index))
-    invariant hides_no_rise(track, labels, end_before(spans, index))
+    invariant hides_no_rise(track, labels, :gliding, end_before(spans, index))
 
     prove span.first == end_before(spans, index)
     if labels[span.first] is :gliding { mark_rises_in(track, edit labels, span) }
@@ -129,13 +131,14 @@ fn mark_rises(track: Track, edit labels: [Activity]) {
 }
 
 fn mark_rises_in(track: Track, edit labels: [Activity], glide: Span) {
-  proved require is_glide(track, labels, glide) and hides_no_rise(track, labels, glide.first)
+  proved require is_glide(track, labels, glide)
+    and hides_no_rise(track, labels, :gliding, glide.first)
   proved require not is_step(track, labels, glide.first - 1, :rising)
   proved require not is_step(track, labels, glide.last, :rising)
   proved require climbs_are_real(track, labels) and only_steps_rise(track, labels)
-  claim changes_only_glides(old labels, labels, glide.end) and stands_alike(old labels, labels)
-  claim circles_alike(old labels, labels)
-  claim hides_no_rise(track, labels, glide.end)
+  claim changes_only_glides(old labels, labels, glide.end)
+  claim only_relabels(old labels, labels, from: :gliding, to: :rising)
+  claim hides_no_rise(track, labels, :gliding, glide.end)
   claim climbs_are_real(track, labels) and only_steps_rise(track, labels)
 
   found = rises.find(track, glide.first, glide.last)

@@ -6,7 +6,7 @@ part of activity
 // It has only gliding, turns and launches, and each circle is all in a turn or all in a launch.
 pub spec fn is_draft(track: Track, labels: [Activity], found: [Circle]) -> Bool {
   labels.size == track.readings.size
-    and shows_circles(track, labels, found)
+    and each_circle_is_circling_or_launch(track, labels, found)
     and every doing in labels { doing is :gliding | :circling | :launching }
 }
 
@@ -15,25 +15,23 @@ pub spec fn is_draft_of_part(track: Track, labels: [Activity], found: [Circle]) 
   track.is_part()
     and labels.size == track.readings.size
     and not labels.has(:rising)
-    and keeps_circles_whole(track, labels, found)
-    and stands_through_no_rise(track, labels, labels.size)
-    and lands_through_no_rise(track, labels)
+    and each_circle_has_one_label(track, labels, found)
+    and ground_hides_no_rise(track, labels)
 }
 
 // What holds of the labels once they're finished, both before and after the landings are marked.
 pub spec fn is_sound(track: Track, labels: [Activity], found: [Circle]) -> Bool {
   labels.size == track.readings.size
-    and keeps_circles_whole(track, labels, found)
+    and each_circle_has_one_label(track, labels, found)
     and circling_is_real(track, labels, found)
-    and hides_no_rise(track, labels, labels.size)
+    and hides_no_rise(track, labels, :gliding, labels.size)
     and climbs_are_real(track, labels)
-    and stands_through_no_rise(track, labels, labels.size)
-    and lands_through_no_rise(track, labels)
+    and ground_hides_no_rise(track, labels)
 }
 
 // What also holds of a whole log's. A part has other ends, and may find circles of its own.
 pub spec fn fits_whole_log(track: Track, labels: [Activity], found: [Circle]) -> Bool {
-  shows_circles(track, labels, found) and never_stands_aloft(track, labels)
+  each_circle_is_circling_or_launch(track, labels, found) and never_stands_aloft(track, labels)
 }
 
 // The span has one activity, and the readings that adjoin it have others.
@@ -70,22 +68,19 @@ spec fn are_steps(track: Track, labels: [Activity], from: Int, to: Int, doing: A
   every at in from..to { is_step(track, labels, at, doing) }
 }
 
-// No rise that starts before `end` is labeled as gliding all the way.
-spec fn hides_no_rise(track: Track, labels: [Activity], end: Int) -> Bool {
+// No rise that starts before `end` has this label all the way.
+spec fn hides_no_rise(track: Track, labels: [Activity], doing: Activity, end: Int) -> Bool {
   every from in 0..end {
     every to in 0..labels.size {
-      not (rises.is_rise(track, from, to) and are_steps(track, labels, from, to, :gliding))
+      not (rises.is_rise(track, from, to) and are_steps(track, labels, from, to, doing))
     }
   }
 }
 
-// No rise that starts before `end` is labeled as standing all the way.
-spec fn stands_through_no_rise(track: Track, labels: [Activity], end: Int) -> Bool {
-  every from in 0..end {
-    every to in 0..labels.size {
-      not (rises.is_rise(track, from, to) and are_steps(track, labels, from, to, :standing))
-    }
-  }
+// Here, as in parts.stet, "ground" is short for standing still and landings.
+spec fn ground_hides_no_rise(track: Track, labels: [Activity]) -> Bool {
+  hides_no_rise(track, labels, :standing, labels.size)
+    and hides_no_rise(track, labels, :landing, labels.size)
 }
 
 // No reading that's labeled as standing is more than 100 m above both the first and the last.
@@ -99,16 +94,6 @@ spec fn never_stands_aloft(track: Track, labels: [Activity]) -> Bool {
 
 spec fn stands_in(labels: [Activity], from: Int, to: Int) -> Bool {
   any at in from..to { labels.get(at) == some(:standing) }
-}
-
-spec fn adds_no_standing(before: [Activity], after: [Activity]) -> Bool {
-  before.size == after.size and every at in 0..after.size {
-    if after[at] is :standing { before[at] is :standing }
-  }
-}
-
-pub spec fn stands_alike(before: [Activity], after: [Activity]) -> Bool {
-  adds_no_standing(before, after) and adds_no_standing(after, before)
 }
 
 proof fn fewer_may_stand(before: [Bool], after: [Bool]) {
@@ -127,8 +112,9 @@ proof fn fewer_may_stand(before: [Bool], after: [Bool]) {
 }
 
 proof fn rises_stay_shown(track: Track, before: [Activity], after: [Activity], end: Int) {
-  require hides_no_rise(track, before, end) and changes_only_glides(before, after, after.size)
-  claim hides_no_rise(track, after, end)
+  require hides_no_rise(track, before, :gliding, end)
+    and changes_only_glides(before, after, after.size)
+  claim hides_no_rise(track, after, :gliding, end)
 }
 
 // No reading is rising if a gap or the end of the log comes next.
@@ -194,7 +180,7 @@ spec fn circles_between(track: Track, labels: [Activity], one: Int, other: Int) 
 }
 
 // All the steps of a circle have one activity, which isn't straight flight.
-pub spec fn keeps_circles_whole(track: Track, labels: [Activity], found: [Circle]) -> Bool {
+pub spec fn each_circle_has_one_label(track: Track, labels: [Activity], found: [Circle]) -> Bool {
   every circle in found {
     labels.get(circle.first) is some(doing)
       and doing is not :gliding | :rising
@@ -202,7 +188,12 @@ pub spec fn keeps_circles_whole(track: Track, labels: [Activity], found: [Circle
   }
 }
 
-spec fn shows_circles(track: Track, labels: [Activity], found: [Circle]) -> Bool {
+// This says more than `each_circle_has_one_label`, which lets a circle be in a stop or a landing.
+spec fn each_circle_is_circling_or_launch(
+  track: Track,
+  labels: [Activity],
+  found: [Circle],
+) -> Bool {
   every circle in found {
     are_steps(track, labels, circle.first, circle.last, :circling)
       or are_steps(track, labels, circle.first, circle.last, :launching)
@@ -218,22 +209,19 @@ spec fn circling_is_real(track: Track, labels: [Activity], found: [Circle]) -> B
   }
 }
 
-// They have the same launches and the same landings.
-pub spec fn ends_alike(before: [Activity], after: [Activity]) -> Bool {
-  before.size == after.size and every at in 0..after.size {
-    (after[at] is :launching) == (before[at] is :launching)
-      and (after[at] is :landing) == (before[at] is :landing)
-  }
+// The same readings have this label in both.
+pub spec fn agree_on(before: [Activity], after: [Activity], doing: Activity) -> Bool {
+  before.size == after.size
+    and every at in 0..after.size { (after[at] == doing) == (before[at] == doing) }
 }
 
-spec fn circles_alike(before: [Activity], after: [Activity]) -> Bool {
-  ends_alike(before, after)
-    and every at in 0..after.size { (after[at] is :circling) == (before[at] is :circling) }
+pub spec fn agree_on_launches_and_landings(before: [Activity], after: [Activity]) -> Bool {
+  agree_on(before, after, :launching) and agree_on(before, after, :landing)
 }
 
 // A spell of circling may have grown, but none has shrunk, and none is new.
 spec fn only_extends_circling(track: Track, before: [Activity], after: [Activity]) -> Bool {
-  ends_alike(before, after)
+  agree_on_launches_and_landings(before, after)
     and (every at in 0..after.size {
       if before[at] is :circling { after[at] is :circling }
     })
@@ -246,31 +234,28 @@ spec fn only_extends_circling(track: Track, before: [Activity], after: [Activity
     }
 }
 
-pub spec fn only_lands_glides(before: [Activity], after: [Activity]) -> Bool {
+// Every label that changed went from the one activity to the other.
+pub spec fn only_relabels(
+  before: [Activity],
+  after: [Activity],
+  from: Activity,
+  to: Activity,
+) -> Bool {
   before.size == after.size and every at in 0..after.size {
-    after[at] == before[at] or (before[at] is :gliding and after[at] is :landing)
-  }
-}
-
-spec fn lands_through_no_rise(track: Track, labels: [Activity]) -> Bool {
-  every from in 0..labels.size {
-    every to in 0..labels.size {
-      not (rises.is_rise(track, from, to) and are_steps(track, labels, from, to, :landing))
-    }
+    after[at] == before[at] or (before[at] == from and after[at] == to)
   }
 }
 
 proof fn circling_stays_real(track: Track, before: [Activity], after: [Activity], found: [Circle]) {
   require circling_is_real(track, before, found) and only_extends_circling(track, before, after)
-  require keeps_circles_whole(track, before, found) and stands_alike(before, after)
-  claim circling_is_real(track, after, found) and keeps_circles_whole(track, after, found)
+  require each_circle_has_one_label(track, before, found) and agree_on(before, after, :standing)
+  claim circling_is_real(track, after, found) and each_circle_has_one_label(track, after, found)
 }
 
-proof fn ground_hides_no_rise(track: Track, before: [Activity], after: [Activity]) {
-  require ends_alike(before, after) and stands_alike(before, after)
-  require stands_through_no_rise(track, before, before.size)
-    and lands_through_no_rise(track, before)
-  claim stands_through_no_rise(track, after, after.size) and lands_through_no_rise(track, after)
+proof fn ground_still_hides_no_rise(track: Track, before: [Activity], after: [Activity]) {
+  require agree_on_launches_and_landings(before, after) and agree_on(before, after, :standing)
+  require ground_hides_no_rise(track, before)
+  claim ground_hides_no_rise(track, after)
 }
 
 // The part's readings are the whole log's, from `first` on.
@@ -295,12 +280,12 @@ pub proof fn part_hides_no_rise(
 ) {
   require is_cut_from(whole, first, kept)
   require all.size == whole.readings.size and labels.size == kept.readings.size
-  require stands_through_no_rise(whole, all, all.size) and lands_through_no_rise(whole, all)
+  require ground_hides_no_rise(whole, all)
   require every at in 0..labels.size - 1 {
     if labels[at] is :standing | :landing { labels[at] == all[first + at] }
   }
 
-  claim stands_through_no_rise(kept, labels, labels.size) and lands_through_no_rise(kept, labels)
+  claim ground_hides_no_rise(kept, labels)
 
   prove every from in 0..labels.size {
     every to in 0..labels.size {
@@ -338,7 +323,8 @@ pub proof fn landings_stay_sound(
   found: [Circle],
 ) {
   require is_sound(track, before, found) and not before.has(:landing)
-  require fits_whole_log(track, before, found) and only_lands_glides(before, after)
+  require fits_whole_log(track, before, found)
+    and only_relabels(before, after, from: :gliding, to: :landing)
   claim is_sound(track, after, found) and fits_whole_log(track, after, found)
 
   climbs_stay_real(track, before, after, 0, 0)
@@ -348,11 +334,12 @@ pub proof fn landings_stay_sound(
 pub proof fn spans_hold_circles(track: Track, labels: [Activity], spans: [Span], found: [Circle]) {
   require labels.size == track.readings.size
   require every span in spans { is_unbroken(track, span) and is_whole(track, labels, span) }
-  require keeps_circles_whole(track, labels, found) and circling_is_real(track, labels, found)
+  require each_circle_has_one_label(track, labels, found) and circling_is_real(track, labels, found)
   require circles.is_in_order(found)
   claim every span in spans {
     labels[span.first] is :launching
-      or (labels[span.first] is :landing | :standing and not shows_circles(track, labels, found))
+      or (labels[span.first] is :landing | :standing
+        and not each_circle_is_circling_or_launch(track, labels, found))
       or (labels[span.first] is :circling)
         == any circle in found { span.first <= circle.first < span.end }
   }
@@ -367,9 +354,8 @@ pub proof fn spans_hold_circles(track: Track, labels: [Activity], spans: [Span],
 pub proof fn spans_hide_no_rise(track: Track, labels: [Activity], spans: [Span]) {
   require labels.size == track.readings.size
   require every span in spans { is_unbroken(track, span) and is_whole(track, labels, span) }
-  require hides_no_rise(track, labels, labels.size) and climbs_are_real(track, labels)
-  require stands_through_no_rise(track, labels, labels.size)
-    and lands_through_no_rise(track, labels)
+  require hides_no_rise(track, labels, :gliding, labels.size) and climbs_are_real(track, labels)
+  require ground_hides_no_rise(track, labels)
   claim every span in spans {
     if labels[span.first] is :gliding | :landing | :standing {
       not rises.has_rise(track, span.first, span.last)

@@ -8,7 +8,7 @@ const smallest_loss_cm = 3000
 const circuit_height_cm = 20_000
 
 pub fn mark(track: Track, edit labels: [Activity]) {
-  claim activity.only_lands_glides(old labels, labels)
+  claim activity.only_relabels(old labels, labels, from: :gliding, to: :landing)
 
   for span in activity.divide(track, labels) {
     if labels[span.first] is not :gliding or labels[span.last] is not :standing { continue }

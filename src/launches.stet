@@ -304,10 +304,10 @@ pub proof fn circles_stay_whole(
   after: [Activity],
   launched: [Launch],
 ) {
-  require activity.keeps_circles_whole(track, before, found)
+  require activity.each_circle_has_one_label(track, before, found)
   require circles.is_in_order(found) and is_marked(before, after, launched)
   require every launch in launched { is_placed(track, found, launch) }
-  claim activity.keeps_circles_whole(track, after, found)
+  claim activity.each_circle_has_one_label(track, after, found)
 
   // No launch splits a circle, so each circle is either all marked or left alone.
   prove every circle in found {

@@ -88,7 +88,7 @@ pub fn mark_ground(
   proved require circles.is_in_order(found) and are_logged(kept, found)
   proved require activity.is_draft(kept, labels, found) and not labels.has(:launching)
   proved require 0 <= part.first and part.first + kept.readings.size <= whole.size
-  claim activity.keeps_circles_whole(kept, labels, found)
+  claim activity.each_circle_has_one_label(kept, labels, found)
   claim every at, doing in labels {
     doing is :gliding | :circling
       or (doing is :standing | :landing
@@ -113,7 +113,7 @@ fn give_way(kept: Track, found: [Circle], edit labels: [Activity]) {
   proved require circles.is_in_order(found) and are_logged(kept, found)
   proved require labels.size == kept.readings.size
   proved require every circle in found { labels[circle.first] is not :gliding | :rising }
-  claim activity.keeps_circles_whole(kept, labels, found)
+  claim activity.each_circle_has_one_label(kept, labels, found)
   claim every at, doing in labels {
     doing == (old labels)[at] or (doing is :circling and at < labels.size - 2)
   }

@@ -74,7 +74,7 @@ fn absorb_short_glides(track: Track, edit labels: [Activity]) {
   claim if labels.has(:rising) { (old labels).has(:rising) }
   claim if labels.has(:standing) { (old labels).has(:standing) }
   claim if never_stands_aloft(track, old labels) { never_stands_aloft(track, labels) }
-  claim if track.is_part() { stands_alike(old labels, labels) }
+  claim if track.is_part() { agree_on(old labels, labels, :standing) }
 
   spans = divide(track, labels)
   var climb_start = 0
@@ -107,7 +107,7 @@ fn absorb(track: Track, edit labels: [Activity], glide: Span, climb_start: Int) 
 
   claim climbs_are_real(track, labels)
   claim if never_stands_aloft(track, old labels) { never_stands_aloft(track, labels) }
-  claim if track.is_part() { stands_alike(old labels, labels) }
+  claim if track.is_part() { agree_on(old labels, labels, :standing) }
 
   spec end = climb_end(track, labels, glide.last)
   relabel(edit labels, glide, taker_of(track, labels, glide, climb_start))

@@ -23,8 +23,8 @@ fn with_stops_and_rises(track: Track, settled: [Activity]) -> List<Activity> {
   proved require settled.size == track.readings.size
   proved require not settled.has(:rising) and not settled.has(:standing)
   claim only_extends_circling(track, settled, result) and never_stands_aloft(track, result)
-  claim hides_no_rise(track, result, result.size) and climbs_are_real(track, result)
-  claim stands_through_no_rise(track, result, result.size)
+  claim hides_no_rise(track, result, :gliding, result.size) and climbs_are_real(track, result)
+  claim hides_no_rise(track, result, :standing, result.size)
   claim terminates
 
   var may_stand =
@@ -59,7 +59,7 @@ fn rule_out(edit may_stand: [Bool], hidden: [Rise]) {
 
 fn rises_while_standing(track: Track, labels: [Activity]) -> List<Rise> {
   proved require labels.size == track.readings.size
-  claim if result.is_empty() { stands_through_no_rise(track, labels, labels.size) }
+  claim if result.is_empty() { hides_no_rise(track, labels, :standing, labels.size) }
   claim every rise in result {
     0 <= rise.low
       and rise.high < labels.size
@@ -71,7 +71,7 @@ fn rises_while_standing(track: Track, labels: [Activity]) -> List<Rise> {
   var hidden = List<Rise>()
   for index, span in spans {
     invariant if hidden.is_empty() {
-      stands_through_no_rise(track, labels, end_before(spans, index))
+      hides_no_rise(track, labels, :standing, end_before(spans, index))
     }
 
     if labels[span.first] is not :standing { continue }
