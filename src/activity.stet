@@ -1,5 +1,8 @@
 // Decides what the glider was doing at each reading, and groups the readings into spans.
-part short_glides, stops, activity_proofs
+//
+// Circling is settled first, then standing still, and then straight climbs. Whatever is left is
+// gliding. Launches and landings are marked by their own modules.
+part short_glides, stops, activity_terms, activity_proofs, activity_part_proofs
 
 import ./circles { Circle }
 import ./rises { Rise }
@@ -174,22 +177,6 @@ fn mark_rises_in(track: Track, edit labels: [Activity], glide: Span) {
 
 fn relabel(edit labels: [Activity], span: Span, activity: Activity) {
   for at in span.first..span.end { labels[at] = activity }
-}
-
-// A span holds readings, has no gap in it, and is measured to the next span unless a gap
-// intervenes.
-pub spec fn is_unbroken(track: Track, span: Span) -> Bool {
-  0 <= span.first < span.end <= track.readings.size
-    and span.last == (if track.continues_after(span.end - 1) { span.end } else { span.end - 1 })
-    and every at in span.first..span.last { track.continues_after(at) }
-}
-
-// Each span begins where the one before it ended, and together they hold the readings `0..end`.
-pub spec fn is_tiling(spans: [Span], end: Int) -> Bool {
-  if spans.size == 0 { return end == 0 }
-  spans[0].first == 0
-    and spans[spans.size - 1].end == end
-    and every k in 1..spans.size { spans[k].first == spans[k - 1].end }
 }
 
 // Cuts the track at every gap, and wherever the activity changes.
