@@ -4,7 +4,7 @@
 // gliding. Launches and landings are marked by their own modules.
 part short_glides, stops, activity_terms, activity_proofs, activity_part_proofs
 
-import ./circles { Circle }
+import ./circles { Circle, is_in_order, starting_in }
 import ./rises { Rise }
 import ./track { Track }
 
@@ -24,52 +24,53 @@ pub fn first_draft(track: Track) -> List<Activity> {
 }
 
 // Returns one activity for each reading. Any launches in the draft stay just as they are.
-pub fn label(track: Track, found: [Circle], take draft: List<Activity>) -> List<Activity> {
-  proved require circles.is_in_order(found)
-  proved require is_draft(track, draft, found)
-  claim is_sound(track, result, found) and agree_on_launches_and_landings(old draft, result)
-  claim fits_whole_log(track, result, found)
+pub fn label(track: Track, circles: [Circle], take draft: List<Activity>) -> List<Activity> {
+  proved require is_in_order(circles)
+  proved require is_draft(track, draft, circles)
+  claim is_sound(track, result, circles) and agree_on_launches_and_landings(old draft, result)
+  claim fits_whole_log(track, result, circles)
   claim terminates
 
-  settle_circling(track, edit draft, found)
+  settle_circling(track, edit draft, circles)
   with_stops_and_rises(track, draft)
 }
 
 // Labels the rest of a part, whose draft has all its standing still, launches and landings.
-pub fn label_part(track: Track, found: [Circle], take draft: List<Activity>) -> List<Activity> {
-  proved require circles.is_in_order(found) and is_draft_of_part(track, draft, found)
-  claim is_sound(track, result, found)
+pub fn label_part(track: Track, circles: [Circle], take draft: List<Activity>) -> List<Activity> {
+  proved require is_in_order(circles) and is_draft_of_part(track, draft, circles)
+  claim is_sound(track, result, circles)
   claim agree_on_launches_and_landings(old draft, result) and agree_on(old draft, result, :standing)
 
-  settle_circling(track, edit draft, found)
+  settle_circling(track, edit draft, circles)
   spec settled = draft
   labels = with_rises(track, draft)
-  proof circling_stays_real(track, settled, labels, found)
+  proof circling_stays_real(track, settled, labels, circles)
   proof ground_still_hides_no_rise(track, old draft, labels)
   labels
 }
 
 // Turns that have only short glides between them are one spell, which needs a complete circle.
-fn settle_circling(track: Track, edit draft: [Activity], found: [Circle]) {
+fn settle_circling(track: Track, edit draft: [Activity], circles: [Circle]) {
   proved require draft.size == track.readings.size and not draft.has(:rising)
-  proved require circles.is_in_order(found) and each_circle_has_one_label(track, draft, found)
-  claim each_circle_has_one_label(track, draft, found) and circling_is_real(track, draft, found)
+  proved require is_in_order(circles) and each_circle_has_one_label(track, draft, circles)
+  claim each_circle_has_one_label(track, draft, circles) and circling_is_real(track, draft, circles)
   claim agree_on_launches_and_landings(old draft, draft) and not draft.has(:rising)
   claim if track.is_part() or not (old draft).has(:standing) {
     agree_on(old draft, draft, :standing)
   }
 
   absorb_short_glides(track, edit draft)
-  demote_turns(track, edit draft, found)
+  demote_turns(track, edit draft, circles)
 }
 
 // Turning with no complete circle goes back to being gliding.
-fn demote_turns(track: Track, edit labels: [Activity], found: [Circle]) {
+fn demote_turns(track: Track, edit labels: [Activity], circles: [Circle]) {
   proved require labels.size == track.readings.size
-  proved require circles.is_in_order(found) and each_circle_has_one_label(track, labels, found)
+  proved require is_in_order(circles) and each_circle_has_one_label(track, labels, circles)
   claim if labels.has(:rising) { (old labels).has(:rising) }
   claim only_relabels(old labels, labels, from: :circling, to: :gliding)
-  claim each_circle_has_one_label(track, labels, found) and circling_is_real(track, labels, found)
+  claim each_circle_has_one_label(track, labels, circles)
+    and circling_is_real(track, labels, circles)
 
   spans = divide(track, labels)
   for index, span in spans {
@@ -82,7 +83,7 @@ fn demote_turns(track: Track, edit labels: [Activity], found: [Circle]) {
 
     invariant every at in 0..end_before(spans, index) {
       if labels[at] is :circling {
-        any circle in found {
+        any circle in circles {
           circle.first < end_before(spans, index)
             and circles_between(track, labels, at, circle.first)
         }
@@ -90,7 +91,7 @@ fn demote_turns(track: Track, edit labels: [Activity], found: [Circle]) {
     }
 
     if labels[span.first] is not :circling { continue }
-    if circles.starting_in(found, span.first, span.end).is_empty() {
+    if starting_in(circles, span.first, span.end).is_empty() {
       relabel(edit labels, span, :gliding)
     }
   }

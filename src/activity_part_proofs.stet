@@ -16,11 +16,11 @@ pub spec fn is_cut_from(whole: Track, first: Int, kept: Track) -> Bool {
 }
 
 // A part's draft may also have standing still and landings.
-pub spec fn is_draft_of_part(track: Track, labels: [Activity], found: [Circle]) -> Bool {
+pub spec fn is_draft_of_part(track: Track, labels: [Activity], circles: [Circle]) -> Bool {
   track.is_part()
     and labels.size == track.readings.size
     and not labels.has(:rising)
-    and each_circle_has_one_label(track, labels, found)
+    and each_circle_has_one_label(track, labels, circles)
     and ground_hides_no_rise(track, labels)
 }
 
@@ -70,10 +70,15 @@ proof fn rise_is_in_whole(
   }
 }
 
-proof fn circling_stays_real(track: Track, before: [Activity], after: [Activity], found: [Circle]) {
-  require circling_is_real(track, before, found) and only_extends_circling(track, before, after)
-  require each_circle_has_one_label(track, before, found) and agree_on(before, after, :standing)
-  claim circling_is_real(track, after, found) and each_circle_has_one_label(track, after, found)
+proof fn circling_stays_real(
+  track: Track,
+  before: [Activity],
+  after: [Activity],
+  circles: [Circle],
+) {
+  require circling_is_real(track, before, circles) and only_extends_circling(track, before, after)
+  require each_circle_has_one_label(track, before, circles) and agree_on(before, after, :standing)
+  claim circling_is_real(track, after, circles) and each_circle_has_one_label(track, after, circles)
 }
 
 proof fn ground_still_hides_no_rise(track: Track, before: [Activity], after: [Activity]) {

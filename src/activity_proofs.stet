@@ -50,32 +50,38 @@ pub proof fn landings_stay_sound(
   track: Track,
   before: [Activity],
   after: [Activity],
-  found: [Circle],
+  circles: [Circle],
 ) {
-  require is_sound(track, before, found) and not before.has(:landing)
-  require fits_whole_log(track, before, found)
+  require is_sound(track, before, circles) and not before.has(:landing)
+  require fits_whole_log(track, before, circles)
     and only_relabels(before, after, from: :gliding, to: :landing)
-  claim is_sound(track, after, found) and fits_whole_log(track, after, found)
+  claim is_sound(track, after, circles) and fits_whole_log(track, after, circles)
 
   climbs_stay_real(track, before, after, 0, 0)
   rises_stay_shown(track, before, after, after.size)
 }
 
-pub proof fn spans_hold_circles(track: Track, labels: [Activity], spans: [Span], found: [Circle]) {
+pub proof fn spans_hold_circles(
+  track: Track,
+  labels: [Activity],
+  spans: [Span],
+  circles: [Circle],
+) {
   require labels.size == track.readings.size
   require every span in spans { is_unbroken(track, span) and is_whole(track, labels, span) }
-  require each_circle_has_one_label(track, labels, found) and circling_is_real(track, labels, found)
-  require circles.is_in_order(found)
+  require each_circle_has_one_label(track, labels, circles)
+    and circling_is_real(track, labels, circles)
+  require is_in_order(circles)
   claim every span in spans {
     labels[span.first] is :launching
       or (labels[span.first] is :landing | :standing
-        and not each_circle_is_circling_or_launch(track, labels, found))
+        and not each_circle_is_circling_or_launch(track, labels, circles))
       or (labels[span.first] is :circling)
-        == any circle in found { span.first <= circle.first < span.end }
+        == any circle in circles { span.first <= circle.first < span.end }
   }
 
   claim every span in spans {
-    every circle in found {
+    every circle in circles {
       if span.first <= circle.first < span.end { circle.last <= span.last }
     }
   }

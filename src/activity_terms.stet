@@ -5,25 +5,25 @@ part of activity
 // ---- Labels before and after they're finished
 
 // It has only gliding, turns and launches, and each circle is all in a turn or all in a launch.
-pub spec fn is_draft(track: Track, labels: [Activity], found: [Circle]) -> Bool {
+pub spec fn is_draft(track: Track, labels: [Activity], circles: [Circle]) -> Bool {
   labels.size == track.readings.size
-    and each_circle_is_circling_or_launch(track, labels, found)
+    and each_circle_is_circling_or_launch(track, labels, circles)
     and every doing in labels { doing is :gliding | :circling | :launching }
 }
 
 // What holds of the labels once they're finished, both before and after the landings are marked.
-pub spec fn is_sound(track: Track, labels: [Activity], found: [Circle]) -> Bool {
+pub spec fn is_sound(track: Track, labels: [Activity], circles: [Circle]) -> Bool {
   labels.size == track.readings.size
-    and each_circle_has_one_label(track, labels, found)
-    and circling_is_real(track, labels, found)
+    and each_circle_has_one_label(track, labels, circles)
+    and circling_is_real(track, labels, circles)
     and hides_no_rise(track, labels, :gliding, labels.size)
     and climbs_are_real(track, labels)
     and ground_hides_no_rise(track, labels)
 }
 
 // What also holds of a whole log's. A part has other ends, and may find circles of its own.
-pub spec fn fits_whole_log(track: Track, labels: [Activity], found: [Circle]) -> Bool {
-  each_circle_is_circling_or_launch(track, labels, found) and never_stands_aloft(track, labels)
+pub spec fn fits_whole_log(track: Track, labels: [Activity], circles: [Circle]) -> Bool {
+  each_circle_is_circling_or_launch(track, labels, circles) and never_stands_aloft(track, labels)
 }
 
 // ---- Steps and spans
@@ -168,8 +168,8 @@ spec fn climbs_are_real(track: Track, labels: [Activity]) -> Bool {
 // ---- Circles
 
 // All the steps of a circle have one activity, which isn't straight flight.
-pub spec fn each_circle_has_one_label(track: Track, labels: [Activity], found: [Circle]) -> Bool {
-  every circle in found {
+pub spec fn each_circle_has_one_label(track: Track, labels: [Activity], circles: [Circle]) -> Bool {
+  every circle in circles {
     labels.get(circle.first) is some(doing)
       and doing is not :gliding | :rising
       and are_steps(track, labels, circle.first, circle.last, doing)
@@ -180,9 +180,9 @@ pub spec fn each_circle_has_one_label(track: Track, labels: [Activity], found: [
 spec fn each_circle_is_circling_or_launch(
   track: Track,
   labels: [Activity],
-  found: [Circle],
+  circles: [Circle],
 ) -> Bool {
-  every circle in found {
+  every circle in circles {
     are_steps(track, labels, circle.first, circle.last, :circling)
       or are_steps(track, labels, circle.first, circle.last, :launching)
   }
@@ -198,10 +198,10 @@ spec fn circles_between(track: Track, labels: [Activity], one: Int, other: Int) 
 }
 
 // Each spell of circling has a circle in it.
-spec fn circling_is_real(track: Track, labels: [Activity], found: [Circle]) -> Bool {
+spec fn circling_is_real(track: Track, labels: [Activity], circles: [Circle]) -> Bool {
   every at in 0..labels.size {
     if labels[at] is :circling {
-      any circle in found { circles_between(track, labels, at, circle.first) }
+      any circle in circles { circles_between(track, labels, at, circle.first) }
     }
   }
 }

@@ -603,7 +603,7 @@ test "a release that's given tells a tow from the ridge lift after it" {
   pilot.fly(80, climb: 2.5)
   pilot.fly(120, climb: 1.0)
   pilot.fly(41)
-  expect text(Flight.of(pilot.track(), releases: [133])) == """
+  expect text(Flight.of(pilot.track(), release_seconds: [133])) == """
       Start     Time  What              Height   m/s  Notes
     0:00:00  0:00:34  Standing still 1     0 m   0.0
     0:00:34  0:01:40  Launch 1          +200 m  +2.0  distance 2.3 km
@@ -630,7 +630,7 @@ test "a log that begins on tow has a launch from its first reading, and no fligh
   pilot.fly(134, climb: -2.0)
   pilot.fly(2)
   pilot.roll_to_stop()
-  expect text(Flight.of(pilot.track(), releases: [50])) == """
+  expect text(Flight.of(pilot.track(), release_seconds: [50])) == """
       Start     Time  What              Height   m/s  Notes
     0:00:00  0:01:08  Launch 1          +152 m  +2.2  distance 1.7 km
     0:01:08  0:01:26  Climb 1           +129 m  +1.5  circles 3, strongest side none, wind calm

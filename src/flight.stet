@@ -1,6 +1,6 @@
 // A flight, divided into stretches.
 import ./activity { Activity, Span }
-import ./circles { Circle, Wind }
+import ./circles { Circle, Wind, is_in_order, starting_in }
 import ./cuts
 import ./landings
 import ./launches { Launch }
@@ -69,7 +69,7 @@ pub type Flight {
 
   // A stretch is called circling exactly when a circle starts in it, apart from launches and what a
   // part takes from the whole log. Any stretch holds all of a circle that starts in it.
-  claim circles.is_in_order(@circles)
+  claim is_in_order(@circles)
   claim every stretch in @stretches {
     stretch.kind is :launch
       or (@track.is_part() and stretch.kind is :landing | :standing)
@@ -148,9 +148,9 @@ spec fn Flight.shows(self, kind: Kind, at: Int) -> Bool {
   }
 }
 
-// `releases` has the seconds into the log of any that the pilot gave.
-pub fn Flight.of(take track: Track, releases: [Int] = []) -> Flight {
-  claim if releases.is_empty() { succeeds }
+// `release_seconds` says how far into the log each release is that the pilot gave.
+pub fn Flight.of(take track: Track, release_seconds: [Int] = []) -> Flight {
+  claim if release_seconds.is_empty() { succeeds }
 
   // No release changes the gaps, or the circles that the wind comes from.
   claim if succeeds { identical(result.track, old track) }
@@ -163,21 +163,23 @@ pub fn Flight.of(take track: Track, releases: [Int] = []) -> Flight {
 
   // Each release that's given has its launch, and any other launch begins at a takeoff.
   claim if succeeds {
-    releases.size <= result.launches.size and every k, seconds in releases {
+    release_seconds.size <= result.launches.size and every k, seconds in release_seconds {
       launches.is_given(result.track, result.circles, result.takeoffs, seconds, result.launches[k])
     }
   }
 
   claim if succeeds {
-    every k in releases.size..result.launches.size { result.takeoffs.has(result.launches[k].first) }
+    every k in release_seconds.size..result.launches.size {
+      result.takeoffs.has(result.launches[k].first)
+    }
   }
 
-  found = circles.find(track)
+  circles = circles.find(track)
   draft = activity.first_draft(track)
-  labels = activity.label(track, found, draft)
-  takeoffs = launches.takeoffs(track, found, labels, releases)
-  launched = launches.find(track, found, labels, takeoffs, releases)
-  Flight.around(track, found, draft, labels, takeoffs, launched)
+  labels = activity.label(track, circles, draft)
+  takeoffs = launches.takeoffs(track, circles, labels, release_seconds)
+  launched = launches.find(track, circles, labels, takeoffs, release_seconds)
+  Flight.around(track, circles, draft, labels, takeoffs, launched)
 }
 
 // A part has the whole log's standing still, launches and landings. The rest is divided afresh.
@@ -208,18 +210,18 @@ pub fn Flight.cut_to(self, part: Part) -> Flight {
 
   kept = @track.cut_to(part)
   prove activity.is_cut_from(@track, part.first, kept)
-  found = circles.find(kept)
-  launched = parts.cut_launches(@launches, part, kept, found)
+  circles = circles.find(kept)
+  launched = parts.cut_launches(@launches, part, kept, circles)
   var draft = activity.first_draft(kept)
-  parts.mark_ground(@labels, part, kept, found, edit draft)
+  parts.mark_ground(@labels, part, kept, circles, edit draft)
   spec unmarked = draft
   launches.mark(edit draft, launched)
-  proof launches.circles_stay_whole(kept, found, unmarked, draft, launched)
+  proof launches.circles_stay_whole(kept, circles, unmarked, draft, launched)
   proof activity.part_hides_no_rise(@track, @labels, part.first, kept, draft)
-  labels = activity.label_part(kept, found, draft)
+  labels = activity.label_part(kept, circles, draft)
   takeoffs = @takeoffs.filter(at => part.first <= at <= part.last).map(at => at - part.first)
   is_landing_cut_short = @labels[part.last] is :landing
-  shown = Flight.divided(kept, found, labels, takeoffs, launched, is_landing_cut_short)
+  shown = Flight.divided(kept, circles, labels, takeoffs, launched, is_landing_cut_short)
   prove every launch in @launches {
     every stretch in shown.stretches {
       if stretch.kind.is_climbing {
@@ -253,53 +255,53 @@ proof fn shows_its_labels(flight: Flight) {
 // Divides the rest of a flight around its launches. The draft and the labels have none yet.
 fn Flight.around(
   take track: Track,
-  take found: List<Circle>,
+  take circles: List<Circle>,
   take draft: List<Activity>,
   take labels: List<Activity>,
   take takeoffs: List<Int>,
   take launched: List<Launch>,
 ) -> Flight {
-  proved require circles.is_in_order(found) and activity.is_draft(track, draft, found)
-  proved require activity.is_sound(track, labels, found)
-  proved require activity.fits_whole_log(track, labels, found)
+  proved require is_in_order(circles) and activity.is_draft(track, draft, circles)
+  proved require activity.is_sound(track, labels, circles)
+  proved require activity.fits_whole_log(track, labels, circles)
   proved require not draft.has(:launching) and not labels.has(:launching)
   proved require not labels.has(:landing) and takeoffs.is_sorted()
-  proved require every launch in launched { launches.is_placed(track, found, launch) }
-  claim identical(result.track, old track) and identical(result.circles, old found)
+  proved require every launch in launched { launches.is_placed(track, circles, launch) }
+  claim identical(result.track, old track) and identical(result.circles, old circles)
   claim result.launches == old launched and result.takeoffs == old takeoffs
 
   if not launched.is_empty() {
     // A rise or a spell of circling counts only from the release, so the rest is judged again.
     spec unmarked = draft
     launches.mark(edit draft, launched)
-    proof launches.circles_stay_whole(track, found, unmarked, draft, launched)
-    labels = activity.label(track, found, draft)
+    proof launches.circles_stay_whole(track, circles, unmarked, draft, launched)
+    labels = activity.label(track, circles, draft)
   }
 
   spec unlanded = labels
   landings.mark(track, edit labels)
-  proof activity.landings_stay_sound(track, unlanded, labels, found)
-  Flight.divided(track, found, labels, takeoffs, launched, is_landing_cut_short: false)
+  proof activity.landings_stay_sound(track, unlanded, labels, circles)
+  Flight.divided(track, circles, labels, takeoffs, launched, is_landing_cut_short: false)
 }
 
 // Groups finished labels into stretches.
 fn Flight.divided(
   take track: Track,
-  take found: List<Circle>,
+  take circles: List<Circle>,
   take labels: List<Activity>,
   take takeoffs: List<Int>,
   take launched: List<Launch>,
   is_landing_cut_short: Bool,
 ) -> Flight {
-  proved require circles.is_in_order(found) and activity.is_sound(track, labels, found)
-  proved require track.is_part() or activity.fits_whole_log(track, labels, found)
+  proved require is_in_order(circles) and activity.is_sound(track, labels, circles)
+  proved require track.is_part() or activity.fits_whole_log(track, labels, circles)
   proved require takeoffs.is_sorted()
-  proved require every launch in launched { launches.is_placed(track, found, launch) }
+  proved require every launch in launched { launches.is_placed(track, circles, launch) }
   proved require every at in 0..labels.size {
     (labels[at] is :launching) == launches.holds(launched, at)
   }
 
-  claim identical(result.track, old track) and identical(result.circles, old found)
+  claim identical(result.track, old track) and identical(result.circles, old circles)
   claim result.launches == old launched and result.takeoffs == old takeoffs
   claim result.labels == old labels
   claim every stretch in result.stretches {
@@ -311,24 +313,16 @@ fn Flight.divided(
   }
 
   spans = activity.divide(track, labels)
-  proof activity.spans_hold_circles(track, labels, spans, found)
+  proof activity.spans_hold_circles(track, labels, spans, circles)
   proof activity.spans_hide_no_rise(track, labels, spans)
-  pieces = cuts.divide(track, found, labels, spans)
+  pieces = cuts.divide(track, circles, labels, spans)
   stretches = pieces.map(span => {
     Stretch { kind: kind_of(labels[span.first], track.rise_cm(span.first, span.last) > 0), span }
   })
 
   proof climbs_miss_launches(track, launched, stretches)
-  proof circles_belong_once(found, stretches, track.readings.size)
-  Flight {
-    track,
-    circles: found,
-    takeoffs,
-    launches: launched,
-    stretches,
-    is_landing_cut_short,
-    labels,
-  }
+  proof circles_belong_once(circles, stretches, track.readings.size)
+  Flight { track, circles, takeoffs, launches: launched, stretches, is_landing_cut_short, labels }
 }
 
 proof fn climbs_miss_launches(track: Track, launched: [Launch], stretches: [Stretch]) {
@@ -362,13 +356,13 @@ proof fn climb_misses_launch(launched: [Launch], launch: Launch, stretch: Stretc
   claim if stretch.kind.is_climbing and at < stretch.span.last { not launches.holds(launched, at) }
 }
 
-proof fn circles_belong_once(found: [Circle], stretches: [Stretch], size: Int) {
-  require every circle in found { 0 <= circle.first < size }
+proof fn circles_belong_once(circles: [Circle], stretches: [Stretch], size: Int) {
+  require every circle in circles { 0 <= circle.first < size }
   require every at in 0..size {
     stretches.count(stretch => stretch.span.first <= at < stretch.span.end) == 1
   }
 
-  claim every circle in found {
+  claim every circle in circles {
     stretches.count(stretch => stretch.span.first <= circle.first < stretch.span.end) == 1
   }
 }
@@ -398,7 +392,7 @@ pub fn Flight.circles_in(self, stretch: Stretch) -> [Circle] {
     @circles.filter(circle => stretch.span.first <= circle.first < stretch.span.end),
   )
 
-  circles.starting_in(@circles, stretch.span.first, stretch.span.end)
+  starting_in(@circles, stretch.span.first, stretch.span.end)
 }
 
 pub fn Flight.rise_cm(self, stretch: Stretch) -> Int {

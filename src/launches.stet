@@ -1,6 +1,6 @@
 // Tells the height that a tug or a winch gave from what the pilot found for herself.
 import ./activity { Activity }
-import ./circles { Circle }
+import ./circles { Circle, around, is_in_order, starting_in }
 import ./track { Track }
 
 const smallest_gain_cm = 8000
@@ -10,9 +10,9 @@ const ending_dip_cm = 3000
 const towed_circle_seconds = 40.0
 
 // It holds the readings `first..end`, which may have gaps among them. The release is the reading
-// after those, or else the last of them. `let_go` is where it was given or guessed to be, before it
-// was moved out of any circle. If a part cuts it short, both are only the part's last reading.
-pub data Launch { first: Int, let_go: Int, release: Int, end: Int, is_cut_short: Bool = false }
+// after those, or else the last of them. If a part cuts the launch short, that's only the part's
+// last reading.
+pub data Launch { first: Int, release: Int, end: Int, is_cut_short: Bool = false }
 
 // Why the release that the pilot gave for this many seconds into the log can't be one.
 pub data BadRelease { seconds: Int, reason: Reason }
@@ -25,13 +25,12 @@ pub table Reason | message: LogLine {
 }
 
 // The launch is in the log, and neither of its ends splits a circle.
-pub spec fn is_placed(track: Track, found: [Circle], launch: Launch) -> Bool {
-  0 <= launch.first <= launch.let_go <= launch.release < track.readings.size
+pub spec fn is_placed(track: Track, circles: [Circle], launch: Launch) -> Bool {
+  0 <= launch.first <= launch.release < track.readings.size
     and launch.first < launch.end
-    and is_moved_from(found, launch.let_go, launch.release)
     and (launch.end == launch.release
       or (launch.end == launch.release + 1 and not track.continues_after(launch.release)))
-    and every circle in found {
+    and every circle in circles {
       not circle.first < launch.first < circle.last
         and not circle.first < launch.release < circle.last
     }
@@ -41,26 +40,27 @@ pub spec fn is_placed(track: Track, found: [Circle], launch: Launch) -> Bool {
 // or after this time, or to the end of the circle that that's inside.
 pub spec fn is_given(
   track: Track,
-  found: [Circle],
-  starts: [Int],
+  circles: [Circle],
+  takeoffs: [Int],
   seconds: Int,
   launch: Launch,
 ) -> Bool {
-  launch.first < launch.let_go <= launch.release
-    and track.is_first_from(seconds, launch.let_go)
-    and (launch.first == 0 or starts.has(launch.first))
-    and (every start in starts { not launch.first < start <= launch.let_go })
-    and is_moved_from(found, launch.let_go, launch.release)
+  (launch.first == 0 or takeoffs.has(launch.first))
+    and any at in launch.first + 1..=launch.release {
+      track.is_first_from(seconds, at)
+        and (every takeoff in takeoffs { not launch.first < takeoff <= at })
+        and is_moved_from(circles, at, launch.release)
+    }
 }
 
-spec fn is_moved_from(found: [Circle], at: Int, release: Int) -> Bool {
+spec fn is_moved_from(circles: [Circle], at: Int, release: Int) -> Bool {
   release == at
-    or any circle in found { circle.first < at < circle.last and circle.last == release }
+    or any circle in circles { circle.first < at < circle.last and circle.last == release }
 }
 
 // Each circle is in the log, and no step of it is standing still.
-pub spec fn are_airborne(found: [Circle], labels: [Activity]) -> Bool {
-  every circle in found {
+pub spec fn are_airborne(circles: [Circle], labels: [Activity]) -> Bool {
+  every circle in circles {
     0 <= circle.first
       and circle.last < labels.size
       and every at in circle.first..circle.last { labels.get(at) != some(:standing) }
@@ -78,61 +78,66 @@ fn ends_of_stops(labels: [Activity]) -> List<Int> {
     if ends_stop(labels, at) { result.has(at) }
   }
 
-  var starts = List<Int>()
+  var takeoffs = List<Int>()
   for at in 1..labels.size {
-    if labels[at - 1] is :standing and labels[at] is not :standing { starts.push(at) }
+    if labels[at - 1] is :standing and labels[at] is not :standing { takeoffs.push(at) }
   }
 
-  starts
+  takeoffs
 }
 
 // The takeoffs, in order. One follows each stop, and one comes between any two releases that the
 // pilot gave if the log shows that she could have been launched again.
-pub fn takeoffs(track: Track, found: [Circle], labels: [Activity], given: [Int]) -> List<Int> {
-  proved require are_airborne(found, labels)
-  claim are_takeoffs(found, labels, result)
-  claim if given.size < 2 {
+pub fn takeoffs(
+  track: Track,
+  circles: [Circle],
+  labels: [Activity],
+  release_seconds: [Int],
+) -> List<Int> {
+  proved require are_airborne(circles, labels)
+  claim are_takeoffs(circles, labels, result)
+  claim if release_seconds.size < 2 {
     every at in result { ends_stop(labels, at) }
   }
 
-  var starts = ends_of_stops(labels)
-  releases = given.filter_map(seconds => track.first_from(seconds)).sorted()
+  var takeoffs = ends_of_stops(labels)
+  releases = release_seconds.filter_map(seconds => track.first_from(seconds)).sorted()
   for k in 1..releases.size {
-    invariant every at in starts { may_start(found, at) }
+    invariant every at in takeoffs { may_start(circles, at) }
 
     (earlier, later) = (releases[k - 1], releases[k])
-    if starts.any(start => earlier < start <= later) { continue }
-    if takeoff_between(track, found, earlier, later) is some(start) { starts.push(start) }
+    if takeoffs.any(takeoff => earlier < takeoff <= later) { continue }
+    if takeoff_between(track, circles, earlier, later) is some(takeoff) { takeoffs.push(takeoff) }
   }
 
-  starts.sorted()
+  takeoffs.sorted()
 }
 
 // They're in order, none is inside a circle, and they include the end of every stop.
-spec fn are_takeoffs(found: [Circle], labels: [Activity], starts: [Int]) -> Bool {
-  starts.is_sorted()
-    and (every at in starts { may_start(found, at) })
+spec fn are_takeoffs(circles: [Circle], labels: [Activity], takeoffs: [Int]) -> Bool {
+  takeoffs.is_sorted()
+    and (every at in takeoffs { may_start(circles, at) })
     and every at in 0..labels.size {
-      if ends_stop(labels, at) { starts.has(at) }
+      if ends_stop(labels, at) { takeoffs.has(at) }
     }
 }
 
-spec fn may_start(found: [Circle], at: Int) -> Bool {
-  at >= 0 and every circle in found { not circle.first < at < circle.last }
+spec fn may_start(circles: [Circle], at: Int) -> Bool {
+  at >= 0 and every circle in circles { not circle.first < at < circle.last }
 }
 
 // Where a second launch began, if no standing still shows it.
-fn takeoff_between(track: Track, found: [Circle], earlier: Int, later: Int) -> Int? {
+fn takeoff_between(track: Track, circles: [Circle], earlier: Int, later: Int) -> Int? {
   require 0 <= earlier <= later < track.readings.size
 
   // It's the last of the lowest readings, 80 m or more below both releases, and clear of circles.
-  claim if result is some(start) {
-    earlier < start < later
-      and (every at in earlier..start { track.rise_cm(start, at) >= 0 })
-      and (every at in start + 1..=later { track.rise_cm(start, at) > 0 })
-      and track.rise_cm(start, earlier) >= 8000
-      and track.rise_cm(start, later) >= 8000
-      and every circle in found { start < circle.first or circle.last < start }
+  claim if result is some(takeoff) {
+    earlier < takeoff < later
+      and (every at in earlier..takeoff { track.rise_cm(takeoff, at) >= 0 })
+      and (every at in takeoff + 1..=later { track.rise_cm(takeoff, at) > 0 })
+      and track.rise_cm(takeoff, earlier) >= 8000
+      and track.rise_cm(takeoff, later) >= 8000
+      and every circle in circles { takeoff < circle.first or circle.last < takeoff }
   }
 
   var lowest = earlier
@@ -148,78 +153,85 @@ fn takeoff_between(track: Track, found: [Circle], earlier: Int, later: Int) -> I
     return none
   }
 
-  if found.any(circle => circle.first <= lowest <= circle.last) { none } else { lowest }
+  if circles.any(circle => circle.first <= lowest <= circle.last) { none } else { lowest }
 }
 
 // The last of these takeoffs that's at or before a reading.
-pub fn latest_takeoff(starts: [Int], at: Int) -> Int? {
-  proved require starts.is_sorted()
+pub fn latest_takeoff(takeoffs: [Int], at: Int) -> Int? {
+  proved require takeoffs.is_sorted()
   claim if result is some(latest) {
-    starts.has(latest) and latest <= at and every start in starts { not latest < start <= at }
+    takeoffs.has(latest)
+      and latest <= at
+      and every takeoff in takeoffs { not latest < takeoff <= at }
   } else {
-    every start in starts { start > at }
+    every takeoff in takeoffs { takeoff > at }
   }
 
-  starts.get(starts.partition_point(start => start <= at) - 1)
+  takeoffs.get(takeoffs.partition_point(takeoff => takeoff <= at) - 1)
 }
 
 // Takes the labels that the flight would have with no launches, and the seconds into the log of any
 // releases that the pilot gave. Those launches come first, and the guesses for the others follow.
 pub fn find(
   track: Track,
-  found: [Circle],
+  circles: [Circle],
   labels: [Activity],
-  starts: [Int],
-  given: [Int],
+  takeoffs: [Int],
+  release_seconds: [Int],
 ) -> List<Launch> {
-  proved require labels.size == track.readings.size and are_takeoffs(found, labels, starts)
-  proved require circles.is_in_order(found) and are_airborne(found, labels)
-  claim if given.is_empty() { succeeds }
+  proved require labels.size == track.readings.size and are_takeoffs(circles, labels, takeoffs)
+  proved require is_in_order(circles) and are_airborne(circles, labels)
+  claim if release_seconds.is_empty() { succeeds }
   claim if succeeds {
-    every launch in result { is_placed(track, found, launch) }
+    every launch in result { is_placed(track, circles, launch) }
   }
 
   claim if succeeds {
-    given.size <= result.size
-      and every k, seconds in given { is_given(track, found, starts, seconds, result[k]) }
+    release_seconds.size <= result.size and every k, seconds in release_seconds {
+      is_given(track, circles, takeoffs, seconds, result[k])
+    }
   }
 
   claim if succeeds {
-    every k in given.size..result.size { starts.has(result[k].first) }
+    every k in release_seconds.size..result.size { takeoffs.has(result[k].first) }
   }
 
-  var launched = List<Launch>()
-  for index, seconds in given {
-    invariant every k in 0..index { is_given(track, found, starts, given[k], launched[k]) }
+  var given = List<Launch>()
+  for index, seconds in release_seconds {
+    invariant every k in 0..index {
+      is_given(track, circles, takeoffs, release_seconds[k], given[k])
+    }
 
-    launch = given_launch(track, found, labels, starts, seconds)
-    if launched.any(other => other.first == launch.first) {
+    launch = given_launch(track, circles, labels, takeoffs, seconds)
+    if given.any(other => other.first == launch.first) {
       fail BadRelease { seconds, reason: :repeated }
     }
 
-    launched.push(launch)
+    given.push(launch)
   }
 
-  launched + guesses(track, found, labels, starts, launched)
+  given + guesses(track, circles, labels, takeoffs, given)
 }
 
 // The launches from those takeoffs that have none given.
 fn guesses(
   track: Track,
-  found: [Circle],
+  circles: [Circle],
   labels: [Activity],
-  starts: [Int],
+  takeoffs: [Int],
   given: [Launch],
 ) -> List<Launch> {
-  proved require labels.size == track.readings.size and are_takeoffs(found, labels, starts)
-  proved require circles.is_in_order(found) and are_airborne(found, labels)
-  claim every launch in result { is_placed(track, found, launch) and starts.has(launch.first) }
+  proved require labels.size == track.readings.size and are_takeoffs(circles, labels, takeoffs)
+  proved require is_in_order(circles) and are_airborne(circles, labels)
+  claim every launch in result {
+    is_placed(track, circles, launch) and takeoffs.has(launch.first)
+  }
 
   var guessed = List<Launch>()
-  for first in starts {
+  for first in takeoffs {
     if given.any(launch => launch.first == first) { continue }
-    release = guess_release(track, found, labels, first) else continue
-    guessed.push(Launch.of(track, found, labels, first, release))
+    release = guess_release(track, circles, labels, first) else continue
+    guessed.push(Launch.of(track, circles, labels, first, release))
   }
 
   guessed
@@ -227,37 +239,37 @@ fn guesses(
 
 fn given_launch(
   track: Track,
-  found: [Circle],
+  circles: [Circle],
   labels: [Activity],
-  starts: [Int],
+  takeoffs: [Int],
   seconds: Int,
 ) -> Launch {
-  proved require labels.size == track.readings.size and are_takeoffs(found, labels, starts)
-  proved require circles.is_in_order(found) and are_airborne(found, labels)
-  claim if succeeds { is_placed(track, found, result) }
-  claim if succeeds { is_given(track, found, starts, seconds, result) }
+  proved require labels.size == track.readings.size and are_takeoffs(circles, labels, takeoffs)
+  proved require is_in_order(circles) and are_airborne(circles, labels)
+  claim if succeeds { is_placed(track, circles, result) }
+  claim if succeeds { is_given(track, circles, takeoffs, seconds, result) }
 
   release = track.first_from(seconds) else fail BadRelease { seconds, reason: :past_end }
   if labels[release] is :standing { fail BadRelease { seconds, reason: :standing } }
-  first = latest_takeoff(starts, release) else 0
+  first = latest_takeoff(takeoffs, release) else 0
   if first == release { fail BadRelease { seconds, reason: :at_start } }
-  Launch.of(track, found, labels, first, release)
+  Launch.of(track, circles, labels, first, release)
 }
 
-fn Launch.of(track: Track, found: [Circle], labels: [Activity], first: Int, let_go: Int) -> Launch {
-  proved require circles.is_in_order(found)
+fn Launch.of(track: Track, circles: [Circle], labels: [Activity], first: Int, at: Int) -> Launch {
+  proved require is_in_order(circles)
 
   // A release inside a circle moves to its end, so that the circle belongs to one stretch.
-  release = circles.around(found, let_go)?.last else let_go
+  release = around(circles, at)?.last else at
 
   // Just before a gap or the end of the log, the release would be left as a glide of one reading.
   is_left_alone = track.continues_after(release - 1)
     and not track.continues_after(release)
     and labels[release] is not :standing
-  Launch { first, let_go, release, end: if is_left_alone { release + 1 } else { release } }
+  Launch { first, release, end: if is_left_alone { release + 1 } else { release } }
 }
 
-fn guess_release(track: Track, found: [Circle], labels: [Activity], takeoff: Int) -> Int? {
+fn guess_release(track: Track, circles: [Circle], labels: [Activity], takeoff: Int) -> Int? {
   claim if result is some(release) { takeoff < release < labels.size }
 
   var height_cm = 0, highest_cm = 0, highest = takeoff
@@ -268,15 +280,15 @@ fn guess_release(track: Track, found: [Circle], labels: [Activity], takeoff: Int
     }
 
     if highest_cm - height_cm >= ending_dip_cm { break }
-    if begins_quick_circle(found, at) or labels[at] is :standing { break }
+    if begins_quick_circle(circles, at) or labels[at] is :standing { break }
     if track.continues_after(at) { height_cm += track.rise_cm(at, at + 1) }
   }
 
   if highest_cm >= smallest_gain_cm { highest } else { none }
 }
 
-fn begins_quick_circle(found: [Circle], at: Int) -> Bool {
-  circles.starting_in(found, at, at + 1).any(circle => circle.seconds < towed_circle_seconds)
+fn begins_quick_circle(circles: [Circle], at: Int) -> Bool {
+  starting_in(circles, at, at + 1).any(circle => circle.seconds < towed_circle_seconds)
 }
 
 pub spec fn holds(launched: [Launch], at: Int) -> Bool {
@@ -299,18 +311,18 @@ pub fn mark(edit labels: [Activity], launched: [Launch]) {
 
 pub proof fn circles_stay_whole(
   track: Track,
-  found: [Circle],
+  circles: [Circle],
   before: [Activity],
   after: [Activity],
   launched: [Launch],
 ) {
-  require activity.each_circle_has_one_label(track, before, found)
-  require circles.is_in_order(found) and is_marked(before, after, launched)
-  require every launch in launched { is_placed(track, found, launch) }
-  claim activity.each_circle_has_one_label(track, after, found)
+  require activity.each_circle_has_one_label(track, before, circles)
+  require is_in_order(circles) and is_marked(before, after, launched)
+  require every launch in launched { is_placed(track, circles, launch) }
+  claim activity.each_circle_has_one_label(track, after, circles)
 
   // No launch splits a circle, so each circle is either all marked or left alone.
-  prove every circle in found {
+  prove every circle in circles {
     if holds(launched, circle.first) {
       every at in circle.first..circle.last { holds(launched, at) }
     } else {

@@ -123,14 +123,14 @@ test "a rise counts only from a release that's given" {
   (seconds, after) = each((74, Kind.straight_climb), (75, Kind.glide))
   var pilot = towed(200.0)
   pilot.fly(60)
-  expect Flight.of(pilot.track(), releases: [seconds]).stretches[2].kind == after
+  expect Flight.of(pilot.track(), release_seconds: [seconds]).stretches[2].kind == after
 }
 
 test "a release that's given in a gap is the reading after it" {
   var pilot = towed(20.0)
   pilot.fly_unlogged(30)
   pilot.fly(each(1, 60))
-  flown = Flight.of(pilot.track(), releases: [100])
+  flown = Flight.of(pilot.track(), release_seconds: [100])
   expect flown.launches.map(launch => flown.track.ms(0, launch.release)) == [124_000]
   expect flown.stretches.map(stretch => stretch.kind) == [:standing, :launch, :glide]
 }
@@ -138,9 +138,9 @@ test "a release that's given in a gap is the reading after it" {
 test "a release can be given on the last reading, but not a moment after it" {
   var pilot = Pilot { log_every_ms: 500, ms: 7500 }
   pilot.fly(61)
-  expect Flight.of(pilot.track(), releases: [61]) fails BadRelease { reason: :past_end, .. }
+  expect Flight.of(pilot.track(), release_seconds: [61]) fails BadRelease { reason: :past_end, .. }
   _ = pilot.readings.pop()
-  expect Flight.of(pilot.track(), releases: [60]).stretches.map(stretch => stretch.kind)
+  expect Flight.of(pilot.track(), release_seconds: [60]).stretches.map(stretch => stretch.kind)
     == [:launch]
 }
 

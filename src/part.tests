@@ -128,16 +128,16 @@ test "a launch is widened to hold whole circles of the part" {
   flown = Flight.of(pilot.track())
   found = flown.circles
   (first, release) = (found[1].first + 3, found[2].first + 3)
-  whole = Launch { first, let_go: release, release, end: release }
+  whole = Launch { first, release, end: release }
   launch = parts.cut_launches([whole], Part { first: 0, last: 139 }, flown.track, found)[0]
   expect launch.first == found[1].first and launch.release == found[2].last
 }
 
-// Whether a step that the whole flight made before letting go is in one of the part's climbs.
+// Whether a step that the whole flight made before a release is in one of the part's climbs.
 fn credits_a_tow(whole: Flight, part: Part, shown: Flight) -> Bool {
   climbs = shown.stretches.filter(stretch => stretch.kind is :climb | :straight_climb)
   any at in part.first..part.last {
-    whole.launches.any(launch => launch.first <= at < launch.let_go)
+    whole.launches.any(launch => launch.first <= at < launch.release)
       and climbs.any(climb => climb.span.first <= at - part.first < climb.span.last)
   }
 }

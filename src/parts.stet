@@ -1,7 +1,7 @@
 // What a part of a log takes from the whole: its standing still, its launches and its landings.
-// Here `kept` and `found` are the part's own track and circles.
+// Here `kept` is the part's own track, and `circles` are its own too.
 import ./activity { Activity }
-import ./circles { Circle }
+import ./circles { Circle, around, is_in_order }
 import ./launches { Launch }
 import ./track { Part, Track }
 
@@ -12,8 +12,8 @@ fn latest_start(kept: Track) -> Int {
 }
 
 // No circle has a gap in it, or reaches the part's last reading.
-spec fn are_logged(kept: Track, found: [Circle]) -> Bool {
-  every circle in found {
+spec fn are_logged(kept: Track, circles: [Circle]) -> Bool {
+  every circle in circles {
     0 <= circle.first
       and circle.last < kept.readings.size - 1
       and every at in circle.first..circle.last { kept.continues_after(at) }
@@ -21,19 +21,24 @@ spec fn are_logged(kept: Track, found: [Circle]) -> Bool {
 }
 
 // What a part holds of the whole log's launches, widened to split none of its circles.
-pub fn cut_launches(launched: [Launch], part: Part, kept: Track, found: [Circle]) -> List<Launch> {
-  proved require circles.is_in_order(found) and are_logged(kept, found)
+pub fn cut_launches(
+  launched: [Launch],
+  part: Part,
+  kept: Track,
+  circles: [Circle],
+) -> List<Launch> {
+  proved require is_in_order(circles) and are_logged(kept, circles)
   proved require 0 <= part.first and kept.readings.size == part.last - part.first + 1
   proved require every whole in launched { is_well_formed(whole, part, kept) }
   claim every launch in result {
-    launches.is_placed(kept, found, launch) and ends_in_time(kept, launch)
+    launches.is_placed(kept, circles, launch) and ends_in_time(kept, launch)
   }
 
   claim every at in 0..kept.readings.size - 1 {
     if launches.holds(launched, part.first + at) { launches.holds(result, at) }
   }
 
-  launched.filter_map(whole => cut_launch(whole, part, kept, found))
+  launched.filter_map(whole => cut_launch(whole, part, kept, circles))
 }
 
 // Any stretch that follows the launch can begin where that ends.
@@ -50,12 +55,12 @@ spec fn is_well_formed(whole: Launch, part: Part, kept: Track) -> Bool {
       or (whole.end == whole.release + 1 and not kept.continues_after(whole.release - part.first)))
 }
 
-fn cut_launch(whole: Launch, part: Part, kept: Track, found: [Circle]) -> Launch? {
-  proved require circles.is_in_order(found) and are_logged(kept, found)
+fn cut_launch(whole: Launch, part: Part, kept: Track, circles: [Circle]) -> Launch? {
+  proved require is_in_order(circles) and are_logged(kept, circles)
   proved require 0 <= part.first and kept.readings.size == part.last - part.first + 1
   proved require is_well_formed(whole, part, kept)
   claim if result is some(launch) {
-    launches.is_placed(kept, found, launch) and ends_in_time(kept, launch)
+    launches.is_placed(kept, circles, launch) and ends_in_time(kept, launch)
   }
 
   claim every at in 0..kept.readings.size - 1 {
@@ -66,11 +71,10 @@ fn cut_launch(whole: Launch, part: Part, kept: Track, found: [Circle]) -> Launch
 
   (first, end) = (max(whole.first - part.first, 0), whole.end - part.first)
   if end <= 0 or first > latest_start(kept) { return none }
-  let_go = min(whole.release, part.last) - part.first
-  release = circles.around(found, let_go)?.last else let_go
+  last = min(whole.release, part.last) - part.first
+  release = around(circles, last)?.last else last
   Launch {
-    first: circles.around(found, first)?.first else first,
-    let_go,
+    first: around(circles, first)?.first else first,
     release,
     end: if end > latest_start(kept) { kept.readings.size } else { max(end, release) },
     is_cut_short: whole.release > part.last,
@@ -82,13 +86,13 @@ pub fn mark_ground(
   whole: [Activity],
   part: Part,
   kept: Track,
-  found: [Circle],
+  circles: [Circle],
   edit labels: [Activity],
 ) {
-  proved require circles.is_in_order(found) and are_logged(kept, found)
-  proved require activity.is_draft(kept, labels, found) and not labels.has(:launching)
+  proved require is_in_order(circles) and are_logged(kept, circles)
+  proved require activity.is_draft(kept, labels, circles) and not labels.has(:launching)
   proved require 0 <= part.first and part.first + kept.readings.size <= whole.size
-  claim activity.each_circle_has_one_label(kept, labels, found)
+  claim activity.each_circle_has_one_label(kept, labels, circles)
   claim every at, doing in labels {
     doing is :gliding | :circling
       or (doing is :standing | :landing
@@ -105,26 +109,26 @@ pub fn mark_ground(
     if doing is :standing | :landing { labels[at] = doing }
   }
 
-  give_way(kept, found, edit labels)
+  give_way(kept, circles, edit labels)
 }
 
 // A circle that standing still or a landing would split is all circling.
-fn give_way(kept: Track, found: [Circle], edit labels: [Activity]) {
-  proved require circles.is_in_order(found) and are_logged(kept, found)
+fn give_way(kept: Track, circles: [Circle], edit labels: [Activity]) {
+  proved require is_in_order(circles) and are_logged(kept, circles)
   proved require labels.size == kept.readings.size
-  proved require every circle in found { labels[circle.first] is not :gliding | :rising }
-  claim activity.each_circle_has_one_label(kept, labels, found)
+  proved require every circle in circles { labels[circle.first] is not :gliding | :rising }
+  claim activity.each_circle_has_one_label(kept, labels, circles)
   claim every at, doing in labels {
     doing == (old labels)[at] or (doing is :circling and at < labels.size - 2)
   }
 
-  for index, circle in found {
+  for index, circle in circles {
     invariant every at, doing in labels {
       doing == (old labels)[at] or (doing is :circling and at < labels.size - 2)
     }
 
     invariant every k in 0..index {
-      every at in found[k].first..found[k].last { labels[at] == labels[found[k].first] }
+      every at in circles[k].first..circles[k].last { labels[at] == labels[circles[k].first] }
     }
 
     if every at in circle.first..circle.last { labels[at] == labels[circle.first] } { continue }

@@ -50,7 +50,7 @@ test "any readings make a replay that plays" (readings: List<Reading>, gap: trac
 
 test "any launches and landings make a replay that plays" (legs: [Leg; 6], release: u8) {
   track = launch_model.flown(legs, begins_standing: true)
-  flown = Flight.of(track, releases: [Int(release)]) catch BadRelease(_) { Flight.of(track) }
+  flown = Flight.of(track, release_seconds: [Int(release)]) catch BadRelease(_) { Flight.of(track) }
   picture = draw(Film.of(flown))
   expect_playable(picture)
   expect picture.count(">Release<") == flown.launches.size
