@@ -6,6 +6,7 @@ import ./landings
 import ./launches { Launch }
 import ./parts
 import ./rises
+import ./survey { Survey }
 import ./track { Part, Track }
 
 pub table Kind   | title: Str       | is_climbing: Bool | is_circling: Bool {
@@ -148,6 +149,13 @@ spec fn Flight.shows(self, kind: Kind, at: Int) -> Bool {
   }
 }
 
+spec fn Flight.is_made_from(self, survey: Survey, launched: [Launch]) -> Bool {
+  identical(@track, survey.track)
+    and identical(@circles, survey.circles)
+    and @takeoffs == survey.takeoffs
+    and @launches == launched
+}
+
 // `release_seconds` says how far into the log each release is that the pilot gave.
 pub fn Flight.of(take track: Track, release_seconds: [Int] = []) -> Flight {
   claim if release_seconds.is_empty() { succeeds }
@@ -178,8 +186,41 @@ pub fn Flight.of(take track: Track, release_seconds: [Int] = []) -> Flight {
   draft = activity.first_draft(track)
   labels = activity.label(track, circles, draft)
   takeoffs = launches.takeoffs(track, circles, labels, release_seconds)
-  launched = launches.find(track, circles, labels, takeoffs, release_seconds)
-  Flight.around(track, circles, draft, labels, takeoffs, launched)
+  survey = Survey { track, circles, labels, takeoffs }
+  launched = launches.find(survey, release_seconds)
+  Flight.around(survey, draft, launched)
+}
+
+// Divides the rest of a flight around its launches. The survey and its first draft have none yet.
+fn Flight.around(
+  take survey: Survey,
+  take draft: List<Activity>,
+  take launched: List<Launch>,
+) -> Flight {
+  proved require is_in_order(survey.circles) and survey.takeoffs.is_sorted()
+  proved require activity.is_draft(survey.track, draft, survey.circles)
+    and not draft.has(:launching)
+  proved require activity.is_sound(survey.track, survey.labels, survey.circles)
+  proved require activity.fits_whole_log(survey.track, survey.labels, survey.circles)
+  proved require not survey.labels.has(:launching) and not survey.labels.has(:landing)
+  proved require every launch in launched {
+    launches.is_placed(survey.track, survey.circles, launch)
+  }
+
+  claim result.is_made_from(old survey, old launched)
+
+  if not launched.is_empty() {
+    // A rise or a spell of circling counts only from the release, so the rest is judged again.
+    spec unmarked = draft
+    launches.mark(edit draft, launched)
+    proof launches.circles_stay_whole(survey.track, survey.circles, unmarked, draft, launched)
+    survey.labels = activity.label(survey.track, survey.circles, draft)
+  }
+
+  spec unlanded = survey.labels
+  landings.mark(survey.track, edit survey.labels)
+  proof activity.landings_stay_sound(survey.track, unlanded, survey.labels, survey.circles)
+  Flight.divided(survey, launched, is_landing_cut_short: false)
 }
 
 // A part has the whole log's standing still, launches and landings. The rest is divided afresh.
@@ -221,7 +262,11 @@ pub fn Flight.cut_to(self, part: Part) -> Flight {
   labels = activity.label_part(kept, circles, draft)
   takeoffs = @takeoffs.filter(at => part.first <= at <= part.last).map(at => at - part.first)
   is_landing_cut_short = @labels[part.last] is :landing
-  shown = Flight.divided(kept, circles, labels, takeoffs, launched, is_landing_cut_short)
+  shown = Flight.divided(
+    Survey { track: kept, circles, labels, takeoffs },
+    launched,
+    is_landing_cut_short,
+  )
   prove every launch in @launches {
     every stretch in shown.stretches {
       if stretch.kind.is_climbing {
@@ -252,58 +297,25 @@ proof fn shows_its_labels(flight: Flight) {
   }
 }
 
-// Divides the rest of a flight around its launches. The draft and the labels have none yet.
-fn Flight.around(
-  take track: Track,
-  take circles: List<Circle>,
-  take draft: List<Activity>,
-  take labels: List<Activity>,
-  take takeoffs: List<Int>,
-  take launched: List<Launch>,
-) -> Flight {
-  proved require is_in_order(circles) and activity.is_draft(track, draft, circles)
-  proved require activity.is_sound(track, labels, circles)
-  proved require activity.fits_whole_log(track, labels, circles)
-  proved require not draft.has(:launching) and not labels.has(:launching)
-  proved require not labels.has(:landing) and takeoffs.is_sorted()
-  proved require every launch in launched { launches.is_placed(track, circles, launch) }
-  claim identical(result.track, old track) and identical(result.circles, old circles)
-  claim result.launches == old launched and result.takeoffs == old takeoffs
-
-  if not launched.is_empty() {
-    // A rise or a spell of circling counts only from the release, so the rest is judged again.
-    spec unmarked = draft
-    launches.mark(edit draft, launched)
-    proof launches.circles_stay_whole(track, circles, unmarked, draft, launched)
-    labels = activity.label(track, circles, draft)
-  }
-
-  spec unlanded = labels
-  landings.mark(track, edit labels)
-  proof activity.landings_stay_sound(track, unlanded, labels, circles)
-  Flight.divided(track, circles, labels, takeoffs, launched, is_landing_cut_short: false)
-}
-
 // Groups finished labels into stretches.
 fn Flight.divided(
-  take track: Track,
-  take circles: List<Circle>,
-  take labels: List<Activity>,
-  take takeoffs: List<Int>,
+  take survey: Survey,
   take launched: List<Launch>,
   is_landing_cut_short: Bool,
 ) -> Flight {
-  proved require is_in_order(circles) and activity.is_sound(track, labels, circles)
-  proved require track.is_part() or activity.fits_whole_log(track, labels, circles)
-  proved require takeoffs.is_sorted()
-  proved require every launch in launched { launches.is_placed(track, circles, launch) }
-  proved require every at in 0..labels.size {
-    (labels[at] is :launching) == launches.holds(launched, at)
+  proved require is_in_order(survey.circles) and survey.takeoffs.is_sorted()
+  proved require activity.is_sound(survey.track, survey.labels, survey.circles)
+  proved require survey.track.is_part()
+    or activity.fits_whole_log(survey.track, survey.labels, survey.circles)
+  proved require every launch in launched {
+    launches.is_placed(survey.track, survey.circles, launch)
   }
 
-  claim identical(result.track, old track) and identical(result.circles, old circles)
-  claim result.launches == old launched and result.takeoffs == old takeoffs
-  claim result.labels == old labels
+  proved require every at in 0..survey.labels.size {
+    (survey.labels[at] is :launching) == launches.holds(launched, at)
+  }
+
+  claim result.is_made_from(old survey, old launched) and result.labels == (old survey).labels
   claim every stretch in result.stretches {
     if stretch.kind is :standing | :landing
         and stretch.span.first == stretch.span.last
@@ -312,6 +324,7 @@ fn Flight.divided(
     }
   }
 
+  Survey { track, circles, labels, takeoffs } = take survey
   spans = activity.divide(track, labels)
   proof activity.spans_hold_circles(track, labels, spans, circles)
   proof activity.spans_hide_no_rise(track, labels, spans)

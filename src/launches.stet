@@ -1,6 +1,7 @@
 // Tells the height that a tug or a winch gave from what the pilot found for herself.
 import ./activity { Activity }
 import ./circles { Circle, around, is_in_order, starting_in }
+import ./survey { Survey }
 import ./track { Track }
 
 const smallest_gain_cm = 8000
@@ -170,39 +171,39 @@ pub fn latest_takeoff(takeoffs: [Int], at: Int) -> Int? {
   takeoffs.get(takeoffs.partition_point(takeoff => takeoff <= at) - 1)
 }
 
-// Takes the labels that the flight would have with no launches, and the seconds into the log of any
+spec fn is_consistent(survey: Survey) -> Bool {
+  survey.labels.size == survey.track.readings.size
+    and is_in_order(survey.circles)
+    and are_airborne(survey.circles, survey.labels)
+    and are_takeoffs(survey.circles, survey.labels, survey.takeoffs)
+}
+
+// Takes a survey of the flight as if it had no launches, and the seconds into the log of any
 // releases that the pilot gave. Those launches come first, and the guesses for the others follow.
-pub fn find(
-  track: Track,
-  circles: [Circle],
-  labels: [Activity],
-  takeoffs: [Int],
-  release_seconds: [Int],
-) -> List<Launch> {
-  proved require labels.size == track.readings.size and are_takeoffs(circles, labels, takeoffs)
-  proved require is_in_order(circles) and are_airborne(circles, labels)
+pub fn find(survey: Survey, release_seconds: [Int]) -> List<Launch> {
+  proved require is_consistent(survey)
   claim if release_seconds.is_empty() { succeeds }
   claim if succeeds {
-    every launch in result { is_placed(track, circles, launch) }
+    every launch in result { is_placed(survey.track, survey.circles, launch) }
   }
 
   claim if succeeds {
     release_seconds.size <= result.size and every k, seconds in release_seconds {
-      is_given(track, circles, takeoffs, seconds, result[k])
+      is_given(survey.track, survey.circles, survey.takeoffs, seconds, result[k])
     }
   }
 
   claim if succeeds {
-    every k in release_seconds.size..result.size { takeoffs.has(result[k].first) }
+    every k in release_seconds.size..result.size { survey.takeoffs.has(result[k].first) }
   }
 
   var given = List<Launch>()
   for index, seconds in release_seconds {
     invariant every k in 0..index {
-      is_given(track, circles, takeoffs, release_seconds[k], given[k])
+      is_given(survey.track, survey.circles, survey.takeoffs, release_seconds[k], given[k])
     }
 
-    launch = given_launch(track, circles, labels, takeoffs, seconds)
+    launch = given_launch(survey, seconds)
     if given.any(other => other.first == launch.first) {
       fail BadRelease { seconds, reason: :repeated }
     }
@@ -210,78 +211,67 @@ pub fn find(
     given.push(launch)
   }
 
-  given + guesses(track, circles, labels, takeoffs, given)
+  given + guesses(survey, given)
 }
 
 // The launches from those takeoffs that have none given.
-fn guesses(
-  track: Track,
-  circles: [Circle],
-  labels: [Activity],
-  takeoffs: [Int],
-  given: [Launch],
-) -> List<Launch> {
-  proved require labels.size == track.readings.size and are_takeoffs(circles, labels, takeoffs)
-  proved require is_in_order(circles) and are_airborne(circles, labels)
+fn guesses(survey: Survey, given: [Launch]) -> List<Launch> {
+  proved require is_consistent(survey)
   claim every launch in result {
-    is_placed(track, circles, launch) and takeoffs.has(launch.first)
+    is_placed(survey.track, survey.circles, launch) and survey.takeoffs.has(launch.first)
   }
 
   var guessed = List<Launch>()
-  for first in takeoffs {
+  for first in survey.takeoffs {
     if given.any(launch => launch.first == first) { continue }
-    release = guess_release(track, circles, labels, first) else continue
-    guessed.push(Launch.of(track, circles, labels, first, release))
+    release = guess_release(survey, first) else continue
+    guessed.push(Launch.of(survey, first, release))
   }
 
   guessed
 }
 
-fn given_launch(
-  track: Track,
-  circles: [Circle],
-  labels: [Activity],
-  takeoffs: [Int],
-  seconds: Int,
-) -> Launch {
-  proved require labels.size == track.readings.size and are_takeoffs(circles, labels, takeoffs)
-  proved require is_in_order(circles) and are_airborne(circles, labels)
-  claim if succeeds { is_placed(track, circles, result) }
-  claim if succeeds { is_given(track, circles, takeoffs, seconds, result) }
+fn given_launch(survey: Survey, seconds: Int) -> Launch {
+  proved require is_consistent(survey)
+  claim if succeeds { is_placed(survey.track, survey.circles, result) }
+  claim if succeeds {
+    is_given(survey.track, survey.circles, survey.takeoffs, seconds, result)
+  }
 
-  release = track.first_from(seconds) else fail BadRelease { seconds, reason: :past_end }
-  if labels[release] is :standing { fail BadRelease { seconds, reason: :standing } }
-  first = latest_takeoff(takeoffs, release) else 0
+  release = survey.track.first_from(seconds) else fail BadRelease { seconds, reason: :past_end }
+  if survey.labels[release] is :standing { fail BadRelease { seconds, reason: :standing } }
+  first = latest_takeoff(survey.takeoffs, release) else 0
   if first == release { fail BadRelease { seconds, reason: :at_start } }
-  Launch.of(track, circles, labels, first, release)
+  Launch.of(survey, first, release)
 }
 
-fn Launch.of(track: Track, circles: [Circle], labels: [Activity], first: Int, at: Int) -> Launch {
-  proved require is_in_order(circles)
+// The release was given or guessed to be at the reading `at`.
+fn Launch.of(survey: Survey, first: Int, at: Int) -> Launch {
+  proved require is_in_order(survey.circles)
 
   // A release inside a circle moves to its end, so that the circle belongs to one stretch.
-  release = around(circles, at)?.last else at
+  release = around(survey.circles, at)?.last else at
 
   // Just before a gap or the end of the log, the release would be left as a glide of one reading.
-  is_left_alone = track.continues_after(release - 1)
-    and not track.continues_after(release)
-    and labels[release] is not :standing
+  is_left_alone = survey.track.continues_after(release - 1)
+    and not survey.track.continues_after(release)
+    and survey.labels[release] is not :standing
   Launch { first, release, end: if is_left_alone { release + 1 } else { release } }
 }
 
-fn guess_release(track: Track, circles: [Circle], labels: [Activity], takeoff: Int) -> Int? {
-  claim if result is some(release) { takeoff < release < labels.size }
+fn guess_release(survey: Survey, takeoff: Int) -> Int? {
+  claim if result is some(release) { takeoff < release < survey.labels.size }
 
   var height_cm = 0, highest_cm = 0, highest = takeoff
-  for at in takeoff..labels.size {
+  for at in takeoff..survey.labels.size {
     if height_cm > highest_cm {
       highest_cm = height_cm
       highest = at
     }
 
     if highest_cm - height_cm >= ending_dip_cm { break }
-    if begins_quick_circle(circles, at) or labels[at] is :standing { break }
-    if track.continues_after(at) { height_cm += track.rise_cm(at, at + 1) }
+    if begins_quick_circle(survey.circles, at) or survey.labels[at] is :standing { break }
+    if survey.track.continues_after(at) { height_cm += survey.track.rise_cm(at, at + 1) }
   }
 
   if highest_cm >= smallest_gain_cm { highest } else { none }
