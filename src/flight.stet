@@ -182,6 +182,16 @@ pub fn Flight.of(take track: Track, release_seconds: [Int] = []) -> Flight {
     }
   }
 
+  // Each takeoff ends a stop, as judged with no launches, or is the low point between two releases.
+  spec unlaunched =
+    activity.label(old track, circles.find(old track), activity.first_draft(old track))
+  claim if succeeds {
+    every at in result.takeoffs {
+      launches.ends_stop(unlaunched, at)
+        or launches.is_low_point_between_releases(result.track, result.circles, release_seconds, at)
+    }
+  }
+
   circles = circles.find(track)
   draft = activity.first_draft(track)
   labels = activity.label(track, circles, draft)

@@ -68,7 +68,7 @@ pub spec fn are_airborne(circles: [Circle], labels: [Activity]) -> Bool {
   }
 }
 
-spec fn ends_stop(labels: [Activity], at: Int) -> Bool {
+pub spec fn ends_stop(labels: [Activity], at: Int) -> Bool {
   0 < at < labels.size and labels[at - 1] is :standing and labels[at] is not :standing
 }
 
@@ -97,6 +97,10 @@ pub fn takeoffs(
 ) -> List<Int> {
   proved require are_airborne(circles, labels)
   claim are_takeoffs(circles, labels, result)
+  claim every at in result {
+    ends_stop(labels, at) or is_low_point_between_releases(track, circles, release_seconds, at)
+  }
+
   claim if release_seconds.size < 2 {
     every at in result { ends_stop(labels, at) }
   }
@@ -105,6 +109,9 @@ pub fn takeoffs(
   releases = release_seconds.filter_map(seconds => track.first_from(seconds)).sorted()
   for k in 1..releases.size {
     invariant every at in takeoffs { may_start(circles, at) }
+    invariant every at in takeoffs {
+      ends_stop(labels, at) or is_low_point_between_releases(track, circles, release_seconds, at)
+    }
 
     (earlier, later) = (releases[k - 1], releases[k])
     if takeoffs.any(takeoff => earlier < takeoff <= later) { continue }
@@ -127,19 +134,37 @@ spec fn may_start(circles: [Circle], at: Int) -> Bool {
   at >= 0 and every circle in circles { not circle.first < at < circle.last }
 }
 
+// It's the low point between two of the releases that the pilot gave.
+pub spec fn is_low_point_between_releases(
+  track: Track,
+  circles: [Circle],
+  release_seconds: [Int],
+  low: Int,
+) -> Bool {
+  any earlier in 0..low {
+    any later in low + 1..track.readings.size {
+      (any seconds in release_seconds { track.is_first_from(seconds, earlier) })
+        and (any seconds in release_seconds { track.is_first_from(seconds, later) })
+        and is_low_point(track, circles, earlier, later, low)
+    }
+  }
+}
+
+// It's the last of the lowest readings between two others, 80 m or more below both, and clear of
+// circles.
+spec fn is_low_point(track: Track, circles: [Circle], earlier: Int, later: Int, low: Int) -> Bool {
+  0 <= earlier < low < later < track.readings.size
+    and (every at in earlier..low { track.rise_cm(low, at) >= 0 })
+    and (every at in low + 1..=later { track.rise_cm(low, at) > 0 })
+    and track.rise_cm(low, earlier) >= 8000
+    and track.rise_cm(low, later) >= 8000
+    and every circle in circles { low < circle.first or circle.last < low }
+}
+
 // Where a second launch began, if no standing still shows it.
 fn takeoff_between(track: Track, circles: [Circle], earlier: Int, later: Int) -> Int? {
   require 0 <= earlier <= later < track.readings.size
-
-  // It's the last of the lowest readings, 80 m or more below both releases, and clear of circles.
-  claim if result is some(takeoff) {
-    earlier < takeoff < later
-      and (every at in earlier..takeoff { track.rise_cm(takeoff, at) >= 0 })
-      and (every at in takeoff + 1..=later { track.rise_cm(takeoff, at) > 0 })
-      and track.rise_cm(takeoff, earlier) >= 8000
-      and track.rise_cm(takeoff, later) >= 8000
-      and every circle in circles { takeoff < circle.first or circle.last < takeoff }
-  }
+  claim if result is some(takeoff) { is_low_point(track, circles, earlier, later, takeoff) }
 
   var lowest = earlier
   for at in earlier..later + 1 {
