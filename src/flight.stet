@@ -1,4 +1,6 @@
 // A flight, divided into stretches.
+part flight_proofs
+
 import ./activity { Activity, Span }
 import ./circles { Circle, Wind, is_in_order, starting_in }
 import ./cuts
@@ -149,6 +151,17 @@ spec fn Flight.shows(self, kind: Kind, at: Int) -> Bool {
   }
 }
 
+// A stop or a landing that's a single reading isn't just the end of a longer one.
+spec fn Flight.splits_off_no_ground(self) -> Bool {
+  every stretch in @stretches {
+    if stretch.kind is :standing | :landing
+        and stretch.span.first == stretch.span.last
+        and @track.continues_after(stretch.span.first - 1) {
+      @labels[stretch.span.first - 1] != @labels[stretch.span.first]
+    }
+  }
+}
+
 spec fn Flight.is_made_from(self, survey: Survey, launched: [Launch]) -> Bool {
   identical(@track, survey.track)
     and identical(@circles, survey.circles)
@@ -260,51 +273,44 @@ pub fn Flight.cut_to(self, part: Part) -> Flight {
   }
 
   kept = @track.cut_to(part)
-  prove activity.is_cut_from(@track, part.first, kept)
   circles = circles.find(kept)
   launched = parts.cut_launches(@launches, part, kept, circles)
+  labels = @labels_for_part(part, kept, circles, launched)
+  takeoffs = @takeoffs.filter(at => part.first <= at <= part.last).map(at => at - part.first)
+  survey = Survey { track: kept, circles, labels, takeoffs }
+  shown = Flight.divided(survey, launched, is_landing_cut_short: @labels[part.last] is :landing)
+
+  proof part_credits_no_launch(self, part, shown)
+  proof part_adds_no_ground(self, part, shown)
+  shown
+}
+
+// Marks what a part takes from the whole log, and then labels the rest.
+fn Flight.labels_for_part(
+  self,
+  part: Part,
+  kept: Track,
+  circles: [Circle],
+  launched: [Launch],
+) -> List<Activity> {
+  proved require kept.is_part() and activity.is_cut_from(@track, part.first, kept)
+  proved require is_in_order(circles) and parts.are_logged(kept, circles)
+  proved require activity.is_draft(kept, activity.first_draft(kept), circles)
+  proved require every launch in launched {
+    launches.is_placed(kept, circles, launch) and parts.ends_in_time(kept, launch)
+  }
+
+  claim activity.is_sound(kept, result, circles)
+    and parts.takes_ground_from(@labels, part, kept, result)
+  claim every at in 0..result.size { (result[at] is :launching) == launches.holds(launched, at) }
+
   var draft = activity.first_draft(kept)
   parts.mark_ground(@labels, part, kept, circles, edit draft)
   spec unmarked = draft
   launches.mark(edit draft, launched)
   proof launches.circles_stay_whole(kept, circles, unmarked, draft, launched)
   proof activity.part_hides_no_rise(@track, @labels, part.first, kept, draft)
-  labels = activity.label_part(kept, circles, draft)
-  takeoffs = @takeoffs.filter(at => part.first <= at <= part.last).map(at => at - part.first)
-  is_landing_cut_short = @labels[part.last] is :landing
-  shown = Flight.divided(
-    Survey { track: kept, circles, labels, takeoffs },
-    launched,
-    is_landing_cut_short,
-  )
-  prove every launch in @launches {
-    every stretch in shown.stretches {
-      if stretch.kind.is_climbing {
-        part.first + stretch.span.last <= launch.first
-          or launch.release <= part.first + stretch.span.first
-      }
-    }
-  } by {
-    climb_misses_launch(shown.launches, launch, stretch, part.first)
-  }
-
-  prove every stretch in shown.stretches {
-    every at in stretch.span.first..max(stretch.span.last, stretch.span.first + 1) {
-      if stretch.kind is :standing | :landing {
-        stretch.kind == kind_of(@labels[part.first + at], false)
-      }
-    }
-  }
-
-  proof shows_its_labels(self)
-  shown
-}
-
-proof fn shows_its_labels(flight: Flight) {
-  claim every at, doing in flight.labels {
-    (if doing is :standing { flight.shows(:standing, at) })
-      and (if doing is :landing { flight.shows(:landing, at) })
-  }
+  activity.label_part(kept, circles, draft)
 }
 
 // Groups finished labels into stretches.
@@ -326,13 +332,7 @@ fn Flight.divided(
   }
 
   claim result.is_made_from(old survey, old launched) and result.labels == (old survey).labels
-  claim every stretch in result.stretches {
-    if stretch.kind is :standing | :landing
-        and stretch.span.first == stretch.span.last
-        and result.track.continues_after(stretch.span.first - 1) {
-      result.labels[stretch.span.first - 1] != result.labels[stretch.span.first]
-    }
-  }
+  claim result.splits_off_no_ground()
 
   Survey { track, circles, labels, takeoffs } = take survey
   spans = activity.divide(track, labels)
@@ -346,48 +346,6 @@ fn Flight.divided(
   proof climbs_miss_launches(track, launched, stretches)
   proof circles_belong_once(circles, stretches, track.readings.size)
   Flight { track, circles, takeoffs, launches: launched, stretches, is_landing_cut_short, labels }
-}
-
-proof fn climbs_miss_launches(track: Track, launched: [Launch], stretches: [Stretch]) {
-  require every launch in launched { launch.first < launch.end and launch.release <= launch.end }
-  require every stretch in stretches { activity.is_unbroken(track, stretch.span) }
-  require every stretch in stretches {
-    if stretch.kind.is_climbing { stretch.span.first < stretch.span.last }
-  }
-
-  require every stretch in stretches { matches_launches(launched, stretch) }
-  claim every launch in launched {
-    every stretch in stretches {
-      if stretch.kind.is_climbing { is_apart(stretch.span, launch) }
-    }
-  }
-
-  prove every launch in launched {
-    every stretch in stretches {
-      if stretch.kind.is_climbing { is_apart(stretch.span, launch) }
-    }
-  } by {
-    climb_misses_launch(launched, launch, stretch, 0)
-  }
-}
-
-// The launch is the whole log's, and the rest are counted from its reading `skipped`.
-proof fn climb_misses_launch(launched: [Launch], launch: Launch, stretch: Stretch, skipped: Int) {
-  require matches_launches(launched, stretch) and stretch.span.last <= stretch.span.end
-
-  spec at = max(launch.first - skipped, stretch.span.first)
-  claim if stretch.kind.is_climbing and at < stretch.span.last { not launches.holds(launched, at) }
-}
-
-proof fn circles_belong_once(circles: [Circle], stretches: [Stretch], size: Int) {
-  require every circle in circles { 0 <= circle.first < size }
-  require every at in 0..size {
-    stretches.count(stretch => stretch.span.first <= at < stretch.span.end) == 1
-  }
-
-  claim every circle in circles {
-    stretches.count(stretch => stretch.span.first <= circle.first < stretch.span.end) == 1
-  }
 }
 
 table kind_of(doing: Activity, has_gained: Bool) -> Kind {
@@ -460,15 +418,6 @@ spec fn gain_before_cm(track: Track, end: Int) -> Int {
   } else {
     gain_before_cm(track, end - 1) + logged_gain_cm(track, end - 1)
   }
-}
-
-proof fn rise_is_logged(track: Track, first: Int, last: Int) {
-  require 0 <= first <= last < track.readings.size
-  require every at in first..last { track.continues_after(at) }
-  claim gain_before_cm(track, last) - gain_before_cm(track, first)
-    >= max(track.readings[last].altitude_cm - track.readings[first].altitude_cm, 0)
-
-  if first < last { rise_is_logged(track, first, last - 1) }
 }
 
 // The height gained in all climbs.

@@ -12,7 +12,7 @@ fn latest_start(kept: Track) -> Int {
 }
 
 // No circle has a gap in it, or reaches the part's last reading.
-spec fn are_logged(kept: Track, circles: [Circle]) -> Bool {
+pub spec fn are_logged(kept: Track, circles: [Circle]) -> Bool {
   every circle in circles {
     0 <= circle.first
       and circle.last < kept.readings.size - 1
@@ -42,7 +42,7 @@ pub fn cut_launches(
 }
 
 // Any stretch that follows the launch can begin where that ends.
-spec fn ends_in_time(kept: Track, launch: Launch) -> Bool {
+pub spec fn ends_in_time(kept: Track, launch: Launch) -> Bool {
   launch.end <= latest_start(kept) or launch.end == kept.readings.size
 }
 
@@ -78,6 +78,22 @@ fn cut_launch(whole: Launch, part: Part, kept: Track, circles: [Circle]) -> Laun
     release,
     end: if end > latest_start(kept) { kept.readings.size } else { max(end, release) },
     is_cut_short: whole.release > part.last,
+  }
+}
+
+// A part's labels stand or land only where the whole log's do. Its last reading goes by the one
+// before it, unless a gap comes between them.
+pub spec fn takes_ground_from(
+  whole: [Activity],
+  part: Part,
+  kept: Track,
+  labels: [Activity],
+) -> Bool {
+  every at, doing in labels {
+    if doing is :standing | :landing {
+      whole.get(part.first + min(at, latest_start(kept))) == some(doing)
+        and labels.get(min(at, latest_start(kept))) == some(doing)
+    }
   }
 }
 
