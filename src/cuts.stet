@@ -56,7 +56,7 @@ pub spec fn splits_no_circle(circles: [Circle], span: Span) -> Bool {
   }
 }
 
-// It's the whole span, or a part of it that has a circle of its own.
+// It's the whole span, or a piece of it that has a circle of its own.
 spec fn is_piece(circles: [Circle], span: Span, piece: Span) -> Bool {
   piece == span
     or (span.first <= piece.first and piece.end <= span.end and has_circle(circles, piece))

@@ -1,4 +1,4 @@
-// What there is to say about a flight, and about each part of it.
+// What there is to say about a flight, and about each of its stretches.
 import unicode
 import ./circles { Wind }
 import ./flight { Flight, Kind, Stretch }

@@ -9,7 +9,7 @@ import ./log
 import ./made_up
 import ./replay
 import ./times { Time, Times }
-import ./track { GapSeconds, Track }
+import ./track { GapSeconds, Part, Track }
 import ./words
 
 // The only file that's written is one that was just found not to hold a flight log.
@@ -35,22 +35,19 @@ claim never uses files except [
 
 // Replays a glider flight from its position log.
 type Command =
-  | replay(log: cli.FileOrDash, Replay)  // draw the flight as an animated SVG
-  | report(log: cli.FileOrDash, Report)  // print each climb and glide, and the wind
-  | invent(Invent)                       // print the log of a made-up flight
+  | replay(log: cli.FileOrDash, Replay, FlightOptions)  // draw the flight as an animated SVG
+  | report(log: cli.FileOrDash, FlightOptions)          // print each climb and glide, and the wind
+  | invent(Invent)                                      // print the log of a made-up flight
 
 type Seconds = Int where it >= 1
 
 data Replay {
-  out: cli.File?,  // save the SVG here instead of printing it
+  out: cli.File?,     // save the SVG here instead of printing it
   seconds: Seconds?,  // make the whole replay last this long
-  gap: GapSeconds = track.default_gap_seconds,  // a longer silence than this is a gap
-  release: List<Times>,  // when each launch ended, as H:MM:SS, with commas between
-  from: Time?,  // leave out the readings before this time, as H:MM:SS
-  to: Time?,  // leave out the readings after this time, as H:MM:SS
 }
 
-data Report {
+// The options that choose a flight, which `replay` and `report` share.
+data FlightOptions {
   gap: GapSeconds = track.default_gap_seconds,  // a longer silence than this is a gap
   release: List<Times>,  // when each launch ended, as H:MM:SS, with commas between
   from: Time?,  // leave out the readings before this time, as H:MM:SS
@@ -63,16 +60,9 @@ data Invent {
 
 Command is cli.Cli
 
-Replay is cli.Cli {
-  out as "-o --out FILE",
-  seconds as "--seconds N",
-  gap as "--gap SECONDS",
-  release as "--release TIMES",
-  from as "--from TIME",
-  to as "--to TIME"
-}
+Replay is cli.Cli { out as "-o --out FILE", seconds as "--seconds N" }
 
-Report is cli.Cli {
+FlightOptions is cli.Cli {
   gap as "--gap SECONDS", release as "--release TIMES", from as "--from TIME", to as "--to TIME"
 }
 
@@ -106,29 +96,32 @@ fn read_track(path: Path?, gap: GapSeconds) -> (Track, List<Int>) {
   (kept, parsed.damaged_lines)
 }
 
-// The releases are judged on the whole log, even if only a part is wanted.
-fn divide(take whole: Track, releases: [Int], from: Time?, to: Time?) -> Flight {
-  if from is none and to is none { return Flight.of(whole, releases) }
-  part = whole.part_between(from?.seconds, to?.seconds) else {
-    fail if to is none {
-      ShortPart.from
-    } else if from is none {
-      ShortPart.to
-    } else {
-      ShortPart.both
-    }
+// Returns none if the whole log is wanted.
+fn chosen_part(whole: Track, options: FlightOptions) -> Part? {
+  refusal: ShortPart = match (options.from, options.to) {
+    (none, none) => return none
+    (some(_), none) => :from
+    (none, some(_)) => :to
+    (some(_), some(_)) => :both
   }
 
-  Flight.of(whole, releases).cut_to(part)
+  whole.part_between(options.from?.seconds, options.to?.seconds) else fail refusal
 }
 
-// The warnings come last, since nothing else is printed if a part or a release is refused.
-fn read_flight(path: Path?, gap: GapSeconds, releases: [Times], from: Time?, to: Time?) -> Flight {
-  (kept, damaged_lines) = read_track(path, gap)
-  flown = divide(kept, releases.flat_map(given => given.seconds), from, to)
+fn read_flight(path: Path?, options: FlightOptions) -> Flight {
+  (kept, damaged_lines) = read_track(path, options.gap)
+  wanted = chosen_part(kept, options)
+
+  // The releases are judged on the whole log, even if only a part is wanted.
+  whole = Flight.of(kept, options.release.flat_map(times => times.seconds))
+  flown = if wanted is some(part) { whole.cut_to(part) } else { whole }
+
+  // The warnings come last, since nothing else is printed if a part or a release is refused.
   warn_of_damage(damaged_lines)
   if flown.track.is_mostly_gaps() {
-    io.print_error("glider: most readings are more than {gap} s apart, so try a longer --gap")
+    io.print_error(
+      "glider: most readings are more than {options.gap} s apart, so try a longer --gap"
+    )
   }
 
   flown
@@ -142,9 +135,9 @@ fn holds_log(path: Path) -> Bool {
   true
 }
 
-fn write_replay(source: Path?, out: Path?, options: Replay) {
-  flown = read_flight(source, options.gap, options.release, options.from, options.to)
-  film = Film.of(flown, options.seconds.map(seconds => F64(seconds)))
+fn write_replay(source: Path?, out: Path?, seconds: Seconds?, options: FlightOptions) {
+  flown = read_flight(source, options)
+  film = Film.of(flown, seconds.map(length => F64(length)))
   picture = replay.draw(film)
   if out is some(path) and holds_log(path) { fail OutputIsLog {} }
   io.save_or_print(out, add => add(picture))
@@ -155,11 +148,9 @@ fn print(text: Str) { io.with_stdout(add => add(text)) }
 
 fn run(command: Command) {
   match command {
-    :replay(file, options) => write_replay(file.path(), options.out?.path(), options)
-    :report(file, options) => {
-      flown = read_flight(file.path(), options.gap, options.release, options.from, options.to)
-      print(debrief.text(flown))
-    }
+    :replay(file, output, options) =>
+      write_replay(file.path(), output.out?.path(), output.seconds, options)
+    :report(file, options) => print(debrief.text(read_flight(file.path(), options)))
     :invent(options) => print(log.to_csv(made_up.flight(options.seed).readings))
   }
 }

@@ -1,4 +1,4 @@
-// Decides when each part of the flight is on screen. Times here are milliseconds of the replay.
+// Decides when each stretch and gap is on screen. Times here are milliseconds of the replay.
 import ./flight { Flight }
 import ./timeline { Entry }
 import ./track { Track }
