@@ -3,8 +3,7 @@ import server/scenarios
 import ./log
 import ./pilot { Pilot, creeping }
 import ./reports { expect_report }
-
-fn kinds(flight: Flight) -> List<Kind> { flight.stretches.map(stretch => stretch.kind) }
+import ./stretches { gains, kinds }
 
 test "a flight divides into its climbs and glides" {
   var pilot = Pilot { wind: vec2(3.0, 4.0), log_every_ms: each(200, 1000, 4000) }
@@ -13,7 +12,7 @@ test "a flight divides into its climbs and glides" {
   pilot.fly(120)
   pilot.fly(80, turn: -15.0, climb: -0.5)
   pilot.fly(120)
-  flight = Flight.of(pilot.track())
+  flight = pilot.flight()
   expect kinds(flight) == [:glide, :climb, :glide, :wasted_circles, :glide]
   expect flight.seconds(flight.stretches[1]).is_near(200.0, 8.0)
   expect (flight.climbed_cm() - 40_000).abs() <= 1600
@@ -24,7 +23,7 @@ test "moving the circle or reversing it doesn't end a climb" {
   pilot.fly(60, turn: 15.0, climb: 1.0)
   pilot.fly(8, climb: 1.0)
   pilot.fly(60, turn: each(15.0, -15.0), climb: 1.0)
-  expect kinds(Flight.of(pilot.track())) == [:climb]
+  expect kinds(pilot.flight()) == [:climb]
 }
 
 test "a turn or a pull-up doesn't end a glide" {
@@ -33,7 +32,7 @@ test "a turn or a pull-up doesn't end a glide" {
   pilot.fly(15, turn: 15.0)
   pilot.fly(15, climb: 3.0)
   pilot.fly(60)
-  expect kinds(Flight.of(pilot.track())) == [:glide]
+  expect kinds(pilot.flight()) == [:glide]
 }
 
 test "a wait and a tow aren't glides" {
@@ -42,7 +41,7 @@ test "a wait and a tow aren't glides" {
   pilot.airspeed = 30.0
   pilot.fly(200, climb: 2.5)
   pilot.fly(100)
-  expect kinds(Flight.of(pilot.track())) == [:standing, :launch, :glide]
+  expect kinds(pilot.flight()) == [:standing, :launch, :glide]
 }
 
 test "height that's gained in a gap isn't climbing, even in the middle of a climb" {
@@ -50,7 +49,7 @@ test "height that's gained in a gap isn't climbing, even in the middle of a clim
   pilot.fly(101, turn: 15.0, climb: 1.0)
   pilot.fly_unlogged(each(10, 300), turn: 15.0, climb: 4.0)
   pilot.fly(101, turn: 15.0, climb: 1.0)
-  flight = Flight.of(pilot.track())
+  flight = pilot.flight()
   expect kinds(flight) == [:climb, :climb]
   expect flight.climbed_cm() == 20_000
   expect flight.stretches.map(stretch => flight.gap_after(stretch)) == [some((100, 101)), none]
@@ -59,7 +58,7 @@ test "height that's gained in a gap isn't climbing, even in the middle of a clim
 test "a reading between two gaps is a stretch of its own" {
   var pilot = Pilot { log_every_ms: 60_000 }
   pilot.fly(180, climb: 2.0)
-  flight = Flight.of(pilot.track())
+  flight = pilot.flight()
   expect flight.stretches.map(stretch => stretch.span.first) == [0, 1, 2]
   expect flight.climbed_cm() == 0 and flight.wind() is none
 }
@@ -75,13 +74,13 @@ test "circling and standing still each end a rise" {
   pilot.fly(60, climb: 0.0)
   pilot.airspeed = 25.0
   pilot.fly(seconds, climb: 0.6)
-  expect kinds(Flight.of(pilot.track())) == [kind, :climb, kind, :standing, after_takeoff]
+  expect kinds(pilot.flight()) == [kind, :climb, kind, :standing, after_takeoff]
 }
 
 test "climbing on the spot in a headwind isn't standing still" {
   var pilot = Pilot { wind: vec2(0.0, -25.0), log_every_ms: each(1000, 6000) }
   pilot.fly(301, climb: 0.4)
-  flight = Flight.of(pilot.track())
+  flight = pilot.flight()
   expect kinds(flight) == [:straight_climb] and flight.climbed_cm() == 12_000
 }
 
@@ -120,14 +119,8 @@ test "a glider stands still if it moves under 30 m in 10 seconds, and under 5 m 
   var pilot = Pilot { airspeed, log_every_ms: each(1000, 5000) }
   pilot.fly(200, climb: climb)
   middle = pilot.readings.size / 2
-  stretches = Flight.of(pilot.track()).stretches
+  stretches = pilot.flight().stretches
   expect stretches.first_where(stretch => middle < stretch.span.end)?.kind == kind
-}
-
-// Each stretch's kind, and the meters that it gained.
-fn gains(pilot: Pilot) -> List<(Kind, Int)> {
-  flight = Flight.of(pilot.track())
-  flight.stretches.map(stretch => (stretch.kind, flight.rise_cm(stretch) / 100))
 }
 
 // Flies each leg's seconds at its climb rate, and logs where the last one ends.
@@ -139,19 +132,23 @@ fn fly_straight(legs: [(Int, F64)]) -> Pilot {
 }
 
 test "a glide of under 20 seconds joins a straight climb" {
-  expect gains(fly_straight([(19, -1.0), (100, 1.0), (19, -1.0)])) == [(:straight_climb, 62)]
-  expect gains(fly_straight([(100, 1.0), (19, -2.0), (100, 1.0)])) == [(:straight_climb, 162)]
-  expect gains(fly_straight([(100, 1.0), (20, -2.0), (100, 1.0)]))
+  expect gains(fly_straight([(19, -1.0), (100, 1.0), (19, -1.0)]).flight())
+    == [(:straight_climb, 62)]
+  expect gains(fly_straight([(100, 1.0), (19, -2.0), (100, 1.0)]).flight())
+    == [(:straight_climb, 162)]
+  expect gains(fly_straight([(100, 1.0), (20, -2.0), (100, 1.0)]).flight())
     == [(:straight_climb, 100), (:glide, -40), (:straight_climb, 100)]
 }
 
 test "a short dive never cancels a straight climb" {
-  expect gains(fly_straight([(80, 1.0), (10, -7.9)])) == [(:straight_climb, 1)]
-  expect gains(fly_straight([(80, 1.0), (10, -8.0)])) == [(:straight_climb, 80), (:glide, -80)]
-  expect gains(fly_straight([(10, -8.0), (80, 1.0)])) == [(:glide, -80), (:straight_climb, 80)]
-  expect gains(fly_straight([(10, -5.0), (80, 1.0), (10, -5.0)]))
+  expect gains(fly_straight([(80, 1.0), (10, -7.9)]).flight()) == [(:straight_climb, 1)]
+  expect gains(fly_straight([(80, 1.0), (10, -8.0)]).flight())
+    == [(:straight_climb, 80), (:glide, -80)]
+  expect gains(fly_straight([(10, -8.0), (80, 1.0)]).flight())
+    == [(:glide, -80), (:straight_climb, 80)]
+  expect gains(fly_straight([(10, -5.0), (80, 1.0), (10, -5.0)]).flight())
     == [(:straight_climb, 30), (:glide, -50)]
-  expect gains(fly_straight([(80, 1.0), (16, -10.0), (80, 1.0)]))
+  expect gains(fly_straight([(80, 1.0), (16, -10.0), (80, 1.0)]).flight())
     == [(:straight_climb, 80), (:glide, -160), (:straight_climb, 80)]
 }
 
@@ -162,8 +159,8 @@ test "a short dive that a straight climb can't take joins the circles after it" 
   pilot.fly(100, turn: 15.0, climb: 2.0)
 
   // The first circle wins back only part of the dive, so the second begins at a bottom.
-  expect kinds(Flight.of(pilot.track())) == [:straight_climb, :wasted_circles, :climb]
-  expect gains(pilot)[0] == (:straight_climb, 80)
+  expect kinds(pilot.flight()) == [:straight_climb, :wasted_circles, :climb]
+  expect gains(pilot.flight())[0] == (:straight_climb, 80)
 }
 
 // Glides, hangs in a headwind for each leg's seconds at its climb rate, and glides on.
@@ -179,17 +176,17 @@ fn hover(legs: [(Int, F64)], log_every_ms: Int = 1000) -> Pilot {
 
 test "a rise of 80 m on the spot is a straight climb or a launch, however slow" {
   log_every_ms = each(1000, 4000)
-  expect gains(hover([(1200, 0.2)], log_every_ms))
+  expect gains(hover([(1200, 0.2)], log_every_ms).flight())
     == [(:glide, -60), (:straight_climb, 240), (:glide, -60)]
-  expect gains(hover([(100, 0.0), (800, 0.1), (100, 0.0)], log_every_ms))
+  expect gains(hover([(100, 0.0), (800, 0.1), (100, 0.0)], log_every_ms).flight())
     == [(:landing, -60), (:standing, 0), (:launch, 80), (:standing, 0), (:glide, -60)]
-  expect gains(hover([(100, 0.0), (790, 0.1), (102, 0.0)], log_every_ms))
+  expect gains(hover([(100, 0.0), (790, 0.1), (102, 0.0)], log_every_ms).flight())
     == [(:landing, -60), (:standing, 79), (:glide, -60)]
 }
 
 test "a short glide between two spells of standing still doesn't hide a rise in them" {
   pilot = hover([(250, 0.2), (2, 1.0), (250, 0.2)])
-  expect gains(pilot) == [(:glide, -60), (:straight_climb, 102), (:glide, -60)]
+  expect gains(pilot.flight()) == [(:glide, -60), (:straight_climb, 102), (:glide, -60)]
 }
 
 test "a glider stands still up to 100 m above either the first or the last reading that's kept" {
@@ -210,7 +207,7 @@ test "a glider stands still up to 100 m above either the first or the last readi
   // The last reading in the log is wild.
   pilot.altitude += each(3000.0, -2000.0)
   pilot.fly(1)
-  expect kinds(Flight.of(pilot.track())).has(:standing) == stands
+  expect kinds(pilot.flight()).has(:standing) == stands
 }
 
 test "standing still doesn't take a short glide that goes over 100 m above both ends of the log" {
@@ -224,5 +221,5 @@ test "standing still doesn't take a short glide that goes over 100 m above both 
   pilot.fly(60, climb: 0.0)
   pilot.airspeed = 25.0
   pilot.fly(200)
-  expect kinds(Flight.of(pilot.track())).count(kind => kind is :standing) == stops
+  expect kinds(pilot.flight()).count(kind => kind is :standing) == stops
 }

@@ -1,28 +1,23 @@
 import ./flight { Flight, Kind }
 import ./pilot { Pilot }
-
-// Each stretch's kind, and the centimeters that it gained.
-fn gains(pilot: Pilot) -> List<(Kind, Int)> {
-  flown = Flight.of(pilot.track())
-  flown.stretches.map(stretch => (stretch.kind, flown.rise_cm(stretch)))
-}
+import ./stretches { gains }
 
 test "a glide that ends in standing still is a landing once it loses 30 m" {
-  (lost_cm, kind) = each((2999, Kind.glide), (3000, Kind.landing), (19_999, Kind.landing))
+  (lost, kind) = each((29.99, Kind.glide), (30.0, Kind.landing), (199.99, Kind.landing))
   var pilot = Pilot {}
-  pilot.fly(100, climb: F64(-lost_cm) / 10_000.0)
+  pilot.fly(100, climb: -lost / 100.0)
   pilot.roll_to_stop()
-  expect gains(pilot) == [(kind, -lost_cm), (:standing, 0)]
+  expect gains(pilot.flight()) == [(kind, -lost), (:standing, 0)]
 }
 
 test "a landing begins at the last reading that's 200 m or more above its end" {
-  (regained, landing_cm) = each((20.0, 20_000), (19.99, 20_100))
+  (regained, lost) = each((20.0, 200.0), (19.99, 201.0))
   var pilot = Pilot {}
   pilot.fly(40, climb: -3.0)
   pilot.fly(10, climb: regained / 10.0)
   pilot.fly(100, climb: -(180.0 + regained) / 100.0)
   pilot.roll_to_stop()
-  expect gains(pilot) == [(:glide, landing_cm - 30_000), (:landing, -landing_cm), (:standing, 0)]
+  expect gains(pilot.flight()) == [(:glide, lost - 300), (:landing, -lost), (:standing, 0)]
 }
 
 test "a landing leaves no glide of under 20 seconds" {
@@ -31,9 +26,9 @@ test "a landing leaves no glide of under 20 seconds" {
   pilot.fly(seconds + 200)
   pilot.roll_to_stop()
   if seconds == 19 {
-    expect gains(pilot) == [(:landing, -21_900), (:standing, 0)]
+    expect gains(pilot.flight()) == [(:landing, -219), (:standing, 0)]
   } else {
-    expect gains(pilot) == [(:glide, -2000), (:landing, -20_000), (:standing, 0)]
+    expect gains(pilot.flight()) == [(:glide, -20), (:landing, -200), (:standing, 0)]
   }
 }
 
@@ -42,7 +37,7 @@ test "a glide isn't a landing if a gap comes before standing still" {
   pilot.fly(101)
   pilot.fly_unlogged(30)
   pilot.stand(40)
-  expect gains(pilot) == [(:glide, -10_000), (:standing, 0)]
+  expect gains(pilot.flight()) == [(:glide, -100), (:standing, 0)]
 }
 
 test "a landing doesn't reach back past a gap" {
@@ -51,5 +46,5 @@ test "a landing doesn't reach back past a gap" {
   pilot.fly_unlogged(30)
   pilot.fly(50)
   pilot.roll_to_stop()
-  expect gains(pilot) == [(:glide, -10_000), (:landing, -5000), (:standing, 0)]
+  expect gains(pilot.flight()) == [(:glide, -100), (:landing, -50), (:standing, 0)]
 }

@@ -3,14 +3,7 @@ import ./flight { Flight, Kind }
 import ./log
 import ./pilot { Pilot, creeping }
 import ./reports { expect_report }
-
-// Each stretch's kind, and the meters that it gained.
-fn gains(pilot: Pilot) -> List<(Kind, Int)> {
-  flown = Flight.of(pilot.track())
-  flown.stretches.map(stretch => (stretch.kind, flown.rise_cm(stretch) / 100))
-}
-
-fn kinds(pilot: Pilot) -> List<Kind> { gains(pilot).map(((kind, _)) => kind) }
+import ./stretches { gains, kinds }
 
 // Takes off after 44 seconds, and gains these meters in the next 50.
 fn towed(meters: F64) -> Pilot {
@@ -24,7 +17,7 @@ test "there's a launch only if the release is 80 m or more above the takeoff" {
   (meters, second) = each((79.99, Kind.glide), (80.0, Kind.launch))
   var pilot = towed(meters)
   pilot.fly(60)
-  expect kinds(pilot)[1] == second
+  expect kinds(pilot.flight())[1] == second
 }
 
 test "a dip of 30 m ends the search for the release, and one of 29 m doesn't" {
@@ -34,9 +27,9 @@ test "a dip of 30 m ends the search for the release, and one of 29 m doesn't" {
   pilot.fly(100, climb: 1.0)
   pilot.fly(61)
   if dip == 29 {
-    expect gains(pilot)[1..] == [(:launch, 171), (:glide, -60)]
+    expect gains(pilot.flight())[1..] == [(:launch, 171), (:glide, -60)]
   } else {
-    expect gains(pilot)[1..]
+    expect gains(pilot.flight())[1..]
       == [(:launch, 100), (:glide, -30), (:straight_climb, 100), (:glide, -60)]
   }
 }
@@ -45,8 +38,8 @@ test "the release is the first of the highest readings, and a launch takes no sh
   var pilot = towed(100.0)
   pilot.fly(5, climb: 0.0)
   pilot.fly(6)
-  flown = Flight.of(pilot.track())
-  expect gains(pilot)[1..] == [(:launch, 100), (:glide, -5)]
+  flown = pilot.flight()
+  expect gains(pilot.flight())[1..] == [(:launch, 100), (:glide, -5)]
   expect flown.seconds(flown.stretches[2]) == 10.0
 }
 
@@ -55,8 +48,8 @@ test "a circle of under 40 seconds ends the search, and a slower one is part of 
   var pilot = towed(100.0)
   pilot.fly(100, turn: 360.0 / F64(seconds), climb: 2.0)
   pilot.fly(60)
-  expect kinds(pilot).has(:launch) and kinds(pilot).has(:climb) == (seconds == 39)
-  expect Flight.of(pilot.track()).wind()?.circle_count == 2
+  expect kinds(pilot.flight()).has(:launch) and kinds(pilot.flight()).has(:climb) == (seconds == 39)
+  expect pilot.flight().wind()?.circle_count == 2
 }
 
 test "standing still ends the search" {
@@ -64,7 +57,7 @@ test "standing still ends the search" {
   pilot.roll(60, creeping)
   pilot.fly(50, climb: 1.0)
   pilot.fly(60)
-  expect kinds(pilot) == [:standing, :glide, :standing, :glide]
+  expect kinds(pilot.flight()) == [:standing, :glide, :standing, :glide]
 }
 
 test "a release inside a circle moves to its end, though that's under 80 m up" {
@@ -73,8 +66,8 @@ test "a release inside a circle moves to its end, though that's under 80 m up" {
   pilot.fly(25, turn: 7.5, climb: 1.0)
   pilot.fly(seconds, turn: 7.5)
   pilot.fly(60)
-  flown = Flight.of(pilot.track())
-  expect kinds(pilot)[1..3] == [:launch, after] and gains(pilot)[1].1 < 80
+  flown = pilot.flight()
+  expect kinds(pilot.flight())[1..3] == [:launch, after] and gains(pilot.flight())[1].1 < 80
   expect flown.stretches[1].span.last == flown.circles[0].last
 }
 
@@ -86,19 +79,19 @@ test "a launch goes on past a gap, and what changed in the gap is left out" {
   pilot.fly(gained, climb: 1.0)
   pilot.fly(61)
   if gained == 29 {
-    expect gains(pilot)[1..] == [(:glide, 50), (:glide, -31)]
+    expect gains(pilot.flight())[1..] == [(:glide, 50), (:glide, -31)]
   } else {
-    expect gains(pilot)[1..] == [(:launch, 50), (:launch, 30), (:glide, -60)]
+    expect gains(pilot.flight())[1..] == [(:launch, 50), (:launch, 30), (:glide, -60)]
   }
 }
 
 test "a release just before a gap or the end of the log isn't a stretch of its own" {
   var pilot = towed(100.0)
   pilot.fly(1)
-  expect gains(pilot)[1..] == [(:launch, 100)]
+  expect gains(pilot.flight())[1..] == [(:launch, 100)]
   pilot.fly_unlogged(30, climb: 2.0)
   pilot.fly(61)
-  expect gains(pilot)[1..] == [(:launch, 100), (:glide, -60)]
+  expect gains(pilot.flight())[1..] == [(:launch, 100), (:glide, -60)]
 }
 
 test "if standing still ends in a gap, the takeoff is the reading after it" {
@@ -107,7 +100,7 @@ test "if standing still ends in a gap, the takeoff is the reading after it" {
   pilot.fly_unlogged(30, climb: 2.0)
   pilot.fly(50, climb: 2.0)
   pilot.fly(61)
-  expect gains(pilot) == [(:standing, 0), (:launch, 100), (:glide, -60)]
+  expect gains(pilot.flight()) == [(:standing, 0), (:launch, 100), (:glide, -60)]
 }
 
 test "circling doesn't take in a brief stop before a launch" {
@@ -116,32 +109,31 @@ test "circling doesn't take in a brief stop before a launch" {
   pilot.roll(each(12, 15), creeping)
   pilot.airspeed = 5.0
   pilot.fly(200, climb: 0.5)
-  expect kinds(pilot) == [:wasted_circles, :standing, :launch]
+  expect kinds(pilot.flight()) == [:wasted_circles, :standing, :launch]
 }
 
 test "a rise counts only from a release that's given" {
   (seconds, after) = each((74, Kind.straight_climb), (75, Kind.glide))
   var pilot = towed(200.0)
   pilot.fly(60)
-  expect Flight.of(pilot.track(), release_seconds: [seconds]).stretches[2].kind == after
+  expect pilot.flight(release_seconds: [seconds]).stretches[2].kind == after
 }
 
 test "a release that's given in a gap is the reading after it" {
   var pilot = towed(20.0)
   pilot.fly_unlogged(30)
   pilot.fly(each(1, 60))
-  flown = Flight.of(pilot.track(), release_seconds: [100])
+  flown = pilot.flight(release_seconds: [100])
   expect flown.launches.map(launch => flown.track.ms(0, launch.release)) == [124_000]
-  expect flown.stretches.map(stretch => stretch.kind) == [:standing, :launch, :glide]
+  expect kinds(flown) == [:standing, :launch, :glide]
 }
 
 test "a release can be given on the last reading, but not a moment after it" {
   var pilot = Pilot { log_every_ms: 500, ms: 7500 }
   pilot.fly(61)
-  expect Flight.of(pilot.track(), release_seconds: [61]) fails BadRelease { reason: :past_end, .. }
+  expect pilot.flight(release_seconds: [61]) fails BadRelease { reason: :past_end, .. }
   _ = pilot.readings.pop()
-  expect Flight.of(pilot.track(), release_seconds: [60]).stretches.map(stretch => stretch.kind)
-    == [:launch]
+  expect kinds(pilot.flight(release_seconds: [60])) == [:launch]
 }
 
 type Meters = Int where 80 <= it <= 600
@@ -164,7 +156,7 @@ test "with every release given, each tow is a launch, wherever and however the g
     }
   }
 
-  flown = Flight.of(pilot.track(), releases)
+  flown = pilot.flight(releases)
   towing = flown.stretches.filter(stretch => stretch.kind is :launch)
   expect towing.map(stretch => flown.rise_cm(stretch)) == hops.map(hop => hop.towed_up * 100)
   expect flown.climbed_cm() == 0
@@ -175,9 +167,9 @@ test "a second launch starts 80 m or more below both releases" {
   var pilot = towed(200.0)
   for meters in [-down, 0.0, up, -50.0] { pilot.fly(50, climb: meters / 50.0) }
   if down == 80.0 and up == 80.0 {
-    expect Flight.of(pilot.track(), [94, 244]).launches[1].first == 194
+    expect pilot.flight([94, 244]).launches[1].first == 194
   } else {
-    expect Flight.of(pilot.track(), [94, 244]) fails BadRelease { seconds: 244, reason: :repeated }
+    expect pilot.flight([94, 244]) fails BadRelease { seconds: 244, reason: :repeated }
   }
 }
 
@@ -192,11 +184,11 @@ test "a second launch doesn't start in a circle, or at an end of one" {
     )
   }
 
-  circle = Flight.of(pilot.track()).circles[0]
+  circle = pilot.flight().circles[0]
   if circle.first <= low <= circle.last {
-    expect Flight.of(pilot.track(), [94, 250]) fails BadRelease { reason: :repeated, .. }
+    expect pilot.flight([94, 250]) fails BadRelease { reason: :repeated, .. }
   } else {
-    expect Flight.of(pilot.track(), [94, 250]).launches[1].first == low
+    expect pilot.flight([94, 250]).launches[1].first == low
   }
 }
 
@@ -205,8 +197,7 @@ test "circling takes a short glide that ends in a second launch" {
   pilot.fly(100, turn: 15.0)
   pilot.fly(10)
   pilot.fly(101, climb: 2.0)
-  expect Flight.of(pilot.track(), [94, 304]).stretches.map(stretch => stretch.kind)
-    == [:standing, :launch, :wasted_circles, :launch]
+  expect kinds(pilot.flight([94, 304])) == [:standing, :launch, :wasted_circles, :launch]
 }
 
 test "a brief stop between a launch and circles is shown" with scenarios {

@@ -1,5 +1,6 @@
 import ./flight as analysis { Flight, Kind }
 import ./log
+import ./stretches { kinds }
 import ./track { Track }
 
 fn analyze(made: MadeUp) -> Flight {
@@ -31,7 +32,7 @@ test "the analysis finds what was made up" {
     :landing,
     :standing,
   ]
-  expect found.stretches.map(stretch => stretch.kind) == story
+  expect kinds(found) == story
   expect found.stretches.count(stretch => found.gap_after(stretch) is not none) == 1
   expect found.wind() is some(wind) and (wind.velocity - made.wind).length() < 0.3
 
@@ -49,8 +50,7 @@ test "a recorder that writes every 4 seconds loses just its wild readings, and t
   sparse = made.readings.filter(each_one => each_one.ms % 4000 == 0)
   found = analyze(MadeUp { ..made, readings: sparse })
   expect found.track.readings == sparse.filter(each_one => not is_wild(each_one))
-  expect found.stretches.map(stretch => stretch.kind)
-    == analyze(made).stretches.map(stretch => stretch.kind)
+  expect kinds(found) == kinds(analyze(made))
   expect found.wind() is some(wind) and (wind.velocity - made.wind).length() < 0.3
 }
 

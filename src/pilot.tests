@@ -1,5 +1,6 @@
 // Flies exact test flights, whose wind, turns and climb rates are known.
 import vectors { vec2 }
+import ./flight { Flight }
 import ./reading { Reading, Vector, toward }
 import ./track { Track }
 
@@ -74,6 +75,10 @@ pub fn Pilot.fly_unlogged(edit self, seconds: Int, turn: F64 = 0.0, climb: F64 =
 }
 
 pub fn Pilot.track(self) -> Track { Track.of(@readings) else panic("a test flight has readings") }
+
+pub fn Pilot.flight(self, release_seconds: [Int] = []) -> Flight {
+  Flight.of(@track(), release_seconds)
+}
 
 // At 60 degrees north, a degree of longitude is half as long as one of latitude.
 fn Pilot.here(self) -> Reading {

@@ -7,18 +7,13 @@ import ./flight { Flight, Kind, Stretch }
 import ./launch_model { Leg }
 import ./launches { BadRelease, Launch }
 import ./map
-import ./parts
 import ./pilot { Pilot, creeping }
+import ./stretches { gains }
 import ./track { Part, Track }
 
 fn part_of(pilot: Pilot, from: Int?, to: Int?, releases: [Int] = []) -> Flight {
-  whole = Flight.of(pilot.track(), releases)
+  whole = pilot.flight(releases)
   whole.cut_to(whole.track.part_between(from, to) else panic("it has readings"))
-}
-
-// Each stretch's kind, and the meters that it gained.
-fn gains(flown: Flight) -> List<(Kind, Int)> {
-  flown.stretches.map(stretch => (stretch.kind, flown.rise_cm(stretch) / 100))
 }
 
 test "a part has its own circles, totals and wind" {
@@ -54,7 +49,7 @@ test "a release in a part is counted from the whole log's first reading" {
 
 test "a release before a part, or on its first reading, gives it no launch" {
   from = each(144, 150)
-  expect gains(part_of(towed_to_ridge(), from, 264, [144])) == [(:straight_climb, 264 - from)]
+  expect gains(part_of(towed_to_ridge(), from, 264, [144])) == [(:straight_climb, F64(264 - from))]
 }
 
 test "a part of a hover on tow is a launch up to the release" {
@@ -93,7 +88,7 @@ test "the limit on standing still goes by the whole log's ends" {
 test "a part that begins on tow isn't credited with the tow" {
   from = each(40, 44, 45, 134)
   shown = part_of(towed_to_ridge(), from, none)
-  expect gains(shown).last_items(2) == [(:launch, 320 - 2 * max(from - 44, 0)), (:glide, -60)]
+  expect gains(shown).last_items(2) == [(:launch, F64(320 - 2 * max(from - 44, 0))), (:glide, -60)]
   expect shown.climbed_cm() == 0 and shown.takeoffs.is_empty() == (from > 44)
 }
 
@@ -117,7 +112,7 @@ test "a part that ends before the release that's given isn't credited with the t
 test "a launch goes on to the end of the part's circle that the whole log's release is in" {
   var pilot = Pilot {}
   pilot.fly(241, turn: 15.0, climb: 1.0)
-  expect Flight.of(pilot.track(), [55]).launches[0].release == 73
+  expect pilot.flight([55]).launches[0].release == 73
   expect gains(part_of(pilot, 10, none, [55])) == [(:launch, 73), (:climb, 157)]
 }
 
@@ -125,11 +120,11 @@ test "a launch is widened to hold whole circles of the part" {
   var pilot = Pilot {}
   pilot.fly(20)
   pilot.fly(120, turn: 15.0)
-  flown = Flight.of(pilot.track())
+  flown = pilot.flight()
   found = flown.circles
   (first, release) = (found[1].first + 3, found[2].first + 3)
   whole = Launch { first, release, end: release }
-  launch = parts.cut_launches([whole], Part { first: 0, last: 139 }, flown.track, found)[0]
+  launch = cut_launches([whole], Part { first: 0, last: 139 }, flown.track, found)[0]
   expect launch.first == found[1].first and launch.release == found[2].last
 }
 
@@ -255,7 +250,7 @@ test "a landing stays whole if a part finds a circle inside it" {
   pilot.fly(40)
   pilot.roll_to_stop()
   shown = part_of(pilot, 30, 94)
-  expect Flight.of(pilot.track()).circles.is_empty() and shown.circles.size == 1
+  expect pilot.flight().circles.is_empty() and shown.circles.size == 1
   expect gains(shown) == [(:landing, -64)]
 }
 
@@ -263,10 +258,10 @@ test "standing still or a landing gives way to a circle that it would split" {
   var pilot = Pilot {}
   pilot.fly(60, turn: 15.0)
   pilot.fly(60)
-  flown = Flight.of(pilot.track())
+  flown = pilot.flight()
   (end, doing) = (flown.circles[1].last, each(Activity.standing, Activity.landing))
   whole = List.filled_by(120, at => if at < end - 2 { Activity.circling } else { doing })
   var labels = activity.first_draft(flown.track)
-  parts.mark_ground(whole, Part { first: 0, last: 119 }, flown.track, flown.circles, edit labels)
+  mark_ground(whole, Part { first: 0, last: 119 }, flown.track, flown.circles, edit labels)
   expect labels.find(doing) == end
 }
