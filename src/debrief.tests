@@ -1,5 +1,6 @@
 import vectors { vec2 }
-import ./pilot { Pilot, creeping, frozen }
+import ./faults { frozen }
+import ./pilot { Pilot, creeping }
 
 test "a debrief says where height was gained and where it was wasted" {
   var pilot = Pilot { wind: vec2(5.0, 0.0) }

@@ -1,6 +1,7 @@
 // These tests run the real main on a simulated machine.
 import server/scenarios { CommandResult, read_file, run_command, start_command, write_file }
-import ./pilot { Pilot, displaced }
+import ./faults { with_errors }
+import ./pilot { Pilot }
 import ./reports { expect_report }
 
 const short_log = "time,lat,lon,alt\n0,47,8,900\n4,47.001,8,896\n8,47.002,8,892\n"
@@ -292,7 +293,7 @@ fn in_the_air(has_spike: Bool) -> Text {
   pilot.fly(100, climb: 1.0)
   pilot.fly(41)
   if has_spike {
-    pilot.readings[10] = displaced(pilot.readings[10], up: 900.0)
+    pilot.readings = with_errors(pilot.readings, 10, up: [900.0])
   }
 
   log.to_csv(pilot.readings)
@@ -559,11 +560,7 @@ test "the map marks no release that's past the part's end" with scenarios {
 fn glide_with(errors: [F64]) -> Text {
   var pilot = Pilot {}
   pilot.fly(301)
-  for k, up in errors {
-    pilot.readings[100 + k] = displaced(pilot.readings[100 + k], up: up)
-  }
-
-  log.to_csv(pilot.readings)
+  log.to_csv(with_errors(pilot.readings, 100, up: errors))
 }
 
 fn uneven_burst() -> List<F64> {
@@ -598,10 +595,7 @@ test "an uneven burst doesn't end a launch" with scenarios {
   pilot.wait_and_roll()
   pilot.fly(200, climb: 3.0)
   pilot.fly(100)
-  for k, up in uneven_burst() {
-    pilot.readings[84 + k] = displaced(pilot.readings[84 + k], up: up)
-  }
-
+  pilot.readings = with_errors(pilot.readings, 84, up: uneven_burst())
   with_tool(() => {
     expect run_command("report -", input: log.to_csv(pilot.readings)).stdout
       .contains("Launches        +549 m\nClimbed         0 m\n")

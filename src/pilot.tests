@@ -85,21 +85,3 @@ fn Pilot.here(self) -> Reading {
   Reading.of(@ms, 60.0 + @position.y / 111_195.0, 8.0 + @position.x / 55_597.5, @altitude)
     else panic("a test flight stays in range")
 }
-
-// Moves a reading by some meters.
-pub fn displaced(reading: Reading, north: F64 = 0.0, up: F64 = 0.0) -> Reading {
-  latitude = reading.latitude + north / 111_195.0
-  Reading.of(reading.ms, latitude, reading.longitude, reading.altitude() + up)
-    else panic("a test flight stays in range")
-}
-
-// Has the `count` readings after `first` repeat its position.
-pub fn frozen(readings: [Reading], first: Int, count: Int) -> List<Reading> {
-  var log = copy readings
-  for at in first + 1..=first + count {
-    log[at].latitude = readings[first].latitude
-    log[at].longitude = readings[first].longitude
-  }
-
-  log
-}

@@ -1,21 +1,12 @@
 import vectors { vec2 }
-import ./pilot { Pilot, displaced, frozen }
+import ./faults { displaced, frozen, with_burst, with_errors, without }
+import ./pilot { Pilot }
 
 fn good_log(log_every_ms: Int = 1000) -> List<Reading> {
   var pilot = Pilot { log_every_ms }
   pilot.fly(150)
   pilot.fly(150, turn: 24.0, climb: 6.0)
   pilot.readings
-}
-
-fn without(readings: [Reading], first: Int, count: Int) -> List<Reading> {
-  readings[..first] + readings[first + count..]
-}
-
-fn with_burst(good: [Reading], first: Int, count: Int, north: F64, up: F64) -> List<Reading> {
-  var log = copy good
-  for at in first..first + count { log[at] = displaced(log[at], north, up) }
-  log
 }
 
 test "a good log loses nothing, however often it's written" {
@@ -45,9 +36,7 @@ test "a small spike goes, and its neighbors stay" {
   good = good_log()
   at = each(1, 2, 100, 200, 298)
   (north, up) = each((60.0, 0.0), (-100.0, 0.0), (0.0, 20.0), (0.0, -27.0))
-  var log = copy good
-  log[at] = displaced(log[at], north, up)
-  expect remove(log) == without(good, at, 1)
+  expect remove(with_burst(good, at, 1, north, up)) == without(good, at, 1)
 }
 
 test "a small spike goes from a fast glider's log, however often it's written" {
@@ -119,24 +108,18 @@ type Noise = Int where -40 <= it <= 40
 test "noise costs no readings, even near a reset altimeter" (noise: [(Noise, Noise); 30]) {
   good = good_log(each(100, 1000, 4000))
   middle = good.size / 2
-  var log = with_burst(good, middle, good.size - middle, north: 0.0, up: each(0.0, 300.0))
-  for k, (north, up) in noise {
-    at = middle - 15 + k
-    log[at] = displaced(log[at], F64(north) / 40.0 * 7.0, F64(up) / 40.0 * 3.0)
-  }
-
+  reset = with_burst(good, middle, good.size - middle, north: 0.0, up: each(0.0, 300.0))
+  north = noise.map(((fortieths, _)) => F64(fortieths) / 40.0 * 7.0)
+  up = noise.map(((_, fortieths)) => F64(fortieths) / 40.0 * 3.0)
+  log = with_errors(reset, middle - 15, north, up)
   expect remove(log) == log
 }
 
 test "a long spell of scattered readings doesn't cut the flight in two" {
   good = good_log(each(1000, 4000))
   third = good.size / 3
-  var log = copy good
-  for at in third..2 * third {
-    log[at] = displaced(log[at], north: F64(at % 7 + 1) * 50_000.0)
-  }
-
-  expect remove(log) == without(good, third, third)
+  north = List.filled_by(third, k => F64((third + k) % 7 + 1) * 50_000.0)
+  expect remove(with_errors(good, third, north)) == without(good, third, third)
 }
 
 test "an altimeter that's reset costs no readings" {
@@ -420,12 +403,8 @@ test "any burst of up to a minute, 200 to 500 m too high or low, leaves just the
 ) {
   good = steady_flight(step, 0.0, rate)
   (first, count) = (120 / step, each(seconds, 60) / step)
-  var log = copy good
-  for k, up in errors_of(levels, are_held: each(true, false))[..count] {
-    log[first + k] = displaced(log[first + k], up: up)
-  }
-
-  expect remove(log) == without(good, first, count)
+  errors = errors_of(levels, are_held: each(true, false))
+  expect remove(with_errors(good, first, up: errors[..count])) == without(good, first, count)
 }
 
 type WildCount = Int where 1 <= it <= 12
@@ -441,15 +420,14 @@ test "any minute of close bursts leaves just the good readings, in a thermal too
   good = steady_flight(step, F64(turn), rate)
   are_wild = counts.flat_map(((wild, tame)) => List.filled(wild, true) + List.filled(tame, false))
   (errors, is_even, is_sideways) = (errors_of(levels, false), each(true, false), each(true, false))
-  var log = copy good
-  for k in 0..60 / step {
-    (at, meters) = (120 / step + k, errors[if is_even { 0 } else { k }])
-    if not are_wild[k] { continue }
-    log[at] = if is_sideways {
-      displaced(log[at], north: meters * 10.0)
-    } else {
-      displaced(log[at], up: meters)
-    }
+  meters = List.filled_by(60 / step, k => {
+    if not are_wild[k] { 0.0 } else if is_even { errors[0] } else { errors[k] }
+  })
+
+  log = if is_sideways {
+    with_errors(good, 120 / step, north: meters.map(error => error * 10.0))
+  } else {
+    with_errors(good, 120 / step, up: meters)
   }
 
   expect remove(log) == log.filter(reading => good.has(reading))
@@ -458,7 +436,6 @@ test "any minute of close bursts leaves just the good readings, in a thermal too
 test "a lone good reading isn't lost with a wild one that's nearly level with it" {
   good = steady_flight(4, 0.0, 40)
   errors = [400, 500, 500, 0, 400, 400, 400, 400, 400, 200, 500, 500, 400, 500]
-  var log = copy good
-  for k, down in errors { log[30 + k] = displaced(log[30 + k], up: F64(-down)) }
+  log = with_errors(good, 30, up: errors.map(down => F64(-down)))
   expect remove(log) == without(without(good, 34, 10), 30, 3)
 }
