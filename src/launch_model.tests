@@ -1,41 +1,12 @@
 // Compares launches and landings with those of a slow, plain model of the rules.
-import vectors { vec2 }
 import ./activity
 import ./circles { Circle }
 import ./flight { Flight, Kind }
+import ./generated_flights { Leg, flown }
 import ./launches { BadRelease }
-import ./pilot { Pilot, creeping }
+import ./stretches { places, steps_of }
 import ./timeline
 import ./track { Track }
-
-pub data Leg { doing: Doing, tens_of_seconds: Tens, slope: Slope }
-pub type Doing = straight | slow_turn | quick_turn | stop | unlogged
-pub type Tens = Int where 1 <= it <= 9
-
-// What a leg gains. The meters lie on and beside the limits, alone and added up.
-pub type Slope = Int where 0 <= it < 12
-const leg_meters = [80, 79, 50, 30, 1, 0, 110, -1, -29, -30, -100, -200]
-
-// If the log ends high above all the rest, the glider can stand still anywhere.
-pub fn flown(legs: [Leg], begins_standing: Bool, ends_high: Bool = true) -> Track {
-  var pilot = Pilot { wind: vec2(2.0, 1.0), log_every_ms: 2000 }
-  if begins_standing { pilot.wait_and_roll() }
-  for leg in legs {
-    seconds = leg.tens_of_seconds * 10
-    climb = F64(leg_meters[leg.slope]) / F64(seconds)
-    match leg.doing {
-      :straight => pilot.fly(seconds, climb: climb)
-      :slow_turn => pilot.fly(seconds, 7.5, climb)
-      :quick_turn => pilot.fly(seconds, -14.0, climb)
-      :stop => pilot.roll(seconds, creeping)
-      :unlogged => pilot.fly_unlogged(seconds, climb: climb)
-    }
-  }
-
-  pilot.fly_unlogged(600, climb: if ends_high { 5.0 } else { -1.0 })
-  pilot.fly(10)
-  pilot.track()
-}
 
 data Model { track: Track, found: List<Circle>, stands: List<Bool> }
 
@@ -44,8 +15,6 @@ fn Model.of(track: Track) -> Model {
   labels = activity.label(track, found, activity.first_draft(track))
   Model { track, found, stands: labels.map(doing => doing is :standing) }
 }
-
-fn places(first: Int, end: Int) -> List<Int> { List.filled_by(end - first, k => first + k) }
 
 fn Model.takeoffs(self) -> List<Int> {
   places(1, @stands.size).filter(at => @stands[at - 1] and not @stands[at])
@@ -98,13 +67,6 @@ fn Model.launches(self, given: [Int]) -> List<(Int, Int)>? {
   })
 }
 
-// The readings from which a step to the next one is in a stretch of this kind.
-fn steps_of(flight: Flight, kind: Kind) -> List<Int> {
-  flight.stretches
-    .filter(stretch => stretch.kind == kind)
-    .flat_map(stretch => places(stretch.span.first, stretch.span.last))
-}
-
 fn gaps_of(flight: Flight) -> List<timeline.Entry> {
   timeline.entries(flight).filter(entry => entry.content is :gap)
 }
@@ -140,15 +102,6 @@ test "the launches are the model's, and no release changes the gaps or the wind"
   }
 }
 
-test "a stop is a straight climb if the short glide after a release gives it a rise" {
-  legs = [(Doing.straight, 1), (Doing.stop, 2), (Doing.straight, 1)].map(
-    ((doing, tens_of_seconds)) => Leg { doing, tens_of_seconds, slope: 0 }
-  )
-  track = flown(legs, begins_standing: false)
-  expect steps_of(Flight.of(track), :standing) == places(10, 19)
-  expect steps_of(Flight.of(track, [1]), :straight_climb) == places(1, 19)
-}
-
 test "the landings are the model's" (legs: [Leg; 10], begins_standing: Bool) {
   flight = Flight.of(flown(legs, begins_standing))
   track = flight.track
@@ -164,19 +117,4 @@ test "the landings are the model's" (legs: [Leg; 10], begins_standing: Bool) {
   }
 
   expect steps_of(flight, :landing) == expected
-}
-
-test "circling doesn't take in a brief stop just after a release" {
-  legs = [
-    (Doing.stop, 2),
-    (Doing.unlogged, 2),
-    (Doing.quick_turn, 4),
-    (Doing.stop, 2),
-    (Doing.quick_turn, 4),
-  ].map(((doing, tens_of_seconds)) => Leg { doing, tens_of_seconds, slope: 0 })
-  track = flown(legs, begins_standing: true)
-
-  // The stop also takes the short glide after the release, since a launch takes none.
-  expect steps_of(Flight.of(track, [127]), :standing)
-    == (steps_of(Flight.of(track), :standing) + places(54, 57)).sorted()
 }

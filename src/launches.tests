@@ -1,9 +1,10 @@
 import server/scenarios
 import ./flight { Flight, Kind }
+import ./generated_flights { Doing, Leg }
 import ./log
 import ./pilot { Pilot, creeping }
 import ./reports { expect_report }
-import ./stretches { gains, kinds }
+import ./stretches { gains, kinds, places, steps_of }
 
 // Takes off after 44 seconds, and gains these meters in the next 50.
 fn towed(meters: F64) -> Pilot {
@@ -272,4 +273,28 @@ test "a second tow after the recorder was off is a launch if both releases are g
 
       """,
   )
+}
+
+test "a stop is a straight climb if the short glide after a release gives it a rise" {
+  legs = [(Doing.straight, 1), (Doing.stop, 2), (Doing.straight, 1)].map(
+    ((doing, tens_of_seconds)) => Leg { doing, tens_of_seconds, slope: 0 }
+  )
+  track = generated_flights.flown(legs, begins_standing: false)
+  expect steps_of(Flight.of(track), :standing) == places(10, 19)
+  expect steps_of(Flight.of(track, [1]), :straight_climb) == places(1, 19)
+}
+
+test "circling doesn't take in a brief stop just after a release" {
+  legs = [
+    (Doing.stop, 2),
+    (Doing.unlogged, 2),
+    (Doing.quick_turn, 4),
+    (Doing.stop, 2),
+    (Doing.quick_turn, 4),
+  ].map(((doing, tens_of_seconds)) => Leg { doing, tens_of_seconds, slope: 0 })
+  track = generated_flights.flown(legs, begins_standing: true)
+
+  // The stop also takes the short glide after the release, since a launch takes none.
+  expect steps_of(Flight.of(track, [127]), :standing)
+    == (steps_of(Flight.of(track), :standing) + places(54, 57)).sorted()
 }

@@ -4,7 +4,7 @@ import ./activity { Activity }
 import ./debrief
 import ./film { Film }
 import ./flight { Flight, Kind, Stretch }
-import ./launch_model { Leg }
+import ./generated_flights { Leg }
 import ./launches { BadRelease, Launch }
 import ./map
 import ./pilot { Pilot, creeping }
@@ -151,7 +151,7 @@ test "a part is divided like a log of just its readings, where both are all free
   length: u16,
   release: u8,
 ) {
-  logged = launch_model.flown(legs, begins_standing, ends_high)
+  logged = generated_flights.flown(legs, begins_standing, ends_high)
   var given: List<Int> = [Int(release)]
   if each(true, false) { given.clear() }
   whole = Flight.of(logged, given) catch BadRelease(_) { return }
@@ -229,7 +229,7 @@ test "a part's standing still, launches and landings are the whole log's" (
 ) {
   var given = List<Int>()
   if release is some(seconds) { given.push(seconds) }
-  logged = launch_model.flown(legs, begins_standing, ends_high)
+  logged = generated_flights.flown(legs, begins_standing, ends_high)
   whole = Flight.of(logged, given) catch BadRelease(_) { return }
   edges = edges_of(whole)
   for (one, other) in picks {

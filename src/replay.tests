@@ -1,6 +1,6 @@
 import vectors { vec2 }
 import ./flight { Flight }
-import ./launch_model { Leg }
+import ./generated_flights { Leg }
 import ./launches { BadRelease }
 import ./pilot { Pilot }
 import ./reading { Reading }
@@ -49,7 +49,7 @@ test "any readings make a replay that plays" (readings: List<Reading>, gap: trac
 }
 
 test "any launches and landings make a replay that plays" (legs: [Leg; 6], release: u8) {
-  track = launch_model.flown(legs, begins_standing: true)
+  track = generated_flights.flown(legs, begins_standing: true)
   flown = Flight.of(track, release_seconds: [Int(release)]) catch BadRelease(_) { Flight.of(track) }
   picture = draw(Film.of(flown))
   expect_playable(picture)
@@ -385,7 +385,7 @@ test "a part's chart marks the whole log's minutes, or else its own start" {
 }
 
 test "any part makes a replay that plays" (legs: [Leg; 6], from: u8, seconds: u8) {
-  whole = Flight.of(launch_model.flown(legs, begins_standing: true))
+  whole = Flight.of(generated_flights.flown(legs, begins_standing: true))
   part = whole.track.part_between(Int(from), Int(from) + seconds) else return
   expect_playable(draw(Film.of(whole.cut_to(part))))
 }
