@@ -1,8 +1,8 @@
 import vectors { vec2 }
 import server/scenarios
+import ./command { expect_report }
 import ./log
 import ./pilot { Pilot, creeping }
-import ./reports { expect_report }
 import ./stretches { gains, kinds }
 
 test "a flight divides into its climbs and glides" {

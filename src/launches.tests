@@ -1,9 +1,9 @@
 import server/scenarios
+import ./command { expect_report }
 import ./flight { Flight, Kind }
 import ./generated_flights { Doing, Leg }
 import ./log
 import ./pilot { Pilot, creeping }
-import ./reports { expect_report }
 import ./stretches { gains, kinds, places, steps_of }
 
 // Takes off after 44 seconds, and gains these meters in the next 50.

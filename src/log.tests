@@ -1,7 +1,7 @@
 import vectors { vec2 }
 import server/scenarios
+import ./command { expect_report }
 import ./pilot { Pilot }
-import ./reports { expect_report }
 import ./words
 
 const header = "time,latitude,longitude,altitude\n"

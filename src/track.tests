@@ -1,7 +1,7 @@
 import server/scenarios
+import ./command { expect_report }
 import ./log
 import ./pilot { Pilot }
-import ./reports { expect_report }
 
 // Ten readings, a silence of this many seconds, and ten more.
 fn silent_for(seconds: Int) -> Pilot {
