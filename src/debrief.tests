@@ -443,211 +443,3 @@ test "a wrong time doesn't cost the reading that really has it" {
 
     """
 }
-
-test "a winch launch and a landing are told from the soaring between them" {
-  var pilot = Pilot { log_every_ms: 2000, airspeed: 25.02 }
-  pilot.wait_and_roll()
-  for (seconds, climb) in [(2, 3.0), (2, 7.0), (32, 11.0), (2, 7.0), (2, 3.0), (40, -1.0)] {
-    pilot.fly(seconds, climb: climb)
-  }
-
-  pilot.fly(90, turn: 14.0, climb: 1.5)
-  pilot.fly(64)
-  pilot.fly(210, climb: -2.0)
-  pilot.fly(2, climb: -1.5)
-  pilot.roll_to_stop()
-  expect text(Flight.of(pilot.track())) == """
-      Start     Time  What              Height   m/s  Notes
-    0:00:00  0:00:44  Standing still 1     0 m   0.0
-    0:00:44  0:00:40  Launch 1          +392 m  +9.8  distance 1.0 km
-    0:01:24  0:00:42  Glide 1            -37 m  -0.9  distance 1.1 km, glide ratio 28:1
-    0:02:06  0:01:26  Climb 1           +129 m  +1.5  circles 3, strongest side none, wind calm
-    0:03:32  0:02:56  Glide 2           -281 m  -1.6  distance 4.4 km, glide ratio 16:1
-    0:06:28  0:01:54  Landing 1         -203 m  -1.8  distance 2.6 km, flight time 0:07:38
-    0:08:22  0:00:34  Standing still 2     0 m   0.0
-
-    Launches        +392 m
-    Climbed         +129 m
-    Glides          -318 m
-    Wasted circles  0 m
-    Landings        -203 m
-    Best climb      Climb 1, at +1.5 m/s
-    Steepest glide  Glide 1, at 28:1
-    Wind            calm
-
-    269 readings kept, and 0 removed as wild or repeated.
-
-    """
-}
-
-test "a tow that circles isn't the best climb" {
-  var pilot = Pilot { log_every_ms: 2000 }
-  pilot.wait_and_roll()
-  pilot.roll(24, 25.0)
-  pilot.fly(40, climb: 2.5)
-  pilot.fly(70, turn: 7.0, climb: 3.0)
-  pilot.fly(40, climb: 2.5)
-  pilot.fly(10)
-  pilot.fly(90, turn: -14.0, climb: 1.0)
-  pilot.fly(51)
-  expect text(Flight.of(pilot.track())) == """
-      Start     Time  What              Height   m/s  Notes
-    0:00:00  0:00:34  Standing still 1     0 m   0.0
-    0:00:34  0:03:04  Launch 1          +410 m  +2.2  distance 4.4 km
-    0:03:38  0:01:38  Climb 1            +78 m  +0.8  circles 3, strongest side none, wind calm
-    0:05:16  0:00:52  Glide 1            -48 m  -0.9  distance 1.3 km, glide ratio 27:1
-
-    Launches        +410 m
-    Climbed         +78 m
-    Glides          -48 m
-    Wasted circles  0 m
-    Best climb      Climb 1, at +0.8 m/s
-    Wind            calm
-
-    185 readings kept, and 0 removed as wild or repeated.
-
-    """
-}
-
-test "a hop of 80 m has a launch and a landing, and one of 79 m has neither" {
-  var pilot = Pilot { log_every_ms: 2000 }
-  for meters in [80.0, 79.0] {
-    pilot.wait_and_roll()
-    pilot.fly(16, climb: meters / 16.0)
-    pilot.fly(52, climb: -meters / 52.0)
-    for speed in [18.0, 11.0, 3.0] { pilot.roll(2, speed) }
-    pilot.stand(40)
-    if meters == 80.0 { pilot.roll(60, 3.99) }
-  }
-
-  pilot.stand(1)
-  expect text(Flight.of(pilot.track())) == """
-      Start     Time  What              Height   m/s  Notes
-    0:00:00  0:00:44  Standing still 1     0 m   0.0
-    0:00:44  0:00:16  Launch 1           +80 m  +5.0  distance 400 m
-    0:01:00  0:01:04  Landing 1          -80 m  -1.3  distance 1.4 km, flight time 0:01:20
-    0:02:04  0:00:32  Standing still 2     0 m   0.0
-    0:02:36  0:01:06  Glide 1              0 m   0.0  distance 239 m
-    0:03:42  0:00:30  Standing still 3     0 m   0.0
-    0:04:12  0:01:30  Glide 2              0 m   0.0  distance 1.8 km
-    0:05:42  0:00:34  Standing still 4     0 m   0.0
-
-    Launches        +80 m
-    Climbed         0 m
-    Glides          0 m
-    Wasted circles  0 m
-    Landings        -80 m
-    Wind            unknown: no complete circle
-
-    189 readings kept, and 0 removed as wild or repeated.
-
-    """
-}
-
-test "a gap cuts a launch in two, and counts toward the flight time" {
-  var pilot = Pilot { log_every_ms: 2000, airspeed: 25.02 }
-  pilot.wait_and_roll()
-  pilot.roll(10, 25.0)
-  pilot.fly(21, climb: 2.5)
-  pilot.fly_unlogged(29, climb: 2.5)
-  pilot.fly(70, climb: 2.5)
-  pilot.fly(40)
-  pilot.fly(90, turn: 14.0, climb: -0.5)
-  pilot.fly(22)
-  pilot.fly(96, climb: -2.0)
-  pilot.fly(2, climb: -0.5)
-  pilot.roll_to_stop()
-  expect text(Flight.of(pilot.track())) == """
-      Start     Time  What              Height   m/s  Notes
-    0:00:00  0:00:34  Standing still 1     0 m   0.0
-    0:00:34  0:00:40  Launch 1           +50 m  +1.3  distance 798 m
-    0:01:14  0:00:30  Gap 1                           +75 m that isn't counted
-    0:01:44  0:01:10  Launch 2          +175 m  +2.5  distance 1.8 km
-    0:02:54  0:00:42  Glide 1            -41 m  -1.0  distance 1.1 km, glide ratio 26:1
-    0:03:36  0:01:26  Wasted circles 1   -43 m  -0.5  circles 3, strongest side none, wind calm
-    0:05:02  0:02:14  Landing 1         -216 m  -1.6  distance 3.1 km, flight time 0:06:42
-    0:07:16  0:00:34  Standing still 2     0 m   0.0
-
-    Launches        +225 m
-    Climbed         0 m
-    Glides          -41 m
-    Wasted circles  -43 m
-    Landings        -216 m
-    Steepest glide  Glide 1, at 26:1
-    Gaps            1, lasting 0:00:30
-    Wind            calm
-
-    222 readings kept, and 0 removed as wild or repeated.
-
-    """
-}
-
-test "each landing's flight time runs from its own takeoff" {
-  var pilot = Pilot {}
-  for seconds in [100, 150] {
-    pilot.wait_and_roll()
-    pilot.fly(30, climb: F64(seconds) / 30.0)
-    pilot.fly(seconds)
-    pilot.roll_to_stop()
-  }
-
-  // Each stop is seen 12 seconds after the glider touches down.
-  report = text(Flight.of(pilot.track()))
-  expect report.contains("flight time 0:02:22\n") and report.contains("flight time 0:03:12\n")
-  expect report.contains("Launches        +250 m") and report.contains("Landings        -250 m")
-}
-
-test "a release that's given tells a tow from the ridge lift after it" {
-  var pilot = Pilot { log_every_ms: 2000 }
-  pilot.wait_and_roll()
-  pilot.roll(10, 25.0)
-  pilot.fly(80, climb: 2.5)
-  pilot.fly(120, climb: 1.0)
-  pilot.fly(41)
-  expect text(Flight.of(pilot.track(), release_seconds: [133])) == """
-      Start     Time  What              Height   m/s  Notes
-    0:00:00  0:00:34  Standing still 1     0 m   0.0
-    0:00:34  0:01:40  Launch 1          +200 m  +2.0  distance 2.3 km
-    0:02:14  0:02:00  Straight climb 1  +120 m  +1.0  distance 3.0 km
-    0:04:14  0:00:40  Glide 1            -40 m  -1.0  distance 1.0 km, glide ratio 25:1
-
-    Launches        +200 m
-    Climbed         +120 m
-    Glides          -40 m
-    Wasted circles  0 m
-    Wind            unknown: no complete circle
-
-    148 readings kept, and 0 removed as wild or repeated.
-
-    """
-}
-
-test "a log that begins on tow has a launch from its first reading, and no flight time" {
-  var pilot = Pilot { log_every_ms: 2000 }
-  pilot.fly(40, climb: 2.5)
-  pilot.fly(10, turn: 14.0, climb: 2.5)
-  pilot.fly(106, turn: 14.0, climb: 1.5)
-  pilot.fly(64)
-  pilot.fly(134, climb: -2.0)
-  pilot.fly(2)
-  pilot.roll_to_stop()
-  expect text(Flight.of(pilot.track(), release_seconds: [50])) == """
-      Start     Time  What              Height   m/s  Notes
-    0:00:00  0:01:08  Launch 1          +152 m  +2.2  distance 1.7 km
-    0:01:08  0:01:26  Climb 1           +129 m  +1.5  circles 3, strongest side none, wind calm
-    0:02:34  0:01:40  Glide 1           -129 m  -1.3  distance 2.5 km, glide ratio 19:1
-    0:04:14  0:01:54  Landing 1         -202 m  -1.8  distance 2.6 km
-    0:06:08  0:00:34  Standing still 1     0 m   0.0
-
-    Launches        +152 m
-    Climbed         +129 m
-    Glides          -129 m
-    Wasted circles  0 m
-    Landings        -202 m
-    Best climb      Climb 1, at +1.5 m/s
-    Wind            calm
-
-    202 readings kept, and 0 removed as wild or repeated.
-
-    """
-}

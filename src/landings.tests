@@ -1,4 +1,5 @@
-import ./flight { Flight, Kind }
+import ./debrief
+import ./flight { Kind }
 import ./pilot { Pilot }
 import ./stretches { gains }
 
@@ -47,4 +48,19 @@ test "a landing doesn't reach back past a gap" {
   pilot.fly(50)
   pilot.roll_to_stop()
   expect gains(pilot.flight()) == [(:glide, -100), (:landing, -50), (:standing, 0)]
+}
+
+test "each landing's flight time runs from its own takeoff" {
+  var pilot = Pilot {}
+  for seconds in [100, 150] {
+    pilot.wait_and_roll()
+    pilot.fly(30, climb: F64(seconds) / 30.0)
+    pilot.fly(seconds)
+    pilot.roll_to_stop()
+  }
+
+  // Each stop is seen 12 seconds after the glider touches down.
+  report = debrief.text(pilot.flight())
+  expect report.contains("flight time 0:02:22\n") and report.contains("flight time 0:03:12\n")
+  expect report.contains("Launches        +250 m") and report.contains("Landings        -250 m")
 }

@@ -232,3 +232,40 @@ test "a flight is reported from timestamps, in columns of any order" with scenar
       """,
   )
 }
+
+// A glide, a climb and another glide, from 9:57:00 to 10:01:02.
+fn morning_flight() -> Text {
+  var pilot = Pilot { log_every_ms: 2000, airspeed: 24.97, ms: 35_820_000 }
+  pilot.fly(62)
+  pilot.fly(110, turn: 14.0, climb: 2.0)
+  pilot.fly(71)
+  var text = "time,lat,lon,alt\n"
+  for fix in pilot.readings {
+    text.add("{words.whole_clock(fix.ms / 1000)},{fix.latitude},{fix.longitude},{fix.altitude()}\n")
+  }
+
+  text
+}
+
+test "a log keeps its readings from before 10:00:00" with scenarios {
+  expect_report(
+    morning_flight(),
+    "",
+    """
+        Start     Time  What     Height   m/s  Notes
+      0:00:00  0:01:04  Glide 1   -58 m  -0.9  distance 1.6 km, glide ratio 28:1
+      0:01:04  0:01:46  Climb 1  +212 m  +2.0  circles 4, strongest side none, wind calm
+      0:02:50  0:01:12  Glide 2   -66 m  -0.9  distance 1.8 km, glide ratio 27:1
+
+      Climbed         +212 m
+      Glides          -124 m
+      Wasted circles  0 m
+      Best climb      Climb 1, at +2.0 m/s
+      Steepest glide  Glide 1, at 28:1
+      Wind            calm
+
+      122 readings kept, and 0 removed as wild or repeated.
+
+      """,
+  )
+}

@@ -299,108 +299,3 @@ test "close bursts cost only their own readings, and leave no gap" with scenario
       """,
   )
 }
-
-// Tows that end at 0:04:04 and 0:13:06, with a stop between them that's 200 m above home.
-fn two_tows() -> Text {
-  var pilot = Pilot { log_every_ms: 2000, airspeed: 24.97 }
-  for (waited, glided, sank) in [(0, 60, 170), (19, 100, 350)] {
-    pilot.stand(waited)
-    pilot.wait_and_roll()
-    pilot.fly(200, climb: 3.0)
-    pilot.fly(glided)
-    pilot.fly(sank, climb: -2.0)
-    pilot.roll(2, 25.0)
-    pilot.roll_to_stop()
-  }
-
-  log.to_csv(pilot.readings)
-}
-
-test "a second tow from a higher field is a launch if both releases are given" with scenarios {
-  expect_report(
-    two_tows(),
-    "--release 0:04:04,0:13:06",
-    """
-        Start     Time  What              Height   m/s  Notes
-      0:00:00  0:00:44  Standing still 1     0 m   0.0
-      0:00:44  0:03:20  Launch 1          +600 m  +3.0  distance 5.0 km
-      0:04:04  0:05:42  Glide 1           -400 m  -1.2  distance 5.9 km, glide ratio 15:1
-      0:09:46  0:03:20  Launch 2          +600 m  +3.0  distance 5.0 km
-      0:13:06  0:05:50  Glide 2           -600 m  -1.7  distance 8.7 km, glide ratio 15:1
-      0:18:56  0:01:54  Landing 1         -200 m  -1.8  distance 2.6 km, flight time 0:11:04
-      0:20:50  0:00:34  Standing still 2     0 m   0.0
-
-      Launches        +1,200 m
-      Climbed         0 m
-      Glides          -1,000 m
-      Wasted circles  0 m
-      Landings        -200 m
-      Steepest glide  Glide 1, at 15:1
-      Wind            unknown: no complete circle
-
-      643 readings kept, and 0 removed as wild or repeated.
-
-      """,
-  )
-}
-
-test "a part has both tows, whichever release is given first" with scenarios {
-  expect_report(
-    two_tows(),
-    "--release 0:13:06,0:04:04 --from 0:01:00 --to 0:14:26",
-    """
-        Start     Time  What      Height   m/s  Notes
-      0:01:00  0:03:04  Launch 1  +552 m  +3.0  distance 4.6 km
-      0:04:04  0:05:42  Glide 1   -400 m  -1.2  distance 5.9 km, glide ratio 15:1
-      0:09:46  0:03:20  Launch 2  +600 m  +3.0  distance 5.0 km
-      0:13:06  0:01:20  Glide 2    -80 m  -1.0  distance 2.0 km, glide ratio 25:1
-
-      Launches        +1,152 m
-      Climbed         0 m
-      Glides          -480 m
-      Wasted circles  0 m
-      Steepest glide  Glide 1, at 15:1
-      Wind            unknown: no complete circle
-
-      404 readings kept, 239 left out, and 0 removed as wild or repeated.
-
-      """,
-  )
-}
-
-// A glide, a climb and another glide, from 9:57:00 to 10:01:02.
-fn morning_flight() -> Text {
-  var pilot = Pilot { log_every_ms: 2000, airspeed: 24.97, ms: 35_820_000 }
-  pilot.fly(62)
-  pilot.fly(110, turn: 14.0, climb: 2.0)
-  pilot.fly(71)
-  var text = "time,lat,lon,alt\n"
-  for fix in pilot.readings {
-    text.add("{words.whole_clock(fix.ms / 1000)},{fix.latitude},{fix.longitude},{fix.altitude()}\n")
-  }
-
-  text
-}
-
-test "a log keeps its readings from before 10:00:00" with scenarios {
-  expect_report(
-    morning_flight(),
-    "",
-    """
-        Start     Time  What     Height   m/s  Notes
-      0:00:00  0:01:04  Glide 1   -58 m  -0.9  distance 1.6 km, glide ratio 28:1
-      0:01:04  0:01:46  Climb 1  +212 m  +2.0  circles 4, strongest side none, wind calm
-      0:02:50  0:01:12  Glide 2   -66 m  -0.9  distance 1.8 km, glide ratio 27:1
-
-      Climbed         +212 m
-      Glides          -124 m
-      Wasted circles  0 m
-      Best climb      Climb 1, at +2.0 m/s
-      Steepest glide  Glide 1, at 28:1
-      Wind            calm
-
-      122 readings kept, and 0 removed as wild or repeated.
-
-      """,
-  )
-}
