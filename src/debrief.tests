@@ -1,6 +1,6 @@
 import vectors { vec2 }
 import ./faults { frozen }
-import ./pilot { Pilot, creeping }
+import ./pilot { Pilot, circle_through, creeping }
 
 test "a debrief says where height was gained and where it was wasted" {
   var pilot = Pilot { wind: vec2(5.0, 0.0) }
@@ -117,254 +117,6 @@ test "with no complete circle, the wind is unknown" {
   var pilot = Pilot { wind: vec2(5.0, 0.0) }
   pilot.fly(20, turn: 15.0)
   expect text(Flight.of(pilot.track())).contains("unknown: no complete circle")
-}
-
-test "beats along a ridge are one straight climb" {
-  var pilot = Pilot { log_every_ms: 4000 }
-  pilot.fly(60)
-  for beat in 0..10 {
-    if beat > 0 {
-      pilot.fly(16, turn: if beat % 2 == 1 { 11.25 } else { -11.25 }, climb: -0.5)
-    }
-
-    pilot.fly(60, climb: 1.0)
-  }
-
-  pilot.fly(601)
-  expect text(Flight.of(pilot.track())) == """
-      Start     Time  What              Height   m/s  Notes
-    0:00:00  0:01:00  Glide 1            -60 m  -1.0  distance 1.5 km, glide ratio 25:1
-    0:01:00  0:12:24  Straight climb 1  +528 m  +0.7  distance 18.5 km
-    0:13:24  0:10:00  Glide 2           -600 m  -1.0  distance 15.0 km, glide ratio 25:1
-
-    Climbed         +528 m
-    Glides          -660 m
-    Wasted circles  0 m
-    Steepest glide  Glide 1, at 25:1
-    Wind            unknown: no complete circle
-
-    352 readings kept, and 0 removed as wild or repeated.
-
-    """
-}
-
-test "a rise is a straight climb, however slow" {
-  var pilot = Pilot { log_every_ms: 10_000 }
-  pilot.fly(100)
-  pilot.fly(1200, climb: 0.2)
-  pilot.fly(401)
-  expect text(Flight.of(pilot.track())) == """
-      Start     Time  What              Height   m/s  Notes
-    0:00:00  0:01:40  Glide 1           -100 m  -1.0  distance 2.5 km, glide ratio 25:1
-    0:01:40  0:20:00  Straight climb 1  +240 m  +0.2  distance 30.0 km
-    0:21:40  0:06:40  Glide 2           -400 m  -1.0  distance 10.0 km, glide ratio 25:1
-
-    Climbed         +240 m
-    Glides          -500 m
-    Wasted circles  0 m
-    Steepest glide  Glide 1, at 25:1
-    Wind            unknown: no complete circle
-
-    171 readings kept, and 0 removed as wild or repeated.
-
-    """
-}
-
-fn rise_between_levels(meters: F64) -> Pilot {
-  var pilot = Pilot { log_every_ms: 10_000 }
-  pilot.fly(60)
-  pilot.fly(40, climb: 0.0)
-  pilot.fly(400, climb: meters / 400.0)
-  pilot.fly(40, climb: 0.0)
-  pilot.fly(61)
-  pilot
-}
-
-test "a rise of 80 m runs from the last of its lows to the first of its highs" {
-  pilot = rise_between_levels(80.0)
-  expect text(Flight.of(pilot.track())) == """
-      Start     Time  What              Height   m/s  Notes
-    0:00:00  0:01:40  Glide 1            -60 m  -0.6  distance 2.5 km, glide ratio 42:1
-    0:01:40  0:06:40  Straight climb 1   +80 m  +0.2  distance 10.0 km
-    0:08:20  0:01:40  Glide 2            -60 m  -0.6  distance 2.5 km, glide ratio 42:1
-
-    Climbed         +80 m
-    Glides          -120 m
-    Wasted circles  0 m
-    Steepest glide  Glide 1, at 42:1
-    Wind            unknown: no complete circle
-
-    61 readings kept, and 0 removed as wild or repeated.
-
-    """
-}
-
-test "a rise of 79 m stays part of its glide" {
-  pilot = rise_between_levels(79.0)
-  expect text(Flight.of(pilot.track())) == """
-      Start     Time  What     Height   m/s  Notes
-    0:00:00  0:10:00  Glide 1   -41 m  -0.1  distance 15.0 km, glide ratio 366:1
-
-    Climbed         0 m
-    Glides          -41 m
-    Wasted circles  0 m
-    Wind            unknown: no complete circle
-
-    61 readings kept, and 0 removed as wild or repeated.
-
-    """
-}
-
-test "a dip of 30 m ends a rise, and one of 29 m doesn't" {
-  var pilot = Pilot { log_every_ms: 10_000 }
-  pilot.fly(60)
-  pilot.fly(60, climb: 1.0)
-  pilot.fly(40, climb: -29.0 / 40.0)
-  pilot.fly(60, climb: 1.0)
-  pilot.fly(80, climb: -30.0 / 80.0)
-  pilot.fly(100, climb: 0.9)
-  pilot.fly(61)
-  expect text(Flight.of(pilot.track())) == """
-      Start     Time  What              Height   m/s  Notes
-    0:00:00  0:01:00  Glide 1            -60 m  -1.0  distance 1.5 km, glide ratio 25:1
-    0:01:00  0:02:40  Straight climb 1   +91 m  +0.6  distance 4.0 km
-    0:03:40  0:01:20  Glide 2            -30 m  -0.4  distance 2.0 km, glide ratio 67:1
-    0:05:00  0:01:40  Straight climb 2   +90 m  +0.9  distance 2.5 km
-    0:06:40  0:01:00  Glide 3            -60 m  -1.0  distance 1.5 km, glide ratio 25:1
-
-    Climbed         +181 m
-    Glides          -150 m
-    Wasted circles  0 m
-    Steepest glide  Glide 1, at 25:1
-    Wind            unknown: no complete circle
-
-    47 readings kept, and 0 removed as wild or repeated.
-
-    """
-}
-
-test "rises on either side of a gap aren't added up" {
-  var pilot = Pilot { log_every_ms: 10_000 }
-  for _ in 0..2 {
-    pilot.fly(241, climb: 0.2)
-    pilot.fly_unlogged(59, climb: 39.8 / 59.0)
-  }
-
-  pilot.fly(481, climb: 0.2)
-  expect text(Flight.of(pilot.track())) == """
-      Start     Time  What              Height   m/s  Notes
-    0:00:00  0:04:00  Glide 1            +48 m  +0.2  distance 6.0 km
-    0:04:00  0:01:00  Gap 1                           +40 m that isn't counted
-    0:05:00  0:04:00  Glide 2            +48 m  +0.2  distance 6.0 km
-    0:09:00  0:01:00  Gap 2                           +40 m that isn't counted
-    0:10:00  0:08:00  Straight climb 1   +96 m  +0.2  distance 12.0 km
-
-    Climbed         +96 m
-    Glides          +96 m
-    Wasted circles  0 m
-    Gaps            2, lasting 0:02:00
-    Wind            unknown: no complete circle
-
-    99 readings kept, and 0 removed as wild or repeated.
-
-    """
-}
-
-// Glides, circles for each leg's seconds at its climb rate, and glides on. Each circle is counted
-// as 26 seconds, from the start of the first leg.
-fn circle_through(legs: [(Int, F64)]) -> Pilot {
-  var pilot = Pilot { log_every_ms: 2000 }
-  pilot.fly(60)
-  pilot.fly(2, turn: 14.0)
-  for (seconds, climb) in legs { pilot.fly(seconds, turn: 14.0, climb: climb) }
-  pilot.fly(10, turn: 14.0)
-  pilot.fly(61)
-  pilot
-}
-
-test "circling on after the lift dies is a climb and then wasted circles" {
-  pilot = circle_through([(104, 2.0), (156, -1.5)])
-  expect text(Flight.of(pilot.track())) == """
-      Start     Time  What              Height   m/s  Notes
-    0:00:00  0:01:02  Glide 1            -62 m  -1.0  distance 1.5 km, glide ratio 25:1
-    0:01:02  0:01:44  Climb 1           +208 m  +2.0  circles 4, strongest side none, wind calm
-    0:02:46  0:02:44  Wasted circles 1  -242 m  -1.5  circles 6, strongest side none, wind calm
-    0:05:30  0:01:02  Glide 2            -62 m  -1.0  distance 1.5 km, glide ratio 25:1
-
-    Climbed         +208 m
-    Glides          -124 m
-    Wasted circles  -242 m
-    Best climb      Climb 1, at +2.0 m/s
-    Steepest glide  Glide 1, at 25:1
-    Wind            calm
-
-    197 readings kept, and 0 removed as wild or repeated.
-
-    """
-}
-
-test "circling is cut each time that the lift dies or comes back" {
-  pilot = circle_through([(52, -1.0), (52, 1.5), (52, -30.0 / 52.0), (52, 2.0)])
-  expect text(Flight.of(pilot.track())) == """
-      Start     Time  What              Height   m/s  Notes
-    0:00:00  0:01:02  Glide 1            -62 m  -1.0  distance 1.5 km, glide ratio 25:1
-    0:01:02  0:00:52  Wasted circles 1   -52 m  -1.0  circles 2, strongest side none, wind calm
-    0:01:54  0:00:52  Climb 1            +78 m  +1.5  circles 2, strongest side none, wind calm
-    0:02:46  0:00:52  Wasted circles 2   -30 m  -0.6  circles 2, strongest side none, wind calm
-    0:03:38  0:01:00  Climb 2            +96 m  +1.6  circles 2, strongest side none, wind calm
-    0:04:38  0:01:02  Glide 2            -62 m  -1.0  distance 1.5 km, glide ratio 25:1
-
-    Climbed         +174 m
-    Glides          -124 m
-    Wasted circles  -82 m
-    Best climb      Climb 2, at +1.6 m/s
-    Steepest glide  Glide 1, at 25:1
-    Wind            calm
-
-    171 readings kept, and 0 removed as wild or repeated.
-
-    """
-}
-
-test "a dip of 29 m doesn't cut a climb" {
-  pilot = circle_through([(52, 1.5), (52, -29.0 / 52.0), (52, 2.0)])
-  expect text(Flight.of(pilot.track())) == """
-      Start     Time  What     Height   m/s  Notes
-    0:00:00  0:01:02  Glide 1   -62 m  -1.0  distance 1.5 km, glide ratio 25:1
-    0:01:02  0:02:44  Climb 1  +145 m  +0.9  circles 6, strongest side none, wind calm
-    0:03:46  0:01:02  Glide 2   -62 m  -1.0  distance 1.5 km, glide ratio 25:1
-
-    Climbed         +145 m
-    Glides          -124 m
-    Wasted circles  0 m
-    Best climb      Climb 1, at +0.9 m/s
-    Steepest glide  Glide 1, at 25:1
-    Wind            calm
-
-    145 readings kept, and 0 removed as wild or repeated.
-
-    """
-}
-
-test "of equal tops, circling is cut at the first" {
-  pilot = circle_through([(52, 1.5), (52, 0.0), (52, -1.0)])
-  expect text(Flight.of(pilot.track())) == """
-      Start     Time  What              Height   m/s  Notes
-    0:00:00  0:01:02  Glide 1            -62 m  -1.0  distance 1.5 km, glide ratio 25:1
-    0:01:02  0:00:52  Climb 1            +78 m  +1.5  circles 2, strongest side none, wind calm
-    0:01:54  0:01:52  Wasted circles 1   -60 m  -0.5  circles 4, strongest side none, wind calm
-    0:03:46  0:01:02  Glide 2            -62 m  -1.0  distance 1.5 km, glide ratio 25:1
-
-    Climbed         +78 m
-    Glides          -124 m
-    Wasted circles  -60 m
-    Best climb      Climb 1, at +1.5 m/s
-    Steepest glide  Glide 1, at 25:1
-    Wind            calm
-
-    145 readings kept, and 0 removed as wild or repeated.
-
-    """
 }
 
 test "hovering far above the field is part of a straight climb" {

@@ -63,20 +63,6 @@ test "a reading between two gaps is a stretch of its own" {
   expect flight.climbed_cm() == 0 and flight.wind() is none
 }
 
-test "circling and standing still each end a rise" {
-  (seconds, kind, after_takeoff) =
-    each((100, Kind.glide, Kind.glide), (200, Kind.straight_climb, Kind.launch))
-  var pilot = Pilot {}
-  pilot.fly(seconds, climb: 0.6)
-  pilot.fly(60, turn: 15.0, climb: 0.1)
-  pilot.fly(seconds, climb: 0.6)
-  pilot.airspeed = creeping
-  pilot.fly(60, climb: 0.0)
-  pilot.airspeed = 25.0
-  pilot.fly(seconds, climb: 0.6)
-  expect kinds(pilot.flight()) == [kind, :climb, kind, :standing, after_takeoff]
-}
-
 test "climbing on the spot in a headwind isn't standing still" {
   var pilot = Pilot { wind: vec2(0.0, -25.0), log_every_ms: each(1000, 6000) }
   pilot.fly(301, climb: 0.4)

@@ -85,3 +85,15 @@ fn Pilot.here(self) -> Reading {
   Reading.of(@ms, 60.0 + @position.y / 111_195.0, 8.0 + @position.x / 55_597.5, @altitude)
     else panic("a test flight stays in range")
 }
+
+// Glides, circles for each leg's seconds at its climb rate, and glides on. Each circle is counted
+// as 26 seconds, from the start of the first leg.
+pub fn circle_through(legs: [(Int, F64)]) -> Pilot {
+  var pilot = Pilot { log_every_ms: 2000 }
+  pilot.fly(60)
+  pilot.fly(2, turn: 14.0)
+  for (seconds, climb) in legs { pilot.fly(seconds, turn: 14.0, climb: climb) }
+  pilot.fly(10, turn: 14.0)
+  pilot.fly(61)
+  pilot
+}
