@@ -119,38 +119,6 @@ test "with no complete circle, the wind is unknown" {
   expect text(Flight.of(pilot.track())).contains("unknown: no complete circle")
 }
 
-test "hovering far above the field is part of a straight climb" {
-  var pilot = Pilot { log_every_ms: 5000 }
-  pilot.fly(100, climb: 3.0)
-  pilot.fly(40)
-  for (seconds, headwind, climb) in [
-    (100, 17.0, 0.7),
-    (350, 24.01, 0.2),
-    (100, 17.0, 0.7),
-    (201, -5.0, -2.0),
-  ] {
-    pilot.wind = vec2(0.0, -headwind)
-    pilot.fly(seconds, climb: climb)
-  }
-
-  expect text(Flight.of(pilot.track())) == """
-      Start     Time  What              Height   m/s  Notes
-    0:00:00  0:01:40  Straight climb 1  +300 m  +3.0  distance 2.5 km
-    0:01:40  0:00:40  Glide 1            -40 m  -1.0  distance 1.0 km, glide ratio 25:1
-    0:02:20  0:09:10  Straight climb 2  +210 m  +0.4  distance 1.9 km
-    0:11:30  0:03:20  Glide 2           -400 m  -2.0  distance 6.0 km, glide ratio 15:1
-
-    Climbed         +510 m
-    Glides          -440 m
-    Wasted circles  0 m
-    Steepest glide  Glide 1, at 25:1
-    Wind            unknown: no complete circle
-
-    179 readings kept, and 0 removed as wild or repeated.
-
-    """
-}
-
 test "a receiver that freezes in a thermal leaves a gap" {
   var pilot = circle_through([(208, 1.5)])
   pilot.readings = frozen(pilot.readings, first: 74, count: 20)

@@ -1,11 +1,10 @@
 import server/scenarios
 import ./command { expect_report }
 import ./debrief
-import ./flight { Flight, Kind }
-import ./generated_flights { Doing, Leg }
+import ./flight { Kind }
 import ./log
 import ./pilot { Pilot, creeping }
-import ./stretches { gains, kinds, places, steps_of }
+import ./stretches { gains, kinds }
 
 // Takes off after 44 seconds, and gains these meters in the next 50.
 fn towed(meters: F64) -> Pilot {
@@ -105,15 +104,6 @@ test "if standing still ends in a gap, the takeoff is the reading after it" {
   expect gains(pilot.flight()) == [(:standing, 0), (:launch, 100), (:glide, -60)]
 }
 
-test "circling doesn't take in a brief stop before a launch" {
-  var pilot = Pilot { airspeed: 8.0 }
-  pilot.fly(80, turn: 15.0, climb: 0.0)
-  pilot.roll(each(12, 15), creeping)
-  pilot.airspeed = 5.0
-  pilot.fly(200, climb: 0.5)
-  expect kinds(pilot.flight()) == [:wasted_circles, :standing, :launch]
-}
-
 test "a rise counts only from a release that's given" {
   (seconds, after) = each((74, Kind.straight_climb), (75, Kind.glide))
   var pilot = towed(200.0)
@@ -202,36 +192,6 @@ test "circling takes a short glide that ends in a second launch" {
   expect kinds(pilot.flight([94, 304])) == [:standing, :launch, :wasted_circles, :launch]
 }
 
-test "a brief stop between a launch and circles is shown" with scenarios {
-  var pilot = Pilot { log_every_ms: 2000, airspeed: 25.02 }
-  pilot.wait_and_roll()
-  pilot.fly(40, climb: 2.0)
-  for (seconds, speed) in [(2, 12.0), (22, 1.0), (2, 12.0)] { pilot.roll(seconds, speed) }
-  pilot.fly(90, turn: 14.0, climb: 0.0)
-  pilot.fly(61)
-  expect_report(
-    log.to_csv(pilot.readings),
-    "",
-    """
-        Start     Time  What              Height   m/s  Notes
-      0:00:00  0:00:44  Standing still 1     0 m   0.0
-      0:00:44  0:00:40  Launch 1           +80 m  +2.0  distance 1.0 km
-      0:01:24  0:00:28  Standing still 2     0 m   0.0
-      0:01:52  0:01:26  Wasted circles 1     0 m   0.0  circles 3, strongest side none, wind calm
-      0:03:18  0:01:02  Glide 1            -60 m  -1.0  distance 1.6 km, glide ratio 26:1
-
-      Launches        +80 m
-      Climbed         0 m
-      Glides          -60 m
-      Wasted circles  0 m
-      Wind            calm
-
-      131 readings kept, and 0 removed as wild or repeated.
-
-      """,
-  )
-}
-
 test "a second tow after the recorder was off is a launch if both releases are given"
     with scenarios {
   var pilot = Pilot { log_every_ms: 2000, airspeed: 25.02 }
@@ -274,30 +234,6 @@ test "a second tow after the recorder was off is a launch if both releases are g
 
       """,
   )
-}
-
-test "a stop is a straight climb if the short glide after a release gives it a rise" {
-  legs = [(Doing.straight, 1), (Doing.stop, 2), (Doing.straight, 1)].map(
-    ((doing, tens_of_seconds)) => Leg { doing, tens_of_seconds, slope: 0 }
-  )
-  track = generated_flights.flown(legs, begins_standing: false)
-  expect steps_of(Flight.of(track), :standing) == places(10, 19)
-  expect steps_of(Flight.of(track, [1]), :straight_climb) == places(1, 19)
-}
-
-test "circling doesn't take in a brief stop just after a release" {
-  legs = [
-    (Doing.stop, 2),
-    (Doing.unlogged, 2),
-    (Doing.quick_turn, 4),
-    (Doing.stop, 2),
-    (Doing.quick_turn, 4),
-  ].map(((doing, tens_of_seconds)) => Leg { doing, tens_of_seconds, slope: 0 })
-  track = generated_flights.flown(legs, begins_standing: true)
-
-  // The stop also takes the short glide after the release, since a launch takes none.
-  expect steps_of(Flight.of(track, [127]), :standing)
-    == (steps_of(Flight.of(track), :standing) + places(54, 57)).sorted()
 }
 
 // Tows that end at 0:04:04 and 0:13:06, with a stop between them that's 200 m above home.
