@@ -1,6 +1,5 @@
 import vectors { vec2 }
-import ./faults { frozen }
-import ./pilot { Pilot, circle_through, creeping }
+import ./pilot { Pilot, creeping }
 
 test "a debrief says where height was gained and where it was wasted" {
   var pilot = Pilot { wind: vec2(5.0, 0.0) }
@@ -117,49 +116,4 @@ test "with no complete circle, the wind is unknown" {
   var pilot = Pilot { wind: vec2(5.0, 0.0) }
   pilot.fly(20, turn: 15.0)
   expect text(Flight.of(pilot.track())).contains("unknown: no complete circle")
-}
-
-test "a receiver that freezes in a thermal leaves a gap" {
-  var pilot = circle_through([(208, 1.5)])
-  pilot.readings = frozen(pilot.readings, first: 74, count: 20)
-  expect text(Flight.of(pilot.track())) == """
-      Start     Time  What     Height   m/s  Notes
-    0:00:00  0:01:02  Glide 1   -62 m  -1.0  distance 1.5 km, glide ratio 25:1
-    0:01:02  0:01:26  Climb 1  +129 m  +1.5  circles 3, strongest side none, wind calm
-    0:02:28  0:00:42  Gap 1                  +63 m that isn't counted
-    0:03:10  0:01:28  Climb 2  +112 m  +1.3  circles 3, strongest side none, wind calm
-    0:04:38  0:01:02  Glide 2   -62 m  -1.0  distance 1.5 km, glide ratio 25:1
-
-    Climbed         +241 m
-    Glides          -124 m
-    Wasted circles  0 m
-    Best climb      Climb 1, at +1.5 m/s
-    Steepest glide  Glide 1, at 25:1
-    Gaps            1, lasting 0:00:42
-    Wind            calm
-
-    151 readings kept, and 20 removed as wild or repeated.
-
-    """
-}
-
-test "a wrong time doesn't cost the reading that really has it" {
-  var pilot = Pilot { log_every_ms: 10_000, airspeed: 25.01 }
-  pilot.fly(121)
-  pilot.readings[2].ms = 80_000
-  expect text(Flight.of(pilot.track())) == """
-      Start     Time  What     Height   m/s  Notes
-    0:00:00  0:00:10  Glide 1   -10 m  -1.0  distance 250 m
-    0:00:10  0:00:20  Gap 1                  -20 m that isn't counted
-    0:00:30  0:01:30  Glide 2   -90 m  -1.0  distance 2.3 km, glide ratio 25:1
-
-    Climbed         0 m
-    Glides          -100 m
-    Wasted circles  0 m
-    Gaps            1, lasting 0:00:20
-    Wind            unknown: no complete circle
-
-    12 readings kept, and 1 removed as wild or repeated.
-
-    """
 }

@@ -1,13 +1,8 @@
 import vectors { vec2 }
-import ./faults { displaced, frozen, with_burst, with_errors, without }
-import ./pilot { Pilot }
-
-fn good_log(log_every_ms: Int = 1000) -> List<Reading> {
-  var pilot = Pilot { log_every_ms }
-  pilot.fly(150)
-  pilot.fly(150, turn: 24.0, climb: 6.0)
-  pilot.readings
+import ./faults {
+  Interval, Turn, displaced, good_log, sparse_log, with_burst, with_errors, without,
 }
+import ./pilot { Pilot }
 
 test "a good log loses nothing, however often it's written" {
   good = good_log(each(100, 1000, 4000, 12_000, 60_000))
@@ -52,14 +47,6 @@ test "a burst of wild readings goes, at the start, in the middle or at the end" 
   first = each(0, 100, 200, good.size - count)
   (north, up) = each((5000.0, 0.0), (-2_000_000.0, 0.0), (0.0, 900.0))
   expect remove(with_burst(good, first, count, north, up)) == without(good, first, count)
-}
-
-// Five minutes of straight flight, and five of circles, with a reading every 4 seconds.
-fn sparse_log(turn: F64 = 15.0, heading: F64 = 0.0) -> List<Reading> {
-  var pilot = Pilot { log_every_ms: 4000, wind: vec2(6.0, 0.0), heading }
-  pilot.fly(300)
-  pilot.fly(300, turn, climb: 2.0)
-  pilot.readings
 }
 
 test "in a sparse log, a spike goes, and its neighbors stay" {
@@ -160,7 +147,6 @@ test "a log of a reading every 12 seconds keeps both sides of a reset altimeter"
   expect remove(pilot.readings).size == 200
 }
 
-type Interval = Int where 1 <= it <= 60
 type Minutes = Int where 3 <= it <= 10
 
 test "minutes of flying are kept beyond a jump or a silence, however often they're logged" (
@@ -189,20 +175,10 @@ test "a distant burst goes, and nothing else, however often the log is written" 
   }
 }
 
-test "of two readings with one time and one position, the first is kept" {
-  good = good_log()
-  expect remove(good + with_burst(good, 0, good.size, north: 0.0, up: each(1.0, -1.0))) == good
-}
-
 test "a reading on the equator or at Greenwich has a fix" {
   (latitude, longitude) = each((0.0, 8.0), (51.0, 0.0))
   log = [Reading { ms: 0, latitude, longitude, altitude_cm: 0 }]
   expect remove(log) == log
-}
-
-test "readings are sorted, and a repeated time is kept once" {
-  good = good_log(each(1000, 4000))
-  expect remove(good.reversed() + good) == good
 }
 
 test "a reading that's dated years away goes" {
@@ -230,146 +206,6 @@ test "a receiver with no fix gives no readings" {
 
 test "any log with a fix keeps a reading" (log: List<Reading>) {
   expect remove(log).is_empty() == not log.any(reading => has_fix(reading))
-}
-
-type Count = Int where 1 <= it <= 100
-type Turn = Int where -24 <= it <= 24
-type Altimeter = working | stuck | zero
-
-test "a freeze costs just its repeats, wherever it is and whatever their altitudes" (
-  counts: (Count, Count, Count),
-  turn: Turn,
-  altimeter: Altimeter,
-) {
-  (before, repeats, after) = counts
-  seconds = each(1, 4, 12)
-
-  // In this wind, even circles never take the glider back to where it froze.
-  var pilot = Pilot { log_every_ms: seconds * 1000, wind: vec2(36.0, 0.0) }
-  pilot.fly((before + 1 + repeats + after) * seconds, F64(turn), climb: 2.0)
-  var log = frozen(pilot.readings, before, repeats)
-  for at in before + 1..=before + repeats {
-    match altimeter {
-      :working => {}
-      :stuck => log[at].altitude_cm = log[before].altitude_cm
-      :zero => log[at].altitude_cm = 0
-    }
-  }
-
-  expect remove(log) == without(pilot.readings, before + 1, repeats)
-}
-
-test "a receiver that freezes again and again keeps each new position" (repeats: [Count; 5]) {
-  var pilot = Pilot {}
-  pilot.fly(repeats.sum() + 7)
-  var log = copy pilot.readings, first = 1
-  for count in repeats {
-    log = frozen(log, first, count)
-    first += count + 1
-  }
-
-  expect remove(log) == log.filter(reading => pilot.readings.has(reading))
-}
-
-test "it's a freeze only if the steps in and out each cover 10 m, at 10 m/s" {
-  steps = [(10.01, 1000, true), (9.99, 500, false), (20.01, 2000, true), (19.99, 2000, false)]
-  (meters_in, ms_in, is_fast_in) = each(steps)
-  (meters_out, ms_out, is_fast_out) = each(steps)
-  var log: List<Reading> = [Reading { ms: 0, latitude: 47.0, longitude: 8.0, altitude_cm: 0 }]
-  for (north, ms) in [(meters_in, ms_in), (0.0, 1000), (meters_out, ms_out)] {
-    last = log[log.size - 1]
-    log.push(Reading { ..displaced(last, north), ms: last.ms + ms })
-  }
-
-  expect remove(log) == if is_fast_in and is_fast_out { without(log, 2, 1) } else { log }
-}
-
-test "a position that changes at all isn't frozen" {
-  var log = frozen(good_log(), first: 100, count: 1)
-  if each(true, false) { log[101].latitude += 1e-9 } else { log[101].longitude += 1e-9 }
-  expect remove(log) == log
-}
-
-test "a spike or a burst in a freeze goes with it" {
-  good = good_log()
-  (first, count, north) = (each(100, 200), each(1, 3), each(400.0, 5000.0))
-  log = with_burst(frozen(good, first, 35), first + 15, count, north, 0.0)
-  expect remove(log) == without(good, first + 1, 35)
-}
-
-test "a distant position goes, even if it's repeated for most of the log" {
-  good = good_log()
-  log = frozen(with_burst(good, 70, 1, 500_000.0, 0.0), first: 70, count: 159)
-  expect remove(log) == without(good, 70, 160)
-}
-
-type BurstSize = Int where 0 <= it <= 4
-
-test "a glider that's standing still keeps its readings between wild ones" (
-  bursts: [BurstSize; 6],
-) {
-  seconds = each(1, 4)
-  var pilot = Pilot { log_every_ms: seconds * 1000 }
-  for airspeed in [0.0, 25.0, 0.0] {
-    pilot.airspeed = airspeed
-    pilot.fly(100 * seconds, climb: 0.0)
-  }
-
-  var log = copy pilot.readings
-  for k, first in [0, 30, 60, 230, 260, 300 - bursts[5]] {
-    log = with_burst(log, first, bursts[k], north: F64(k + 1) * 500_000.0, up: 0.0)
-  }
-
-  expect remove(log) == log.filter(reading => pilot.readings.has(reading))
-}
-
-test "a glider that's standing still keeps its readings between two small spikes" {
-  var pilot = Pilot { airspeed: 0.0 }
-  pilot.fly(300, climb: 0.0)
-  log = with_burst(with_burst(pilot.readings, 100, 1, 60.0, 0.0), 200, 1, 60.0, 0.0)
-  expect remove(log) == without(without(pilot.readings, 200, 1), 100, 1)
-}
-
-type Place = Int where 0 <= it < 60
-
-test "a reading that has another's time goes alone, wherever the two are" (
-  wrong: Place,
-  right: Place,
-  seconds: Interval,
-) {
-  // Either of the two readings before the right one may be the nearer, and so be the one that's
-  // kept.
-  if right - 2 <= wrong <= right { return }
-  var pilot = Pilot { log_every_ms: seconds * 1000 }
-  pilot.fly(60 * seconds, climb: -0.5)
-  var log = copy pilot.readings
-  log[wrong].ms = log[right].ms
-  expect remove(log) == without(pilot.readings, wrong, 1)
-}
-
-type Meters = Int where 0 <= it <= 5
-
-test "of readings that share a time, the first of the nearest over the ground is kept" (
-  errors: [(Meters, Meters); 4],
-) {
-  good = good_log()[..20]
-  at = each(0, 1, 10, 19)
-  rivals = errors.map(((north, up)) => displaced(good[at], F64(north), F64(up)))
-  nearest = errors.find_min_by(error => error.0) else panic("there are four")
-  expect remove(good[..at] + rivals + good[at + 1..])
-    == good[..at] + [rivals[if at == 0 { 0 } else { nearest }]] + good[at + 1..]
-}
-
-test "a wild reading doesn't cost the good one that shares its time, even if it's nearer" {
-  good = good_log()
-  wild = displaced(good[100], north: -10.0, up: 900.0)
-  expect remove(if each(true, false) { good + [wild] } else { [wild] + good }) == good
-}
-
-test "a wild reading doesn't decide between the two that follow it" {
-  good = good_log()
-  log = with_burst(good, 99, 1, 5000.0, 0.0) + [displaced(good[100], north: each(5.0, 5000.0))]
-  expect remove(log) == without(good, 99, 1)
 }
 
 type Step = Int where 1 <= it <= 4
