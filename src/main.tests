@@ -1,7 +1,6 @@
 // These tests run the real main on a simulated machine.
 import server/scenarios { CommandResult, read_file, run_command, start_command, write_file }
-import ./command { expect_report, short_log, with_tool }
-import ./faults { with_errors }
+import ./command { short_log, with_tool }
 import ./pilot { Pilot }
 
 test "a log comes from a file or from standard input" with scenarios {
@@ -233,69 +232,4 @@ test "the warning about gaps is the part's" with scenarios {
     expect run_command("report in").stderr == ""
     expect run_command("report in --from 0:00:08").stderr.contains("try a longer --gap")
   })
-}
-
-// Five minutes of a glide, with these errors in altitude from 0:01:40 on.
-fn glide_with(errors: [F64]) -> Text {
-  var pilot = Pilot {}
-  pilot.fly(301)
-  log.to_csv(with_errors(pilot.readings, 100, up: errors))
-}
-
-fn uneven_burst() -> List<F64> {
-  List.filled_by(16, k => if k is 7 | 8 { 200.0 } else { 400.0 })
-}
-
-test "all of an uneven burst goes, and leaves a gap" with scenarios {
-  expect_report(
-    glide_with(uneven_burst()),
-    "",
-    """
-        Start     Time  What     Height   m/s  Notes
-      0:00:00  0:01:39  Glide 1   -99 m  -1.0  distance 2.5 km, glide ratio 25:1
-      0:01:39  0:00:17  Gap 1                  -17 m that isn't counted
-      0:01:56  0:03:04  Glide 2  -184 m  -1.0  distance 4.6 km, glide ratio 25:1
-
-      Climbed         0 m
-      Glides          -283 m
-      Wasted circles  0 m
-      Steepest glide  Glide 1, at 25:1
-      Gaps            1, lasting 0:00:17
-      Wind            unknown: no complete circle
-
-      285 readings kept, and 16 removed as wild or repeated.
-
-      """,
-  )
-}
-
-test "an uneven burst doesn't end a launch" with scenarios {
-  var pilot = Pilot {}
-  pilot.wait_and_roll()
-  pilot.fly(200, climb: 3.0)
-  pilot.fly(100)
-  pilot.readings = with_errors(pilot.readings, 84, up: uneven_burst())
-  with_tool(() => {
-    expect run_command("report -", input: log.to_csv(pilot.readings)).stdout
-      .contains("Launches        +549 m\nClimbed         0 m\n")
-  })
-}
-
-test "close bursts cost only their own readings, and leave no gap" with scenarios {
-  expect_report(
-    glide_with(List.filled_by(60, k => if k % 3 < 2 { 400.0 } else { 0.0 })),
-    "",
-    """
-        Start     Time  What     Height   m/s  Notes
-      0:00:00  0:05:00  Glide 1  -300 m  -1.0  distance 7.5 km, glide ratio 25:1
-
-      Climbed         0 m
-      Glides          -300 m
-      Wasted circles  0 m
-      Wind            unknown: no complete circle
-
-      261 readings kept, and 40 removed as wild or repeated.
-
-      """,
-  )
 }

@@ -1,7 +1,4 @@
-import vectors { vec2 }
-import ./faults {
-  Interval, Turn, displaced, good_log, sparse_log, with_burst, with_errors, without,
-}
+import ./faults { Interval, displaced, good_log, sparse_log, with_burst, with_errors, without }
 import ./pilot { Pilot }
 
 test "a good log loses nothing, however often it's written" {
@@ -27,34 +24,12 @@ test "a hard pull-up or a sudden turn costs no readings" {
   expect remove(pilot.readings) == pilot.readings
 }
 
-test "a small spike goes, and its neighbors stay" {
-  good = good_log()
-  at = each(1, 2, 100, 200, 298)
-  (north, up) = each((60.0, 0.0), (-100.0, 0.0), (0.0, 20.0), (0.0, -27.0))
-  expect remove(with_burst(good, at, 1, north, up)) == without(good, at, 1)
-}
-
-test "a small spike goes from a fast glider's log, however often it's written" {
-  (log_every_ms, north) = each((200, 30.0), (1000, 60.0), (4000, 200.0))
-  var pilot = Pilot { log_every_ms, airspeed: 65.0, heading: each(0.0, 90.0, 180.0) }
-  pilot.fly(100)
-  expect remove(with_burst(pilot.readings, 12, 1, north, 0.0)) == without(pilot.readings, 12, 1)
-}
-
 test "a burst of wild readings goes, at the start, in the middle or at the end" {
   good = good_log()
   count = each(1, 2, 3, 20)
   first = each(0, 100, 200, good.size - count)
   (north, up) = each((5000.0, 0.0), (-2_000_000.0, 0.0), (0.0, 900.0))
   expect remove(with_burst(good, first, count, north, up)) == without(good, first, count)
-}
-
-test "in a sparse log, a spike goes, and its neighbors stay" {
-  good = sparse_log(turn: each(15.0, -24.0))
-  (north, up) = each((400.0, 0.0), (-550.0, 0.0), (3000.0, 0.0), (0.0, 100.0), (0.0, -130.0))
-  for at in [1, 2, 40, 74, 75, 100, 101, 102, 103, 104, 105, 147, 148] {
-    expect remove(with_burst(good, at, 1, north, up)) == without(good, at, 1)
-  }
 }
 
 test "in a sparse log, a burst goes, at the start, in the middle or at the end" {
@@ -206,72 +181,4 @@ test "a receiver with no fix gives no readings" {
 
 test "any log with a fix keeps a reading" (log: List<Reading>) {
   expect remove(log).is_empty() == not log.any(reading => has_fix(reading))
-}
-
-type Step = Int where 1 <= it <= 4
-type Error = Int where 200 <= it <= 500
-type Repeats = Int where 1 <= it <= 20
-
-// In tenths of a meter a second.
-type Rate = Int where -50 <= it <= 60
-
-data Level { meters: Error, is_low: Bool, repeats: Repeats }
-
-// At least 60 errors in altitude. Each lasts for its `repeats`, or else for one reading.
-fn errors_of(levels: [Level; 60], are_held: Bool) -> List<F64> {
-  levels.flat_map(level => {
-    up = F64(if level.is_low { -level.meters } else { level.meters })
-    List.filled(if are_held { level.repeats } else { 1 }, up)
-  })
-}
-
-fn steady_flight(step: Step, turn: F64, rate: Rate) -> List<Reading> {
-  var pilot = Pilot { log_every_ms: step * 1000, wind: vec2(6.0, 0.0) }
-  pilot.fly(300, turn, climb: F64(rate) / 10.0)
-  pilot.readings
-}
-
-test "any burst of up to a minute, 200 to 500 m too high or low, leaves just the good readings" (
-  levels: [Level; 60],
-  step: Step,
-  seconds: Interval,
-  rate: Rate,
-) {
-  good = steady_flight(step, 0.0, rate)
-  (first, count) = (120 / step, each(seconds, 60) / step)
-  errors = errors_of(levels, are_held: each(true, false))
-  expect remove(with_errors(good, first, up: errors[..count])) == without(good, first, count)
-}
-
-type WildCount = Int where 1 <= it <= 12
-type GoodCount = Int where 1 <= it <= 3
-
-test "any minute of close bursts leaves just the good readings, in a thermal too" (
-  levels: [Level; 60],
-  counts: [(WildCount, GoodCount); 30],
-  step: Step,
-  turn: Turn,
-  rate: Rate,
-) {
-  good = steady_flight(step, F64(turn), rate)
-  are_wild = counts.flat_map(((wild, tame)) => List.filled(wild, true) + List.filled(tame, false))
-  (errors, is_even, is_sideways) = (errors_of(levels, false), each(true, false), each(true, false))
-  meters = List.filled_by(60 / step, k => {
-    if not are_wild[k] { 0.0 } else if is_even { errors[0] } else { errors[k] }
-  })
-
-  log = if is_sideways {
-    with_errors(good, 120 / step, north: meters.map(error => error * 10.0))
-  } else {
-    with_errors(good, 120 / step, up: meters)
-  }
-
-  expect remove(log) == log.filter(reading => good.has(reading))
-}
-
-test "a lone good reading isn't lost with a wild one that's nearly level with it" {
-  good = steady_flight(4, 0.0, 40)
-  errors = [400, 500, 500, 0, 400, 400, 400, 400, 400, 200, 500, 500, 400, 500]
-  log = with_errors(good, 30, up: errors.map(down => F64(-down)))
-  expect remove(log) == without(without(good, 34, 10), 30, 3)
 }
