@@ -1,4 +1,3 @@
-import ./flight { Flight }
 import ./pilot { Pilot }
 
 test "a climb is shaded with its gain, and a gap is dotted and has no gain" {
@@ -6,7 +5,7 @@ test "a climb is shaded with its gain, and a gap is dotted and has no gain" {
   pilot.fly(101, turn: 15.0, climb: 2.0)
   pilot.fly_unlogged(99, climb: 3.0)
   pilot.fly(101)
-  film = Film.of(Flight.of(pilot.track()))
+  film = Film.of(pilot.flight())
   axes = axes_for(film)
   [climb, gap, glide] =
     film.scenes.map(scene => band(film, axes, scene).into_text()) else panic("there are three")
@@ -23,7 +22,7 @@ test "a launch and a landing each have a shade of their own" {
   pilot.fly(100, climb: 1.5)
   pilot.fly(150)
   pilot.roll_to_stop()
-  film = Film.of(Flight.of(pilot.track()))
+  film = Film.of(pilot.flight())
   bands = film.scenes.map(scene => band(film, axes_for(film), scene).into_text())
   [_, launch, landing, _] = bands else panic("there are four")
   expect launch.contains(">+150 m<") and launch.contains(palette.launch)

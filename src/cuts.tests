@@ -1,7 +1,7 @@
 // Compares the pieces of circling with those of a slow, plain model of the rules, and then checks
 // some whole reports.
 import ./debrief
-import ./flight { Flight, Kind }
+import ./flight { Kind }
 import ./pilot { Pilot, circle_through }
 
 // What a circle gains. The meters lie on and beside the limit, alone and added up.
@@ -61,7 +61,7 @@ test "the pieces of circling on each side of a gap are the model's" (sides: [Gai
     }
   }
 
-  flown = Flight.of(pilot.track())
+  flown = pilot.flight()
   expect expected == flown.stretches.map(stretch => {
     (stretch.kind, stretch.span.first, stretch.span.last, Int(flown.circles_in(stretch).size))
   })

@@ -9,7 +9,7 @@ test "a debrief says where height was gained and where it was wasted" {
   pilot.fly_unlogged(59, climb: 1.0)
   pilot.fly(72, turn: -15.0, climb: -0.5)
   pilot.fly(100, climb: -4.0)
-  expect text(Flight.of(pilot.track())) == """
+  expect text(pilot.flight()) == """
       Start     Time  What              Height   m/s  Notes
     0:00:00  0:01:42  Glide 1           -246 m  -2.4  distance 2.6 km, glide ratio 11:1
     0:01:42  0:01:57  Climb 1           +234 m  +2.0  circles 4, strongest side none, wind 18 km/h from 270°
@@ -37,7 +37,7 @@ test "each climb has its own side and wind, and the best one is named" {
   pilot.fly(120)
   pilot.wind = vec2(9.0, 0.0)
   pilot.circle_in_lift(120, turn: 15.0, bearing: 90.0)
-  report = text(Flight.of(pilot.track()))
+  report = text(pilot.flight())
   expect report.contains("strongest side none, wind 4 km/h from 270°")
   expect report.contains("strongest side east, wind 32 km/h from 270°")
   expect report.contains("Climb 2, at +2.0 m/s") and report.contains("  18 km/h from 270°")
@@ -53,7 +53,7 @@ test "the landing isn't the steepest glide when the glider is then towed off the
     pilot.fly(100, climb: 0.0)
   }
 
-  expect text(Flight.of(pilot.track())).contains("Steepest glide  Glide 1,")
+  expect text(pilot.flight()).contains("Steepest glide  Glide 1,")
 }
 
 type Afterward = wait | tow_back | switch_off | fly_a_circuit
@@ -78,7 +78,7 @@ test "nothing that's logged after a landing gets it named as the steepest glide"
     }
   }
 
-  expect text(Flight.of(pilot.track())).contains("Steepest glide  Glide 1,")
+  expect text(pilot.flight()).contains("Steepest glide  Glide 1,")
 }
 
 fn land(edit pilot: Pilot) {
@@ -93,7 +93,7 @@ test "a landing has its own total and no glide ratio, and counts as the last gli
   pilot.fly_unlogged(59)
   pilot.fly(each(50, 100), climb: -4.0)
   pilot.roll_to_stop()
-  report = text(Flight.of(pilot.track()))
+  report = text(pilot.flight())
   expect report.contains("Landing 1         -200 m  -3.2  distance 1.3 km\n")
   expect report.contains("0 m\nLandings        -200 m\nSteepest glide  Glide 1, at 25:1\n")
 }
@@ -102,18 +102,18 @@ test "a glide ratio is given once 30 m is lost" {
   lost = each(29, 30)
   var pilot = Pilot {}
   pilot.fly(lost + 1)
-  expect text(Flight.of(pilot.track())).contains("glide ratio 25:1") == (lost == 30)
+  expect text(pilot.flight()).contains("glide ratio 25:1") == (lost == 30)
 }
 
 test "a wind under 2 km/h is calm" {
   (km_per_hour, said) = each((1.7, "wind calm"), (2.3, "wind 2 km/h"))
   var pilot = Pilot { wind: vec2(km_per_hour / 3.6, 0.0) }
   pilot.fly(120, turn: 15.0)
-  expect text(Flight.of(pilot.track())).contains(said)
+  expect text(pilot.flight()).contains(said)
 }
 
 test "with no complete circle, the wind is unknown" {
   var pilot = Pilot { wind: vec2(5.0, 0.0) }
   pilot.fly(20, turn: 15.0)
-  expect text(Flight.of(pilot.track())).contains("unknown: no complete circle")
+  expect text(pilot.flight()).contains("unknown: no complete circle")
 }

@@ -7,7 +7,7 @@ fn sample(log_every_ms: Int = 1000) -> Flight {
   pilot.fly(240, turn: 15.0, climb: 2.0)
   pilot.fly_unlogged(3000, climb: 0.0)
   pilot.fly(240)
-  Flight.of(pilot.track())
+  pilot.flight()
 }
 
 test "the replay hurries through a glide, lingers on a climb, and pauses at a gap" {

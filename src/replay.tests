@@ -7,7 +7,7 @@ import ./reading { Reading }
 import ./track { Track }
 import ./viewer { Pixel, Screen }
 
-fn picture_of(pilot: Pilot) -> Text { draw(Film.of(Flight.of(pilot.track()))) }
+fn picture_of(pilot: Pilot) -> Text { draw(Film.of(pilot.flight())) }
 
 // The text between each `before` and the quote that follows it.
 fn attributes(picture: Str, before: Str) -> List<Text> {
@@ -105,7 +105,7 @@ fn film_climb(take pilot: Pilot, turn: F64, bearing: F64, lean: F64) -> (Text, M
   pilot.fly(120)
   pilot.circle_in_lift(120, turn, bearing, lean)
   pilot.fly(120)
-  film = Film.of(Flight.of(pilot.track()))
+  film = Film.of(pilot.flight())
   scene = film.scenes[1]
   frames = scene.frames(film.flight.track)
   (draw(film), Map.of(frames, frame => (frame.index, frame.time / 1000.0)))
@@ -165,7 +165,7 @@ test "each climb shows its own strongest side and its own wind" {
   pilot.fly(120)
   pilot.wind = vec2(0.0, -10.0)
   pilot.circle_in_lift(120, turn: 15.0, bearing: 90.0)
-  film = Film.of(Flight.of(pilot.track()))
+  film = Film.of(pilot.flight())
   (scene, strongest, downwind, words_for_wind) = each(
     (film.scenes[0], vec2(0.0, -1.0), vec2(1.0, 0.0), "18 km/h from 270°"),
     (film.scenes[2], vec2(1.0, 0.0), vec2(0.0, 1.0), "36 km/h from 000°"),
@@ -182,7 +182,7 @@ test "each piece of a spell of circling has its own scene, strongest side and wi
   pilot.circle_in_lift(121, turn: 15.0, bearing: 0.0)
   pilot.wind = vec2(6.0, 0.0)
   pilot.circle_in_lift(125, turn: 15.0, bearing: 90.0, climb: -2.0)
-  film = Film.of(Flight.of(pilot.track()))
+  film = Film.of(pilot.flight())
   picture = draw(film)
   expect_playable(picture)
   expect film.scenes.size == 2 and Screen.at(picture, 0.0).all("20 km/h from 270°").size == 1
@@ -216,7 +216,7 @@ test "the screen shows each stretch and gap in turn, and is enlarged just for ci
   pilot.fly(200, climb: 1.0)
   pilot.fly(80, turn: -15.0)
   pilot.fly(200)
-  picture = draw(Film.of(Flight.of(pilot.track()), seconds: 30.0))
+  picture = draw(Film.of(pilot.flight(), seconds: 30.0))
   whole = map_scale(Screen.at(picture, 0.0))
   var seen = List<Text>(), enlarged = List<Text>(), unseen = List<Text>()
   for tick in 0..60 {
@@ -272,7 +272,7 @@ test "any climb is shown at least twice as large, whatever the size of its circl
 fn film_circles(take pilot: Pilot, turn: F64, glide_seconds: Int) -> (Text, F64) {
   pilot.fly(160, turn, climb: 1.0)
   pilot.fly(glide_seconds)
-  film = Film.of(Flight.of(pilot.track()))
+  film = Film.of(pilot.flight())
   (draw(film), F64(film.scenes[0].moves_at + film.scenes[0].stops_at) / 2000.0)
 }
 
@@ -290,7 +290,7 @@ fn whole_day() -> Film {
   pilot.fly(100, turn: 15.0, climb: 1.0)
   pilot.fly(400)
   pilot.roll_to_stop()
-  Film.of(Flight.of(pilot.track()))
+  Film.of(pilot.flight())
 }
 
 test "a launch and a landing each have a card, and play like glides even if the tow circled" {

@@ -1,7 +1,7 @@
 // Compares the straight climbs that are found with those of a slow, plain model of the rules, and
 // then checks some whole reports.
 import ./debrief
-import ./flight { Flight, Kind }
+import ./flight { Kind }
 import ./pilot { Pilot, creeping }
 import ./stretches { kinds }
 
@@ -65,7 +65,7 @@ test "the straight climbs on each side of a gap are the model's" (sides: [Legs; 
     for (first, last) in model_climbs(heights) { expected.push((start + first, start + last)) }
   }
 
-  climbs = Flight.of(pilot.track()).stretches.filter(stretch => stretch.kind is :straight_climb)
+  climbs = pilot.flight().stretches.filter(stretch => stretch.kind is :straight_climb)
   expect climbs.map(stretch => (stretch.span.first, stretch.span.last)) == expected
 }
 
