@@ -34,6 +34,17 @@ test "a made-up flight depends only on its seed" with scenarios {
   })
 }
 
+const readme: [u8] = embed "../README.md"
+
+test "README.md shows its flight's real report, and gives the real release" with scenarios {
+  with_tool(() => {
+    write_file("in", run_command("invent --seed 7").stdout)
+    report = run_command("report in").stdout
+    expect readme.contains("```text\n{report}```") and readme.contains("--release 0:02:33")
+    expect run_command("report in --release 0:02:33").stdout == report
+  })
+}
+
 test "a replay is printed or saved, at the length that's asked for" with scenarios {
   with_tool(() => {
     printed = run_command("replay in --seconds 12").stdout
