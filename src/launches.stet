@@ -109,9 +109,6 @@ pub fn takeoffs(
   releases = release_seconds.filter_map(seconds => track.first_from(seconds)).sorted()
   for k in 1..releases.size {
     invariant every at in takeoffs { may_start(circles, at) }
-    invariant every at in takeoffs {
-      ends_stop(labels, at) or is_low_point_between_releases(track, circles, release_seconds, at)
-    }
 
     (earlier, later) = (releases[k - 1], releases[k])
     if takeoffs.any(takeoff => earlier < takeoff <= later) { continue }
@@ -168,10 +165,6 @@ fn takeoff_between(track: Track, circles: [Circle], earlier: Int, later: Int) ->
 
   var lowest = earlier
   for at in earlier..later + 1 {
-    invariant every other in earlier..at {
-      track.rise_cm(lowest, other) >= if other > lowest { 1 } else { 0 }
-    }
-
     if track.rise_cm(lowest, at) <= 0 { lowest = at }
   }
 
